@@ -1,0 +1,45 @@
+# Notes
+
+## Open questions
+The brief leaves these open. Each says what the desk does today.
+
+1. **Do lines that a poet granted count toward the free share?** Yes. So once an applicant holds more than the share of a poem, all of their later requests for it go to the poet, even for lines that they already hold.
+2. **Can a grant be narrowed or revoked?** No. The brief only forbids widening, but lines that were handed back may already be in print, and would make room in the share for others.
+3. **What if the editor changes a poem's share?** Grants stand, and waiting requests go by the new share, so raising it can bring one back from the poet to the editor. Each grant records the share that applied.
+4. **What if a poet never answers?** The request waits, and its applicant can withdraw it. The editor can't grant or decline it in the poet's place.
+5. **Who counts as one applicant?** One account. The desk can't tell that two accounts are the same person, so a poem's page shows the editor and the poet what all applicants hold together.
+
+## Rules that must always hold
+1. A line counts once for an applicant, however often they ask for it.
+2. An editor's grant never leaves an applicant holding more than the poem's free share, even if two requests are granted at the same moment.
+3. Only the poem's poet decides a request that's beyond the share, or that the editor has passed to them. Only an editor decides any other.
+4. A grant has no line that wasn't asked for, and is never changed or removed. So it can't be widened.
+5. Nobody changes what a request asks for, and one that's been decided or withdrawn stays so.
+6. A request is made in its applicant's own name, and only they can withdraw it. Nobody decides their own.
+7. A request is seen only by its applicant, the poem's poet and the editors.
+8. Comments stay between the poem's poet and the editors. An applicant can't tell that there are any.
+9. Only an editor lists a poem, or changes its details or its share.
+10. Every request is for lines that its poem has, and a poem that's been asked for keeps its poet.
+
+### Who may see and do what
+| | Applicant | Poet | Editor |
+|-|-|-|-|
+| See the poems and their shares | Yes | Yes | Yes |
+| List and edit poems, invite people and give roles | | | Yes |
+| Ask for lines | Yes | Of other poets' poems | |
+| See a request | Their own | Their own, and those for their poems | All |
+| Grant or decline | | For their poems, beyond the share or when asked | Within the share |
+| Read and write comments | | On requests for their poems | On all but their own |
+
+## Other rules that a user would notice
+- Anyone who joins is an applicant. An editor invites poets and other editors, and can be a poem's poet too.
+- Each poem has its own share, in whole percent. It's rounded down to whole lines, so 10% of 19 lines is 1 line.
+- Only granted lines count. Waiting, declined and withdrawn requests don't.
+- Who decides a waiting request is worked out afresh, so granting one can send the same applicant's other requests to the poet.
+- Whoever decides can grant just some of the lines. The editor can't trim a larger request to fit the share, since that one is the poet's.
+- A decision can carry a note, which the applicant does see. A refusal has to have one.
+- A poem has up to 10,000 lines, and the desk never stores its text.
+- A poet's poems have different titles, whatever the capitals or spacing, since listing one twice would double its share.
+- A poem is never deleted. Closing it stops new requests, and leaves the waiting ones to be decided.
+- An applicant can make 100 requests in 24 hours, and can't repeat one that's still waiting.
+- Comments can't be edited or deleted.
