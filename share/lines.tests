@@ -1,0 +1,34 @@
+fn problem_with(typed: Str) -> Text {
+  _ = read(typed, 40) catch e { return e.message }
+  "none"
+}
+
+test "passages may overlap, be out of order, and use any kind of dash" {
+  expect read("9; 3 – 5, 1-4,, 12—12,", 40) == Set.of([1, 2, 3, 4, 5, 9, 12])
+  expect read("1-40", 40).size == 40
+}
+
+test "each mistake is explained" {
+  expect problem_with(each("", " , ")) == "Choose at least one line."
+  expect problem_with(each("one", "1-", "-4", "1-2-3", "1 4", "2.5", "99999999999999999999"))
+    == "Write line numbers like 1-4, 9."
+  expect problem_with("0-3") == "Lines are numbered from 1."
+  expect problem_with(each("41", "38-41")) == "This poem ends at line 40."
+  expect problem_with("8-5") == "Put the earlier line first, as in 5-8."
+  expect problem_with("1,".repeat(1_001)) == "That's too many passages for one request."
+}
+
+test "lines are written as the fewest passages" {
+  expect write(Set.of([9, 2, 1, 3, 11, 12])) == "1–3, 9, 11–12"
+  expect phrase(Set.of([7])) == "line 7" and phrase(Set.of([7, 8])) == "lines 7–8"
+  expect write(Set<Int>()) == ""
+}
+
+type SmallLine = Int where 1 <= it <= 30
+
+test "what's written reads back" (first: SmallLine, others: List<SmallLine>) {
+  var lines = Set.of(others.map(line => Int(line)))
+  lines.add(first)
+  expect read(write(lines), 30) == lines
+  expect passages(lines).sum(passage => passage.size()) == lines.size
+}
