@@ -20,3 +20,53 @@ pub data Poem {
 }
 
 pub fn Poem.free_lines(self) -> Int { free_share.free_lines(@length, @free_percent) }
+
+pub table Purpose | label: Str {
+  anthology       | "Anthology"
+  teaching        | "Teaching"
+  epigraph        | "Epigraph"
+  criticism       | "Criticism or biography"
+  other           | "Something else"
+}
+
+pub type Publication = Text
+  where not it.is_blank() and it.char_count() <= 200, "Say where, in up to 200 characters."
+
+pub type Note = Text where it.char_count() <= 2_000, "Keep this to 2,000 characters."
+
+// Only its status ever changes.
+pub data Request {
+  applicant_id: Text,
+  poem_id: Text,
+  lines: Set<Int>,
+  purpose: Purpose,
+  publication: Publication,
+  details: Note,
+  asked_at: Moment,
+  status: Status = :waiting,
+}
+
+// A request is `referred` if the editor has passed it to the poet, though it was within the share.
+// One that's beyond the share is just `waiting`, since that can change with each grant.
+pub type Status = waiting | referred | granted(Grant) | declined(Decision) | withdrawn(Moment)
+
+pub type Decider = editor | poet
+
+// The applicant sees `note`. `free_lines` is the poem's share as it was then.
+pub data Decision { decider: Decider, by_id: Text, at: Moment, note: Note, free_lines: Int }
+
+pub data Grant { lines: Set<Int>, decision: Decision }
+
+pub fn Request.is_open(self) -> Bool { @status is :waiting | :referred }
+
+pub fn Request.grants(self, line: Int) -> Bool {
+  @status is :granted(grant) and grant.lines.has(line)
+}
+
+pub fn Request.decision(self) -> Decision? {
+  match @status {
+    :granted(grant) => grant.decision
+    :declined(decision) => decision
+    else => none
+  }
+}

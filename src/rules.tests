@@ -1,15 +1,57 @@
 // These tests break each rule on purpose. The mutations never do, so nothing else would notice if a
 // rule were weakened or removed.
+import ./records { Decider, Decision }
 
 // Pia's poem has 40 lines, of which 10 are free.
 fn low_tide() -> Poem {
   Poem { title: "Low Tide", collection: "", poet_id: "pia", length: 40, free_percent: 25 }
 }
 
+// Ann holds lines 1 to 4. Either of her small requests is within the share, but not both.
 fn sample_state() -> State {
   var sample = State {}
   sample.poems.insert("tide", low_tide())
+  sample.requests.insert("held", Request {
+    ..ask("ann", 1, 4),
+    status: granted(:editor, "ed", 1, 4),
+  })
+
+  sample.requests.insert("small", ask("ann", 3, 10))
+  sample.requests.insert("another", ask("ann", 11, 12))
+  sample.requests.insert("large", ask("ann", 4, 11))
+  sample.requests.insert("referred", Request { ..ask("ann", 5, 5), status: :referred })
+  sample.requests.insert("editor's", ask("ed", 1, 2))
   sample
+}
+
+pub fn span(first: Int, last: Int) -> Set<Int> {
+  var numbers = Set<Int>()
+  for line in first..=last { numbers.add(line) }
+  numbers
+}
+
+fn ask(applicant_id: Str, first: Int, last: Int) -> Request {
+  Request {
+    applicant_id,
+    poem_id: "tide",
+    lines: span(first, last),
+    purpose: :anthology,
+    publication: "Sea Poems",
+    details: "",
+    asked_at: Moment.epoch(),
+  }
+}
+
+fn decided(decider: Decider, by_id: Str) -> Decision {
+  Decision { decider, by_id, at: Moment.epoch(), note: "", free_lines: 10 }
+}
+
+fn granted(decider: Decider, by_id: Str, first: Int, last: Int) -> Status {
+  :granted(Grant { lines: span(first, last), decision: decided(decider, by_id) })
+}
+
+fn force(edit db: State, id: Str, status: Status) {
+  _ = db.requests.update(id, request => { request.status = status })
 }
 
 table role_of(user_id: Str) -> Role {
@@ -40,4 +82,82 @@ test "only an editor changes a poem, and nobody removes one" {
   expect broken_by("ed", db => db.poems.put("tide", all_free)) is none
   expect broken_by(each("pia", "ann"), db => db.poems.put(each("tide", "new"), all_free)) == rule
   expect broken_by("ed", db => db.poems.remove("tide")) == rule
+}
+
+test "only an open request's status changes, so a grant is never widened" {
+  rule = "only an open request's status changes, so a grant is never widened"
+  user_id = each("ed", "pia", "ann")
+  expect broken_by(user_id, db => force(edit db, "held", granted(:editor, "ed", 1, each(3, 5))))
+    == rule
+  expect broken_by(user_id, db => force(edit db, "held", :waiting)) == rule
+  expect broken_by(user_id, db => db.requests.remove(each("held", "small"))) == rule
+  expect broken_by(user_id, db => db.requests.put("small", ask("ann", 3, 11))) == rule
+}
+
+const wrong_person = "a request is made, decided or withdrawn by the right person"
+
+test "a request begins as a waiting one, in its applicant's own name" {
+  expect broken_by("bo", db => db.requests.put("new", ask("bo", 1, 2))) is none
+  expect broken_by(each("bo", "ed"), db => db.requests.put("new", ask("ann", 1, 2))) == wrong_person
+
+  already_granted = Request { ..ask("bo", 1, 2), status: granted(:poet, "pia", 1, 2) }
+  expect broken_by("bo", db => db.requests.put("new", already_granted)) == wrong_person
+}
+
+test "each request has one decider, and one person who can withdraw it" {
+  (user_id, decider) = (each("ed", "pia", "raj", "ann"), each(Decider.editor, Decider.poet))
+  id = each("small", "large", "referred", "editor's")
+  is_theirs =
+    (id, user_id, decider) is ("small", "ed", :editor) | ("large" | "referred", "pia", :poet)
+  declined = Status.declined(decided(decider, user_id))
+  expect (broken_by(user_id, db => force(edit db, id, declined)) is none) == is_theirs
+
+  may_refer = id == "small" and user_id == "ed"
+  if id != "referred" {
+    expect (broken_by(user_id, db => force(edit db, id, :referred)) is none) == may_refer
+  }
+
+  is_applicant = user_id == if id == "editor's" { "ed" } else { "ann" }
+  withdrawn = Status.withdrawn(Moment.epoch())
+  expect (broken_by(user_id, db => force(edit db, id, withdrawn)) is none) == is_applicant
+}
+
+test "an editor can't trim a large request, take one back from the poet or sign as another" {
+  expect broken_by("ed", db => force(edit db, "large", granted(:editor, "ed", 4, 5)))
+    == wrong_person
+  expect broken_by("ed", db => force(edit db, "referred", :waiting)) == wrong_person
+  expect broken_by("ed", db => force(edit db, "small", granted(:editor, "al", 3, 10)))
+    == wrong_person
+}
+
+test "two grants in one change can't slip past the free share" {
+  expect broken_by("ed", db => force(edit db, "small", granted(:editor, "ed", 3, 10))) is none
+  expect broken_by("ed", db => force(edit db, "another", granted(:editor, "ed", 11, 12))) is none
+
+  both = broken_by("ed", db => {
+    force(edit db, "small", granted(:editor, "ed", 3, 10))
+    force(edit db, "another", granted(:editor, "ed", 11, 12))
+  })
+
+  expect both == "an editor's grant stays within the free share"
+}
+
+test "a grant has only lines that were asked for" {
+  rule = "a grant has only lines that were asked for"
+  expect broken_by("pia", db => force(edit db, "large", granted(:poet, "pia", 5, 11))) is none
+  expect broken_by("pia", db => force(edit db, "large", granted(:poet, "pia", 5, 12))) == rule
+}
+
+test "a request is for lines that its poem has" {
+  rule = "a request is for lines that its poem has"
+  expect broken_by("bo", db => db.requests.put("new", ask("bo", 39, 41))) == rule
+  expect broken_by("bo", db => db.requests.put("new", Request { ..ask("bo", 1, 1), poem_id: "x" }))
+    == rule
+  expect broken_by("ed", db => db.poems.put("tide", Poem { ..low_tide(), length: 12 })) is none
+  expect broken_by("ed", db => db.poems.put("tide", Poem { ..low_tide(), length: 11 })) == rule
+}
+
+test "a poem that's been asked for keeps its poet" {
+  rule = "a poem that's been asked for keeps its poet"
+  expect broken_by("ed", db => db.poems.put("tide", Poem { ..low_tide(), poet_id: "raj" })) == rule
 }

@@ -7,12 +7,30 @@ import server/backend { User }
 import server/members
 import server/saved_state { Tx }
 import server/store
-import ./records { Poem, UserName }
+import ../share/lines
+import ./records { Grant, Poem, Request, Status, UserName }
 import ./roles { Role }
 
+// The tables without `pub` can be read only in this module, so every query gets their rows from
+// access.stet.
 pub type State {
   pub names: store.Table<Text, UserName> = store.Table(),  // by user id
-  pub poems: store.Table<Text, Poem> = store.Table(),      // by id
+  pub poems: store.Table<Text, Poem> = store.Table(),  // by id
+  requests: store.Table<Text, Request, store.InMemory, RequestIndexes> = store.Table(),  // by id
+}
+
+data RequestIndexes {
+  applicant: store.Index<Text>,
+  poem: store.Index<Text>,
+  applicant_and_poem: store.Index<(Text, Text)>,
+}
+
+RequestIndexes is store.Indexes<Text, Request> {
+  fn add_keys(edit self, _id: Text, request: Request) {
+    @applicant.add(request.applicant_id)
+    @poem.add(request.poem_id)
+    @applicant_and_poem.add((request.applicant_id, request.poem_id))
+  }
 }
 
 pub State is store.Tables
@@ -32,4 +50,41 @@ pub fn State.name_of(self, user_id: Str) -> Text { @names.get(user_id) else "" }
 
 pub fn State.poem(self, id: Str) -> Poem {
   @poems.get(id) else fail calls.not_found("That poem isn't in the catalog.")
+}
+
+// The lines of a poem that an applicant has been granted. They're gathered from the grants each
+// time, so there's no running total to go wrong.
+fn State.lines_held(self, applicant_id: Str, poem_id: Str) -> Set<Int> {
+  claim every line: Int {
+    result.has(line) == @has_granted(applicant_id, poem_id, line)
+  }
+
+  var held = Set<Int>()
+  theirs = @requests.all_with_key(it => it.applicant_and_poem, (applicant_id, poem_id)).values()
+  for done, request in theirs {
+    invariant every line: Int {
+      held.has(line) == any seen in theirs[..done] { seen.grants(line) }
+    }
+
+    if request.status is :granted(grant) { held.add_all(grant.lines) }
+  }
+
+  held
+}
+
+spec fn State.has_granted(self, applicant_id: Str, poem_id: Str, line: Int) -> Bool {
+  any id: Text {
+    @requests.row(id) is some(request)
+      and request.applicant_id == applicant_id
+      and request.poem_id == poem_id
+      and request.grants(line)
+  }
+}
+
+fn State.is_asked_for(self, poem_id: Str) -> Bool { @requests.count_by(it => it.poem, poem_id) > 0 }
+
+// Returns 0 if nobody has asked for the poem.
+fn State.last_line_asked_for(self, poem_id: Str) -> Int {
+  for_poem = @requests.all_with_key(it => it.poem, poem_id).values()
+  for_poem.filter_map(request => request.lines.keys().max()).max() else 0
 }
