@@ -15,3 +15,97 @@ pub fn Viewer.is_editor(self) -> Bool { @role is :editor }
 pub fn Viewer.check_is_editor(self) {
   if not @is_editor() { fail calls.forbidden("Only an editor can do that.") }
 }
+
+// Someone who is no longer one of the press's poets loses sight of their poems' requests.
+pub fn Viewer.is_poet_of(self, poem: Poem) -> Bool {
+  @role is not :applicant and poem.poet_id == @id
+}
+
+pub fn Viewer.has_made(self, request: Request) -> Bool { request.applicant_id == @id }
+
+// ## Asking
+
+// Returns why they may not ask for lines of this poem, or none if they may.
+pub fn Viewer.ask_refusal(self, poem: Poem) -> Str? {
+  if @is_editor() { return "Editors can't make requests at their own desk." }
+  if poem.poet_id == @id { return "This is your own poem, so you don't need to ask." }
+  if not poem.is_open { return "The press isn't taking requests for this poem." }
+  none
+}
+
+pub fn State.own_requests(self, viewer: Viewer) -> List<Request> {
+  @requests.all_with_key(it => it.applicant, viewer.id).values()
+}
+
+// ## Seeing requests
+
+// A request that its viewer may see, with what's needed to judge it. `coverage` has the lines that
+// it asks for only while it's open.
+pub check Case {
+  pub readonly id: Text,
+  pub readonly request: Request,
+  pub readonly poem: Poem,
+  pub readonly coverage: Coverage,
+}
+
+// Every Case comes from here.
+fn State.find_case(self, viewer: Viewer, id: Str) -> Case? {
+  claim (result is not none)
+    == (@requests.row(id) is some(saved)
+      and @poems.row(saved.poem_id) is some(asked_for)
+      and (saved.applicant_id == viewer.id
+        or viewer.role is :editor
+        or (viewer.role is :poet and asked_for.poet_id == viewer.id)))
+
+  request = try @requests.get(id)
+  poem = try @poems.get(request.poem_id)
+  if not (viewer.has_made(request) or viewer.is_editor() or viewer.is_poet_of(poem)) { return none }
+
+  coverage = Coverage {
+    length: poem.length,
+    free_lines: poem.free_lines(),
+    held: @lines_held(request.applicant_id, request.poem_id),
+    asked: if request.is_open() { request.lines } else { Set() },
+  }
+
+  Case { id, request, poem, coverage }
+}
+
+// A stranger can't tell someone else's request from one that doesn't exist.
+pub fn State.case(self, viewer: Viewer, id: Str) -> Case {
+  @find_case(viewer, id) else fail calls.not_found("We can't find that request.")
+}
+
+// All that the viewer may see, oldest first.
+pub fn State.cases(self, viewer: Viewer) -> List<Case> {
+  ids = if viewer.role is :applicant {
+    @requests.all_with_key(it => it.applicant, viewer.id).keys()
+  } else {
+    @requests.all().keys()
+  }
+
+  ids.filter_map(id => @find_case(viewer, id))
+}
+
+// Returns who has to decide the request, or none if it's closed.
+pub fn Case.decider(self) -> Decider? {
+  match @request.status {
+    :waiting => if @coverage.is_within_share() { :editor } else { :poet }
+    :referred => :poet
+    else => none
+  }
+}
+
+// ## Acting on a request
+
+pub fn Viewer.withdraw_refusal(self, case: Case) -> Text? {
+  if not @has_made(case.request) { return "Only its applicant can withdraw a request." }
+  closed_reason(case.request.status)
+}
+
+table closed_reason(status: Status) -> Text? {
+  :waiting or :referred => none
+  :granted(_)           => "This request has already been granted, and a grant is final."
+  :declined(_)          => "This request has already been declined."
+  :withdrawn(_)         => "This request has been withdrawn."
+}

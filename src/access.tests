@@ -2,6 +2,7 @@ import server/access_test { Customer }
 import server/scenarios { anonymous }
 import server/two_worlds
 import ./account { joined, signed_in }
+import ./asking { asked }
 import ./main { play }
 import ./people { invited }
 import ./poems { listed }
@@ -14,6 +15,7 @@ test "each route keeps users apart" with scenarios {
     :shared("/_calls/account/join"),
     :shared("/_calls/reset/*"),
     :shared("/_calls/poems/list"),
+    :shared_input("/_calls/asking/ask", "poem_id"),
   ])
 }
 
@@ -39,7 +41,11 @@ fn set_up_users(name: Str) -> Customer {
   expect signed_out.post("/_calls/sign_out", "").status() == 204
   (poet, poet_id) = invited("poet-{name}", :poet)
   (leaver, leaver_id) = invited("left-{name}", :editor)
-  _ = listed(editor, "Ode {name}", poet_id)
+  poem_id = listed(editor, "Ode {name}", poet_id)
+  for lines in ["1-2", "3-4", "1-20", "21-40"] {
+    _ = asked(applicant, poem_id, lines, "Book {name}")
+  }
+
   Customer {
     people: [applicant, poet],
     staff: [copy editor],  // They may see every user's data.

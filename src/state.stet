@@ -7,8 +7,9 @@ import server/backend { User }
 import server/members
 import server/saved_state { Tx }
 import server/store
+import ../share/coverage { Coverage }
 import ../share/lines
-import ./records { Grant, Poem, Request, Status, UserName }
+import ./records { Decider, Grant, Poem, Request, Status, UserName }
 import ./roles { Role }
 
 // The tables without `pub` can be read only in this module, so every query gets their rows from
@@ -50,6 +51,14 @@ pub fn State.name_of(self, user_id: Str) -> Text { @names.get(user_id) else "" }
 
 pub fn State.poem(self, id: Str) -> Poem {
   @poems.get(id) else fail calls.not_found("That poem isn't in the catalog.")
+}
+
+pub fn State.add_request(edit self, id: Str, take request: Request) {
+  @requests.insert(id, request)
+}
+
+pub fn State.set_status(edit self, case: Case, take status: Status) {
+  @requests.put(case.id, Request { ..case.request, status })
 }
 
 // The lines of a poem that an applicant has been granted. They're gathered from the grants each

@@ -1,0 +1,56 @@
+// What an applicant does: ask for lines, and think better of it.
+import calls
+import server/backend { Tx }
+import ../share/lines
+import ./records { Note, Publication, Purpose, Request }
+import ./state { acting_as, State }
+
+// `lines` is as it was typed, such as "1-4, 9".
+pub data Application { lines: Text, purpose: Purpose, publication: Publication, details: Note = "" }
+
+// Requests can send mail to poets, so one account mustn't be able to make any number.
+const max_requests_a_day = 100
+
+// Returns the new request's id.
+export mutation ask(edit db: State, edit tx: Tx, poem_id: Text, application: Application) -> Text {
+  (applicant, poem) = (acting_as(tx), db.poem(poem_id))
+  if applicant.ask_refusal(poem) is some(reason) { fail calls.forbidden(reason) }
+
+  request = Request {
+    applicant_id: applicant.id,
+    poem_id,
+    lines: lines.read(application.lines, poem.length) catch e {
+      fail calls.invalid(e.message, field: "lines")
+    },
+    purpose: application.purpose,
+    publication: application.publication,
+    details: application.details,
+    asked_at: tx.now,
+  }
+
+  check_against_earlier(request, db.own_requests(applicant))
+  id = tx.new_id()
+  db.add_request(id, request)
+  id
+}
+
+fn check_against_earlier(request: Request, earlier: [Request]) {
+  if earlier.any(other => other.is_open() and asks_the_same(other, request)) {
+    fail calls.invalid("You've already made this request, and it's waiting for an answer.")
+  }
+
+  if earlier.count(other => other.asked_at > request.asked_at - 24h) >= max_requests_a_day {
+    fail calls.invalid("You've made {max_requests_a_day} requests in a day. Please go on tomorrow.")
+  }
+}
+
+fn asks_the_same(a: Request, b: Request) -> Bool {
+  a.poem_id == b.poem_id and a.lines == b.lines and a.publication == b.publication
+}
+
+export mutation withdraw(edit db: State, edit tx: Tx, id: Text) {
+  applicant = acting_as(tx)
+  case = db.case(applicant, id)
+  if applicant.withdraw_refusal(case) is some(reason) { fail calls.forbidden(reason) }
+  db.set_status(case, :withdrawn(tx.now))
+}

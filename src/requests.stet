@@ -1,0 +1,70 @@
+// Requests as the page shows them.
+import server/backend { User }
+import ../share/coverage { Coverage }
+import ./records { Purpose }
+import ./state { Case, reading_as, State, Viewer }
+
+pub type Stage = with_editor | with_poet | granted | granted_in_part | declined | withdrawn
+
+// `granted` is empty unless the request has been granted.
+pub data Summary {
+  key id: Text,
+  poem_id: Text,
+  title: Text,
+  poet: Text,
+  applicant: Text,
+  is_mine: Bool,
+  purpose: Purpose,
+  publication: Text,
+  asked: Set<Int>,
+  granted: Set<Int>,
+  asked_at: Moment,
+  stage: Stage,
+  coverage: Coverage,
+}
+
+pub fn summary(db: State, viewer: Viewer, case: Case) -> Summary {
+  request = case.request
+  Summary {
+    id: case.id,
+    poem_id: request.poem_id,
+    title: case.poem.title,
+    poet: db.name_of(case.poem.poet_id),
+    applicant: db.name_of(request.applicant_id),
+    is_mine: viewer.has_made(request),
+    purpose: request.purpose,
+    publication: request.publication,
+    asked: request.lines,
+    granted: if request.status is :granted(grant) { grant.lines } else { Set() },
+    asked_at: request.asked_at,
+    stage: stage_of(case),
+    coverage: case.coverage,
+  }
+}
+
+pub fn stage_of(case: Case) -> Stage {
+  match case.request.status {
+    :waiting | :referred => if case.decider() is some(:editor) { :with_editor } else { :with_poet }
+    :granted(grant) => if grant.lines == case.request.lines { :granted } else { :granted_in_part }
+    :declined(_) => :declined
+    :withdrawn(_) => :withdrawn
+  }
+}
+
+// Gives every request that the user may see, newest first.
+export query list(user: User, db: State) -> List<Summary> {
+  viewer = reading_as(user)
+  db.cases(viewer).reversed().map(case => summary(db, viewer, case))
+}
+
+pub data Detail { summary: Summary, details: Text, may_withdraw: Bool }
+
+export query one(user: User, db: State, id: Text) -> Detail {
+  viewer = reading_as(user)
+  case = db.case(viewer, id)
+  Detail {
+    summary: summary(db, viewer, case),
+    details: case.request.details,
+    may_withdraw: viewer.withdraw_refusal(case) is none,
+  }
+}
