@@ -98,6 +98,35 @@ pub fn Case.decider(self) -> Decider? {
 
 // ## Acting on a request
 
+// Returns why they may not grant or decline this request, or none if they may. The page asks this
+// too, so it offers only what the server would allow.
+pub fn Viewer.decide_refusal(self, case: Case) -> Text? {
+  // Whoever's turn it is can always decide, so no request is stuck by a slip here.
+  claim (result is none)
+    == (case.request.applicant_id != @id and match case.decider() {
+      some(:editor) => @role is :editor
+      some(:poet) => @role is not :applicant and case.poem.poet_id == @id
+      none => false
+    })
+
+  if closed_reason(case.request.status) is some(reason) { return reason }
+  if @has_made(case.request) { return "You can't decide your own request." }
+  if case.decider() is some(:editor) {
+    if @is_editor() { return none }
+    return "This request is within the free share, so it's for the editor to decide."
+  }
+
+  if @is_poet_of(case.poem) { return none }
+  if case.request.status is :referred { return "This request has been passed to the poet." }
+  total = case.coverage.total().with_noun("line", "lines")
+  "With any earlier grants this comes to {total}, which is over the free share, so it's for the poet to decide."
+}
+
+pub fn Viewer.refer_refusal(self, case: Case) -> Text? {
+  if case.decider() is some(:poet) { return "This request is already with the poet." }
+  @decide_refusal(case)
+}
+
 pub fn Viewer.withdraw_refusal(self, case: Case) -> Text? {
   if not @has_made(case.request) { return "Only its applicant can withdraw a request." }
   closed_reason(case.request.status)

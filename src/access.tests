@@ -3,6 +3,7 @@ import server/scenarios { anonymous }
 import server/two_worlds
 import ./account { joined, signed_in }
 import ./asking { asked }
+import ./deciding { grant_lines, seen_by }
 import ./main { play }
 import ./people { invited }
 import ./poems { listed }
@@ -42,15 +43,17 @@ fn set_up_users(name: Str) -> Customer {
   (poet, poet_id) = invited("poet-{name}", :poet)
   (leaver, leaver_id) = invited("left-{name}", :editor)
   poem_id = listed(editor, "Ode {name}", poet_id)
-  for lines in ["1-2", "3-4", "1-20", "21-40"] {
+  for lines in ["1-2", "3-4", "5-6", "1-20", "21-40"] {
     _ = asked(applicant, poem_id, lines, "Book {name}")
   }
 
+  poet.send(Server.deciding.decline(seen_by(poet, asked(applicant, poem_id, "1-40")), "No {name}"))
+  grant_lines(poet, asked(applicant, listed(editor, "Elegy {name}", poet_id), "1-30"), "1-30")
   Customer {
-    people: [applicant, poet],
+    people: [poet, copy applicant],
     staff: [copy editor],  // They may see every user's data.
-    staff_only: ["/_calls/people/*", "/_calls/poems/add"],
-    refused: [(signed_out, "/_calls/account/me")],
+    staff_only: ["/_calls/people/*", "/_calls/poems/add", "/_calls/deciding/refer"],
+    refused: [(signed_out, "/_calls/account/me"), (copy applicant, "/_calls/deciding/*")],
     leavers: [(leaver, editor.new_call(Server.people.set_disabled(leaver_id, true)))],
   }
 }

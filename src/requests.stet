@@ -1,7 +1,7 @@
 // Requests as the page shows them.
 import server/backend { User }
 import ../share/coverage { Coverage }
-import ./records { Purpose }
+import ./records { Decider, Decision, Purpose }
 import ./state { Case, reading_as, State, Viewer }
 
 pub type Stage = with_editor | with_poet | granted | granted_in_part | declined | withdrawn
@@ -21,6 +21,7 @@ pub data Summary {
   asked_at: Moment,
   stage: Stage,
   coverage: Coverage,
+  may_decide: Bool,
 }
 
 pub fn summary(db: State, viewer: Viewer, case: Case) -> Summary {
@@ -39,6 +40,7 @@ pub fn summary(db: State, viewer: Viewer, case: Case) -> Summary {
     asked_at: request.asked_at,
     stage: stage_of(case),
     coverage: case.coverage,
+    may_decide: viewer.decide_refusal(case) is none,
   }
 }
 
@@ -57,14 +59,41 @@ export query list(user: User, db: State) -> List<Summary> {
   db.cases(viewer).reversed().map(case => summary(db, viewer, case))
 }
 
-pub data Detail { summary: Summary, details: Text, may_withdraw: Bool }
+// All that a decision depends on. The page sends back the Terms that it showed, and the decision is
+// refused if they've changed, as when another of the applicant's requests has been granted.
+pub data Terms { id: Text, stage: Stage, coverage: Coverage }
+
+pub fn terms_of(case: Case) -> Terms {
+  Terms { id: case.id, stage: stage_of(case), coverage: case.coverage }
+}
+
+pub data Answer { decider: Decider, name: Text, at: Moment, note: Text, free_lines: Int }
+
+fn answer(db: State, decision: Decision) -> Answer {
+  Decision { decider, by_id, at, note, free_lines } = decision
+  Answer { decider, name: db.name_of(by_id), at, note, free_lines }
+}
+
+pub data Detail {
+  summary: Summary,
+  terms: Terms,
+  collection: Text,
+  details: Text,
+  answer: Answer?,
+  may_refer: Bool,
+  may_withdraw: Bool,
+}
 
 export query one(user: User, db: State, id: Text) -> Detail {
   viewer = reading_as(user)
   case = db.case(viewer, id)
   Detail {
     summary: summary(db, viewer, case),
+    terms: terms_of(case),
+    collection: case.poem.collection,
     details: case.request.details,
+    answer: case.request.decision().map(decision => answer(db, decision)),
+    may_refer: viewer.refer_refusal(case) is none,
     may_withdraw: viewer.withdraw_refusal(case) is none,
   }
 }

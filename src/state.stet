@@ -61,6 +61,25 @@ pub fn State.set_status(edit self, case: Case, take status: Status) {
   @requests.put(case.id, Request { ..case.request, status })
 }
 
+// Returns how many lines of the poem the applicant now holds.
+pub fn State.save_grant(edit self, case: Case, take grant: Grant) -> Int {
+  @set_status(case, :granted(grant))
+  held = @lines_held(case.request.applicant_id, case.request.poem_id)
+
+  // This is the step that the proof of the free share needs. They hold no more lines than were
+  // counted in choosing who decides.
+  proof no_larger(held, case.coverage.held.union(case.request.lines))
+  held.size
+}
+
+proof fn no_larger(some_lines: Set<Int>, all_lines: Set<Int>) {
+  claim if all_lines.has_all(some_lines) { some_lines.size <= all_lines.size }
+
+  if all_lines.has_all(some_lines) {
+    pigeonhole(some_lines.keys(), line => line, all_lines.keys())
+  }
+}
+
 // The lines of a poem that an applicant has been granted. They're gathered from the grants each
 // time, so there's no running total to go wrong.
 fn State.lines_held(self, applicant_id: Str, poem_id: Str) -> Set<Int> {

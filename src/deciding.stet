@@ -1,0 +1,67 @@
+// Granting and declining, which the editor does within the free share and the poet beyond it. Each
+// mutation is one transaction, so it judges by every grant that was made before it.
+import calls { Seen }
+import server/backend { Tx }
+import ../share/lines
+import ./records { Decision, Grant, Note }
+import ./requests { Terms, terms_of }
+import ./state { acting_as, Case, State }
+
+// `granted` is as it was typed, and may leave out some of the lines that were asked for. Returns
+// how many lines of the poem the applicant now holds.
+export mutation grant(
+  edit db: State,
+  edit tx: Tx,
+  seen: Seen<Terms>,
+  granted: Text,
+  note: Note,
+) -> Int {
+  case = case_to_decide(db, tx, seen)
+  chosen = lines.read(granted, case.poem.length) catch e {
+    fail calls.invalid(e.message, field: "granted")
+  }
+
+  if not case.request.lines.has_all(chosen) {
+    extra = lines.phrase(chosen.difference(case.request.lines))
+    fail calls.invalid("The request doesn't ask for {extra}.", field: "granted")
+  }
+
+  db.save_grant(case, Grant { lines: chosen, decision: decision(tx, case, note) })
+}
+
+export mutation decline(edit db: State, edit tx: Tx, seen: Seen<Terms>, note: Note) {
+  case = case_to_decide(db, tx, seen)
+  if note.is_blank() {
+    fail calls.invalid("Give the applicant a word of explanation.", field: "note")
+  }
+
+  db.set_status(case, :declined(decision(tx, case, note)))
+}
+
+// For a request that's within the share, but whose use the poet should judge.
+export mutation refer(edit db: State, edit tx: Tx, seen: Seen<Terms>) {
+  editor = acting_as(tx)
+  editor.check_is_editor()
+  case = db.case(editor, seen.value.id)
+  if editor.refer_refusal(case) is some(reason) { fail calls.forbidden(reason) }
+  seen.check_unchanged(terms_of(case))
+  db.set_status(case, :referred)
+}
+
+fn case_to_decide(db: State, tx: Tx, seen: Seen<Terms>) -> Case {
+  decider = acting_as(tx)
+  case = db.case(decider, seen.value.id)
+  if decider.decide_refusal(case) is some(reason) { fail calls.forbidden(reason) }
+  seen.check_unchanged(terms_of(case))
+  case
+}
+
+fn decision(tx: Tx, case: Case, note: Note) -> Decision {
+  Decision {
+    decider: case.decider() else panic("only an open request is decided"),
+    by_id: tx.user_id,
+    at: tx.now,
+    note,
+    free_lines: case.coverage.free_lines,
+  }
+}

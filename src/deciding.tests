@@ -1,0 +1,178 @@
+import tasks
+import server/scenarios { TestClient, kill, start }
+import ./asking { asked, open_press, Press, stage }
+import ./account { joined }
+import ./main { play }
+import ./people { invited }
+import ./poems { listed }
+
+pub fn seen_by(who: TestClient, id: Str) -> Seen<Terms> {
+  Seen.of(who.send(Server.requests.one(id)).terms)
+}
+
+pub fn grant_lines(who: TestClient, id: Str, typed: Str, note: Note = "") {
+  _ = who.send(Server.deciding.grant(seen_by(who, id), typed, note))
+}
+
+// The lines that this request's applicant holds of its poem.
+fn held(who: TestClient, id: Str) -> Text { lines.write(seen_by(who, id).value.coverage.held) }
+
+test "small requests add up, and the one that passes the share goes to the poet" with scenarios {
+  play(() => {
+    Press { editor, pia, ann, poem_id, .. } = open_press()
+    for typed in ["1-4", "3-8", "1-8", "9-10"] {
+      grant_lines(editor, asked(ann, poem_id, typed), typed)
+    }
+
+    eleventh = asked(ann, poem_id, "11")
+    expect held(ann, eleventh) == "1–10" and stage(ann, eleventh) is :with_poet
+    expect grant_lines(editor, eleventh, "11") fails e and e.message.contains("comes to 11 lines")
+    grant_lines(pia, eleventh, "11")
+    expect held(ann, eleventh) == "1–11"
+    expect stage(ann, asked(ann, poem_id, "1")) is :with_poet
+  })
+}
+
+test "only this applicant's grants of this poem count" with scenarios {
+  play(() => {
+    Press { editor, pia_id, ann, poem_id, .. } = open_press()
+    grant_lines(editor, asked(joined("bo"), poem_id, "11-20"), "11-20")
+    grant_lines(editor, asked(ann, listed(editor, "High Tide", pia_id), "11-20"), "11-20")
+    editor.send(Server.deciding.decline(seen_by(editor, asked(ann, poem_id, "21-25")), "No."))
+    ann.send(Server.asking.withdraw(asked(ann, poem_id, "26-30")))
+    _ = asked(ann, poem_id, "31-40")
+
+    id = asked(ann, poem_id, "1-10")
+    expect held(ann, id) == "" and stage(ann, id) is :with_editor
+  })
+}
+
+test "of four requests granted at once, only one fits in the share" with scenarios {
+  play(() => {
+    simulate(only: [], () => {
+      Press { editor, ann, poem_id, .. } = open_press()
+      editors = [editor, invited("al", :editor).0]
+      passages = ["1-6", "11-16", "21-26", "31-36"]
+      ids = passages.map(typed => asked(ann, poem_id, typed))
+      seen = ids.map(id => seen_by(ann, id))
+      replies = tasks.map_index(4, i => {
+        editors[i % 2].post_call(Server.deciding.grant(seen[i], passages[i], ""))
+      })
+
+      expect replies.map(reply => reply.status()).sorted() == [200, 403, 403, 403]
+      expect ids.count(id => stage(ann, id) is :with_poet) == 3
+      expect seen_by(ann, ids[0]).value.coverage.held.size == 6
+    })
+  })
+}
+
+test "a request that's granted and withdrawn at once ends one way" with scenarios {
+  play(() => {
+    simulate(only: [], () => {
+      Press { editor, ann, poem_id, .. } = open_press()
+      id = asked(ann, poem_id, "1-4")
+      granting = Server.deciding.grant(seen_by(editor, id), "1-4", "")
+      replies = tasks.map_index(2, i => {
+        if i == 0 { editor.post_call(granting) } else { ann.post_call(Server.asking.withdraw(id)) }
+      })
+
+      statuses = replies.map(reply => reply.status())
+      expect statuses == if stage(ann, id) is :granted { [200, 403] } else { [403, 200] }
+    })
+  })
+}
+
+test "a request is decided only by whoever it's with" with scenarios {
+  play(() => {
+    Press { editor, pia, ann, poem_id, .. } = open_press()
+    (small, large, (raj, _)) =
+      (asked(ann, poem_id, "1"), asked(ann, poem_id, "1-11"), invited("raj", :poet))
+    for (who, id) in [(copy pia, small), (copy ann, small), (editor, large), (copy ann, large)] {
+      expect not who.send(Server.requests.one(id)).summary.may_decide
+      expect grant_lines(who, id, "1") fails e and e.kind is :forbidden
+      expect who.send(Server.deciding.decline(seen_by(who, id), "No.")) fails e
+        and e.kind is :forbidden
+    }
+
+    expect raj.send(Server.deciding.grant(seen_by(pia, large), "1", "")) fails e
+      and e.kind is :not_found
+  })
+}
+
+test "an applicant who becomes an editor can't decide their own request" with scenarios {
+  play(() => {
+    (Press { editor, poem_id, .. }, (al, al_id)) = (open_press(), invited("al"))
+    id = asked(al, poem_id, "1-4")
+    editor.send(Server.people.set_role(al_id, :editor))
+    expect grant_lines(al, id, "1-4") fails e and e.message == "You can't decide your own request."
+  })
+}
+
+test "the editor can pass a small request to the poet, and can't then decide it" with scenarios {
+  play(() => {
+    Press { editor, pia, ann, poem_id, .. } = open_press()
+    id = asked(ann, poem_id, "1-4")
+    expect pia.send(Server.deciding.refer(seen_by(pia, id))) fails e and e.kind is :forbidden
+    editor.send(Server.deciding.refer(seen_by(editor, id)))
+    expect grant_lines(editor, id, "1-4") fails e and e.message.contains("passed to the poet")
+    expect editor.send(Server.deciding.refer(seen_by(editor, id))) fails e
+      and e.message.contains("already with the poet")
+    grant_lines(pia, id, "1-4")
+  })
+}
+
+test "a grant can leave lines out, but can't add any, then or later" with scenarios {
+  play(() => {
+    Press { editor, pia, ann, poem_id, .. } = open_press()
+    id = asked(ann, poem_id, "1-20")
+    before = seen_by(pia, id)
+    expect grant_lines(pia, id, "1-22") fails e
+      and e.message == "The request doesn't ask for lines 21–22."
+    expect grant_lines(pia, id, "") fails e and e.message == "Choose at least one line."
+    grant_lines(pia, id, "1-8")
+    kill()
+    start([])
+
+    for who in [pia, editor] {
+      expect who.send(Server.deciding.grant(before, "1-20", "")) fails e
+        and e.message.contains("a grant is final")
+    }
+
+    expect ann.send(Server.asking.withdraw(id)) fails e and e.message.contains("a grant is final")
+    expect stage(ann, id) is :granted_in_part and held(ann, id) == "1–8"
+  })
+}
+
+test "a poet who was shown half the poem doesn't grant all of it" with scenarios {
+  play(() => {
+    Press { pia, ann, poem_id, .. } = open_press()
+    (first_half, second_half) = (asked(ann, poem_id, "1-20"), asked(ann, poem_id, "21-40"))
+    earlier = seen_by(pia, second_half)
+    grant_lines(pia, first_half, "1-20")
+    expect pia.send(Server.deciding.grant(earlier, "21-40", "")) fails e
+      and e.code == "changed_elsewhere"
+  })
+}
+
+test "a refusal needs a note, which the applicant sees" with scenarios {
+  play(() => {
+    Press { pia, ann, poem_id, .. } = open_press()
+    id = asked(ann, poem_id, "1-40")
+    expect pia.send(Server.deciding.decline(seen_by(pia, id), " ")) fails e and e.field == "note"
+    pia.send(Server.deciding.decline(seen_by(pia, id), "Not the whole poem."))
+    answer = ann.send(Server.requests.one(id)).answer else panic("it was answered")
+    expect (answer.decider, answer.name, answer.note) == (:poet, "pia", "Not the whole poem.")
+  })
+}
+
+test "a grant is saved once, even if the server crashes or its disk fails" with scenarios {
+  play(() => {
+    Press { editor, ann, poem_id, .. } = open_press()
+    id = asked(ann, poem_id, "1-6")
+    granting = Server.deciding.grant(seen_by(editor, id), "1-6", "")
+    same_call = editor.with_header("idempotency-key", "k1")
+    _ = simulate(() => same_call.post_call(granting))
+    expect same_call.send(granting) == 6
+    expect held(ann, id) == "1–6" and stage(ann, asked(ann, poem_id, "7-11")) is :with_poet
+  })
+}
