@@ -138,3 +138,22 @@ table closed_reason(status: Status) -> Text? {
   :declined(_)          => "This request has already been declined."
   :withdrawn(_)         => "This request has been withdrawn."
 }
+
+// ## Comments
+
+pub fn Viewer.may_discuss(self, case: Case) -> Bool {
+  not @has_made(case.request) and (@is_editor() or @is_poet_of(case.poem))
+}
+
+// Returns none to anyone who isn't in on the conversation. main.stet claims that no other code can
+// look inside a comment.
+pub fn State.comments_on(self, viewer: Viewer, case: Case) -> List<Comment>? {
+  claim if result is not none {
+    viewer.id != case.request.applicant_id
+      and (viewer.role is :editor or viewer.id == case.poem.poet_id)
+  }
+
+  if not viewer.may_discuss(case) { return none }
+  reader = private_rows.read_as(case.poem.poet_id)
+  @comments.all().under(case.id).values().filter_map(stored => copy stored.read(reader))
+}

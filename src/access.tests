@@ -2,11 +2,12 @@ import server/access_test { Customer }
 import server/scenarios { anonymous }
 import server/two_worlds
 import ./account { joined, signed_in }
-import ./asking { asked }
+import ./asking { Application, asked, open_press, Press }
 import ./deciding { grant_lines, seen_by }
 import ./main { play }
 import ./people { invited }
 import ./poems { listed }
+import ./comments
 
 // This fails if a user can see or change what's another's, or use what's only for editors. It
 // finds each export by itself, so what's meant for everyone has to be listed here.
@@ -35,6 +36,36 @@ test "only editors can tell what a member's email address is" with scenarios {
   })
 }
 
+test "neither the applicant nor another poet can tell that there's a comment" with scenarios {
+  set_time_limit(5m)
+  two_worlds.run(play, worlds => {
+    (Press { editor, pia, ann, poem_id, .. }, (raj, _)) = (open_press(), invited("raj", :poet))
+    id = asked(ann, poem_id, "1-20")
+    _ = worlds.secretly(
+      owner: editor,
+      outsiders: [copy ann, raj],
+      () => pia.post_call(Server.comments.add(id, "I didn't care for her last book.")),
+    )
+
+    grant_lines(pia, id, "1-12")
+  })
+}
+
+test "neither another poet nor another applicant can tell that there's a request" with scenarios {
+  set_time_limit(5m)
+  two_worlds.run(play, worlds => {
+    (Press { pia, ann, poem_id, .. }, (raj, _), bo) =
+      (open_press(), invited("raj", :poet), joined("bo"))
+    _ = asked(bo, poem_id, "1-4")
+    application = Application { lines: "1-20", purpose: :anthology, publication: "Sea Poems" }
+    _ = worlds.secretly(
+      owner: pia,
+      outsiders: [raj, bo],
+      () => ann.post_call(Server.asking.ask(poem_id, application)),
+    )
+  })
+}
+
 // This is called for each of two users, on one server. If the test can't make an export work, it
 // prints a line to add here, and a release waits for that.
 fn set_up_users(name: Str) -> Customer {
@@ -47,13 +78,18 @@ fn set_up_users(name: Str) -> Customer {
     _ = asked(applicant, poem_id, lines, "Book {name}")
   }
 
-  poet.send(Server.deciding.decline(seen_by(poet, asked(applicant, poem_id, "1-40")), "No {name}"))
+  poet.send(Server.comments.add(asked(applicant, poem_id, "2-40"), "Hm {name}"))
   grant_lines(poet, asked(applicant, listed(editor, "Elegy {name}", poet_id), "1-30"), "1-30")
+  too_much = seen_by(poet, asked(applicant, poem_id, "1-40"))
+  poet.send(Server.deciding.decline(too_much, "No {name}"))
   Customer {
     people: [poet, copy applicant],
     staff: [copy editor],  // They may see every user's data.
     staff_only: ["/_calls/people/*", "/_calls/poems/add", "/_calls/deciding/refer"],
-    refused: [(signed_out, "/_calls/account/me"), (copy applicant, "/_calls/deciding/*")],
+    refused: [
+      (signed_out, "/_calls/account/me"),
+      (copy applicant, "/_calls/deciding/* /_calls/comments/add"),
+    ],
     leavers: [(leaver, editor.new_call(Server.people.set_disabled(leaver_id, true)))],
   }
 }

@@ -6,7 +6,8 @@ import ./state { Case, reading_as, State, Viewer }
 
 pub type Stage = with_editor | with_poet | granted | granted_in_part | declined | withdrawn
 
-// `granted` is empty unless the request has been granted.
+// `granted` is empty unless the request has been granted, and `comment_count` is of those that the
+// user may read.
 pub data Summary {
   key id: Text,
   poem_id: Text,
@@ -22,6 +23,7 @@ pub data Summary {
   stage: Stage,
   coverage: Coverage,
   may_decide: Bool,
+  comment_count: Int,
 }
 
 pub fn summary(db: State, viewer: Viewer, case: Case) -> Summary {
@@ -41,6 +43,7 @@ pub fn summary(db: State, viewer: Viewer, case: Case) -> Summary {
     stage: stage_of(case),
     coverage: case.coverage,
     may_decide: viewer.decide_refusal(case) is none,
+    comment_count: db.comments_on(viewer, case)?.size else 0,
   }
 }
 

@@ -4,6 +4,7 @@ import server/http
 import ./account
 import ./account_mail
 import ./asking
+import ./comments
 import ./deciding
 import ./people
 import ./poems
@@ -22,6 +23,7 @@ pub fn config() -> http.Config {
 pub fn add(edit router: backend.Router) {
   account.add_routes(edit router)
   asking.add_routes(edit router)
+  comments.add_routes(edit router)
   deciding.add_routes(edit router)
   people.add_routes(edit router)
   poems.add_routes(edit router)

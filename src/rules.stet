@@ -9,7 +9,8 @@ pub State is saved_state.Stored {
   staff_role = Role.editor.rank()
 
   fn rules(before: State, after: State, edit tx: Tx) {
-    State { names, poems, requests } = after  // A new table won't compile until it's listed here.
+    // A new table won't compile until it's listed here.
+    State { names, poems, requests, comments } = after
     is_editor = tx.role >= Role.editor.rank()
 
     only_own_name = names.all_changes(before.names, (id, _, _) => id == tx.user_id)
@@ -63,6 +64,19 @@ pub State is saved_state.Stored {
 
     kept_poets = tx.keeps_rule("a poem that's been asked for keeps its poet", same_poet)
     proved require kept_poets
+
+    only_insiders = comments.all_changes(before.comments, (key, old_comment, new_comment) => {
+      request = requests.get(key.0) else return false
+      poet_id = poems.get(request.poem_id)?.poet_id else return false
+      is_insider = tx.user_id != request.applicant_id and (is_editor or tx.user_id == poet_id)
+      is_insider and old_comment is none and new_comment?.owner == poet_id
+    })
+
+    kept_comments = tx.keeps_rule(
+      "only the poet and the editors add comments, and nobody changes one",
+      only_insiders,
+    )
+    proved require kept_comments
   }
 
   // A new release also tests these on the rows that it starts with.

@@ -21,6 +21,7 @@ fn sample_state() -> State {
   sample.requests.insert("large", ask("ann", 4, 11))
   sample.requests.insert("referred", Request { ..ask("ann", 5, 5), status: :referred })
   sample.requests.insert("editor's", ask("ed", 1, 2))
+  comment_on(edit sample, "large", 0, "pia")
   sample
 }
 
@@ -48,6 +49,11 @@ fn decided(decider: Decider, by_id: Str) -> Decision {
 
 fn granted(decider: Decider, by_id: Str, first: Int, last: Int) -> Status {
   :granted(Grant { lines: span(first, last), decision: decided(decider, by_id) })
+}
+
+fn comment_on(edit db: State, id: Str, position: Int, owner: Str) {
+  comment = Comment { author_id: owner, text: "Hm.", at: Moment.epoch() }
+  db.comments.put((id, position), Private(owner, comment))
 }
 
 fn force(edit db: State, id: Str, status: Status) {
@@ -160,4 +166,13 @@ test "a request is for lines that its poem has" {
 test "a poem that's been asked for keeps its poet" {
   rule = "a poem that's been asked for keeps its poet"
   expect broken_by("ed", db => db.poems.put("tide", Poem { ..low_tide(), poet_id: "raj" })) == rule
+}
+
+test "only the poet and the editors add comments, and nobody changes one" {
+  rule = "only the poet and the editors add comments, and nobody changes one"
+  expect broken_by(each("ed", "pia"), db => comment_on(edit db, "large", 1, "pia")) is none
+  expect broken_by(each("ann", "raj"), db => comment_on(edit db, "large", 1, "pia")) == rule
+  expect broken_by("ed", db => comment_on(edit db, "editor's", 0, "pia")) == rule
+  expect broken_by("pia", db => comment_on(edit db, "large", 1, "ann")) == rule
+  expect broken_by(each("ed", "pia"), db => db.comments.remove(("large", 0))) == rule
 }

@@ -5,11 +5,12 @@ part access, rules
 import calls
 import server/backend { User }
 import server/members
+import server/private_rows { Private }
 import server/saved_state { Tx }
 import server/store
 import ../share/coverage { Coverage }
 import ../share/lines
-import ./records { Decider, Grant, Poem, Request, Status, UserName }
+import ./records { Comment, Decider, Grant, Poem, Request, Status, UserName }
 import ./roles { Role }
 
 // The tables without `pub` can be read only in this module, so every query gets their rows from
@@ -18,6 +19,10 @@ pub type State {
   pub names: store.Table<Text, UserName> = store.Table(),  // by user id
   pub poems: store.Table<Text, Poem> = store.Table(),  // by id
   requests: store.Table<Text, Request, store.InMemory, RequestIndexes> = store.Table(),  // by id
+
+  // By request and position, and owned by the poet. They take no ids, since a gap in those would
+  // show an applicant that something had been written.
+  comments: store.Table<(Text, Int), Private<Comment>> = store.Table(),
 }
 
 data RequestIndexes {
@@ -59,6 +64,11 @@ pub fn State.add_request(edit self, id: Str, take request: Request) {
 
 pub fn State.set_status(edit self, case: Case, take status: Status) {
   @requests.put(case.id, Request { ..case.request, status })
+}
+
+pub fn State.add_comment(edit self, case: Case, take comment: Comment) {
+  position = @comments.count_under(case.id)
+  @comments.insert((case.id, position), Private(case.poem.poet_id, comment))
 }
 
 // Returns how many lines of the poem the applicant now holds.
