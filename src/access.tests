@@ -17,6 +17,7 @@ test "each route keeps users apart" with scenarios {
     :shared("/_calls/account/join"),
     :shared("/_calls/reset/*"),
     :shared("/_calls/poems/list"),
+    :shared("/_calls/poems/one"),
     :shared_input("/_calls/asking/ask", "poem_id"),
   ])
 }
@@ -85,7 +86,10 @@ fn set_up_users(name: Str) -> Customer {
   Customer {
     people: [poet, copy applicant],
     staff: [copy editor],  // They may see every user's data.
-    staff_only: ["/_calls/people/*", "/_calls/poems/add", "/_calls/deciding/refer"],
+    staff_only: [
+      "/_calls/people/*", "/_calls/poems/add", "/_calls/poems/update", "/_calls/poems/poets",
+      "/_calls/deciding/refer",
+    ],
     refused: [
       (signed_out, "/_calls/account/me"),
       (copy applicant, "/_calls/deciding/* /_calls/comments/add"),

@@ -1,11 +1,12 @@
 // The catalog of poems, which the editors keep and everyone can read.
-import calls
+import calls { Edit }
 import unicode
-import server/backend { Tx, User }
+import server/backend { Staff, Tx, User }
+import server/members { Member }
 import ../share/free_share { Length, Percent }
 import ./records { Collection, Poem, Title }
 import ./roles
-import ./state { acting_as, State }
+import ./state { acting_as, database, reading_as, State }
 
 // What an editor enters for a poem.
 pub data Details {
@@ -29,7 +30,7 @@ fn Details.to_poem(self) -> Poem {
   Poem { title, collection, poet_id, length, free_percent, is_open }
 }
 
-pub fn listing(db: State, id: Str, poem: Poem) -> Listing {
+fn listing(db: State, id: Str, poem: Poem) -> Listing {
   Listing {
     id,
     details: Details(poem),
@@ -42,6 +43,27 @@ export query list(_user: User, db: State) -> List<Listing> {
   db.poems.all().map(row => listing(db, row.key(), row.value()))
 }
 
+// `ask_refusal` says why the user can't ask for its lines, if they can't.
+pub data Entry { listing: Listing, ask_refusal: Text?, sees_all_requests: Bool, may_edit: Bool }
+
+export query one(user: User, db: State, id: Text) -> Entry {
+  (viewer, poem) = (reading_as(user), db.poem(id))
+  Entry {
+    listing: listing(db, id, poem),
+    ask_refusal: viewer.ask_refusal(poem).map(reason => Text(reason)),
+    sees_all_requests: viewer.is_editor() or viewer.is_poet_of(poem),
+    may_edit: viewer.is_editor(),
+  }
+}
+
+pub data Poet { key id: Text, name: Text, email: Text }
+
+// Those whose poems can be listed, including any who haven't accepted their invitation yet.
+export query poets(_: Staff) -> List<Poet> {
+  writers = database.members().list().items.filter(member => can_be_poet(member))
+  writers.map(it => Poet { id: it.id, name: database.state().name_of(it.id), email: it.name })
+}
+
 // Returns the new poem's id.
 export mutation add(edit db: State, edit tx: Tx, details: Details) -> Text {
   acting_as(tx).check_is_editor()
@@ -52,11 +74,38 @@ export mutation add(edit db: State, edit tx: Tx, details: Details) -> Text {
   id
 }
 
-fn check_poet(tx: Tx, poet_id: Str) {
-  if tx.members.get(poet_id) is some(poet) and roles.with_rank(poet.role) is not :applicant {
-    return
+export mutation update(edit db: State, edit tx: Tx, id: Text, change: Edit<Details>) -> Details {
+  acting_as(tx).check_is_editor()
+  saved = db.poem(id)
+  details = change.over(Details(saved))
+  if details.poet_id != saved.poet_id {
+    if db.is_asked_for(id) {
+      fail calls.invalid(
+        "This poem has been asked for, so its poet can't change.",
+        field: "poet_id",
+      )
+    }
+
+    check_poet(tx, details.poet_id)
   }
 
+  last_line = db.last_line_asked_for(id)
+  if details.length < last_line {
+    fail calls.invalid("Someone has asked for line {last_line} of this poem.", field: "length")
+  }
+
+  check_not_listed(db, id, details)
+  db.poems.put(id, details.to_poem())
+  details
+}
+
+// At a small press, an editor may be one of its poets too.
+fn can_be_poet(member: Member) -> Bool {
+  not member.disabled and roles.with_rank(member.role) is not :applicant
+}
+
+fn check_poet(tx: Tx, poet_id: Str) {
+  if tx.members.get(poet_id) is some(member) and can_be_poet(member) { return }
   fail calls.invalid("Choose one of the press's poets.", field: "poet_id")
 }
 

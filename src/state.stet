@@ -54,6 +54,10 @@ pub const store_options: saved_state.Options = saved_state.Options {
 
 pub fn State.name_of(self, user_id: Str) -> Text { @names.get(user_id) else "" }
 
+pub fn State.has_poems(self, poet_id: Str) -> Bool {
+  @poems.all().values().any(poem => poem.poet_id == poet_id)
+}
+
 pub fn State.poem(self, id: Str) -> Poem {
   @poems.get(id) else fail calls.not_found("That poem isn't in the catalog.")
 }
@@ -119,10 +123,12 @@ spec fn State.has_granted(self, applicant_id: Str, poem_id: Str, line: Int) -> B
   }
 }
 
-fn State.is_asked_for(self, poem_id: Str) -> Bool { @requests.count_by(it => it.poem, poem_id) > 0 }
+pub fn State.is_asked_for(self, poem_id: Str) -> Bool {
+  @requests.count_by(it => it.poem, poem_id) > 0
+}
 
 // Returns 0 if nobody has asked for the poem.
-fn State.last_line_asked_for(self, poem_id: Str) -> Int {
+pub fn State.last_line_asked_for(self, poem_id: Str) -> Int {
   for_poem = @requests.all_with_key(it => it.poem, poem_id).values()
   for_poem.filter_map(request => request.lines.keys().max()).max() else 0
 }
