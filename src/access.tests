@@ -80,8 +80,9 @@ fn set_up_users(name: Str) -> Customer {
   }
 
   poet.send(Server.comments.add(asked(applicant, poem_id, "2-40"), "Hm {name}"))
-  grant_lines(poet, asked(applicant, listed(editor, "Elegy {name}", poet_id), "1-30"), "1-30")
+  fair = seen_by(poet, asked(applicant, listed(editor, "Elegy {name}", poet_id), "1-30"))
   too_much = seen_by(poet, asked(applicant, poem_id, "1-40"))
+  _ = poet.send(Server.deciding.grant(fair, "1-30", "Yes {name}"))
   poet.send(Server.deciding.decline(too_much, "No {name}"))
   Customer {
     people: [poet, copy applicant],

@@ -1,19 +1,20 @@
 // A user's own account.
 import ../../src/account
-import ./layout { Field, Layout }
+import ./layout { Field, Shell }
 
-view AccountScreen() at "/account" in Layout {
+view AccountScreen() at "/account" in Shell {
   live me = await Server.account.me()
   var is_changed = false
 
   <title>"Your account"</title>
-  <nav class="row">
-    <a href="/">"Back"</a>
-    if @me.role is :editor { <a href="/people">"People"</a> }
-  </nav>
-  <h1>"Your account"</h1>
+  <header>
+    <hgroup>
+      <h1>"Your account"</h1>
+      <p>"You're signed in as {@me.name}. To correct your name, ask the editor."</p>
+    </hgroup>
+  </header>
   <form
-    class="card"
+    class="card short-form"
     on.submit={
       @is_changed = false
       await Server.account.change_password(form)

@@ -1,0 +1,16 @@
+// What a visitor sees at any address.
+import ./layout { Brand }
+import ./sign_in { SignInForm }
+
+pub view Welcome() {
+  <main class="welcome">
+    <div class="stack">
+      <Brand/>
+      <h1>"May we have a few lines?"</h1>
+      <p>
+        "Ask the press to reprint lines of a poem in your anthology, course or book. The editor can grant a short passage, and anything longer goes to the poet."
+      </p>
+    </div>
+    <SignInForm/>
+  </main>
+}
