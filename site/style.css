@@ -8,18 +8,38 @@
   --font-size: 15px;
   --radius: 6px;
   --background: light-dark(#faf7f1, #181613);
+  --unquoted: light-dark(#e8e2d5, #35312b);
+  --held: light-dark(#2c4373, #8ea9e0);
+  --asked: light-dark(#dd9a1f, #e8b04a);
 }
 
 h1 { font-size: 2.1rem; font-weight: 500; overflow-wrap: anywhere }
-h2 { font-size: 1.35rem; font-weight: 500 }
-main.flow:not(.narrow) { max-width: 72rem }
+h2 { font: 500 1.35rem/1.25 var(--font-heading) }
+input[role=combobox] { width: 100% }
 
 .brand { display: inline-flex; align-items: center; gap: .5rem; color: var(--foreground); font: 600 1.2rem var(--font-heading); text-decoration: none }
-.brand svg { color: var(--warning-mark) }
 .poem-title { font: 600 1.15rem/1.25 var(--font-heading); overflow-wrap: anywhere }
 .two-lines { display: grid; gap: .1rem }
+.granted { width: 100%; padding-inline-start: 1.5rem }
 .pair { display: grid; grid-template-columns: 1fr 1fr; gap: 1rem; align-items: start }
 .short-form { max-width: 28rem }
+
+.main-and-side { display: grid; grid-template-columns: minmax(0, 1fr) 23rem; gap: 1.25rem; align-items: start }
+.main-and-side > * { --gap: 1.25rem }
+.main-and-side .card { --gap: 1rem }
+@media (max-width: 60rem) { .main-and-side { grid-template-columns: minmax(0, 1fr) } }
+
+.facts { display: grid; gap: .9rem; margin: 0 }
+.facts.granted { width: 100%; padding-inline-start: 1.5rem }
+.pair { grid-template-columns: 1fr 1fr }
+.facts dt { color: var(--muted-foreground); font-size: .85rem }
+.facts dd { margin: 0; overflow-wrap: anywhere }
+.facts .figure { font: 500 1.6rem/1.3 var(--font-heading) }
+
+/* The same three marks color the bars, their keys and the line picker. */
+.mark-held { background: var(--held) }
+.mark-new { background: var(--asked) }
+.mark-repeated { background: repeating-linear-gradient(135deg, var(--held) 0 4px, var(--asked) 4px 7px) }
 
 .sign-in { width: 100%; max-width: 24rem; margin-inline: auto }
 .signed-out { visibility: hidden }

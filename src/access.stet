@@ -76,9 +76,11 @@ pub fn State.case(self, viewer: Viewer, id: Str) -> Case {
   @find_case(viewer, id) else fail calls.not_found("We can't find that request.")
 }
 
-// All that the viewer may see, oldest first.
-pub fn State.cases(self, viewer: Viewer) -> List<Case> {
-  ids = if viewer.role is :applicant {
+// All that the viewer may see, or just those for one poem, oldest first.
+pub fn State.cases(self, viewer: Viewer, poem_id: Text? = none) -> List<Case> {
+  ids = if poem_id is some(only) {
+    @requests.all_with_key(it => it.poem, only).keys()
+  } else if viewer.role is :applicant {
     @requests.all_with_key(it => it.applicant, viewer.id).keys()
   } else {
     @requests.all().keys()

@@ -7,6 +7,7 @@ import ./account_screen
 import ./catalog_screen
 import ./desk_screen
 import ./people_screen
+import ./poem_screen
 import ./reset_screens
 import ./welcome { Welcome }
 

@@ -3,7 +3,10 @@ import fields
 import icons { Icon }
 import extra/data_table { DataTable }
 import ../../src/account
+import ../../src/holdings { Holding }
 import ../../src/poems { Listing }
+import ./coverage_bar { CoverageBar }
+import ./holding_list { together }
 import ./layout { Shell }
 import ./poem_form { PoemDialog }
 
@@ -29,11 +32,13 @@ fn Row.new(listing: Listing) -> Row {
 view CatalogScreen() at "/poems" in Shell {
   live me = await Server.account.me()
   live catalog = await Server.poems.list()
+  live granted = await Server.holdings.list(none)
   live columns = [
     data_table.column("title", "Title", also_shows: ["collection"]),
     data_table.column("poet", "Poet", filter: true),
     data_table.column("length", "Lines", numeric: true),
     data_table.column("free_lines", "Free lines", numeric: true),
+    data_table.column("granted", "Granted", sortable: false, width: 260, has_data: false),
   ]
   live table =
     data_table.table(@catalog.map(it => Row(it)), row => row.id, @columns, default_sort: "title")
@@ -65,6 +70,7 @@ view CatalogScreen() at "/poems" in Shell {
         "free_lines" => <span>
           "{row.free_lines} " <span class="muted">"({row.free_percent}%)"</span>
         </span>
+        "granted" => <GrantedCell holdings={@granted.filter(it => it.poem_id == row.id)}/>
         else => "{@table.cell_text(row, field)}"
       }
     }
@@ -81,5 +87,22 @@ view TitleCell(row: Row) {
       if not row.is_open { " " <span class="badge">"Closed"</span> }
     </span>
     if not row.collection.is_blank() { <small class="muted">{row.collection}</small> }
+  </div>
+}
+
+// An applicant is sent only their own holding, and the poet and the editors everyone's.
+view GrantedCell(holdings: List<Holding>) {
+  all = together(holdings) else return
+  count = all.held.size.with_noun("line", "lines")
+
+  <div class="two-lines granted">
+    <CoverageBar coverage={all}/>
+    <small class="muted">
+      if holdings.all(holding => holding.is_mine) {
+        "{count} to you"
+      } else {
+        "{count} to {holdings.size.with_noun("applicant", "applicants")}"
+      }
+    </small>
   </div>
 }

@@ -1,0 +1,2 @@
+.holding { display: grid; grid-template-columns: minmax(0, 1fr); gap: .4rem; padding-block: .9rem }
+.holding small { color: var(--muted-foreground) }

@@ -1,0 +1,56 @@
+// One poem. Its poet and the editors see who holds what, and anyone else can ask for lines.
+import icons { Icon }
+import ../../src/holdings
+import ../../src/poems { Listing }
+import ./holding_list { WhoHoldsWhat }
+import ./layout { Shell }
+import ./poem_form { PoemDialog }
+
+view PoemScreen(id: Text) at "/poems/{id}" in Shell {
+  live entry = await Server.poems.one(id)
+  live granted = await Server.holdings.list(id)
+  live listing = @entry.listing
+  var is_editing = false
+
+  <title>{@listing.details.title}</title>
+  <header>
+    <hgroup>
+      <h1>{@listing.details.title}</h1>
+      <p>{byline(@listing.poet, @listing.details.collection)}</p>
+    </hgroup>
+    if @entry.may_edit {
+      <button on.click={@is_editing = true}><Icon name={icons.pencil}/>"Edit"</button>
+    }
+  </header>
+  <div class="main-and-side">
+    <div class="stack">
+      if @entry.sees_all_requests { <WhoHoldsWhat holdings={@granted}/> }
+    </div>
+    <aside class="stack"><ShareFacts listing={@listing}/></aside>
+  </div>
+  if @is_editing {
+    <PoemDialog listing={@listing} on.close={@is_editing = false}/>
+  }
+}
+
+view ShareFacts(listing: Listing) {
+  <section class="card stack">
+    <dl class="facts pair">
+      <div>
+        <dt>"Length"</dt><dd class="figure">{listing.details.length.with_noun("line", "lines")}</dd>
+      </div>
+      <div>
+        <dt>"Free share ({listing.details.free_percent}%)"</dt>
+        <dd class="figure">{listing.free_lines.with_noun("line", "lines")}</dd>
+      </div>
+    </dl>
+    <p class="muted">
+      "The share is for each applicant, over all of their requests. The editor decides within it, and the poet beyond it."
+    </p>
+    if not listing.details.is_open { <p class="badge warning">"Closed to new requests"</p> }
+  </section>
+}
+
+pub fn byline(poet: Str, collection: Str) -> Text {
+  if collection.is_blank() { "by {poet}" } else { "by {poet}, from {collection}" }
+}

@@ -1,0 +1,37 @@
+// What each applicant has been granted of each poem, over all of their requests.
+import server/backend { User }
+import ../share/coverage { Coverage }
+import ./state { reading_as, State }
+
+pub data Holding {
+  key id: Text,
+  poem_id: Text,
+  title: Text,
+  poet: Text,
+  applicant: Text,
+  is_mine: Bool,
+  coverage: Coverage,
+}
+
+// Gives those whose requests the user may see, with the most lines first.
+export query list(user: User, db: State, poem_id: Text?) -> List<Holding> {
+  viewer = reading_as(user)
+  var holdings = Map<Text, Holding>()
+  for case in db.cases(viewer, poem_id) {
+    request = case.request
+    if request.status is not :granted(_) { continue }
+
+    id = "{request.poem_id}/{request.applicant_id}"
+    holdings[id] = Holding {
+      id,
+      poem_id: request.poem_id,
+      title: case.poem.title,
+      poet: db.name_of(case.poem.poet_id),
+      applicant: db.name_of(request.applicant_id),
+      is_mine: viewer.has_made(request),
+      coverage: case.coverage,
+    }
+  }
+
+  holdings.values().sorted_by(holding => -holding.coverage.held.size)
+}

@@ -1,0 +1,68 @@
+import test_tabs { BrowserTab, css }
+import server/scenarios
+import ../account { joined }
+import ../asking { asked, open_press, Press }
+import ../deciding { grant_lines }
+import ../main { play }
+
+// Ann holds lines 1–6 and 21, from grants that overlap. Bo holds 5–16, and has asked for 31–40.
+fn press_with_grants() -> Press {
+  press = open_press()
+  Press { editor, pia, ann, poem_id, .. } = press
+  bo = joined("bo")
+  for typed in ["1-4", "3-6, 21"] { grant_lines(editor, asked(ann, poem_id, typed), typed) }
+  grant_lines(pia, asked(bo, poem_id, "5-20"), "5-16")
+  _ = asked(bo, poem_id, "31-40")
+  press
+}
+
+// Where the large bar draws the one passage that has this mark.
+pub fn drawn_at(tab: BrowserTab, selector: Str) -> Text {
+  style = tab.attribute(css(".bar.large {selector}"), "style") else panic("it has no style")
+  style.replace(" ", "").replace(";", " ").trim()
+}
+
+test "the poet and the editor see what each applicant holds, and all together"
+    with scenarios, test_tabs {
+  play(() => {
+    Press { editor, pia, poem_id, .. } = press_with_grants()
+    for who in [editor, pia] {
+      tab = who.open_tab("/poems/{poem_id}")
+      expect tab.texts(css(".facts dd")) == ["40 lines", "10 lines"]
+      expect tab.is_visible("17 of 40 lines, to 2 applicants in all.")
+      expect tab.texts(css(".key")) == ["Granted: 1–16, 21"]
+      expect drawn_at(tab, ".passage:nth-of-type(1)") == "left:0% width:40%"
+      expect drawn_at(tab, ".passage:nth-of-type(2)") == "left:50% width:2.5%"
+      expect tab.texts(css(".holding b")) == ["bo", "ann"]
+      expect tab.texts(css(".holding .end"))
+        == ["12 lines, 2 beyond the share", "7 of 10 free lines"]
+      expect tab.texts(css(".holding small")) == ["Holds lines 5–16", "Holds lines 1–6, 21"]
+    }
+  })
+}
+
+test "the catalog shows an applicant their own lines, and the editor everyone's"
+    with scenarios, test_tabs {
+  play(() => {
+    Press { editor, ann, .. } = press_with_grants()
+    anns = ann.open_tab("/poems")
+    expect anns.is_visible("7 lines to you")
+    expect anns.attribute(css(".bar"), "aria-label") == "Granted: lines 1–6, 21"
+    expect editor.open_tab("/poems").is_visible("17 lines to 2 applicants")
+  })
+}
+
+test "the editor changes a poem's share, and the poet's page follows" with scenarios, test_tabs {
+  play(() => {
+    Press { editor, pia, poem_id, .. } = open_press()
+    (editors, poets) = (editor.open_tab("/poems/{poem_id}"), pia.open_tab("/poems/{poem_id}"))
+    expect poets.is_visible("None of this poem's lines has been granted.")
+      and not poets.is_visible("Edit")
+    editors.click("Edit")
+    editors.type("Free share (%)", "12")
+    editors.click("Open to new requests")
+    editors.click("Save")
+    expect scenarios.becomes_true(15s, () => poets.is_visible("Closed to new requests"))
+    expect poets.texts(css(".facts dd")) == ["40 lines", "4 lines"]
+  })
+}
