@@ -22,6 +22,9 @@ input[role=combobox] { width: 100% }
 .two-lines { display: grid; gap: .1rem }
 .granted { width: 100%; padding-inline-start: 1.5rem }
 .pair { display: grid; grid-template-columns: 1fr 1fr; gap: 1rem; align-items: start }
+.typed { white-space: pre-wrap; overflow-wrap: anywhere }
+a.quiet { color: inherit; text-decoration: none }
+a.quiet:hover { text-decoration: underline }
 .short-form { max-width: 28rem }
 
 .main-and-side { display: grid; grid-template-columns: minmax(0, 1fr) 23rem; gap: 1.25rem; align-items: start }
@@ -35,6 +38,11 @@ input[role=combobox] { width: 100% }
 .facts dt { color: var(--muted-foreground); font-size: .85rem }
 .facts dd { margin: 0; overflow-wrap: anywhere }
 .facts .figure { font: 500 1.6rem/1.3 var(--font-heading) }
+
+@media print {
+  .screen-only { display: none }
+  .main-and-side { display: block }
+}
 
 /* The same three marks color the bars, their keys and the line picker. */
 .mark-held { background: var(--held) }

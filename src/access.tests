@@ -18,7 +18,7 @@ test "each route keeps users apart" with scenarios {
     :shared("/_calls/reset/*"),
     :shared("/_calls/poems/list"),
     :shared("/_calls/poems/one"),
-    :shared_input("/_calls/asking/ask /_calls/holdings/list", "poem_id"),
+    :shared_input("/_calls/asking/ask /_calls/holdings/list /_calls/requests/list", "poem_id"),
   ])
 }
 

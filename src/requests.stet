@@ -56,10 +56,10 @@ pub fn stage_of(case: Case) -> Stage {
   }
 }
 
-// Gives every request that the user may see, newest first.
-export query list(user: User, db: State) -> List<Summary> {
+// Gives every request that the user may see, or just those for one poem, newest first.
+export query list(user: User, db: State, poem_id: Text? = none) -> List<Summary> {
   viewer = reading_as(user)
-  db.cases(viewer).reversed().map(case => summary(db, viewer, case))
+  db.cases(viewer, poem_id).reversed().map(case => summary(db, viewer, case))
 }
 
 // All that a decision depends on. The page sends back the Terms that it showed, and the decision is
@@ -77,12 +77,15 @@ fn answer(db: State, decision: Decision) -> Answer {
   Answer { decider, name: db.name_of(by_id), at, note, free_lines }
 }
 
+// `others` are the same applicant's other requests for the poem, newest first.
 pub data Detail {
   summary: Summary,
   terms: Terms,
   collection: Text,
   details: Text,
+  applicant_id: Text,
   answer: Answer?,
+  others: List<Summary>,
   may_refer: Bool,
   may_withdraw: Bool,
 }
@@ -90,12 +93,18 @@ pub data Detail {
 export query one(user: User, db: State, id: Text) -> Detail {
   viewer = reading_as(user)
   case = db.case(viewer, id)
+  applicant_id = case.request.applicant_id
+  others = db.cases(viewer, case.request.poem_id)
+    .filter(other => other.id != id and other.request.applicant_id == applicant_id)
+
   Detail {
     summary: summary(db, viewer, case),
     terms: terms_of(case),
     collection: case.poem.collection,
     details: case.request.details,
+    applicant_id,
     answer: case.request.decision().map(decision => answer(db, decision)),
+    others: others.reversed().map(other => summary(db, viewer, other)),
     may_refer: viewer.refer_refusal(case) is none,
     may_withdraw: viewer.withdraw_refusal(case) is none,
   }

@@ -8,6 +8,7 @@ import ./catalog_screen
 import ./desk_screen
 import ./people_screen
 import ./poem_screen
+import ./request_screen
 import ./reset_screens
 import ./welcome { Welcome }
 

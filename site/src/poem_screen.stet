@@ -2,13 +2,16 @@
 import icons { Icon }
 import ../../src/holdings
 import ../../src/poems { Listing }
+import ../../src/requests
 import ./holding_list { WhoHoldsWhat }
 import ./layout { Shell }
 import ./poem_form { PoemDialog }
+import ./request_list { RequestList }
 
 view PoemScreen(id: Text) at "/poems/{id}" in Shell {
   live entry = await Server.poems.one(id)
   live granted = await Server.holdings.list(id)
+  live asked = await Server.requests.list(id)
   live listing = @entry.listing
   var is_editing = false
 
@@ -26,7 +29,13 @@ view PoemScreen(id: Text) at "/poems/{id}" in Shell {
     <div class="stack">
       if @entry.sees_all_requests { <WhoHoldsWhat holdings={@granted}/> }
     </div>
-    <aside class="stack"><ShareFacts listing={@listing}/></aside>
+    <aside class="stack">
+      <ShareFacts listing={@listing}/>
+      <RequestList
+        heading={if @entry.sees_all_requests { "Requests" } else { "Your requests" }}
+        requests={@asked}
+      />
+    </aside>
   </div>
   if @is_editing {
     <PoemDialog listing={@listing} on.close={@is_editing = false}/>

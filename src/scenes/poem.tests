@@ -17,8 +17,10 @@ fn press_with_grants() -> Press {
 }
 
 // Where the large bar draws the one passage that has this mark.
-pub fn drawn_at(tab: BrowserTab, selector: Str) -> Text {
-  style = tab.attribute(css(".bar.large {selector}"), "style") else panic("it has no style")
+pub fn drawn_at(tab: BrowserTab, selector: Str) -> Text { style_of(tab, ".bar.large {selector}") }
+
+pub fn style_of(tab: BrowserTab, selector: Str) -> Text {
+  style = tab.attribute(css(selector), "style") else panic("it has no style")
   style.replace(" ", "").replace(";", " ").trim()
 }
 

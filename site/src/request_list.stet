@@ -1,0 +1,33 @@
+// A short list of requests, for the side of a screen.
+import locale
+import ../../share/lines
+import ../../src/requests { Summary }
+import ./stage_badge { StageBadge }
+
+pub view RequestList(heading: Str, requests: List<Summary>) {
+  if requests.is_empty() { return }
+
+  <section class="card stack">
+    <h2>{heading}</h2>
+    <ul class="list requests">
+      for request in requests {
+        <li>
+          <div>
+            <a href="/requests/{request.id}">{lines_in_short(request)}</a>
+            <small>
+              if not request.is_mine { "{request.applicant} · " }
+              {locale.moment_date(request.asked_at)}
+            </small>
+          </div>
+          <StageBadge stage={request.stage}/>
+        </li>
+      }
+    </ul>
+  </section>
+}
+
+// Once a request is granted, what matters is the lines that were granted.
+pub fn lines_in_short(request: Summary) -> Text {
+  shown = if request.granted.is_empty() { request.asked } else { request.granted }
+  "{if shown.size == 1 { "Line" } else { "Lines" }} {lines.write(shown)}"
+}

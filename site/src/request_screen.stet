@@ -1,0 +1,106 @@
+// One request, as its applicant, its poet or an editor sees it.
+import locale
+import widgets/dialog
+import ../../share/lines
+import ../../src/account
+import ../../src/asking
+import ../../src/people
+import ../../src/requests { Detail, Summary }
+import ./answer_card { AnswerCard }
+import ./coverage_bar { CoverageFigure }
+import ./layout { Shell }
+import ./request_list { RequestList }
+import ./stage_badge { is_waiting, StageBadge }
+import ./tally { Tally }
+
+view RequestScreen(id: Text) at "/requests/{id}" in Shell {
+  live detail = await Server.requests.one(id)
+  live request = @detail.summary
+
+  <title>"{@request.title}, for {@request.applicant}"</title>
+  <header class="screen-only">
+    <hgroup>
+      <h1><a class="quiet" href="/poems/{@request.poem_id}">{@request.title}</a></h1>
+      <p>"by {@request.poet}"</p>
+    </hgroup>
+    <StageBadge stage={@request.stage}/>
+  </header>
+  <div class="main-and-side">
+    <div class="stack">
+      if @detail.answer is some(answer) { <AnswerCard detail={@detail} answer={answer}/> }
+      if is_waiting(@request.stage) {
+        <OpenRequest request={@request}/>
+      } else {
+        <HeldNow request={@request}/>
+      }
+    </div>
+    <aside class="stack screen-only">
+      <Particulars detail={@detail}/>
+      <RequestList heading="Other requests for this poem" requests={@detail.others}/>
+    </aside>
+  </div>
+}
+
+view OpenRequest(request: Summary) {
+  who_asks = if request.is_mine { "You ask" } else { "{request.applicant} asks" }
+
+  <section class="card stack">
+    <h2>"{who_asks} for {lines.phrase(request.asked)}"</h2>
+    <Tally coverage={request.coverage}/>
+    if not request.may_decide { <p class="muted">{waiting_for(request)}</p> }
+  </section>
+}
+
+fn waiting_for(request: Summary) -> Text {
+  if request.stage is :with_editor { return "It's waiting for the editor to decide." }
+  if request.coverage.is_within_share() { return "The editor has passed it to {request.poet}." }
+  "It's waiting for {request.poet} to decide."
+}
+
+view HeldNow(request: Summary) {
+  coverage = request.coverage
+  who_holds = if request.is_mine { "You hold" } else { "{request.applicant} holds" }
+
+  <section class="card stack screen-only">
+    <h2>
+      "{who_holds} {coverage.held.size} of this poem's {coverage.length.with_noun("line", "lines")}"
+    </h2>
+    <CoverageFigure coverage={coverage}/>
+  </section>
+}
+
+view Particulars(detail: Detail) {
+  live request = detail.summary
+  live me = Server.account.me()
+
+  action withdraw() {
+    skip if running
+
+    if await dialog.confirm("Withdraw this request?", accept: "Withdraw it", decline: "Keep it") {
+      await Server.asking.withdraw(@request.id)
+    }
+  }
+
+  <section class="card stack">
+    <dl class="facts particulars">
+      <div>
+        <dt>"Asked on {locale.moment_date(@request.asked_at, :long)} by"</dt>
+        <dd>{@request.applicant}</dd>
+        if @me?.role == :editor { <ApplicantEmail id={detail.applicant_id}/> }
+      </div>
+      <div><dt>"Lines asked for"</dt><dd>{lines.write(@request.asked)}</dd></div>
+      <div><dt>{@request.purpose.label}</dt><dd><cite>{@request.publication}</cite></dd></div>
+      if not detail.details.is_blank() {
+        <div><dt>"Details"</dt><dd class="typed">{detail.details}</dd></div>
+      }
+    </dl>
+    if detail.may_withdraw { <button on.click={withdraw()}>"Withdraw"</button> }
+  </section>
+}
+
+// Anyone can type any name, but their address has been confirmed.
+view ApplicantEmail(id: Text) {
+  live email = Server.people.email_of(id)
+
+  if @email is some(address) { <dd class="muted">{address}</dd> }
+}

@@ -1,0 +1,15 @@
+.sum { grid-template-columns: repeat(3, max-content) 1fr; column-gap: 2.75rem; align-items: end }
+.sum dd { position: relative }
+.plus dd::before, .equals dd::before { position: absolute; inset-inline-start: -2rem; color: var(--muted-foreground) }
+.plus dd::before { content: "+" }
+.equals dd::before { content: "=" }
+.share { text-align: end }
+
+@media (max-width: 36rem) {
+  .sum { grid-template-columns: repeat(4, 1fr); column-gap: .9rem }
+  .plus dd::before, .equals dd::before { inset-inline-start: -1.4rem }
+}
+
+.gauge { position: relative; display: flex; height: .45rem; background: var(--unquoted) }
+.gauge i { position: absolute; inset-block: -.4rem; width: 3px; border-radius: 2px; background: var(--foreground); translate: -50% }
+.verdict { font-weight: 600 }

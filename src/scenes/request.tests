@@ -1,0 +1,82 @@
+import test_tabs { BrowserTab, css }
+import server/scenarios { becomes_true }
+import ../account { joined }
+import ../asking { asked, open_press, Press }
+import ../deciding { grant_lines, seen_by }
+import ../main { play }
+import ./poem { drawn_at, style_of }
+
+// What's already granted, what's new, the two together, and the free share.
+pub fn sum_on(tab: BrowserTab) -> List<Text> { tab.texts(css(".sum dd")) }
+
+test "a request is drawn with the applicant's earlier grants, and no one else's"
+    with scenarios, test_tabs {
+  play(() => {
+    Press { editor, ann, poem_id, .. } = open_press()
+    grant_lines(editor, asked(ann, poem_id, "5-10"), "5-10")
+    grant_lines(editor, asked(joined("bo"), poem_id, "31-40"), "31-40")
+    tab = editor.open_tab("/requests/{asked(ann, poem_id, "9-18")}")
+
+    expect tab.is_visible("ann asks for lines 9–18") and tab.is_visible("ann@example.com")
+    expect tab.texts(css(".key"))
+      == ["Granted: 5–8", "Granted, and asked for again: 9–10", "Asked for: 11–18"]
+    expect drawn_at(tab, ".mark-held") == "left:10% width:10%"
+    expect drawn_at(tab, ".mark-repeated") == "left:20% width:5%"
+    expect drawn_at(tab, ".mark-new") == "left:25% width:20%"
+    expect sum_on(tab) == ["6", "8", "14", "10"]
+    expect ["span.mark-held", "span.mark-new", "i"].map(it => style_of(tab, ".gauge {it}"))
+      == ["width:15%", "width:20%", "left:25%"]
+    expect tab.is_visible("That's 4 lines over the free share.")
+    expect tab.is_visible("It's waiting for pia to decide.")
+    expect tab.texts(css(".requests a")) == ["Lines 5–10"]
+  })
+}
+
+test "an applicant's waiting request turns into a letter for the lines granted"
+    with scenarios, test_tabs {
+  play(() => {
+    Press { pia, ann, poem_id, .. } = open_press()
+    id = asked(ann, poem_id, "1-40")
+    tab = ann.open_tab("/requests/{id}")
+    expect tab.is_visible("That's the whole poem.")
+    expect not pia.open_tab("/requests/{id}").is_visible("ann@example.com")
+
+    grant_lines(pia, id, "1-12", "Send me a copy.")
+    expect becomes_true(15s, () => tab.is_visible("Granted in part"))
+    expect tab.texts(css(".letter p")) == [
+      "ann may reprint lines 1–12 of “Low Tide” by pia, in Sea Poems.",
+      "This permission doesn't cover lines 13–40.",
+    ]
+    expect tab.texts(css(".letter dd"))
+      == ["“Low Tide” by pia. Reprinted by permission.", "pia, the poet", id]
+    expect tab.is_visible("Send me a copy.") and not tab.is_visible("Withdraw")
+    expect tab.is_visible("You hold 12 of this poem's 40 lines")
+  })
+}
+
+test "a declined request shows the reason, and no letter" with scenarios, test_tabs {
+  play(() => {
+    Press { editor, ann, poem_id, .. } = open_press()
+    id = asked(ann, poem_id, "1-4")
+    editor.send(Server.deciding.decline(seen_by(editor, id), "Not for advertising."))
+    tab = ann.open_tab("/requests/{id}")
+    expect tab.is_visible("Not for advertising.") and tab.count(css(".letter")) == 0
+    expect tab.is_visible("You hold 0 of this poem's 40 lines")
+  })
+}
+
+test "an applicant withdraws, and a stranger with the link sees nothing" with scenarios, test_tabs {
+  play(() => {
+    Press { ann, poem_id, .. } = open_press()
+    address = "/requests/{asked(ann, poem_id, "1-4")}"
+    expect joined("bo").open_tab(address).is_visible("We can't find that request.")
+
+    tab = ann.open_tab(address)
+    tab.click("Withdraw")
+    tab.click("Keep it")
+    expect tab.is_visible("With the editor")
+    tab.click("Withdraw")
+    tab.click("Withdraw it")
+    expect tab.is_visible("Withdrawn")
+  })
+}
