@@ -25,6 +25,7 @@ input[role=combobox] { width: 100% }
 .typed { white-space: pre-wrap; overflow-wrap: anywhere }
 a.quiet { color: inherit; text-decoration: none }
 a.quiet:hover { text-decoration: underline }
+.inset { padding-block: 1.25rem; border-block: 1px solid var(--border) }
 .short-form { max-width: 28rem }
 
 .main-and-side { display: grid; grid-template-columns: minmax(0, 1fr) 23rem; gap: 1.25rem; align-items: start }

@@ -3,6 +3,7 @@ import icons { Icon }
 import ../../src/holdings
 import ../../src/poems { Listing }
 import ../../src/requests
+import ./ask_form { AskForm }
 import ./holding_list { WhoHoldsWhat }
 import ./layout { Shell }
 import ./poem_form { PoemDialog }
@@ -27,7 +28,13 @@ view PoemScreen(id: Text) at "/poems/{id}" in Shell {
   </header>
   <div class="main-and-side">
     <div class="stack">
-      if @entry.sees_all_requests { <WhoHoldsWhat holdings={@granted}/> }
+      if @entry.sees_all_requests {
+        <WhoHoldsWhat holdings={@granted}/>
+      } else if @entry.ask_refusal is some(reason) {
+        <p class="alert">{reason}</p>
+      } else {
+        <AskForm listing={@listing} held={@granted.first()?.coverage.held else Set()}/>
+      }
     </div>
     <aside class="stack">
       <ShareFacts listing={@listing}/>
