@@ -8,6 +8,7 @@ import ../../src/people
 import ../../src/requests { Detail, Summary }
 import ./answer_card { AnswerCard }
 import ./coverage_bar { CoverageFigure }
+import ./decision_form { DecisionForm }
 import ./layout { Shell }
 import ./request_list { RequestList }
 import ./stage_badge { is_waiting, StageBadge }
@@ -30,6 +31,7 @@ view RequestScreen(id: Text) at "/requests/{id}" in Shell {
       if @detail.answer is some(answer) { <AnswerCard detail={@detail} answer={answer}/> }
       if is_waiting(@request.stage) {
         <OpenRequest request={@request}/>
+        if @request.may_decide { <DecisionForm detail={@detail}/> }
       } else {
         <HeldNow request={@request}/>
       }

@@ -1,0 +1,121 @@
+// Granting or declining a request, for whoever has to decide it.
+import calls
+import widgets/dialog
+import widgets/tabs
+import widgets/toasts
+import ../../share/lines
+import ../../src/deciding
+import ../../src/records { Note }
+import ../../src/requests { Detail }
+import ./line_picker { chosen_lines, LinePicker }
+
+table Choice | label: Str {
+  grant      | "Grant"
+  decline    | "Decline"
+}
+
+// If the tally changes while this is shown, the next press is stopped, so that they look again.
+pub view DecisionForm(detail: Detail) {
+  live request = detail.summary
+  live decision = calls.deciding_on(detail.terms)
+  var choice = Choice.grant
+
+  action grant(granted: Text, note: Note) {
+    skip if running
+
+    chosen = chosen_lines(granted, @request.coverage.length)
+    if not chosen.is_empty() and not await confirm_grant(chosen, @request.applicant) { return }
+    applicant = copy @request.applicant
+    held = await Server.deciding.grant(@decision.seen, granted, note)
+    toasts.show("Granted. {applicant} now holds {held.with_noun("line", "lines")}.", kind: :success)
+  }
+
+  action refer() {
+    skip if running
+
+    question = "Pass this request to {@request.poet}?"
+    if await dialog.confirm(
+      question,
+      detail: "You won't be able to decide it.",
+      accept: "Pass it on",
+    ) {
+      await Server.deciding.refer(@decision.seen)
+    }
+  }
+
+  <section class="card stack">
+    <div class="row">
+      <h2>"Your decision"</h2>
+      if detail.may_refer {
+        <button class="ghost end" on.click={refer()}>"Pass to the poet"</button>
+      }
+    </div>
+    <tabs.Tabs
+      id="choice"
+      aria-label="Decision"
+      items={Choice.all}
+      selected={@choice}
+      on.select={@choice = value}
+    >
+      view label(tab) { {tab.label} }
+    </tabs.Tabs>
+    <tabs.Panel id="choice">
+      match @choice {
+        :grant => <form key={@request.id} on.submit={grant(form)}>
+          <GrantFields request={@request}/>
+        </form>
+        :decline => {
+          <form key={@request.id} on.submit={await Server.deciding.decline(@decision.seen, form)}>
+            <NoteField label="Your reason, which {@request.applicant} will see"/>
+            <footer><button class="danger">"Decline this request"</button></footer>
+          </form>
+        }
+      }
+    </tabs.Panel>
+  </section>
+}
+
+fn confirm_grant(chosen: Set<Int>, applicant: Str) -> Bool {
+  await dialog.confirm(
+    "Grant {lines.phrase(chosen)} to {applicant}?",
+    detail: "A grant is final. Its lines can't be changed afterward.",
+    accept: "Grant permission",
+  )
+}
+
+view GrantFields(request: requests.Summary) {
+  var typed = lines.write(request.asked)
+  live coverage = request.coverage
+  live chosen = chosen_lines(@typed, @coverage.length)
+
+  <details>
+    <summary>"Grant only some of the lines"</summary>
+    <div class="stack">
+      <LinePicker
+        typed={edit @typed}
+        label="Lines to grant"
+        name="granted"
+        length={@coverage.length}
+        held={@coverage.held}
+        offered={request.asked}
+      />
+      <output>
+        "{request.applicant} would then hold {@coverage.held.union(@chosen).size.with_noun("line", "lines")}."
+      </output>
+    </div>
+  </details>
+  <NoteField label="A note or conditions, which {request.applicant} will see (optional)"/>
+  <footer>
+    <button class="primary">
+      if @chosen.is_empty() {
+        "Grant these lines"
+      } else {
+        "Grant {@chosen.size.with_noun("line", "lines")}"
+      }
+    </button>
+  </footer>
+}
+
+view NoteField(label: Str) {
+  <div><label>{label} <textarea name="note"></textarea></label></div>
+}

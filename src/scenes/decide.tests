@@ -1,0 +1,109 @@
+import test_tabs { css }
+import server/scenarios { becomes_true, wait }
+import ../asking { asked, open_press, Press, stage }
+import ../deciding { grant_lines }
+import ../main { play }
+import ./request { sum_on }
+
+test "the editor grants a request that's within the share" with scenarios, test_tabs {
+  play(() => {
+    Press { editor, pia, ann, poem_id, .. } = open_press()
+    grant_lines(editor, asked(ann, poem_id, "1-2"), "1-2")
+    address = "/requests/{asked(ann, poem_id, "2-5")}"
+    for other in [pia, ann] {
+      expect not other.open_tab(address).is_visible("Your decision")
+    }
+
+    tab = editor.open_tab(address)
+    tab.type(css("[name=note]"), "One copy, please.")
+    tab.click("Grant 4 lines")
+    expect tab.is_visible("Grant lines 2–5 to ann?")
+    tab.set_network(each(:ok, :lost_reply(1)))
+    tab.click("Grant permission")
+    expect becomes_true(45s, () => tab.is_visible("Granted. ann now holds 5 lines."))
+    expect tab.is_visible("The editor, within the free share of 10 lines")
+    expect tab.is_visible("One copy, please.") and not tab.is_visible("Your decision")
+  })
+}
+
+test "the poet grants part of a larger request" with scenarios, test_tabs {
+  play(() => {
+    Press { editor, pia, ann, poem_id, .. } = open_press()
+    grant_lines(editor, asked(ann, poem_id, "1-6"), "1-6")
+    address = "/requests/{asked(ann, poem_id, "5-20")}"
+    expect not editor.open_tab(address).is_visible("Your decision")
+
+    tab = pia.open_tab(address)
+    expect not tab.is_visible("Pass to the poet")
+    tab.click("Grant only some of the lines")
+    expect tab.is_disabled("Line 4") and not tab.is_disabled("Line 5")
+    tab.type("Lines to grant", "5-13")
+    tab.click("Line 13")
+    expect tab.is_visible("ann would then hold 12 lines.")
+    tab.click("Grant 8 lines")
+    tab.click("Grant permission")
+    expect tab.is_visible("This permission doesn't cover lines 13–20.")
+  })
+}
+
+test "declining takes a reason" with scenarios, test_tabs {
+  play(() => {
+    Press { pia, ann, poem_id, .. } = open_press()
+    id = asked(ann, poem_id, "1-40")
+    tab = pia.open_tab("/requests/{id}")
+    tab.click("Decline")
+    tab.click("Decline this request")
+    expect tab.is_visible("Give the applicant a word of explanation.")
+    tab.type("Your reason, which ann will see", "Not all of it.")
+    tab.click("Decline this request")
+    expect stage(ann, id) is :declined and tab.is_visible("Not all of it.")
+  })
+}
+
+test "the editor passes a small request to the poet" with scenarios, test_tabs {
+  play(() => {
+    Press { editor, pia, ann, poem_id, .. } = open_press()
+    address = "/requests/{asked(ann, poem_id, "1-4")}"
+    tab = editor.open_tab(address)
+    tab.click("Pass to the poet")
+    tab.click("Pass it on")
+    expect tab.is_visible("The editor has passed it to pia.")
+      and not tab.is_visible("Your decision")
+    expect pia.open_tab(address).is_visible("Grant 4 lines")
+  })
+}
+
+test "a grant that's overtaken by another is refused, and the page says why"
+    with scenarios, test_tabs {
+  play(() => {
+    Press { editor, ann, poem_id, .. } = open_press()
+    (first, second) = (asked(ann, poem_id, "1-6"), asked(ann, poem_id, "11-16"))
+    tab = editor.open_tab("/requests/{second}")
+    tab.click("Grant 6 lines")
+    tab.set_network(:late_request(2s))
+    tab.click("Grant permission")
+    grant_lines(editor, first, "1-6")
+    wait(5s)
+    expect tab.has_text(css("body"), "this comes to 12 lines, which is over the free share")
+    expect becomes_true(15s, () => tab.is_visible("With the poet"))
+    expect sum_on(tab) == ["6", "6", "12", "10"]
+  })
+}
+
+test "a poet is stopped once if the tally has grown since they opened it"
+    with scenarios, test_tabs {
+  play(() => {
+    Press { editor, pia, ann, poem_id, .. } = open_press()
+    id = asked(ann, poem_id, "11-40")
+    tab = pia.open_tab("/requests/{id}")
+    grant_lines(editor, asked(ann, poem_id, "1-10"), "1-10")
+    expect becomes_true(15s, () => tab.is_visible("That's the whole poem."))
+
+    tab.click("Grant 30 lines")
+    tab.click("Grant permission")
+    expect tab.has_text(css("body"), "has changed since") and stage(ann, id) is :with_poet
+    tab.click("Grant 30 lines")
+    tab.click("Grant permission")
+    expect stage(ann, id) is :granted
+  })
+}
