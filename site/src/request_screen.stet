@@ -4,9 +4,11 @@ import widgets/dialog
 import ../../share/lines
 import ../../src/account
 import ../../src/asking
+import ../../src/comments
 import ../../src/people
 import ../../src/requests { Detail, Summary }
 import ./answer_card { AnswerCard }
+import ./comment_thread { CommentThread }
 import ./coverage_bar { CoverageFigure }
 import ./decision_form { DecisionForm }
 import ./layout { Shell }
@@ -16,6 +18,7 @@ import ./tally { Tally }
 
 view RequestScreen(id: Text) at "/requests/{id}" in Shell {
   live detail = await Server.requests.one(id)
+  live conversation = await Server.comments.on_request(id)
   live request = @detail.summary
 
   <title>"{@request.title}, for {@request.applicant}"</title>
@@ -38,6 +41,7 @@ view RequestScreen(id: Text) at "/requests/{id}" in Shell {
     </div>
     <aside class="stack screen-only">
       <Particulars detail={@detail}/>
+      if @conversation is some(thread) { <CommentThread request={@request} thread={thread}/> }
       <RequestList heading="Other requests for this poem" requests={@detail.others}/>
     </aside>
   </div>

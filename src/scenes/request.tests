@@ -80,3 +80,24 @@ test "an applicant withdraws, and a stranger with the link sees nothing" with sc
     expect tab.is_visible("Withdrawn")
   })
 }
+
+test "the poet and the editor see each other's comments, and the applicant no sign of them"
+    with scenarios, test_tabs {
+  play(() => {
+    Press { editor, pia, ann, poem_id, .. } = open_press()
+    address = "/requests/{asked(ann, poem_id, "1-20")}"
+    (editors, poets, anns) =
+      (editor.open_tab(address), pia.open_tab(address), ann.open_tab(address))
+    before = anns.screen()
+    for (tab, text) in [(copy poets, "Who is she?"), (copy editors, "A good editor.")] {
+      tab.type("Private comment", text)
+      tab.click("Add comment")
+      expect tab.value("Private comment") == ""
+    }
+
+    expect becomes_true(15s, () => poets.count(css(".comment")) == 2)
+    expect poets.texts(css(".comment b")) == ["You", "The editor"]
+    expect editors.texts(css(".comment .typed")) == ["Who is she?", "A good editor."]
+    expect anns.screen() == before and not anns.is_visible("Between poet and editor")
+  })
+}
