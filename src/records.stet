@@ -71,6 +71,10 @@ pub fn Request.decision(self) -> Decision? {
   }
 }
 
+pub fn Request.last_changed(self) -> Moment {
+  if @status is :withdrawn(at) { at } else { @decision()?.at else @asked_at }
+}
+
 pub type CommentText = Text
   where not it.is_blank() and it.char_count() <= 2_000, "Write a comment of up to 2,000 characters."
 

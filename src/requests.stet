@@ -20,6 +20,7 @@ pub data Summary {
   asked: Set<Int>,
   granted: Set<Int>,
   asked_at: Moment,
+  changed_at: Moment,
   stage: Stage,
   coverage: Coverage,
   may_decide: Bool,
@@ -40,6 +41,7 @@ pub fn summary(db: State, viewer: Viewer, case: Case) -> Summary {
     asked: request.lines,
     granted: if request.status is :granted(grant) { grant.lines } else { Set() },
     asked_at: request.asked_at,
+    changed_at: request.last_changed(),
     stage: stage_of(case),
     coverage: case.coverage,
     may_decide: viewer.decide_refusal(case) is none,

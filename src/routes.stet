@@ -6,6 +6,7 @@ import ./account_mail
 import ./asking
 import ./comments
 import ./deciding
+import ./desk
 import ./holdings
 import ./people
 import ./poems
@@ -26,6 +27,7 @@ pub fn add(edit router: backend.Router) {
   asking.add_routes(edit router)
   comments.add_routes(edit router)
   deciding.add_routes(edit router)
+  desk.add_routes(edit router)
   holdings.add_routes(edit router)
   people.add_routes(edit router)
   poems.add_routes(edit router)

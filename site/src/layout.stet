@@ -36,6 +36,7 @@ pub view Shell(children: view()) in Layout {
     <header>
       <Brand/>
       <nav aria-label="Main">
+        <NavLink section=""><Icon name={icons.inbox}/>"Desk"</NavLink>
         <NavLink section="poems"><Icon name={icons.book_open}/>"Poems"</NavLink>
         if @me.role is :editor {
           <NavLink section="people"><Icon name={icons.users}/>"People"</NavLink>

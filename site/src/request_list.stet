@@ -4,7 +4,7 @@ import ../../share/lines
 import ../../src/requests { Summary }
 import ./stage_badge { StageBadge }
 
-pub view RequestList(heading: Str, requests: List<Summary>) {
+pub view RequestList(heading: Str, requests: List<Summary>, shows_titles: Bool = false) {
   if requests.is_empty() { return }
 
   <section class="card stack">
@@ -13,10 +13,13 @@ pub view RequestList(heading: Str, requests: List<Summary>) {
       for request in requests {
         <li>
           <div>
-            <a href="/requests/{request.id}">{lines_in_short(request)}</a>
+            <a href="/requests/{request.id}">
+              if shows_titles { {request.title} } else { {lines_in_short(request)} }
+            </a>
             <small>
+              if shows_titles { "{lines_in_short(request)} · " }
               if not request.is_mine { "{request.applicant} · " }
-              {locale.moment_date(request.asked_at)}
+              {locale.moment_date(request.changed_at)}
             </small>
           </div>
           <StageBadge stage={request.stage}/>

@@ -1,0 +1,3 @@
+ul.stack { --gap: .75rem; margin: 0; padding: 0; list-style: none }
+section[id] { --gap: .75rem }
+section[id] + section[id] { margin-block-start: .75rem }

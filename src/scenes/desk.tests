@@ -1,0 +1,70 @@
+import test_tabs { BrowserTab, css }
+import server/scenarios { becomes_true, wait }
+import ../account { joined }
+import ../asking { asked, open_press, Press }
+import ../comments
+import ../deciding { grant_lines }
+import ../main { play }
+import ../people { invited }
+
+fn books_in(tab: BrowserTab, pile: Str) -> List<Text> { tab.texts(css("#{pile} cite")) }
+
+test "each person's desk has what's theirs to decide, oldest first" with scenarios, test_tabs {
+  play(() => {
+    Press { editor, pia, ann, poem_id, .. } = open_press()
+    grant_lines(editor, asked(ann, poem_id, "1-4", "Granted"), "1-4")
+    _ = asked(ann, poem_id, "3-8", "Small")
+    pia.send(Server.comments.add(asked(ann, poem_id, "11-18", "Large"), "Hm."))
+    _ = asked(joined("bo"), poem_id, "11-18", "Bo's")
+
+    editors = editor.open_tab("/")
+    expect editors.is_visible("2 requests are waiting for you.") and editors.is_visible("1 comment")
+    expect books_in(editors, "to-decide") == ["Small", "Bo's"]
+    expect books_in(editors, "with-others") == ["Large"]
+    expect editors.texts(css(".figures")) == [
+      "4 granted + 4 new = 8 of 40, with 10 free",
+      "0 granted + 8 new = 8 of 40, with 10 free",
+      "4 granted + 8 new = 12 of 40, with 10 free",
+    ]
+
+    poets = pia.open_tab("/")
+    expect poets.is_visible("1 request is waiting for you.")
+    expect books_in(poets, "to-decide") == ["Large"] and not poets.is_visible("Lines that you hold")
+
+    anns = ann.open_tab("/")
+    expect anns.is_visible("2 requests are waiting for an answer.")
+      and not anns.is_visible("1 comment")
+    expect books_in(anns, "with-others") == ["Small", "Large"]
+    expect anns.texts(css(".holding .end")) == ["4 of 10 free lines"]
+
+    expect invited("raj", :poet).0.open_tab("/").is_visible("A clear desk")
+  })
+}
+
+test "granting one request moves the applicant's other to the poet's desk"
+    with scenarios, test_tabs {
+  play(() => {
+    Press { editor, pia, ann, poem_id, .. } = open_press()
+    first = asked(ann, poem_id, "1-6", "First")
+    _ = asked(ann, poem_id, "11-16", "Second")
+    tab = pia.open_tab("/")
+    expect tab.is_visible("Nothing is waiting for you.")
+    grant_lines(editor, first, "1-6")
+    expect becomes_true(15s, () => books_in(tab, "to-decide") == ["Second"])
+  })
+}
+
+test "the desk lists the six requests that were closed last" with scenarios, test_tabs {
+  play(() => {
+    Press { editor, ann, poem_id, .. } = open_press()
+    ids = ["1", "2", "3", "4", "5", "6", "7"].map(line => asked(ann, poem_id, line))
+    for line in [4, 7, 1, 2, 6, 5] {
+      grant_lines(editor, ids[line - 1], "{line}")
+      wait(1m)
+    }
+
+    ann.send(Server.asking.withdraw(ids[2]))
+    shown = ann.open_tab("/").texts(css(".requests small"))
+    expect shown == [3, 5, 6, 2, 1, 7].map(line => "Line {line} · Mar 1, 2027")
+  })
+}
