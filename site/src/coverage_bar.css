@@ -14,8 +14,8 @@
 
 .rules {
   position: absolute;
-  inset: 0 0 0 -1px;
-  background-image: linear-gradient(to right, var(--card) 1px, transparent 1px);
+  inset: 0;
+  background-image: linear-gradient(to left, var(--card) 1px, transparent 1px);
   pointer-events: none;
 }
 

@@ -1,9 +1,12 @@
-.picker { display: grid; grid-template-columns: repeat(auto-fill, minmax(2.15rem, 1fr)); gap: 3px; user-select: none }
+/* Rows of twenty, or of ten on a phone, make a line easy to find. */
+.picker { display: grid; grid-template-columns: repeat(20, minmax(0, 1fr)); gap: 3px; user-select: none }
+@media (max-width: 44rem) { .picker { grid-template-columns: repeat(10, minmax(0, 1fr)) } }
 
 button {
   display: grid;
   place-items: center;
   height: 2.15rem;
+  min-width: 0;
   padding: 0;
   border-radius: 3px;
   background: var(--unquoted);

@@ -5,6 +5,9 @@
 .equals dd::before { content: "=" }
 .share { text-align: end }
 
+/* This is the key to the gauge's notch. */
+.share dt::before { content: ""; display: inline-block; width: 3px; height: 1em; margin-inline-end: .4rem; border-radius: 2px; background: var(--foreground); vertical-align: -.15em }
+
 @media (max-width: 36rem) {
   .sum { grid-template-columns: repeat(4, 1fr); column-gap: .9rem }
   .plus dd::before, .equals dd::before { inset-inline-start: -1.4rem }

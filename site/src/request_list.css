@@ -1,0 +1,1 @@
+.requests small { display: block; overflow: visible; white-space: normal }
