@@ -23,6 +23,7 @@ input[role=combobox] { width: 100% }
 .granted { width: 100%; padding-inline-start: 1.5rem }
 .pair { display: grid; grid-template-columns: 1fr 1fr; gap: 1rem; align-items: start }
 .typed { white-space: pre-wrap; overflow-wrap: anywhere }
+.unbroken { white-space: nowrap }
 a.quiet { color: inherit; text-decoration: none }
 a.quiet:hover { text-decoration: underline }
 .inset { padding-block: 1.25rem; border-block: 1px solid var(--border) }

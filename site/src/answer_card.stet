@@ -39,10 +39,13 @@ view Letter(detail: Detail, answer: Answer) {
       <div>
         <dt>"Granted on {locale.moment_date(answer.at, :long)} by"</dt><dd>{signature(answer)}</dd>
       </div>
-      <div><dt>"Reference"</dt><dd class="reference">{request.id}</dd></div>
+      <div><dt>"Reference"</dt><dd class="reference">{reference_of(request.id)}</dd></div>
     </dl>
   </article>
 }
+
+// The end of an id is random, and is short enough to read over the phone.
+pub fn reference_of(id: Str) -> Text { id[max(0, id.size - 8)..].upper_ascii() }
 
 fn credit_line(detail: Detail) -> Text {
   source = if detail.collection.is_blank() { "" } else { ", from {detail.collection}" }

@@ -38,6 +38,7 @@ pub view Shell(children: view()) in Layout {
       <nav aria-label="Main">
         <NavLink section=""><Icon name={icons.inbox}/>"Desk"</NavLink>
         <NavLink section="poems"><Icon name={icons.book_open}/>"Poems"</NavLink>
+        <NavLink section="requests"><Icon name={icons.scroll_text}/>"Requests"</NavLink>
         if @me.role is :editor {
           <NavLink section="people"><Icon name={icons.users}/>"People"</NavLink>
         }

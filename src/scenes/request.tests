@@ -48,7 +48,7 @@ test "an applicant's waiting request turns into a letter for the lines granted"
       "This permission doesn't cover lines 13–40.",
     ]
     expect tab.texts(css(".letter dd"))
-      == ["“Low Tide” by pia. Reprinted by permission.", "pia, the poet", id]
+      == ["“Low Tide” by pia. Reprinted by permission.", "pia, the poet", id[24..].upper_ascii()]
     expect tab.is_visible("Send me a copy.") and not tab.is_visible("Withdraw")
     expect tab.is_visible("You hold 12 of this poem's 40 lines")
   })
