@@ -24,6 +24,7 @@ test "an editor invites someone as an editor, demotes them, and disables them"
   play(() => {
     (office, since) = (signed_in("editor").open_tab("/account"), checkpoint())
     office.click("People")
+    office.click("Invite someone")
     office.type("Their name", "ann")
     office.type("Their email", "ann@example.com")
     office.type("Their role", "editor")
@@ -32,9 +33,12 @@ test "an editor invites someone as an editor, demotes them, and disables them"
 
     ann = signed_in("ann")
     expect ann.send(Server.people.list()).size == 2
-    office.click("Make ann@example.com applicant")
+    office.click("Manage ann@example.com")
+    office.click("Make an applicant")
+    office.click("Change their role")
     expect ann.send(Server.people.list()) fails e and e.kind is :forbidden
-    office.click("Disable ann@example.com")
+    office.click("Manage ann@example.com")
+    office.click("Disable")
     expect ann.send(Server.people.list()) fails e and e.kind is :signed_out
   })
 }
@@ -55,5 +59,21 @@ test "an editor can disable another, even the first, but not themselves" with sc
     ann.send(Server.people.set_disabled(id_of(ann, "editor"), true))
     expect first.send(Server.people.list()) fails e and e.kind is :signed_out
     expect ann.send(Server.people.set_disabled(ann_id, true)) fails e and e.kind is :forbidden
+  })
+}
+
+test "the first editor puts their own name to the desk, but an applicant can't change theirs"
+    with scenarios, test_tabs {
+  play(() => {
+    (editor, (ann, ann_id)) = (signed_in("editor"), invited("ann"))
+    office = editor.open_tab("/people")
+    office.click("Manage editor@example.com")
+    expect not office.is_visible("Disable")
+    office.click("Change name")
+    office.type("Name for editor@example.com", "Helen Marsh")
+    office.click("Save")
+    expect editor.send(Server.account.me()).name == "Helen Marsh"
+    expect ann.send(Server.people.rename(ann_id, Edit.of("ann", "Bo"))) fails e
+      and e.kind is :forbidden
   })
 }

@@ -10,7 +10,7 @@ view AccountScreen() at "/account" in Shell {
   <header>
     <hgroup>
       <h1>"Your account"</h1>
-      <p>"You're signed in as {@me.name}. To correct your name, ask the editor."</p>
+      <p>"You're signed in as {@me.name}. An editor can correct your name."</p>
     </hgroup>
   </header>
   <form

@@ -1,7 +1,7 @@
 // Every request that this person may see, to search and sort.
-import extra/data_table { DataTable, Query }
 import fields
 import locale
+import extra/data_table { DataTable, Query }
 import ../../share/lines
 import ../../src/account
 import ../../src/requests { Stage, Summary }
@@ -35,7 +35,12 @@ fn columns(shows_applicants: Bool) -> List<data_table.Column> {
   stages = Stage.all.map(it => data_table.FilterOption { value: it.name, label: stage_label(it) })
   [
     data_table.column("title", "Poem", filter: true, also_shows: ["poet"]),
-    data_table.column("applicant", "Applicant", filter: shows_applicants, hidden: not shows_applicants),
+    data_table.column(
+      "applicant",
+      "Applicant",
+      filter: shows_applicants,
+      hidden: not shows_applicants,
+    ),
     data_table.column("publication", "For"),
     data_table.column("asked", "Lines asked", sortable: false),
     data_table.column("granted", "Lines granted", sortable: false),
@@ -54,7 +59,14 @@ view LedgerScreen(
 ) at "/requests" in Shell {
   live me = await Server.account.me()
   live all = await Server.requests.list(none)
-  live query = Query { search: @search, filter: @filter, sort: @sort, page: @page, page_size: @page_size }
+  live query = Query {
+    search: @search,
+    filter: @filter,
+    sort: @sort,
+    page: @page,
+    page_size: @page_size,
+  }
+
   live table = data_table.table(
     @all.map(request => Row(request)),
     row => row.id,

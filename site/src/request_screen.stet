@@ -42,7 +42,10 @@ view RequestScreen(id: Text) at "/requests/{id}" in Shell {
     <aside class="stack screen-only">
       <Particulars detail={@detail}/>
       if @conversation is some(thread) { <CommentThread request={@request} thread={thread}/> }
-      <RequestList heading="{if @request.is_mine { "Your" } else { "Their" }} other requests for it" requests={@detail.others}/>
+      <RequestList
+        heading="{if @request.is_mine { "Your" } else { "Their" }} other requests for it"
+        requests={@detail.others}
+      />
     </aside>
   </div>
 }
