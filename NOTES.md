@@ -43,3 +43,6 @@ The brief leaves these open. Each says what the desk does today.
 - A poem is never deleted. Closing it stops new requests, and leaves the waiting ones to be decided.
 - An applicant can make 100 requests in 24 hours, and can't repeat one that's still waiting.
 - Comments can't be edited or deleted.
+- Mail tells whoever a request has come to, tells its applicant of the answer, and tells the poet and the editors of each other's comments. It never quotes a comment or a note.
+- Only an editor changes a name, since permissions are made out by name. A permission shows names and titles as they are now.
+- An invitation can't be withdrawn once its poet has poems in the catalog. Someone who stops being a poet no longer sees their poems' requests.

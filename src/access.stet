@@ -48,6 +48,15 @@ pub check Case {
   pub readonly coverage: Coverage,
 }
 
+fn Viewer.may_see(self, request: Request, poem: Poem) -> Bool {
+  @has_made(request) or @is_editor() or @is_poet_of(poem)
+}
+
+// Whether mail about a request may go to this person.
+pub fn may_be_told(member: members.Member, case: Case) -> Bool {
+  Viewer { id: member.id, role: roles.with_rank(member.role) }.may_see(case.request, case.poem)
+}
+
 // Every Case comes from here.
 fn State.find_case(self, viewer: Viewer, id: Str) -> Case? {
   claim (result is not none)
@@ -59,7 +68,7 @@ fn State.find_case(self, viewer: Viewer, id: Str) -> Case? {
 
   request = try @requests.get(id)
   poem = try @poems.get(request.poem_id)
-  if not (viewer.has_made(request) or viewer.is_editor() or viewer.is_poet_of(poem)) { return none }
+  if not viewer.may_see(request, poem) { return none }
 
   coverage = Coverage {
     length: poem.length,

@@ -73,7 +73,9 @@ fn set_up_users(name: Str) -> Customer {
   (applicant, signed_out, editor) = (joined(name), joined("old-{name}"), signed_in("editor"))
   expect signed_out.post("/_calls/sign_out", "").status() == 204
   (poet, poet_id) = invited("poet-{name}", :poet)
-  (leaver, leaver_id) = invited("left-{name}", :editor)
+
+  // An editor is rightly mailed about both users, so this one's address mustn't have either's name.
+  (leaver, leaver_id) = invited("leaver-{name.size}", :editor)
   poem_id = listed(editor, "Ode {name}", poet_id)
   for lines in ["1-2", "3-4", "5-6", "1-20", "21-40"] {
     _ = asked(applicant, poem_id, lines, "Book {name}")

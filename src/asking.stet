@@ -2,6 +2,7 @@
 import calls
 import server/backend { Tx }
 import ../share/lines
+import ./notices
 import ./records { Note, Publication, Purpose, Request }
 import ./state { acting_as, State }
 
@@ -30,7 +31,9 @@ export mutation ask(edit db: State, edit tx: Tx, poem_id: Text, application: App
 
   check_against_earlier(request, db.own_requests(applicant))
   id = tx.new_id()
+  before = notices.stages(db, tx, poem_id)
   db.add_request(id, request)
+  notices.announce(db, edit tx, before)
   id
 }
 

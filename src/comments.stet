@@ -1,6 +1,7 @@
 // What a poet and the editors say to each other about a request.
 import calls
 import server/backend { Tx, User }
+import ./notices
 import ./records { Comment, CommentText }
 import ./state { acting_as, reading_as, State }
 
@@ -26,4 +27,5 @@ export mutation add(edit db: State, edit tx: Tx, id: Text, text: CommentText) {
   }
 
   db.add_comment(case, Comment { author_id: author.id, text, at: tx.now })
+  notices.announce_comment(db, edit tx, case)
 }

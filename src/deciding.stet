@@ -3,6 +3,7 @@
 import calls { Seen }
 import server/backend { Tx }
 import ../share/lines
+import ./notices
 import ./records { Decision, Grant, Note }
 import ./requests { Terms, terms_of }
 import ./state { acting_as, Case, State }
@@ -26,7 +27,10 @@ export mutation grant(
     fail calls.invalid("The request doesn't ask for {extra}.", field: "granted")
   }
 
-  db.save_grant(case, Grant { lines: chosen, decision: decision(tx, case, note) })
+  before = notices.stages(db, tx, case.request.poem_id)
+  held = db.save_grant(case, Grant { lines: chosen, decision: decision(tx, case, note) })
+  notices.announce(db, edit tx, before)
+  held
 }
 
 export mutation decline(edit db: State, edit tx: Tx, seen: Seen<Terms>, note: Note) {
@@ -35,7 +39,9 @@ export mutation decline(edit db: State, edit tx: Tx, seen: Seen<Terms>, note: No
     fail calls.invalid("Give the applicant a word of explanation.", field: "note")
   }
 
+  before = notices.stages(db, tx, case.request.poem_id)
   db.set_status(case, :declined(decision(tx, case, note)))
+  notices.announce(db, edit tx, before)
 }
 
 // For a request that's within the share, but whose use the poet should judge.
@@ -45,7 +51,9 @@ export mutation refer(edit db: State, edit tx: Tx, seen: Seen<Terms>) {
   case = db.case(editor, seen.value.id)
   if editor.refer_refusal(case) is some(reason) { fail calls.forbidden(reason) }
   seen.check_unchanged(terms_of(case))
+  before = notices.stages(db, tx, case.request.poem_id)
   db.set_status(case, :referred)
+  notices.announce(db, edit tx, before)
 }
 
 fn case_to_decide(db: State, tx: Tx, seen: Seen<Terms>) -> Case {

@@ -4,6 +4,7 @@ import unicode
 import server/backend { Staff, Tx, User }
 import server/members { Member }
 import ../share/free_share { Length, Percent }
+import ./notices
 import ./records { Collection, Poem, Title }
 import ./roles
 import ./state { acting_as, database, reading_as, State }
@@ -95,7 +96,9 @@ export mutation update(edit db: State, edit tx: Tx, id: Text, change: Edit<Detai
   }
 
   check_not_listed(db, id, details)
+  before = notices.stages(db, tx, id)
   db.poems.put(id, details.to_poem())
+  notices.announce(db, edit tx, before)
   details
 }
 

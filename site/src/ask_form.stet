@@ -19,6 +19,7 @@ pub view AskForm(listing: Listing, held: Set<Int>) {
     asked: chosen_lines(@typed, @length),
   }
 
+  // allow(unchecked-edit): It only adds a request, and no field starts from a saved value.
   <form
     class="card"
     key={listing.id}

@@ -97,7 +97,7 @@ view GrantFields(request: requests.Summary) {
         name="granted"
         length={@coverage.length}
         held={@coverage.held}
-        offered={request.asked}
+        offered={copy request.asked}
       />
       <output>
         "{request.applicant} would then hold {@coverage.held.union(@chosen).size.with_noun("line", "lines")}."

@@ -1,0 +1,113 @@
+// Mail that tells people when there's something for them at the desk, since a poet may not look for
+// months. It's queued in the change that causes it, and never quotes a comment or a note.
+import json { Json }
+import smtp
+import server/backend { Tx }
+import server/jobs
+import server/mail
+import ../share/lines
+import ./account_mail
+import ./requests { Stage, stage_of }
+import ./roles
+import ./state { acting_as, Case, database, State }
+
+data Notice { recipient_id: Text, request_id: Text, subject: Text, text: Text }
+
+Notice is Json { is_saved = true }
+
+data Notices {}
+
+Notices is jobs.Queue {
+  name = "notices"
+  Value = Notice
+}
+
+// Where each of a poem's requests stands. Take this before a change, and `announce` it after, since
+// one grant or a new share can move several requests from the editor to the poet.
+pub type Stages { poem_id: Text, by_request: Map<Text, Stage> }
+
+pub fn stages(db: State, tx: Tx, poem_id: Str) -> Stages {
+  cases = db.cases(acting_as(tx), poem_id)
+  Stages { poem_id, by_request: Map.of(cases, case => (case.id, stage_of(case))) }
+}
+
+pub fn announce(db: State, edit tx: Tx, before: Stages) {
+  for case in db.cases(acting_as(tx), before.poem_id) {
+    stage = stage_of(case)
+    if before.by_request.get(case.id) == stage { continue }
+
+    applicant_id = case.request.applicant_id
+    asks = "{db.name_of(applicant_id)} asks for {subject_matter(case)}."
+    match stage {
+      :with_editor => queue(edit tx, editors(tx, case), case, "A request to decide", asks)
+      :with_poet => queue(edit tx, [case.poem.poet_id], case, "A request to quote your poem", asks)
+      :granted | :granted_in_part | :declined => {
+        text = "Your request for {subject_matter(case)} has been {outcome(stage)}."
+        queue(edit tx, [applicant_id], case, "Your request has been answered", text)
+      }
+      :withdrawn => {}
+    }
+  }
+}
+
+pub fn announce_comment(db: State, edit tx: Tx, case: Case) {
+  var insiders = editors(tx, case)
+  if not insiders.has(case.poem.poet_id) { insiders.push(case.poem.poet_id) }
+  text = "{db.name_of(tx.user_id)} has commented on a request for {subject_matter(case)}."
+  queue(edit tx, insiders, case, "A new comment", text)
+}
+
+fn subject_matter(case: Case) -> Text {
+  "{lines.phrase(case.request.lines)} of “{case.poem.title}”"
+}
+
+table outcome(stage: Stage) -> Str {
+  :granted         => "granted"
+  :granted_in_part => "granted in part"
+  else             => "declined"
+}
+
+// This leaves out an editor whose own request it is.
+fn editors(tx: Tx, case: Case) -> List<Text> {
+  all = tx.members.list().items.filter(member => roles.with_rank(member.role) is :editor)
+  all.map(member => member.id).filter(id => id != case.request.applicant_id)
+}
+
+// Nobody is told of what they did themselves, or of a request that they may no longer see.
+fn queue(edit tx: Tx, recipient_ids: [Text], case: Case, subject: Str, text: Str) {
+  for recipient_id in recipient_ids {
+    recipient = tx.members.get(recipient_id) else continue
+    if recipient_id == tx.user_id or not state.may_be_told(recipient, case) { continue }
+    Notices {}.add(edit tx, recipient_id, Notice {
+      recipient_id,
+      request_id: case.id,
+      subject,
+      text,
+    })
+  }
+}
+
+// Sends the notices until the server stops.
+pub fn send_all() { Notices {}.run_calls(database, :one_peer, send) }
+
+// If this fails, it's called again later.
+fn send(job: jobs.Job<Notice>) {
+  // A server that can't send mail has logged that. It drops notices, or they'd all come weeks late.
+  (mailer, site_url) = account_mail.read_settings() catch _ { return }
+  notice = job.value
+  recipient = database.members().get(notice.recipient_id) else return
+  if recipient.disabled { return }
+  address = smtp.Address.parse_international(recipient.name) else return
+
+  link: Href = "{site_url}/requests/{notice.request_id}"
+  message = smtp.Mail {
+    sender: smtp.Mailbox { name: "Permission to Quote", address: mailer.sender },
+    to: [smtp.Mailbox { name: "", address }],
+    subject: notice.subject,
+    text: "{notice.text}\n\n{link}\n",
+  }
+
+  with mail.Transport = mailer.relay {
+    jobs.require_sent(mail.try_send(job.idempotency_key, message))
+  }
+}

@@ -1,0 +1,79 @@
+import server/scenarios { Checkpoint, checkpoint, kill, last_as_reply, start, wait }
+import ./asking { asked, open_press, Press }
+import ./comments
+import ./deciding { grant_lines, seen_by }
+import ./main { play }
+import ./people { invited }
+import ./poems { revise }
+
+// How many mails the editor, Pia and Ann have each been sent, once the queue has had time to empty.
+fn counts(since: Checkpoint) -> List<Int> {
+  wait(1m)
+  ["editor", "pia", "ann"].map(name => since.outgoing_calls("MAIL {name}@example.com").size)
+}
+
+fn last_mail(since: Checkpoint, name: Str) -> Text {
+  last_as_reply(since.outgoing_calls("MAIL {name}@example.com")).body
+}
+
+test "whoever has to decide is told, and then the applicant is" with scenarios {
+  play(() => {
+    (Press { pia, ann, poem_id, .. }, since) = (open_press(), checkpoint())
+    _ = asked(ann, poem_id, "1-4")
+    expect counts(since) == [1, 0, 0]
+
+    id = asked(ann, poem_id, "11-30")
+    kill()
+    start([])
+    expect counts(since) == [1, 1, 0]
+    expect last_mail(since, "pia").lines()
+      == ["ann asks for lines 11–30 of “Low Tide”.", "", "https://app.example/requests/{id}"]
+
+    grant_lines(pia, id, "11-12")
+    expect counts(since) == [1, 1, 1]
+    expect last_mail(since, "ann").contains("has been granted in part.")
+  })
+}
+
+test "the poet is told of a request that a grant, a new share or the editor sends them"
+    with scenarios {
+  play(() => {
+    Press { editor, ann, poem_id, .. } = open_press()
+    ids = ["1-6", "11-16", "21-22", "31"].map(typed => asked(ann, poem_id, typed))
+    wait(1m)
+    since = checkpoint()
+
+    grant_lines(editor, ids[0], "1-6")
+    expect counts(since) == [0, 1, 1] and last_mail(since, "pia").contains("lines 11–16")
+    revise(editor, poem_id, poem => { poem.free_percent = 18 })
+    expect counts(since) == [0, 2, 1] and last_mail(since, "pia").contains("lines 21–22")
+    editor.send(Server.deciding.refer(seen_by(editor, ids[3])))
+    expect counts(since) == [0, 3, 1] and last_mail(since, "pia").contains("line 31")
+  })
+}
+
+test "a comment is announced without its words, and never to the applicant" with scenarios {
+  play(() => {
+    (Press { editor, pia, poem_id, .. }, (al, al_id)) = (open_press(), invited("al"))
+    id = asked(al, poem_id, "1-20")
+    editor.send(Server.people.set_role(al_id, :editor))
+    wait(1m)
+    since = checkpoint()
+
+    pia.send(Server.comments.add(id, "Not him again."))
+    expect counts(since) == [1, 0, 0] and not last_mail(since, "editor").contains("Not him")
+    editor.send(Server.comments.add(id, "I'm afraid so."))
+    expect counts(since) == [1, 1, 0] and since.outgoing_calls("MAIL al@example.com").is_empty()
+  })
+}
+
+test "a poet who has left is told nothing" with scenarios {
+  play(() => {
+    (Press { editor, pia_id, ann, poem_id, .. }, since) = (open_press(), checkpoint())
+    editor.send(
+      each(Server.people.set_role(pia_id, :applicant), Server.people.set_disabled(pia_id, true))
+    )
+    _ = asked(ann, poem_id, "1-20")
+    expect counts(since) == [0, 0, 0]
+  })
+}
