@@ -20,8 +20,9 @@ input[role=combobox] { width: 100% }
 .brand { display: inline-flex; align-items: center; gap: .5rem; color: var(--foreground); font: 600 1.2rem var(--font-heading); text-decoration: none }
 .poem-title { font: 600 1.15rem/1.25 var(--font-heading); overflow-wrap: anywhere }
 .two-lines { display: grid; gap: .1rem }
-.granted { width: 100%; padding-inline-start: 1.5rem }
-.pair { display: grid; grid-template-columns: 1fr 1fr; gap: 1rem; align-items: start }
+.granted { width: 100% }
+td .poem-title, td cite, td .wraps { white-space: normal }
+.pair { display: grid; grid-template-columns: repeat(auto-fit, minmax(11rem, 1fr)); gap: 1rem; align-items: start }
 .typed { white-space: pre-wrap; overflow-wrap: anywhere }
 .unbroken { white-space: nowrap }
 a.quiet { color: inherit; text-decoration: none }
@@ -32,17 +33,24 @@ a.quiet:hover { text-decoration: underline }
 .main-and-side { display: grid; grid-template-columns: minmax(0, 1fr) 23rem; gap: 1.25rem; align-items: start }
 .main-and-side > * { --gap: 1.25rem }
 .main-and-side .card { --gap: 1rem }
-@media (max-width: 60rem) { .main-and-side { grid-template-columns: minmax(0, 1fr) } }
+
+/* In one column, a decision comes after the details and the comments that it rests on. */
+@media screen and (max-width: 60rem) {
+  .main-and-side { grid-template-columns: minmax(0, 1fr) }
+  .main-and-side > * { display: contents }
+  .main-and-side .comes-last { order: 1 }
+}
 
 .facts { display: grid; gap: .9rem; margin: 0 }
-.facts.granted { width: 100%; padding-inline-start: 1.5rem }
+.facts.granted { width: 100% }
+td .poem-title, td cite, td .wraps { white-space: normal }
 .pair { grid-template-columns: 1fr 1fr }
 .facts dt { color: var(--muted-foreground); font-size: .85rem }
 .facts dd { margin: 0; overflow-wrap: anywhere }
 .facts .figure { font: 500 1.6rem/1.3 var(--font-heading) }
 
 @media print {
-  .screen-only { display: none }
+  .screen-only, .shell > header { display: none }
   .main-and-side { display: block }
 }
 

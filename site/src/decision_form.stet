@@ -43,11 +43,11 @@ pub view DecisionForm(detail: Detail) {
     }
   }
 
-  <section class="card stack">
+  <section class="card stack comes-last">
     <div class="row">
       <h2>"Your decision"</h2>
       if detail.may_refer {
-        <button class="ghost end" on.click={refer()}>"Pass to the poet"</button>
+        <button class="end" on.click={refer()}>"Pass to the poet"</button>
       }
     </div>
     <tabs.Tabs

@@ -25,12 +25,12 @@ pub view WhoHoldsWhat(holdings: List<Holding>) {
 
 pub view HoldingRow(coverage: Coverage, children: view()) {
   <li class="holding">
+    <div>children()</div>
+    <CoverageBar coverage={coverage}/>
     <div class="row">
-      children()
+      <small>"Holds {lines.phrase(coverage.held)}"</small>
       <span class="end muted">{standing(coverage)}</span>
     </div>
-    <CoverageBar coverage={coverage}/>
-    <small>"Holds {lines.phrase(coverage.held)}"</small>
   </li>
 }
 

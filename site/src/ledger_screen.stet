@@ -93,6 +93,7 @@ view LedgerScreen(
           </div>
         }
         "publication" => <cite>{row.publication}</cite>
+        "asked" | "granted" => <span class="wraps">{@table.cell_text(row, field)}</span>
         "asked_at" => <span class="unbroken">{locale.moment_date(row.asked_at)}</span>
         "stage" => <StageBadge stage={row.stage}/>
         else => "{@table.cell_text(row, field)}"

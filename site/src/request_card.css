@@ -2,6 +2,7 @@
 .request-card:hover { border-color: var(--input) }
 .yours { border-inline-start: 4px solid var(--asked) }
 .yours:hover { border-inline-start-color: var(--asked) }
+.row:first-child { flex-wrap: nowrap; align-items: start }
 .asks { margin: 0; overflow-wrap: anywhere }
 .muted { font-size: .9rem }
 .figures b { color: var(--foreground) }

@@ -7,7 +7,7 @@ import ./stage_badge { StageBadge }
 pub view RequestList(heading: Str, requests: List<Summary>, shows_titles: Bool = false) {
   if requests.is_empty() { return }
 
-  <section class="card stack">
+  <section class="card stack comes-last">
     <h2>{heading}</h2>
     <ul class="list requests">
       for request in requests {
@@ -19,7 +19,7 @@ pub view RequestList(heading: Str, requests: List<Summary>, shows_titles: Bool =
             <small>
               if shows_titles { "{lines_in_short(request)} · " }
               if not request.is_mine { "{request.applicant} · " }
-              {locale.moment_date(request.changed_at)}
+              <span class="unbroken">{locale.moment_date(request.changed_at)}</span>
             </small>
           </div>
           <StageBadge stage={request.stage}/>

@@ -1,4 +1,6 @@
 // What a visitor sees at any address.
+import ../../share/coverage { Coverage }
+import ./coverage_bar { CoverageFigure }
 import ./layout { Brand }
 import ./sign_in { SignInForm }
 
@@ -10,7 +12,12 @@ pub view Welcome() {
       <p>
         "Ask the press to reprint lines of a poem in your anthology, course or book. The editor can grant a short passage, and anything longer goes to the poet."
       </p>
+      <CoverageFigure coverage={sample_sonnet()}/>
     </div>
     <SignInForm/>
   </main>
+}
+
+fn sample_sonnet() -> Coverage {
+  Coverage { length: 14, free_lines: 4, held: Set.of([1, 2]), asked: Set.of([13, 14]) }
 }
