@@ -41,12 +41,14 @@ pub fn State.own_requests(self, viewer: Viewer) -> List<Request> {
 
 // A request that its viewer may see, with what's needed to judge it. `coverage` has the lines that
 // it asks for only while it's open.
-pub check Case {
+pub type Case {
   pub readonly id: Text,
   pub readonly request: Request,
   pub readonly poem: Poem,
   pub readonly coverage: Coverage,
 }
+  claim @coverage.free_lines == @poem.free_lines()
+  claim if @request.is_open() { @coverage.asked == @request.lines }
 
 fn Viewer.may_see(self, request: Request, poem: Poem) -> Bool {
   @has_made(request) or @is_editor() or @is_poet_of(poem)
@@ -100,6 +102,11 @@ pub fn State.cases(self, viewer: Viewer, poem_id: Text? = none) -> List<Case> {
 
 // Returns who has to decide the request, or none if it's closed.
 pub fn Case.decider(self) -> Decider? {
+  // Unless it's all free, no request that the editor can grant would complete the poem.
+  claim if result is some(:editor) and @poem.free_percent < 100 { @coverage.total() < @poem.length }
+
+  claim (result is none) == (not @request.is_open())
+
   match @request.status {
     :waiting => if @coverage.is_within_share() { :editor } else { :poet }
     :referred => :poet

@@ -19,7 +19,12 @@ pub data Poem {
   is_open: Bool = true,
 }
 
-pub fn Poem.free_lines(self) -> Int { free_share.free_lines(@length, @free_percent) }
+pub fn Poem.free_lines(self) -> Int {
+  // The rules and the mutations both call this, so only this claim would notice a slip in it.
+  claim result * 100 <= @length * @free_percent < (result + 1) * 100
+
+  free_share.free_lines(@length, @free_percent)
+}
 
 pub table Purpose | label: Str {
   anthology       | "Anthology"

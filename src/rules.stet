@@ -11,70 +11,55 @@ pub State is saved_state.Stored {
   fn rules(before: State, after: State, edit tx: Tx) {
     // A new table won't compile until it's listed here.
     State { names, poems, requests, comments } = after
-    is_editor = tx.role >= Role.editor.rank()
+    (user_id, is_editor) = (copy tx.user_id, tx.role >= Role.editor.rank())
 
-    only_own_name = names.all_changes(before.names, (id, _, _) => id == tx.user_id)
+    only_own_name = names.all_changes(before.names, (id, _, _) => id == user_id)
     tx.guard_rule("only an editor sets someone else's name", only_own_name or is_editor)
 
-    only_editors = poems.all_changes(before.poems, (_, _, poem) => is_editor and poem is not none)
-    kept_poems =
-      tx.keeps_rule("only an editor changes a poem, and nobody removes one", only_editors)
+    kept_poems = tx.keeps_rule(
+      "only an editor changes a poem, and nobody removes one",
+      poems.all_changes(before.poems, (_, _, now) => is_editor and now is not none),
+    )
     proved require kept_poems
 
-    only_status_changes = requests.all_changes(before.requests, (_, old_request, new_request) => {
-      was = old_request else return true
-      was.is_open() and new_request is some(now) and now == Request { ..was, status: now.status }
-    })
+    kept_poets = tx.keeps_rule(
+      "a poem that's been asked for keeps its poet",
+      poems.all_changes(before.poems, (id, was, now) => {
+        was is none or was?.poet_id == now?.poet_id or not after.is_asked_for(id)
+      }),
+    )
+    proved require kept_poets
 
     kept_requests = tx.keeps_rule(
       "only an open request's status changes, so a grant is never widened",
-      only_status_changes,
+      requests.all_changes(before.requests, (_, was, now) => is_only_answered(was, now)),
     )
     proved require kept_requests
 
-    by_the_right_person = requests.all_changes(before.requests, (_, old_request, new_request) => {
-      now = new_request else return true
-      was = old_request else return now.status is :waiting and now.applicant_id == tx.user_id
-      before.is_move_allowed(was, now.status, tx.user_id, is_editor)
-    })
-
     kept_deciders = tx.keeps_rule(
       "a request is made, decided or withdrawn by the right person",
-      by_the_right_person,
+      requests.all_changes(before.requests, (_, old_request, new_request) => {
+        now = new_request else return true
+        was = old_request else return now.status is :waiting and now.applicant_id == user_id
+        before.is_move_allowed(was, now.status, user_id, is_editor)
+      }),
     )
     proved require kept_deciders
 
     // This looks at the State after the change, so it also holds if one change makes two grants.
-    within_share = requests.all_changes(before.requests, (_, _, new_request) => {
-      if new_request is some(now)
-          and now.status is :granted(grant)
-          and grant.decision.decider is :editor {
-        after.holds_no_more_than_share(now.applicant_id, now.poem_id)
-      } else {
-        true
-      }
-    })
-
-    kept_share = tx.keeps_rule("an editor's grant stays within the free share", within_share)
+    kept_share = tx.keeps_rule(
+      "an editor's grant stays within the free share",
+      requests.all_changes(before.requests, (_, _, now) => not after.oversteps_share(now)),
+    )
     proved require kept_share
-
-    same_poet = poems.all_changes(before.poems, (id, old_poem, new_poem) => {
-      old_poem is none or old_poem?.poet_id == new_poem?.poet_id or not after.is_asked_for(id)
-    })
-
-    kept_poets = tx.keeps_rule("a poem that's been asked for keeps its poet", same_poet)
-    proved require kept_poets
-
-    only_insiders = comments.all_changes(before.comments, (key, old_comment, new_comment) => {
-      request = requests.get(key.0) else return false
-      poet_id = poems.get(request.poem_id)?.poet_id else return false
-      is_insider = tx.user_id != request.applicant_id and (is_editor or tx.user_id == poet_id)
-      is_insider and old_comment is none and new_comment?.owner == poet_id
-    })
 
     kept_comments = tx.keeps_rule(
       "only the poet and the editors add comments, and nobody changes one",
-      only_insiders,
+      comments.all_changes(before.comments, (key, was, now) => {
+        was is none
+          and now is some(added)
+          and after.is_comment_allowed(key.0, added, user_id, is_editor)
+      }),
     )
     proved require kept_comments
   }
@@ -86,29 +71,30 @@ pub State is saved_state.Stored {
     asks_for_real_lines = requests.all_new_values(
       before.requests,
       request => (request.poem_id, request.lines),
-      ((poem_id, asked)) => poems.get(poem_id) is some(poem)
-        and lines.are_in_poem(asked, poem.length),
+      ((id, asked)) => poems.get(id) is some(poem) and lines.are_in_poem(asked, poem.length),
     )
-    still_has_lines = poems.all_changes(before.poems, (id, _, poem) => {
-      after.last_line_asked_for(id) <= (poem?.length else 0)
+    is_long_enough = poems.all_changes(before.poems, (id, _, now) => {
+      after.last_line_asked_for(id) <= (now?.length else 0)
     })
 
     checks.guard_rule(
       "a request is for lines that its poem has",
-      asks_for_real_lines and still_has_lines,
+      asks_for_real_lines and is_long_enough,
     )
 
-    only_asked_lines = requests.all_changes(before.requests, (_, _, new_request) => {
-      if new_request is some(now) and now.status is :granted(grant) {
-        now.lines.has_all(grant.lines)
-      } else {
-        true
-      }
-    })
-
-    kept_grants = checks.keeps_rule("a grant has only lines that were asked for", only_asked_lines)
+    kept_grants = checks.keeps_rule(
+      "a grant has only lines that were asked for",
+      requests.all_changes(before.requests, (_, _, now) => not grants_more_than_asked(now)),
+    )
     proved require kept_grants
   }
+}
+
+// A request is none before it's added, and after it's removed.
+fn is_only_answered(old_request: Request?, new_request: Request?) -> Bool {
+  was = old_request else return true
+  now = new_request else return false
+  was.status is :waiting | :referred and now == Request { ..was, status: now.status }
 }
 
 // Whether this person may give a request that status. It's written apart from access.stet, which
@@ -140,6 +126,29 @@ fn State.is_move_allowed(
   }
 }
 
-fn State.holds_no_more_than_share(self, applicant_id: Str, poem_id: Str) -> Bool {
-  @poems.get(poem_id) is some(poem) and @lines_held(applicant_id, poem_id).size <= poem.free_lines()
+// Whether an editor granted this request, and its applicant holds more than the free share.
+fn State.oversteps_share(self, saved: Request?) -> Bool {
+  request = saved else return false
+  :granted(grant) = request.status else return false
+  poem = @poems.get(request.poem_id) else return true
+  grant.decision.decider is :editor
+    and @lines_held(request.applicant_id, request.poem_id).size > poem.free_lines()
+}
+
+fn grants_more_than_asked(saved: Request?) -> Bool {
+  saved is some(request)
+    and request.status is :granted(grant)
+    and not request.lines.has_all(grant.lines)
+}
+
+fn State.is_comment_allowed(
+  self,
+  request_id: Str,
+  added: Private<Comment>,
+  user_id: Str,
+  is_editor: Bool,
+) -> Bool {
+  request = @requests.get(request_id) else return false
+  poet_id = @poems.get(request.poem_id)?.poet_id else return false
+  added.owner == poet_id and user_id != request.applicant_id and (is_editor or user_id == poet_id)
 }
