@@ -1,5 +1,4 @@
-// A choice of lines from a poem is a Set of their numbers, so no line is ever in it twice. People
-// write one as "1-4, 9".
+// A choice of lines from a poem, which people write as "1-4, 9".
 import ./free_share { Length }
 
 // Lines that follow one another, including both ends.
@@ -9,19 +8,47 @@ pub fn Passage.size(self) -> Int { @last - @first + 1 }
 
 pub fn Passage.has(self, line: Int) -> Bool { @first <= line <= @last }
 
+fn Passage.numbers(self) -> Set<Int> {
+  claim every line: Int { result.has(line) == @has(line) }
+
+  var numbers = Set<Int>()
+  for line in @first..=@last { numbers.add(line) }
+  numbers
+}
+
 pub fn Passage.text(self) -> Text {
   if @first == @last { "{@first}" } else { "{@first}–{@last}" }
 }
 
-// Groups the lines into the fewest passages, in the poem's order.
-pub fn passages(lines: Set<Int>) -> List<Passage> {
-  // The passages have all of these lines, and no others.
-  claim every line: Int {
-    lines.has(line) == any passage in result { passage.has(line) }
+// Lines are saved and sent as passages, so asking for a whole epic takes no more room than asking
+// for a couplet. They're counted and combined as a Set, where no line can be twice.
+pub data Lines { passages: List<Passage> = [] }
+
+pub fn Lines.has(self, line: Int) -> Bool { @passages.any(passage => passage.has(line)) }
+
+pub fn Lines.is_empty(self) -> Bool { @passages.is_empty() }
+
+pub fn Lines.numbers(self) -> Set<Int> {
+  claim every line: Int { result.has(line) == @has(line) }
+
+  var numbers = Set<Int>()
+  for done, passage in @passages {
+    invariant every line: Int {
+      numbers.has(line) == any earlier in @passages[..done] { earlier.has(line) }
+    }
+
+    numbers.add_all(passage.numbers())
   }
 
+  numbers
+}
+
+// Groups the lines into the fewest passages, in order, so the same lines are always `==`.
+pub fn Lines.of(numbers: Set<Int>) -> Lines {
+  claim every line: Int { result.has(line) == numbers.has(line) }
+
   var found = List<Passage>()
-  in_order = lines.keys().sorted()
+  in_order = numbers.keys().sorted()
   for done, line in in_order {
     invariant every passage in found { passage.first <= passage.last }
     invariant every other: Int {
@@ -31,7 +58,7 @@ pub fn passages(lines: Set<Int>) -> List<Passage> {
     add_line(edit found, line)
   }
 
-  found
+  Lines { passages: found }
 }
 
 fn add_line(edit found: List<Passage>, line: Int) {
@@ -49,15 +76,37 @@ fn add_line(edit found: List<Passage>, line: Int) {
   }
 }
 
-// Returns text such as "1–4, 9", which `read` accepts.
-pub fn write(lines: Set<Int>) -> Text { passages(lines).map(passage => passage.text()).join(", ") }
+pub fn Lines.size(self) -> Int { @numbers().size }
 
-// Returns text such as "lines 1–4, 9" or "line 9", for use in a sentence.
-pub fn phrase(lines: Set<Int>) -> Text {
-  if lines.size == 1 { "line {write(lines)}" } else { "lines {write(lines)}" }
+pub fn Lines.has_all(self, other: Lines) -> Bool {
+  claim result == every line: Int { @has(line) or not other.has(line) }
+
+  @numbers().has_all(other.numbers())
 }
 
-pub fn are_in_poem(lines: Set<Int>, length: Int) -> Bool { lines.all(line => 1 <= line <= length) }
+pub fn Lines.union(self, other: Lines) -> Lines { Lines.of(@numbers().union(other.numbers())) }
+
+pub fn Lines.difference(self, other: Lines) -> Lines {
+  Lines.of(@numbers().difference(other.numbers()))
+}
+
+pub fn Lines.intersection(self, other: Lines) -> Lines {
+  Lines.of(@numbers().intersection(other.numbers()))
+}
+
+pub fn Lines.are_in_poem(self, length: Int) -> Bool {
+  @passages.all(passage => 1 <= passage.first and passage.last <= length)
+}
+
+// Returns text such as "1–4, 9", which `read` accepts.
+pub fn Lines.text(self) -> Text { @passages.map(passage => passage.text()).join(", ") }
+
+// Returns text such as "lines 1–4, 9" or "line 9", for use in a sentence.
+pub fn Lines.phrase(self) -> Text {
+  if @is_one_line() { "line {@text()}" } else { "lines {@text()}" }
+}
+
+pub fn Lines.is_one_line(self) -> Bool { @passages is [only] and only.size() == 1 }
 
 pub data Unreadable { message: Text }
 
@@ -65,22 +114,28 @@ pub data Unreadable { message: Text }
 const max_characters = 2_000
 
 // Reads what someone typed. Passages may overlap, and be in any order.
-pub fn read(typed: Str, length: Length) -> Set<Int> {
-  claim if succeeds { not result.is_empty() and are_in_poem(result, length) }
+pub fn read(typed: Str, length: Length) -> Lines {
+  claim every line: Int {
+    if succeeds and result.has(line) { 1 <= line <= length }
+  }
+
+  claim if succeeds { not result.is_empty() }
 
   if typed.char_count() > max_characters {
     fail Unreadable { message: "That's too many passages for one request." }
   }
 
-  var lines = Set<Int>()
+  var numbers = Set<Int>()
   for part in typed.replace("–", "-").replace("—", "-").replace(";", ",").split(',') {
+    invariant every line in numbers { 1 <= line <= length }
+
     if part.is_blank() { continue }
-    passage = read_passage(part, length)
-    for line in passage.first..=passage.last { lines.add(line) }
+    numbers.add_all(read_passage(part, length).numbers())
   }
 
-  if lines.is_empty() { fail Unreadable { message: "Choose at least one line." } }
-  lines
+  chosen = Lines.of(numbers)
+  if chosen.is_empty() { fail Unreadable { message: "Choose at least one line." } }
+  chosen
 }
 
 fn read_passage(typed: Str, length: Length) -> Passage {

@@ -4,8 +4,8 @@ fn problem_with(typed: Str) -> Text {
 }
 
 test "passages may overlap, be out of order, and use any kind of dash" {
-  expect read("9; 3 – 5, 1-4,, 12—12,", 40) == Set.of([1, 2, 3, 4, 5, 9, 12])
-  expect read("1-40", 40).size == 40
+  expect read("9; 3 – 5, 1-4,, 12—12,", 40).numbers() == Set.of([1, 2, 3, 4, 5, 9, 12])
+  expect read("1-40", 40).size() == 40
 }
 
 test "each mistake is explained" {
@@ -19,16 +19,17 @@ test "each mistake is explained" {
 }
 
 test "lines are written as the fewest passages" {
-  expect write(Set.of([9, 2, 1, 3, 11, 12])) == "1–3, 9, 11–12"
-  expect phrase(Set.of([7])) == "line 7" and phrase(Set.of([7, 8])) == "lines 7–8"
-  expect write(Set<Int>()) == ""
+  expect Lines.of(Set.of([9, 2, 1, 3, 11, 12])).text() == "1–3, 9, 11–12"
+  expect read("7", 40).phrase() == "line 7" and read("7, 8", 40).phrase() == "lines 7–8"
+  expect Lines {}.text() == ""
 }
 
 type SmallLine = Int where 1 <= it <= 30
 
 test "what's written reads back" (first: SmallLine, others: List<SmallLine>) {
-  var lines = Set.of(others.map(line => Int(line)))
-  lines.add(first)
-  expect read(write(lines), 30) == lines
-  expect passages(lines).sum(passage => passage.size()) == lines.size
+  var numbers = Set.of(others.map(line => Int(line)))
+  numbers.add(first)
+  lines = Lines.of(numbers)
+  expect read(lines.text(), 30) == lines
+  expect lines.passages.sum(passage => passage.size()) == numbers.size
 }

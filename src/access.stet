@@ -76,7 +76,7 @@ fn State.find_case(self, viewer: Viewer, id: Str) -> Case? {
     length: poem.length,
     free_lines: poem.free_lines(),
     held: @lines_held(request.applicant_id, request.poem_id),
-    asked: if request.is_open() { request.lines } else { Set() },
+    asked: if request.is_open() { request.lines } else { Lines {} },
   }
 
   Case { id, request, poem, coverage }

@@ -23,7 +23,7 @@ export mutation grant(
   }
 
   if not case.request.lines.has_all(chosen) {
-    extra = lines.phrase(chosen.difference(case.request.lines))
+    extra = chosen.difference(case.request.lines).phrase()
     fail calls.invalid("The request doesn't ask for {extra}.", field: "granted")
   }
 

@@ -15,7 +15,7 @@ pub fn grant_lines(who: TestClient, id: Str, typed: Str, note: Note = "") {
 }
 
 // The lines that this request's applicant holds of its poem.
-fn held(who: TestClient, id: Str) -> Text { lines.write(seen_by(who, id).value.coverage.held) }
+fn held(who: TestClient, id: Str) -> Text { seen_by(who, id).value.coverage.held.text() }
 
 test "small requests add up, and the one that passes the share goes to the poet" with scenarios {
   play(() => {
@@ -61,7 +61,7 @@ test "of four requests granted at once, only one fits in the share" with scenari
 
       expect replies.map(reply => reply.status()).sorted() == [200, 403, 403, 403]
       expect ids.count(id => stage(ann, id) is :with_poet) == 3
-      expect seen_by(ann, ids[0]).value.coverage.held.size == 6
+      expect seen_by(ann, ids[0]).value.coverage.held.size() == 6
     })
   })
 }

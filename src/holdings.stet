@@ -33,5 +33,5 @@ export query list(user: User, db: State, poem_id: Text?) -> List<Holding> {
     }
   }
 
-  holdings.values().sorted_by(holding => -holding.coverage.held.size)
+  holdings.values().sorted_by(holding => -holding.coverage.held.size())
 }

@@ -5,7 +5,6 @@ import smtp
 import server/backend { Tx }
 import server/jobs
 import server/mail
-import ../share/lines
 import ./account_mail
 import ./requests { Stage, stage_of }
 import ./roles
@@ -57,9 +56,7 @@ pub fn announce_comment(db: State, edit tx: Tx, case: Case) {
   queue(edit tx, insiders, case, "A new comment", text)
 }
 
-fn subject_matter(case: Case) -> Text {
-  "{lines.phrase(case.request.lines)} of “{case.poem.title}”"
-}
+fn subject_matter(case: Case) -> Text { "{case.request.lines.phrase()} of “{case.poem.title}”" }
 
 table outcome(stage: Stage) -> Str {
   :granted         => "granted"

@@ -1,5 +1,6 @@
 // The rows that the server saves. A form shows the message that follows each `where`.
 import ../share/free_share { Length, Percent }
+import ../share/lines { Lines }
 
 pub type UserName = Text
   where not it.is_blank() and it.char_count() <= 100, "Enter a name of up to 100 characters."
@@ -43,7 +44,7 @@ pub type Note = Text where it.char_count() <= 2_000, "Keep this to 2,000 charact
 pub data Request {
   applicant_id: Text,
   poem_id: Text,
-  lines: Set<Int>,
+  lines: Lines,
   purpose: Purpose,
   publication: Publication,
   details: Note,
@@ -60,7 +61,7 @@ pub type Decider = editor | poet
 // The applicant sees `note`. `free_lines` is the poem's share as it was then.
 pub data Decision { decider: Decider, by_id: Text, at: Moment, note: Note, free_lines: Int }
 
-pub data Grant { lines: Set<Int>, decision: Decision }
+pub data Grant { lines: Lines, decision: Decision }
 
 pub fn Request.is_open(self) -> Bool { @status is :waiting | :referred }
 

@@ -1,6 +1,7 @@
 // Requests as the page shows them.
 import server/backend { User }
 import ../share/coverage { Coverage }
+import ../share/lines { Lines }
 import ./records { Decider, Decision, Purpose }
 import ./state { Case, reading_as, State, Viewer }
 
@@ -17,8 +18,8 @@ pub data Summary {
   is_mine: Bool,
   purpose: Purpose,
   publication: Text,
-  asked: Set<Int>,
-  granted: Set<Int>,
+  asked: Lines,
+  granted: Lines,
   asked_at: Moment,
   changed_at: Moment,
   stage: Stage,
@@ -39,7 +40,7 @@ pub fn summary(db: State, viewer: Viewer, case: Case) -> Summary {
     purpose: request.purpose,
     publication: request.publication,
     asked: request.lines,
-    granted: if request.status is :granted(grant) { grant.lines } else { Set() },
+    granted: if request.status is :granted(grant) { grant.lines } else { Lines {} },
     asked_at: request.asked_at,
     changed_at: request.last_changed(),
     stage: stage_of(case),

@@ -71,7 +71,7 @@ pub State is saved_state.Stored {
     asks_for_real_lines = requests.all_new_values(
       before.requests,
       request => (request.poem_id, request.lines),
-      ((id, asked)) => poems.get(id) is some(poem) and lines.are_in_poem(asked, poem.length),
+      ((id, asked)) => poems.get(id) is some(poem) and asked.are_in_poem(poem.length),
     )
     is_long_enough = poems.all_changes(before.poems, (id, _, now) => {
       after.last_line_asked_for(id) <= (now?.length else 0)
@@ -108,7 +108,8 @@ fn State.is_move_allowed(
 ) -> Bool {
   poem = @poems.get(request.poem_id) else return false
   is_applicant = request.applicant_id == user_id
-  total = @lines_held(request.applicant_id, request.poem_id).union(request.lines).size
+  held = @lines_held(request.applicant_id, request.poem_id)
+  total = held.numbers().union(request.lines.numbers()).size
   is_for_editor = request.status is :waiting and total <= poem.free_lines()
 
   match to {
@@ -132,7 +133,7 @@ fn State.oversteps_share(self, saved: Request?) -> Bool {
   :granted(grant) = request.status else return false
   poem = @poems.get(request.poem_id) else return true
   grant.decision.decider is :editor
-    and @lines_held(request.applicant_id, request.poem_id).size > poem.free_lines()
+    and @lines_held(request.applicant_id, request.poem_id).size() > poem.free_lines()
 }
 
 fn grants_more_than_asked(saved: Request?) -> Bool {

@@ -25,11 +25,7 @@ fn sample_state() -> State {
   sample
 }
 
-pub fn span(first: Int, last: Int) -> Set<Int> {
-  var numbers = Set<Int>()
-  for line in first..=last { numbers.add(line) }
-  numbers
-}
+fn span(first: Int, last: Int) -> Lines { Lines { passages: [lines.Passage { first, last }] } }
 
 fn ask(applicant_id: Str, first: Int, last: Int) -> Request {
   Request {

@@ -9,7 +9,7 @@ import server/private_rows { Private }
 import server/saved_state { Tx }
 import server/store
 import ../share/coverage { Coverage }
-import ../share/lines
+import ../share/lines { Lines }
 import ./records { Comment, Decider, Grant, Poem, Request, Status, UserName }
 import ./roles { Role }
 
@@ -78,11 +78,11 @@ pub fn State.add_comment(edit self, case: Case, take comment: Comment) {
 // Returns how many lines of the poem the applicant now holds.
 pub fn State.save_grant(edit self, case: Case, take grant: Grant) -> Int {
   @set_status(case, :granted(grant))
-  held = @lines_held(case.request.applicant_id, case.request.poem_id)
+  held = @lines_held(case.request.applicant_id, case.request.poem_id).numbers()
 
   // This is the step that the proof of the free share needs. They hold no more lines than were
   // counted in choosing who decides.
-  proof no_larger(held, case.coverage.held.union(case.request.lines))
+  proof no_larger(held, case.coverage.combined())
   held.size
 }
 
@@ -96,7 +96,7 @@ proof fn no_larger(some_lines: Set<Int>, all_lines: Set<Int>) {
 
 // The lines of a poem that an applicant has been granted. They're gathered from the grants each
 // time, so there's no running total to go wrong.
-fn State.lines_held(self, applicant_id: Str, poem_id: Str) -> Set<Int> {
+fn State.lines_held(self, applicant_id: Str, poem_id: Str) -> Lines {
   claim every line: Int {
     result.has(line) == @has_granted(applicant_id, poem_id, line)
   }
@@ -108,10 +108,10 @@ fn State.lines_held(self, applicant_id: Str, poem_id: Str) -> Set<Int> {
       held.has(line) == any seen in theirs[..done] { seen.grants(line) }
     }
 
-    if request.status is :granted(grant) { held.add_all(grant.lines) }
+    if request.status is :granted(grant) { held.add_all(grant.lines.numbers()) }
   }
 
-  held
+  Lines.of(held)
 }
 
 spec fn State.has_granted(self, applicant_id: Str, poem_id: Str, line: Int) -> Bool {
@@ -130,5 +130,5 @@ pub fn State.is_asked_for(self, poem_id: Str) -> Bool {
 // Returns 0 if nobody has asked for the poem.
 pub fn State.last_line_asked_for(self, poem_id: Str) -> Int {
   for_poem = @requests.all_with_key(it => it.poem, poem_id).values()
-  for_poem.filter_map(request => request.lines.keys().max()).max() else 0
+  for_poem.flat_map(request => request.lines.passages.map(passage => passage.last)).max() else 0
 }

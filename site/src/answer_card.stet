@@ -1,7 +1,6 @@
 // The answer to a request. A grant is a letter, which the applicant can print for their publisher.
 import icons { Icon }
 import locale
-import ../../share/lines
 import ../../src/requests { Answer, Detail }
 
 pub view AnswerCard(detail: Detail, answer: Answer) {
@@ -27,11 +26,11 @@ view Letter(detail: Detail, answer: Answer) {
       </button>
     </div>
     <p class="terms">
-      "{request.applicant} may reprint " <b>{lines.phrase(request.granted)}</b>
+      "{request.applicant} may reprint " <b>{request.granted.phrase()}</b>
       " of “{request.title}” by {request.poet}, in " <cite>{request.publication}</cite> "."
     </p>
     if not left_out.is_empty() {
-      <p>"This permission doesn't cover {lines.phrase(left_out)}."</p>
+      <p>"This permission doesn't cover {left_out.phrase()}."</p>
     }
     if not answer.note.is_blank() { <blockquote class="typed">{answer.note}</blockquote> }
     <dl class="facts">

@@ -2,6 +2,7 @@
 import router
 import widgets/toasts
 import ../../share/coverage { Coverage }
+import ../../share/lines { Lines }
 import ../../src/asking
 import ../../src/poems { Listing }
 import ../../src/records { Purpose }
@@ -9,7 +10,7 @@ import ./layout { Field }
 import ./line_picker { chosen_lines, LinePicker }
 import ./tally { Tally }
 
-pub view AskForm(listing: Listing, held: Set<Int>) {
+pub view AskForm(listing: Listing, held: Lines) {
   var typed = ""
   live length = listing.details.length
   live coverage = Coverage {

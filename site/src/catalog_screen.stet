@@ -93,7 +93,7 @@ view TitleCell(row: Row) {
 // An applicant is sent only their own holding, and the poet and the editors everyone's.
 view GrantedCell(holdings: List<Holding>) {
   all = together(holdings) else return
-  count = all.held.size.with_noun("line", "lines")
+  count = all.held.size().with_noun("line", "lines")
 
   <div class="two-lines granted">
     <CoverageBar coverage={all}/>

@@ -1,6 +1,6 @@
 // The poem drawn as a bar, from its first line to its last, with the covered lines filled in.
 import ../../share/coverage { Coverage }
-import ../../share/lines
+import ../../share/lines { Lines }
 
 pub table Mark | label: Str {
   held         | "Granted"
@@ -8,7 +8,7 @@ pub table Mark | label: Str {
   new          | "Asked for"
 }
 
-pub fn lines_marked(coverage: Coverage, mark: Mark) -> Set<Int> {
+pub fn lines_marked(coverage: Coverage, mark: Mark) -> Lines {
   match mark {
     :held => coverage.held.difference(coverage.asked)
     :repeated => coverage.repeated_lines()
@@ -22,7 +22,7 @@ const most_ruled_lines = 100
 pub view CoverageBar(coverage: Coverage, is_large: Bool = false) {
   <div class="bar" class.large={is_large} role="img" aria-label={describe(coverage)}>
     for mark in Mark.all {
-      for passage in lines.passages(lines_marked(coverage, mark)) {
+      for passage in lines_marked(coverage, mark).passages {
         <span
           class="passage mark-{mark.name}"
           style.left="{percent_of(coverage, passage.first - 1)}%"
@@ -49,7 +49,7 @@ pub view CoverageFigure(coverage: Coverage) {
         marked = lines_marked(coverage, mark)
         if marked.is_empty() { continue }
         <span class="key">
-          <i class="mark-{mark.name}"></i> "{mark.label}: {lines.write(marked)}"
+          <i class="mark-{mark.name}"></i> "{mark.label}: {marked.text()}"
         </span>
       }
     </figcaption>
@@ -63,7 +63,7 @@ pub fn percent_of(coverage: Coverage, count: Int) -> F64 {
 fn describe(coverage: Coverage) -> Text {
   parts = Mark.all.filter_map(mark => {
     marked = lines_marked(coverage, mark)
-    if marked.is_empty() { none } else { "{mark.label}: {lines.phrase(marked)}" }
+    if marked.is_empty() { none } else { "{mark.label}: {marked.phrase()}" }
   })
 
   if parts.is_empty() { "No lines granted" } else { parts.join(". ") }

@@ -3,7 +3,7 @@ import calls
 import widgets/dialog
 import widgets/tabs
 import widgets/toasts
-import ../../share/lines
+import ../../share/lines { Lines }
 import ../../src/deciding
 import ../../src/records { Note }
 import ../../src/requests { Detail }
@@ -75,16 +75,16 @@ pub view DecisionForm(detail: Detail) {
   </section>
 }
 
-fn confirm_grant(chosen: Set<Int>, applicant: Str) -> Bool {
+fn confirm_grant(chosen: Lines, applicant: Str) -> Bool {
   await dialog.confirm(
-    "Grant {lines.phrase(chosen)} to {applicant}?",
+    "Grant {chosen.phrase()} to {applicant}?",
     detail: "A grant is final. Its lines can't be changed afterward.",
     accept: "Grant permission",
   )
 }
 
 view GrantFields(request: requests.Summary) {
-  var typed = lines.write(request.asked)
+  var typed = request.asked.text()
   live coverage = request.coverage
   live chosen = chosen_lines(@typed, @coverage.length)
 
@@ -100,7 +100,7 @@ view GrantFields(request: requests.Summary) {
         offered={copy request.asked}
       />
       <output>
-        "{request.applicant} would then hold {@coverage.held.union(@chosen).size.with_noun("line", "lines")}."
+        "{request.applicant} would then hold {@coverage.held.union(@chosen).size().with_noun("line", "lines")}."
       </output>
     </div>
   </details>
@@ -110,7 +110,7 @@ view GrantFields(request: requests.Summary) {
       if @chosen.is_empty() {
         "Grant these lines"
       } else {
-        "Grant {@chosen.size.with_noun("line", "lines")}"
+        "Grant {@chosen.size().with_noun("line", "lines")}"
       }
     </button>
   </footer>

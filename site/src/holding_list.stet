@@ -1,6 +1,5 @@
 // What's been granted of one poem, for its poet and the editors.
 import ../../share/coverage { Coverage }
-import ../../share/lines
 import ../../src/holdings { Holding }
 import ./coverage_bar { CoverageBar, CoverageFigure }
 
@@ -9,7 +8,7 @@ pub view WhoHoldsWhat(holdings: List<Holding>) {
     <h2>"What's been granted"</h2>
     if together(holdings) is some(all) {
       <p>
-        "{all.held.size} of {all.length.with_noun("line", "lines")}, to {holdings.size.with_noun("applicant", "applicants")} in all."
+        "{all.held.size()} of {all.length.with_noun("line", "lines")}, to {holdings.size.with_noun("applicant", "applicants")} in all."
       </p>
       <CoverageFigure coverage={all}/>
       <ul class="list">
@@ -28,7 +27,7 @@ pub view HoldingRow(coverage: Coverage, children: view()) {
     <div>children()</div>
     <CoverageBar coverage={coverage}/>
     <div class="row">
-      <small>"Holds {lines.phrase(coverage.held)}"</small>
+      <small>"Holds {coverage.held.phrase()}"</small>
       <span class="end muted">{standing(coverage)}</span>
     </div>
   </li>
@@ -37,12 +36,12 @@ pub view HoldingRow(coverage: Coverage, children: view()) {
 // The lines that any of these applicants holds, or none if there aren't any.
 pub fn together(holdings: [Holding]) -> Coverage? {
   var all = copy (try holdings.first()).coverage
-  for holding in holdings { all.held.add_all(holding.coverage.held) }
+  for holding in holdings { all.held = all.held.union(holding.coverage.held) }
   all
 }
 
 fn standing(coverage: Coverage) -> Text {
-  (held, free) = (coverage.held.size, coverage.free_lines)
+  (held, free) = (coverage.held.size(), coverage.free_lines)
   if held <= free {
     return "{held} of {free.with_noun("free line", "free lines")}"
   }

@@ -2,7 +2,6 @@
 import fields
 import locale
 import extra/data_table { DataTable, Query }
-import ../../share/lines
 import ../../src/account
 import ../../src/requests { Stage, Summary }
 import ./answer_card { reference_of }
@@ -26,7 +25,7 @@ Row is fields.Fields
 
 fn Row.new(request: Summary) -> Row {
   Summary { id, title, poet, applicant, publication, asked_at, stage, .. } = request
-  (asked, granted) = (lines.write(request.asked), lines.write(request.granted))
+  (asked, granted) = (request.asked.text(), request.granted.text())
   reference = reference_of(id)
   Row { id, reference, title, poet, applicant, publication, asked, granted, asked_at, stage }
 }

@@ -1,6 +1,6 @@
 // Choosing lines, by typing their numbers or by pressing them.
 import ../../share/free_share { Length }
-import ../../share/lines
+import ../../share/lines { Lines }
 
 // A longer poem would need too many buttons, so its lines are only typed.
 const most_buttons = 120
@@ -11,8 +11,8 @@ pub view LinePicker(
   label: Str,
   name: HtmlName,
   length: Length,
-  held: Set<Int>,
-  offered: Set<Int>? = none,
+  held: Lines,
+  offered: Lines? = none,
 ) {
   live chosen = chosen_lines(@typed, length)
   var last_pressed: Int? = none
@@ -21,7 +21,7 @@ pub view LinePicker(
   fn press(line: Int, is_extending: Bool) {
     start = if is_extending { @last_pressed else line } else { line }
     is_adding = not @chosen.has(line)
-    var next = copy @chosen
+    var next = @chosen.numbers()
     for other in min(start, line)..=max(start, line) {
       if is_adding and is_offered(offered, other) {
         next.add(other)
@@ -30,7 +30,7 @@ pub view LinePicker(
       }
     }
 
-    @typed = lines.write(next)
+    @typed = Lines.of(next).text()
     @last_pressed = line
   }
 
@@ -66,8 +66,8 @@ pub view LinePicker(
 }
 
 // While what's typed doesn't make sense, nothing is chosen. The server says why if it's sent.
-pub fn chosen_lines(typed: Str, length: Length) -> Set<Int> {
-  lines.read(typed, length) catch lines.Unreadable(_) { Set() }
+pub fn chosen_lines(typed: Str, length: Length) -> Lines {
+  lines.read(typed, length) catch lines.Unreadable(_) { Lines {} }
 }
 
-fn is_offered(offered: Set<Int>?, line: Int) -> Bool { offered?.has(line) else true }
+fn is_offered(offered: Lines?, line: Int) -> Bool { offered?.has(line) else true }

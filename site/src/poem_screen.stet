@@ -1,5 +1,6 @@
 // One poem. Its poet and the editors see who holds what, and anyone else can ask for lines.
 import icons { Icon }
+import ../../share/lines { Lines }
 import ../../src/holdings
 import ../../src/poems { Listing }
 import ../../src/requests
@@ -33,7 +34,7 @@ view PoemScreen(id: Text) at "/poems/{id}" in Shell {
       } else if @entry.ask_refusal is some(reason) {
         <p class="alert">{reason}</p>
       } else {
-        <AskForm listing={@listing} held={@granted.first()?.coverage.held else Set()}/>
+        <AskForm listing={@listing} held={@granted.first()?.coverage.held else Lines {}}/>
       }
     </div>
     <aside class="stack">

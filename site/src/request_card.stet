@@ -1,7 +1,6 @@
 // A waiting request, with its bar.
 import icons { Icon }
 import widgets/relative_time { RelativeTime }
-import ../../share/lines
 import ../../src/requests { Summary }
 import ./coverage_bar { CoverageBar }
 import ./stage_badge { StageBadge }
@@ -16,12 +15,12 @@ pub view RequestCard(request: Summary) {
       <span class="end"><StageBadge stage={request.stage}/></span>
     </div>
     <p class="asks">
-      "{who_asks} for {lines.phrase(request.asked)}, for " <cite>{request.publication}</cite>
+      "{who_asks} for {request.asked.phrase()}, for " <cite>{request.publication}</cite>
     </p>
     <CoverageBar coverage={coverage}/>
     <div class="row muted">
       <span class="figures">
-        "{coverage.held.size} granted + {coverage.new_lines().size} new = "
+        "{coverage.held.size()} granted + {coverage.new_lines().size()} new = "
         <b>"{coverage.total()} of {coverage.length}"</b>
         ", with {coverage.free_lines} free"
       </span>

@@ -1,6 +1,5 @@
 // A short list of requests, for the side of a screen.
 import locale
-import ../../share/lines
 import ../../src/requests { Summary }
 import ./stage_badge { StageBadge }
 
@@ -32,5 +31,5 @@ pub view RequestList(heading: Str, requests: List<Summary>, shows_titles: Bool =
 // Once a request is granted, what matters is the lines that were granted.
 pub fn lines_in_short(request: Summary) -> Text {
   shown = if request.granted.is_empty() { request.asked } else { request.granted }
-  "{if shown.size == 1 { "Line" } else { "Lines" }} {lines.write(shown)}"
+  "{if shown.is_one_line() { "Line" } else { "Lines" }} {shown.text()}"
 }

@@ -1,7 +1,6 @@
 // One request, as its applicant, its poet or an editor sees it.
 import locale
 import widgets/dialog
-import ../../share/lines
 import ../../src/account
 import ../../src/asking
 import ../../src/comments
@@ -54,7 +53,7 @@ view OpenRequest(request: Summary) {
   who_asks = if request.is_mine { "You ask" } else { "{request.applicant} asks" }
 
   <section class="card stack">
-    <h2>"{who_asks} for {lines.phrase(request.asked)}"</h2>
+    <h2>"{who_asks} for {request.asked.phrase()}"</h2>
     <Tally coverage={request.coverage}/>
     if not request.may_decide { <p class="muted">{waiting_for(request)}</p> }
   </section>
@@ -72,7 +71,7 @@ view HeldNow(request: Summary) {
 
   <section class="card stack screen-only">
     <h2>
-      "{who_holds} {coverage.held.size} of this poem's {coverage.length.with_noun("line", "lines")}"
+      "{who_holds} {coverage.held.size()} of this poem's {coverage.length.with_noun("line", "lines")}"
     </h2>
     <CoverageFigure coverage={coverage}/>
   </section>
@@ -97,7 +96,7 @@ view Particulars(detail: Detail) {
         <dd>{@request.applicant}</dd>
         if @me?.role == :editor { <ApplicantEmail id={detail.applicant_id}/> }
       </div>
-      <div><dt>"Lines asked for"</dt><dd>{lines.write(@request.asked)}</dd></div>
+      <div><dt>"Lines asked for"</dt><dd>{@request.asked.text()}</dd></div>
       <div><dt>{@request.purpose.label}</dt><dd><cite>{@request.publication}</cite></dd></div>
       if not detail.details.is_blank() {
         <div><dt>"Details"</dt><dd class="typed">{detail.details}</dd></div>

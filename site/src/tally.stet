@@ -5,8 +5,10 @@ import ./coverage_bar { CoverageFigure, percent_of }
 pub view Tally(coverage: Coverage) {
   <CoverageFigure coverage={coverage}/>
   <dl class="facts sum">
-    <div><dt>"Already granted"</dt><dd class="figure">{coverage.held.size}</dd></div>
-    <div class="plus"><dt>"New lines"</dt><dd class="figure">{coverage.new_lines().size}</dd></div>
+    <div><dt>"Already granted"</dt><dd class="figure">{coverage.held.size()}</dd></div>
+    <div class="plus">
+      <dt>"New lines"</dt><dd class="figure">{coverage.new_lines().size()}</dd>
+    </div>
     <div class="equals"><dt>"Together"</dt><dd class="figure">{coverage.total()}</dd></div>
     <div class="share"><dt>"Free share"</dt><dd class="figure">{coverage.free_lines}</dd></div>
   </dl>
@@ -16,8 +18,11 @@ pub view Tally(coverage: Coverage) {
 // The same lines pushed together, with a notch where the free share ends.
 view Gauge(coverage: Coverage) {
   <div class="gauge" aria-hidden="true">
-    <span class="mark-held" style.width="{percent_of(coverage, coverage.held.size)}%"></span>
-    <span class="mark-new" style.width="{percent_of(coverage, coverage.new_lines().size)}%"></span>
+    <span class="mark-held" style.width="{percent_of(coverage, coverage.held.size())}%"></span>
+    <span
+      class="mark-new"
+      style.width="{percent_of(coverage, coverage.new_lines().size())}%"
+    ></span>
     <i
       style.left="{percent_of(coverage, coverage.free_lines)}%"
       data-tip="The free share ends here"

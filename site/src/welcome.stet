@@ -1,5 +1,6 @@
 // What a visitor sees at any address.
 import ../../share/coverage { Coverage }
+import ../../share/lines { Lines }
 import ./coverage_bar { CoverageFigure }
 import ./layout { Brand }
 import ./sign_in { SignInForm }
@@ -19,5 +20,10 @@ pub view Welcome() {
 }
 
 fn sample_sonnet() -> Coverage {
-  Coverage { length: 14, free_lines: 4, held: Set.of([1, 2]), asked: Set.of([13, 14]) }
+  Coverage {
+    length: 14,
+    free_lines: 4,
+    held: Lines.of(Set.of([1, 2])),
+    asked: Lines.of(Set.of([13, 14])),
+  }
 }
