@@ -1,0 +1,109 @@
+#!/usr/bin/env python3
+"""Runs the built server with years of requests and the longest poem, and restarts it.
+
+It checks the totals, and prints how long the busiest screens' queries take.
+"""
+import json
+import os
+import re
+import subprocess
+import time
+import urllib.request
+
+URL = os.environ["URL"]
+PASSWORD = "a-long-password"
+SETTINGS = {
+    "SMTP": "log",
+    "MAIL_FROM": "desk@example.com",
+    "ADMIN_EMAIL": "editor@example.com",
+    "ADMIN_PASSWORD": PASSWORD,
+}
+
+
+def wait_for(find):
+    for _ in range(600):
+        if found := find(open("server.log").read()):
+            return found
+        time.sleep(0.1)
+    raise TimeoutError(open("server.log").read()[-2000:])
+
+
+def start():
+    log = open("server.log", "w")
+    return subprocess.Popen([os.environ["PROGRAM"]], env=os.environ | SETTINGS, stdout=log, stderr=log)
+
+
+class Person:
+    def __init__(self):
+        self.opener = urllib.request.build_opener(urllib.request.HTTPCookieProcessor())
+
+    def call(self, export, **arguments):
+        body, headers = json.dumps(arguments).encode(), {"content-type": "application/json"}
+        request = urllib.request.Request(f"{URL}/_calls/{export}", body, headers)
+        return json.load(self.opener.open(request, timeout=60))
+
+    def ask(self, poem_id, lines, publication):
+        application = {"lines": lines, "purpose": "anthology", "publication": publication}
+        return self.call("asking/ask", poem_id=poem_id, application=application)
+
+    def grant(self, request_id, lines):
+        terms = self.call("requests/one", id=request_id)["terms"]
+        return self.call("deciding/grant", seen=terms, granted=lines, note="")
+
+
+def joined(name):
+    person, details = Person(), {"name": name, "email": f"{name}@example.com", "password": PASSWORD}
+    person.call("account/join", **details, code=None)
+    mail = wait_for(lambda log: re.search(rf'to "{name}@example.com".*\n.*mail: +(\S+)', log))
+    person.call("account/join", **details, code=mail[1])
+    return person
+
+
+def fill(editor):
+    """The editor is the poet too, and so can decide every request."""
+    poet_id = editor.call("poems/poets")[0]["id"]
+
+    def listed(title, length):
+        return editor.call("poems/add", details={"title": title, "poet_id": poet_id, "length": length})
+
+    poems = [listed(f"Poem {number}", 60) for number in range(300)]
+    for number in range(20):
+        applicant = joined(f"applicant{number}")
+        for turn in range(100):
+            request_id = applicant.ask(poems[(number * 50 + turn // 2) % 300], "1-4", f"Book {turn}")
+            if turn < 98:
+                assert editor.grant(request_id, "1-4") == 4
+
+    epic, collector = listed("An Epic", 10_000), joined("collector")
+    assert editor.grant(collector.ask(epic, "1-9000", "Most of It"), "1-9000") == 9_000
+    for turn in range(99):
+        collector.ask(epic, "1-10000", f"All of It {turn}")
+
+
+def timed(person, export, **arguments):
+    began = time.monotonic()
+    reply = person.call(export, **arguments)
+    print(f"{export}: {time.monotonic() - began:.2f} s, {len(json.dumps(reply)) // 1000} kB")
+    return reply
+
+
+def check(editor):
+    assert len(timed(editor, "requests/list", poem_id=None)) == 2_100
+    assert len(timed(editor, "holdings/list", poem_id=None)) == 20 * 49 + 1
+    waiting = timed(editor, "desk/overview")["to_decide"]
+    assert len(waiting) == 20 * 2 + 99
+    assert len(timed(editor, "requests/one", id=waiting[-1]["id"])["others"]) == 99
+
+
+editor = Person()
+for is_first_run in (True, False):
+    server = start()
+    try:
+        wait_for(lambda log: "listening" in log)
+        editor.call("account/sign_in", email=SETTINGS["ADMIN_EMAIL"], password=PASSWORD)
+        if is_first_run:
+            fill(editor)
+        check(editor)
+    finally:
+        server.kill()
+        server.wait()
