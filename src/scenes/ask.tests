@@ -81,3 +81,14 @@ test "the form goes when the poem is closed, and its poet never has one" with sc
     expect not tab.is_visible("Ask for lines")
   })
 }
+
+test "the lines of a long poem are typed, and add up in the same way" with scenarios, test_tabs {
+  play(() => {
+    Press { editor, ann, poem_id, .. } = open_press()
+    revise(editor, poem_id, poem => { poem.length = 10_000 })
+    grant_lines(editor, asked(ann, poem_id, "1-2000"), "1-2000")
+    tab = ann.open_tab("/poems/{poem_id}")
+    tab.type("Which lines?", "1501-2500, 10000")
+    expect sum_on(tab) == ["2000", "501", "2501", "2500"] and tab.count(css(".picker")) == 0
+  })
+}

@@ -4,6 +4,8 @@ import ../account { joined }
 import ../asking { asked, open_press, Press }
 import ../deciding { grant_lines }
 import ../main { play }
+import ../people
+import ../poems { revise }
 
 // Ann holds lines 1–6 and 21, from grants that overlap. Bo holds 5–16, and has asked for 31–40.
 fn press_with_grants() -> Press {
@@ -39,6 +41,8 @@ test "the poet and the editor see what each applicant holds, and all together"
       expect tab.texts(css(".holding .end"))
         == ["12 lines, 2 beyond the share", "7 of 10 free lines"]
       expect tab.texts(css(".holding small")) == ["Holds lines 5–16", "Holds lines 1–6, 21"]
+      expect tab.texts(css(".requests a"))
+        == ["Lines 31–40", "Lines 5–16", "Lines 3–6, 21", "Lines 1–4"]
     }
   })
 }
@@ -66,5 +70,30 @@ test "the editor changes a poem's share, and the poet's page follows" with scena
     editors.click("Save")
     expect scenarios.becomes_true(15s, () => poets.is_visible("Closed to new requests"))
     expect poets.texts(css(".facts dd")) == ["40 lines", "4 lines"]
+  })
+}
+
+test "a poem is credited to its collection, and a full share isn't called too much"
+    with scenarios, test_tabs {
+  play(() => {
+    Press { editor, ann, poem_id, .. } = open_press()
+    revise(editor, poem_id, poem => { poem.collection = "Salt Ledger" })
+    grant_lines(editor, asked(ann, poem_id, "1-10"), "1-10")
+    tab = editor.open_tab("/poems/{poem_id}")
+    expect tab.is_visible("by pia, from Salt Ledger") and tab.is_visible("10 of 10 free lines")
+    tab.click("Lines 1–10")
+    expect tab.is_visible("“Low Tide” by pia, from Salt Ledger. Reprinted by permission.")
+  })
+}
+
+test "the editor can close a poem whose poet has left" with scenarios, test_tabs {
+  play(() => {
+    Press { editor, pia_id, poem_id, .. } = open_press()
+    editor.send(Server.people.set_disabled(pia_id, true))
+    tab = editor.open_tab("/poems/{poem_id}")
+    tab.click("Edit")
+    tab.click("Open to new requests")
+    tab.click("Save")
+    expect tab.is_visible("Closed to new requests")
   })
 }
