@@ -49,29 +49,30 @@ test "only this applicant's grants of this poem count" with scenarios {
 
 test "of four requests granted at once, only one fits in the share" with scenarios {
   play(() => {
+    Press { editor, ann, poem_id, .. } = open_press()
+    editors = [editor, invited("al", :editor).0]
+    passages = ["1-6", "11-16", "21-26", "31-36"]
+    ids = passages.map(typed => asked(ann, poem_id, typed))
+    seen = ids.map(id => seen_by(ann, id))
     simulate(only: [], () => {
-      Press { editor, ann, poem_id, .. } = open_press()
-      editors = [editor, invited("al", :editor).0]
-      passages = ["1-6", "11-16", "21-26", "31-36"]
-      ids = passages.map(typed => asked(ann, poem_id, typed))
-      seen = ids.map(id => seen_by(ann, id))
       replies = tasks.map_index(4, i => {
         editors[i % 2].post_call(Server.deciding.grant(seen[i], passages[i], ""))
       })
 
       expect replies.map(reply => reply.status()).sorted() == [200, 403, 403, 403]
-      expect ids.count(id => stage(ann, id) is :with_poet) == 3
-      expect seen_by(ann, ids[0]).value.coverage.held.size() == 6
     })
+
+    expect ids.count(id => stage(ann, id) is :with_poet) == 3
+    expect seen_by(ann, ids[0]).value.coverage.held.size() == 6
   })
 }
 
 test "a request that's granted and withdrawn at once ends one way" with scenarios {
   play(() => {
+    Press { editor, ann, poem_id, .. } = open_press()
+    id = asked(ann, poem_id, "1-4")
+    granting = Server.deciding.grant(seen_by(editor, id), "1-4", "")
     simulate(only: [], () => {
-      Press { editor, ann, poem_id, .. } = open_press()
-      id = asked(ann, poem_id, "1-4")
-      granting = Server.deciding.grant(seen_by(editor, id), "1-4", "")
       replies = tasks.map_index(2, i => {
         if i == 0 { editor.post_call(granting) } else { ann.post_call(Server.asking.withdraw(id)) }
       })
