@@ -166,10 +166,9 @@ pub fn Viewer.may_discuss(self, case: Case) -> Bool {
 // Returns none to anyone who isn't in on the conversation. main.stet claims that no other code can
 // look inside a comment.
 pub fn State.comments_on(self, viewer: Viewer, case: Case) -> List<Comment>? {
-  claim if result is not none {
-    viewer.id != case.request.applicant_id
-      and (viewer.role is :editor or viewer.id == case.poem.poet_id)
-  }
+  claim (result is not none)
+    == (viewer.id != case.request.applicant_id
+      and (viewer.role is :editor or (viewer.role is :poet and viewer.id == case.poem.poet_id)))
 
   if not viewer.may_discuss(case) { return none }
   reader = private_rows.read_as(case.poem.poet_id)

@@ -36,6 +36,20 @@ test "another poet can't read or join the conversation" with scenarios {
   })
 }
 
+test "someone who is no longer a poet can't read or join it, until they're one again" with scenarios {
+  play(() => {
+    Press { editor, pia, pia_id, ann, poem_id } = open_press()
+    id = asked(ann, poem_id, "1-20")
+    pia.send(Server.comments.add(id, "Who is she?"))
+    editor.send(Server.people.set_role(pia_id, :applicant))
+    expect thread(pia, id) fails e and e.kind is :not_found
+    expect pia.send(Server.comments.add(id, "Well?")) fails e and e.kind is :not_found
+
+    editor.send(Server.people.set_role(pia_id, :poet))
+    expect thread(pia, id) == some(["pia: Who is she?"])
+  })
+}
+
 test "an applicant who becomes an editor still can't read what was said of them" with scenarios {
   play(() => {
     (Press { editor, pia, poem_id, .. }, (al, al_id)) = (open_press(), invited("al"))

@@ -109,6 +109,18 @@ test "an applicant who becomes an editor can't decide their own request" with sc
   })
 }
 
+test "someone who is no longer a poet can't decide a request that they had open" with scenarios {
+  play(() => {
+    Press { editor, pia, pia_id, ann, poem_id } = open_press()
+    id = asked(ann, poem_id, "1-20")
+    seen = seen_by(pia, id)
+    editor.send(Server.people.set_role(pia_id, :applicant))
+    expect pia.send(Server.deciding.grant(seen, "1-20", "")) fails e and e.kind is :not_found
+    expect pia.send(Server.deciding.decline(seen, "No.")) fails e and e.kind is :not_found
+    expect stage(ann, id) is :with_poet
+  })
+}
+
 test "the editor can pass a small request to the poet, and can't then decide it" with scenarios {
   play(() => {
     Press { editor, pia, ann, poem_id, .. } = open_press()

@@ -3,6 +3,15 @@
 // it.
 part of state
 
+// Whoever is making a change. It's written apart from Viewer, so that a slip there can't change the
+// rules too.
+data Actor { id: Text, rank: Int }
+
+fn Actor.is_editor(self) -> Bool { @rank >= Role.editor.rank() }
+
+// A poem goes on naming someone who is no longer a poet, so their id isn't enough.
+fn Actor.is_poet_of(self, poem: Poem) -> Bool { @id == poem.poet_id and @rank >= Role.poet.rank() }
+
 pub State is saved_state.Stored {
   keeps_members = true
   keeps_jobs = true
@@ -11,14 +20,14 @@ pub State is saved_state.Stored {
   fn rules(before: State, after: State, edit tx: Tx) {
     // A new table won't compile until it's listed here.
     State { names, poems, requests, comments } = after
-    (user_id, is_editor) = (copy tx.user_id, tx.role >= Role.editor.rank())
+    actor = Actor { id: tx.user_id, rank: tx.role }
 
-    only_own_name = names.all_changes(before.names, (id, _, _) => id == user_id)
-    tx.guard_rule("only an editor sets someone else's name", only_own_name or is_editor)
+    only_own_name = names.all_changes(before.names, (id, _, _) => id == actor.id)
+    tx.guard_rule("only an editor sets someone else's name", only_own_name or actor.is_editor())
 
     kept_poems = tx.keeps_rule(
       "only an editor changes a poem, and nobody removes one",
-      poems.all_changes(before.poems, (_, _, now) => is_editor and now is not none),
+      poems.all_changes(before.poems, (_, _, now) => actor.is_editor() and now is not none),
     )
     proved require kept_poems
 
@@ -40,8 +49,8 @@ pub State is saved_state.Stored {
       "a request is made, decided or withdrawn by the right person",
       requests.all_changes(before.requests, (_, old_request, new_request) => {
         now = new_request else return true
-        was = old_request else return now.status is :waiting and now.applicant_id == user_id
-        before.is_move_allowed(was, now.status, user_id, is_editor)
+        was = old_request else return now.status is :waiting and now.applicant_id == actor.id
+        before.is_move_allowed(was, now.status, actor)
       }),
     )
     proved require kept_deciders
@@ -56,9 +65,7 @@ pub State is saved_state.Stored {
     kept_comments = tx.keeps_rule(
       "only the poet and the editors add comments, and nobody changes one",
       comments.all_changes(before.comments, (key, was, now) => {
-        was is none
-          and now is some(added)
-          and after.is_comment_allowed(key.0, added, user_id, is_editor)
+        was is none and now is some(added) and after.is_comment_allowed(key.0, added, actor)
       }),
     )
     proved require kept_comments
@@ -99,15 +106,9 @@ fn is_only_answered(old_request: Request?, new_request: Request?) -> Bool {
 
 // Whether this person may give a request that status. It's written apart from access.stet, which
 // the mutations go by, so that a slip there can't change it too.
-fn State.is_move_allowed(
-  self,
-  request: Request,
-  to: Status,
-  user_id: Str,
-  is_editor: Bool,
-) -> Bool {
+fn State.is_move_allowed(self, request: Request, to: Status, actor: Actor) -> Bool {
   poem = @poems.get(request.poem_id) else return false
-  is_applicant = request.applicant_id == user_id
+  is_applicant = request.applicant_id == actor.id
   held = @lines_held(request.applicant_id, request.poem_id)
   total = held.numbers().union(request.lines.numbers()).size
   is_for_editor = request.status is :waiting and total <= poem.free_lines()
@@ -115,14 +116,14 @@ fn State.is_move_allowed(
   match to {
     :waiting => false
     :withdrawn(_) => is_applicant
-    :referred => is_editor and is_for_editor and not is_applicant
+    :referred => actor.is_editor() and is_for_editor and not is_applicant
     :granted(Grant { decision, .. }) | :declined(decision) => {
       is_decider = match decision.decider {
-        :editor => is_for_editor and is_editor
-        :poet => not is_for_editor and poem.poet_id == user_id
+        :editor => is_for_editor and actor.is_editor()
+        :poet => not is_for_editor and actor.is_poet_of(poem)
       }
 
-      is_decider and decision.by_id == user_id and not is_applicant
+      is_decider and decision.by_id == actor.id and not is_applicant
     }
   }
 }
@@ -142,14 +143,10 @@ fn grants_more_than_asked(saved: Request?) -> Bool {
     and not request.lines.has_all(grant.lines)
 }
 
-fn State.is_comment_allowed(
-  self,
-  request_id: Str,
-  added: Private<Comment>,
-  user_id: Str,
-  is_editor: Bool,
-) -> Bool {
+fn State.is_comment_allowed(self, request_id: Str, added: Private<Comment>, actor: Actor) -> Bool {
   request = @requests.get(request_id) else return false
-  poet_id = @poems.get(request.poem_id)?.poet_id else return false
-  added.owner == poet_id and user_id != request.applicant_id and (is_editor or user_id == poet_id)
+  poem = @poems.get(request.poem_id) else return false
+  added.owner == poem.poet_id
+    and actor.id != request.applicant_id
+    and (actor.is_editor() or actor.is_poet_of(poem))
 }

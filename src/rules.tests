@@ -64,9 +64,13 @@ table role_of(user_id: Str) -> Role {
 
 // Returns the name of the rule that stops `user_id` from making this edit, if any does.
 fn broken_by(user_id: Str, make_edit: fn(edit State)) -> Text? {
+  broken_as(user_id, role_of(user_id), make_edit)
+}
+
+fn broken_as(user_id: Str, role: Role, make_edit: fn(edit State)) -> Text? {
   before = sample_state()
   var after = copy before
-  var tx = saved_state.fake_tx(user_id, Moment.epoch(), role_of(user_id).rank())
+  var tx = saved_state.fake_tx(user_id, Moment.epoch(), role.rank())
   make_edit(edit after)
   saved_state.run_rules(before, after, edit tx)
   tx.broken_rule.map(rule => "{rule.text()}")
@@ -171,4 +175,17 @@ test "only the poet and the editors add comments, and nobody changes one" {
   expect broken_by("ed", db => comment_on(edit db, "editor's", 0, "pia")) == rule
   expect broken_by("pia", db => comment_on(edit db, "large", 1, "ann")) == rule
   expect broken_by(each("ed", "pia"), db => db.comments.remove(("large", 0))) == rule
+}
+
+test "someone who is no longer a poet can't decide or comment" {
+  (role, id) = (each(Role.all), each("large", "referred"))
+  answer = each(granted(:poet, "pia", 5, 5), Status.declined(decided(:poet, "pia")))
+  deciding = broken_as("pia", role, db => force(edit db, id, answer))
+  commenting = broken_as("pia", role, db => comment_on(edit db, id, 1, "pia"))
+  if role is :applicant {
+    expect deciding == wrong_person
+    expect commenting == "only the poet and the editors add comments, and nobody changes one"
+  } else {
+    expect deciding is none and commenting is none
+  }
 }
