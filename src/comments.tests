@@ -36,7 +36,8 @@ test "another poet can't read or join the conversation" with scenarios {
   })
 }
 
-test "someone who is no longer a poet can't read or join it, until they're one again" with scenarios {
+test "someone who is no longer a poet can't read or join it, until they're one again"
+    with scenarios {
   play(() => {
     Press { editor, pia, pia_id, ann, poem_id } = open_press()
     id = asked(ann, poem_id, "1-20")

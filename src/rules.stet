@@ -20,7 +20,7 @@ pub State is saved_state.Stored {
   fn rules(before: State, after: State, edit tx: Tx) {
     // A new table won't compile until it's listed here.
     State { names, poems, requests, comments } = after
-    actor = Actor { id: tx.user_id, rank: tx.role }
+    (actor, time) = (Actor { id: tx.user_id, rank: tx.role }, tx.now)
 
     only_own_name = names.all_changes(before.names, (id, _, _) => id == actor.id)
     tx.guard_rule("only an editor sets someone else's name", only_own_name or actor.is_editor())
@@ -54,6 +54,13 @@ pub State is saved_state.Stored {
       }),
     )
     proved require kept_deciders
+
+    // The letter prints both of these.
+    kept_records = tx.keeps_rule(
+      "a decision records its time, and the share that applied",
+      requests.all_changes(before.requests, (_, _, now) => before.is_truly_recorded(now, time)),
+    )
+    proved require kept_records
 
     // This looks at the State after the change, so it also holds if one change makes two grants.
     kept_share = tx.keeps_rule(
@@ -126,6 +133,13 @@ fn State.is_move_allowed(self, request: Request, to: Status, actor: Actor) -> Bo
       is_decider and decision.by_id == actor.id and not is_applicant
     }
   }
+}
+
+// This is true of a request that hasn't been decided.
+fn State.is_truly_recorded(self, saved: Request?, time: Moment) -> Bool {
+  request = saved else return true
+  decision = request.decision() else return true
+  decision.at == time and decision.free_lines == @poems.get(request.poem_id)?.free_lines()
 }
 
 // Whether an editor granted this request, and its applicant holds more than the free share.

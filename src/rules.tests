@@ -136,6 +136,22 @@ test "an editor can't trim a large request, take one back from the poet or sign 
     == wrong_person
 }
 
+test "a decision records its time, and the share that applied" {
+  rule = "a decision records its time, and the share that applied"
+  (id, decider, user_id) = each(("small", Decider.editor, "ed"), ("large", Decider.poet, "pia"))
+  right = decided(decider, user_id)
+  decision = each(
+    copy right,
+    Decision { ..right, free_lines: 9 },
+    Decision { ..right, free_lines: 11 },
+    Decision { ..right, at: right.at + 24h },
+  )
+
+  answer = each(Status.granted(Grant { lines: span(4, 5), decision }), Status.declined(decision))
+  broken = broken_by(user_id, db => force(edit db, id, answer))
+  if decision == right { expect broken is none } else { expect broken == rule }
+}
+
 test "two grants in one change can't slip past the free share" {
   expect broken_by("ed", db => force(edit db, "small", granted(:editor, "ed", 3, 10))) is none
   expect broken_by("ed", db => force(edit db, "another", granted(:editor, "ed", 11, 12))) is none

@@ -4,6 +4,7 @@ import ../account { joined }
 import ../asking { asked, open_press, Press }
 import ../deciding { grant_lines, seen_by }
 import ../main { play }
+import ../poems { revise }
 import ./poem { drawn_at, style_of }
 
 // What's already granted, what's new, the two together, and the free share.
@@ -51,6 +52,17 @@ test "an applicant's waiting request turns into a letter for the lines granted"
       == ["“Low Tide” by pia. Reprinted by permission.", "pia, the poet", id[24..].upper_ascii()]
     expect tab.is_visible("Send me a copy.") and not tab.is_visible("Withdraw")
     expect tab.is_visible("You hold 12 of this poem's 40 lines")
+  })
+}
+
+test "a letter keeps the share that applied when it was granted" with scenarios, test_tabs {
+  play(() => {
+    Press { editor, ann, poem_id, .. } = open_press()
+    id = asked(ann, poem_id, "1-4")
+    revise(editor, poem_id, poem => { poem.free_percent = 15 })
+    grant_lines(editor, id, "1-4")
+    revise(editor, poem_id, poem => { poem.free_percent = 5 })
+    expect ann.open_tab("/requests/{id}").is_visible("The editor, within the free share of 6 lines")
   })
 }
 
