@@ -1,11 +1,10 @@
 // The catalog of poems, which the editors keep and everyone can read.
 import calls { Edit }
-import unicode
 import server/backend { Staff, Tx, User }
 import server/members { Member }
 import ../share/free_share { Length, Percent }
 import ./notices
-import ./records { Collection, Poem, Title }
+import ./records { Collection, Poem, Title, title_key }
 import ./roles
 import ./state { acting_as, database, reading_as, State }
 
@@ -114,6 +113,8 @@ fn check_poet(tx: Tx, poet_id: Str) {
 
 // A second listing would have a free share of its own.
 fn check_not_listed(db: State, id: Str, details: Details) {
+  claim fails == db.lists_elsewhere(id, details.poet_id, details.title)
+
   title = title_key(details.title)
   for row in db.poems.all() {
     other = row.value()
@@ -125,5 +126,3 @@ fn check_not_listed(db: State, id: Str, details: Details) {
     }
   }
 }
-
-fn title_key(title: Str) -> Text { unicode.name_key(title.words().list().join(" ")) }

@@ -99,6 +99,14 @@ test "a poem can't be renamed to another's title" with scenarios {
   })
 }
 
+test "a poem can't be moved to a poet who has one with its title" with scenarios {
+  play(() => {
+    Press { editor, pia_id, .. } = open_press()
+    id = listed(editor, "Low Tide", invited("raj", :poet).1)
+    expect revise(editor, id, poem => { poem.poet_id = pia_id }) fails e and e.field == "title"
+  })
+}
+
 test "a closed poem takes no new requests, but those waiting can be decided" with scenarios {
   play(() => {
     Press { editor, ann, poem_id, .. } = open_press()

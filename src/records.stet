@@ -1,4 +1,5 @@
 // The rows that the server saves. A form shows the message that follows each `where`.
+import unicode
 import ../share/free_share { Length, Percent }
 import ../share/lines { Lines }
 
@@ -7,6 +8,9 @@ pub type UserName = Text
 
 pub type Title = Text
   where not it.is_blank() and it.char_count() <= 200, "Enter a title of up to 200 characters."
+
+// Two titles are the same if they have the same key.
+pub fn title_key(title: Str) -> Text { unicode.name_key(title.words().list().join(" ")) }
 
 pub type Collection = Text where it.char_count() <= 200, "Keep this to 200 characters."
 

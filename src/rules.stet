@@ -39,6 +39,13 @@ pub State is saved_state.Stored {
     )
     proved require kept_poets
 
+    // A second listing would have a free share of its own.
+    kept_titles = tx.keeps_rule(
+      "a poet's poem is listed only once",
+      poems.all_changes(before.poems, (id, _, now) => not after.is_listed_again(id, now)),
+    )
+    proved require kept_titles
+
     kept_requests = tx.keeps_rule(
       "only an open request's status changes, so a grant is never widened",
       requests.all_changes(before.requests, (_, was, now) => is_only_answered(was, now)),
@@ -102,6 +109,18 @@ pub State is saved_state.Stored {
     )
     proved require kept_grants
   }
+}
+
+fn State.is_listed_again(self, id: Str, saved: Poem?) -> Bool {
+  claim result == (saved is some(it) and @lists_elsewhere(id, it.poet_id, it.title))
+
+  poem = saved else return false
+  @poems.all().keys().any(other_id => {
+    other_id != id
+      and @poems.get(other_id) is some(other)
+      and other.poet_id == poem.poet_id
+      and title_key(other.title) == title_key(poem.title)
+  })
 }
 
 // A request is none before it's added, and after it's removed.

@@ -90,6 +90,20 @@ test "only an editor changes a poem, and nobody removes one" {
   expect broken_by("ed", db => db.poems.remove("tide")) == rule
 }
 
+test "a poet's poem is listed only once" {
+  rule = "a poet's poem is listed only once"
+  twin = Poem { ..low_tide(), title: each("Low Tide", " low  TIDE"), collection: "Later Poems" }
+  expect broken_by("ed", db => db.poems.put("new", twin)) == rule
+  expect broken_by("ed", db => db.poems.put("new", Poem { ..twin, poet_id: "raj" })) is none
+  expect broken_by("ed", db => db.poems.put("tide", twin)) is none
+
+  ebb = Poem { ..low_tide(), title: "Ebb" }
+  expect broken_by("ed", db => db.poems.put("new", ebb)) is none
+  expect broken_by("ed", db => {
+    for id in ["new", "newer"] { db.poems.put(id, ebb) }
+  }) == rule
+}
+
 test "only an open request's status changes, so a grant is never widened" {
   rule = "only an open request's status changes, so a grant is never widened"
   user_id = each("ed", "pia", "ann")

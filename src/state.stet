@@ -10,7 +10,7 @@ import server/saved_state { Tx }
 import server/store
 import ../share/coverage { Coverage }
 import ../share/lines { Lines }
-import ./records { Comment, Decider, Grant, Poem, Request, Status, UserName }
+import ./records { Comment, Decider, Grant, Poem, Request, Status, title_key, UserName }
 import ./roles { Role }
 
 // The tables without `pub` can be read only in this module, so every query gets their rows from
@@ -56,6 +56,15 @@ pub fn State.name_of(self, user_id: Str) -> Text { @names.get(user_id) else "" }
 
 pub fn State.has_poems(self, poet_id: Str) -> Bool {
   @poems.all().values().any(poem => poem.poet_id == poet_id)
+}
+
+pub spec fn State.lists_elsewhere(self, id: Str, poet_id: Str, title: Str) -> Bool {
+  any other_id: Text {
+    other_id != id
+      and @poems.row(other_id) is some(other)
+      and other.poet_id == poet_id
+      and title_key(other.title) == title_key(title)
+  }
 }
 
 pub fn State.poem(self, id: Str) -> Poem {
