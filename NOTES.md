@@ -39,7 +39,7 @@ The brief leaves these open. Each says what the desk does today.
 - Whoever decides can grant just some of the lines. The editor can't trim a larger request to fit the share, since that one is the poet's.
 - A decision can carry a note, which the applicant does see. A refusal has to have one.
 - A poem has up to 10,000 lines, and the desk never stores its text.
-- A poet's poems have different titles, whatever the capitals or spacing, since listing one twice would double its share.
+- A poet's poems have different titles, since listing one twice would double its share. Capitals, the width of a space and characters that can't be seen make no difference, but accents and punctuation do.
 - A poem is never deleted. Closing it stops new requests, and leaves the waiting ones to be decided.
 - An applicant can make 100 requests in 24 hours, and can't repeat one that's still waiting.
 - Comments can't be edited or deleted.

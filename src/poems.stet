@@ -118,6 +118,7 @@ fn check_not_listed(db: State, id: Str, details: Details) {
   title = title_key(details.title)
   for row in db.poems.all() {
     other = row.value()
+    prove db.poems.row(row.key()) is some(saved) and identical(saved, other)
     if row.key() != id and other.poet_id == details.poet_id and title_key(other.title) == title {
       fail calls.invalid(
         "This poet already has a poem with that title. If it's another poem, add its first words.",

@@ -47,6 +47,10 @@ test "a poem is by one of the press's poets, and is listed once" with scenarios 
 
     _ = listed(editor, "Low Tide", pia)
     expect listed(editor, " low  TIDE", pia) fails e and e.field == "title"
+    for pasted in ["Low\u{a0}Tide", "Low Ti\u{ad}de"] {
+      expect listed(editor, pasted, pia) fails e and e.field == "title"
+    }
+
     _ = listed(editor, "Low Tide", raj)
   })
 }

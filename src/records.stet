@@ -9,8 +9,16 @@ pub type UserName = Text
 pub type Title = Text
   where not it.is_blank() and it.char_count() <= 200, "Enter a title of up to 200 characters."
 
-// Two titles are the same if they have the same key.
-pub fn title_key(title: Str) -> Text { unicode.name_key(title.words().list().join(" ")) }
+// Two titles are the same if they have the same key. It leaves out characters that can't be seen,
+// such as the soft hyphens in a title that was pasted from a typeset page.
+pub fn title_key(title: Str) -> Text {
+  var visible = ""
+  for character in title.chars {
+    if not unicode.is_default_ignorable(character) { visible.push_char(character) }
+  }
+
+  unicode.name_key(unicode.words(visible).join(" "))
+}
 
 pub type Collection = Text where it.char_count() <= 200, "Keep this to 200 characters."
 
