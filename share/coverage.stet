@@ -5,10 +5,10 @@ import ./lines { Lines }
 pub data Coverage { length: Int, free_lines: Int, held: Lines, asked: Lines = Lines {} }
 
 // What the applicant would hold if the request were granted.
-pub fn Coverage.combined(self) -> Set<Int> {
+pub fn Coverage.combined(self) -> Lines {
   claim every line: Int { result.has(line) == (@held.has(line) or @asked.has(line)) }
 
-  @held.numbers().union(@asked.numbers())
+  @held.union(@asked)
 }
 
 pub fn Coverage.new_lines(self) -> Lines { @asked.difference(@held) }
@@ -20,11 +20,15 @@ pub fn Coverage.total(self) -> Int {
   claim if @held.has_all(@asked) { result == @held.size() }
   claim result >= @held.size() and result >= @asked.size()
 
-  @combined().size
+  together = @combined()
+  proof lines.no_larger(@held, together)
+  proof lines.no_larger(@asked, together)
+  proof lines.no_larger(together, @held)
+  together.size()
 }
 
 pub fn Coverage.is_within_share(self) -> Bool {
-  claim result == (@held.numbers().union(@asked.numbers()).size <= @free_lines)
+  claim result == (@held.union(@asked).line_count() <= @free_lines)
 
   @total() <= @free_lines
 }

@@ -1,4 +1,6 @@
 // A choice of lines from a poem, which people write as "1-4, 9".
+part line_lemmas
+
 import ./free_share { Length }
 
 // Lines that follow one another, including both ends.
@@ -21,7 +23,8 @@ pub fn Passage.text(self) -> Text {
 }
 
 // Lines are saved and sent as passages, so asking for a whole epic takes no more room than asking
-// for a couplet. They're counted and combined as a Set, where no line can be twice.
+// for a couplet. They're counted and joined as passages too, and the claims say that this gives the
+// same answers as their `numbers`, where no line can be twice.
 pub data Lines { passages: List<Passage> = [] }
 
 pub fn Lines.has(self, line: Int) -> Bool { @passages.any(passage => passage.has(line)) }
@@ -44,39 +47,78 @@ pub fn Lines.numbers(self) -> Set<Int> {
 }
 
 // Groups the lines into the fewest passages, in order, so the same lines are always `==`.
-pub fn Lines.of(numbers: Set<Int>) -> Lines {
-  claim every line: Int { result.has(line) == numbers.has(line) }
+pub fn Lines.joining(passages: [Passage]) -> Lines {
+  claim every line: Int { result.has(line) == covers(passages, line) }
+
+  claim are_tidy(result.passages)
 
   var found = List<Passage>()
-  in_order = numbers.keys().sorted()
-  for done, line in in_order {
-    invariant every passage in found { passage.first <= passage.last }
-    invariant every other: Int {
-      in_order[..done].has(other) == any passage in found { passage.has(other) }
+  in_order = passages.sorted_by(passage => passage.first)
+  for done, passage in in_order {
+    invariant are_tidy(found)
+    invariant every earlier in found {
+      every i in done..in_order.size { earlier.first <= in_order[i].first }
     }
 
-    add_line(edit found, line)
+    invariant every line: Int { covers(found, line) == covers(in_order[..done], line) }
+
+    if passage.first <= passage.last { add_passage(edit found, passage) }
   }
 
   Lines { passages: found }
 }
 
-fn add_line(edit found: List<Passage>, line: Int) {
-  proved require every passage in found { passage.first <= passage.last }
-  claim every passage in found { passage.first <= passage.last }
-  claim every other: Int {
-    (any passage in found { passage.has(other) })
-      == (other == line or any passage in old found { passage.has(other) })
-  }
-
-  if found.last() is some(latest) and latest.last + 1 == line {
-    found[found.size - 1].last = line
-  } else {
-    found.push(Passage { first: line, last: line })
+// None is empty, and each ends at least a line short of any that's after it.
+pub spec fn are_tidy(passages: [Passage]) -> Bool {
+  (every passage in passages { passage.first <= passage.last }) and every j in 0..passages.size {
+    every i in 0..j { passages[i].last + 1 < passages[j].first }
   }
 }
 
-pub fn Lines.size(self) -> Int { @numbers().size }
+fn add_passage(edit found: List<Passage>, next: Passage) {
+  proved require are_tidy(found) and next.first <= next.last
+  proved require every passage in found { passage.first <= next.first }
+  claim are_tidy(found)
+  claim every passage in found { passage.first <= next.first }
+  claim every line: Int {
+    covers(found, line) == (next.has(line) or covers(old found, line))
+  }
+
+  if found.last() is some(latest) and next.first <= latest.last + 1 {
+    found[found.size - 1].last = max(latest.last, next.last)
+  } else {
+    found.push(next)
+  }
+}
+
+pub fn Lines.of(numbers: Set<Int>) -> Lines {
+  claim every line: Int { result.has(line) == numbers.has(line) }
+
+  Lines.joining(numbers.keys().map(line => Passage { first: line, last: line }))
+}
+
+// What `size` means. It goes through every number once, so no line can be counted twice.
+pub spec fn Lines.line_count(self) -> Int {
+  count_in(@passages, Int.min_value(), Int.max_value() + 1)
+}
+
+spec fn count_in(passages: [Passage], from: Int, to: Int) -> Int {
+  range_list(from, to).count(line => covers(passages, line))
+}
+
+pub spec fn covers(passages: [Passage], line: Int) -> Bool {
+  any passage in passages { passage.first <= line <= passage.last }
+}
+
+pub fn Lines.size(self) -> Int {
+  claim result == @line_count()
+
+  tidied = Lines.joining(@passages)
+  proof sizes_add_up(tidied.passages, Int.min_value(), Int.max_value() + 1)
+  proof no_larger(tidied, self)
+  proof no_larger(self, tidied)
+  tidied.passages.sum(passage => passage.size())
+}
 
 pub fn Lines.has_all(self, other: Lines) -> Bool {
   claim result == every line: Int { @has(line) or not other.has(line) }
@@ -84,13 +126,21 @@ pub fn Lines.has_all(self, other: Lines) -> Bool {
   @numbers().has_all(other.numbers())
 }
 
-pub fn Lines.union(self, other: Lines) -> Lines { Lines.of(@numbers().union(other.numbers())) }
+pub fn Lines.union(self, other: Lines) -> Lines {
+  claim every line: Int { result.has(line) == (@has(line) or other.has(line)) }
+
+  Lines.joining(@passages + other.passages)
+}
 
 pub fn Lines.difference(self, other: Lines) -> Lines {
+  claim every line: Int { result.has(line) == (@has(line) and not other.has(line)) }
+
   Lines.of(@numbers().difference(other.numbers()))
 }
 
 pub fn Lines.intersection(self, other: Lines) -> Lines {
+  claim every line: Int { result.has(line) == (@has(line) and other.has(line)) }
+
   Lines.of(@numbers().intersection(other.numbers()))
 }
 
@@ -110,7 +160,7 @@ pub fn Lines.is_one_line(self) -> Bool { @passages is [only] and only.size() == 
 
 pub data Unreadable { message: Text }
 
-// Each passage may have thousands of lines, so this bounds the work that one call can ask for.
+// This bounds the passages that one request can have.
 const max_characters = 2_000
 
 // Reads what someone typed. Passages may overlap, and be in any order.
@@ -125,15 +175,15 @@ pub fn read(typed: Str, length: Length) -> Lines {
     fail Unreadable { message: "That's too many passages for one request." }
   }
 
-  var numbers = Set<Int>()
+  var passages = List<Passage>()
   for part in typed.replace("–", "-").replace("—", "-").replace(";", ",").split(',') {
-    invariant every line in numbers { 1 <= line <= length }
+    invariant every passage in passages { 1 <= passage.first and passage.last <= length }
 
     if part.is_blank() { continue }
-    numbers.add_all(read_passage(part, length).numbers())
+    passages.push(read_passage(part, length))
   }
 
-  chosen = Lines.of(numbers)
+  chosen = Lines.joining(passages)
   if chosen.is_empty() { fail Unreadable { message: "Choose at least one line." } }
   chosen
 }

@@ -33,3 +33,31 @@ test "what's written reads back" (first: SmallLine, others: List<SmallLine>) {
   expect read(lines.text(), 30) == lines
   expect lines.passages.sum(passage => passage.size()) == numbers.size
 }
+
+// Passages come in any order, and may overlap, touch or be back to front.
+test "counting and combining agree with going through the lines one by one" (
+  left: List<(SmallLine, SmallLine)>,
+  right: List<(SmallLine, SmallLine)>,
+) {
+  (a, b) = (as_lines(left), as_lines(right))
+  (in_a, in_b) = (ticked(line => a.has(line)), ticked(line => b.has(line)))
+  expect a.size() == in_a.size
+  expect a.has_all(b) == in_b.all(line => in_a.has(line))
+  expect listed(a.union(b)) == ticked(line => in_a.has(line) or in_b.has(line))
+  expect listed(a.intersection(b)) == in_a.filter(line => in_b.has(line))
+  expect listed(a.difference(b)) == in_a.filter(line => not in_b.has(line))
+  expect a.union(b) == b.union(a)
+}
+
+fn as_lines(ends: [(SmallLine, SmallLine)]) -> Lines {
+  Lines { passages: ends.map(((first, last)) => Passage { first, last }) }
+}
+
+fn ticked(is_ticked: fn(Int) -> Bool) -> List<Int> {
+  List.filled_by(30, i => i + 1).filter(line => is_ticked(line))
+}
+
+// A line that's in two passages would be listed twice.
+fn listed(lines: Lines) -> List<Int> {
+  lines.passages.flat_map(passage => ticked(line => passage.has(line)))
+}

@@ -136,7 +136,7 @@ fn State.is_move_allowed(self, request: Request, to: Status, actor: Actor) -> Bo
   poem = @poems.get(request.poem_id) else return false
   is_applicant = request.applicant_id == actor.id
   held = @lines_held(request.applicant_id, request.poem_id)
-  total = held.numbers().union(request.lines.numbers()).size
+  total = held.union(request.lines).size()
   is_for_editor = request.status is :waiting and total <= poem.free_lines()
 
   match to {

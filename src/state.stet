@@ -9,7 +9,7 @@ import server/private_rows { Private }
 import server/saved_state { Tx }
 import server/store
 import ../share/coverage { Coverage }
-import ../share/lines { Lines }
+import ../share/lines { Lines, Passage }
 import ./records { Comment, Decider, Grant, Poem, Request, Status, title_key, UserName }
 import ./roles { Role }
 
@@ -87,20 +87,12 @@ pub fn State.add_comment(edit self, case: Case, take comment: Comment) {
 // Returns how many lines of the poem the applicant now holds.
 pub fn State.save_grant(edit self, case: Case, take grant: Grant) -> Int {
   @set_status(case, :granted(grant))
-  held = @lines_held(case.request.applicant_id, case.request.poem_id).numbers()
+  held = @lines_held(case.request.applicant_id, case.request.poem_id)
 
   // This is the step that the proof of the free share needs. They hold no more lines than were
   // counted in choosing who decides.
-  proof no_larger(held, case.coverage.combined())
-  held.size
-}
-
-proof fn no_larger(some_lines: Set<Int>, all_lines: Set<Int>) {
-  claim if all_lines.has_all(some_lines) { some_lines.size <= all_lines.size }
-
-  if all_lines.has_all(some_lines) {
-    pigeonhole(some_lines.keys(), line => line, all_lines.keys())
-  }
+  proof lines.no_larger(held, case.coverage.combined())
+  held.size()
 }
 
 // The lines of a poem that an applicant has been granted. They're gathered from the grants each
@@ -110,17 +102,17 @@ fn State.lines_held(self, applicant_id: Str, poem_id: Str) -> Lines {
     result.has(line) == @has_granted(applicant_id, poem_id, line)
   }
 
-  var held = Set<Int>()
+  var granted = List<Passage>()
   theirs = @requests.all_with_key(it => it.applicant_and_poem, (applicant_id, poem_id)).values()
   for done, request in theirs {
     invariant every line: Int {
-      held.has(line) == any seen in theirs[..done] { seen.grants(line) }
+      lines.covers(granted, line) == any seen in theirs[..done] { seen.grants(line) }
     }
 
-    if request.status is :granted(grant) { held.add_all(grant.lines.numbers()) }
+    if request.status is :granted(grant) { granted.extend(grant.lines.passages) }
   }
 
-  Lines.of(held)
+  Lines.joining(granted)
 }
 
 spec fn State.has_granted(self, applicant_id: Str, poem_id: Str, line: Int) -> Bool {

@@ -1,7 +1,8 @@
 #!/usr/bin/env python3
 """Runs the built server with years of requests and the longest poem, and restarts it.
 
-It checks the totals, and prints how long the busiest screens' queries take.
+It checks the totals, and that many grants of one poem stay quick. It prints how long the busiest
+screens' queries take.
 """
 import json
 import os
@@ -79,6 +80,20 @@ def fill(editor):
     for turn in range(99):
         collector.ask(epic, "1-10000", f"All of It {turn}")
 
+    assert grant_in_turn(editor, "reprinter", epic, ["1-10000"] * 100) == 10_000
+
+
+def grant_in_turn(editor, name, poem_id, choices):
+    """Has a new applicant ask for each choice of lines, and grants it. Returns how many they hold."""
+    applicant, began = joined(name), time.monotonic()
+    for turn, lines in enumerate(choices):
+        held = editor.grant(applicant.ask(poem_id, lines, f"Edition {turn}"), lines)
+        # All of this takes a few seconds. It would take minutes if each grant's work grew too fast.
+        assert time.monotonic() - began < 45, f"only {turn} of {name}'s grants were made in time"
+
+    print(f"{len(choices)} grants to {name}: {time.monotonic() - began:.1f} s")
+    return held
+
 
 def timed(person, export, **arguments):
     began = time.monotonic()
@@ -88,8 +103,8 @@ def timed(person, export, **arguments):
 
 
 def check(editor):
-    assert len(timed(editor, "requests/list", poem_id=None)) == 2_100
-    assert len(timed(editor, "holdings/list", poem_id=None)) == 20 * 49 + 1
+    assert len(timed(editor, "requests/list", poem_id=None)) == 2_200
+    assert len(timed(editor, "holdings/list", poem_id=None)) == 20 * 49 + 2
     waiting = timed(editor, "desk/overview")["to_decide"]
     assert len(waiting) == 20 * 2 + 99
     assert len(timed(editor, "requests/one", id=waiting[-1]["id"])["others"]) == 99

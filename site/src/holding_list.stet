@@ -1,5 +1,6 @@
 // What's been granted of one poem, for its poet and the editors.
 import ../../share/coverage { Coverage }
+import ../../share/lines { Lines }
 import ../../src/holdings { Holding }
 import ./coverage_bar { CoverageBar, CoverageFigure }
 
@@ -35,9 +36,9 @@ pub view HoldingRow(coverage: Coverage, children: view()) {
 
 // The lines that any of these applicants holds, or none if there aren't any.
 pub fn together(holdings: [Holding]) -> Coverage? {
-  var all = copy (try holdings.first()).coverage
-  for holding in holdings { all.held = all.held.union(holding.coverage.held) }
-  all
+  first = try holdings.first()
+  held = Lines.joining(holdings.flat_map(holding => holding.coverage.held.passages))
+  Coverage { ..first.coverage, held }
 }
 
 fn standing(coverage: Coverage) -> Text {
