@@ -59,8 +59,8 @@ pub fn may_be_told(member: members.Member, case: Case) -> Bool {
   Viewer { id: member.id, role: roles.with_rank(member.role) }.may_see(case.request, case.poem)
 }
 
-// Every Case comes from here.
-fn State.find_case(self, viewer: Viewer, id: Str) -> Case? {
+// Returns the request and its poem, if the viewer may see them. Every Case is made of these.
+fn State.find_visible(self, viewer: Viewer, id: Str) -> (Request, Poem)? {
   claim (result is not none)
     == (@requests.row(id) is some(saved)
       and @poems.row(saved.poem_id) is some(asked_for)
@@ -70,16 +70,24 @@ fn State.find_case(self, viewer: Viewer, id: Str) -> Case? {
 
   request = try @requests.get(id)
   poem = try @poems.get(request.poem_id)
-  if not viewer.may_see(request, poem) { return none }
+  if viewer.may_see(request, poem) { (request, poem) } else { none }
+}
 
+fn make_case(id: Str, take request: Request, take poem: Poem, held: Lines) -> Case {
   coverage = Coverage {
     length: poem.length,
     free_lines: poem.free_lines(),
-    held: @lines_held(request.applicant_id, request.poem_id),
+    held,
     asked: if request.is_open() { request.lines } else { Lines {} },
   }
 
   Case { id, request, poem, coverage }
+}
+
+fn State.find_case(self, viewer: Viewer, id: Str) -> Case? {
+  (request, poem) = try @find_visible(viewer, id)
+  held = @lines_held(request.applicant_id, request.poem_id)
+  make_case(id, request, poem, held)
 }
 
 // A stranger can't tell someone else's request from one that doesn't exist.
@@ -97,7 +105,31 @@ pub fn State.cases(self, viewer: Viewer, poem_id: Text? = none) -> List<Case> {
     @requests.all().keys()
   }
 
-  ids.filter_map(id => @find_case(viewer, id))
+  @find_cases(viewer, ids)
+}
+
+// Gathers an applicant's grants of a poem only once, however many of their requests it's given.
+fn State.find_cases(self, viewer: Viewer, ids: [Text]) -> List<Case> {
+  claim same as State.find_each_case
+
+  var found = List<Case>(), gathered = Map<(Text, Text), Lines>()
+  for id in ids {
+    invariant every holder, held in gathered { identical(held, @lines_held(holder.0, holder.1)) }
+
+    (request, poem) = @find_visible(viewer, id) else continue
+    holder = (copy request.applicant_id, copy request.poem_id)
+    if not gathered.has(holder) { gathered[holder] = @lines_held(holder.0, holder.1) }
+    found.push(make_case(id, request, poem, gathered[holder]))
+  }
+
+  found
+}
+
+// The plain version of `find_cases`.
+fn State.find_each_case(self, viewer: Viewer, ids: [Text]) -> List<Case> {
+  var found = List<Case>()
+  for id in ids { found.push(@find_case(viewer, id) else continue) }
+  found
 }
 
 // Returns who has to decide the request, or none if it's closed.

@@ -82,6 +82,10 @@ def fill(editor):
 
     assert grant_in_turn(editor, "reprinter", epic, ["1-10000"] * 100) == 10_000
 
+    # Every other line, with as many passages in each request as can be typed, and then all again.
+    scattered = [",".join(map(str, range(first, first + 800, 2))) for first in range(1_000, 9_000, 800)]
+    assert grant_in_turn(editor, "magpie", epic, scattered * 2) == 4_000
+
 
 def grant_in_turn(editor, name, poem_id, choices):
     """Has a new applicant ask for each choice of lines, and grants it. Returns how many they hold."""
@@ -103,8 +107,8 @@ def timed(person, export, **arguments):
 
 
 def check(editor):
-    assert len(timed(editor, "requests/list", poem_id=None)) == 2_200
-    assert len(timed(editor, "holdings/list", poem_id=None)) == 20 * 49 + 2
+    assert len(timed(editor, "requests/list", poem_id=None)) == 2_220
+    assert len(timed(editor, "holdings/list", poem_id=None)) == 20 * 49 + 3
     waiting = timed(editor, "desk/overview")["to_decide"]
     assert len(waiting) == 20 * 2 + 99
     assert len(timed(editor, "requests/one", id=waiting[-1]["id"])["others"]) == 99
