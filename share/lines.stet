@@ -144,6 +144,15 @@ pub fn Lines.intersection(self, other: Lines) -> Lines {
   Lines.of(@numbers().intersection(other.numbers()))
 }
 
+// Returns 0 if there aren't any.
+pub fn Lines.last_line(self) -> Int {
+  claim every length: Length {
+    (result <= length) == every passage in @passages { passage.last <= length }
+  }
+
+  @passages.map(passage => passage.last).max() else 0
+}
+
 pub fn Lines.are_in_poem(self, length: Int) -> Bool {
   @passages.all(passage => 1 <= passage.first and passage.last <= length)
 }
@@ -169,7 +178,7 @@ pub fn read(typed: Str, length: Length) -> Lines {
     if succeeds and result.has(line) { 1 <= line <= length }
   }
 
-  claim if succeeds { not result.is_empty() }
+  claim if succeeds { not result.is_empty() and result.are_in_poem(length) }
 
   if typed.char_count() > max_characters {
     fail Unreadable { message: "That's too many passages for one request." }

@@ -94,22 +94,46 @@ pub State is saved_state.Stored {
       request => (request.poem_id, request.lines),
       ((id, asked)) => poems.get(id) is some(poem) and asked.are_in_poem(poem.length),
     )
-    is_long_enough = poems.all_changes(before.poems, (id, _, now) => {
-      after.last_line_asked_for(id) <= (now?.length else 0)
+    is_long_enough = poems.all_changes(before.poems, (id, was, now) => {
+      was is none or (now is some(poem) and after.last_line_asked_for(id) <= poem.length)
     })
 
-    checks.guard_rule(
+    kept_lines = checks.keeps_rule(
       "a request is for lines that its poem has",
       asks_for_real_lines and is_long_enough,
     )
+    proved require kept_lines
 
     kept_grants = checks.keeps_rule(
       "a grant has only lines that were asked for",
       requests.all_changes(before.requests, (_, _, now) => not grants_more_than_asked(now)),
     )
     proved require kept_grants
+
+    // The guard only looks at the rows that changed. These prove that it leaves no way round, first
+    // for the requests that are new, and then for all of them.
+    proved require if checks.have_passed() {
+      every id: Text {
+        before.requests.row(id) is not none or after.has_lines_of(id)
+      }
+    }
+
+    proved require if before.has_all_lines() and checks.have_passed() { after.has_all_lines() }
   }
 }
+
+// Whether this request's poem is listed, and has the lines that it asks for.
+spec fn State.has_lines_of(self, id: Str) -> Bool {
+  request = @requests.row(id) else return true
+  poem = @poems.row(request.poem_id) else return false
+  every passage in request.lines.passages { 1 <= passage.first and passage.last <= poem.length }
+}
+
+spec fn State.has_all_lines(self) -> Bool {
+  every id: Text { @has_lines_of(id) }
+}
+
+pub proof fn new_state_has_all_lines() { claim State {}.has_all_lines() }
 
 fn State.is_listed_again(self, id: Str, saved: Poem?) -> Bool {
   claim result == (saved is some(it) and @lists_elsewhere(id, it.poet_id, it.title))

@@ -186,7 +186,9 @@ test "a grant has only lines that were asked for" {
 
 test "a request is for lines that its poem has" {
   rule = "a request is for lines that its poem has"
+  expect broken_by("bo", db => db.requests.put("new", ask("bo", 1, 40))) is none
   expect broken_by("bo", db => db.requests.put("new", ask("bo", 39, 41))) == rule
+  expect broken_by("bo", db => db.requests.put("new", ask("bo", 0, 1))) == rule
   expect broken_by("bo", db => db.requests.put("new", Request { ..ask("bo", 1, 1), poem_id: "x" }))
     == rule
   expect broken_by("ed", db => db.poems.put("tide", Poem { ..low_tide(), length: 12 })) is none

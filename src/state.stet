@@ -9,6 +9,7 @@ import server/private_rows { Private }
 import server/saved_state { Tx }
 import server/store
 import ../share/coverage { Coverage }
+import ../share/free_share { Length }
 import ../share/lines { Lines, Passage }
 import ./records { Comment, Decider, Grant, Poem, Request, Status, title_key, UserName }
 import ./roles { Role }
@@ -130,6 +131,25 @@ pub fn State.is_asked_for(self, poem_id: Str) -> Bool {
 
 // Returns 0 if nobody has asked for the poem.
 pub fn State.last_line_asked_for(self, poem_id: Str) -> Int {
+  claim every length: Length { (result <= length) == @are_requests_within(poem_id, length) }
+
   for_poem = @requests.all_with_key(it => it.poem, poem_id).values()
-  for_poem.flat_map(request => request.lines.passages.map(passage => passage.last)).max() else 0
+  var last = 0
+  for done, request in for_poem {
+    invariant every length: Length {
+      (last <= length) == every seen in for_poem[..done] { seen.lines.last_line() <= length }
+    }
+
+    last = max(last, request.lines.last_line())
+  }
+
+  last
+}
+
+pub spec fn State.are_requests_within(self, poem_id: Str, length: Int) -> Bool {
+  every id: Text {
+    if @requests.row(id) is some(request) and request.poem_id == poem_id {
+      request.lines.last_line() <= length
+    }
+  }
 }
