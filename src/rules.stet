@@ -25,6 +25,13 @@ pub State is saved_state.Stored {
     only_own_name = names.all_changes(before.names, (id, _, _) => id == actor.id)
     tx.guard_rule("only an editor sets someone else's name", only_own_name or actor.is_editor())
 
+    // Permissions are made out by name, so someone gives their own only as they join.
+    kept_names = tx.keeps_rule(
+      "only an editor changes a name",
+      actor.is_editor() or names.all_old_rows(before.names, _ => false),
+    )
+    proved require kept_names
+
     kept_poems = tx.keeps_rule(
       "only an editor changes a poem, and nobody removes one",
       poems.all_changes(before.poems, (_, _, now) => actor.is_editor() and now is not none),
@@ -56,7 +63,7 @@ pub State is saved_state.Stored {
       "a request is made, decided or withdrawn by the right person",
       requests.all_changes(before.requests, (_, old_request, new_request) => {
         now = new_request else return true
-        was = old_request else return now.status is :waiting and now.applicant_id == actor.id
+        was = old_request else return before.is_asking_allowed(now, actor)
         before.is_move_allowed(was, now.status, actor)
       }),
     )
@@ -152,6 +159,12 @@ fn is_only_answered(old_request: Request?, new_request: Request?) -> Bool {
   was = old_request else return true
   now = new_request else return false
   was.status is :waiting | :referred and now == Request { ..was, status: now.status }
+}
+
+fn State.is_asking_allowed(self, request: Request, actor: Actor) -> Bool {
+  poem = @poems.get(request.poem_id) else return true  // The invariants refuse that.
+  may_ask = poem.is_open and poem.poet_id != actor.id and not actor.is_editor()
+  may_ask and request.status is :waiting and request.applicant_id == actor.id
 }
 
 // Whether this person may give a request that status. It's written apart from access.stet, which

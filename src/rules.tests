@@ -10,7 +10,9 @@ fn low_tide() -> Poem {
 // Ann holds lines 1 to 4. Either of her small requests is within the share, but not both.
 fn sample_state() -> State {
   var sample = State {}
+  sample.names.insert("pia", "Pia")
   sample.poems.insert("tide", low_tide())
+  sample.poems.insert("closed", Poem { ..low_tide(), title: "Slack Water", is_open: false })
   sample.requests.insert("held", Request {
     ..ask("ann", 1, 4),
     status: granted(:editor, "ed", 1, 4),
@@ -82,6 +84,12 @@ test "only an editor sets someone else's name" {
   expect broken_by("pia", db => db.names.put("ann", "Ann")) == rule
 }
 
+test "only an editor changes a name" {
+  expect broken_by("ed", db => db.names.put("pia", "Raj")) is none
+  expect broken_by("pia", db => db.names.put("pia", "Raj")) == "only an editor changes a name"
+  expect broken_by("pia", db => db.names.remove("pia")) == "only an editor changes a name"
+}
+
 test "only an editor changes a poem, and nobody removes one" {
   rule = "only an editor changes a poem, and nobody removes one"
   all_free = Poem { ..low_tide(), free_percent: 100 }
@@ -122,6 +130,17 @@ test "a request begins as a waiting one, in its applicant's own name" {
 
   already_granted = Request { ..ask("bo", 1, 2), status: granted(:poet, "pia", 1, 2) }
   expect broken_by("bo", db => db.requests.put("new", already_granted)) == wrong_person
+}
+
+test "an open poem can be asked for by anyone but its poet and the editors" {
+  (user_id, poem_id) = (each("ed", "pia", "raj", "bo"), each("tide", "closed"))
+  request = Request { ..ask(user_id, 1, 2), poem_id }
+  broken = broken_by(user_id, db => db.requests.put("new", request))
+  if (user_id, poem_id) is ("raj" | "bo", "tide") {
+    expect broken is none
+  } else {
+    expect broken == wrong_person
+  }
 }
 
 test "each request has one decider, and one person who can withdraw it" {
