@@ -1,77 +1,291 @@
-// Compares the server with a plain model, in which an applicant's grants are a tick for each line.
+// Compares the server with a plain model, which is written from NOTES.md, and keeps lines as lists
+// of numbers. It calls none of the server's code.
+import calls
 import server/scenarios { TestClient }
-import ../account { joined }
-import ../asking { asked, open_press, Press, stage }
-import ../deciding { grant_lines, seen_by }
+import ../../share/lines { Lines }
+import ../account { signed_in }
+import ../asking { asked }
+import ../comments
+import ../deciding { seen_by }
+import ../desk
+import ../holdings
 import ../main { play }
-import ../poems { revise }
+import ../people { invited }
+import ../poems { listed, revise }
+import ../records { Decider }
+import ../requests { Stage }
+import ../roles { Role }
 
+// ## What's drawn
+
+// The first editor stays one, so there's always someone to make the changes.
+type Person = ann | bo | pia | raj | editor
+
+type Which = Int where 0 <= it <= 1
 type Start = Int where 1 <= it <= 12
 type Extra = Int where 0 <= it <= 7
-type Share = Int where 0 <= it <= 45
+type Share = Int where 0 <= it <= 100
+type Length = Int where 8 <= it <= 24
 
-type Step =
-  | ask(is_ann: Bool, first: Start, extra: Extra)
-  | grant_as_editor(which: u8)
-  | grant_as_poet(which: u8)
-  | set_share(percent: Share)
+data Span { first: Start, extra: Extra }
 
-data Waiting { id: Text, who: Int, first: Int, last: Int }
+type Move = grant_all | grant_part(Span) | decline | withdraw | refer | comment
 
-data Model {
-  ticks: List<List<Bool>> = [List.filled(41, false), List.filled(41, false)],
-  waiting: List<Waiting> = [],
-  percent: Int = 25,
+type Change =
+  | set_share(poem: Which, percent: Share)
+  | set_length(poem: Which, length: Length)
+  | set_open(poem: Which, is_open: Bool)
+  | set_role(who: Person, role: Role)
+
+// Someone asks, the editor may change something, and then one of the requests is taken up.
+data Turn { who: Person, poem: Which, span: Span, change: Change?, which: u8, move: Move }
+
+fn Span.numbers(self) -> List<Int> { List.filled_by(@extra + 1, i => @first + i) }
+
+// ## The model
+
+data Poem { id: Text, poet: Person, length: Int = 20, percent: Int = 40, is_open: Bool = true }
+
+data Answer { decider: Decider, name: Text, free_lines: Int }
+
+data Request {
+  id: Text,
+  who: Person,
+  poem: Which,
+  asked: List<Int>,
+  granted: List<Int> = [],
+  is_referred: Bool = false,
+  is_withdrawn: Bool = false,
+  answer: Answer? = none,
+  comments: Int = 0,
 }
 
-fn Model.is_for_editor(self, request: Waiting) -> Bool {
-  var total = 0
-  for line in 1..=40 {
-    if @ticks[request.who][line] or request.first <= line <= request.last { total += 1 }
+data Model { poems: List<Poem>, roles: List<Role>, requests: List<Request> = [] }
+
+fn Request.is_open(self) -> Bool { @answer is none and not @is_withdrawn }
+
+fn Model.is_editor(self, who: Person) -> Bool { @roles[Int(who)] is :editor }
+
+fn Model.is_poet(self, who: Person, request: Request) -> Bool {
+  @poems[request.poem].poet == who and @roles[Int(who)] is not :applicant
+}
+
+fn Model.sees(self, who: Person, request: Request) -> Bool {
+  who == request.who or @is_editor(who) or @is_poet(who, request)
+}
+
+fn Model.free_lines(self, request: Request) -> Int {
+  @poems[request.poem].length * @poems[request.poem].percent / 100
+}
+
+fn Model.held(self, request: Request) -> List<Int> {
+  theirs = @requests.filter(other => other.who == request.who and other.poem == request.poem)
+  List.filled_by(24, i => i + 1).filter(line => theirs.any(other => other.granted.has(line)))
+}
+
+fn Model.stage(self, request: Request) -> Stage {
+  if request.is_withdrawn { return :withdrawn }
+  if request.granted == request.asked { return :granted }
+  if not request.granted.is_empty() { return :granted_in_part }
+  if not request.is_open() { return :declined }
+
+  held = @held(request)
+  total = held.size + request.asked.count(line => not held.has(line))
+  if request.is_referred or total > @free_lines(request) { :with_poet } else { :with_editor }
+}
+
+fn Model.allows(self, who: Person, move: Move, request: Request) -> Bool {
+  if who == request.who { return move is :withdraw and request.is_open() }
+  match (move, @stage(request)) {
+    (:withdraw, _) => false
+    (:comment, _) => @sees(who, request)
+    (_, :with_editor) => @is_editor(who)
+    (:refer, _) => false
+    (_, :with_poet) => @is_poet(who, request)
+    else => false
+  }
+}
+
+// ## Taking each step in both
+
+data Run { model: Model, clients: List<TestClient>, user_ids: List<Text> }
+
+fn Run.new() -> Run {
+  roles: List<Role> = [:applicant, :applicant, :poet, :poet, :editor]
+  guests = Person.all[..4].map(who => invited(who.name, roles[Int(who)]))
+  editor = signed_in("editor")
+  poems = [Person.pia, :raj].map(poet => {
+    id = listed(editor, "Low Tide", guests[Int(poet)].1)
+    revise(editor, id, poem => { (poem.length, poem.free_percent) = (20, 40) })
+    Poem { id, poet }
+  })
+
+  Run {
+    model: Model { poems, roles },
+    clients: guests.map(guest => guest.0) + [editor],
+    user_ids: guests.map(guest => guest.1),
+  }
+}
+
+fn Run.client(self, who: Person) -> TestClient { @clients[Int(who)] }
+
+fn Run.ask(edit self, who: Person, which: Which, numbers: List<Int>, publication: Str) {
+  poem = copy @model.poems[which]
+  if @model.is_editor(who) or poem.poet == who or not poem.is_open {
+    expect asked(@client(who), poem.id, typed(numbers), publication) fails e
+      and e.kind is :forbidden
+  } else if numbers.any(line => line > poem.length) {
+    expect asked(@client(who), poem.id, typed(numbers), publication) fails e and e.field == "lines"
+  } else {
+    id = asked(@client(who), poem.id, typed(numbers), publication)
+    @model.requests.push(Request { id, who, poem: which, asked: numbers })
+  }
+}
+
+fn Run.change(edit self, change: Change) {
+  editor = @client(:editor)
+  match change {
+    :set_share(which, percent) => {
+      revise(editor, @model.poems[which].id, poem => { poem.free_percent = percent })
+      @model.poems[which].percent = percent
+    }
+    :set_length(which, length) => {
+      is_refused = revise(editor, @model.poems[which].id, poem => { poem.length = length }) fails _
+      expect is_refused == @model.requests.any(
+        request => request.poem == which and request.asked.any(line => line > length)
+      )
+      if not is_refused { @model.poems[which].length = length }
+    }
+    :set_open(which, is_open) => {
+      revise(editor, @model.poems[which].id, poem => { poem.is_open = is_open })
+      @model.poems[which].is_open = is_open
+    }
+    :set_role(:editor, _) => {}
+    :set_role(who, role) => {
+      editor.send(Server.people.set_role(@user_ids[Int(who)], role))
+      @model.roles[Int(who)] = role
+    }
+  }
+}
+
+// Everyone who may not make the move tries it, and then the first who may does.
+fn Run.take_up(edit self, position: Int, move: Move) {
+  request = copy @model.requests[position]
+  for who in Person.all {
+    if @model.allows(who, move, request) { continue }
+
+    // Passing a request on is refused to all but editors, before it's looked for.
+    is_hidden = not @model.sees(who, request) and move is not :refer
+    expect @send(who, move, request) fails e
+      and e.kind == if is_hidden { :not_found } else { :forbidden }
   }
 
-  total * 100 <= 40 * @percent
+  who = Person.all.first_where(it => @model.allows(it, move, request)) else return
+  if granted_by(move, request).any(line => not request.asked.has(line)) {
+    expect @send(who, move, request) fails e and e.field == "granted"
+    return
+  }
+
+  @send(who, move, request)
+  answer = Answer {
+    decider: if @model.stage(request) is :with_editor { :editor } else { :poet },
+    name: if who is :editor { "The editor" } else { who.name },
+    free_lines: @model.free_lines(request),
+  }
+
+  edit saved = @model.requests[position]
+  match move {
+    :withdraw => saved.is_withdrawn = true
+    :refer => saved.is_referred = true
+    :comment => saved.comments += 1
+    else => (saved.answer, saved.granted) = (answer, granted_by(move, request))
+  }
 }
 
-fn Model.try_grant(edit self, decider: TestClient, is_editor: Bool, which: u8) {
-  if @waiting.is_empty() { return }
-  position = Int(which) % @waiting.size
-  request = copy @waiting[position]
-  is_refused = grant_lines(decider, request.id, "{request.first}-{request.last}") fails _
-  expect is_refused == (@is_for_editor(request) != is_editor)
-  if is_refused { return }
-
-  for line in request.first..=request.last { @ticks[request.who][line] = true }
-  _ = @waiting.remove(position)
+fn Run.send(self, who: Person, move: Move, request: Request) {
+  (client, seen) = (@client(who), seen_by(@client(:editor), request.id))
+  match move {
+    :decline => client.send(Server.deciding.decline(seen, "No."))
+    :withdraw => client.send(Server.asking.withdraw(request.id))
+    :refer => client.send(Server.deciding.refer(seen))
+    :comment => client.send(Server.comments.add(request.id, "Hm."))
+    else => _ = client.send(Server.deciding.grant(seen, typed(granted_by(move, request)), ""))
+  }
 }
 
-test "any run of requests, grants and shares goes as the model says" (steps: [Step; 24])
+// A part is what the span and the request have in common. If that's nothing, it's the whole span,
+// which has to be refused.
+fn granted_by(move: Move, request: Request) -> List<Int> {
+  if move is :grant_all { return request.asked }
+  :grant_part(span) = move else return []
+  common = span.numbers().filter(line => request.asked.has(line))
+  if common.is_empty() { span.numbers() } else { common }
+}
+
+fn typed(numbers: [Int]) -> Text { numbers.map(line => "{line}").join(", ") }
+
+fn numbers_in(lines: Lines) -> List<Int> {
+  lines.passages.flat_map(it => List.filled_by(it.last - it.first + 1, i => it.first + i))
+}
+
+// ## Comparing them
+
+fn Run.compare_requests(self, who: Person) {
+  shown = @client(who).send(Server.requests.list()).reversed()
+  visible = @model.requests.filter(request => @model.sees(who, request))
+  expect shown.map(row => row.id) == visible.map(request => request.id)
+  for i, request in visible {
+    row = shown[i]
+    expect (numbers_in(row.asked), numbers_in(row.granted)) == (request.asked, request.granted)
+    expect numbers_in(row.coverage.held) == @model.held(request)
+    expect row.coverage.free_lines == @model.free_lines(request)
+    expect row.stage == @model.stage(request)
+    expect row.may_decide == @model.allows(who, :decline, request)
+    expect row.comment_count == if who == request.who { 0 } else { request.comments }
+  }
+}
+
+fn Run.compare_the_rest(self, who: Person) {
+  client = @client(who)
+  visible = @model.requests.filter(request => @model.sees(who, request))
+  to_decide = visible.filter(request => @model.allows(who, :decline, request))
+  expect client.send(Server.desk.overview()).to_decide.map(it => it.id)
+    == to_decide.map(it => it.id)
+
+  grants = visible.filter(request => not request.granted.is_empty())
+  held = Set.of(grants.map(it => (@model.poems[it.poem].id, Text(it.who.name), @model.held(it))))
+  shown = client.send(Server.holdings.list(none))
+  expect shown.map(it => (it.poem_id, it.applicant, numbers_in(it.coverage.held))).sorted()
+    == held.keys().sorted()
+
+  for request in visible.filter(it => it.who == who) {
+    answer = client.send(Server.requests.one(request.id)).answer
+    expect answer.map(it => Answer {
+      decider: it.decider,
+      name: it.name,
+      free_lines: it.free_lines,
+    }) == request.answer
+  }
+}
+
+test "any run of requests, answers and changes goes as the model says" (turns: [Turn; 20])
     with scenarios {
-  set_time_limit(2m)
+  set_time_limit(3m)
   play(() => {
-    Press { editor, pia, ann, poem_id, .. } = open_press()
-    applicants = [ann, joined("bo")]
-    var model = Model {}
-    for number, step in steps {
-      match step {
-        :ask(is_ann, first, extra) => {
-          (who, last) = (if is_ann { 0 } else { 1 }, first + extra)
-          id = asked(applicants[who], poem_id, "{first}-{last}", "Book {number}")
-          model.waiting.push(Waiting { id, who, first, last })
-        }
-        :grant_as_editor(which) => model.try_grant(editor, true, which)
-        :grant_as_poet(which) => model.try_grant(pia, false, which)
-        :set_share(percent) => {
-          revise(editor, poem_id, poem => { poem.free_percent = percent })
-          model.percent = percent
-        }
+    var run = Run()
+    for number, turn in turns {
+      run.ask(turn.who, turn.poem, turn.span.numbers(), "Book {number}")
+      if turn.change is some(change) { run.change(change) }
+
+      // The newest requests are the likeliest to be open still.
+      count = run.model.requests.size
+      if count > 0 {
+        run.take_up(count - 1 - Int(turn.which) % min(count, 4), turn.move)
       }
+
+      for who in Person.all { run.compare_requests(who) }
     }
 
-    for request in model.waiting {
-      expect (stage(editor, request.id) is :with_editor) == model.is_for_editor(request)
-      held = seen_by(editor, request.id).value.coverage.held
-      for line in 1..=40 { expect held.has(line) == model.ticks[request.who][line] }
-    }
+    for who in Person.all { run.compare_the_rest(who) }
   })
 }
