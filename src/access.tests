@@ -67,6 +67,42 @@ test "neither another poet nor another applicant can tell that there's a request
   })
 }
 
+test "neither another poet nor another applicant can tell of a grant, a refusal or their notes"
+    with scenarios {
+  set_time_limit(5m)
+  two_worlds.run(play, worlds => {
+    (Press { editor, pia, ann, poem_id, .. }, (raj, _), bo) =
+      (open_press(), invited("raj", :poet), joined("bo"))
+
+    // Ann's lines would take Bo's request past the share, if they were counted with it.
+    _ = asked(bo, poem_id, "1-4")
+    (small, large) = (asked(ann, poem_id, "3-12"), asked(ann, poem_id, "1-40"))
+    _ = worlds.secretly(owner: copy ann, outsiders: [raj, bo], () => {
+      grant_lines(editor, small, "3-11", "With our compliments.")
+      pia.post_call(Server.deciding.decline(seen_by(pia, large), "Not the whole poem."))
+    })
+  })
+}
+
+test "someone who is no longer a poet can't tell what goes on with their poem" with scenarios {
+  set_time_limit(5m)
+  two_worlds.run(play, worlds => {
+    Press { editor, pia, pia_id, ann, poem_id } = open_press()
+    (small, other, large) =
+      (asked(ann, poem_id, "1-4"), asked(ann, poem_id, "5"), asked(ann, poem_id, "1-20"))
+    pia.send(Server.comments.add(large, "Who is she?"))
+    editor.send(Server.people.set_role(pia_id, :applicant))
+
+    application = Application { lines: "21-40", purpose: :teaching, publication: "A Reader" }
+    _ = worlds.secretly(owner: copy editor, outsiders: [pia], () => {
+      editor.send(Server.deciding.decline(seen_by(editor, other), "Not that line."))
+      grant_lines(editor, small, "1-3", "With our compliments.")
+      editor.send(Server.comments.add(large, "Pia has left us."))
+      ann.post_call(Server.asking.ask(poem_id, application))
+    })
+  })
+}
+
 // This is called for each of two users, on one server. If the test can't make an export work, it
 // prints a line to add here, and a release waits for that.
 fn set_up_users(name: Str) -> Customer {
