@@ -59,14 +59,44 @@ pub fn may_be_told(member: members.Member, case: Case) -> Bool {
   Viewer { id: member.id, role: roles.with_rank(member.role) }.may_see(case.request, case.poem)
 }
 
+// Rule 7 of NOTES.md, for the claims. It's written apart from `may_see`.
+spec fn State.shows(self, viewer: Viewer, id: Str) -> Bool {
+  request = @requests.row(id) else return false
+  poem = @poems.row(request.poem_id) else return false
+  request.applicant_id == viewer.id
+    or viewer.role is :editor
+    or (viewer.role is :poet and poem.poet_id == viewer.id)
+}
+
+// Whether every part of the case is what the saved rows say.
+spec fn State.bears_out(self, case: Case) -> Bool {
+  request = case.request
+  identical(@requests.row(case.id), some(request))
+    and identical(@poems.row(request.poem_id), some(case.poem))
+    and case.coverage.length == case.poem.length
+    and identical(
+      case.coverage.asked.passages,
+      if request.is_open() { request.lines.passages } else { [] },
+    )
+    and @is_held(request.applicant_id, request.poem_id, case.coverage.held)
+}
+
+// Whether these are all the requests that the viewer may see, or all for one poem, oldest first.
+spec fn State.lists(self, viewer: Viewer, poem_id: Text?, cases: [Case]) -> Bool {
+  (every case in cases { @bears_out(case) })
+    and (every id: Text {
+      (any case in cases { case.id == id }) == (@shows(viewer, id) and @is_for(id, poem_id))
+    })
+    and cases.strictly_sorted((a, b) => a.id < b.id)
+}
+
+spec fn State.is_for(self, id: Str, poem_id: Text?) -> Bool {
+  poem_id is none or @requests.row(id)?.poem_id == poem_id
+}
+
 // Returns the request and its poem, if the viewer may see them. Every Case is made of these.
 fn State.find_visible(self, viewer: Viewer, id: Str) -> (Request, Poem)? {
-  claim (result is not none)
-    == (@requests.row(id) is some(saved)
-      and @poems.row(saved.poem_id) is some(asked_for)
-      and (saved.applicant_id == viewer.id
-        or viewer.role is :editor
-        or (viewer.role is :poet and asked_for.poet_id == viewer.id)))
+  claim (result is not none) == @shows(viewer, id)
 
   request = try @requests.get(id)
   poem = try @poems.get(request.poem_id)
@@ -84,37 +114,63 @@ fn make_case(id: Str, take request: Request, take poem: Poem, held: Lines) -> Ca
   Case { id, request, poem, coverage }
 }
 
-fn State.find_case(self, viewer: Viewer, id: Str) -> Case? {
-  (request, poem) = try @find_visible(viewer, id)
+// A stranger can't tell someone else's request from one that doesn't exist.
+pub fn State.case(self, viewer: Viewer, id: Str) -> Case {
+  claim succeeds == @shows(viewer, id)
+  claim if succeeds { result.id == id and @bears_out(result) }
+
+  (request, poem) =
+    @find_visible(viewer, id) else fail calls.not_found("We can't find that request.")
   held = @lines_held(request.applicant_id, request.poem_id)
   make_case(id, request, poem, held)
 }
 
-// A stranger can't tell someone else's request from one that doesn't exist.
-pub fn State.case(self, viewer: Viewer, id: Str) -> Case {
-  @find_case(viewer, id) else fail calls.not_found("We can't find that request.")
-}
-
 // All that the viewer may see, or just those for one poem, oldest first.
 pub fn State.cases(self, viewer: Viewer, poem_id: Text? = none) -> List<Case> {
-  ids = if poem_id is some(only) {
+  claim @lists(viewer, poem_id, result)
+
+  @find_cases(viewer, @ids_to_try(viewer, poem_id))
+}
+
+// An index saves going through every request.
+fn State.ids_to_try(self, viewer: Viewer, poem_id: Text?) -> List<Text> {
+  claim every id: Text {
+    if @shows(viewer, id) { result.has(id) == @is_for(id, poem_id) }
+  }
+
+  claim result.strictly_sorted((a, b) => a < b)
+
+  if poem_id is some(only) {
     @requests.all_with_key(it => it.poem, only).keys()
   } else if viewer.role is :applicant {
     @requests.all_with_key(it => it.applicant, viewer.id).keys()
   } else {
     @requests.all().keys()
   }
-
-  @find_cases(viewer, ids)
 }
 
 // Gathers an applicant's grants of a poem only once, however many of their requests it's given.
 fn State.find_cases(self, viewer: Viewer, ids: [Text]) -> List<Case> {
-  claim same as State.find_each_case
+  proved require ids.strictly_sorted((a, b) => a < b)
+  claim every case in result { @bears_out(case) }
+  claim every id: Text {
+    (any case in result { case.id == id }) == (ids.has(id) and @shows(viewer, id))
+  }
+
+  claim result.strictly_sorted((a, b) => a.id < b.id)
 
   var found = List<Case>(), gathered = Map<(Text, Text), Lines>()
-  for id in ids {
-    invariant every holder, held in gathered { identical(held, @lines_held(holder.0, holder.1)) }
+  for done, id in ids {
+    invariant every holder, held in gathered { @is_held(holder.0, holder.1, held) }
+    invariant every case in found { @bears_out(case) }
+    invariant every other: Text {
+      (any case in found { case.id == other }) == (ids[..done].has(other) and @shows(viewer, other))
+    }
+
+    invariant found.strictly_sorted((a, b) => a.id < b.id)
+    invariant every case in found {
+      every i in done..ids.size { case.id < ids[i] }
+    }
 
     (request, poem) = @find_visible(viewer, id) else continue
     holder = (copy request.applicant_id, copy request.poem_id)
@@ -122,13 +178,6 @@ fn State.find_cases(self, viewer: Viewer, ids: [Text]) -> List<Case> {
     found.push(make_case(id, request, poem, gathered[holder]))
   }
 
-  found
-}
-
-// The plain version of `find_cases`.
-fn State.find_each_case(self, viewer: Viewer, ids: [Text]) -> List<Case> {
-  var found = List<Case>()
-  for id in ids { found.push(@find_case(viewer, id) else continue) }
   found
 }
 

@@ -99,9 +99,7 @@ pub fn State.save_grant(edit self, case: Case, take grant: Grant) -> Int {
 // The lines of a poem that an applicant has been granted. They're gathered from the grants each
 // time, so there's no running total to go wrong.
 fn State.lines_held(self, applicant_id: Str, poem_id: Str) -> Lines {
-  claim every line: Int {
-    result.has(line) == @has_granted(applicant_id, poem_id, line)
-  }
+  claim @is_held(applicant_id, poem_id, result)
 
   var granted = List<Passage>()
   theirs = @requests.all_with_key(it => it.applicant_and_poem, (applicant_id, poem_id)).values()
@@ -114,6 +112,11 @@ fn State.lines_held(self, applicant_id: Str, poem_id: Str) -> Lines {
   }
 
   Lines.joining(granted)
+}
+
+spec fn State.is_held(self, applicant_id: Str, poem_id: Str, held: Lines) -> Bool {
+  lines.are_tidy(held.passages)
+    and every line: Int { held.has(line) == @has_granted(applicant_id, poem_id, line) }
 }
 
 spec fn State.has_granted(self, applicant_id: Str, poem_id: Str, line: Int) -> Bool {
