@@ -40,3 +40,44 @@ proof fn no_larger_in(part: [Passage], whole: [Passage], from: Int, to: Int) {
 
   if from < to { no_larger_in(part, whole, from, to - 1) }
 }
+
+// There's only one way to write some lines as tidy passages, so it says nothing of how they were
+// got.
+pub proof fn tidy_is_unique(a: [Passage], b: [Passage]) {
+  require are_tidy(a), are_tidy(b), every line: Int { covers(a, line) == covers(b, line) }
+  claim identical(a, b)
+
+  prove every passage in a { b.has(passage) } by { is_among(passage, a, b) }
+  prove every passage in b { a.has(passage) } by { is_among(passage, b, a) }
+
+  same_members_sorted(a, b, (x, y) => x.first < y.first)
+}
+
+proof fn is_among(passage: Passage, a: [Passage], b: [Passage]) {
+  require are_tidy(a), are_tidy(b), every line: Int { covers(a, line) == covers(b, line) }
+  require a.has(passage)
+  claim b.has(passage)
+
+  prove covers(a, passage.first)
+  prove covers(b, passage.first)
+  prove every other in b {
+    if other.has(passage.first) { other == passage }
+  } by {
+    reaches_as_far(passage, a, other, b, passage.first)
+    reaches_as_far(other, b, passage, a, passage.first)
+  }
+}
+
+// The lines on either side of a tidy passage are left out, so another that overlaps it stops there.
+proof fn reaches_as_far(passage: Passage, a: [Passage], other: Passage, b: [Passage], shared: Int) {
+  require are_tidy(a), every line: Int { covers(a, line) == covers(b, line) }
+  require a.has(passage),
+    b.has(other),
+    passage.first <= shared <= passage.last,
+    other.first <= shared <= other.last
+  claim passage.first <= other.first and other.last <= passage.last
+
+  prove not covers(a, passage.first - 1) and not covers(a, passage.last + 1)
+  prove if other.first < passage.first { covers(b, passage.first - 1) }
+  prove if other.last > passage.last { covers(b, passage.last + 1) }
+}

@@ -60,7 +60,7 @@ pub fn may_be_told(member: members.Member, case: Case) -> Bool {
 }
 
 // Rule 7 of NOTES.md, for the claims. It's written apart from `may_see`.
-spec fn State.shows(self, viewer: Viewer, id: Str) -> Bool {
+pub spec fn State.shows(self, viewer: Viewer, id: Str) -> Bool {
   request = @requests.row(id) else return false
   poem = @poems.row(request.poem_id) else return false
   request.applicant_id == viewer.id
@@ -69,7 +69,7 @@ spec fn State.shows(self, viewer: Viewer, id: Str) -> Bool {
 }
 
 // Whether every part of the case is what the saved rows say.
-spec fn State.bears_out(self, case: Case) -> Bool {
+pub spec fn State.bears_out(self, case: Case) -> Bool {
   request = case.request
   identical(@requests.row(case.id), some(request))
     and identical(@poems.row(request.poem_id), some(case.poem))
@@ -82,7 +82,7 @@ spec fn State.bears_out(self, case: Case) -> Bool {
 }
 
 // Whether these are all the requests that the viewer may see, or all for one poem, oldest first.
-spec fn State.lists(self, viewer: Viewer, poem_id: Text?, cases: [Case]) -> Bool {
+pub spec fn State.lists(self, viewer: Viewer, poem_id: Text?, cases: [Case]) -> Bool {
   (every case in cases { @bears_out(case) })
     and (every id: Text {
       (any case in cases { case.id == id }) == (@shows(viewer, id) and @is_for(id, poem_id))
@@ -90,7 +90,7 @@ spec fn State.lists(self, viewer: Viewer, poem_id: Text?, cases: [Case]) -> Bool
     and cases.strictly_sorted((a, b) => a.id < b.id)
 }
 
-spec fn State.is_for(self, id: Str, poem_id: Text?) -> Bool {
+pub spec fn State.is_for(self, id: Str, poem_id: Text?) -> Bool {
   poem_id is none or @requests.row(id)?.poem_id == poem_id
 }
 
@@ -253,5 +253,19 @@ pub fn State.comments_on(self, viewer: Viewer, case: Case) -> List<Comment>? {
 
   if not viewer.may_discuss(case) { return none }
   reader = private_rows.read_as(case.poem.poet_id)
-  @comments.all().under(case.id).values().filter_map(stored => copy stored.read(reader))
+  @thread(case.id).filter_map(stored => copy stored.read(reader))
+}
+
+fn State.thread(self, request_id: Str) -> List<Private<Comment>> {
+  @thread_keys(request_id).filter_map(key => @comments.get(key))
+}
+
+fn State.thread_keys(self, request_id: Str) -> List<(Text, Int)> {
+  claim every key: (Text, Int) {
+    result.has(key) == (key.0 == request_id and @comments.row(key) is not none)
+  }
+
+  claim result.strictly_sorted((a, b) => a.1 < b.1)
+
+  @comments.all().under(request_id).keys()
 }

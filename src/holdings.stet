@@ -1,7 +1,7 @@
 // What each applicant has been granted of each poem, over all of their requests.
 import server/backend { User }
 import ../share/coverage { Coverage }
-import ./state { reading_as, State }
+import ./state { Case, reading_as, State, Viewer }
 
 pub data Holding {
   key id: Text,
@@ -16,8 +16,12 @@ pub data Holding {
 // Gives those whose requests the user may see, with the most lines first.
 export query list(user: User, db: State, poem_id: Text?) -> List<Holding> {
   viewer = reading_as(user)
+  holdings_in(db, viewer, db.cases(viewer, poem_id))
+}
+
+fn holdings_in(db: State, viewer: Viewer, cases: [Case]) -> List<Holding> {
   var holdings = Map<Text, Holding>()
-  for case in db.cases(viewer, poem_id) {
+  for case in cases {
     request = case.request
     if request.status is not :granted(_) { continue }
 

@@ -96,19 +96,28 @@ pub data Detail {
 export query one(user: User, db: State, id: Text) -> Detail {
   viewer = reading_as(user)
   case = db.case(viewer, id)
-  applicant_id = case.request.applicant_id
-  others = db.cases(viewer, case.request.poem_id)
-    .filter(other => other.id != id and other.request.applicant_id == applicant_id)
-
+  others = others_like(case, db.cases(viewer, case.request.poem_id))
   Detail {
     summary: summary(db, viewer, case),
     terms: terms_of(case),
     collection: case.poem.collection,
     details: case.request.details,
-    applicant_id,
+    applicant_id: case.request.applicant_id,
     answer: case.request.decision().map(decision => answer(db, decision)),
-    others: others.reversed().map(other => summary(db, viewer, other)),
+    others: others.map(other => summary(db, viewer, other)),
     may_refer: viewer.refer_refusal(case) is none,
     may_withdraw: viewer.withdraw_refusal(case) is none,
   }
+}
+
+// The same applicant's other requests among these, last first.
+fn others_like(case: Case, cases: [Case]) -> List<Case> {
+  claim every other in result {
+    any given in cases { identical(other, given) }
+  }
+
+  applicant_id = case.request.applicant_id
+  cases
+    .filter(other => other.id != case.id and other.request.applicant_id == applicant_id)
+    .reversed()
 }

@@ -1,0 +1,82 @@
+// If two States differ only in what's hidden from someone, access.stet gives them the same from
+// both. privacy.stet builds on that. None of this runs.
+part of state
+
+// The two agree on the rows that the viewer may see. They may have any other requests, with any
+// grants, refusals and notes, and any other comments.
+pub spec fn State.looks_like(self, other: State, viewer: Viewer) -> Bool {
+  identical(@names, other.names)
+    and identical(@poems, other.poems)
+    and (every id: Text {
+      if @shows(viewer, id) or other.shows(viewer, id) {
+        identical(@requests.row(id), other.requests.row(id))
+      }
+    })
+    and every key: (Text, Int) {
+      if @shows_comments(viewer, key.0) { identical(@comments.row(key), other.comments.row(key)) }
+    }
+}
+
+// Rule 8 of NOTES.md.
+spec fn State.shows_comments(self, viewer: Viewer, id: Text) -> Bool {
+  @shows(viewer, id) and @requests.row(id)?.applicant_id != viewer.id
+}
+
+pub proof fn same_comments(a: State, b: State, viewer: Viewer, case: Case) {
+  require a.looks_like(b, viewer), a.shows(viewer, case.id), a.bears_out(case)
+  claim identical(a.comments_on(viewer, case), b.comments_on(viewer, case))
+
+  if a.shows_comments(viewer, case.id) {
+    same_members_sorted(a.thread_keys(case.id), b.thread_keys(case.id), (x, y) => x.1 < y.1)
+    prove identical(a.thread(case.id), b.thread(case.id))
+  }
+}
+
+pub proof fn same_case(a: State, b: State, viewer: Viewer, in_a: Case, in_b: Case) {
+  require a.looks_like(b, viewer)
+  require a.shows(viewer, in_a.id), in_a.id == in_b.id, a.bears_out(in_a), b.bears_out(in_b)
+  claim identical(in_a, in_b)
+
+  request = in_a.request
+  prove every line: Int {
+    a.has_granted(request.applicant_id, request.poem_id, line)
+      == b.has_granted(request.applicant_id, request.poem_id, line)
+  } by {
+    same_grants(a, b, viewer, in_a.id, line)
+    same_grants(b, a, viewer, in_a.id, line)
+  }
+
+  lines.tidy_is_unique(in_a.coverage.held.passages, in_b.coverage.held.passages)
+}
+
+// Whoever sees a request sees all of its applicant's others for that poem.
+proof fn same_grants(a: State, b: State, viewer: Viewer, id: Str, line: Int) {
+  require a.looks_like(b, viewer), a.shows(viewer, id)
+  claim if a.requests.row(id) is some(request)
+      and a.has_granted(request.applicant_id, request.poem_id, line) {
+    b.has_granted(request.applicant_id, request.poem_id, line)
+  }
+}
+
+pub proof fn same_cases(
+  a: State,
+  b: State,
+  viewer: Viewer,
+  poem_id: Text?,
+  in_a: [Case],
+  in_b: [Case],
+) {
+  require a.looks_like(b, viewer)
+  require a.lists(viewer, poem_id, in_a), b.lists(viewer, poem_id, in_b)
+  claim identical(in_a, in_b)
+
+  prove every x in in_a {
+    every y in in_b {
+      if x.id == y.id { identical(x, y) }
+    }
+  } by {
+    same_case(a, b, viewer, x, y)
+  }
+
+  same_members_sorted(in_a, in_b, (x, y) => x.id < y.id)
+}
