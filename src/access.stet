@@ -5,7 +5,14 @@ part of state
 // Whoever is making a call. Only this module can make one, so nobody can ask as someone else.
 pub check Viewer { pub readonly id: Text, pub readonly role: Role }
 
-pub fn reading_as(user: User) -> Viewer { Viewer { id: user.id, role: roles.with_rank(user.role) } }
+pub fn reading_as(user: User) -> Viewer {
+  // The queries and privacy.stet both call this, so only these claims would notice a slip in it.
+  claim result.id == user.id
+  claim (result.role is :editor) == (user.role >= Role.editor.rank())
+  claim (result.role is :applicant) == (user.role < Role.poet.rank())
+
+  Viewer { id: user.id, role: roles.with_rank(user.role) }
+}
 
 // The rules go by the Tx, so a mutation does too.
 pub fn acting_as(tx: Tx) -> Viewer { Viewer { id: tx.user_id, role: roles.with_rank(tx.role) } }
