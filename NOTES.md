@@ -20,6 +20,9 @@ The brief leaves these open. Each says what the desk does today.
 8. Comments stay between the poem's poet and the editors. An applicant can't tell that there are any.
 9. Only an editor lists a poem, or changes its details or its share.
 10. Every request is for lines that its poem has, and a poem that's been asked for keeps its poet.
+11. A poet's poem is listed only once, since a second listing would have a free share of its own.
+12. A decision records who made it, when, and the share that applied.
+13. Someone who stops being a poet no longer sees, decides or comments on their poems' requests, unless they're an editor.
 
 ### Who may see and do what
 | | Applicant | Poet | Editor |
@@ -39,10 +42,10 @@ The brief leaves these open. Each says what the desk does today.
 - Whoever decides can grant just some of the lines. The editor can't trim a larger request to fit the share, since that one is the poet's.
 - A decision can carry a note, which the applicant does see. A refusal has to have one.
 - A poem has up to 10,000 lines, and the desk never stores its text.
-- A poet's poems have different titles, since listing one twice would double its share. Capitals, the width of a space and characters that can't be seen make no difference, but accents and punctuation do.
+- A poet's poems have different titles. Capitals, the width of a space and characters that can't be seen make no difference, but accents and punctuation do.
 - A poem is never deleted. Closing it stops new requests, and leaves the waiting ones to be decided.
 - An applicant can make 100 requests in 24 hours, and can't repeat one that's still waiting.
 - Comments can't be edited or deleted.
 - Mail tells whoever a request has come to, tells its applicant of the answer, and tells the poet and the editors of each other's comments. It never quotes a comment or a note.
 - Only an editor changes a name, since permissions are made out by name. A permission shows names and titles as they are now.
-- An invitation can't be withdrawn once its poet has poems in the catalog. Someone who stops being a poet no longer sees their poems' requests.
+- An invitation can't be withdrawn once its poet has poems in the catalog.

@@ -22,27 +22,33 @@ Open http://127.0.0.1:8081, and sign in with those as the first editor. Under Pe
 These are proved for every mutation, including any that's added later, and are also checked on each write (src/rules.stet):
 - Only a poem's poet can take an applicant past its free share. After any other grant they hold no more than that, with each line counted once, even if two are granted at the same moment.
 - A request beyond the share, or one that was passed on, is decided only by its poem's poet, and any other only by an editor. Nobody decides their own, and only its applicant makes or withdraws one.
+- No request is made by an editor, by the poem's own poet, or for a poem that's closed.
+- Every request is for lines that its poem has, whatever is later done to the poem's length.
 - A grant has only lines that were asked for, and is never changed or removed. Nothing in a request changes but its status.
-- Only an editor changes a poem. One that's been asked for keeps its poet.
+- A grant or a refusal records who made it, when, and the poem's share at that moment.
+- Only an editor changes a poem, or changes a name. A poem that's been asked for keeps its poet.
+- No poem is saved with the same poet and title as another. Which titles count as the same is only tested.
 - Only the poem's poet and the editors add comments to a request, and nobody changes one.
+- Someone who is no longer a poet or an editor can't decide or comment.
 
-These are proved of single functions. That each query and screen uses them rightly is only tested.
-- The function from which the queries get a request gives it to exactly its applicant, its poem's poet and the editors.
-- The only function that can open a comment gives none to the request's applicant, or to anyone but the poem's poet and the editors.
-- The lines that an applicant holds are exactly those in their grants. The free share is rounded down, and short of 100% is never the whole poem.
+These are proved of what people can read:
+- No reply or refusal from the queries for the desk, the catalog, requests, holdings or comments depends on a request that the caller may not see, or on its grant, refusal or note. Nor does one depend on a comment that they may not read. That goes for former poets too (src/privacy.stet). It covers only the queries that are listed there, and not how long they take.
+- The functions from which those queries get requests give each to exactly its applicant, its poem's poet and the editors, along with exactly the lines in that applicant's grants of the poem.
+- The only function that can open a comment gives a conversation to exactly the poem's poet and the editors, and never to the request's applicant.
+- Lines are counted and combined rightly, however their passages overlap. The free share is rounded down, and short of 100% is never the whole poem.
 
-The proofs take on trust Stet's store, and its word for who is signed in and with what role. They go by each poem's share and length as the editor has set them.
+The proofs take on trust Stet's store, and its word for who is signed in and with what role. They go by each poem's share, length and title as the editor has set them, and say nothing of a call that panics or runs out of memory. They're about this release's changes. Of the rows that an earlier one saved, a start checks only that requests and grants have the lines that they should.
 
 ## What's only tested
-- That an applicant can't tell that there's a comment, and that other poets and applicants can't tell that there's a request. These tests compare every reply with the secret and without it.
-- That a request is for lines that its poem has, and that only an editor sets another's name. Both are also checked on each write.
-- That a grant has the lines that were typed, and that whoever may decide a request gets it saved.
-- Accounts, mail, races, lost replies, crashes, and all that the page shows.
-- The built server with 2,100 requests and a poem of 10,000 lines. Lists aren't paged on the server, so it isn't meant for tens of thousands of requests.
+- That a mutation's reply gives away no comment or request. These tests compare every reply with the secret and without it, for comments, requests, grants, refusals and notes. The outsiders are the applicant (for a comment), another applicant, another poet and a former poet.
+- That a grant has the lines that were typed, that whoever may do something gets it saved, and that the queries show the right figures. src/scenes/model.tests compares the server with a plain model, over two poems and five people, with every kind of answer and with new shares, lengths and roles.
+- That only an editor puts a name to someone else's new account. That's also checked on each write.
+- Accounts, mail, races, lost replies, crashes, and all that the page shows, including the letter.
+- The built server with 2,220 requests, and a poem of 10,000 lines that one applicant is granted 100 times. Lists aren't paged on the server, and each row carries all the passages that its applicant holds. So it isn't meant for tens of thousands of requests, or for hundreds by someone who holds thousands of separate passages.
 
 ## The code
 - share/ has the arithmetic, which the server and the page both use.
-- src/ is the server. Start with records.stet, rules.stet and access.stet. src/scenes/ tests the page as each kind of person.
+- src/ is the server. Start with records.stet, rules.stet and access.stet. privacy.stet and alike.stet are only proofs. src/scenes/ tests the page as each kind of person.
 - site/ is the page, which starts in site/src/app.stet.
 - package.stet limits what the server and the page can access.
 
