@@ -1,4 +1,4 @@
-import server/scenarios { Checkpoint, checkpoint, kill, last_as_reply, start, wait }
+import server/scenarios { Checkpoint, checkpoint, kill, last_as_reply, set_peer, start, wait }
 import ./asking { asked, open_press, Press }
 import ./comments
 import ./deciding { grant_lines, seen_by }
@@ -74,6 +74,20 @@ test "a poet who has left is told nothing" with scenarios {
       each(Server.people.set_role(pia_id, :applicant), Server.people.set_disabled(pia_id, true))
     )
     _ = asked(ann, poem_id, "1-20")
+    expect counts(since) == [0, 0, 0]
+  })
+}
+
+test "mail that's held up doesn't go to someone who has since stopped being a poet" with scenarios {
+  play(() => {
+    Press { editor, pia_id, ann, poem_id, .. } = open_press()
+    set_peer("smtp", :down)
+    _ = asked(ann, poem_id, "1-20")
+    editor.send(Server.people.set_role(pia_id, :applicant))
+
+    since = checkpoint()
+    set_peer("smtp", :ok)
+    wait(1h)
     expect counts(since) == [0, 0, 0]
   })
 }
