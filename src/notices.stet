@@ -89,6 +89,9 @@ pub fn send_all() { Notices {}.run_calls(database, :one_peer, send) }
 
 // If this fails, it's called again later.
 fn send(job: jobs.Job<Notice>) {
+  // A notice may wait for days, so each try asks again whether its recipient may be told.
+  claim before mail.try_send(_, _) { last state.may_be_told returned true }
+
   // A server that can't send mail has logged that. It drops notices, or they'd all come weeks late.
   (mailer, site_url) = account_mail.read_settings() catch _ { return }
   notice = job.value

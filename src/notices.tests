@@ -5,6 +5,8 @@ import ./deciding { grant_lines, seen_by }
 import ./main { play }
 import ./people { invited }
 import ./poems { revise }
+import ./requests
+import ./roles { Role }
 
 // How many mails the editor, Pia and Ann have each been sent, once the queue has had time to empty.
 fn counts(since: Checkpoint) -> List<Int> {
@@ -89,5 +91,29 @@ test "mail that's held up doesn't go to someone who has since stopped being a po
     set_peer("smtp", :ok)
     wait(1h)
     expect counts(since) == [0, 0, 0]
+  })
+}
+
+test "however late mail goes, each person gets just what's about requests that they can open"
+    with scenarios {
+  play(() => {
+    (Press { editor, pia, pia_id, ann, poem_id }, (al, al_id)) =
+      (open_press(), invited("al", :editor))
+    set_peer("smtp", :down)
+    (small, large) = (asked(ann, poem_id, "1-4"), asked(ann, poem_id, "1-20"))
+    editor.send(Server.comments.add(large, "Hm."))
+
+    (name, who, id, queued) =
+      each(("pia", pia, pia_id, [copy large, copy large]), ("al", al, al_id, [small, large]))
+    editor.send(Server.people.set_role(id, each(Role.all)))
+    editor.send(Server.people.set_disabled(id, each(false, true)))
+
+    since = checkpoint()
+    set_peer("smtp", :ok)
+    wait(1h)
+    mails = since.outgoing_calls("MAIL {name}@example.com")
+    told_of = mails.map(mail => Text(mail.body.trim().cut_last('/').1 else panic("it has no link")))
+    can_open = queued.filter(it => who.post_call(Server.requests.one(it)).status() == 200)
+    expect told_of.sorted() == can_open
   })
 }
