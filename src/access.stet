@@ -62,8 +62,12 @@ fn Viewer.may_see(self, request: Request, poem: Poem) -> Bool {
 }
 
 // Whether mail about a request may go to this person.
-pub fn may_be_told(member: members.Member, case: Case) -> Bool {
-  Viewer { id: member.id, role: roles.with_rank(member.role) }.may_see(case.request, case.poem)
+pub fn State.may_be_told(self, member: members.Member, id: Str) -> Bool {
+  spec viewer = Viewer { id: member.id, role: roles.with_rank(member.role) }
+  claim result == (not member.disabled and @shows(viewer, id))
+
+  recipient = Viewer { id: member.id, role: roles.with_rank(member.role) }
+  not member.disabled and @find_visible(recipient, id) is not none
 }
 
 // Rule 7 of NOTES.md, for the claims. It's written apart from `may_see`.

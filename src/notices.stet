@@ -70,11 +70,10 @@ fn editors(tx: Tx, case: Case) -> List<Text> {
   all.map(member => member.id).filter(id => id != case.request.applicant_id)
 }
 
-// Nobody is told of what they did themselves, or of a request that they may no longer see.
+// Nobody is told of what they did themselves.
 fn queue(edit tx: Tx, recipient_ids: [Text], case: Case, subject: Str, text: Str) {
   for recipient_id in recipient_ids {
-    recipient = tx.members.get(recipient_id) else continue
-    if recipient_id == tx.user_id or not state.may_be_told(recipient, case) { continue }
+    if recipient_id == tx.user_id { continue }
     Notices {}.add(edit tx, recipient_id, Notice {
       recipient_id,
       request_id: case.id,
@@ -90,13 +89,17 @@ pub fn send_all() { Notices {}.run_calls(database, :one_peer, send) }
 // If this fails, it's called again later.
 fn send(job: jobs.Job<Notice>) {
   // A notice may wait for days, so each try asks again whether its recipient may be told.
-  claim before mail.try_send(_, _) { last state.may_be_told returned true }
+  claim before mail.try_send(_, _) {
+    last State.may_be_told(_, member, id) returned true
+      and member.id == job.value.recipient_id
+      and id == job.value.request_id
+  }
 
   // A server that can't send mail has logged that. It drops notices, or they'd all come weeks late.
   (mailer, site_url) = account_mail.read_settings() catch _ { return }
   notice = job.value
   recipient = database.members().get(notice.recipient_id) else return
-  if recipient.disabled { return }
+  if not database.state().may_be_told(recipient, notice.request_id) { return }
   address = smtp.Address.parse_international(recipient.name) else return
 
   link: Href = "{site_url}/requests/{notice.request_id}"
