@@ -5,6 +5,8 @@ import ../deciding { grant_lines }
 import ../main { play }
 import ./request { sum_on }
 
+const conditions = "A note or conditions, which ann will see (optional)"
+
 test "the editor grants a request that's within the share" with scenarios, test_tabs {
   play(() => {
     Press { editor, pia, ann, poem_id, .. } = open_press()
@@ -105,5 +107,23 @@ test "a poet is stopped once if the tally has grown since they opened it"
     tab.click("Grant 30 lines")
     tab.click("Grant permission")
     expect stage(ann, id) is :granted
+  })
+}
+
+test "a look at the Decline tab leaves a grant's lines and conditions as they were"
+    with scenarios, test_tabs {
+  play(() => {
+    Press { pia, ann, poem_id, .. } = open_press()
+    tab = pia.open_tab("/requests/{asked(ann, poem_id, "1-20")}")
+    tab.click("Grant only some of the lines")
+    tab.type("Lines to grant", "1-5")
+    tab.type(conditions, "In print only.")
+    tab.click("Decline")
+    tab.click("Grant")
+
+    expect tab.value(conditions) == "In print only."
+    tab.click("Grant 5 lines")
+    tab.click("Grant permission")
+    expect tab.is_visible("Granted in part") and tab.is_visible("In print only.")
   })
 }
