@@ -1,11 +1,15 @@
 import test_tabs { css }
 import server/scenarios { becomes_true, wait }
 import ../asking { asked, open_press, Press, stage }
+import ../comments
 import ../deciding { grant_lines }
 import ../main { play }
+import ../poems { revise }
+import ../requests
 import ./request { sum_on }
 
 const conditions = "A note or conditions, which ann will see (optional)"
+const reason = "Your reason, which ann will see"
 
 test "the editor grants a request that's within the share" with scenarios, test_tabs {
   play(() => {
@@ -56,7 +60,7 @@ test "declining takes a reason" with scenarios, test_tabs {
     tab.click("Decline")
     tab.click("Decline this request")
     expect tab.is_visible("Give the applicant a word of explanation.")
-    tab.type("Your reason, which ann will see", "Not all of it.")
+    tab.type(reason, "Not all of it.")
     tab.click("Decline this request")
     expect stage(ann, id) is :declined and tab.is_visible("Not all of it.")
   })
@@ -125,5 +129,53 @@ test "a look at the Decline tab leaves a grant's lines and conditions as they we
     tab.click("Grant 5 lines")
     tab.click("Grant permission")
     expect tab.is_visible("Granted in part") and tab.is_visible("In print only.")
+  })
+}
+
+// What can happen while someone is making up their mind, short of deciding or leaving.
+type Detour = other_tab | fold_lines | think_better | comment | other_grant | new_share
+
+test "whatever happens on the way, a decision has what was typed for it" (
+  detours: [Detour; 4],
+  is_granting: Bool,
+) with scenarios, test_tabs {
+  play(() => {
+    Press { editor, pia, ann, poem_id, .. } = open_press()
+    id = asked(ann, poem_id, "1-20")
+    tab = pia.open_tab("/requests/{id}")
+    tab.click("Grant only some of the lines")
+    tab.type("Lines to grant", "1-5")
+    tab.type(conditions, "In print only.")
+    tab.click("Decline")
+    tab.type(reason, "Not this time.")
+
+    for number, detour in detours {
+      tab.click("Grant")
+      match detour {
+        :other_tab => tab.click("Decline")
+        :fold_lines => tab.click("Grant only some of the lines")
+        :think_better => {
+          tab.click("Grant 5 lines")
+          tab.press("escape")
+        }
+        :comment => editor.send(Server.comments.add(id, "Hm."))
+        :other_grant => grant_lines(editor, asked(ann, poem_id, "40", "Book {number}"), "40")
+        :new_share => revise(editor, poem_id, poem => { poem.free_percent += 1 })
+      }
+
+      wait(15s)
+    }
+
+    // If the tally has changed, the first press is stopped.
+    tab.click(if is_granting { "Grant" } else { "Decline" })
+    for _ in 0..2 {
+      if not tab.is_visible("Your decision") { break }
+      tab.click(if is_granting { "Grant 5 lines" } else { "Decline this request" })
+      if is_granting { tab.click("Grant permission") }
+    }
+
+    saved = ann.send(Server.requests.one(id))
+    expect saved.summary.granted.text() == if is_granting { "1–5" } else { "" }
+    expect saved.answer?.note == if is_granting { "In print only." } else { "Not this time." }
   })
 }
