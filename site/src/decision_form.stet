@@ -60,17 +60,18 @@ pub view DecisionForm(detail: Detail) {
       view label(tab) { {tab.label} }
     </tabs.Tabs>
     <tabs.Panel id="choice">
-      match @choice {
-        :grant => <form key={@request.id} on.submit={grant(form)}>
-          <GrantFields request={@request}/>
-        </form>
-        :decline => {
-          <form key={@request.id} on.submit={await Server.deciding.decline(@decision.seen, form)}>
-            <NoteField label="Your reason, which {@request.applicant} will see"/>
-            <footer><button class="danger">"Decline this request"</button></footer>
-          </form>
-        }
-      }
+      // Both forms stay drawn, so each keeps what's typed in it while the other shows.
+      <form key={@request.id} hidden={@choice is not :grant} on.submit={grant(form)}>
+        <GrantFields request={@request}/>
+      </form>
+      <form
+        key={@request.id}
+        hidden={@choice is not :decline}
+        on.submit={await Server.deciding.decline(@decision.seen, form)}
+      >
+        <NoteField label="Your reason, which {@request.applicant} will see"/>
+        <footer><button class="danger">"Decline this request"</button></footer>
+      </form>
     </tabs.Panel>
   </section>
 }
