@@ -3,6 +3,26 @@ import unicode
 import ../share/free_share { Length, Percent }
 import ../share/lines { Lines }
 
+// Names and titles go inside the sentences of letters and mail, so each has to show something, and
+// leave the rest of its sentence alone. This isn't in their types, so that older rows still load.
+pub fn fits_in_sentence(text: Str) -> Bool {
+  text.chars.any(character => is_ink(character))
+    and not text.chars.any(character => upsets_sentence(character))
+}
+
+fn is_ink(character: Char) -> Bool {
+  not character.is_space() and not unicode.is_default_ignorable(character)
+}
+
+// Those in the two ranges set the direction of all the text that follows them.
+fn upsets_sentence(character: Char) -> Bool {
+  match unicode.category(character) {
+    :control => character != '\t'
+    :line_separator | :paragraph_separator => true
+    else => character is '\u{202a}'..='\u{202e}' | '\u{2066}'..='\u{2069}'
+  }
+}
+
 pub type UserName = Text
   where not it.is_blank() and it.char_count() <= 100, "Enter a name of up to 100 characters."
 

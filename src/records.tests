@@ -16,3 +16,26 @@ test "titles that read differently are different" {
   (a, b) = each(("Away", "A Way"), ("Sonnet 1", "Sonnet 11"), ("Rose", "Rosé"), ("潮", "月"))
   expect title_key(a) != title_key(b)
 }
+
+test "a name fits in a sentence whatever its script, with the marks that its script needs" {
+  name = each(
+    "Seán O’Brien",
+    "李白",
+    "יהודה עמיחי\u{200f}",
+    "مهدی\u{200c}اخوان",
+    "Low\u{a0}Ti\u{ad}de\t",
+    "…",
+  )
+
+  expect fits_in_sentence(name)
+}
+
+test "nothing fits in a sentence that could break it or turn it round, or that shows nothing" {
+  hidden = each(
+    "\n\r\u{0}\u{b}\u{c}\u{1b}\u{7f}\u{85}\u{2028}\u{2029}".chars.list()
+      + "\u{202a}\u{202b}\u{202c}\u{202d}\u{202e}\u{2066}\u{2067}\u{2068}\u{2069}".chars.list()
+  )
+
+  expect not fits_in_sentence(each("{hidden}Di", "D{hidden}i", "Di{hidden}"))
+  expect not fits_in_sentence(each("", " \t", "\u{ad}", "\u{3164}\u{a0}", "\u{200e}\u{200b}"))
+}

@@ -90,6 +90,14 @@ pub State is saved_state.Stored {
       }),
     )
     proved require kept_comments
+
+    kept_sentences = tx.keeps_rule(
+      "a name or a title can't garble the sentence that it's in",
+      names.all_new_values(before.names, name => name, fits_in_sentence)
+        and poems.all_changes(before.poems, (_, _, now) => not has_unfit_title(now))
+        and requests.all_new_values(before.requests, it => it.publication, fits_in_sentence),
+    )
+    proved require kept_sentences
   }
 
   // A new release also tests these on the rows that it starts with.
@@ -152,6 +160,12 @@ fn State.is_listed_again(self, id: Str, saved: Poem?) -> Bool {
       and other.poet_id == poem.poet_id
       and title_key(other.title) == title_key(poem.title)
   })
+}
+
+fn has_unfit_title(saved: Poem?) -> Bool {
+  poem = saved else return false
+  not fits_in_sentence(poem.title)
+    or not (poem.collection.is_blank() or fits_in_sentence(poem.collection))
 }
 
 // A request is none before it's added, and after it's removed.

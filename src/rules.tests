@@ -240,3 +240,16 @@ test "someone who is no longer a poet can't decide or comment" {
     expect deciding is none and commenting is none
   }
 }
+
+test "a name or a title can't garble the sentence that it's in" {
+  rule = "a name or a title can't garble the sentence that it's in"
+  text = each("Ebb", "Ebb\u{202e}")
+  broken = each(
+    broken_by("ed", db => db.names.put(each("pia", "new"), text)),
+    broken_by("ed", db => db.poems.put("tide", Poem { ..low_tide(), title: text })),
+    broken_by("ed", db => db.poems.put("tide", Poem { ..low_tide(), collection: text })),
+    broken_by("bo", db => db.requests.put("new", Request { ..ask("bo", 1, 2), publication: text })),
+  )
+
+  if text == "Ebb" { expect broken is none } else { expect broken == rule }
+}

@@ -11,7 +11,9 @@ import server/store
 import ../share/coverage { Coverage }
 import ../share/free_share { Length }
 import ../share/lines { Lines, Passage }
-import ./records { Comment, Decider, Grant, Poem, Request, Status, title_key, UserName }
+import ./records {
+  Comment, Decider, fits_in_sentence, Grant, Poem, Request, Status, title_key, UserName,
+}
 import ./roles { Role }
 
 // The tables without `pub` can be read only in this module, so every query gets their rows from
