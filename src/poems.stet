@@ -4,7 +4,7 @@ import server/backend { Staff, Tx, User }
 import server/members { Member }
 import ../share/free_share { Length, Percent }
 import ./notices
-import ./records { Collection, Poem, Title, title_key }
+import ./records { check_fits_in_sentence, Collection, Poem, Title, title_key }
 import ./roles
 import ./state { acting_as, database, reading_as, State }
 
@@ -69,6 +69,7 @@ export mutation add(edit db: State, edit tx: Tx, details: Details) -> Text {
   acting_as(tx).check_is_editor()
   id = tx.new_id()
   check_poet(tx, details.poet_id)
+  check_titles(details)
   check_not_listed(db, id, details)
   db.poems.insert(id, details.to_poem())
   id
@@ -94,6 +95,7 @@ export mutation update(edit db: State, edit tx: Tx, id: Text, change: Edit<Detai
     fail calls.invalid("Someone has asked for line {last_line} of this poem.", field: "length")
   }
 
+  check_titles(details)
   check_not_listed(db, id, details)
   before = notices.stages(db, tx, id)
   db.poems.put(id, details.to_poem())
@@ -109,6 +111,13 @@ fn can_be_poet(member: Member) -> Bool {
 fn check_poet(tx: Tx, poet_id: Str) {
   if tx.members.get(poet_id) is some(member) and can_be_poet(member) { return }
   fail calls.invalid("Choose one of the press's poets.", field: "poet_id")
+}
+
+fn check_titles(details: Details) {
+  check_fits_in_sentence(details.title, field: "title")
+  if not details.collection.is_blank() {
+    check_fits_in_sentence(details.collection, field: "collection")
+  }
 }
 
 // A second listing would have a free share of its own.

@@ -134,3 +134,20 @@ test "a poet's poems can be listed before they accept, and their invitation then
       and e.message.contains("poems in the catalog")
   })
 }
+
+test "wherever a name or a title is typed, a hidden character is refused at its field"
+    with scenarios {
+  play(() => {
+    Press { editor, pia_id, ann, poem_id, .. } = open_press()
+    text = "Ebb\u{202e}"
+    expect listed(editor, text, pia_id) fails e and e.field == "title"
+    expect revise(editor, poem_id, poem => { poem.title = text }) fails e and e.field == "title"
+    expect revise(editor, poem_id, poem => { poem.collection = text }) fails e
+      and e.field == "collection"
+    expect asked(ann, poem_id, "1", text) fails e and e.field == "publication"
+    expect editor.send(Server.people.invite(text, "bo@example.com", :poet)) fails e
+      and e.field == "name"
+    expect editor.send(Server.people.rename(pia_id, Edit.of("pia", text))) fails e
+      and e.message == "That has a hidden character. Please type it afresh."
+  })
+}

@@ -1,4 +1,5 @@
 // The rows that the server saves. A form shows the message that follows each `where`.
+import calls
 import unicode
 import ../share/free_share { Length, Percent }
 import ../share/lines { Lines }
@@ -8,6 +9,12 @@ import ../share/lines { Lines }
 pub fn fits_in_sentence(text: Str) -> Bool {
   text.chars.any(character => is_ink(character))
     and not text.chars.any(character => upsets_sentence(character))
+}
+
+pub fn check_fits_in_sentence(text: Str, field: Str? = none) {
+  if not fits_in_sentence(text) {
+    fail calls.invalid("That has a hidden character. Please type it afresh.", field: field)
+  }
 }
 
 fn is_ink(character: Char) -> Bool {
