@@ -55,6 +55,14 @@ test "a poem is by one of the press's poets, and is listed once" with scenarios 
   })
 }
 
+test "a poem isn't listed again for having a printer's apostrophe" with scenarios {
+  play(() => {
+    (editor, (_, pia)) = (signed_in("editor"), invited("pia", :poet))
+    _ = listed(editor, "Winter's End", pia)
+    expect listed(editor, "Winter’s End", pia) fails e and e.field == "title"
+  })
+}
+
 test "a new share moves waiting requests, and leaves grants as they were" with scenarios {
   play(() => {
     Press { editor, ann, poem_id, .. } = open_press()
