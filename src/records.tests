@@ -12,8 +12,39 @@ test "capitals, spacing and characters that can't be seen don't make another tit
   expect title_key(pasted) == title_key("Café at Night")
 }
 
+type Piece = word | number | apostrophe | quotation | dash | ellipsis | comma
+
+// The first is how a keyboard gives it, and the rest how a book or a word processor might.
+table forms_of(piece: Piece) -> List<Text> {
+  :word       => ["fine", "ﬁne", "FINE", "ｆｉｎｅ"]
+  :number     => [" II ", " Ⅱ ", " ii "]
+  :apostrophe => ["o'er", "o’er", "o‘er", "oʼer", "o´er", "o`er", "o′er"]
+  :quotation  => ["\"go\"", "“go”", "‘go’", "„go“", "«go»", "'go'"]
+  :dash       => ["a-b", "a--b", "a - b", "a‐b", "a‑b", "a – b", "a—b", "a―b", "a−b"]
+  :ellipsis   => ["...", "…"]
+  :comma      => [",", "，"]
+}
+
+test "a title is the same however it's typeset" (pieces: List<(Piece, u8)>) {
+  typed = pieces.map(((piece, _)) => copy forms_of(piece)[0])
+  typeset = pieces.map(((piece, choice)) => {
+    forms = forms_of(piece)
+    copy forms[Int(choice) % forms.size]
+  })
+
+  expect title_key(typeset.join("")) == title_key(typed.join(""))
+}
+
 test "titles that read differently are different" {
-  (a, b) = each(("Away", "A Way"), ("Sonnet 1", "Sonnet 11"), ("Rose", "Rosé"), ("潮", "月"))
+  (a, b) = each(
+    ("Away", "A Way"),
+    ("Sonnet 1", "Sonnet 11"),
+    ("Rose", "Rosé"),
+    ("潮", "月"),
+    ("We’ll", "Well"),
+    ("Why", "Why?"),
+    ("1–2", "12"),
+  )
   expect title_key(a) != title_key(b)
 }
 
