@@ -36,15 +36,23 @@ pub type UserName = Text
 pub type Title = Text
   where not it.is_blank() and it.char_count() <= 200, "Enter a title of up to 200 characters."
 
-// Two titles are the same if they have the same key. It leaves out characters that can't be seen,
-// such as the soft hyphens in a title that was pasted from a typeset page.
+const quote_marks = "'\"‘’‚“”„‹›«»ʼ´`′\u{2033}"
+
+// Two titles are the same if they have the same key. It leaves out what depends on whether a title
+// was typed or pasted from a typeset page, such as soft hyphens, curly quotes and long dashes.
 pub fn title_key(title: Str) -> Text {
-  var visible = ""
+  var plain = ""
   for character in title.chars {
-    if not unicode.is_default_ignorable(character) { visible.push_char(character) }
+    if quote_marks.chars.has(character) {
+      plain.add("'")
+    } else if unicode.category(character) is :dash_punctuation or character == '−' {
+      plain.add(" - ")
+    } else if not unicode.is_default_ignorable(character) {
+      plain.push_char(character)
+    }
   }
 
-  unicode.name_key(unicode.words(visible).join(" "))
+  unicode.name_key(unicode.words(unicode.nfkc(plain)).join(" ").replace("- -", "-"))
 }
 
 pub type Collection = Text where it.char_count() <= 200, "Keep this to 200 characters."
