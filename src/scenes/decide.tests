@@ -179,3 +179,16 @@ test "whatever happens on the way, a decision has what was typed for it" (
     expect saved.answer?.note == if is_granting { "In print only." } else { "Not this time." }
   })
 }
+
+test "a request with as many passages as can be typed is granted as it stands"
+    with scenarios, test_tabs {
+  play(() => {
+    Press { editor, ann, poem_id, .. } = open_press()
+    revise(editor, poem_id, poem => { poem.length = 10_000 })
+    id = asked(ann, poem_id, List.filled_by(400, i => "{1_001 + 2 * i}").join(","))
+    tab = editor.open_tab("/requests/{id}")
+    tab.click("Grant 400 lines")
+    tab.click("Grant permission")
+    expect stage(ann, id) is :granted
+  })
+}
