@@ -34,6 +34,30 @@ test "what's written reads back" (first: SmallLine, others: List<SmallLine>) {
   expect lines.passages.sum(passage => passage.size()) == numbers.size
 }
 
+type Start = Int where 1 <= it <= 5_000
+type Stride = Int where 1 <= it <= 5
+
+test "the longest text that's accepted still reads back as the page writes it" (
+  start: Start,
+  size: Stride,
+  gap: Stride,
+) {
+  (comma, dash) = each((",", "-"), ("; ", " — "))
+  parts = List.filled_by(700, i => {
+    first = start + i * (size + gap - 1)
+    if size == 1 { "{first}" } else { "{first}{dash}{first + size - 1}" }
+  })
+
+  count = List.filled_by(700, i => i + 1).partition_point(n => is_accepted(parts[..n].join(comma)))
+  longest = read(parts[..count].join(comma), 10_000)
+  expect count >= 140 and read(longest.text(), 10_000) == longest
+}
+
+fn is_accepted(typed: Str) -> Bool {
+  _ = read(typed, 10_000) catch _ { return false }
+  true
+}
+
 // Passages come in any order, and may overlap, touch or be back to front.
 test "counting and combining agree with going through the lines one by one" (
   left: List<(SmallLine, SmallLine)>,
