@@ -169,7 +169,8 @@ pub fn Lines.is_one_line(self) -> Bool { @passages is [only] and only.size() == 
 
 pub data Unreadable { message: Text }
 
-// This bounds the passages that one request can have.
+// This bounds the passages that one request can have. Spaces don't count, since `text` adds them,
+// and what it writes has to read back.
 const max_characters = 2_000
 
 // Reads what someone typed. Passages may overlap, and be in any order.
@@ -180,7 +181,7 @@ pub fn read(typed: Str, length: Length) -> Lines {
 
   claim if succeeds { not result.is_empty() and result.are_in_poem(length) }
 
-  if typed.char_count() > max_characters {
+  if typed.replace(" ", "").char_count() > max_characters {
     fail Unreadable { message: "That's too many passages for one request." }
   }
 
