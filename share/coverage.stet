@@ -40,3 +40,12 @@ test "a line counts once, and the share can be used to its last line" {
   expect coverage.total() == 6 and coverage.is_within_share()
   expect not Coverage { ..coverage, free_lines: 5 }.is_within_share()
 }
+
+// The desk works these out for every waiting request, each time that it's drawn.
+test "a request for many lines is no more work than one for few" {
+  many = 1_000_000_000_000
+  held = Lines { passages: [lines.Passage { first: 1, last: 4 }] }
+  asked = Lines { passages: [lines.Passage { first: 3, last: many }] }
+  coverage = Coverage { length: many, free_lines: 10, held, asked }
+  expect coverage.new_lines().size() == many - 4 and coverage.repeated_lines().text() == "3–4"
+}
