@@ -73,6 +73,31 @@ test "counting and combining agree with going through the lines one by one" (
   expect a.union(b) == b.union(a)
 }
 
+// These wouldn't finish if any of them went through the lines one by one.
+test "passages that are a billion times as long give answers to match" (
+  left: List<(SmallLine, SmallLine)>,
+  right: List<(SmallLine, SmallLine)>,
+) {
+  (a, b) = (as_lines(left), as_lines(right))
+  (long_a, long_b) = (stretched(a), stretched(b))
+  expect long_a.size() == a.size() * billion
+  expect long_a.has_all(long_b) == a.has_all(b)
+  expect long_a.union(long_b) == stretched(a.union(b))
+  expect long_a.intersection(long_b) == stretched(a.intersection(b))
+  expect long_a.difference(long_b) == stretched(a.difference(b))
+}
+
+const billion = 1_000_000_000
+
+fn stretched(lines: Lines) -> Lines {
+  passages = lines.passages.map(it => Passage {
+    first: (it.first - 1) * billion + 1,
+    last: it.last * billion,
+  })
+
+  Lines { passages }
+}
+
 fn as_lines(ends: [(SmallLine, SmallLine)]) -> Lines {
   Lines { passages: ends.map(((first, last)) => Passage { first, last }) }
 }
