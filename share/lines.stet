@@ -10,41 +10,17 @@ pub fn Passage.size(self) -> Int { @last - @first + 1 }
 
 pub fn Passage.has(self, line: Int) -> Bool { @first <= line <= @last }
 
-fn Passage.numbers(self) -> Set<Int> {
-  claim every line: Int { result.has(line) == @has(line) }
-
-  var numbers = Set<Int>()
-  for line in @first..=@last { numbers.add(line) }
-  numbers
-}
-
 pub fn Passage.text(self) -> Text {
   if @first == @last { "{@first}" } else { "{@first}–{@last}" }
 }
 
-// Lines are saved and sent as passages, so asking for a whole epic takes no more room than asking
-// for a couplet. They're counted and joined as passages too, and the claims say that this gives the
-// same answers as their `numbers`, where no line can be twice.
+// Lines are saved, sent, counted and combined as passages, so asking for a whole epic takes no more
+// room or time than asking for a couplet. The claims give each answer line by line.
 pub data Lines { passages: List<Passage> = [] }
 
 pub fn Lines.has(self, line: Int) -> Bool { @passages.any(passage => passage.has(line)) }
 
 pub fn Lines.is_empty(self) -> Bool { @passages.is_empty() }
-
-pub fn Lines.numbers(self) -> Set<Int> {
-  claim every line: Int { result.has(line) == @has(line) }
-
-  var numbers = Set<Int>()
-  for done, passage in @passages {
-    invariant every line: Int {
-      numbers.has(line) == any earlier in @passages[..done] { earlier.has(line) }
-    }
-
-    numbers.add_all(passage.numbers())
-  }
-
-  numbers
-}
 
 // Groups the lines into the fewest passages, in order, so the same lines are always `==`.
 pub fn Lines.joining(passages: [Passage]) -> Lines {
@@ -123,7 +99,9 @@ pub fn Lines.size(self) -> Int {
 pub fn Lines.has_all(self, other: Lines) -> Bool {
   claim result == every line: Int { @has(line) or not other.has(line) }
 
-  @numbers().has_all(other.numbers())
+  missing = other.difference(self)
+  prove if missing.passages.first() is some(passage) { missing.has(passage.first) }
+  missing.is_empty()
 }
 
 pub fn Lines.union(self, other: Lines) -> Lines {
@@ -134,14 +112,41 @@ pub fn Lines.union(self, other: Lines) -> Lines {
 
 pub fn Lines.difference(self, other: Lines) -> Lines {
   claim every line: Int { result.has(line) == (@has(line) and not other.has(line)) }
+  claim are_tidy(result.passages)
 
-  Lines.of(@numbers().difference(other.numbers()))
+  tidied = Lines.joining(@passages).passages
+  if tidied.is_empty() { return Lines {} }
+  span = Passage { first: tidied[0].first, last: tidied[tidied.size - 1].last }
+  @gaps_in(span).union(other).gaps_in(span)
+}
+
+// The lines of `span` that aren't among these.
+fn Lines.gaps_in(self, span: Passage) -> Lines {
+  claim every line: Int { result.has(line) == (span.has(line) and not @has(line)) }
+  claim are_tidy(result.passages)
+
+  var gaps = List<Passage>(), next = span.first
+  tidied = Lines.joining(@passages).passages
+  for done, passage in tidied {
+    invariant next >= span.first
+    invariant every i in 0..done { tidied[i].last < next }
+    invariant every i in done..tidied.size { next == span.first or next <= tidied[i].first }
+    invariant every line: Int {
+      covers(gaps, line) == (span.has(line) and line < next and not covers(tidied, line))
+    }
+
+    gaps.push(Passage { first: next, last: min(passage.first - 1, span.last) })
+    next = max(next, passage.last + 1)
+  }
+
+  gaps.push(Passage { first: next, last: span.last })
+  Lines.joining(gaps)
 }
 
 pub fn Lines.intersection(self, other: Lines) -> Lines {
   claim every line: Int { result.has(line) == (@has(line) and other.has(line)) }
 
-  Lines.of(@numbers().intersection(other.numbers()))
+  @difference(@difference(other))
 }
 
 // Returns 0 if there aren't any.

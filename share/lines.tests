@@ -4,7 +4,7 @@ fn problem_with(typed: Str) -> Text {
 }
 
 test "passages may overlap, be out of order, and use any kind of dash" {
-  expect read("9; 3 – 5, 1-4,, 12—12,", 40).numbers() == Set.of([1, 2, 3, 4, 5, 9, 12])
+  expect read("9; 3 – 5, 1-4,, 12—12,", 40) == Lines.of(Set.of([1, 2, 3, 4, 5, 9, 12]))
   expect read("1-40", 40).size() == 40
 }
 

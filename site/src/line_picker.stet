@@ -1,6 +1,6 @@
 // Choosing lines, by typing their numbers or by pressing them.
 import ../../share/free_share { Length }
-import ../../share/lines { Lines }
+import ../../share/lines { Lines, Passage }
 
 // A longer poem would need too many buttons, so its lines are only typed.
 const most_buttons = 120
@@ -20,17 +20,15 @@ pub view LinePicker(
   // Shift does the same to every line between this one and the last that was pressed.
   fn press(line: Int, is_extending: Bool) {
     start = if is_extending { @last_pressed else line } else { line }
-    is_adding = not @chosen.has(line)
-    var next = @chosen.numbers()
-    for other in min(start, line)..=max(start, line) {
-      if is_adding and is_offered(offered, other) {
-        next.add(other)
-      } else {
-        next.swap_remove(other)
-      }
+    run = Lines { passages: [Passage { first: min(start, line), last: max(start, line) }] }
+    unpressed = @chosen.difference(run)
+    next = if @chosen.has(line) {
+      unpressed
+    } else {
+      unpressed.union(offered?.intersection(run) else run)
     }
 
-    @typed = Lines.of(next).text()
+    @typed = next.text()
     @last_pressed = line
   }
 
