@@ -46,6 +46,16 @@ test "Shift picks a run of lines" with scenarios, test_tabs {
   })
 }
 
+test "pressing a line doesn't wipe out what's half typed" with scenarios, test_tabs {
+  play(() => {
+    Press { ann, poem_id, .. } = open_press()
+    tab = ann.open_tab("/poems/{poem_id}")
+    tab.type("Which lines?", "1-5, 12, 20-")
+    tab.click("Line 9")
+    expect tab.value("Which lines?") == "1-5, 12, 20-, 9"
+  })
+}
+
 test "a mistake in the lines is explained, and what was typed stays" with scenarios, test_tabs {
   play(() => {
     Press { ann, poem_id, .. } = open_press()
