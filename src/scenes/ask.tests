@@ -56,6 +56,31 @@ test "pressing a line doesn't wipe out what's half typed" with scenarios, test_t
   })
 }
 
+type Line = Int where 1 <= it <= 40
+
+test "a press changes its own line, and loses nothing else that was typed" (
+  typed_lines: List<Line>,
+  pressed: Line,
+) with scenarios, test_tabs {
+  play(() => {
+    Press { ann, poem_id, .. } = open_press()
+    tab = ann.open_tab("/poems/{poem_id}")
+    typed = typed_lines.map(line => "{line}").join(", ")
+    for slip in ["7-", "41", "0", "8-5", "nine"] {
+      tab.type("Which lines?", "{typed}, {slip}")
+      tab.click("Line {pressed}")
+      expect tab.value("Which lines?") == "{typed}, {slip}, {pressed}"
+    }
+
+    tab.type("Which lines?", typed)
+    tab.click("Line {pressed}")
+    chosen = List
+      .filled_by(40, i => i + 1)
+      .filter(line => typed_lines.any(it => it == line) != (line == pressed))
+    expect tab.texts(css(".picker [aria-pressed=true]")) == chosen.map(line => "{line}")
+  })
+}
+
 test "a mistake in the lines is explained, and what was typed stays" with scenarios, test_tabs {
   play(() => {
     Press { ann, poem_id, .. } = open_press()
