@@ -21,14 +21,15 @@ pub view LinePicker(
   fn press(line: Int, is_extending: Bool) {
     start = if is_extending { @last_pressed else line } else { line }
     run = Lines { passages: [Passage { first: min(start, line), last: max(start, line) }] }
-    unpressed = @chosen.difference(run)
-    next = if @chosen.has(line) {
-      unpressed
+    added = offered?.intersection(run) else run
+    @typed = if @chosen.has(line) {
+      @chosen.difference(run).text()
+    } else if @chosen.is_empty() and not @typed.is_blank() {
+      "{@typed}, {added.text()}"  // What can't be read yet is kept, for them to finish or mend.
     } else {
-      unpressed.union(offered?.intersection(run) else run)
+      @chosen.difference(run).union(added).text()
     }
 
-    @typed = next.text()
     @last_pressed = line
   }
 
