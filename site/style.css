@@ -42,9 +42,7 @@ a.quiet:hover { text-decoration: underline }
 }
 
 .facts { display: grid; gap: .9rem; margin: 0 }
-.facts.granted { width: 100% }
-td .poem-title, td cite, td .wraps { white-space: normal }
-.pair { grid-template-columns: 1fr 1fr }
+.facts.pair { grid-template-columns: 1fr 1fr }
 .facts dt { color: var(--muted-foreground); font-size: .85rem }
 .facts dd { margin: 0; overflow-wrap: anywhere }
 .facts .figure { font: 500 1.6rem/1.3 var(--font-heading) }
