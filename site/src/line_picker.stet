@@ -21,7 +21,7 @@ pub view LinePicker(
   fn press(line: Int, is_extending: Bool) {
     start = if is_extending { @last_pressed else line } else { line }
     run = Lines { passages: [Passage { first: min(start, line), last: max(start, line) }] }
-    added = offered?.intersection(run) else run
+    added = if offered is some(only) { run.intersection(only) } else { copy run }
     @typed = if @chosen.has(line) {
       @chosen.difference(run).text()
     } else if @chosen.is_empty() and not @typed.is_blank() {
