@@ -12,13 +12,33 @@ import server/earlier_pages
 import server/http
 import server/private_rows
 import server/saved_state
+import ./asking
+import ./comments
+import ./deciding
+import ./desk
+import ./holdings
+import ./notices
 import ./people
+import ./poems
 import ./privacy
+import ./requests
 import ./routes
 import ./state { database }
 
 // Only this function can look inside a saved comment.
 claim never uses private_rows.read_as except [state.State.comments_on]
+
+// These are the ways to read the requests, so a new query that does won't compile until it's
+// listed. Give it a function in privacy.stet first, as those on the first line have.
+claim never uses state.State.find_visible except [
+  comments.on_request, desk.overview, holdings.list, requests.list, requests.one,
+  asking.ask, asking.withdraw, comments.add, deciding.decline, deciding.grant, deciding.refer,
+  notices.send_all, poems.update,
+]
+
+claim never uses state.State.own_requests except [asking.ask]
+claim never uses state.State.is_asked_for except [poems.update, state.State.rules]
+claim never uses state.State.last_line_asked_for except [poems.update, state.State.invariants]
 
 fn main() {
   system.private_file_modes()  // so that this machine's other users can't read what it saves
