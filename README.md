@@ -20,7 +20,7 @@ Open http://127.0.0.1:8081, and sign in with those as the first editor. Under Pe
 
 ## What's proved
 These are proved for every mutation, including any that's added later, and are also checked on each write (src/rules.stet):
-- Only a poem's poet can take an applicant past its free share. After any other grant they hold no more than that, with each line counted once, even if two are granted at the same moment.
+- Only a poem's poet can grant an applicant more than the free share that it has at the time. After any other grant they hold no more than that, with each line counted once, even if two are granted at the same moment.
 - A request beyond the share, or one that was passed on, is decided only by its poem's poet, and any other only by an editor. Nobody decides their own, and only its applicant makes or withdraws one.
 - No request is made by an editor, by the poem's own poet, or for a poem that's closed.
 - Every request is for lines that its poem has, whatever is later done to the poem's length.
@@ -28,23 +28,25 @@ These are proved for every mutation, including any that's added later, and are a
 - A grant or a refusal records who made it, when, and the poem's share at that moment.
 - Only an editor changes a poem, or changes a name. A poem that's been asked for keeps its poet.
 - No poem is saved with the same poet and title as another. Which titles count as the same is only tested.
-- Only the poem's poet and the editors add comments to a request, and nobody changes one.
+- No name or title is saved that could garble a letter or a mail. Which characters do that is only tested.
+- Only the poem's poet and the editors add comments to a request, and nobody changes one. That each is signed by its author is only tested.
 - Someone who is no longer a poet or an editor can't decide or comment.
 
 These are proved of what people can read:
-- No reply or refusal from the queries for the desk, the catalog, requests, holdings or comments depends on a request that the caller may not see, or on its grant, refusal or note. Nor does one depend on a comment that they may not read. That goes for former poets too (src/privacy.stet). It covers only the queries that are listed there, and not how long they take.
+- No reply or refusal from the queries for the desk, the catalog, requests, holdings or comments depends on a request that the caller may not see, or on its grant, refusal or note. Nor does one depend on a comment that they may not read. That goes for former poets too (src/privacy.stet). It covers the queries that are listed there, and not how long they take. Another query can't use the functions that read requests until it's been listed in src/main.stet.
 - The functions from which those queries get requests give each to exactly its applicant, its poem's poet and the editors, along with exactly the lines in that applicant's grants of the poem.
-- The only function that can open a comment gives a conversation to exactly the poem's poet and the editors, and never to the request's applicant.
+- The only function that can open a comment gives a conversation to exactly the poem's poet and the editors, and never to the request's applicant. That it leaves no comment out is only tested.
+- Each try at sending a notice first checks that its recipient isn't disabled, and may see its request. What it says, and that it goes to their address, is only tested.
 - Lines are counted and combined rightly, however their passages overlap. The free share is rounded down, and short of 100% is never the whole poem.
 
-The proofs take on trust Stet's store, and its word for who is signed in and with what role. They go by each poem's share, length and title as the editor has set them, and say nothing of a call that panics or runs out of memory. They're about this release's changes. Of the rows that an earlier one saved, a start checks only that requests and grants have the lines that they should.
+The proofs take on trust Stet's store, and its word for who is signed in and with what role. They count each account as an applicant, and go by each poem's share, length and title as the editor has set them. So they don't stop an editor from raising a share to grant more, or from retitling a poem that's been granted (NOTES.md, Open questions). They say nothing of a call that panics or runs out of memory. They're about this release's changes. Of the rows that an earlier one saved, a start checks only that requests and grants have the lines that they should.
 
 ## What's only tested
 - That a mutation's reply gives away no comment or request. These tests compare every reply with the secret and without it, for comments, requests, grants, refusals and notes. The outsiders are the applicant (for a comment), another applicant, another poet and a former poet.
 - That a grant has the lines that were typed, that whoever may do something gets it saved, and that the queries show the right figures. src/scenes/model.tests compares the server with a plain model, over two poems and five people, with every kind of answer and with new shares, lengths and roles.
 - That only an editor puts a name to someone else's new account. That's also checked on each write.
 - Accounts, mail, races, lost replies, crashes, and all that the page shows, including the letter.
-- The built server with 2,220 requests, and a poem of 10,000 lines that one applicant is granted 100 times. Lists aren't paged on the server, and each row carries all the passages that its applicant holds. So it isn't meant for tens of thousands of requests, or for hundreds by someone who holds thousands of separate passages.
+- The built server with 2,220 requests, and a poem of 10,000 lines that one applicant is granted 100 times. Lists aren't paged on the server, and each row carries all the passages that its applicant holds. So it isn't meant for tens of thousands of requests, or for hundreds by someone who holds thousands of separate passages. The desk also draws every passage of every waiting request. Timed by hand in Chromium, 100 requests for all of that poem take 0.2 s to open, 100 of 500 passages each take 1.5 s, and 90 by someone who holds nearly 4,000 passages take over 10 s.
 
 ## The code
 - share/ has the arithmetic, which the server and the page both use.
