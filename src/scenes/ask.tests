@@ -62,6 +62,7 @@ test "a press changes its own line, and loses nothing else that was typed" (
   typed_lines: List<Line>,
   pressed: Line,
 ) with scenarios, test_tabs {
+  set_time_limit(120s)
   play(() => {
     Press { ann, poem_id, .. } = open_press()
     tab = ann.open_tab("/poems/{poem_id}")

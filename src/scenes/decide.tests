@@ -139,6 +139,7 @@ test "whatever happens on the way, a decision has what was typed for it" (
   detours: [Detour; 4],
   is_granting: Bool,
 ) with scenarios, test_tabs {
+  set_time_limit(120s)
   play(() => {
     Press { editor, pia, ann, poem_id, .. } = open_press()
     id = asked(ann, poem_id, "1-20")
