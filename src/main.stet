@@ -38,7 +38,7 @@ claim never uses state.State.find_visible except [
 
 claim never uses state.State.own_requests except [asking.ask]
 claim never uses state.State.is_asked_for except [poems.update, state.State.rules]
-claim never uses state.State.last_line_asked_for except [poems.update, state.State.invariants]
+claim never uses state.State.last_line_in_use except [poems.update, state.State.invariants]
 
 fn main() {
   system.private_file_modes()  // so that this machine's other users can't read what it saves

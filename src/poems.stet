@@ -90,7 +90,7 @@ export mutation update(edit db: State, edit tx: Tx, id: Text, change: Edit<Detai
     check_poet(tx, details.poet_id)
   }
 
-  last_line = db.last_line_asked_for(id)
+  last_line = db.last_line_in_use(id)
   if details.length < last_line {
     fail calls.invalid("Someone has asked for line {last_line} of this poem.", field: "length")
   }

@@ -116,6 +116,15 @@ pub fn Request.grants(self, line: Int) -> Bool {
   @status is :granted(grant) and grant.lines.has(line)
 }
 
+// The lines that its poem has to go on having.
+pub fn Request.lines_in_use(self) -> Lines {
+  match @status {
+    :waiting | :referred => @lines
+    :granted(grant) => grant.lines
+    :declined(_) | :withdrawn(_) => Lines {}
+  }
+}
+
 pub fn Request.decision(self) -> Decision? {
   match @status {
     :granted(grant) => grant.decision

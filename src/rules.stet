@@ -106,15 +106,15 @@ pub State is saved_state.Stored {
 
     asks_for_real_lines = requests.all_new_values(
       before.requests,
-      request => (request.poem_id, request.lines),
-      ((id, asked)) => poems.get(id) is some(poem) and asked.are_in_poem(poem.length),
+      request => (request.poem_id, request.lines_in_use()),
+      ((id, in_use)) => poems.get(id) is some(poem) and in_use.are_in_poem(poem.length),
     )
     is_long_enough = poems.all_changes(before.poems, (id, was, now) => {
-      was is none or (now is some(poem) and after.last_line_asked_for(id) <= poem.length)
+      was is none or (now is some(poem) and after.last_line_in_use(id) <= poem.length)
     })
 
     kept_lines = checks.keeps_rule(
-      "a request is for lines that its poem has",
+      "a poem has the lines that are granted or waited for",
       asks_for_real_lines and is_long_enough,
     )
     proved require kept_lines
@@ -137,11 +137,14 @@ pub State is saved_state.Stored {
   }
 }
 
-// Whether this request's poem is listed, and has the lines that it asks for.
+// Whether this request's poem is listed, and has the lines that it was granted or is waiting for.
+// It's written apart from `lines_in_use`.
 spec fn State.has_lines_of(self, id: Str) -> Bool {
   request = @requests.row(id) else return true
   poem = @poems.row(request.poem_id) else return false
-  every passage in request.lines.passages { 1 <= passage.first and passage.last <= poem.length }
+  if request.status is :declined(_) | :withdrawn(_) { return true }
+  needed = if request.status is :granted(grant) { grant.lines } else { request.lines }
+  every passage in needed.passages { 1 <= passage.first and passage.last <= poem.length }
 }
 
 spec fn State.has_all_lines(self) -> Bool {

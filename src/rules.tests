@@ -203,8 +203,8 @@ test "a grant has only lines that were asked for" {
   expect broken_by("pia", db => force(edit db, "large", granted(:poet, "pia", 5, 12))) == rule
 }
 
-test "a request is for lines that its poem has" {
-  rule = "a request is for lines that its poem has"
+test "a poem has the lines that are granted or waited for" {
+  rule = "a poem has the lines that are granted or waited for"
   expect broken_by("bo", db => db.requests.put("new", ask("bo", 1, 40))) is none
   expect broken_by("bo", db => db.requests.put("new", ask("bo", 39, 41))) == rule
   expect broken_by("bo", db => db.requests.put("new", ask("bo", 0, 1))) == rule
@@ -212,6 +212,20 @@ test "a request is for lines that its poem has" {
     == rule
   expect broken_by("ed", db => db.poems.put("tide", Poem { ..low_tide(), length: 12 })) is none
   expect broken_by("ed", db => db.poems.put("tide", Poem { ..low_tide(), length: 11 })) == rule
+}
+
+test "a closed request holds a length up only as far as it was granted" {
+  (status, shortest) = each(
+    (Status.waiting, 30),
+    (Status.referred, 30),
+    (granted(:poet, "pia", 15, 20), 20),
+    (Status.declined(decided(:poet, "pia")), 12),
+    (Status.withdrawn(Moment.epoch()), 12),
+  )
+
+  var db = sample_state()
+  db.requests.insert("late", Request { ..ask("bo", 15, 30), status })
+  expect db.last_line_in_use("tide") == shortest
 }
 
 test "a poem that's been asked for keeps its poet" {

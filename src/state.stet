@@ -134,18 +134,19 @@ pub fn State.is_asked_for(self, poem_id: Str) -> Bool {
   @requests.count_by(it => it.poem, poem_id) > 0
 }
 
-// Returns 0 if nobody has asked for the poem.
-pub fn State.last_line_asked_for(self, poem_id: Str) -> Int {
+// The last line that's been granted, or that a waiting request asks for. It's 0 if there's none.
+pub fn State.last_line_in_use(self, poem_id: Str) -> Int {
   claim every length: Length { (result <= length) == @are_requests_within(poem_id, length) }
 
   for_poem = @requests.all_with_key(it => it.poem, poem_id).values()
   var last = 0
   for done, request in for_poem {
     invariant every length: Length {
-      (last <= length) == every seen in for_poem[..done] { seen.lines.last_line() <= length }
+      (last <= length)
+        == every seen in for_poem[..done] { seen.lines_in_use().last_line() <= length }
     }
 
-    last = max(last, request.lines.last_line())
+    last = max(last, request.lines_in_use().last_line())
   }
 
   last
@@ -154,7 +155,7 @@ pub fn State.last_line_asked_for(self, poem_id: Str) -> Int {
 pub spec fn State.are_requests_within(self, poem_id: Str, length: Int) -> Bool {
   every id: Text {
     if @requests.row(id) is some(request) and request.poem_id == poem_id {
-      request.lines.last_line() <= length
+      request.lines_in_use().last_line() <= length
     }
   }
 }

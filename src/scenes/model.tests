@@ -151,9 +151,11 @@ fn Run.change(edit self, change: Change) {
     }
     :set_length(which, length) => {
       is_refused = revise(editor, @model.poems[which].id, poem => { poem.length = length }) fails _
-      expect is_refused == @model.requests.any(
-        request => request.poem == which and request.asked.any(line => line > length)
-      )
+      expect is_refused == @model.requests.any(request => {
+        needed = if request.is_open() { request.asked } else { request.granted }
+        request.poem == which and needed.any(line => line > length)
+      })
+
       if not is_refused { @model.poems[which].length = length }
     }
     :set_open(which, is_open) => {

@@ -1,9 +1,10 @@
 import test_tabs { BrowserTab, css }
-import server/scenarios { becomes_true }
+import server/scenarios { becomes_true, kill, start }
 import ../account { joined }
 import ../asking { asked, open_press, Press }
 import ../deciding { grant_lines, seen_by }
 import ../main { play }
+import ../people { invited }
 import ../poems { revise }
 import ./poem { drawn_at, style_of }
 
@@ -111,5 +112,46 @@ test "the poet and the editor see each other's comments, and the applicant no si
     expect poets.texts(css(".comment b")) == ["You", "The editor"]
     expect editors.texts(css(".comment .typed")) == ["Who is she?", "A good editor."]
     expect anns.screen() == before and not anns.is_visible("Between poet and editor")
+  })
+}
+
+test "a wrong length is put right once a request is withdrawn, and the request still opens"
+    with scenarios, test_tabs {
+  play(() => {
+    (Press { editor, ann, poem_id, .. }, (_, raj_id)) = (open_press(), invited("raj", :poet))
+    revise(editor, poem_id, poem => { (poem.length, poem.free_percent) = (400, 10) })
+    id = asked(ann, poem_id, "391-400")
+    expect revise(editor, poem_id, poem => { poem.length = 40 }) fails e and e.field == "length"
+
+    ann.send(Server.asking.withdraw(id))
+    revise(editor, poem_id, poem => { poem.length = 40 })
+    expect ann.send(Server.poems.one(poem_id)).listing.free_lines == 4
+    expect revise(editor, poem_id, poem => { poem.poet_id = raj_id }) fails e
+      and e.field == "poet_id"
+
+    if each(false, true) {
+      kill()
+      start([])
+    }
+
+    tab = ann.open_tab("/requests/{id}")
+    expect tab.is_visible("391–400") and tab.texts(css(".scale span")) == ["Line 1", "Line 40"]
+    expect tab.count(css(".passage")) == 0
+  })
+}
+
+test "a poem can lose the lines that a grant left out, and the letter still names them"
+    with scenarios, test_tabs {
+  play(() => {
+    (Press { editor, poem_id, .. }, bo) = (open_press(), joined("bo"))
+    revise(editor, poem_id, poem => { (poem.length, poem.free_percent) = (400, 10) })
+    id = asked(bo, poem_id, "11-12, 50-51")
+    grant_lines(editor, id, "11-12")
+    expect revise(editor, poem_id, poem => { poem.length = 11 }) fails e and e.field == "length"
+    revise(editor, poem_id, poem => { poem.length = 12 })
+
+    tab = bo.open_tab("/requests/{id}")
+    expect tab.is_visible("This permission doesn't cover lines 50–51.")
+    expect tab.is_visible("You hold 2 of this poem's 12 lines")
   })
 }
