@@ -28,6 +28,9 @@ pub fn Viewer.is_poet_of(self, poem: Poem) -> Bool {
   @role is not :applicant and poem.poet_id == @id
 }
 
+// Whether they may see all that goes on with a poem, and not just their own requests for it.
+pub fn Viewer.oversees(self, poem: Poem) -> Bool { @is_editor() or @is_poet_of(poem) }
+
 pub fn Viewer.has_made(self, request: Request) -> Bool { request.applicant_id == @id }
 
 // ## Asking
@@ -190,6 +193,24 @@ fn State.find_cases(self, viewer: Viewer, ids: [Text]) -> List<Case> {
   }
 
   found
+}
+
+// The lines that all of the poem's applicants would hold together if this request were granted in
+// full. It's none once the request is closed, and to anyone but the poet and the editors.
+pub fn State.all_would_hold(self, viewer: Viewer, case: Case) -> Lines? {
+  claim (result is not none)
+    == (case.request.is_open()
+      and (viewer.role is :editor or (viewer.role is :poet and viewer.id == case.poem.poet_id)))
+
+  claim if result is some(all) {
+    every line: Int {
+      all.has(line) == (case.request.lines.has(line) or @is_granted(case.request.poem_id, line))
+    }
+  }
+
+  if not case.request.is_open() or not viewer.oversees(case.poem) { return none }
+  for_poem = @requests.all_with_key(it => it.poem, case.request.poem_id).values()
+  granted_in(for_poem).union(case.request.lines)
 }
 
 // Returns who has to decide the request, or none if it's closed.

@@ -74,8 +74,9 @@ test "neither another poet nor another applicant can tell of a grant, a refusal 
     (Press { editor, pia, ann, poem_id, .. }, (raj, _), bo) =
       (open_press(), invited("raj", :poet), joined("bo"))
 
-    // Ann's lines would take Bo's request past the share, if they were counted with it.
-    _ = asked(bo, poem_id, "1-4")
+    // Ann's lines would take their requests past the share, if they were counted with them. They
+    // also change what all the applicants would hold.
+    for outsider in [bo, raj] { _ = asked(outsider, poem_id, "1-4") }
     (small, large) = (asked(ann, poem_id, "3-12"), asked(ann, poem_id, "1-40"))
     _ = worlds.secretly(owner: copy ann, outsiders: [raj, bo], () => {
       grant_lines(editor, small, "3-11", "With our compliments.")

@@ -51,7 +51,7 @@ export query one(user: User, db: State, id: Text) -> Entry {
   Entry {
     listing: listing(db, id, poem),
     ask_refusal: viewer.ask_refusal(poem).map(reason => Text(reason)),
-    sees_all_requests: viewer.is_editor() or viewer.is_poet_of(poem),
+    sees_all_requests: viewer.oversees(poem),
     may_edit: viewer.is_editor(),
   }
 }

@@ -80,10 +80,12 @@ fn answer(db: State, decision: Decision) -> Answer {
   Answer { decider, name: db.name_of(by_id), at, note, free_lines }
 }
 
-// `others` are the same applicant's other requests for the poem, newest first.
+// `others` are the same applicant's other requests for the poem, newest first. `all_would_hold` is
+// kept out of the Terms, since the applicant is sent those too.
 pub data Detail {
   summary: Summary,
   terms: Terms,
+  all_would_hold: Int?,
   collection: Text,
   details: Text,
   applicant_id: Text,
@@ -100,6 +102,7 @@ export query one(user: User, db: State, id: Text) -> Detail {
   Detail {
     summary: summary(db, viewer, case),
     terms: terms_of(case),
+    all_would_hold: db.all_would_hold(viewer, case)?.size(),
     collection: case.poem.collection,
     details: case.request.details,
     applicant_id: case.request.applicant_id,

@@ -103,11 +103,19 @@ pub fn State.save_grant(edit self, case: Case, take grant: Grant) -> Int {
 fn State.lines_held(self, applicant_id: Str, poem_id: Str) -> Lines {
   claim @is_held(applicant_id, poem_id, result)
 
+  granted_in(@requests.all_with_key(it => it.applicant_and_poem, (applicant_id, poem_id)).values())
+}
+
+fn granted_in(requests: [Request]) -> Lines {
+  claim lines.are_tidy(result.passages)
+  claim every line: Int {
+    result.has(line) == any request in requests { request.grants(line) }
+  }
+
   var granted = List<Passage>()
-  theirs = @requests.all_with_key(it => it.applicant_and_poem, (applicant_id, poem_id)).values()
-  for done, request in theirs {
+  for done, request in requests {
     invariant every line: Int {
-      lines.covers(granted, line) == any seen in theirs[..done] { seen.grants(line) }
+      lines.covers(granted, line) == any seen in requests[..done] { seen.grants(line) }
     }
 
     if request.status is :granted(grant) { granted.extend(grant.lines.passages) }
@@ -127,6 +135,13 @@ spec fn State.has_granted(self, applicant_id: Str, poem_id: Str, line: Int) -> B
       and request.applicant_id == applicant_id
       and request.poem_id == poem_id
       and request.grants(line)
+  }
+}
+
+// Whether anyone at all holds this line.
+pub spec fn State.is_granted(self, poem_id: Str, line: Int) -> Bool {
+  any id: Text {
+    @requests.row(id) is some(request) and request.poem_id == poem_id and request.grants(line)
   }
 }
 

@@ -32,7 +32,7 @@ view RequestScreen(id: Text) at "/requests/{id}" in Shell {
     <div class="stack">
       if @detail.answer is some(answer) { <AnswerCard detail={@detail} answer={answer}/> }
       if is_waiting(@request.stage) {
-        <OpenRequest request={@request}/>
+        <OpenRequest request={@request} all_would_hold={@detail.all_would_hold}/>
         if @request.may_decide { <DecisionForm detail={@detail}/> }
       } else {
         <HeldNow request={@request}/>
@@ -49,14 +49,29 @@ view RequestScreen(id: Text) at "/requests/{id}" in Shell {
   </div>
 }
 
-view OpenRequest(request: Summary) {
+view OpenRequest(request: Summary, all_would_hold: Int?) {
   who_asks = if request.is_mine { "You ask" } else { "{request.applicant} asks" }
 
   <section class="card stack">
     <h2>"{who_asks} for {request.asked.phrase()}"</h2>
     <Tally coverage={request.coverage}/>
+    if all_would_hold is some(total) {
+      <AllApplicants total={total} length={request.coverage.length}/>
+    }
     if not request.may_decide { <p class="muted">{waiting_for(request)}</p> }
   </section>
+}
+
+// One person may be behind several accounts, each with a share of its own.
+view AllApplicants(total: Int, length: Int) {
+  is_whole_poem = total == length
+
+  <p class="alert all-applicants" class.warning={is_whole_poem}>
+    <span>
+      "If this were granted in full, all applicants together would hold {total} of the poem's {length.with_noun("line", "lines")}."
+      if is_whole_poem { " " <b>"Between them, that's the whole poem."</b> }
+    </span>
+  </p>
 }
 
 fn waiting_for(request: Summary) -> Text {

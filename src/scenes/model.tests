@@ -83,6 +83,12 @@ fn Model.held(self, request: Request) -> List<Int> {
   List.filled_by(24, i => i + 1).filter(line => theirs.any(other => other.granted.has(line)))
 }
 
+fn Model.all_would_hold(self, who: Person, request: Request) -> Int? {
+  if not request.is_open() or not (@is_editor(who) or @is_poet(who, request)) { return none }
+  granted = @requests.filter(other => other.poem == request.poem).flat_map(other => other.granted)
+  Set.of(granted + request.asked).size
+}
+
 fn Model.stage(self, request: Request) -> Stage {
   if request.is_withdrawn { return :withdrawn }
   if request.granted == request.asked { return :granted }
@@ -260,9 +266,10 @@ fn Run.compare_the_rest(self, who: Person) {
   expect shown.map(it => (it.poem_id, it.applicant, numbers_in(it.coverage.held))).sorted()
     == held.keys().sorted()
 
-  for request in visible.filter(it => it.who == who) {
-    answer = client.send(Server.requests.one(request.id)).answer
-    expect answer.map(it => Answer {
+  for request in visible {
+    detail = client.send(Server.requests.one(request.id))
+    expect detail.all_would_hold == @model.all_would_hold(who, request)
+    expect detail.answer.map(it => Answer {
       decider: it.decider,
       name: it.name,
       free_lines: it.free_lines,

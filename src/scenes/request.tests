@@ -1,5 +1,5 @@
 import test_tabs { BrowserTab, css }
-import server/scenarios { becomes_true, kill, start }
+import server/scenarios { TestClient, becomes_true, kill, start }
 import ../account { joined }
 import ../asking { asked, open_press, Press }
 import ../deciding { grant_lines, seen_by }
@@ -153,5 +153,38 @@ test "a poem can lose the lines that a grant left out, and the letter still name
     tab = bo.open_tab("/requests/{id}")
     expect tab.is_visible("This permission doesn't cover lines 50–51.")
     expect tab.is_visible("You hold 2 of this poem's 12 lines")
+  })
+}
+
+fn total_shown(who: TestClient, id: Str) -> List<Text> {
+  who.open_tab("/requests/{id}").texts(css(".all-applicants"))
+}
+
+test "the poet and the editor are told what all applicants would hold, and warned of the whole poem"
+    with scenarios, test_tabs {
+  play(() => {
+    (Press { editor, pia, ann, poem_id, .. }, bo) = (open_press(), joined("bo"))
+    for (name, typed) in [("cy", "1-10"), ("di", "11-20"), ("ev", "16-25")] {
+      grant_lines(editor, asked(joined(name), poem_id, typed), typed)
+    }
+
+    opening = "If this were granted in full, all applicants together would hold"
+    anns = asked(ann, poem_id, "21-30")
+    for who in [editor, pia] {
+      expect total_shown(who, anns) == ["{opening} 30 of the poem's 40 lines."]
+    }
+
+    expect total_shown(ann, anns).is_empty()
+    grant_lines(editor, anns, "21-30")
+    expect total_shown(editor, anns).is_empty()
+
+    bos = asked(bo, poem_id, "31-40")
+    for who in [editor, pia] {
+      expect total_shown(who, bos)
+        == ["{opening} 40 of the poem's 40 lines. Between them, that's the whole poem."]
+    }
+
+    expect total_shown(bo, bos).is_empty()
+    grant_lines(editor, bos, "31-40")
   })
 }
