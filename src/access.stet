@@ -301,3 +301,34 @@ fn State.thread_keys(self, request_id: Str) -> List<(Text, Int)> {
 
   @comments.all().under(request_id).keys()
 }
+
+// ## Changes to a poem
+
+// Returns the records, oldest first, or none to anyone but the poem's poet and the editors.
+pub fn State.revisions_of(self, viewer: Viewer, poem_id: Str) -> List<Revision>? {
+  claim (result is not none) == @shows_revisions(viewer, poem_id)
+  claim if result is some(found) {
+    every key: (Text, Int) {
+      if key.0 == poem_id and @revisions.row(key) is some(revision) { found.has(revision) }
+    }
+  }
+
+  if not viewer.oversees(try @poems.get(poem_id)) { return none }
+  @revision_keys(poem_id).filter_map(key => @revisions.get(key))
+}
+
+// Rule 16 of NOTES.md, for the claims. It's written apart from `oversees`.
+pub spec fn State.shows_revisions(self, viewer: Viewer, poem_id: Str) -> Bool {
+  poem = @poems.row(poem_id) else return false
+  viewer.role is :editor or (viewer.role is :poet and poem.poet_id == viewer.id)
+}
+
+fn State.revision_keys(self, poem_id: Str) -> List<(Text, Int)> {
+  claim every key: (Text, Int) {
+    result.has(key) == (key.0 == poem_id and @revisions.row(key) is not none)
+  }
+
+  claim result.strictly_sorted((a, b) => a.1 < b.1)
+
+  @revisions.all().under(poem_id).keys()
+}

@@ -6,7 +6,7 @@ import ./asking { Application, asked, open_press, Press }
 import ./deciding { grant_lines, seen_by }
 import ./main { play }
 import ./people { invited }
-import ./poems { listed }
+import ./poems { listed, revise }
 import ./comments
 
 // This fails if a user can see or change what's another's, or use what's only for editors. It
@@ -104,6 +104,20 @@ test "someone who is no longer a poet can't tell what goes on with their poem" w
   })
 }
 
+test "neither an applicant nor another poet can tell that a share was raised and put back"
+    with scenarios {
+  set_time_limit(5m)
+  two_worlds.run(play, worlds => {
+    (Press { editor, pia, ann, poem_id, .. }, (raj, _)) = (open_press(), invited("raj", :poet))
+    usual = editor.send(Server.poems.one(poem_id)).listing.details
+    raised = poems.Details { ..usual, free_percent: 100 }
+    _ = worlds.secretly(owner: pia, outsiders: [ann, raj], () => {
+      _ = editor.send(Server.poems.update(poem_id, calls.Edit.of(usual, raised)))
+      editor.post_call(Server.poems.update(poem_id, calls.Edit.of(raised, usual)))
+    })
+  })
+}
+
 // This is called for each of two users, on one server. If the test can't make an export work, it
 // prints a line to add here, and a release waits for that.
 fn set_up_users(name: Str) -> Customer {
@@ -113,7 +127,8 @@ fn set_up_users(name: Str) -> Customer {
 
   // An editor is rightly mailed about both users, so this one's address mustn't have either's name.
   (leaver, leaver_id) = invited("leaver-{name.size}", :editor)
-  poem_id = listed(editor, "Ode {name}", poet_id)
+  poem_id = listed(editor, "Draft {name}", poet_id)
+  revise(editor, poem_id, poem => { poem.title = "Ode {name}" })
   for lines in ["1-2", "3-4", "5-6", "1-20", "21-40"] {
     _ = asked(applicant, poem_id, lines, "Book {name}")
   }

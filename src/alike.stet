@@ -3,13 +3,18 @@
 part of state
 
 // The two agree on the rows that the viewer may see. They may have any other requests, with any
-// grants, refusals and notes, and any other comments.
+// grants, refusals and notes, and any other comments and records of changes.
 pub spec fn State.looks_like(self, other: State, viewer: Viewer) -> Bool {
   identical(@names, other.names)
     and identical(@poems, other.poems)
     and (every id: Text {
       if @shows(viewer, id) or other.shows(viewer, id) {
         identical(@requests.row(id), other.requests.row(id))
+      }
+    })
+    and (every key: (Text, Int) {
+      if @shows_revisions(viewer, key.0) {
+        identical(@revisions.row(key), other.revisions.row(key))
       }
     })
     and every key: (Text, Int) {
@@ -29,6 +34,15 @@ pub proof fn same_comments(a: State, b: State, viewer: Viewer, case: Case) {
   if a.shows_comments(viewer, case.id) {
     same_members_sorted(a.thread_keys(case.id), b.thread_keys(case.id), (x, y) => x.1 < y.1)
     prove identical(a.thread(case.id), b.thread(case.id))
+  }
+}
+
+pub proof fn same_revisions(a: State, b: State, viewer: Viewer, poem_id: Str) {
+  require a.looks_like(b, viewer)
+  claim identical(a.revisions_of(viewer, poem_id), b.revisions_of(viewer, poem_id))
+
+  if a.shows_revisions(viewer, poem_id) {
+    same_members_sorted(a.revision_keys(poem_id), b.revision_keys(poem_id), (x, y) => x.1 < y.1)
   }
 }
 

@@ -22,6 +22,7 @@ import ./people
 import ./poems
 import ./privacy
 import ./requests
+import ./revisions
 import ./routes
 import ./state { database }
 
@@ -40,6 +41,7 @@ claim never uses state.State.all_would_hold except [requests.one]
 claim never uses state.State.own_requests except [asking.ask]
 claim never uses state.State.is_asked_for except [poems.update, state.State.rules]
 claim never uses state.State.last_line_in_use except [poems.update, state.State.invariants]
+claim never uses state.State.revisions_of except [revisions.of_poem]
 
 fn main() {
   system.private_file_modes()  // so that this machine's other users can't read what it saves

@@ -98,7 +98,7 @@ export mutation update(edit db: State, edit tx: Tx, id: Text, change: Edit<Detai
   check_titles(details)
   check_not_listed(db, id, details)
   before = notices.stages(db, tx, id)
-  db.poems.put(id, details.to_poem())
+  _ = db.revise_poem(tx, id, details.to_poem())
   notices.announce(db, edit tx, before)
   details
 }

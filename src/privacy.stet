@@ -1,12 +1,13 @@
-// Proves that no query's reply or refusal depends on a request or a comment that its caller may not
-// see. Each function makes the same query of two States that differ only in those. Nothing calls
-// this code, so add a function here for each new query that reads the requests or the comments.
+// Proves that no query's reply or refusal depends on a request, a comment or a record of a change
+// that its caller may not see. Each function makes the same query of two States that differ only in
+// those. Nothing calls this code, so add a function here for each new query that reads them.
 import server/backend { User }
 import ./comments
 import ./desk
 import ./holdings
 import ./poems
 import ./requests
+import ./revisions
 import ./state { reading_as, State }
 
 type Outcome<T, E> = replied(T) | refused(E)
@@ -83,6 +84,19 @@ pub fn catalog_is_private(a: State, b: State, user: User, id: Text) -> ProofOnly
   (in_a, in_b) = (outcome(() => poems.one(user, a, id)), outcome(() => poems.one(user, b, id)))
   (all_a, all_b) = (outcome(() => poems.list(user, a)), outcome(() => poems.list(user, b)))
   proof_only(identical(in_a, in_b) and identical(all_a, all_b))
+}
+
+pub fn revisions_are_private(a: State, b: State, user: User, poem_id: Text) -> ProofOnly<Bool>
+    fails nothing {
+  proved require a.looks_like(b, reading_as(user))
+  claim result
+
+  proof state.same_revisions(a, b, reading_as(user), poem_id)
+  (in_a, in_b) = (
+    outcome(() => revisions.of_poem(user, a, poem_id)),
+    outcome(() => revisions.of_poem(user, b, poem_id)),
+  )
+  proof_only(identical(in_a, in_b))
 }
 
 // This and the next only give the proofs above their steps.

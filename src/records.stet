@@ -74,6 +74,30 @@ pub fn Poem.free_lines(self) -> Int {
   free_share.free_lines(@length, @free_percent)
 }
 
+// What can't be changed in a poem without a record, since each bears on how much of it is free.
+pub data Essentials { title: Title, length: Length, free_percent: Percent }
+
+pub fn Poem.essentials(self) -> Essentials {
+  Essentials { title: @title, length: @length, free_percent: @free_percent }
+}
+
+pub data Revision { by_id: Text, at: Moment, was: Essentials, now: Essentials }
+
+// A line for each thing that changed, which the poem's page and the mail both give.
+pub fn Revision.differences(self) -> List<Text> {
+  var found = List<Text>()
+  if @was.title != @now.title { found.push("Title: “{@was.title}” to “{@now.title}”") }
+  if @was.length != @now.length {
+    found.push("Length: {@was.length.with_commas()} to {@now.length.with_noun("line", "lines")}")
+  }
+
+  if @was.free_percent != @now.free_percent {
+    found.push("Free share: {@was.free_percent}% to {@now.free_percent}%")
+  }
+
+  found
+}
+
 pub table Purpose | label: Str {
   anthology       | "Anthology"
   teaching        | "Teaching"

@@ -13,6 +13,7 @@ import ./people
 import ./poems
 import ./requests
 import ./reset
+import ./revisions
 import ./state { database }
 
 // To keep one user from filling the server, add `calls_per_tenant` (`stet doc OVERLOAD`).
@@ -34,6 +35,7 @@ pub fn add(edit router: backend.Router) {
   poems.add_routes(edit router)
   requests.add_routes(edit router)
   reset.add_routes(edit router)
+  revisions.add_routes(edit router)
   backend.add_sign_out(edit router, database)
   router.background(() => account_mail.send_codes(database))
   router.background(() => account_mail.send_links(database))

@@ -19,7 +19,7 @@ pub State is saved_state.Stored {
 
   fn rules(before: State, after: State, edit tx: Tx) {
     // A new table won't compile until it's listed here.
-    State { names, poems, requests, comments } = after
+    State { names, poems, requests, comments, revisions } = after
     (actor, time) = (Actor { id: tx.user_id, rank: tx.role }, tx.now)
 
     only_own_name = names.all_changes(before.names, (id, _, _) => id == actor.id)
@@ -37,6 +37,28 @@ pub State is saved_state.Stored {
       poems.all_changes(before.poems, (_, _, now) => actor.is_editor() and now is not none),
     )
     proved require kept_poems
+
+    kept_history = tx.keeps_rule(
+      "a poem's title, length or share never changes without a record",
+      poems.all_changes(before.poems, (id, was, now) => {
+        key = (copy id, before.revisions.count_under(id))
+        not needs_record(was, now) or (revisions.has(key) and not before.revisions.has(key))
+      }),
+    )
+    proved require kept_history
+
+    kept_revisions = tx.keeps_rule(
+      "a record says what was done to its poem, and is never changed or removed",
+      revisions.all_changes(before.revisions, (key, was, now) => {
+        was is none
+          and now is some(added)
+          and added.by_id == actor.id
+          and added.at == time
+          and describes(added.was, before.poems.get(key.0))
+          and describes(added.now, poems.get(key.0))
+      }),
+    )
+    proved require kept_revisions
 
     kept_poets = tx.keeps_rule(
       "a poem that's been asked for keeps its poet",
@@ -163,6 +185,19 @@ fn State.is_listed_again(self, id: Str, saved: Poem?) -> Bool {
       and other.poet_id == poem.poet_id
       and title_key(other.title) == title_key(poem.title)
   })
+}
+
+// This and the next are written apart from `Poem.essentials`.
+fn needs_record(old_poem: Poem?, new_poem: Poem?) -> Bool {
+  (some(was), some(now)) = (old_poem, new_poem) else return false
+  was.title != now.title or was.length != now.length or was.free_percent != now.free_percent
+}
+
+fn describes(recorded: records.Essentials, saved: Poem?) -> Bool {
+  poem = saved else return false
+  recorded.title == poem.title
+    and recorded.length == poem.length
+    and recorded.free_percent == poem.free_percent
 }
 
 fn has_unfit_title(saved: Poem?) -> Bool {

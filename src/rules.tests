@@ -11,7 +11,8 @@ fn low_tide() -> Poem {
 fn sample_state() -> State {
   var sample = State {}
   sample.names.insert("pia", "Pia")
-  sample.poems.insert("tide", low_tide())
+  sample.poems.insert("tide", Poem { ..low_tide(), free_percent: 10 })
+  revise(edit sample, low_tide())
   sample.poems.insert("closed", Poem { ..low_tide(), title: "Slack Water", is_open: false })
   sample.requests.insert("held", Request {
     ..ask("ann", 1, 4),
@@ -58,6 +59,12 @@ fn force(edit db: State, id: Str, status: Status) {
   _ = db.requests.update(id, request => { request.status = status })
 }
 
+// Changes Pia's poem as the editor's form does, with a record.
+fn revise(edit db: State, poem: Poem) {
+  tx = saved_state.fake_tx("ed", Moment.epoch())
+  _ = db.revise_poem(tx, "tide", poem) catch _ { panic("it's listed") }
+}
+
 table role_of(user_id: Str) -> Role {
   "ed"           => :editor
   "pia" or "raj" => :poet
@@ -93,9 +100,47 @@ test "only an editor changes a name" {
 test "only an editor changes a poem, and nobody removes one" {
   rule = "only an editor changes a poem, and nobody removes one"
   all_free = Poem { ..low_tide(), free_percent: 100 }
-  expect broken_by("ed", db => db.poems.put("tide", all_free)) is none
+  expect broken_by("ed", db => revise(edit db, all_free)) is none
   expect broken_by(each("pia", "ann"), db => db.poems.put(each("tide", "new"), all_free)) == rule
   expect broken_by("ed", db => db.poems.remove("tide")) == rule
+}
+
+test "a poem's title, length or share never changes without a record" {
+  rule = "a poem's title, length or share never changes without a record"
+  changed = each(
+    Poem { ..low_tide(), title: "Low tide" },
+    Poem { ..low_tide(), length: 400 },
+    Poem { ..low_tide(), free_percent: 100 },
+  )
+
+  expect broken_by("ed", db => db.poems.put("tide", changed)) == rule
+  expect broken_by("ed", db => revise(edit db, changed)) is none
+
+  closed = Poem { ..low_tide(), collection: "Salt Ledger", is_open: false }
+  expect broken_by("ed", db => db.poems.put("tide", closed)) is none
+}
+
+test "a record says what was done to its poem, and is never changed or removed" {
+  rule = "a record says what was done to its poem, and is never changed or removed"
+  all_free = Poem { ..low_tide(), free_percent: 100 }
+  (was, now) = (low_tide().essentials(), all_free.essentials())
+  right = Revision { by_id: "ed", at: Moment.epoch(), was, now }
+  revision = each(
+    copy right,
+    Revision { ..right, by_id: "al" },
+    Revision { ..right, at: right.at + 24h },
+    Revision { ..right, was: now },
+    Revision { ..right, now: was },
+  )
+
+  broken = broken_by("ed", db => {
+    db.poems.put("tide", all_free)
+    db.revisions.put(("tide", 1), revision)
+  })
+
+  if revision == right { expect broken is none } else { expect broken == rule }
+  expect broken_by("ed", db => db.revisions.put(("tide", 0), revision)) == rule
+  expect broken_by("ed", db => db.revisions.remove(("tide", 0))) == rule
 }
 
 test "a poet's poem is listed only once" {
@@ -103,7 +148,7 @@ test "a poet's poem is listed only once" {
   twin = Poem { ..low_tide(), title: each("Low Tide", " low  TIDE"), collection: "Later Poems" }
   expect broken_by("ed", db => db.poems.put("new", twin)) == rule
   expect broken_by("ed", db => db.poems.put("new", Poem { ..twin, poet_id: "raj" })) is none
-  expect broken_by("ed", db => db.poems.put("tide", twin)) is none
+  expect broken_by("ed", db => revise(edit db, twin)) is none
 
   ebb = Poem { ..low_tide(), title: "Ebb" }
   expect broken_by("ed", db => db.poems.put("new", ebb)) is none
@@ -210,8 +255,8 @@ test "a poem has the lines that are granted or waited for" {
   expect broken_by("bo", db => db.requests.put("new", ask("bo", 0, 1))) == rule
   expect broken_by("bo", db => db.requests.put("new", Request { ..ask("bo", 1, 1), poem_id: "x" }))
     == rule
-  expect broken_by("ed", db => db.poems.put("tide", Poem { ..low_tide(), length: 12 })) is none
-  expect broken_by("ed", db => db.poems.put("tide", Poem { ..low_tide(), length: 11 })) == rule
+  expect broken_by("ed", db => revise(edit db, Poem { ..low_tide(), length: 12 })) is none
+  expect broken_by("ed", db => revise(edit db, Poem { ..low_tide(), length: 11 })) == rule
 }
 
 test "a closed request holds a length up only as far as it was granted" {
@@ -260,7 +305,7 @@ test "a name or a title can't garble the sentence that it's in" {
   text = each("Ebb", "Ebb\u{202e}")
   broken = each(
     broken_by("ed", db => db.names.put(each("pia", "new"), text)),
-    broken_by("ed", db => db.poems.put("tide", Poem { ..low_tide(), title: text })),
+    broken_by("ed", db => revise(edit db, Poem { ..low_tide(), title: text })),
     broken_by("ed", db => db.poems.put("tide", Poem { ..low_tide(), collection: text })),
     broken_by("bo", db => db.requests.put("new", Request { ..ask("bo", 1, 2), publication: text })),
   )

@@ -12,7 +12,7 @@ import ../share/coverage { Coverage }
 import ../share/free_share { Length }
 import ../share/lines { Lines, Passage }
 import ./records {
-  Comment, Decider, fits_in_sentence, Grant, Poem, Request, Status, title_key, UserName,
+  Comment, Decider, fits_in_sentence, Grant, Poem, Request, Revision, Status, title_key, UserName,
 }
 import ./roles { Role }
 
@@ -26,6 +26,8 @@ pub type State {
   // By request and position, and owned by the poet. They take no ids, since a gap in those would
   // show an applicant that something had been written.
   comments: store.Table<(Text, Int), Private<Comment>> = store.Table(),
+
+  revisions: store.Table<(Text, Int), Revision> = store.Table(),  // by poem and position
 }
 
 data RequestIndexes {
@@ -72,6 +74,17 @@ pub spec fn State.lists_elsewhere(self, id: Str, poet_id: Str, title: Str) -> Bo
 
 pub fn State.poem(self, id: Str) -> Poem {
   @poems.get(id) else fail calls.not_found("That poem isn't in the catalog.")
+}
+
+// Returns the record that it adds, if the title, the length or the share has changed.
+pub fn State.revise_poem(edit self, tx: Tx, id: Str, take poem: Poem) -> Revision? {
+  (was, now) = (@poem(id).essentials(), poem.essentials())
+  @poems.put(id, poem)
+  if was == now { return none }
+
+  revision = Revision { by_id: tx.user_id, at: tx.now, was, now }
+  @revisions.insert((id, @revisions.count_under(id)), revision)
+  revision
 }
 
 pub fn State.add_request(edit self, id: Str, take request: Request) {

@@ -1,19 +1,23 @@
-// One poem. Its poet and the editors see who holds what, and anyone else can ask for lines.
+// One poem. Its poet and the editors see who holds what and how it's been changed, and anyone else
+// can ask for lines.
 import icons { Icon }
 import ../../share/lines { Lines }
 import ../../src/holdings
 import ../../src/poems { Listing }
 import ../../src/requests
+import ../../src/revisions
 import ./ask_form { AskForm }
 import ./holding_list { WhoHoldsWhat }
 import ./layout { Shell }
 import ./poem_form { PoemDialog }
 import ./request_list { RequestList }
+import ./revision_list { RevisionList }
 
 view PoemScreen(id: Text) at "/poems/{id}" in Shell {
   live entry = await Server.poems.one(id)
   live granted = await Server.holdings.list(id)
   live asked = await Server.requests.list(id)
+  live changes = await Server.revisions.of_poem(id)
   live listing = @entry.listing
   var is_editing = false
 
@@ -36,6 +40,7 @@ view PoemScreen(id: Text) at "/poems/{id}" in Shell {
       } else {
         <AskForm listing={@listing} held={@granted.first()?.coverage.held else Lines {}}/>
       }
+      if @changes is some(history) { <RevisionList history={history}/> }
     </div>
     <aside class="stack">
       <ShareFacts listing={@listing}/>

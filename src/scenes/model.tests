@@ -11,9 +11,10 @@ import ../desk
 import ../holdings
 import ../main { play }
 import ../people { invited }
-import ../poems { listed, revise }
+import ../poems { Details, revise }
 import ../records { Decider }
 import ../requests { Stage }
+import ../revisions
 import ../roles { Role }
 
 // ## What's drawn
@@ -44,7 +45,14 @@ fn Span.numbers(self) -> List<Int> { List.filled_by(@extra + 1, i => @first + i)
 
 // ## The model
 
-data Poem { id: Text, poet: Person, length: Int = 20, percent: Int = 40, is_open: Bool = true }
+data Poem {
+  id: Text,
+  poet: Person,
+  length: Int = 20,
+  percent: Int = 40,
+  is_open: Bool = true,
+  changes: List<Text> = [],
+}
 
 data Answer { decider: Decider, name: Text, free_lines: Int }
 
@@ -61,6 +69,16 @@ data Request {
 }
 
 data Model { poems: List<Poem>, roles: List<Role>, requests: List<Request> = [] }
+
+fn Poem.set_share(edit self, percent: Int) {
+  if percent != @percent { @changes.push("Free share: {@percent}% to {percent}%") }
+  @percent = percent
+}
+
+fn Poem.set_length(edit self, length: Int) {
+  if length != @length { @changes.push("Length: {@length} to {length} lines") }
+  @length = length
+}
 
 fn Request.is_open(self) -> Bool { @answer is none and not @is_withdrawn }
 
@@ -121,9 +139,9 @@ fn Run.new() -> Run {
   guests = Person.all[..4].map(who => invited(who.name, roles[Int(who)]))
   editor = signed_in("editor")
   poems = [Person.pia, :raj].map(poet => {
-    id = listed(editor, "Low Tide", guests[Int(poet)].1)
-    revise(editor, id, poem => { (poem.length, poem.free_percent) = (20, 40) })
-    Poem { id, poet }
+    poet_id = guests[Int(poet)].1
+    details = Details { title: "Low Tide", poet_id, length: 20, free_percent: 40 }
+    Poem { id: editor.send(Server.poems.add(details)), poet }
   })
 
   Run {
@@ -153,7 +171,7 @@ fn Run.change(edit self, change: Change) {
   match change {
     :set_share(which, percent) => {
       revise(editor, @model.poems[which].id, poem => { poem.free_percent = percent })
-      @model.poems[which].percent = percent
+      @model.poems[which].set_share(percent)
     }
     :set_length(which, length) => {
       is_refused = revise(editor, @model.poems[which].id, poem => { poem.length = length }) fails _
@@ -162,7 +180,7 @@ fn Run.change(edit self, change: Change) {
         request.poem == which and needed.any(line => line > length)
       })
 
-      if not is_refused { @model.poems[which].length = length }
+      if not is_refused { @model.poems[which].set_length(length) }
     }
     :set_open(which, is_open) => {
       revise(editor, @model.poems[which].id, poem => { poem.is_open = is_open })
@@ -265,6 +283,15 @@ fn Run.compare_the_rest(self, who: Person) {
   shown = client.send(Server.holdings.list(none))
   expect shown.map(it => (it.poem_id, it.applicant, numbers_in(it.coverage.held))).sorted()
     == held.keys().sorted()
+
+  for poem in @model.poems {
+    history = client.send(Server.revisions.of_poem(poem.id))
+    if @model.is_editor(who) or (poem.poet == who and @model.roles[Int(who)] is :poet) {
+      expect history?.flat_map(it => it.differences) == poem.changes.reversed()
+    } else {
+      expect history is none
+    }
+  }
 
   for request in visible {
     detail = client.send(Server.requests.one(request.id))

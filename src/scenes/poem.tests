@@ -4,8 +4,9 @@ import ../account { joined }
 import ../asking { asked, open_press, Press }
 import ../deciding { grant_lines }
 import ../main { play }
-import ../people
+import ../people { invited }
 import ../poems { revise }
+import ../revisions
 
 // Ann holds lines 1–6 and 21, from grants that overlap. Bo holds 5–16, and has asked for 31–40.
 fn press_with_grants() -> Press {
@@ -95,5 +96,33 @@ test "the editor can close a poem whose poet has left" with scenarios, test_tabs
     tab.click("Open to new requests")
     tab.click("Save")
     expect tab.is_visible("Closed to new requests")
+  })
+}
+
+test "a share that's raised and lowered again leaves two records, for the poet and the editors alone"
+    with scenarios, test_tabs {
+  play(() => {
+    (Press { editor, pia, pia_id, ann, poem_id }, (raj, _)) = (open_press(), invited("raj", :poet))
+    (id, address) = (asked(ann, poem_id, "1-40"), "/poems/{poem_id}")
+    expect not pia.open_tab(address).is_visible("Changes to this poem")
+
+    revise(editor, poem_id, poem => { poem.free_percent = 100 })
+    grant_lines(editor, id, "1-40")
+    scenarios.wait(1h)
+    revise(editor, poem_id, poem => { poem.free_percent = 25 })
+    revise(editor, poem_id, poem => { (poem.is_open, poem.collection) = (false, "Salt Ledger") })
+    for who in [pia, editor] {
+      tab = who.open_tab(address)
+      expect tab.texts(css(".revisions p"))
+        == ["Free share: 100% to 25%", "Free share: 25% to 100%"]
+      expect tab.texts(css(".revisions small"))
+        == ["The editor · Mar 1, 2027, 10:00 AM", "The editor · Mar 1, 2027, 9:00 AM"]
+    }
+
+    editor.send(Server.people.set_role(pia_id, :applicant))
+    for who in [ann, raj, pia] {
+      expect who.send(Server.revisions.of_poem(poem_id)) is none
+      expect not who.open_tab(address).is_visible("Changes to this poem")
+    }
   })
 }

@@ -1,0 +1,2 @@
+.revisions p { margin: 0 }
+.revisions small { display: block; overflow: visible; white-space: normal }
