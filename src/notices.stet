@@ -6,13 +6,23 @@ import server/backend { Tx }
 import server/jobs
 import server/mail
 import ./account_mail
+import ./records { Revision, Topic }
 import ./requests { Stage, stage_of }
 import ./roles
 import ./state { acting_as, Case, database, State }
 
-data Notice { recipient_id: Text, request_id: Text, subject: Text, text: Text }
+data Notice {
+  recipient_id: Text,
+  topic: Topic = :request,
+  topic_id: Text,
+  subject: Text,
+  text: Text,
+}
 
-Notice is Json { is_saved = true }
+Notice is Json {
+  is_saved = true
+  topic_id as "request_id"
+}
 
 data Notices {}
 
@@ -38,11 +48,13 @@ pub fn announce(db: State, edit tx: Tx, before: Stages) {
     applicant_id = case.request.applicant_id
     asks = "{db.name_of(applicant_id)} asks for {subject_matter(case)}."
     match stage {
-      :with_editor => queue(edit tx, editors(tx, case), case, "A request to decide", asks)
-      :with_poet => queue(edit tx, [case.poem.poet_id], case, "A request to quote your poem", asks)
+      :with_editor =>
+        queue(edit tx, editors(tx, case), :request, case.id, "A request to decide", asks)
+      :with_poet =>
+        queue(edit tx, [case.poem.poet_id], :request, case.id, "A request to quote your poem", asks)
       :granted | :granted_in_part | :declined => {
         text = "Your request for {subject_matter(case)} has been {outcome(stage)}."
-        queue(edit tx, [applicant_id], case, "Your request has been answered", text)
+        queue(edit tx, [applicant_id], :request, case.id, "Your request has been answered", text)
       }
       :withdrawn => {}
     }
@@ -53,7 +65,14 @@ pub fn announce_comment(db: State, edit tx: Tx, case: Case) {
   var insiders = editors(tx, case)
   if not insiders.has(case.poem.poet_id) { insiders.push(case.poem.poet_id) }
   text = "{db.name_of(tx.user_id)} has commented on a request for {subject_matter(case)}."
-  queue(edit tx, insiders, case, "A new comment", text)
+  queue(edit tx, insiders, :request, case.id, "A new comment", text)
+}
+
+pub fn announce_revision(db: State, edit tx: Tx, poem_id: Str, revision: Revision) {
+  opening = "{db.name_of(revision.by_id)} has changed the listing of “{revision.was.title}”."
+  changes = revision.differences().join("\n")
+  poet_id = db.poem(poem_id).poet_id
+  queue(edit tx, [poet_id], :poem, poem_id, "A change to your poem", "{opening}\n\n{changes}")
 }
 
 fn subject_matter(case: Case) -> Text { "{case.request.lines.phrase()} of “{case.poem.title}”" }
@@ -71,15 +90,10 @@ fn editors(tx: Tx, case: Case) -> List<Text> {
 }
 
 // Nobody is told of what they did themselves.
-fn queue(edit tx: Tx, recipient_ids: [Text], case: Case, subject: Str, text: Str) {
+fn queue(edit tx: Tx, recipient_ids: [Text], topic: Topic, topic_id: Str, subject: Str, text: Str) {
   for recipient_id in recipient_ids {
     if recipient_id == tx.user_id { continue }
-    Notices {}.add(edit tx, recipient_id, Notice {
-      recipient_id,
-      request_id: case.id,
-      subject,
-      text,
-    })
+    Notices {}.add(edit tx, recipient_id, Notice { recipient_id, topic, topic_id, subject, text })
   }
 }
 
@@ -90,19 +104,24 @@ pub fn send_all() { Notices {}.run_calls(database, :one_peer, send) }
 fn send(job: jobs.Job<Notice>) {
   // A notice may wait for days, so each try asks again whether its recipient may be told.
   claim before mail.try_send(_, _) {
-    last State.may_be_told(_, member, id) returned true
+    last State.may_be_told(_, member, topic, id) returned true
       and member.id == job.value.recipient_id
-      and id == job.value.request_id
+      and topic == job.value.topic
+      and id == job.value.topic_id
   }
 
   // A server that can't send mail has logged that. It drops notices, or they'd all come weeks late.
   (mailer, site_url) = account_mail.read_settings() catch _ { return }
   notice = job.value
   recipient = database.members().get(notice.recipient_id) else return
-  if not database.state().may_be_told(recipient, notice.request_id) { return }
+  if not database.state().may_be_told(recipient, notice.topic, notice.topic_id) { return }
   address = smtp.Address.parse_international(recipient.name) else return
 
-  link: Href = "{site_url}/requests/{notice.request_id}"
+  link: Href = match notice.topic {
+    :request => "{site_url}/requests/{notice.topic_id}"
+    :poem => "{site_url}/poems/{notice.topic_id}"
+  }
+
   message = smtp.Mail {
     sender: smtp.Mailbox { name: "Permission to Quote", address: mailer.sender },
     to: [smtp.Mailbox { name: "", address }],

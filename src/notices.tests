@@ -48,9 +48,13 @@ test "the poet is told of a request that a grant, a new share or the editor send
     grant_lines(editor, ids[0], "1-6")
     expect counts(since) == [0, 1, 1] and last_mail(since, "pia").contains("lines 11–16")
     revise(editor, poem_id, poem => { poem.free_percent = 18 })
-    expect counts(since) == [0, 2, 1] and last_mail(since, "pia").contains("lines 21–22")
+    expect counts(since) == [0, 3, 1]
+    for words in ["lines 21–22", "25% to 18%"] {
+      expect since.outgoing_calls("MAIL pia@example.com").count(it => it.contains(words)) == 1
+    }
+
     editor.send(Server.deciding.refer(seen_by(editor, ids[3])))
-    expect counts(since) == [0, 3, 1] and last_mail(since, "pia").contains("line 31")
+    expect counts(since) == [0, 4, 1] and last_mail(since, "pia").contains("line 31")
   })
 }
 
@@ -76,6 +80,7 @@ test "a poet who has left is told nothing" with scenarios {
       each(Server.people.set_role(pia_id, :applicant), Server.people.set_disabled(pia_id, true))
     )
     _ = asked(ann, poem_id, "1-20")
+    revise(editor, poem_id, poem => { poem.title = "Brine" })
     expect counts(since) == [0, 0, 0]
   })
 }
@@ -85,6 +90,7 @@ test "mail that's held up doesn't go to someone who has since stopped being a po
     Press { editor, pia_id, ann, poem_id, .. } = open_press()
     set_peer("smtp", :down)
     _ = asked(ann, poem_id, "1-20")
+    revise(editor, poem_id, poem => { poem.title = "Brine" })
     editor.send(Server.people.set_role(pia_id, :applicant))
 
     since = checkpoint()
@@ -116,4 +122,50 @@ test "however late mail goes, each person gets just what's about requests that t
     can_open = queued.filter(it => who.post_call(Server.requests.one(it)).status() == 200)
     expect told_of.sorted() == can_open
   })
+}
+
+test "the poet gets one mail for each save that changes a title, a length or a share"
+    with scenarios {
+  play(() => {
+    Press { editor, ann, poem_id, .. } = open_press()
+    id = asked(ann, poem_id, "1-40")
+    wait(1m)
+    since = checkpoint()
+
+    revise(editor, poem_id, poem => { poem.free_percent = 100 })
+    expect counts(since) == [0, 1, 0] and last_mail(since, "pia").contains("share: 25% to 100%")
+    grant_lines(editor, id, "1-40")
+    revise(editor, poem_id, poem => { poem.free_percent = 25 })
+    expect counts(since) == [0, 2, 1] and last_mail(since, "pia").contains("share: 100% to 25%")
+    revise(editor, poem_id, poem => { poem.is_open = false })
+    expect counts(since) == [0, 2, 1]
+
+    revise(editor, poem_id, poem => { (poem.title, poem.length) = ("Brine", 44) })
+    expect counts(since) == [0, 3, 1]
+    expect last_mail(since, "pia").lines() == [
+      "The editor has changed the listing of “Low Tide”.",
+      "",
+      "Title: “Low Tide” to “Brine”",
+      "Length: 40 to 44 lines",
+      "",
+      "https://app.example/poems/{poem_id}",
+    ]
+  })
+}
+
+test "a poet who is an editor isn't mailed about their own change" with scenarios {
+  play(() => {
+    (Press { editor, pia, pia_id, poem_id, .. }, since) = (open_press(), checkpoint())
+    editor.send(Server.people.set_role(pia_id, :editor))
+    revise(pia, poem_id, poem => { poem.free_percent = 50 })
+    expect counts(since) == [0, 0, 0]
+    revise(editor, poem_id, poem => { poem.free_percent = 25 })
+    expect counts(since) == [0, 1, 0]
+  })
+}
+
+test "a notice that was queued before they had topics is about a request" {
+  notice =
+    json.decode_saved<Notice>(`{"recipient_id":"pia","request_id":"r1","subject":"S","text":"T"}`)
+  expect notice.topic is :request and notice.topic_id == "r1"
 }

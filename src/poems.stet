@@ -98,7 +98,10 @@ export mutation update(edit db: State, edit tx: Tx, id: Text, change: Edit<Detai
   check_titles(details)
   check_not_listed(db, id, details)
   before = notices.stages(db, tx, id)
-  _ = db.revise_poem(tx, id, details.to_poem())
+  if db.revise_poem(tx, id, details.to_poem()) is some(revision) {
+    notices.announce_revision(db, edit tx, id, revision)
+  }
+
   notices.announce(db, edit tx, before)
   details
 }

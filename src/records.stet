@@ -165,3 +165,6 @@ pub type CommentText = Text
   where not it.is_blank() and it.char_count() <= 2_000, "Write a comment of up to 2,000 characters."
 
 pub data Comment { author_id: Text, text: CommentText, at: Moment }
+
+// What a mail is about.
+pub type Topic = request | poem

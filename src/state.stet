@@ -12,7 +12,7 @@ import ../share/coverage { Coverage }
 import ../share/free_share { Length }
 import ../share/lines { Lines, Passage }
 import ./records {
-  Comment, Decider, fits_in_sentence, Grant, Poem, Request, Revision, Status, title_key, UserName,
+  Comment, Decider, fits_in_sentence, Grant, Poem, Request, Revision, Status, title_key, Topic, UserName,
 }
 import ./roles { Role }
 
