@@ -67,10 +67,11 @@ fn Viewer.may_see(self, request: Request, poem: Poem) -> Bool {
 // Whether mail about a request, or about a change to a poem, may go to this person.
 pub fn State.may_be_told(self, member: members.Member, topic: Topic, id: Str) -> Bool {
   spec viewer = Viewer { id: member.id, role: roles.with_rank(member.role) }
-  claim result == (not member.disabled and match topic {
-    :request => @shows(viewer, id)
-    :poem => @shows_revisions(viewer, id)
-  })
+  claim result
+    == (not member.disabled and match topic {
+      :request => @shows(viewer, id)
+      :poem => @shows_revisions(viewer, id)
+    })
 
   recipient = Viewer { id: member.id, role: roles.with_rank(member.role) }
   not member.disabled and match topic {
@@ -218,6 +219,9 @@ pub fn State.all_would_hold(self, viewer: Viewer, case: Case) -> Lines? {
   for_poem = @requests.all_with_key(it => it.poem, case.request.poem_id).values()
   granted_in(for_poem).union(case.request.lines)
 }
+
+// Returns none unless the request has been granted.
+pub fn State.wording_of(self, case: Case) -> Wording? { @letters.get(case.id) }
 
 // Returns who has to decide the request, or none if it's closed.
 pub fn Case.decider(self) -> Decider? {

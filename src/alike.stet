@@ -3,13 +3,14 @@
 part of state
 
 // The two agree on the rows that the viewer may see. They may have any other requests, with any
-// grants, refusals and notes, and any other comments and records of changes.
+// grants, letters, refusals and notes, and any other comments and records of changes.
 pub spec fn State.looks_like(self, other: State, viewer: Viewer) -> Bool {
   identical(@names, other.names)
     and identical(@poems, other.poems)
     and (every id: Text {
       if @shows(viewer, id) or other.shows(viewer, id) {
         identical(@requests.row(id), other.requests.row(id))
+          and identical(@letters.row(id), other.letters.row(id))
       }
     })
     and (every key: (Text, Int) {

@@ -134,6 +134,9 @@ pub data Decision { decider: Decider, by_id: Text, at: Moment, note: Note, free_
 
 pub data Grant { lines: Lines, decision: Decision }
 
+// The parts of a letter that an editor could otherwise change after it's granted.
+pub data Wording { title: Text, collection: Text, applicant: Text, poet: Text, decider: Text }
+
 pub fn Request.is_open(self) -> Bool { @status is :waiting | :referred }
 
 pub fn Request.grants(self, line: Int) -> Bool {

@@ -2,7 +2,7 @@
 import server/backend { User }
 import ../share/coverage { Coverage }
 import ../share/lines { Lines }
-import ./records { Decider, Decision, Purpose }
+import ./records { Decider, Decision, Purpose, Wording }
 import ./state { Case, reading_as, State, Viewer }
 
 pub type Stage = with_editor | with_poet | granted | granted_in_part | declined | withdrawn
@@ -80,16 +80,34 @@ fn answer(db: State, decision: Decision) -> Answer {
   Answer { decider, name: db.name_of(by_id), at, note, free_lines }
 }
 
+pub data ShownWording { title: Text, collection: Text, applicant: Text, poet: Text, decider: Text }
+
+fn ShownWording.new(wording: Wording) -> ShownWording {
+  Wording { title, collection, applicant, poet, decider } = wording
+  ShownWording { title, collection, applicant, poet, decider }
+}
+
+// A grant's wording, and what it would be if it were granted today.
+pub data Letter { wording: ShownWording, today: ShownWording }
+
+fn letter(db: State, case: Case) -> Letter? {
+  :granted(grant) = case.request.status else return none
+  Letter {
+    wording: ShownWording(db.wording_of(case) else panic("every grant has its wording")),
+    today: ShownWording(db.wording_today(case.request, case.poem, grant)),
+  }
+}
+
 // `others` are the same applicant's other requests for the poem, newest first. `all_would_hold` is
 // kept out of the Terms, since the applicant is sent those too.
 pub data Detail {
   summary: Summary,
   terms: Terms,
   all_would_hold: Int?,
-  collection: Text,
   details: Text,
   applicant_id: Text,
   answer: Answer?,
+  letter: Letter?,
   others: List<Summary>,
   may_refer: Bool,
   may_withdraw: Bool,
@@ -103,10 +121,10 @@ export query one(user: User, db: State, id: Text) -> Detail {
     summary: summary(db, viewer, case),
     terms: terms_of(case),
     all_would_hold: db.all_would_hold(viewer, case)?.size(),
-    collection: case.poem.collection,
     details: case.request.details,
     applicant_id: case.request.applicant_id,
     answer: case.request.decision().map(decision => answer(db, decision)),
+    letter: letter(db, case),
     others: others.map(other => summary(db, viewer, other)),
     may_refer: viewer.refer_refusal(case) is none,
     may_withdraw: viewer.withdraw_refusal(case) is none,

@@ -19,7 +19,7 @@ pub State is saved_state.Stored {
 
   fn rules(before: State, after: State, edit tx: Tx) {
     // A new table won't compile until it's listed here.
-    State { names, poems, requests, comments, revisions } = after
+    State { names, poems, requests, comments, revisions, letters } = after
     (actor, time) = (Actor { id: tx.user_id, rank: tx.role }, tx.now)
 
     only_own_name = names.all_changes(before.names, (id, _, _) => id == actor.id)
@@ -97,6 +97,20 @@ pub State is saved_state.Stored {
       requests.all_changes(before.requests, (_, _, now) => before.is_truly_recorded(now, time)),
     )
     proved require kept_records
+
+    kept_letters = tx.keeps_rule(
+      "a letter's wording never changes",
+      letters.all_old_rows(before.letters, _ => false),
+    )
+    proved require kept_letters
+
+    kept_wording = tx.keeps_rule(
+      "a grant gets a letter, in the title and names of that moment",
+      requests.all_changes(before.requests, (id, _, now) => {
+        now?.status is not some(:granted(_)) or letters.has(id)
+      }) and letters.all_changes(before.letters, (id, _, now) => after.is_worded_truly(id, now)),
+    )
+    proved require kept_wording
 
     // This looks at the State after the change, so it also holds if one change makes two grants.
     kept_share = tx.keeps_rule(
@@ -248,6 +262,18 @@ fn State.is_truly_recorded(self, saved: Request?, time: Moment) -> Bool {
   request = saved else return true
   decision = request.decision() else return true
   decision.at == time and decision.free_lines == @poems.get(request.poem_id)?.free_lines()
+}
+
+// It's written apart from `wording_today`.
+fn State.is_worded_truly(self, id: Str, saved: Wording?) -> Bool {
+  (some(wording), some(request)) = (saved, @requests.get(id)) else return false
+  :granted(grant) = request.status else return false
+  poem = @poems.get(request.poem_id) else return false
+  wording.title == poem.title
+    and wording.collection == poem.collection
+    and wording.applicant == @name_of(request.applicant_id)
+    and wording.poet == @name_of(poem.poet_id)
+    and wording.decider == @name_of(grant.decision.by_id)
 }
 
 // Whether an editor granted this request, and its applicant holds more than the free share.

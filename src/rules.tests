@@ -14,10 +14,8 @@ fn sample_state() -> State {
   sample.poems.insert("tide", Poem { ..low_tide(), free_percent: 10 })
   revise(edit sample, low_tide())
   sample.poems.insert("closed", Poem { ..low_tide(), title: "Slack Water", is_open: false })
-  sample.requests.insert("held", Request {
-    ..ask("ann", 1, 4),
-    status: granted(:editor, "ed", 1, 4),
-  })
+  sample.requests.insert("held", ask("ann", 1, 4))
+  force(edit sample, "held", granted(:editor, "ed", 1, 4))
 
   sample.requests.insert("small", ask("ann", 3, 10))
   sample.requests.insert("another", ask("ann", 11, 12))
@@ -57,6 +55,9 @@ fn comment_on(edit db: State, id: Str, position: Int, owner: Str) {
 
 fn force(edit db: State, id: Str, status: Status) {
   _ = db.requests.update(id, request => { request.status = status })
+  if status is :granted(grant) and db.requests.get(id) is some(request) {
+    db.letters.put(id, db.wording_today(request, low_tide(), grant))
+  }
 }
 
 // Changes Pia's poem as the editor's form does, with a record.
@@ -228,6 +229,40 @@ test "a decision records its time, and the share that applied" {
   answer = each(Status.granted(Grant { lines: span(4, 5), decision }), Status.declined(decision))
   broken = broken_by(user_id, db => force(edit db, id, answer))
   if decision == right { expect broken is none } else { expect broken == rule }
+}
+
+fn first_wording() -> Wording {
+  sample_state().letters.get("held") else panic("it's granted")
+}
+
+test "a letter's wording never changes" {
+  rule = "a letter's wording never changes"
+  expect broken_by(each("ed", "pia", "ann", ""), db => db.letters.remove("held")) == rule
+  expect broken_by("ed", db => {
+    db.names.put("pia", "Pia Lund")
+    db.letters.put("held", Wording { ..first_wording(), poet: "Pia Lund" })
+  }) == rule
+}
+
+test "a grant gets a letter, in the title and names of that moment" {
+  rule = "a grant gets a letter, in the title and names of that moment"
+  right = first_wording()
+  wrong: Wording? = each(
+    none,
+    Wording { ..right, title: "Ebb" },
+    Wording { ..right, collection: "Ebb" },
+    Wording { ..right, applicant: "Bo" },
+    Wording { ..right, poet: "Raj" },
+    Wording { ..right, decider: "Al" },
+  )
+
+  expect broken_by("ed", db => {
+    force(edit db, "small", granted(:editor, "ed", 3, 10))
+    db.letters.remove("small")
+    if wrong is some(wording) { db.letters.put("small", wording) }
+  }) == rule
+
+  expect broken_by("ed", db => db.letters.put("small", right)) == rule
 }
 
 test "two grants in one change can't slip past the free share" {

@@ -6,13 +6,15 @@ import calls
 import server/backend { User }
 import server/members
 import server/private_rows { Private }
+import server/rules { no_caller }
 import server/saved_state { Tx }
 import server/store
 import ../share/coverage { Coverage }
 import ../share/free_share { Length }
 import ../share/lines { Lines, Passage }
 import ./records {
-  Comment, Decider, fits_in_sentence, Grant, Poem, Request, Revision, Status, title_key, Topic, UserName,
+  Comment, Decider, fits_in_sentence, Grant, Poem, Request, Revision, Status, title_key, Topic,
+  UserName, Wording,
 }
 import ./roles { Role }
 
@@ -28,6 +30,9 @@ pub type State {
   comments: store.Table<(Text, Int), Private<Comment>> = store.Table(),
 
   revisions: store.Table<(Text, Int), Revision> = store.Table(),  // by poem and position
+
+  // By request. It's apart from the grant, so that an earlier one can have it and stay unchanged.
+  letters: store.Table<Text, Wording> = store.Table(),
 }
 
 data RequestIndexes {
@@ -102,6 +107,7 @@ pub fn State.add_comment(edit self, case: Case, take comment: Comment) {
 
 // Returns how many lines of the poem the applicant now holds.
 pub fn State.save_grant(edit self, case: Case, take grant: Grant) -> Int {
+  @letters.insert(case.id, @wording_today(case.request, case.poem, grant))
   @set_status(case, :granted(grant))
   held = @lines_held(case.request.applicant_id, case.request.poem_id)
 
@@ -109,6 +115,39 @@ pub fn State.save_grant(edit self, case: Case, take grant: Grant) -> Int {
   // counted in choosing who decides.
   proof lines.no_larger(held, case.coverage.combined())
   held.size()
+}
+
+pub fn State.wording_today(self, request: Request, poem: Poem, grant: Grant) -> Wording {
+  Wording {
+    title: poem.title,
+    collection: poem.collection,
+    applicant: @name_of(request.applicant_id),
+    poet: @name_of(poem.poet_id),
+    decider: @name_of(grant.decision.by_id),
+  }
+}
+
+// Grants from before letters kept their wording keep what they have now. main calls this before
+// anyone can change a name. If it's cut short, the next start does the rest.
+pub fn word_earlier_grants() {
+  // One change can only write so much.
+  for ids in database.state().unworded_grants().chunks(1_000) {
+    database.change(no_caller(), (db, _) => {
+      for id in ids { db.word_grant(id) }
+    })
+  }
+}
+
+fn State.unworded_grants(self) -> List<Text> {
+  @requests.all().keys().filter(id => {
+    not @letters.has(id) and @requests.get(id)?.status is some(:granted(_))
+  })
+}
+
+fn State.word_grant(edit self, id: Str) {
+  request = @requests.get(id) else panic("no request is removed")
+  :granted(grant) = request.status else panic("a grant is final")
+  @letters.insert(id, @wording_today(request, @poem(request.poem_id), grant))
 }
 
 // The lines of a poem that an applicant has been granted. They're gathered from the grants each

@@ -1,21 +1,21 @@
 // The answer to a request. A grant is a letter, which the applicant can print for their publisher.
 import icons { Icon }
 import locale
-import ../../src/requests { Answer, Detail }
+import ../../src/requests { Answer, Detail, ShownWording, Summary }
 
 pub view AnswerCard(detail: Detail, answer: Answer) {
-  if detail.summary.stage is :declined {
+  if detail.letter is some(letter) {
+    <Letter request={detail.summary} answer={answer} wording={letter.wording}/>
+    <NamesToday granted={letter.wording} today={letter.today}/>
+  } else {
     <section class="card stack">
       <h2>"Declined by {answer.name} on {locale.moment_date(answer.at, :long)}"</h2>
       <blockquote class="typed">{answer.note}</blockquote>
     </section>
-  } else {
-    <Letter detail={detail} answer={answer}/>
   }
 }
 
-view Letter(detail: Detail, answer: Answer) {
-  request = detail.summary
+view Letter(request: Summary, answer: Answer, wording: ShownWording) {
   left_out = request.asked.difference(request.granted)
 
   <article class="card stack letter">
@@ -26,35 +26,55 @@ view Letter(detail: Detail, answer: Answer) {
       </button>
     </div>
     <p class="terms">
-      "{request.applicant} may reprint " <b>{request.granted.phrase()}</b>
-      " of “{request.title}” by {request.poet}, in " <cite>{request.publication}</cite> "."
+      "{wording.applicant} may reprint " <b>{request.granted.phrase()}</b>
+      " of “{wording.title}” by {wording.poet}, in " <cite>{request.publication}</cite> "."
     </p>
     if not left_out.is_empty() {
       <p>"This permission doesn't cover {left_out.phrase()}."</p>
     }
     if not answer.note.is_blank() { <blockquote class="typed">{answer.note}</blockquote> }
     <dl class="facts">
-      <div><dt>"Credit line"</dt><dd>{credit_line(detail)}</dd></div>
+      <div><dt>"Credit line"</dt><dd>{credit_line(wording)}</dd></div>
       <div>
-        <dt>"Granted on {locale.moment_date(answer.at, :long)} by"</dt><dd>{signature(answer)}</dd>
+        <dt>"Granted on {locale.moment_date(answer.at, :long)} by"</dt>
+        <dd>{signature(wording.decider, answer)}</dd>
       </div>
       <div><dt>"Reference"</dt><dd class="reference">{reference_of(request.id)}</dd></div>
     </dl>
   </article>
 }
 
+// This is printed with the letter, so that a misspelling in it can be explained.
+view NamesToday(granted: ShownWording, today: ShownWording) {
+  changes = differences(granted, today)
+
+  if changes.is_empty() { return }
+
+  <p class="today">"Today, {changes.join(" and ")}."</p>
+}
+
+fn differences(granted: ShownWording, today: ShownWording) -> List<Text> {
+  var found = List<Text>()
+  if today.title != granted.title { found.push("the poem's title is “{today.title}”") }
+  if today.applicant != granted.applicant {
+    found.push("the applicant's name is {today.applicant}")
+  }
+
+  if today.poet != granted.poet { found.push("the poet's name is {today.poet}") }
+  found
+}
+
 // The end of an id is random, and is short enough to read over the phone.
 pub fn reference_of(id: Str) -> Text { id[max(0, id.size - 8)..].upper_ascii() }
 
-fn credit_line(detail: Detail) -> Text {
-  source = if detail.collection.is_blank() { "" } else { ", from {detail.collection}" }
-  "“{detail.summary.title}” by {detail.summary.poet}{source}. Reprinted by permission."
+fn credit_line(wording: ShownWording) -> Text {
+  source = if wording.collection.is_blank() { "" } else { ", from {wording.collection}" }
+  "“{wording.title}” by {wording.poet}{source}. Reprinted by permission."
 }
 
-fn signature(answer: Answer) -> Text {
+fn signature(name: Str, answer: Answer) -> Text {
   match answer.decider {
-    :poet => "{answer.name}, the poet"
-    :editor =>
-      "{answer.name}, within the free share of {answer.free_lines.with_noun("line", "lines")}"
+    :poet => "{name}, the poet"
+    :editor => "{name}, within the free share of {answer.free_lines.with_noun("line", "lines")}"
   }
 }

@@ -1,3 +1,4 @@
+import calls { Edit }
 import test_tabs { BrowserTab, css }
 import server/scenarios { TestClient, becomes_true, kill, start }
 import ../account { joined }
@@ -6,6 +7,7 @@ import ../deciding { grant_lines, seen_by }
 import ../main { play }
 import ../people { invited }
 import ../poems { revise }
+import ../requests
 import ./poem { drawn_at, style_of }
 
 // What's already granted, what's new, the two together, and the free share.
@@ -186,5 +188,45 @@ test "the poet and the editor are told what all applicants would hold, and warne
 
     expect total_shown(bo, bos).is_empty()
     grant_lines(editor, bos, "31-40")
+  })
+}
+
+fn rename(editor: TestClient, was: Str, now: Str) {
+  person =
+    editor.send(Server.people.list()).first_where(it => it.name == was) else panic("not listed")
+  _ = editor.send(Server.people.rename(person.id, Edit.of(Text(was), Text(now))))
+}
+
+test "a letter keeps its wording, and a line under it gives today's while that differs"
+    with scenarios, test_tabs {
+  play(() => {
+    Press { editor, ann, poem_id, .. } = open_press()
+    id = asked(ann, poem_id, "1-4")
+    revise(editor, poem_id, poem => { (poem.title, poem.collection) = ("Salt", "Shore") })
+    grant_lines(editor, id, "1-4")
+    tab = ann.open_tab("/requests/{id}")
+    expect tab.is_visible("ann may reprint lines 1–4 of “Salt” by pia, in Sea Poems.")
+    expect tab.is_visible("“Salt” by pia, from Shore. Reprinted by permission.")
+    letter = tab.texts(css(".letter"))
+
+    revise(editor, poem_id, poem => { (poem.title, poem.collection) = ("Brine", "Later Poems") })
+    rename(editor, "ann", "Anne")
+    rename(editor, "The editor", "Helen")
+    tab.reload()
+    expect tab.texts(css(".letter")) == letter
+    expect tab.texts(css(".today"))
+      == ["Today, the poem's title is “Brine” and the applicant's name is Anne."]
+    expect ann.send(Server.requests.list()).map(it => "{it.title}, {it.applicant}")
+      == ["Brine, Anne"]
+
+    revise(editor, poem_id, poem => { poem.title = "Salt" })
+    rename(editor, "Anne", "ann")
+    tab.reload()
+    expect tab.texts(css(".letter")) == letter and tab.count(css(".today")) == 0
+
+    rename(editor, "pia", "Pia Lund")
+    tab.reload()
+    expect tab.texts(css(".letter")) == letter
+    expect tab.texts(css(".today")) == ["Today, the poet's name is Pia Lund."]
   })
 }

@@ -1,0 +1,2 @@
+
+3943349802 11698 22 2 4929
