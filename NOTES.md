@@ -52,7 +52,7 @@ Each says what the desk does today.
 - A waiting request's screen tells the poet and the editors how many lines all applicants would hold together if it were granted in full, and warns them if that's the whole poem. It counts every grant, even a disabled applicant's, and no other waiting request. It doesn't change who decides.
 - A closed request still says which lines it asked for, even if the poem no longer has them.
 - If the title, or the applicant's or the poet's name, differs today from a letter's, a line under the letter gives today's, and is printed with it. Lists and refusals show today's names.
-- A grant from before letters kept their wording keeps what it had when this version first started.
+- A grant from before letters kept their wording keeps what it had when this version first started. If that has a character that rule 15 now refuses, the letter shows a space in its place.
 - While an applicant is disabled, their waiting requests are left off everyone's first screen. They stay in the other lists, can still be decided, and still hold a poem's length up.
 - Who decides a waiting request is worked out afresh, so granting one can send the same applicant's other requests to the poet.
 - Whoever decides can grant just some of the lines. The editor can't trim a larger request to fit the share, since that one is the poet's.

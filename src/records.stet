@@ -17,6 +17,16 @@ pub fn check_fits_in_sentence(text: Str, field: Str? = none) {
   }
 }
 
+// An earlier grant's letter may keep a name from before that check, which nobody can now retype.
+pub fn fitted_to_sentence(text: Str) -> Text {
+  var fitted = ""
+  for character in text.chars {
+    fitted.push_char(if upsets_sentence(character) { ' ' } else { character })
+  }
+
+  fitted
+}
+
 fn is_ink(character: Char) -> Bool {
   not character.is_space() and not unicode.is_default_ignorable(character)
 }

@@ -58,7 +58,7 @@ test "a name fits in a sentence whatever its script, with the marks that its scr
     "…",
   )
 
-  expect fits_in_sentence(name)
+  expect fits_in_sentence(name) and fitted_to_sentence(name) == name
 }
 
 test "nothing fits in a sentence that could break it or turn it round, or that shows nothing" {
@@ -68,5 +68,6 @@ test "nothing fits in a sentence that could break it or turn it round, or that s
   )
 
   expect not fits_in_sentence(each("{hidden}Di", "D{hidden}i", "Di{hidden}"))
+  expect fitted_to_sentence("Di{hidden}Lund") == "Di Lund"
   expect not fits_in_sentence(each("", " \t", "\u{ad}", "\u{3164}\u{a0}", "\u{200e}\u{200b}"))
 }

@@ -2,7 +2,7 @@
 import server/backend { User }
 import ../share/coverage { Coverage }
 import ../share/lines { Lines }
-import ./records { Decider, Decision, Purpose, Wording }
+import ./records { Decider, Decision, fitted_to_sentence, Purpose, Wording }
 import ./state { Case, reading_as, State, Viewer }
 
 pub type Stage = with_editor | with_poet | granted | granted_in_part | declined | withdrawn
@@ -83,8 +83,13 @@ fn answer(db: State, decision: Decision) -> Answer {
 pub data ShownWording { title: Text, collection: Text, applicant: Text, poet: Text, decider: Text }
 
 fn ShownWording.new(wording: Wording) -> ShownWording {
-  Wording { title, collection, applicant, poet, decider } = wording
-  ShownWording { title, collection, applicant, poet, decider }
+  ShownWording {
+    title: fitted_to_sentence(wording.title),
+    collection: fitted_to_sentence(wording.collection),
+    applicant: fitted_to_sentence(wording.applicant),
+    poet: fitted_to_sentence(wording.poet),
+    decider: fitted_to_sentence(wording.decider),
+  }
 }
 
 // A grant's wording, and what it would be if it were granted today.
