@@ -2,6 +2,7 @@
 // that its caller may not see. Each function makes the same query of two States that differ only in
 // those. Nothing calls this code, so add a function here for each new query that reads them.
 import server/backend { User }
+import server/members { Members }
 import ./comments
 import ./desk
 import ./holdings
@@ -40,12 +41,13 @@ pub fn comments_are_private(a: State, b: State, user: User, id: Text) -> ProofOn
   proof_only(identical(in_a, in_b))
 }
 
-pub fn desk_is_private(a: State, b: State, user: User) -> ProofOnly<Bool> fails nothing {
+pub fn desk_is_private(a: State, b: State, user: User, accounts: Members) -> ProofOnly<Bool>
+    fails nothing {
   proved require a.looks_like(b, reading_as(user))
   claim result
 
   compare_cases(a, b, reading_as(user), none)
-  (in_a, in_b) = (outcome(() => desk.overview(user, a)), outcome(() => desk.overview(user, b)))
+  (in_a, in_b) = (desk.desk_of(user, a, accounts), desk.desk_of(user, b, accounts))
   proof_only(identical(in_a, in_b))
 }
 

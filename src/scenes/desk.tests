@@ -4,8 +4,10 @@ import ../account { joined }
 import ../asking { asked, open_press, Press }
 import ../comments
 import ../deciding { grant_lines }
+import ../desk
 import ../main { play }
 import ../people { invited }
+import ../requests
 
 fn books_in(tab: BrowserTab, pile: Str) -> List<Text> { tab.texts(css("#{pile} cite")) }
 
@@ -66,5 +68,31 @@ test "the desk lists the six requests that were closed last" with scenarios, tes
     ann.send(Server.asking.withdraw(ids[2]))
     shown = ann.open_tab("/").texts(css(".requests small"))
     expect shown == [3, 5, 6, 2, 1, 7].map(line => "Line {line} · Mar 1, 2027")
+  })
+}
+
+test "a disabled applicant's waiting requests leave the desks, and come back with the account"
+    with scenarios, test_tabs {
+  play(() => {
+    (Press { editor, pia, ann, poem_id, .. }, (bo, bo_id)) = (open_press(), invited("bo"))
+    small = List.filled_by(50, number => asked(bo, poem_id, "1-2", "Small {number}"))
+    for number in 0..50 { _ = asked(bo, poem_id, "1-20", "Large {number}") }
+    _ = asked(ann, poem_id, "1-4", "Ann's")
+
+    editor.send(Server.people.set_disabled(bo_id, true))
+    (editors, poets) = (editor.open_tab("/"), pia.open_tab("/"))
+    expect books_in(editors, "to-decide") == ["Ann's"]
+      and books_in(editors, "with-others").is_empty()
+    expect books_in(poets, "to-decide").is_empty() and books_in(poets, "with-others") == ["Ann's"]
+    expect editor.send(Server.requests.list()).size == 101
+    expect pia.send(Server.requests.list(poem_id)).size == 101
+
+    editor.send(Server.people.set_disabled(bo_id, false))
+    expect becomes_true(15s, () => editors.is_visible("51 requests are waiting for you."))
+    expect becomes_true(15s, () => poets.is_visible("50 requests are waiting for you."))
+
+    editor.send(Server.people.set_disabled(bo_id, true))
+    grant_lines(editor, small[0], "1-2")
+    expect editor.send(Server.desk.overview()).lately_closed.map(it => it.id) == [small[0]]
   })
 }

@@ -37,6 +37,7 @@ type Change =
   | set_length(poem: Which, length: Length)
   | set_open(poem: Which, is_open: Bool)
   | set_role(who: Person, role: Role)
+  | set_disabled(who: Person, is_disabled: Bool)
 
 // Someone asks, the editor may change something, and then one of the requests is taken up.
 data Turn { who: Person, poem: Which, span: Span, change: Change?, which: u8, move: Move }
@@ -68,7 +69,12 @@ data Request {
   comments: Int = 0,
 }
 
-data Model { poems: List<Poem>, roles: List<Role>, requests: List<Request> = [] }
+data Model {
+  poems: List<Poem>,
+  roles: List<Role>,
+  disabled: Set<Person> = Set(),
+  requests: List<Request> = [],
+}
 
 fn Poem.set_share(edit self, percent: Int) {
   if percent != @percent { @changes.push("Free share: {@percent}% to {percent}%") }
@@ -81,6 +87,9 @@ fn Poem.set_length(edit self, length: Int) {
 }
 
 fn Request.is_open(self) -> Bool { @answer is none and not @is_withdrawn }
+
+// Those who can sign in.
+fn Model.present(self) -> List<Person> { Person.all.filter(who => not @disabled.has(who)) }
 
 fn Model.is_editor(self, who: Person) -> Bool { @roles[Int(who)] is :editor }
 
@@ -154,6 +163,7 @@ fn Run.new() -> Run {
 fn Run.client(self, who: Person) -> TestClient { @clients[Int(who)] }
 
 fn Run.ask(edit self, who: Person, which: Which, numbers: List<Int>, publication: Str) {
+  if @model.disabled.has(who) { return }
   poem = copy @model.poems[which]
   if @model.is_editor(who) or poem.poet == who or not poem.is_open {
     expect asked(@client(who), poem.id, typed(numbers), publication) fails e
@@ -186,7 +196,16 @@ fn Run.change(edit self, change: Change) {
       revise(editor, @model.poems[which].id, poem => { poem.is_open = is_open })
       @model.poems[which].is_open = is_open
     }
-    :set_role(:editor, _) => {}
+    :set_role(:editor, _) | :set_disabled(:editor, _) => {}
+    :set_disabled(who, is_disabled) => {
+      editor.send(Server.people.set_disabled(@user_ids[Int(who)], is_disabled))
+      if is_disabled {
+        _ = @model.disabled.add(who)
+      } else {
+        _ = @model.disabled.swap_remove(who)
+        @clients[Int(who)] = signed_in(who.name)
+      }
+    }
     :set_role(who, role) => {
       editor.send(Server.people.set_role(@user_ids[Int(who)], role))
       @model.roles[Int(who)] = role
@@ -197,7 +216,7 @@ fn Run.change(edit self, change: Change) {
 // Everyone who may not make the move tries it, and then the first who may does.
 fn Run.take_up(edit self, position: Int, move: Move) {
   request = copy @model.requests[position]
-  for who in Person.all {
+  for who in @model.present() {
     if @model.allows(who, move, request) { continue }
 
     // Passing a request on is refused to all but editors, before it's looked for.
@@ -206,7 +225,7 @@ fn Run.take_up(edit self, position: Int, move: Move) {
       and e.kind == if is_hidden { :not_found } else { :forbidden }
   }
 
-  who = Person.all.first_where(it => @model.allows(it, move, request)) else return
+  who = @model.present().first_where(it => @model.allows(it, move, request)) else return
   if granted_by(move, request).any(line => not request.asked.has(line)) {
     expect @send(who, move, request) fails e and e.field == "granted"
     return
@@ -271,13 +290,21 @@ fn Run.compare_requests(self, who: Person) {
   }
 }
 
+fn Run.compare_desk(self, who: Person) {
+  shown = @client(who).send(Server.desk.overview())
+  waiting = @model.requests.filter(request => {
+    @model.sees(who, request) and request.is_open() and not @model.disabled.has(request.who)
+  })
+
+  expect shown.to_decide.map(it => it.id)
+    == waiting.filter(it => @model.allows(who, :decline, it)).map(it => it.id)
+  expect shown.with_others.map(it => it.id)
+    == waiting.filter(it => not @model.allows(who, :decline, it)).map(it => it.id)
+}
+
 fn Run.compare_the_rest(self, who: Person) {
   client = @client(who)
   visible = @model.requests.filter(request => @model.sees(who, request))
-  to_decide = visible.filter(request => @model.allows(who, :decline, request))
-  expect client.send(Server.desk.overview()).to_decide.map(it => it.id)
-    == to_decide.map(it => it.id)
-
   grants = visible.filter(request => not request.granted.is_empty())
   held = Set.of(grants.map(it => (@model.poems[it.poem].id, Text(it.who.name), @model.held(it))))
   shown = client.send(Server.holdings.list(none))
@@ -319,9 +346,12 @@ test "any run of requests, answers and changes goes as the model says" (turns: [
         run.take_up(count - 1 - Int(turn.which) % min(count, 4), turn.move)
       }
 
-      for who in Person.all { run.compare_requests(who) }
+      for who in run.model.present() {
+        run.compare_requests(who)
+        run.compare_desk(who)
+      }
     }
 
-    for who in Person.all { run.compare_the_rest(who) }
+    for who in run.model.present() { run.compare_the_rest(who) }
   })
 }
