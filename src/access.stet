@@ -263,9 +263,20 @@ pub fn Viewer.decide_refusal(self, case: Case) -> Text? {
   "With any earlier grants this comes to {total}, which is over the free share, so it's for the poet to decide."
 }
 
-pub fn Viewer.refer_refusal(self, case: Case) -> Text? {
+pub fn Viewer.refer_refusal(self, case: Case, accounts: Members) -> Text? {
   if case.decider() is some(:poet) { return "This request is already with the poet." }
-  @decide_refusal(case)
+  if @decide_refusal(case) is some(reason) { return reason }
+  if poet_absence(case.poem, accounts) is none { return none }
+  "This poem's poet is disabled or is no longer a poet, so it can't be passed to them."
+}
+
+// Why a poet isn't expected to answer.
+pub type Stall = poet_disabled | no_longer_a_poet
+
+fn poet_absence(poem: Poem, accounts: Members) -> Stall? {
+  poet = accounts.get(poem.poet_id) else panic("nobody who has poems is removed")
+  if poet.disabled { return :poet_disabled }
+  if roles.with_rank(poet.role) is :applicant { :no_longer_a_poet } else { none }
 }
 
 pub fn Viewer.withdraw_refusal(self, case: Case) -> Text? {

@@ -49,7 +49,7 @@ export mutation refer(edit db: State, edit tx: Tx, seen: Seen<Terms>) {
   editor = acting_as(tx)
   editor.check_is_editor()
   case = db.case(editor, seen.value.id)
-  if editor.refer_refusal(case) is some(reason) { fail calls.forbidden(reason) }
+  if editor.refer_refusal(case, tx.members) is some(reason) { fail calls.forbidden(reason) }
   seen.check_unchanged(terms_of(case))
   before = notices.stages(db, tx, case.request.poem_id)
   db.set_status(case, :referred)

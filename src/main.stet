@@ -30,9 +30,10 @@ import ./state { database }
 claim never uses private_rows.read_as except [state.State.comments_on]
 
 // These are the ways to read the requests, so a new query that does won't compile until it's
-// listed. Give it a function in privacy.stet first, as those on the first line have.
+// listed. Give it a function in privacy.stet first, as those on the first two lines have.
 claim never uses state.State.find_visible except [
-  comments.on_request, desk.overview, holdings.list, requests.list, requests.one,
+  comments.on_request, desk.overview, holdings.list,
+  requests.editor_options, requests.list, requests.one,
   asking.ask, asking.withdraw, comments.add, deciding.decline, deciding.grant, deciding.refer,
   notices.send_all, poems.update,
 ]

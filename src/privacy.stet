@@ -78,6 +78,24 @@ pub fn request_is_private(a: State, b: State, user: User, id: Text) -> ProofOnly
   proof_only(identical(in_a, in_b))
 }
 
+pub fn options_are_private(
+  a: State,
+  b: State,
+  user: User,
+  accounts: Members,
+  id: Text,
+) -> ProofOnly<Bool> fails nothing {
+  proved require a.looks_like(b, reading_as(user))
+  claim result
+
+  compare_case(a, b, reading_as(user), id)
+  (in_a, in_b) = (
+    outcome(() => requests.options_of(user, a, accounts, id)),
+    outcome(() => requests.options_of(user, b, accounts, id)),
+  )
+  proof_only(identical(in_a, in_b))
+}
+
 pub fn catalog_is_private(a: State, b: State, user: User, id: Text) -> ProofOnly<Bool>
     fails nothing {
   proved require a.looks_like(b, reading_as(user))

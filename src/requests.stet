@@ -1,9 +1,10 @@
 // Requests as the page shows them.
 import server/backend { User }
+import server/members { Members }
 import ../share/coverage { Coverage }
 import ../share/lines { Lines }
 import ./records { Decider, Decision, fitted_to_sentence, Purpose, Wording }
-import ./state { Case, reading_as, State, Viewer }
+import ./state { Case, database, reading_as, State, Viewer }
 
 pub type Stage = with_editor | with_poet | granted | granted_in_part | declined | withdrawn
 
@@ -114,7 +115,6 @@ pub data Detail {
   answer: Answer?,
   letter: Letter?,
   others: List<Summary>,
-  may_refer: Bool,
   may_withdraw: Bool,
 }
 
@@ -131,7 +131,6 @@ export query one(user: User, db: State, id: Text) -> Detail {
     answer: case.request.decision().map(decision => answer(db, decision)),
     letter: letter(db, case),
     others: others.map(other => summary(db, viewer, other)),
-    may_refer: viewer.refer_refusal(case) is none,
     may_withdraw: viewer.withdraw_refusal(case) is none,
   }
 }
@@ -146,4 +145,24 @@ fn others_like(case: Case, cases: [Case]) -> List<Case> {
   cases
     .filter(other => other.id != case.id and other.request.applicant_id == applicant_id)
     .reversed()
+}
+
+// What an editor may do with a request that depends on its poet's account. The page has to ask for
+// that every few seconds, so it's kept apart from the Detail, which can be large.
+pub data EditorOptions { may_refer: Bool }
+
+// A query that takes `db` can't read the accounts, so privacy.stet's proof is of `options_of`.
+export query editor_options(user: User, id: Text) -> EditorOptions {
+  claim before options_of(caller, _, _, _) { identical(caller, user) }
+  claim if succeeds {
+    any options_of(_, _, _, _) returned options { identical(options, result) }
+  }
+
+  options_of(user, database.state(), database.members(), id)
+}
+
+pub fn options_of(user: User, db: State, accounts: Members, id: Str) -> EditorOptions {
+  viewer = reading_as(user)
+  case = db.case(viewer, id)
+  EditorOptions { may_refer: viewer.refer_refusal(case, accounts) is none }
 }

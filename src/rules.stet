@@ -91,6 +91,16 @@ pub State is saved_state.Stored {
     )
     proved require kept_deciders
 
+    kept_referrals = tx.keeps_rule(
+      "a request isn't passed to a poet who has left",
+      requests.all_changes(before.requests, (_, _, now) => {
+        not (now is some(request)
+          and request.status is :referred
+          and before.has_lost_poet(request, tx.members))
+      }),
+    )
+    proved require kept_referrals
+
     // The letter prints both of these.
     kept_records = tx.keeps_rule(
       "a decision records its time, and the share that applied",
@@ -255,6 +265,12 @@ fn State.is_move_allowed(self, request: Request, to: Status, actor: Actor) -> Bo
       is_decider and decision.by_id == actor.id and not is_applicant
     }
   }
+}
+
+fn State.has_lost_poet(self, request: Request, accounts: Members) -> Bool {
+  @poems.get(request.poem_id) is some(poem)
+    and accounts.get(poem.poet_id) is some(poet)
+    and (poet.disabled or poet.role < Role.poet.rank())
 }
 
 // This is true of a request that hasn't been decided.

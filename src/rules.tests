@@ -215,6 +215,32 @@ test "an editor can't trim a large request, take one back from the poet or sign 
     == wrong_person
 }
 
+type Standing = present | disabled | demoted
+
+// Returns the rule that stops the editor from giving a request this status, if any does.
+fn broken_with_poet(standing: Standing, now: Moment, id: Str, status: Status) -> Text? {
+  var tx = saved_state.fake_tx("ed", now, Role.editor.rank())
+  poet_id = members.add_account(edit tx, "pia@example.com", members.no_password(), database).id
+  role = if standing is :demoted { Role.applicant } else { Role.poet }
+  members.set_role(edit tx, poet_id, role.rank(), members.allowed_by_app(), database)
+  if standing is :disabled {
+    members.disable(edit tx, poet_id, members.allowed_by_app(), database)
+  }
+
+  var before = sample_state()
+  before.poems.put("tide", Poem { ..low_tide(), poet_id })
+  var after = copy before
+  force(edit after, id, status)
+  saved_state.run_rules(before, after, edit tx)
+  tx.broken_rule.map(rule => "{rule.text()}")
+}
+
+test "a request isn't passed to a poet who has left" {
+  expect broken_with_poet(:present, Moment.epoch(), "small", :referred) is none
+  expect broken_with_poet(each(:disabled, :demoted), Moment.epoch(), "small", :referred)
+    == "a request isn't passed to a poet who has left"
+}
+
 test "a decision records its time, and the share that applied" {
   rule = "a decision records its time, and the share that applied"
   (id, decider, user_id) = each(("small", Decider.editor, "ed"), ("large", Decider.poet, "pia"))

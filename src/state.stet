@@ -4,7 +4,7 @@ part access, alike, rules
 
 import calls
 import server/backend { User }
-import server/members
+import server/members { Members }
 import server/private_rows { Private }
 import server/rules { no_caller }
 import server/saved_state { Tx }

@@ -6,7 +6,7 @@ import widgets/toasts
 import ../../share/lines { Lines }
 import ../../src/deciding
 import ../../src/records { Note }
-import ../../src/requests { Detail }
+import ../../src/requests { Detail, EditorOptions }
 import ./line_picker { chosen_lines, LinePicker }
 
 table Choice | label: Str {
@@ -15,7 +15,7 @@ table Choice | label: Str {
 }
 
 // If the tally changes while this is shown, the next press is stopped, so that they look again.
-pub view DecisionForm(detail: Detail) {
+pub view DecisionForm(detail: Detail, options: EditorOptions) {
   live request = detail.summary
   live decision = calls.deciding_on(detail.terms)
   var choice = Choice.grant
@@ -46,7 +46,7 @@ pub view DecisionForm(detail: Detail) {
   <section class="card stack comes-last">
     <div class="row">
       <h2>"Your decision"</h2>
-      if detail.may_refer {
+      if options.may_refer {
         <button class="end" on.click={refer()}>"Pass to the poet"</button>
       }
     </div>

@@ -17,6 +17,7 @@ import ./tally { Tally }
 
 view RequestScreen(id: Text) at "/requests/{id}" in Shell {
   live detail = await Server.requests.one(id)
+  live options = await Server.requests.editor_options(id)
   live conversation = await Server.comments.on_request(id)
   live request = @detail.summary
 
@@ -33,7 +34,7 @@ view RequestScreen(id: Text) at "/requests/{id}" in Shell {
       if @detail.answer is some(answer) { <AnswerCard detail={@detail} answer={answer}/> }
       if is_waiting(@request.stage) {
         <OpenRequest request={@request} all_would_hold={@detail.all_would_hold}/>
-        if @request.may_decide { <DecisionForm detail={@detail}/> }
+        if @request.may_decide { <DecisionForm detail={@detail} options={@options}/> }
       } else {
         <HeldNow request={@request}/>
       }

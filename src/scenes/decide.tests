@@ -2,8 +2,9 @@ import test_tabs { css }
 import server/scenarios { becomes_true, wait }
 import ../asking { asked, open_press, Press, stage }
 import ../comments
-import ../deciding { grant_lines }
+import ../deciding { grant_lines, seen_by }
 import ../main { play }
+import ../people
 import ../poems { revise }
 import ../requests
 import ./request { sum_on }
@@ -191,5 +192,23 @@ test "a request with as many passages as can be typed is granted as it stands"
     tab.click("Grant 400 lines")
     tab.click("Grant permission")
     expect stage(ann, id) is :granted
+  })
+}
+
+test "the editor can't pass a request to a poet who has left, and can still grant it"
+    with scenarios, test_tabs {
+  play(() => {
+    Press { editor, pia_id, ann, poem_id, .. } = open_press()
+    id = asked(ann, poem_id, "1-4")
+    tab = editor.open_tab("/requests/{id}")
+    expect tab.is_visible("Pass to the poet")
+
+    editor.send(
+      each(Server.people.set_disabled(pia_id, true), Server.people.set_role(pia_id, :applicant))
+    )
+    expect becomes_true(15s, () => not tab.is_visible("Pass to the poet"))
+    expect editor.send(Server.deciding.refer(seen_by(editor, id))) fails e
+      and e.message.contains("can't be passed to them")
+    grant_lines(editor, id, "1-4")
   })
 }

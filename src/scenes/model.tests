@@ -97,6 +97,11 @@ fn Model.is_poet(self, who: Person, request: Request) -> Bool {
   @poems[request.poem].poet == who and @roles[Int(who)] is not :applicant
 }
 
+fn Model.has_poet_left(self, request: Request) -> Bool {
+  poet = @poems[request.poem].poet
+  @disabled.has(poet) or @roles[Int(poet)] is :applicant
+}
+
 fn Model.sees(self, who: Person, request: Request) -> Bool {
   who == request.who or @is_editor(who) or @is_poet(who, request)
 }
@@ -132,6 +137,7 @@ fn Model.allows(self, who: Person, move: Move, request: Request) -> Bool {
   match (move, @stage(request)) {
     (:withdraw, _) => false
     (:comment, _) => @sees(who, request)
+    (:refer, :with_editor) => @is_editor(who) and not @has_poet_left(request)
     (_, :with_editor) => @is_editor(who)
     (:refer, _) => false
     (_, :with_poet) => @is_poet(who, request)
