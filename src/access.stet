@@ -239,7 +239,7 @@ pub fn Case.decider(self) -> Decider? {
 
 // ## Acting on a request
 
-// Returns why they may not grant or decline this request, or none if they may. The page asks this
+// Returns why this request isn't theirs to grant or decline, or none if it is. The page asks this
 // too, so it offers only what the server would allow.
 pub fn Viewer.decide_refusal(self, case: Case) -> Text? {
   // Whoever's turn it is can always decide, so no request is stuck by a slip here.
@@ -271,7 +271,18 @@ pub fn Viewer.refer_refusal(self, case: Case, accounts: Members) -> Text? {
 }
 
 // Why a poet isn't expected to answer.
-pub type Stall = poet_disabled | no_longer_a_poet
+pub type Stall = poet_disabled | no_longer_a_poet | sixty_days
+
+const sixty_days = 24h * 60
+
+// Returns why they may decline this request in its poet's place, or none if they may not. An editor
+// who is its poet decides it as the poet.
+pub fn Viewer.reason_to_step_in(self, case: Case, accounts: Members, now: Moment) -> Stall? {
+  if not @is_editor() or @is_poet_of(case.poem) or @has_made(case.request) { return none }
+  if case.decider() is not some(:poet) { return none }
+  if poet_absence(case.poem, accounts) is some(absence) { return absence }
+  if now - case.request.asked_at >= sixty_days { :sixty_days } else { none }
+}
 
 fn poet_absence(poem: Poem, accounts: Members) -> Stall? {
   poet = accounts.get(poem.poet_id) else panic("nobody who has poems is removed")

@@ -4,7 +4,7 @@ import calls { Seen }
 import server/backend { Tx }
 import ../share/lines
 import ./notices
-import ./records { Decision, Grant, Note }
+import ./records { Decider, Decision, Grant, Note }
 import ./requests { Terms, terms_of }
 import ./state { acting_as, Case, State }
 
@@ -17,7 +17,7 @@ export mutation grant(
   granted: Text,
   note: Note,
 ) -> Int {
-  case = case_to_decide(db, tx, seen)
+  (case, decider) = case_to_decide(db, tx, seen)
   chosen = lines.read(granted, case.poem.length) catch e {
     fail calls.invalid(e.message, field: "granted")
   }
@@ -28,19 +28,19 @@ export mutation grant(
   }
 
   before = notices.stages(db, tx, case.request.poem_id)
-  held = db.save_grant(case, Grant { lines: chosen, decision: decision(tx, case, note) })
+  held = db.save_grant(case, Grant { lines: chosen, decision: decision(tx, case, decider, note) })
   notices.announce(db, edit tx, before)
   held
 }
 
 export mutation decline(edit db: State, edit tx: Tx, seen: Seen<Terms>, note: Note) {
-  case = case_to_decide(db, tx, seen)
+  (case, decider) = case_to_decline(db, tx, seen)
   if note.is_blank() {
     fail calls.invalid("Give the applicant a word of explanation.", field: "note")
   }
 
   before = notices.stages(db, tx, case.request.poem_id)
-  db.set_status(case, :declined(decision(tx, case, note)))
+  db.set_status(case, :declined(decision(tx, case, decider, note)))
   notices.announce(db, edit tx, before)
 }
 
@@ -56,20 +56,28 @@ export mutation refer(edit db: State, edit tx: Tx, seen: Seen<Terms>) {
   notices.announce(db, edit tx, before)
 }
 
-fn case_to_decide(db: State, tx: Tx, seen: Seen<Terms>) -> Case {
-  decider = acting_as(tx)
-  case = db.case(decider, seen.value.id)
-  if decider.decide_refusal(case) is some(reason) { fail calls.forbidden(reason) }
+// Returns the request, and whether they decide it as an editor or as its poet.
+fn case_to_decide(db: State, tx: Tx, seen: Seen<Terms>) -> (Case, Decider) {
+  viewer = acting_as(tx)
+  case = db.case(viewer, seen.value.id)
+  if viewer.decide_refusal(case) is some(reason) { fail calls.forbidden(reason) }
   seen.check_unchanged(terms_of(case))
-  case
+  decider = case.decider() else panic("only an open request is decided")
+  (case, decider)
 }
 
-fn decision(tx: Tx, case: Case, note: Note) -> Decision {
-  Decision {
-    decider: case.decider() else panic("only an open request is decided"),
-    by_id: tx.user_id,
-    at: tx.now,
-    note,
-    free_lines: case.coverage.free_lines,
+// An editor can also decline a request that its poet isn't answering.
+fn case_to_decline(db: State, tx: Tx, seen: Seen<Terms>) -> (Case, Decider) {
+  viewer = acting_as(tx)
+  case = db.case(viewer, seen.value.id)
+  if viewer.reason_to_step_in(case, tx.members, tx.now) is none {
+    return case_to_decide(db, tx, seen)
   }
+
+  seen.check_unchanged(terms_of(case))
+  (case, :editor)
+}
+
+fn decision(tx: Tx, case: Case, decider: Decider, note: Note) -> Decision {
+  Decision { decider, by_id: tx.user_id, at: tx.now, note, free_lines: case.coverage.free_lines }
 }

@@ -1,7 +1,8 @@
 import tasks
-import server/scenarios { TestClient, kill, start }
+import server/scenarios { TestClient, kill, start, wait }
 import ./asking { asked, open_press, Press, stage }
-import ./account { joined }
+import ./account { joined, signed_in }
+import ./desk
 import ./main { play }
 import ./people { invited }
 import ./poems { listed }
@@ -187,5 +188,76 @@ test "a grant is saved once, even if the server crashes or its disk fails" with 
     _ = simulate(() => same_call.post_call(granting))
     expect same_call.send(granting) == 6
     expect held(ann, id) == "1–6" and stage(ann, asked(ann, poem_id, "7-11")) is :with_poet
+  })
+}
+
+fn to_decide(who: TestClient) -> List<Text> {
+  who.send(Server.desk.overview()).to_decide.map(request => request.id)
+}
+
+test "after 60 days the editor can decline for the poet, unless the poet answers first"
+    with scenarios {
+  play(() => {
+    Press { ann, poem_id, .. } = open_press()
+    id = asked(ann, poem_id, "1-20")
+    wait(24h * 59)
+    (editor, pia) = (signed_in("editor"), signed_in("pia"))
+    seen = seen_by(editor, id)
+    for time_left in [24h - 1m, 1m] {
+      expect to_decide(editor).is_empty()
+      expect editor.send(Server.deciding.decline(seen, "No.")) fails e and e.kind is :forbidden
+      wait(time_left)
+    }
+
+    expect to_decide(editor) == [id] and to_decide(pia) == [id]
+    expect grant_lines(editor, id, "1") fails e and e.kind is :forbidden
+    if each(true, false) {
+      grant_lines(pia, id, "1-20")
+      expect editor.send(Server.deciding.decline(seen, "No.")) fails e
+        and e.message.contains("a grant is final")
+      expect held(editor, id) == "1–20"
+    } else {
+      editor.send(Server.deciding.decline(seen, "No."))
+      expect pia.send(Server.deciding.grant(seen, "1-20", "")) fails e
+        and e.message.contains("already been declined")
+      expect pia.send(Server.requests.one(id)).answer?.decider == :editor
+    }
+  })
+}
+
+test "a request that the poet grants as the editor declines it ends one way" with scenarios {
+  play(() => {
+    Press { ann, poem_id, .. } = open_press()
+    id = asked(ann, poem_id, "1-20")
+    wait(24h * 60)
+    (editor, pia) = (signed_in("editor"), signed_in("pia"))
+    seen = seen_by(editor, id)
+    simulate(only: [], () => {
+      replies = tasks.map_index(2, i => {
+        if i == 0 {
+          pia.post_call(Server.deciding.grant(seen, "1-20", ""))
+        } else {
+          editor.post_call(Server.deciding.decline(seen, "No."))
+        }
+      })
+
+      statuses = replies.map(reply => reply.status())
+      expect statuses == if stage(pia, id) is :granted { [200, 403] } else { [403, 200] }
+    })
+  })
+}
+
+test "after 60 days an editor still can't decline their own request, and a poet answers as the poet"
+    with scenarios {
+  play(() => {
+    (Press { editor, pia_id, poem_id, .. }, (al, al_id)) = (open_press(), invited("al"))
+    id = asked(al, poem_id, "1-20")
+    for promoted in [al_id, pia_id] { editor.send(Server.people.set_role(promoted, :editor)) }
+    declining = Server.deciding.decline(seen_by(editor, id), "No.")
+    wait(24h * 60)
+    expect signed_in("al").send(declining) fails e
+      and e.message == "You can't decide your own request."
+    signed_in("pia").send(declining)
+    expect signed_in("al").send(Server.requests.one(id)).answer?.decider == :poet
   })
 }

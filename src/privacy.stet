@@ -41,13 +41,18 @@ pub fn comments_are_private(a: State, b: State, user: User, id: Text) -> ProofOn
   proof_only(identical(in_a, in_b))
 }
 
-pub fn desk_is_private(a: State, b: State, user: User, accounts: Members) -> ProofOnly<Bool>
-    fails nothing {
+pub fn desk_is_private(
+  a: State,
+  b: State,
+  user: User,
+  accounts: Members,
+  now: Moment,
+) -> ProofOnly<Bool> fails nothing {
   proved require a.looks_like(b, reading_as(user))
   claim result
 
   compare_cases(a, b, reading_as(user), none)
-  (in_a, in_b) = (desk.desk_of(user, a, accounts), desk.desk_of(user, b, accounts))
+  (in_a, in_b) = (desk.desk_of(user, a, accounts, now), desk.desk_of(user, b, accounts, now))
   proof_only(identical(in_a, in_b))
 }
 
@@ -83,6 +88,7 @@ pub fn options_are_private(
   b: State,
   user: User,
   accounts: Members,
+  now: Moment,
   id: Text,
 ) -> ProofOnly<Bool> fails nothing {
   proved require a.looks_like(b, reading_as(user))
@@ -90,8 +96,8 @@ pub fn options_are_private(
 
   compare_case(a, b, reading_as(user), id)
   (in_a, in_b) = (
-    outcome(() => requests.options_of(user, a, accounts, id)),
-    outcome(() => requests.options_of(user, b, accounts, id)),
+    outcome(() => requests.options_of(user, a, accounts, now, id)),
+    outcome(() => requests.options_of(user, b, accounts, now, id)),
   )
   proof_only(identical(in_a, in_b))
 }

@@ -1,10 +1,10 @@
 // Requests as the page shows them.
-import server/backend { User }
+import server/backend { Now, User }
 import server/members { Members }
 import ../share/coverage { Coverage }
 import ../share/lines { Lines }
 import ./records { Decider, Decision, fitted_to_sentence, Purpose, Wording }
-import ./state { Case, database, reading_as, State, Viewer }
+import ./state { Case, database, reading_as, Stall, State, Viewer }
 
 pub type Stage = with_editor | with_poet | granted | granted_in_part | declined | withdrawn
 
@@ -147,22 +147,26 @@ fn others_like(case: Case, cases: [Case]) -> List<Case> {
     .reversed()
 }
 
-// What an editor may do with a request that depends on its poet's account. The page has to ask for
-// that every few seconds, so it's kept apart from the Detail, which can be large.
-pub data EditorOptions { may_refer: Bool }
+// What an editor may do with a request that depends on the time or on its poet's account. The page
+// asks for that every few seconds, so it's kept apart from the Detail, which can be large. `stall`
+// is why they may decline it in the poet's place.
+pub data EditorOptions { may_refer: Bool, stall: Stall? }
 
 // A query that takes `db` can't read the accounts, so privacy.stet's proof is of `options_of`.
-export query editor_options(user: User, id: Text) -> EditorOptions {
-  claim before options_of(caller, _, _, _) { identical(caller, user) }
+export query editor_options(user: User, now: Now, id: Text) -> EditorOptions {
+  claim before options_of(caller, _, _, _, _) { identical(caller, user) }
   claim if succeeds {
-    any options_of(_, _, _, _) returned options { identical(options, result) }
+    any options_of(_, _, _, _, _) returned options { identical(options, result) }
   }
 
-  options_of(user, database.state(), database.members(), id)
+  options_of(user, database.state(), database.members(), now, id)
 }
 
-pub fn options_of(user: User, db: State, accounts: Members, id: Str) -> EditorOptions {
+pub fn options_of(user: User, db: State, accounts: Members, now: Moment, id: Str) -> EditorOptions {
   viewer = reading_as(user)
   case = db.case(viewer, id)
-  EditorOptions { may_refer: viewer.refer_refusal(case, accounts) is none }
+  EditorOptions {
+    may_refer: viewer.refer_refusal(case, accounts) is none,
+    stall: viewer.reason_to_step_in(case, accounts, now),
+  }
 }

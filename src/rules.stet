@@ -86,7 +86,7 @@ pub State is saved_state.Stored {
       requests.all_changes(before.requests, (_, old_request, new_request) => {
         now = new_request else return true
         was = old_request else return before.is_asking_allowed(now, actor)
-        before.is_move_allowed(was, now.status, actor)
+        before.is_move_allowed(was, now.status, actor, before.is_stalled(was, tx.members, time))
       }),
     )
     proved require kept_deciders
@@ -245,7 +245,13 @@ fn State.is_asking_allowed(self, request: Request, actor: Actor) -> Bool {
 
 // Whether this person may give a request that status. It's written apart from access.stet, which
 // the mutations go by, so that a slip there can't change it too.
-fn State.is_move_allowed(self, request: Request, to: Status, actor: Actor) -> Bool {
+fn State.is_move_allowed(
+  self,
+  request: Request,
+  to: Status,
+  actor: Actor,
+  is_stalled: Bool,
+) -> Bool {
   poem = @poems.get(request.poem_id) else return false
   is_applicant = request.applicant_id == actor.id
   held = @lines_held(request.applicant_id, request.poem_id)
@@ -258,13 +264,17 @@ fn State.is_move_allowed(self, request: Request, to: Status, actor: Actor) -> Bo
     :referred => actor.is_editor() and is_for_editor and not is_applicant
     :granted(Grant { decision, .. }) | :declined(decision) => {
       is_decider = match decision.decider {
-        :editor => is_for_editor and actor.is_editor()
+        :editor => actor.is_editor() and (is_for_editor or (is_stalled and to is :declined(_)))
         :poet => not is_for_editor and actor.is_poet_of(poem)
       }
 
       is_decider and decision.by_id == actor.id and not is_applicant
     }
   }
+}
+
+fn State.is_stalled(self, request: Request, accounts: Members, time: Moment) -> Bool {
+  @has_lost_poet(request, accounts) or time - request.asked_at >= 24h * 60
 }
 
 fn State.has_lost_poet(self, request: Request, accounts: Members) -> Bool {

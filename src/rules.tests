@@ -241,6 +241,22 @@ test "a request isn't passed to a poet who has left" {
     == "a request isn't passed to a poet who has left"
 }
 
+test "an editor declines for a poet who has left or after 60 days, and never grants for them" {
+  (standing, id) = (each(Standing.all), each("large", "referred"))
+  waited = each(0s, 1_440h - 1ms, 1_440h, 100_000h)
+  decision = Decision { ..decided(:editor, "ed"), at: Moment.epoch() + waited }
+
+  declining = broken_with_poet(standing, decision.at, id, :declined(decision))
+  if standing is :present and waited < 1_440h {
+    expect declining == wrong_person
+  } else {
+    expect declining is none
+  }
+
+  grant = Grant { lines: span(5, 5), decision }
+  expect broken_with_poet(standing, decision.at, id, :granted(grant)) == wrong_person
+}
+
 test "a decision records its time, and the share that applied" {
   rule = "a decision records its time, and the share that applied"
   (id, decider, user_id) = each(("small", Decider.editor, "ed"), ("large", Decider.poet, "pia"))

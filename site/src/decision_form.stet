@@ -8,6 +8,7 @@ import ../../src/deciding
 import ../../src/records { Note }
 import ../../src/requests { Detail, EditorOptions }
 import ./line_picker { chosen_lines, LinePicker }
+import ./stage_badge { stall_reason }
 
 table Choice | label: Str {
   grant      | "Grant"
@@ -18,7 +19,8 @@ table Choice | label: Str {
 pub view DecisionForm(detail: Detail, options: EditorOptions) {
   live request = detail.summary
   live decision = calls.deciding_on(detail.terms)
-  var choice = Choice.grant
+  var selected = Choice.grant
+  live choice = if @request.may_decide { @selected } else { Choice.decline }
 
   action grant(granted: Text, note: Note) {
     skip if running
@@ -36,7 +38,7 @@ pub view DecisionForm(detail: Detail, options: EditorOptions) {
     question = "Pass this request to {@request.poet}?"
     if await dialog.confirm(
       question,
-      detail: "You won't be able to decide it.",
+      detail: "You won't be able to grant it.",
       accept: "Pass it on",
     ) {
       await Server.deciding.refer(@decision.seen)
@@ -50,12 +52,17 @@ pub view DecisionForm(detail: Detail, options: EditorOptions) {
         <button class="end" on.click={refer()}>"Pass to the poet"</button>
       }
     </div>
+    if options.stall is some(stall) {
+      <p class="alert warning">
+        "{stall_reason(stall)}, so you may decline in the poet's place. You can't grant it."
+      </p>
+    }
     <tabs.Tabs
       id="choice"
       aria-label="Decision"
-      items={Choice.all}
+      items={Choice.all.filter(it => it is :decline or @request.may_decide)}
       selected={@choice}
-      on.select={@choice = value}
+      on.select={@selected = value}
     >
       view label(tab) { {tab.label} }
     </tabs.Tabs>

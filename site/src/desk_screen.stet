@@ -5,6 +5,7 @@ import ../../src/desk { Desk }
 import ../../src/holdings { Holding }
 import ../../src/requests { Summary }
 import ../../src/roles { Role }
+import ../../src/state { Stall }
 import ./holding_list { HoldingRow }
 import ./layout { Shell }
 import ./request_card { RequestCard }
@@ -24,7 +25,12 @@ view DeskScreen() at "/" in Shell {
   </header>
   <div class="main-and-side">
     <div class="stack">
-      <Pile id="to-decide" heading="For you to decide" requests={@overview.to_decide}/>
+      <Pile
+        id="to-decide"
+        heading="For you to decide"
+        requests={@overview.to_decide}
+        stalls={@overview.stalls}
+      />
       <Pile id="with-others" heading={others_heading(@me.role)} requests={@overview.with_others}/>
       if @overview.to_decide.is_empty() and @overview.with_others.is_empty() {
         <ClearDesk role={@me.role}/>
@@ -53,13 +59,15 @@ table others_heading(role: Role) -> Str {
   else       => "With someone else"
 }
 
-view Pile(id: HtmlName, heading: Str, requests: List<Summary>) {
+view Pile(id: HtmlName, heading: Str, requests: List<Summary>, stalls: Map<Text, Stall> = Map()) {
   if requests.is_empty() { return }
 
   <section id={id} class="stack">
     <h2>{heading}</h2>
     <ul class="stack">
-      for request in requests { <RequestCard request={request}/> }
+      for request in requests {
+        <RequestCard request={request} stall={stalls.get(request.id)}/>
+      }
     </ul>
   </section>
 }

@@ -2,14 +2,15 @@
 import icons { Icon }
 import widgets/relative_time { RelativeTime }
 import ../../src/requests { Summary }
+import ../../src/state { Stall }
 import ./coverage_bar { CoverageBar }
-import ./stage_badge { StageBadge }
+import ./stage_badge { StageBadge, stall_reason }
 
-pub view RequestCard(request: Summary) {
+pub view RequestCard(request: Summary, stall: Stall?) {
   coverage = request.coverage
   who_asks = if request.is_mine { "You ask" } else { "{request.applicant} asks" }
 
-  <li class="card request-card" class.yours={request.may_decide}>
+  <li class="card request-card" class.yours={request.may_decide or stall is not none}>
     <div class="row">
       <a class="poem-title quiet" href="/requests/{request.id}">{request.title}</a>
       <span class="end"><StageBadge stage={request.stage}/></span>
@@ -17,6 +18,9 @@ pub view RequestCard(request: Summary) {
     <p class="asks">
       "{who_asks} for {request.asked.phrase()}, for " <cite>{request.publication}</cite>
     </p>
+    if stall is some(reason) {
+      <p class="asks muted">"{stall_reason(reason)}, so you may decline in the poet's place."</p>
+    }
     <CoverageBar coverage={coverage}/>
     <div class="row muted">
       <span class="figures">

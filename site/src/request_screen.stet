@@ -34,7 +34,9 @@ view RequestScreen(id: Text) at "/requests/{id}" in Shell {
       if @detail.answer is some(answer) { <AnswerCard detail={@detail} answer={answer}/> }
       if is_waiting(@request.stage) {
         <OpenRequest request={@request} all_would_hold={@detail.all_would_hold}/>
-        if @request.may_decide { <DecisionForm detail={@detail} options={@options}/> }
+        if @request.may_decide or @options.stall is not none {
+          <DecisionForm detail={@detail} options={@options}/>
+        }
       } else {
         <HeldNow request={@request}/>
       }

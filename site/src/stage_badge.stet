@@ -1,5 +1,6 @@
 // Where a request stands, in a word or two.
 import ../../src/requests { Stage }
+import ../../src/state { Stall }
 
 pub table stage_label(stage: Stage) -> Str {
   :with_editor     => "With the editor"
@@ -16,6 +17,12 @@ table tone(stage: Stage) -> Literal {
   :granted or :granted_in_part => "success"
   :declined                    => "danger"
   :withdrawn                   => "muted"
+}
+
+pub table stall_reason(stall: Stall) -> Str {
+  :poet_disabled    => "The poet's account is disabled"
+  :no_longer_a_poet => "The poem's author is no longer one of the press's poets"
+  :sixty_days       => "This request was made at least 60 days ago"
 }
 
 pub fn is_waiting(stage: Stage) -> Bool { stage is :with_editor | :with_poet }

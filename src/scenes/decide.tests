@@ -1,5 +1,6 @@
 import test_tabs { css }
-import server/scenarios { becomes_true, wait }
+import server/scenarios { becomes_true, checkpoint, wait }
+import ../account { signed_in }
 import ../asking { asked, open_press, Press, stage }
 import ../comments
 import ../deciding { grant_lines, seen_by }
@@ -210,5 +211,48 @@ test "the editor can't pass a request to a poet who has left, and can still gran
     expect editor.send(Server.deciding.refer(seen_by(editor, id))) fails e
       and e.message.contains("can't be passed to them")
     grant_lines(editor, id, "1-4")
+  })
+}
+
+test "the editor declines for a poet who isn't answering, and the screen says why they may"
+    with scenarios, test_tabs {
+  play(() => {
+    Press { editor, pia_id, ann, poem_id, .. } = open_press()
+    id = asked(ann, poem_id, "1-20")
+    expect editor.send(Server.deciding.decline(seen_by(editor, id), "No.")) fails e
+      and e.kind is :forbidden
+
+    why: Text = match each("disabled", "demoted", "silent") {
+      "disabled" => {
+        editor.send(Server.people.set_disabled(pia_id, true))
+        "The poet's account is disabled"
+      }
+      "demoted" => {
+        editor.send(Server.people.set_role(pia_id, :applicant))
+        "The poem's author is no longer one of the press's poets"
+      }
+      else => {
+        wait(24h * 60)
+        "This request was made at least 60 days ago"
+      }
+    }
+
+    expect grant_lines(signed_in("editor"), id, "1") fails e and e.kind is :forbidden
+    anns = signed_in("ann").open_tab("/requests/{id}")
+    expect not anns.screen().contains(why) and not anns.is_visible("Your decision")
+
+    (tab, since) = (signed_in("editor").open_tab("/"), checkpoint())
+    expect tab.has_text(css("#to-decide"), "{why}, so you may decline in the poet's place.")
+    tab.click("Low Tide")
+    expect tab.is_visible("{why}, so you may decline in the poet's place. You can't grant it.")
+    expect not tab.is_visible("Grant") and not tab.is_visible("Grant 20 lines")
+    tab.click("Decline this request")
+    expect tab.is_visible("Give the applicant a word of explanation.")
+    tab.type(reason, "We can't reach her.")
+    tab.click("Decline this request")
+
+    expect becomes_true(15s, () => anns.is_visible("We can't reach her."))
+    expect anns.screen().contains("Declined by The editor")
+    expect becomes_true(15s, () => since.outgoing_calls("MAIL ann@example.com").size == 1)
   })
 }

@@ -1,7 +1,7 @@
 // Compares the server with a plain model, which is written from NOTES.md, and keeps lines as lists
 // of numbers. It calls none of the server's code.
 import calls
-import server/scenarios { TestClient }
+import server/scenarios { TestClient, wait }
 import ../../share/lines { Lines }
 import ../account { signed_in }
 import ../asking { asked }
@@ -25,6 +25,7 @@ type Person = ann | bo | pia | raj | editor
 type Which = Int where 0 <= it <= 1
 type Start = Int where 1 <= it <= 12
 type Extra = Int where 0 <= it <= 7
+type Days = Int where 29 <= it <= 61
 type Share = Int where 0 <= it <= 100
 type Length = Int where 8 <= it <= 24
 
@@ -38,6 +39,7 @@ type Change =
   | set_open(poem: Which, is_open: Bool)
   | set_role(who: Person, role: Role)
   | set_disabled(who: Person, is_disabled: Bool)
+  | let_days_pass(Days)
 
 // Someone asks, the editor may change something, and then one of the requests is taken up.
 data Turn { who: Person, poem: Which, span: Span, change: Change?, which: u8, move: Move }
@@ -67,6 +69,7 @@ data Request {
   is_withdrawn: Bool = false,
   answer: Answer? = none,
   comments: Int = 0,
+  days_old: Int = 0,
 }
 
 data Model {
@@ -100,6 +103,10 @@ fn Model.is_poet(self, who: Person, request: Request) -> Bool {
 fn Model.has_poet_left(self, request: Request) -> Bool {
   poet = @poems[request.poem].poet
   @disabled.has(poet) or @roles[Int(poet)] is :applicant
+}
+
+fn Model.is_stalled(self, request: Request) -> Bool {
+  @has_poet_left(request) or request.days_old >= 60
 }
 
 fn Model.sees(self, who: Person, request: Request) -> Bool {
@@ -140,6 +147,7 @@ fn Model.allows(self, who: Person, move: Move, request: Request) -> Bool {
     (:refer, :with_editor) => @is_editor(who) and not @has_poet_left(request)
     (_, :with_editor) => @is_editor(who)
     (:refer, _) => false
+    (:decline, :with_poet) => @is_poet(who, request) or (@is_editor(who) and @is_stalled(request))
     (_, :with_poet) => @is_poet(who, request)
     else => false
   }
@@ -202,6 +210,11 @@ fn Run.change(edit self, change: Change) {
       revise(editor, @model.poems[which].id, poem => { poem.is_open = is_open })
       @model.poems[which].is_open = is_open
     }
+    :let_days_pass(days) => {
+      wait(24h * days)
+      for edit request in @model.requests { request.days_old += days }
+      for who in @model.present() { @clients[Int(who)] = signed_in(who.name) }
+    }
     :set_role(:editor, _) | :set_disabled(:editor, _) => {}
     :set_disabled(who, is_disabled) => {
       editor.send(Server.people.set_disabled(@user_ids[Int(who)], is_disabled))
@@ -238,8 +251,9 @@ fn Run.take_up(edit self, position: Int, move: Move) {
   }
 
   @send(who, move, request)
+  is_poets_own = @model.stage(request) is :with_poet and @model.is_poet(who, request)
   answer = Answer {
-    decider: if @model.stage(request) is :with_editor { :editor } else { :poet },
+    decider: if is_poets_own { :poet } else { :editor },
     name: if who is :editor { "The editor" } else { who.name },
     free_lines: @model.free_lines(request),
   }
@@ -291,7 +305,7 @@ fn Run.compare_requests(self, who: Person) {
     expect numbers_in(row.coverage.held) == @model.held(request)
     expect row.coverage.free_lines == @model.free_lines(request)
     expect row.stage == @model.stage(request)
-    expect row.may_decide == @model.allows(who, :decline, request)
+    expect row.may_decide == @model.allows(who, :grant_all, request)
     expect row.comment_count == if who == request.who { 0 } else { request.comments }
   }
 }
@@ -328,6 +342,10 @@ fn Run.compare_the_rest(self, who: Person) {
 
   for request in visible {
     detail = client.send(Server.requests.one(request.id))
+    options = client.send(Server.requests.editor_options(request.id))
+    expect options.may_refer == @model.allows(who, :refer, request)
+    expect (options.stall is not none)
+      == (@model.allows(who, :decline, request) and not @model.allows(who, :grant_all, request))
     expect detail.all_would_hold == @model.all_would_hold(who, request)
     expect detail.answer.map(it => Answer {
       decider: it.decider,
