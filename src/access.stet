@@ -210,7 +210,7 @@ pub fn State.all_would_hold(self, viewer: Viewer, case: Case) -> Lines? {
       and (viewer.role is :editor or (viewer.role is :poet and viewer.id == case.poem.poet_id)))
 
   claim if result is some(all) {
-    every line: Int {
+    lines.are_tidy(all.passages) and every line: Int {
       all.has(line) == (case.request.lines.has(line) or @is_granted(case.request.poem_id, line))
     }
   }

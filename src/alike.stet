@@ -73,6 +73,18 @@ proof fn same_grants(a: State, b: State, viewer: Viewer, id: Str, line: Int) {
   }
 }
 
+// Whoever is told the total sees every request for the poem.
+pub proof fn same_total(a: State, b: State, viewer: Viewer, case: Case) {
+  require a.looks_like(b, viewer), a.bears_out(case)
+  claim identical(a.all_would_hold(viewer, case), b.all_would_hold(viewer, case))
+
+  if a.all_would_hold(viewer, case) is some(in_a) and b.all_would_hold(viewer, case) is some(in_b) {
+    poem_id = case.request.poem_id
+    prove every line: Int { a.is_granted(poem_id, line) == b.is_granted(poem_id, line) }
+    lines.tidy_is_unique(in_a.passages, in_b.passages)
+  }
+}
+
 pub proof fn same_cases(
   a: State,
   b: State,

@@ -75,6 +75,7 @@ pub fn request_is_private(a: State, b: State, user: User, id: Text) -> ProofOnly
   viewer = reading_as(user)
   compare_case(a, b, viewer, id)
   if outcome(() => a.case(viewer, id)) is :replied(case) {
+    proof state.same_total(a, b, viewer, case)
     compare_cases(a, b, viewer, case.request.poem_id)
   }
 
