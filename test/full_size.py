@@ -86,6 +86,12 @@ def fill(editor):
     scattered = [",".join(map(str, range(first, first + 800, 2))) for first in range(1_000, 9_000, 800)]
     assert grant_in_turn(editor, "magpie", epic, scattered * 2) == 4_000
 
+    details, began = editor.call("poems/one", id=epic)["listing"]["details"], time.monotonic()
+    for turn in range(100):
+        retitled = details | {"title": f"An Epic {turn} ".ljust(200, "é"), "free_percent": turn}
+        details = editor.call("poems/update", id=epic, change={"was": details, "now": retitled})
+    print(f"100 changes to the epic: {time.monotonic() - began:.1f} s")
+
 
 def grant_in_turn(editor, name, poem_id, choices):
     """Has a new applicant ask for each choice of lines, and grants it. Returns how many they hold."""
@@ -111,7 +117,10 @@ def check(editor):
     assert len(timed(editor, "holdings/list", poem_id=None)) == 20 * 49 + 3
     waiting = timed(editor, "desk/overview")["to_decide"]
     assert len(waiting) == 20 * 2 + 99
-    assert len(timed(editor, "requests/one", id=waiting[-1]["id"])["others"]) == 99
+    detail = timed(editor, "requests/one", id=waiting[-1]["id"])
+    assert len(detail["others"]) == 99 and detail["all_would_hold"] == 10_000
+    assert not timed(editor, "requests/editor_options", id=waiting[-1]["id"])["may_refer"]
+    assert len(timed(editor, "revisions/of_poem", poem_id=waiting[-1]["poem_id"])) == 100
 
 
 editor = Person()

@@ -228,5 +228,7 @@ test "a letter keeps its wording, and a line under it gives today's while that d
     tab.reload()
     expect tab.texts(css(".letter")) == letter
     expect tab.texts(css(".today")) == ["Today, the poet's name is Pia Lund."]
+    tab.set_printing(true)
+    expect tab.is_visible("Today, the poet's name is Pia Lund.") and not tab.is_visible("Print")
   })
 }
