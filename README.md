@@ -15,7 +15,7 @@ NOTES.md has the rules, and the questions that are still open.
 ## Starting it
     ADMIN_EMAIL=you@example.com ADMIN_PASSWORD=a-long-password stet run --watch
 
-Open http://127.0.0.1:8081, and sign in with those as the first editor. Under People, set your own name and invite a poet. Then list their poems under Poems. Mail is printed instead of being sent, so look there for invitations and codes to join. The server also starts with no settings, but then has no editor. `stet run --watch` and the tests need Node 22.15 or later, and test/full_size.py needs Python 3.9 or later.
+Open http://127.0.0.1:8081, and sign in with those as the first editor. Under People, set your own name and invite a poet. Then list their poems under Poems. Mail is printed instead of being sent, so look there for invitations and codes to join. The server also starts with no settings, but then has no editor. `stet run --watch` and the tests need Node 22.15 or later, the test of a printed letter needs Chromium, and test/full_size.py and test/upgrade.py need Python 3.9 or later.
 
     stet prove              # proves the claims
     stet test --scripts     # runs the tests, and tries the built server

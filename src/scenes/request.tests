@@ -199,6 +199,7 @@ fn rename(editor: TestClient, was: Str, now: Str) {
 
 test "a letter keeps its wording, and a line under it gives today's while that differs"
     with scenarios, test_tabs {
+  set_time_limit(120s)  // It has to start Chromium, for the print styles.
   play(() => {
     Press { editor, ann, poem_id, .. } = open_press()
     id = asked(ann, poem_id, "1-4")
