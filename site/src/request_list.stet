@@ -15,6 +15,7 @@ pub view RequestList(heading: Str, requests: List<Summary>, shows_titles: Bool =
             <a href="/requests/{request.id}">
               if shows_titles { {request.title} } else { {lines_in_short(request)} }
             </a>
+            <small><cite>{request.publication}</cite></small>
             <small>
               if shows_titles { "{lines_in_short(request)} · " }
               if not request.is_mine { "{request.applicant} · " }

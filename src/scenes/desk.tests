@@ -67,7 +67,7 @@ test "the desk lists the six requests that were closed last" with scenarios, tes
 
     ann.send(Server.asking.withdraw(ids[2]))
     shown = ann.open_tab("/").texts(css(".requests small"))
-    expect shown == [3, 5, 6, 2, 1, 7].map(line => "Line {line} · Mar 1, 2027")
+    expect shown == [3, 5, 6, 2, 1, 7].flat_map(line => ["Sea Poems", "Line {line} · Mar 1, 2027"])
   })
 }
 

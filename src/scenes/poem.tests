@@ -126,3 +126,13 @@ test "a share that's raised and lowered again leaves two records, for the poet a
     }
   })
 }
+
+test "two requests for the same lines are told apart by their books" with scenarios, test_tabs {
+  play(() => {
+    Press { ann, poem_id, .. } = open_press()
+    ids = ["Sea Poems", "Shore Poems"].map(book => asked(ann, poem_id, "1-20", book))
+    expect ann.open_tab("/poems/{poem_id}").texts(css(".requests cite"))
+      == ["Shore Poems", "Sea Poems"]
+    expect ann.open_tab("/requests/{ids[0]}").texts(css(".requests cite")) == ["Shore Poems"]
+  })
+}
