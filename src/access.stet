@@ -284,7 +284,7 @@ pub fn Viewer.reason_to_step_in(self, case: Case, accounts: Members, now: Moment
   if now - case.request.asked_at >= sixty_days { :sixty_days } else { none }
 }
 
-fn poet_absence(poem: Poem, accounts: Members) -> Stall? {
+pub fn poet_absence(poem: Poem, accounts: Members) -> Stall? {
   poet = accounts.get(poem.poet_id) else panic("nobody who has poems is removed")
   if poet.disabled { return :poet_disabled }
   if roles.with_rank(poet.role) is :applicant { :no_longer_a_poet } else { none }

@@ -9,7 +9,7 @@ import ./account_mail
 import ./records { Revision, Topic }
 import ./requests { Stage, stage_of }
 import ./roles
-import ./state { acting_as, Case, database, State }
+import ./state { acting_as, Case, database, poet_absence, State }
 
 data Notice {
   recipient_id: Text,
@@ -50,8 +50,12 @@ pub fn announce(db: State, edit tx: Tx, before: Stages) {
     match stage {
       :with_editor =>
         queue(edit tx, editors(tx, case), :request, case.id, "A request to decide", asks)
-      :with_poet =>
+      :with_poet => {
         queue(edit tx, [case.poem.poet_id], :request, case.id, "A request to quote your poem", asks)
+        if poet_absence(case.poem, tx.members) is none { continue }
+        text = "{asks} Its poet has left, so you may decline it in their place."
+        queue(edit tx, editors(tx, case), :request, case.id, "A request whose poet has left", text)
+      }
       :granted | :granted_in_part | :declined => {
         text = "Your request for {subject_matter(case)} has been {outcome(stage)}."
         queue(edit tx, [applicant_id], :request, case.id, "Your request has been answered", text)

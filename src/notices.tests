@@ -73,15 +73,39 @@ test "a comment is announced without its words, and never to the applicant" with
   })
 }
 
-test "a poet who has left is told nothing" with scenarios {
+test "a poet who has left is told nothing, and the editor is told of each request that comes to them"
+    with scenarios {
   play(() => {
     (Press { editor, pia_id, ann, poem_id, .. }, since) = (open_press(), checkpoint())
     editor.send(
       each(Server.people.set_role(pia_id, :applicant), Server.people.set_disabled(pia_id, true))
     )
-    _ = asked(ann, poem_id, "1-20")
+    for book in ["Sea Poems", "Shore Poems"] { _ = asked(ann, poem_id, "1-20", book) }
     revise(editor, poem_id, poem => { poem.title = "Brine" })
-    expect counts(since) == [0, 0, 0]
+    expect counts(since) == [2, 0, 0]
+    expect last_mail(since, "editor").starts_with(
+      "ann asks for lines 1–20 of “Low Tide”. Its poet has left, so you may decline it in their place."
+    )
+  })
+}
+
+test "the editors are told when a grant sends a request to a poet who has left, but not as they leave or after 60 days"
+    with scenarios {
+  play(() => {
+    (Press { editor, pia_id, ann, poem_id, .. }, (al, _)) = (open_press(), invited("al", :editor))
+    ids = ["1-6", "11-16", "1-20"].map(typed => asked(ann, poem_id, typed))
+    wait(1m)
+    since = checkpoint()
+    if each(false, true) {
+      wait(24h * 61)
+      expect counts(since) == [0, 0, 0]
+    } else {
+      editor.send(Server.people.set_disabled(pia_id, true))
+      expect counts(since) == [0, 0, 0]
+      grant_lines(al, ids[0], "1-6")
+      expect counts(since) == [1, 0, 1] and last_mail(since, "editor").contains("lines 11–16")
+      expect since.outgoing_calls("MAIL al@example.com").is_empty()
+    }
   })
 }
 
