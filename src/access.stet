@@ -99,7 +99,8 @@ pub spec fn State.bears_out(self, case: Case) -> Bool {
       case.coverage.asked.passages,
       if request.is_open() { request.lines.passages } else { [] },
     )
-    and @is_held(request.applicant_id, request.poem_id, case.coverage.held)
+    and @are_lines_of(request.applicant_id, request.poem_id, :granted, case.coverage.held)
+    and @are_lines_of(request.applicant_id, request.poem_id, :on_offer, case.coverage.on_offer)
 }
 
 // Whether these are all the requests that the viewer may see, or all for one poem, oldest first.
@@ -124,11 +125,18 @@ fn State.find_visible(self, viewer: Viewer, id: Str) -> (Request, Poem)? {
   if viewer.may_see(request, poem) { (request, poem) } else { none }
 }
 
-fn make_case(id: Str, take request: Request, take poem: Poem, held: Lines) -> Case {
+fn make_case(
+  id: Str,
+  take request: Request,
+  take poem: Poem,
+  held: Lines,
+  on_offer: Lines,
+) -> Case {
   coverage = Coverage {
     length: poem.length,
     free_lines: poem.free_lines(),
     held,
+    on_offer,
     asked: if request.is_open() { request.lines } else { Lines {} },
   }
 
@@ -142,8 +150,9 @@ pub fn State.case(self, viewer: Viewer, id: Str) -> Case {
 
   (request, poem) =
     @find_visible(viewer, id) else fail calls.not_found("We can't find that request.")
-  held = @lines_held(request.applicant_id, request.poem_id)
-  make_case(id, request, poem, held)
+  held = @lines_of(request.applicant_id, request.poem_id, :granted)
+  on_offer = @lines_of(request.applicant_id, request.poem_id, :on_offer)
+  make_case(id, request, poem, held, on_offer)
 }
 
 // All that the viewer may see, or just those for one poem, oldest first.
@@ -170,7 +179,7 @@ fn State.ids_to_try(self, viewer: Viewer, poem_id: Text?) -> List<Text> {
   }
 }
 
-// Gathers an applicant's grants of a poem only once, however many of their requests it's given.
+// Gathers an applicant's lines of a poem only once, however many of their requests it's given.
 fn State.find_cases(self, viewer: Viewer, ids: [Text]) -> List<Case> {
   proved require ids.strictly_sorted((a, b) => a < b)
   claim every case in result { @bears_out(case) }
@@ -180,9 +189,13 @@ fn State.find_cases(self, viewer: Viewer, ids: [Text]) -> List<Case> {
 
   claim result.strictly_sorted((a, b) => a.id < b.id)
 
-  var found = List<Case>(), gathered = Map<(Text, Text), Lines>()
+  var found = List<Case>(), gathered = Map<(Text, Text), (Lines, Lines)>()
   for done, id in ids {
-    invariant every holder, held in gathered { @is_held(holder.0, holder.1, held) }
+    invariant every holder, theirs in gathered {
+      @are_lines_of(holder.0, holder.1, :granted, theirs.0)
+        and @are_lines_of(holder.0, holder.1, :on_offer, theirs.1)
+    }
+
     invariant every case in found { @bears_out(case) }
     invariant every other: Text {
       (any case in found { case.id == other }) == (ids[..done].has(other) and @shows(viewer, other))
@@ -195,15 +208,21 @@ fn State.find_cases(self, viewer: Viewer, ids: [Text]) -> List<Case> {
 
     (request, poem) = @find_visible(viewer, id) else continue
     holder = (copy request.applicant_id, copy request.poem_id)
-    if not gathered.has(holder) { gathered[holder] = @lines_held(holder.0, holder.1) }
-    found.push(make_case(id, request, poem, gathered[holder]))
+    if not gathered.has(holder) {
+      gathered[holder] =
+        (@lines_of(holder.0, holder.1, :granted), @lines_of(holder.0, holder.1, :on_offer))
+    }
+
+    (held, on_offer) = gathered[holder]
+    found.push(make_case(id, request, poem, held, on_offer))
   }
 
   found
 }
 
 // The lines that all of the poem's applicants would hold together if this request were granted in
-// full. It's none once the request is closed, and to anyone but the poet and the editors.
+// full, and every standing offer paid for. It's none unless the request is open, and to anyone but
+// the poet and the editors.
 pub fn State.all_would_hold(self, viewer: Viewer, case: Case) -> Lines? {
   claim (result is not none)
     == (case.request.is_open()
@@ -211,19 +230,19 @@ pub fn State.all_would_hold(self, viewer: Viewer, case: Case) -> Lines? {
 
   claim if result is some(all) {
     lines.are_tidy(all.passages) and every line: Int {
-      all.has(line) == (case.request.lines.has(line) or @is_granted(case.request.poem_id, line))
+      all.has(line) == (case.request.lines.has(line) or @is_spoken_for(case.request.poem_id, line))
     }
   }
 
   if not case.request.is_open() or not viewer.oversees(case.poem) { return none }
   for_poem = @requests.all_with_key(it => it.poem, case.request.poem_id).values()
-  granted_in(for_poem).union(case.request.lines)
+  lines_in(for_poem, :granted).union(lines_in(for_poem, :on_offer).union(case.request.lines))
 }
 
 // Returns none unless the request has been granted.
 pub fn State.wording_of(self, case: Case) -> Wording? { @letters.get(case.id) }
 
-// Returns who has to decide the request, or none if it's closed.
+// Returns who has to decide the request, or none if it isn't open.
 pub fn Case.decider(self) -> Decider? {
   // Unless it's all free, no request that the editor can grant would complete the poem.
   claim if result is some(:editor) and @poem.free_percent < 100 { @coverage.total() < @poem.length }
@@ -260,7 +279,14 @@ pub fn Viewer.decide_refusal(self, case: Case) -> Text? {
   if @is_poet_of(case.poem) { return none }
   if case.request.status is :referred { return "This request has been passed to the poet." }
   total = case.coverage.total().with_noun("line", "lines")
-  "With any earlier grants this comes to {total}, which is over the free share, so it's for the poet to decide."
+  "With any earlier grants and offers this comes to {total}, which is over the free share, so it's for the poet to decide."
+}
+
+// Whether a fee may be asked also depends on which of the lines are offered.
+pub fn Viewer.offer_refusal(self, case: Case) -> Text? {
+  if @decide_refusal(case) is some(reason) { return reason }
+  if case.decider() is some(:poet) { return none }
+  "Only the poet can ask a fee, and only beyond the free share."
 }
 
 pub fn Viewer.refer_refusal(self, case: Case, accounts: Members) -> Text? {
@@ -292,14 +318,15 @@ pub fn poet_absence(poem: Poem, accounts: Members) -> Stall? {
 
 pub fn Viewer.withdraw_refusal(self, case: Case) -> Text? {
   if not @has_made(case.request) { return "Only its applicant can withdraw a request." }
-  closed_reason(case.request.status)
+  if case.request.is_on_offer() { none } else { closed_reason(case.request.status) }
 }
 
 table closed_reason(status: Status) -> Text? {
-  :waiting or :referred => none
-  :granted(_)           => "This request has already been granted, and a grant is final."
-  :declined(_)          => "This request has already been declined."
-  :withdrawn(_)         => "This request has been withdrawn."
+  :waiting or :referred                  => none
+  :granted(_)                            => "This request has already been granted, and a grant is final."
+  :declined(_)                           => "This request has already been declined."
+  :withdrawn(_) or :withdrawn_from(_, _) => "This request has been withdrawn."
+  :offered(_)                            => "The poet has made an offer on this request, which is waiting for payment."
 }
 
 // ## Comments

@@ -136,8 +136,10 @@ fn set_up_users(name: Str) -> Customer {
   poet.send(Server.comments.add(asked(applicant, poem_id, "2-40"), "Hm {name}"))
   fair = seen_by(poet, asked(applicant, listed(editor, "Elegy {name}", poet_id), "1-30"))
   too_much = seen_by(poet, asked(applicant, poem_id, "1-40"))
+  dear = seen_by(poet, asked(applicant, listed(editor, "Hymn {name}", poet_id), "1-30"))
   _ = poet.send(Server.deciding.grant(fair, "1-30", "Yes {name}"))
   poet.send(Server.deciding.decline(too_much, "No {name}"))
+  poet.send(Server.deciding.offer(dear, "1-20", "150", "Pay {name}"))
   Customer {
     people: [poet, copy applicant],
     staff: [copy editor],  // They may see every user's data.

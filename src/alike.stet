@@ -3,7 +3,7 @@
 part of state
 
 // The two agree on the rows that the viewer may see. They may have any other requests, with any
-// grants, letters, refusals and notes, and any other comments and records of changes.
+// grants, offers, letters, refusals and notes, and any other comments and records of changes.
 pub spec fn State.looks_like(self, other: State, viewer: Viewer) -> Bool {
   identical(@names, other.names)
     and identical(@poems, other.poems)
@@ -52,24 +52,39 @@ pub proof fn same_case(a: State, b: State, viewer: Viewer, in_a: Case, in_b: Cas
   require a.shows(viewer, in_a.id), in_a.id == in_b.id, a.bears_out(in_a), b.bears_out(in_b)
   claim identical(in_a, in_b)
 
-  request = in_a.request
-  prove every line: Int {
-    a.has_granted(request.applicant_id, request.poem_id, line)
-      == b.has_granted(request.applicant_id, request.poem_id, line)
-  } by {
-    same_grants(a, b, viewer, in_a.id, line)
-    same_grants(b, a, viewer, in_a.id, line)
+  same_lines(a, b, viewer, in_a.id, :granted, in_a.coverage.held, in_b.coverage.held)
+  same_lines(a, b, viewer, in_a.id, :on_offer, in_a.coverage.on_offer, in_b.coverage.on_offer)
+}
+
+proof fn same_lines(
+  a: State,
+  b: State,
+  viewer: Viewer,
+  id: Str,
+  footing: Footing,
+  in_a: Lines,
+  in_b: Lines,
+) {
+  require a.looks_like(b, viewer), a.shows(viewer, id)
+  require a.requests.row(id) is some(request)
+    and a.are_lines_of(request.applicant_id, request.poem_id, footing, in_a)
+    and b.are_lines_of(request.applicant_id, request.poem_id, footing, in_b)
+  claim identical(in_a, in_b)
+
+  prove every line: Int { in_a.has(line) == in_b.has(line) } by {
+    same_line(a, b, viewer, id, footing, line)
+    same_line(b, a, viewer, id, footing, line)
   }
 
-  lines.tidy_is_unique(in_a.coverage.held.passages, in_b.coverage.held.passages)
+  lines.tidy_is_unique(in_a.passages, in_b.passages)
 }
 
 // Whoever sees a request sees all of its applicant's others for that poem.
-proof fn same_grants(a: State, b: State, viewer: Viewer, id: Str, line: Int) {
+proof fn same_line(a: State, b: State, viewer: Viewer, id: Str, footing: Footing, line: Int) {
   require a.looks_like(b, viewer), a.shows(viewer, id)
   claim if a.requests.row(id) is some(request)
-      and a.has_granted(request.applicant_id, request.poem_id, line) {
-    b.has_granted(request.applicant_id, request.poem_id, line)
+      and a.has_given(request.applicant_id, request.poem_id, footing, line) {
+    b.has_given(request.applicant_id, request.poem_id, footing, line)
   }
 }
 
@@ -80,7 +95,10 @@ pub proof fn same_total(a: State, b: State, viewer: Viewer, case: Case) {
 
   if a.all_would_hold(viewer, case) is some(in_a) and b.all_would_hold(viewer, case) is some(in_b) {
     poem_id = case.request.poem_id
-    prove every line: Int { a.is_granted(poem_id, line) == b.is_granted(poem_id, line) }
+    prove every line: Int {
+      a.is_spoken_for(poem_id, line) == b.is_spoken_for(poem_id, line)
+    }
+
     lines.tidy_is_unique(in_a.passages, in_b.passages)
   }
 }

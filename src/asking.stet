@@ -43,6 +43,10 @@ fn check_against_earlier(request: Request, earlier: [Request]) {
     fail calls.invalid("You've already made this request, and it's waiting for an answer.")
   }
 
+  if earlier.any(other => other.is_on_offer() and asks_the_same(other, request)) {
+    fail calls.invalid("You've already made this request, and the poet has made you an offer.")
+  }
+
   if earlier.count(other => other.asked_at > request.asked_at - 24h) >= max_requests_a_day {
     fail calls.invalid("You've made {max_requests_a_day} requests in a day. Please go on tomorrow.")
   }
@@ -56,5 +60,11 @@ export mutation withdraw(edit db: State, edit tx: Tx, id: Text) {
   applicant = acting_as(tx)
   case = db.case(applicant, id)
   if applicant.withdraw_refusal(case) is some(reason) { fail calls.forbidden(reason) }
-  db.set_status(case, :withdrawn(tx.now))
+  before = notices.stages(db, tx, case.request.poem_id)
+  db.set_status(case, match case.request.status {
+    :offered(offer) => :withdrawn_from(offer, tx.now)
+    else => :withdrawn(tx.now)
+  })
+
+  notices.announce(db, edit tx, before)
 }

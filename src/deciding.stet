@@ -1,10 +1,13 @@
-// Granting and declining, which the editor does within the free share and the poet beyond it. Each
-// mutation is one transaction, so it judges by every grant that was made before it.
+// Granting and declining, which the editor does within the free share and the poet beyond it, where
+// they can also ask a fee. Each mutation is one transaction, so it judges by every grant and offer
+// that was made before it.
 import calls { Seen }
 import server/backend { Tx }
-import ../share/lines
+import ../share/coverage { Coverage }
+import ../share/lines { Lines }
+import ../share/money
 import ./notices
-import ./records { Decider, Decision, Grant, Note }
+import ./records { Decider, Decision, Grant, Note, Offer }
 import ./requests { Terms, terms_of }
 import ./state { acting_as, Case, State }
 
@@ -18,19 +21,54 @@ export mutation grant(
   note: Note,
 ) -> Int {
   (case, decider) = case_to_decide(db, tx, seen)
-  chosen = lines.read(granted, case.poem.length) catch e {
-    fail calls.invalid(e.message, field: "granted")
-  }
-
-  if not case.request.lines.has_all(chosen) {
-    extra = chosen.difference(case.request.lines).phrase()
-    fail calls.invalid("The request doesn't ask for {extra}.", field: "granted")
-  }
-
+  chosen = read_choice(case, granted, "granted")
   before = notices.stages(db, tx, case.request.poem_id)
   held = db.save_grant(case, Grant { lines: chosen, decision: decision(tx, case, decider, note) })
   notices.announce(db, edit tx, before)
   held
+}
+
+// `offered` and `fee` are as they were typed.
+export mutation offer(
+  edit db: State,
+  edit tx: Tx,
+  seen: Seen<Terms>,
+  offered: Text,
+  fee: Text,
+  note: Note,
+) {
+  poet = acting_as(tx)
+  case = db.case(poet, seen.value.id)
+  if poet.offer_refusal(case) is some(reason) { fail calls.forbidden(reason) }
+  seen.check_unchanged(terms_of(case))
+  chosen = read_choice(case, offered, "offered")
+  if Coverage { ..case.coverage, asked: chosen }.is_within_share() {
+    fail calls.invalid("That's within the free share, so it can't have a fee.", field: "offered")
+  }
+
+  amount = money.read_fee(fee) else fail calls.invalid(
+    "Enter dollars from 0.01 to 100,000, with at most two decimals.",
+    field: "fee",
+  )
+
+  made = Offer { lines: chosen, fee: amount, decision: decision(tx, case, :poet, note) }
+  before = notices.stages(db, tx, case.request.poem_id)
+  db.set_status(case, :offered(made))
+  notices.announce(db, edit tx, before)
+}
+
+// Reads some or all of the lines that were asked for.
+fn read_choice(case: Case, typed: Str, field: Str) -> Lines {
+  chosen = lines.read(typed, case.poem.length) catch e {
+    fail calls.invalid(e.message, field: field)
+  }
+
+  if not case.request.lines.has_all(chosen) {
+    extra = chosen.difference(case.request.lines).phrase()
+    fail calls.invalid("The request doesn't ask for {extra}.", field: field)
+  }
+
+  chosen
 }
 
 export mutation decline(edit db: State, edit tx: Tx, seen: Seen<Terms>, note: Note) {

@@ -5,7 +5,7 @@ import ./account { joined, signed_in }
 import ./desk
 import ./main { play }
 import ./people { invited }
-import ./poems { listed }
+import ./poems { listed, revise }
 
 pub fn seen_by(who: TestClient, id: Str) -> Seen<Terms> {
   Seen.of(who.send(Server.requests.one(id)).terms)
@@ -13,6 +13,10 @@ pub fn seen_by(who: TestClient, id: Str) -> Seen<Terms> {
 
 pub fn grant_lines(who: TestClient, id: Str, typed: Str, note: Note = "") {
   _ = who.send(Server.deciding.grant(seen_by(who, id), typed, note))
+}
+
+pub fn offer_lines(who: TestClient, id: Str, typed: Str, fee: Str, note: Note = "") {
+  who.send(Server.deciding.offer(seen_by(who, id), typed, fee, note))
 }
 
 // The lines that this request's applicant holds of its poem.
@@ -259,5 +263,95 @@ test "after 60 days an editor still can't decline their own request, and a poet 
       and e.message == "You can't decide your own request."
     signed_in("pia").send(declining)
     expect signed_in("al").send(Server.requests.one(id)).answer?.decider == :poet
+  })
+}
+
+test "only the poet offers lines, which must have been asked for and go beyond the share"
+    with scenarios {
+  play(() => {
+    (Press { editor, pia, ann, poem_id, .. }, bo) = (open_press(), joined("bo"))
+    bos = asked(bo, poem_id, "1-10")
+    expect offer_lines(each(editor, pia), bos, "1-10", "5") fails e and e.kind is :forbidden
+    editor.send(Server.deciding.refer(seen_by(editor, bos)))
+    expect offer_lines(pia, bos, "1-10", "5") fails e
+      and e.message.contains("within the free share")
+    grant_lines(pia, bos, "1-10")
+
+    id = asked(ann, poem_id, "1-20")
+    for who in [editor, copy ann] {
+      expect offer_lines(who, id, "1-20", "5") fails e and e.kind is :forbidden
+    }
+
+    for typed in ["1-10", "1-21", ""] {
+      expect offer_lines(pia, id, typed, "5") fails e and e.field == "offered"
+    }
+
+    for fee in ["0", "-5", "12.345", "100,000.01", "ten"] {
+      expect offer_lines(pia, id, "1-11", fee) fails e and e.field == "fee"
+    }
+
+    offer_lines(pia, id, "1-11", "1,250")
+    offer = ann.send(Server.requests.one(id)).summary.offer else panic("it was offered")
+    expect offer.lines.text() == "1–11" and offer.fee == 1250 and held(ann, id) == ""
+
+    // With those on offer, and with those that Bo holds, one more line is beyond the share.
+    for who in [ann, bo] { offer_lines(pia, asked(who, poem_id, "40"), "40", "5") }
+  })
+}
+
+test "while an offer stands, its request can't be decided or repeated" with scenarios {
+  play(() => {
+    Press { editor, pia, ann, poem_id, .. } = open_press()
+    id = asked(ann, poem_id, "1-20")
+    offer_lines(pia, id, "1-16", "80")
+    revise(editor, poem_id, poem => { poem.free_percent = each(25, 100) })
+    for who in [copy editor, pia] {
+      expect grant_lines(who, id, "1-16") fails e and e.message.contains("waiting for payment")
+      expect offer_lines(who, id, "1-16", "90") fails e
+        and e.message.contains("waiting for payment")
+      expect who.send(Server.deciding.decline(seen_by(who, id), "No.")) fails e
+        and e.message.contains("waiting for payment")
+    }
+
+    expect editor.send(Server.deciding.refer(seen_by(editor, id))) fails e and e.kind is :forbidden
+    expect asked(ann, poem_id, "1-20") fails e and e.message.contains("already made this request")
+    ann.send(Server.asking.withdraw(id))
+    _ = asked(ann, poem_id, "1-20")
+  })
+}
+
+test "lines on offer send the applicant's other requests to the poet, until they withdraw"
+    with scenarios {
+  play(() => {
+    (Press { editor, pia, ann, poem_id, .. }, bo) = (open_press(), joined("bo"))
+    (first, second) = (asked(ann, poem_id, "1-30"), asked(ann, poem_id, "31-40"))
+    offer_lines(pia, first, "1-30", "150")
+    expect stage(ann, second) is :with_poet
+      and stage(bo, asked(bo, poem_id, "1-10")) is :with_editor
+    expect grant_lines(editor, second, "31") fails e and e.message.contains("comes to 40 lines")
+    expect pia.send(Server.requests.one(second)).all_would_hold == 40
+
+    ann.send(Server.asking.withdraw(first))
+    expect pia.send(Server.requests.one(second)).all_would_hold == 10
+    grant_lines(editor, second, "31-40")
+    expect stage(ann, first) is :withdrawn
+  })
+}
+
+test "of an offer and an editor's grant at the same moment, exactly one is saved" with scenarios {
+  play(() => {
+    Press { editor, pia, ann, poem_id, .. } = open_press()
+    (first, second) = (asked(ann, poem_id, "1-30"), asked(ann, poem_id, "31-40"))
+    offering = Server.deciding.offer(seen_by(pia, first), "1-30", "150", "")
+    granting = Server.deciding.grant(seen_by(editor, second), "31-40", "")
+    simulate(only: [], () => {
+      replies = tasks.map_index(2, i => {
+        if i == 0 { pia.post_call(offering) } else { editor.post_call(granting) }
+      })
+
+      ending = (replies.map(reply => reply.status()), stage(ann, first), stage(ann, second))
+      expect ending is ([200, 403], :on_offer, :with_poet) | ([400, 200], :with_poet, :granted)
+      expect replies[0].status() == 200 or replies[0].contains("changed_elsewhere")
+    })
   })
 }

@@ -4,11 +4,13 @@ import server/members { Members }
 import ./requests { Summary, summary }
 import ./state { Case, database, reading_as, Stall, State, Viewer }
 
-// The waiting requests are oldest first, and the closed ones newest first. `stalls` has the ids of
-// those in `to_decide` that the user can only decline, in their poets' place.
+// The requests that are waiting or on offer are oldest first, and the closed ones newest first.
+// `stalls` has the ids of those in `to_decide` that the user can only decline, in their poets'
+// place.
 pub data Desk {
   to_decide: List<Summary>,
   with_others: List<Summary>,
+  on_offer: List<Summary>,
   lately_closed: List<Summary>,
   stalls: Map<Text, Stall>,
 }
@@ -27,12 +29,14 @@ export query overview(user: User, now: Now) -> Desk {
 pub fn desk_of(user: User, db: State, accounts: Members, now: Moment) -> Desk {
   viewer = reading_as(user)
   cases = db.cases(viewer)
-  waiting = still_waiting(cases, accounts).map(case => summary(db, viewer, case))
+  current = still_waiting(cases, accounts).map(case => summary(db, viewer, case))
+  waiting = current.filter(request => request.stage is not :on_offer)
   stalls = stalls_among(cases, viewer, accounts, now)
 
   Desk {
     to_decide: waiting.filter(request => request.may_decide or stalls.has(request.id)),
     with_others: waiting.filter(request => not request.may_decide and not stalls.has(request.id)),
+    on_offer: current.filter(request => request.stage is :on_offer),
     lately_closed: lately_closed(cases).map(case => summary(db, viewer, case)),
     stalls,
   }
@@ -47,14 +51,15 @@ fn stalls_among(cases: [Case], viewer: Viewer, accounts: Members, now: Moment) -
   stalls
 }
 
-// This leaves out a disabled applicant's requests, so that disabling them clears a flood.
+// Those that wait for a decision or a payment. This leaves out a disabled applicant's, so that
+// disabling them clears a flood.
 fn still_waiting(cases: [Case], accounts: Members) -> List<Case> {
   claim every case in result {
     any given in cases { identical(case, given) }
   }
 
   cases.filter(case => {
-    case.request.is_open() and accounts.get(case.request.applicant_id)?.disabled != true
+    not case.request.is_closed() and accounts.get(case.request.applicant_id)?.disabled != true
   })
 }
 
@@ -63,7 +68,7 @@ fn lately_closed(cases: [Case]) -> List<Case> {
     any given in cases { identical(case, given) }
   }
 
-  var closed = cases.filter(case => not case.request.is_open())
+  var closed = cases.filter(case => case.request.is_closed())
   closed.sort_by(case => case.request.last_changed())
   closed.reverse()
   closed.truncate(most_closed)

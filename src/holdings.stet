@@ -1,6 +1,7 @@
 // What each applicant has been granted of each poem, over all of their requests.
 import server/backend { User }
 import ../share/coverage { Coverage }
+import ../share/lines { Lines }
 import ./state { Case, reading_as, State, Viewer }
 
 pub data Holding {
@@ -33,7 +34,8 @@ fn holdings_in(db: State, viewer: Viewer, cases: [Case]) -> List<Holding> {
       poet: db.name_of(case.poem.poet_id),
       applicant: db.name_of(request.applicant_id),
       is_mine: viewer.has_made(request),
-      coverage: case.coverage,
+      // Lines on offer aren't held until they're paid for.
+      coverage: Coverage { ..case.coverage, on_offer: Lines {} },
     }
   }
 

@@ -34,8 +34,8 @@ claim never uses private_rows.read_as except [state.State.comments_on]
 claim never uses state.State.find_visible except [
   comments.on_request, desk.overview, holdings.list,
   requests.editor_options, requests.list, requests.one,
-  asking.ask, asking.withdraw, comments.add, deciding.decline, deciding.grant, deciding.refer,
-  notices.send_all, poems.update,
+  asking.ask, asking.withdraw, comments.add, deciding.decline, deciding.grant, deciding.offer,
+  deciding.refer,  notices.send_all, poems.update,
 ]
 
 claim never uses state.State.all_would_hold except [requests.one]

@@ -60,7 +60,7 @@ pub fn announce(db: State, edit tx: Tx, before: Stages) {
         text = "Your request for {subject_matter(case)} has been {outcome(stage)}."
         queue(edit tx, [applicant_id], :request, case.id, "Your request has been answered", text)
       }
-      :withdrawn => {}
+      :on_offer | :withdrawn => {}
     }
   }
 }

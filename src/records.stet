@@ -3,6 +3,7 @@ import calls
 import unicode
 import ../share/free_share { Length, Percent }
 import ../share/lines { Lines }
+import ../share/money { Fee }
 
 // Names and titles go inside the sentences of letters and mail, so each has to show something, and
 // leave the rest of its sentence alone. This isn't in their types, so that older rows still load.
@@ -134,8 +135,16 @@ pub data Request {
 }
 
 // A request is `referred` if the editor has passed it to the poet, though it was within the share.
-// One that's beyond the share is just `waiting`, since that can change with each grant.
-pub type Status = waiting | referred | granted(Grant) | declined(Decision) | withdrawn(Moment)
+// One that's beyond the share is just `waiting`, since that can change with each grant. An offer is
+// kept, however it ends.
+pub type Status =
+  | waiting
+  | referred
+  | granted(Grant)
+  | declined(Decision)
+  | withdrawn(Moment)
+  | offered(Offer)
+  | withdrawn_from(Offer, Moment)
 
 pub type Decider = editor | poet
 
@@ -144,13 +153,44 @@ pub data Decision { decider: Decider, by_id: Text, at: Moment, note: Note, free_
 
 pub data Grant { lines: Lines, decision: Decision }
 
+// Lines that the poet will grant once their fee is paid.
+pub data Offer { lines: Lines, fee: Fee, decision: Decision }
+
 // The parts of a letter that an editor could otherwise change after it's granted.
 pub data Wording { title: Text, collection: Text, applicant: Text, poet: Text, decider: Text }
 
+// Whether it's waiting for a decision, which one that's on offer has had.
 pub fn Request.is_open(self) -> Bool { @status is :waiting | :referred }
 
-pub fn Request.grants(self, line: Int) -> Bool {
-  @status is :granted(grant) and grant.lines.has(line)
+pub fn Request.is_on_offer(self) -> Bool { @status is :offered(_) }
+
+pub fn Request.is_closed(self) -> Bool { not @is_open() and not @is_on_offer() }
+
+// The two ways in which a line counts toward its applicant's share.
+pub type Footing = granted | on_offer
+
+pub fn Request.lines_that_are(self, footing: Footing) -> Lines {
+  match (footing, @status) {
+    (:granted, :granted(grant)) => grant.lines
+    (:on_offer, :offered(offer)) => offer.lines
+    else => Lines {}
+  }
+}
+
+// It's written apart from `lines_that_are`, for the claims.
+pub spec fn Request.gives(self, footing: Footing, line: Int) -> Bool {
+  match footing {
+    :granted => @status is :granted(grant) and grant.lines.has(line)
+    :on_offer => @status is :offered(offer) and offer.lines.has(line)
+  }
+}
+
+// Returns what was offered, even if that no longer stands.
+pub fn Request.offer(self) -> Offer? {
+  match @status {
+    :offered(offer) | :withdrawn_from(offer, _) => offer
+    else => none
+  }
 }
 
 // The lines that its poem has to go on having.
@@ -158,7 +198,8 @@ pub fn Request.lines_in_use(self) -> Lines {
   match @status {
     :waiting | :referred => @lines
     :granted(grant) => grant.lines
-    :declined(_) | :withdrawn(_) => Lines {}
+    :offered(offer) => offer.lines
+    :declined(_) | :withdrawn(_) | :withdrawn_from(_, _) => Lines {}
   }
 }
 
@@ -171,7 +212,11 @@ pub fn Request.decision(self) -> Decision? {
 }
 
 pub fn Request.last_changed(self) -> Moment {
-  if @status is :withdrawn(at) { at } else { @decision()?.at else @asked_at }
+  match @status {
+    :withdrawn(at) | :withdrawn_from(_, at) => at
+    :offered(offer) => offer.decision.at
+    else => @decision()?.at else @asked_at
+  }
 }
 
 pub type CommentText = Text

@@ -3,13 +3,23 @@ import server/backend { Now, User }
 import server/members { Members }
 import ../share/coverage { Coverage }
 import ../share/lines { Lines }
+import ../share/money { Fee }
 import ./records { Decider, Decision, fitted_to_sentence, Purpose, Wording }
 import ./state { Case, database, reading_as, Stall, State, Viewer }
 
-pub type Stage = with_editor | with_poet | granted | granted_in_part | declined | withdrawn
+pub type Stage =
+  | with_editor
+  | with_poet
+  | on_offer
+  | granted
+  | granted_in_part
+  | declined
+  | withdrawn
 
-// `granted` is empty unless the request has been granted, and `comment_count` is of those that the
-// user may read.
+pub data ShownOffer { lines: Lines, fee: Fee, at: Moment }
+
+// `granted` is empty unless the request has been granted. `offer` may have ended, and
+// `comment_count` is of those that the user may read.
 pub data Summary {
   key id: Text,
   poem_id: Text,
@@ -21,6 +31,7 @@ pub data Summary {
   publication: Text,
   asked: Lines,
   granted: Lines,
+  offer: ShownOffer?,
   asked_at: Moment,
   changed_at: Moment,
   stage: Stage,
@@ -41,7 +52,9 @@ pub fn summary(db: State, viewer: Viewer, case: Case) -> Summary {
     purpose: request.purpose,
     publication: request.publication,
     asked: request.lines,
-    granted: if request.status is :granted(grant) { grant.lines } else { Lines {} },
+    granted: request.lines_that_are(:granted),
+    offer: request.offer()
+      .map(it => ShownOffer { lines: it.lines, fee: it.fee, at: it.decision.at }),
     asked_at: request.asked_at,
     changed_at: request.last_changed(),
     stage: stage_of(case),
@@ -56,7 +69,8 @@ pub fn stage_of(case: Case) -> Stage {
     :waiting | :referred => if case.decider() is some(:editor) { :with_editor } else { :with_poet }
     :granted(grant) => if grant.lines == case.request.lines { :granted } else { :granted_in_part }
     :declined(_) => :declined
-    :withdrawn(_) => :withdrawn
+    :withdrawn(_) | :withdrawn_from(_, _) => :withdrawn
+    :offered(_) => :on_offer
   }
 }
 

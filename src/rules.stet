@@ -81,6 +81,14 @@ pub State is saved_state.Stored {
     )
     proved require kept_requests
 
+    kept_offers = tx.keeps_rule(
+      "an offer never changes",
+      requests.all_changes(before.requests, (_, was, now) => {
+        was?.offer() is none or now?.offer() == was?.offer()
+      }),
+    )
+    proved require kept_offers
+
     kept_deciders = tx.keeps_rule(
       "a request is made, decided or withdrawn by the right person",
       requests.all_changes(before.requests, (_, old_request, new_request) => {
@@ -129,6 +137,12 @@ pub State is saved_state.Stored {
     )
     proved require kept_share
 
+    kept_free_lines = tx.keeps_rule(
+      "no fee is asked within the free share",
+      requests.all_changes(before.requests, (_, _, now) => not before.charges_within_share(now)),
+    )
+    proved require kept_free_lines
+
     kept_comments = tx.keeps_rule(
       "only the poet and the editors add comments, and nobody changes one",
       comments.all_changes(before.comments, (key, was, now) => {
@@ -160,14 +174,18 @@ pub State is saved_state.Stored {
     })
 
     kept_lines = checks.keeps_rule(
-      "a poem has the lines that are granted or waited for",
+      "a poem has the lines that are granted, on offer or waited for",
       asks_for_real_lines and is_long_enough,
     )
     proved require kept_lines
 
     kept_grants = checks.keeps_rule(
-      "a grant has only lines that were asked for",
-      requests.all_changes(before.requests, (_, _, now) => not grants_more_than_asked(now)),
+      "a grant or an offer has only lines that were asked for",
+      requests.all_new_values(
+        before.requests,
+        request => (request.lines, lines_given(request)),
+        ((asked, given)) => asked.has_all(given),
+      ),
     )
     proved require kept_grants
 
@@ -183,13 +201,18 @@ pub State is saved_state.Stored {
   }
 }
 
-// Whether this request's poem is listed, and has the lines that it was granted or is waiting for.
-// It's written apart from `lines_in_use`.
+// Whether this request's poem is listed, and has the lines that it was granted, has on offer or is
+// waiting for. It's written apart from `lines_in_use`.
 spec fn State.has_lines_of(self, id: Str) -> Bool {
   request = @requests.row(id) else return true
   poem = @poems.row(request.poem_id) else return false
-  if request.status is :declined(_) | :withdrawn(_) { return true }
-  needed = if request.status is :granted(grant) { grant.lines } else { request.lines }
+  needed = match request.status {
+    :waiting | :referred => request.lines
+    :granted(grant) => grant.lines
+    :offered(offer) => offer.lines
+    else => return true
+  }
+
   every passage in needed.passages { 1 <= passage.first and passage.last <= poem.length }
 }
 
@@ -234,7 +257,7 @@ fn has_unfit_title(saved: Poem?) -> Bool {
 fn is_only_answered(old_request: Request?, new_request: Request?) -> Bool {
   was = old_request else return true
   now = new_request else return false
-  was.status is :waiting | :referred and now == Request { ..was, status: now.status }
+  was.status is :waiting | :referred | :offered(_) and now == Request { ..was, status: now.status }
 }
 
 fn State.is_asking_allowed(self, request: Request, actor: Actor) -> Bool {
@@ -254,23 +277,33 @@ fn State.is_move_allowed(
 ) -> Bool {
   poem = @poems.get(request.poem_id) else return false
   is_applicant = request.applicant_id == actor.id
-  held = @lines_held(request.applicant_id, request.poem_id)
-  total = held.union(request.lines).size()
+  if request.status is :offered(_) { return to is :withdrawn_from(_, _) and is_applicant }
+  total = @lines_counted(request, request.lines).size()
   is_for_editor = request.status is :waiting and total <= poem.free_lines()
 
   match to {
-    :waiting => false
+    :waiting | :withdrawn_from(_, _) => false
     :withdrawn(_) => is_applicant
     :referred => actor.is_editor() and is_for_editor and not is_applicant
-    :granted(Grant { decision, .. }) | :declined(decision) => {
+    :granted(Grant { decision, .. }) | :declined(decision) | :offered(Offer { decision, .. }) => {
       is_decider = match decision.decider {
-        :editor => actor.is_editor() and (is_for_editor or (is_stalled and to is :declined(_)))
+        :editor => actor.is_editor() and match to {
+          :granted(_) => is_for_editor
+          :declined(_) => is_for_editor or is_stalled
+          else => false
+        }
         :poet => not is_for_editor and actor.is_poet_of(poem)
       }
 
       is_decider and decision.by_id == actor.id and not is_applicant
     }
   }
+}
+
+// These lines, with all that this request's applicant holds of its poem or has on offer.
+fn State.lines_counted(self, request: Request, more: Lines) -> Lines {
+  held = @lines_of(request.applicant_id, request.poem_id, :granted)
+  held.union(@lines_of(request.applicant_id, request.poem_id, :on_offer).union(more))
 }
 
 fn State.is_stalled(self, request: Request, accounts: Members, time: Moment) -> Bool {
@@ -286,7 +319,8 @@ fn State.has_lost_poet(self, request: Request, accounts: Members) -> Bool {
 // This is true of a request that hasn't been decided.
 fn State.is_truly_recorded(self, saved: Request?, time: Moment) -> Bool {
   request = saved else return true
-  decision = request.decision() else return true
+  made = if request.status is :offered(offer) { some(offer.decision) } else { request.decision() }
+  decision = made else return true
   decision.at == time and decision.free_lines == @poems.get(request.poem_id)?.free_lines()
 }
 
@@ -302,19 +336,28 @@ fn State.is_worded_truly(self, id: Str, saved: Wording?) -> Bool {
     and wording.decider == @name_of(grant.decision.by_id)
 }
 
-// Whether an editor granted this request, and its applicant holds more than the free share.
+// Whether an editor granted this request, and its applicant has more than the free share, counting
+// what's on offer to them.
 fn State.oversteps_share(self, saved: Request?) -> Bool {
   request = saved else return false
   :granted(grant) = request.status else return false
   poem = @poems.get(request.poem_id) else return true
-  grant.decision.decider is :editor
-    and @lines_held(request.applicant_id, request.poem_id).size() > poem.free_lines()
+  grant.decision.decider is :editor and @lines_counted(request, Lines {}).size() > poem.free_lines()
 }
 
-fn grants_more_than_asked(saved: Request?) -> Bool {
-  saved is some(request)
-    and request.status is :granted(grant)
-    and not request.lines.has_all(grant.lines)
+fn State.charges_within_share(self, saved: Request?) -> Bool {
+  request = saved else return false
+  :offered(offer) = request.status else return false
+  poem = @poems.get(request.poem_id) else return true
+  @lines_counted(request, offer.lines).size() <= poem.free_lines()
+}
+
+fn lines_given(request: Request) -> Lines {
+  match request.status {
+    :granted(grant) => grant.lines
+    :offered(offer) => offer.lines
+    else => Lines {}
+  }
 }
 
 fn State.is_comment_allowed(self, request_id: Str, added: Private<Comment>, actor: Actor) -> Bool {

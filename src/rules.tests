@@ -7,7 +7,8 @@ fn low_tide() -> Poem {
   Poem { title: "Low Tide", collection: "", poet_id: "pia", length: 40, free_percent: 25 }
 }
 
-// Ann holds lines 1 to 4. Either of her small requests is within the share, but not both.
+// Ann holds lines 1 to 4. Either of her small requests is within the share, but not both. Cy has
+// lines 1 to 11 on offer.
 fn sample_state() -> State {
   var sample = State {}
   sample.names.insert("pia", "Pia")
@@ -22,6 +23,12 @@ fn sample_state() -> State {
   sample.requests.insert("large", ask("ann", 4, 11))
   sample.requests.insert("referred", Request { ..ask("ann", 5, 5), status: :referred })
   sample.requests.insert("editor's", ask("ed", 1, 2))
+  sample.requests.insert("offered", Request {
+    ..ask("cy", 1, 12),
+    status: :offered(offer_of(1, 11)),
+  })
+
+  sample.requests.insert("after offer", ask("cy", 12, 12))
   comment_on(edit sample, "large", 0, "pia")
   sample
 }
@@ -46,6 +53,10 @@ fn decided(decider: Decider, by_id: Str) -> Decision {
 
 fn granted(decider: Decider, by_id: Str, first: Int, last: Int) -> Status {
   :granted(Grant { lines: span(first, last), decision: decided(decider, by_id) })
+}
+
+fn offer_of(first: Int, last: Int) -> Offer {
+  Offer { lines: span(first, last), fee: 150, decision: decided(:poet, "pia") }
 }
 
 fn comment_on(edit db: State, id: Str, position: Int, owner: Str) {
@@ -319,14 +330,16 @@ test "two grants in one change can't slip past the free share" {
   expect both == "an editor's grant stays within the free share"
 }
 
-test "a grant has only lines that were asked for" {
-  rule = "a grant has only lines that were asked for"
+test "a grant or an offer has only lines that were asked for" {
+  rule = "a grant or an offer has only lines that were asked for"
   expect broken_by("pia", db => force(edit db, "large", granted(:poet, "pia", 5, 11))) is none
   expect broken_by("pia", db => force(edit db, "large", granted(:poet, "pia", 5, 12))) == rule
+  expect broken_by("pia", db => force(edit db, "large", :offered(offer_of(5, 11)))) is none
+  expect broken_by("pia", db => force(edit db, "large", :offered(offer_of(5, 12)))) == rule
 }
 
-test "a poem has the lines that are granted or waited for" {
-  rule = "a poem has the lines that are granted or waited for"
+test "a poem has the lines that are granted, on offer or waited for" {
+  rule = "a poem has the lines that are granted, on offer or waited for"
   expect broken_by("bo", db => db.requests.put("new", ask("bo", 1, 40))) is none
   expect broken_by("bo", db => db.requests.put("new", ask("bo", 39, 41))) == rule
   expect broken_by("bo", db => db.requests.put("new", ask("bo", 0, 1))) == rule
@@ -336,13 +349,15 @@ test "a poem has the lines that are granted or waited for" {
   expect broken_by("ed", db => revise(edit db, Poem { ..low_tide(), length: 11 })) == rule
 }
 
-test "a closed request holds a length up only as far as it was granted" {
+test "a decided request holds a length up only as far as it's granted or on offer" {
   (status, shortest) = each(
     (Status.waiting, 30),
     (Status.referred, 30),
     (granted(:poet, "pia", 15, 20), 20),
     (Status.declined(decided(:poet, "pia")), 12),
     (Status.withdrawn(Moment.epoch()), 12),
+    (Status.offered(offer_of(15, 25)), 25),
+    (Status.withdrawn_from(offer_of(15, 25), Moment.epoch()), 12),
   )
 
   var db = sample_state()
@@ -388,4 +403,58 @@ test "a name or a title can't garble the sentence that it's in" {
   )
 
   if text == "Ebb" { expect broken is none } else { expect broken == rule }
+}
+
+test "only the poem's poet makes an offer, as the poet" {
+  (user_id, role, decider) = (each("ed", "pia", "raj", "ann"), each(Role.all), each(Decider.all))
+  offer = Offer { ..offer_of(4, 11), decision: decided(decider, user_id) }
+  broken = broken_as(user_id, role, db => force(edit db, "large", :offered(offer)))
+  if user_id == "pia" and role is not :applicant and decider is :poet {
+    expect broken is none
+  } else {
+    expect broken == wrong_person
+  }
+}
+
+test "no fee is asked within the free share" {
+  rule = "no fee is asked within the free share"
+  expect broken_by("pia", db => force(edit db, "large", :offered(offer_of(4, 10)))) == rule
+  expect broken_by("pia", db => force(edit db, "referred", :offered(offer_of(5, 5)))) == rule
+  expect broken_by("pia", db => force(edit db, "after offer", :offered(offer_of(12, 12)))) is none
+}
+
+test "an offer records its time, and the share that applied" {
+  right = decided(:poet, "pia")
+  decision = each(Decision { ..right, free_lines: 9 }, Decision { ..right, at: right.at - 720h })
+  offer = Offer { ..offer_of(4, 11), decision }
+  expect broken_by("pia", db => force(edit db, "large", :offered(offer)))
+    == "a decision records its time, and the share that applied"
+}
+
+test "an offer never changes" {
+  changed = each(offer_of(1, 12), Offer { ..offer_of(1, 11), fee: 149.99 })
+  status = each(
+    Status.offered(changed),
+    Status.withdrawn_from(changed, Moment.epoch()),
+    Status.withdrawn(Moment.epoch()),
+    Status.declined(decided(:poet, "pia")),
+    granted(:poet, "pia", 1, 11),
+    Status.waiting,
+  )
+
+  expect broken_by(each("pia", "cy", "ed"), db => force(edit db, "offered", status))
+    == "an offer never changes"
+}
+
+test "only its applicant withdraws from an offer, and only from one that was made" {
+  withdrawn = Status.withdrawn_from(offer_of(1, 11), Moment.epoch())
+  expect broken_by("cy", db => force(edit db, "offered", withdrawn)) is none
+  expect broken_by(each("pia", "ed"), db => force(edit db, "offered", withdrawn)) == wrong_person
+  expect broken_by("cy", db => force(edit db, "after offer", withdrawn)) == wrong_person
+}
+
+test "lines on offer count against an editor's grant" {
+  granting = granted(:editor, "ed", 12, 12)
+  expect broken_by("ed", db => force(edit db, "after offer", granting)) == wrong_person
+  expect sample_state().oversteps_share(Request { ..ask("cy", 12, 12), status: granting })
 }

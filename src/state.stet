@@ -13,8 +13,8 @@ import ../share/coverage { Coverage }
 import ../share/free_share { Length }
 import ../share/lines { Lines, Passage }
 import ./records {
-  Comment, Decider, fits_in_sentence, Grant, Poem, Request, Revision, Status, title_key, Topic,
-  UserName, Wording,
+  Comment, Decider, fits_in_sentence, Footing, Grant, Offer, Poem, Request, Revision, Status,
+  title_key, Topic, UserName, Wording,
 }
 import ./roles { Role }
 
@@ -109,11 +109,11 @@ pub fn State.add_comment(edit self, case: Case, take comment: Comment) {
 pub fn State.save_grant(edit self, case: Case, take grant: Grant) -> Int {
   @letters.insert(case.id, @wording_today(case.request, case.poem, grant))
   @set_status(case, :granted(grant))
-  held = @lines_held(case.request.applicant_id, case.request.poem_id)
+  held = @lines_of(case.request.applicant_id, case.request.poem_id, :granted)
 
-  // This is the step that the proof of the free share needs. They hold no more lines than were
+  // This is the step that the proof of the free share needs. They have no more lines than were
   // counted in choosing who decides.
-  proof lines.no_larger(held, case.coverage.combined())
+  proof lines.no_larger(@lines_counted(case.request, Lines {}), case.coverage.combined())
   held.size()
 }
 
@@ -150,50 +150,66 @@ fn State.word_grant(edit self, id: Str) {
   @letters.insert(id, @wording_today(request, @poem(request.poem_id), grant))
 }
 
-// The lines of a poem that an applicant has been granted. They're gathered from the grants each
-// time, so there's no running total to go wrong.
-fn State.lines_held(self, applicant_id: Str, poem_id: Str) -> Lines {
-  claim @is_held(applicant_id, poem_id, result)
+// The lines of a poem that an applicant has been granted, or has on offer. They're gathered from
+// the requests each time, so there's no running total to go wrong.
+fn State.lines_of(self, applicant_id: Str, poem_id: Str, footing: Footing) -> Lines {
+  claim @are_lines_of(applicant_id, poem_id, footing, result)
 
-  granted_in(@requests.all_with_key(it => it.applicant_and_poem, (applicant_id, poem_id)).values())
+  theirs = @requests.all_with_key(it => it.applicant_and_poem, (applicant_id, poem_id)).values()
+  lines_in(theirs, footing)
 }
 
-fn granted_in(requests: [Request]) -> Lines {
+fn lines_in(requests: [Request], footing: Footing) -> Lines {
   claim lines.are_tidy(result.passages)
   claim every line: Int {
-    result.has(line) == any request in requests { request.grants(line) }
+    result.has(line) == any request in requests { request.gives(footing, line) }
   }
 
-  var granted = List<Passage>()
+  var found = List<Passage>()
   for done, request in requests {
     invariant every line: Int {
-      lines.covers(granted, line) == any seen in requests[..done] { seen.grants(line) }
+      lines.covers(found, line) == any seen in requests[..done] { seen.gives(footing, line) }
     }
 
-    if request.status is :granted(grant) { granted.extend(grant.lines.passages) }
+    found.extend(request.lines_that_are(footing).passages)
   }
 
-  Lines.joining(granted)
+  Lines.joining(found)
 }
 
-spec fn State.is_held(self, applicant_id: Str, poem_id: Str, held: Lines) -> Bool {
-  lines.are_tidy(held.passages)
-    and every line: Int { held.has(line) == @has_granted(applicant_id, poem_id, line) }
+spec fn State.are_lines_of(
+  self,
+  applicant_id: Str,
+  poem_id: Str,
+  footing: Footing,
+  found: Lines,
+) -> Bool {
+  lines.are_tidy(found.passages) and every line: Int {
+    found.has(line) == @has_given(applicant_id, poem_id, footing, line)
+  }
 }
 
-spec fn State.has_granted(self, applicant_id: Str, poem_id: Str, line: Int) -> Bool {
+spec fn State.has_given(
+  self,
+  applicant_id: Str,
+  poem_id: Str,
+  footing: Footing,
+  line: Int,
+) -> Bool {
   any id: Text {
     @requests.row(id) is some(request)
       and request.applicant_id == applicant_id
       and request.poem_id == poem_id
-      and request.grants(line)
+      and request.gives(footing, line)
   }
 }
 
-// Whether anyone at all holds this line.
-pub spec fn State.is_granted(self, poem_id: Str, line: Int) -> Bool {
+// Whether anyone at all holds this line, or has it on offer.
+pub spec fn State.is_spoken_for(self, poem_id: Str, line: Int) -> Bool {
   any id: Text {
-    @requests.row(id) is some(request) and request.poem_id == poem_id and request.grants(line)
+    @requests.row(id) is some(request)
+      and request.poem_id == poem_id
+      and (request.gives(:granted, line) or request.gives(:on_offer, line))
   }
 }
 
@@ -201,7 +217,7 @@ pub fn State.is_asked_for(self, poem_id: Str) -> Bool {
   @requests.count_by(it => it.poem, poem_id) > 0
 }
 
-// The last line that's been granted, or that a waiting request asks for. It's 0 if there's none.
+// The last line that's granted, on offer or waited for. It's 0 if there's none.
 pub fn State.last_line_in_use(self, poem_id: Str) -> Int {
   claim every length: Length { (result <= length) == @are_requests_within(poem_id, length) }
 

@@ -5,6 +5,7 @@ import ../../src/state { Stall }
 pub table stage_label(stage: Stage) -> Str {
   :with_editor     => "With the editor"
   :with_poet       => "With the poet"
+  :on_offer        => "On offer"
   :granted         => "Granted"
   :granted_in_part => "Granted in part"
   :declined        => "Declined"
@@ -15,6 +16,7 @@ table tone(stage: Stage) -> Literal {
   :with_editor                 => "primary"
   :with_poet                   => "warning"
   :granted or :granted_in_part => "success"
+  :on_offer                    => "hue-2"
   :declined                    => "danger"
   :withdrawn                   => "muted"
 }
