@@ -329,6 +329,24 @@ table closed_reason(status: Status) -> Text? {
   :offered(_)                            => "The poet has made an offer on this request, which is waiting for payment."
 }
 
+// ## Acting on an offer
+
+pub fn Viewer.payment_refusal(self, case: Case) -> Text? {
+  claim (result is none)
+    == (case.request.status is :offered(_)
+      and @role is :editor
+      and case.request.applicant_id != @id)
+
+  if not @is_editor() { return "Only an editor can record a payment." }
+  if @has_made(case.request) { return "You can't record your own payment." }
+  lack_of_offer(case.request)
+}
+
+fn lack_of_offer(request: Request) -> Text? {
+  if request.is_on_offer() { return none }
+  closed_reason(request.status) else "No offer has been made on this request."
+}
+
 // ## Comments
 
 pub fn Viewer.may_discuss(self, case: Case) -> Bool {

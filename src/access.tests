@@ -8,6 +8,7 @@ import ./main { play }
 import ./people { invited }
 import ./poems { listed, revise }
 import ./comments
+import ./offers
 
 // This fails if a user can see or change what's another's, or use what's only for editors. It
 // finds each export by itself, so what's meant for everyone has to be listed here.
@@ -140,12 +141,13 @@ fn set_up_users(name: Str) -> Customer {
   _ = poet.send(Server.deciding.grant(fair, "1-30", "Yes {name}"))
   poet.send(Server.deciding.decline(too_much, "No {name}"))
   poet.send(Server.deciding.offer(dear, "1-20", "150", "Pay {name}"))
+  editor.send(Server.offers.record_payment(dear.value.id, "150"))
   Customer {
     people: [poet, copy applicant],
     staff: [copy editor],  // They may see every user's data.
     staff_only: [
       "/_calls/people/*", "/_calls/poems/add", "/_calls/poems/update", "/_calls/poems/poets",
-      "/_calls/deciding/refer",
+      "/_calls/deciding/refer", "/_calls/offers/record_payment",
     ],
     refused: [
       (signed_out, "/_calls/account/me"),

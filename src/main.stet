@@ -18,6 +18,7 @@ import ./deciding
 import ./desk
 import ./holdings
 import ./notices
+import ./offers
 import ./people
 import ./poems
 import ./privacy
@@ -35,7 +36,7 @@ claim never uses state.State.find_visible except [
   comments.on_request, desk.overview, holdings.list,
   requests.editor_options, requests.list, requests.one,
   asking.ask, asking.withdraw, comments.add, deciding.decline, deciding.grant, deciding.offer,
-  deciding.refer,  notices.send_all, poems.update,
+  deciding.refer,  notices.send_all, offers.record_payment, poems.update,
 ]
 
 claim never uses state.State.all_would_hold except [requests.one]

@@ -151,10 +151,13 @@ pub type Decider = editor | poet
 // The applicant sees `note`. `free_lines` is the poem's share as it was then.
 pub data Decision { decider: Decider, by_id: Text, at: Moment, note: Note, free_lines: Int }
 
-pub data Grant { lines: Lines, decision: Decision }
+pub data Grant { lines: Lines, decision: Decision, payment: Payment? = none }
 
 // Lines that the poet will grant once their fee is paid.
 pub data Offer { lines: Lines, fee: Fee, decision: Decision }
+
+// `by_id` is the editor who recorded it.
+pub data Payment { offer: Offer, amount: Fee, by_id: Text, at: Moment }
 
 // The parts of a letter that an editor could otherwise change after it's granted.
 pub data Wording { title: Text, collection: Text, applicant: Text, poet: Text, decider: Text }
@@ -189,8 +192,12 @@ pub spec fn Request.gives(self, footing: Footing, line: Int) -> Bool {
 pub fn Request.offer(self) -> Offer? {
   match @status {
     :offered(offer) | :withdrawn_from(offer, _) => offer
-    else => none
+    else => @payment()?.offer
   }
+}
+
+pub fn Request.payment(self) -> Payment? {
+  if @status is :granted(grant) { grant.payment } else { none }
 }
 
 // The lines that its poem has to go on having.

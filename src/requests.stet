@@ -4,7 +4,7 @@ import server/members { Members }
 import ../share/coverage { Coverage }
 import ../share/lines { Lines }
 import ../share/money { Fee }
-import ./records { Decider, Decision, fitted_to_sentence, Purpose, Wording }
+import ./records { Decider, Decision, fitted_to_sentence, Payment, Purpose, Wording }
 import ./state { Case, database, reading_as, Stall, State, Viewer }
 
 pub type Stage =
@@ -118,6 +118,12 @@ fn letter(db: State, case: Case) -> Letter? {
   }
 }
 
+pub data Receipt { amount: Fee, recorded_by: Text, at: Moment }
+
+fn receipt(db: State, payment: Payment) -> Receipt {
+  Receipt { amount: payment.amount, recorded_by: db.name_of(payment.by_id), at: payment.at }
+}
+
 // `others` are the same applicant's other requests for the poem, newest first. `all_would_hold` is
 // kept out of the Terms, since the applicant is sent those too.
 pub data Detail {
@@ -128,8 +134,10 @@ pub data Detail {
   applicant_id: Text,
   answer: Answer?,
   letter: Letter?,
+  receipt: Receipt?,
   others: List<Summary>,
   may_withdraw: Bool,
+  may_record_payment: Bool,
 }
 
 export query one(user: User, db: State, id: Text) -> Detail {
@@ -144,8 +152,10 @@ export query one(user: User, db: State, id: Text) -> Detail {
     applicant_id: case.request.applicant_id,
     answer: case.request.decision().map(decision => answer(db, decision)),
     letter: letter(db, case),
+    receipt: case.request.payment().map(payment => receipt(db, payment)),
     others: others.map(other => summary(db, viewer, other)),
     may_withdraw: viewer.withdraw_refusal(case) is none,
+    may_record_payment: viewer.payment_refusal(case) is none,
   }
 }
 

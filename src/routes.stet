@@ -9,6 +9,7 @@ import ./deciding
 import ./desk
 import ./holdings
 import ./notices
+import ./offers
 import ./people
 import ./poems
 import ./requests
@@ -31,6 +32,7 @@ pub fn add(edit router: backend.Router) {
   deciding.add_routes(edit router)
   desk.add_routes(edit router)
   holdings.add_routes(edit router)
+  offers.add_routes(edit router)
   people.add_routes(edit router)
   poems.add_routes(edit router)
   requests.add_routes(edit router)

@@ -89,11 +89,19 @@ pub State is saved_state.Stored {
     )
     proved require kept_offers
 
+    // A grant is never changed, so this happens only once.
+    kept_fees = tx.keeps_rule(
+      "an offer becomes a grant only by a payment of its fee, and for exactly its lines",
+      requests.all_changes(before.requests, (_, was, now) => is_paid_for_rightly(was, now, time)),
+    )
+    proved require kept_fees
+
     kept_deciders = tx.keeps_rule(
       "a request is made, decided or withdrawn by the right person",
       requests.all_changes(before.requests, (_, old_request, new_request) => {
         now = new_request else return true
         was = old_request else return before.is_asking_allowed(now, actor)
+        if was.status is :offered(_) { return is_ending_allowed(was, now.status, actor) }
         before.is_move_allowed(was, now.status, actor, before.is_stalled(was, tx.members, time))
       }),
     )
@@ -266,8 +274,8 @@ fn State.is_asking_allowed(self, request: Request, actor: Actor) -> Bool {
   may_ask and request.status is :waiting and request.applicant_id == actor.id
 }
 
-// Whether this person may give a request that status. It's written apart from access.stet, which
-// the mutations go by, so that a slip there can't change it too.
+// Whether this person may give an open request that status. It's written apart from access.stet,
+// which the mutations go by, so that a slip there can't change it too.
 fn State.is_move_allowed(
   self,
   request: Request,
@@ -277,7 +285,6 @@ fn State.is_move_allowed(
 ) -> Bool {
   poem = @poems.get(request.poem_id) else return false
   is_applicant = request.applicant_id == actor.id
-  if request.status is :offered(_) { return to is :withdrawn_from(_, _) and is_applicant }
   total = @lines_counted(request, request.lines).size()
   is_for_editor = request.status is :waiting and total <= poem.free_lines()
 
@@ -298,6 +305,30 @@ fn State.is_move_allowed(
       is_decider and decision.by_id == actor.id and not is_applicant
     }
   }
+}
+
+// Whether this person may end a request's offer in that way.
+fn is_ending_allowed(request: Request, to: Status, actor: Actor) -> Bool {
+  is_applicant = request.applicant_id == actor.id
+  match to {
+    :withdrawn_from(_, _) => is_applicant
+    :granted(grant) => grant.payment?.by_id == actor.id and actor.is_editor() and not is_applicant
+    else => false
+  }
+}
+
+// This is true of any change but a grant, and of a free grant that follows no offer.
+fn is_paid_for_rightly(old_request: Request?, new_request: Request?, time: Moment) -> Bool {
+  some(:granted(grant)) = new_request?.status else return true
+  some(:offered(offer)) = old_request?.status else return grant.payment is none
+  (granting, offering) = (grant.decision, offer.decision)
+  grant.payment is some(payment)
+    and payment.amount == offer.fee
+    and payment.at == time
+    and grant.lines == offer.lines
+    and granting.decider == offering.decider
+    and granting.by_id == offering.by_id
+    and granting.note == offering.note
 }
 
 // These lines, with all that this request's applicant holds of its poem or has on offer.

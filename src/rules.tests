@@ -1,6 +1,6 @@
 // These tests break each rule on purpose. The mutations never do, so nothing else would notice if a
 // rule were weakened or removed.
-import ./records { Decider, Decision }
+import ./records { Decider, Decision, Payment }
 
 // Pia's poem has 40 lines, of which 10 are free.
 fn low_tide() -> Poem {
@@ -457,4 +457,41 @@ test "lines on offer count against an editor's grant" {
   granting = granted(:editor, "ed", 12, 12)
   expect broken_by("ed", db => force(edit db, "after offer", granting)) == wrong_person
   expect sample_state().oversteps_share(Request { ..ask("cy", 12, 12), status: granting })
+}
+
+fn payment_by(by_id: Str) -> Payment {
+  Payment { offer: offer_of(1, 11), amount: 150, by_id, at: Moment.epoch() }
+}
+
+fn paid_grant(by_id: Str) -> Grant {
+  Grant { lines: span(1, 11), decision: decided(:poet, "pia"), payment: payment_by(by_id) }
+}
+
+test "an offer becomes a grant only by a payment of its fee, and for exactly its lines" {
+  rule = "an offer becomes a grant only by a payment of its fee, and for exactly its lines"
+  right = paid_grant("ed")
+  wrong = each(
+    Grant { ..right, payment: Payment { ..payment_by("ed"), amount: each(149.99, 150.01) } },
+    Grant { ..right, payment: Payment { ..payment_by("ed"), at: Moment.epoch() + 1h } },
+    Grant { ..right, lines: span(1, each(10, 12)) },
+    Grant { ..right, decision: decided(:poet, "ed") },
+    Grant { ..right, decision: decided(:editor, "pia") },
+    Grant { ..right, decision: Decision { ..right.decision, note: "Any number of copies." } },
+  )
+
+  expect broken_by("ed", db => force(edit db, "offered", :granted(right))) is none
+  expect broken_by("ed", db => force(edit db, "offered", :granted(wrong))) == rule
+
+  never_offered = Grant { ..paid_grant("pia"), lines: span(4, 11) }
+  expect broken_by("pia", db => force(edit db, "large", :granted(never_offered))) == rule
+}
+
+test "only an editor who isn't the applicant records a payment, in their own name" {
+  (user_id, role, by_id) = (each("ed", "pia", "cy"), each(Role.all), each("ed", "pia", "cy"))
+  broken = broken_as(user_id, role, db => force(edit db, "offered", :granted(paid_grant(by_id))))
+  if role is :editor and user_id != "cy" and by_id == user_id {
+    expect broken is none
+  } else {
+    expect broken == wrong_person
+  }
 }

@@ -4,4 +4,4 @@
 .letter dl { padding-block-start: 1rem; border-block-start: 1px solid var(--border) }
 .reference { font-family: ui-monospace, monospace; font-size: .85rem }
 blockquote { margin: 0; padding: .1rem 1rem; border-inline-start: 3px solid var(--asked); color: var(--foreground) }
-.today { margin: 0; padding-inline: clamp(1.25rem, 4vw, 2.5rem); overflow-wrap: anywhere }
+.today, .recorded { margin: 0; padding-inline: clamp(1.25rem, 4vw, 2.5rem); overflow-wrap: anywhere }

@@ -1,12 +1,23 @@
 // The answer to a request. A grant is a letter, which the applicant can print for their publisher.
 import icons { Icon }
 import locale
-import ../../src/requests { Answer, Detail, ShownWording, Summary }
+import ../../share/money
+import ../../src/requests { Answer, Detail, Receipt, ShownWording, Summary }
 
 pub view AnswerCard(detail: Detail, answer: Answer) {
   if detail.letter is some(letter) {
-    <Letter request={detail.summary} answer={answer} wording={letter.wording}/>
+    <Letter
+      request={detail.summary}
+      answer={answer}
+      wording={letter.wording}
+      receipt={detail.receipt}
+    />
     <NamesToday granted={letter.wording} today={letter.today}/>
+    if detail.receipt is some(receipt) {
+      <p class="recorded muted screen-only">
+        "{receipt.recorded_by} recorded the payment on {locale.date_time(receipt.at)}."
+      </p>
+    }
   } else {
     <section class="card stack">
       <h2>"Declined by {answer.name} on {locale.moment_date(answer.at, :long)}"</h2>
@@ -15,7 +26,7 @@ pub view AnswerCard(detail: Detail, answer: Answer) {
   }
 }
 
-view Letter(request: Summary, answer: Answer, wording: ShownWording) {
+view Letter(request: Summary, answer: Answer, wording: ShownWording, receipt: Receipt?) {
   left_out = request.asked.difference(request.granted)
 
   <article class="card stack letter">
@@ -35,6 +46,9 @@ view Letter(request: Summary, answer: Answer, wording: ShownWording) {
     if not answer.note.is_blank() { <blockquote class="typed">{answer.note}</blockquote> }
     <dl class="facts">
       <div><dt>"Credit line"</dt><dd>{credit_line(wording)}</dd></div>
+      if receipt is some(paid) {
+        <div><dt>"Fee"</dt><dd>"{money.text(paid.amount)}, paid"</dd></div>
+      }
       <div>
         <dt>"Granted on {locale.moment_date(answer.at, :long)} by"</dt>
         <dd>{signature(wording.decider, answer)}</dd>
