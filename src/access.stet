@@ -324,7 +324,7 @@ pub fn Viewer.withdraw_refusal(self, case: Case) -> Text? {
 table closed_reason(status: Status) -> Text? {
   :waiting or :referred                  => none
   :granted(_)                            => "This request has already been granted, and a grant is final."
-  :declined(_)                           => "This request has already been declined."
+  :declined(_) or :cancelled(_, _)       => "This request has already been declined."
   :withdrawn(_) or :withdrawn_from(_, _) => "This request has been withdrawn."
   :offered(_)                            => "The poet has made an offer on this request, which is waiting for payment."
 }
@@ -340,6 +340,24 @@ pub fn Viewer.payment_refusal(self, case: Case) -> Text? {
   if not @is_editor() { return "Only an editor can record a payment." }
   if @has_made(case.request) { return "You can't record your own payment." }
   lack_of_offer(case.request)
+}
+
+const thirty_days = 24h * 30
+
+pub fn Viewer.cancel_refusal(self, case: Case, now: Moment) -> Text? {
+  claim (result is none)
+    == (case.request.status is :offered(offer)
+      and now - offer.decision.at >= 720h
+      and case.request.applicant_id != @id
+      and (@role is :editor or (@role is :poet and case.poem.poet_id == @id)))
+
+  if @has_made(case.request) or not @oversees(case.poem) {
+    return "Only the poet or an editor can cancel an offer, and not one that was made to them."
+  }
+
+  :offered(offer) = case.request.status else return lack_of_offer(case.request)
+  if now - offer.decision.at >= thirty_days { return none }
+  "An offer can't be cancelled until it's 30 days old."
 }
 
 fn lack_of_offer(request: Request) -> Text? {

@@ -1,20 +1,21 @@
 import server/access_test { Customer }
-import server/scenarios { anonymous }
+import server/scenarios { anonymous, wait }
 import server/two_worlds
 import ./account { joined, signed_in }
 import ./asking { Application, asked, open_press, Press }
-import ./deciding { grant_lines, seen_by }
+import ./deciding { grant_lines, offer_lines, seen_by }
 import ./main { play }
 import ./people { invited }
 import ./poems { listed, revise }
 import ./comments
 import ./offers
+import ./requests
 
 // This fails if a user can see or change what's another's, or use what's only for editors. It
 // finds each export by itself, so what's meant for everyone has to be listed here.
 test "each route keeps users apart" with scenarios {
   set_time_limit(5m)
-  access_test.run(play, set_up_users, [
+  access_test.run(play_with_old_offers, set_up_users, [
     :shared("/_calls/account/join"),
     :shared("/_calls/reset/*"),
     :shared("/_calls/poems/list"),
@@ -119,12 +120,27 @@ test "neither an applicant nor another poet can tell that a share was raised and
   })
 }
 
+// Both users' offers are made first, since waiting until one can be cancelled signs everyone out.
+fn play_with_old_offers(scene: fn()) {
+  play(() => {
+    for name in access_test.names {
+      (poet, poet_id) = invited("poet-{name}", :poet)
+      poem_id = listed(signed_in("editor"), "Psalm {name}", poet_id)
+      offer_lines(poet, asked(joined(name), poem_id, "1-30"), "1-20", "99")
+    }
+
+    wait(24h * 30)
+    scene()
+  })
+}
+
 // This is called for each of two users, on one server. If the test can't make an export work, it
 // prints a line to add here, and a release waits for that.
 fn set_up_users(name: Str) -> Customer {
-  (applicant, signed_out, editor) = (joined(name), joined("old-{name}"), signed_in("editor"))
+  (applicant, signed_out, editor) = (signed_in(name), joined("old-{name}"), signed_in("editor"))
   expect signed_out.post("/_calls/sign_out", "").status() == 204
-  (poet, poet_id) = invited("poet-{name}", :poet)
+  (poet, old_offer) = (signed_in("poet-{name}"), applicant.send(Server.requests.list())[0])
+  poet_id = poet.send(Server.poems.one(old_offer.poem_id)).listing.details.poet_id
 
   // An editor is rightly mailed about both users, so this one's address mustn't have either's name.
   (leaver, leaver_id) = invited("leaver-{name.size}", :editor)
@@ -142,6 +158,7 @@ fn set_up_users(name: Str) -> Customer {
   poet.send(Server.deciding.decline(too_much, "No {name}"))
   poet.send(Server.deciding.offer(dear, "1-20", "150", "Pay {name}"))
   editor.send(Server.offers.record_payment(dear.value.id, "150"))
+  poet.send(Server.offers.cancel(old_offer.id, "Unpaid {name}"))
   Customer {
     people: [poet, copy applicant],
     staff: [copy editor],  // They may see every user's data.
@@ -151,7 +168,7 @@ fn set_up_users(name: Str) -> Customer {
     ],
     refused: [
       (signed_out, "/_calls/account/me"),
-      (copy applicant, "/_calls/deciding/* /_calls/comments/add"),
+      (copy applicant, "/_calls/deciding/* /_calls/offers/* /_calls/comments/add"),
     ],
     leavers: [(leaver, editor.new_call(Server.people.set_disabled(leaver_id, true)))],
   }

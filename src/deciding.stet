@@ -73,13 +73,16 @@ fn read_choice(case: Case, typed: Str, field: Str) -> Lines {
 
 export mutation decline(edit db: State, edit tx: Tx, seen: Seen<Terms>, note: Note) {
   (case, decider) = case_to_decline(db, tx, seen)
-  if note.is_blank() {
-    fail calls.invalid("Give the applicant a word of explanation.", field: "note")
-  }
-
+  check_explained(note)
   before = notices.stages(db, tx, case.request.poem_id)
   db.set_status(case, :declined(decision(tx, case, decider, note)))
   notices.announce(db, edit tx, before)
+}
+
+pub fn check_explained(note: Note) {
+  if note.is_blank() {
+    fail calls.invalid("Give the applicant a word of explanation.", field: "note")
+  }
 }
 
 // For a request that's within the share, but whose use the poet should judge.
@@ -116,6 +119,6 @@ fn case_to_decline(db: State, tx: Tx, seen: Seen<Terms>) -> (Case, Decider) {
   (case, :editor)
 }
 
-fn decision(tx: Tx, case: Case, decider: Decider, note: Note) -> Decision {
+pub fn decision(tx: Tx, case: Case, decider: Decider, note: Note) -> Decision {
   Decision { decider, by_id: tx.user_id, at: tx.now, note, free_lines: case.coverage.free_lines }
 }

@@ -2,8 +2,9 @@
 import calls
 import server/backend { Tx }
 import ../share/money
+import ./deciding { check_explained, decision }
 import ./notices
-import ./records { Decision, Grant, Offer, Payment }
+import ./records { Decider, Decision, Grant, Note, Offer, Payment }
 import ./state { acting_as, State }
 
 // `amount` is as it was typed. This takes no `Seen`, since it depends only on the offer, which
@@ -30,4 +31,18 @@ export mutation record_payment(edit db: State, edit tx: Tx, id: Text, amount: Te
 
 fn wrong_amount(offer: Offer) -> calls.CallError {
   calls.invalid("The amount has to be exactly {money.text(offer.fee)}.", field: "amount")
+}
+
+// This declines the request. An editor who is the poem's poet does so as the poet.
+export mutation cancel(edit db: State, edit tx: Tx, id: Text, note: Note) {
+  viewer = acting_as(tx)
+  case = db.case(viewer, id)
+  if viewer.cancel_refusal(case, tx.now) is some(reason) { fail calls.forbidden(reason) }
+  :offered(offer) = case.request.status else panic("only a standing offer is cancelled")
+  check_explained(note)
+
+  decider: Decider = if viewer.is_poet_of(case.poem) { :poet } else { :editor }
+  before = notices.stages(db, tx, case.request.poem_id)
+  db.set_status(case, :cancelled(offer, decision(tx, case, decider, note)))
+  notices.announce(db, edit tx, before)
 }

@@ -1,7 +1,8 @@
 import tasks
-import server/scenarios { TestClient }
+import server/scenarios { TestClient, wait }
+import ./account { signed_in }
 import ./asking { asked, open_press, Press, stage }
-import ./deciding { offer_lines }
+import ./deciding { offer_lines, seen_by }
 import ./holdings
 import ./main { play }
 import ./people { invited }
@@ -83,5 +84,59 @@ test "a payment is saved once, even if the server crashes or its disk fails" wit
     _ = simulate(() => same_call.post_call(Server.offers.record_payment(id, "150")))
     pay(same_call, id, "150")
     expect holdings_of(ann) == ["1–16"] and ann.send(Server.requests.one(id)).letter is not none
+  })
+}
+
+test "an offer can be cancelled once it's 30 days old, however old its request, and paid until then"
+    with scenarios {
+  play(() => {
+    Press { ann: first_session, poem_id, .. } = open_press()
+    id = asked(first_session, poem_id, "1-20")
+    wait(24h * 59)
+    offer_lines(signed_in("pia"), id, "1-20", "80")
+    wait(24h * 29)
+    (editor, pia, ann) = (signed_in("editor"), signed_in("pia"), signed_in("ann"))
+    for time_left in [24h - 1m, 1m] {
+      for who in [copy editor, copy pia] {
+        expect not who.send(Server.requests.options(id)).may_cancel
+        expect who.send(Server.offers.cancel(id, "No.")) fails e and e.message.contains("30 days")
+        expect who.send(Server.deciding.decline(seen_by(who, id), "No.")) fails e
+          and e.kind is :forbidden
+      }
+
+      wait(time_left)
+    }
+
+    expect ann.send(Server.offers.cancel(id, "No.")) fails e and e.kind is :forbidden
+    (who, decider, name) =
+      each((copy editor, Decider.editor, "The editor"), (pia, Decider.poet, "pia"))
+    expect who.send(Server.offers.cancel(id, " ")) fails e and e.field == "note"
+    if each(false, true) {
+      pay(editor, id, "80")
+      expect who.send(Server.offers.cancel(id, "No.")) fails e and e.message.contains("is final")
+      expect stage(ann, id) is :granted
+    } else {
+      who.send(Server.offers.cancel(id, "It was never paid."))
+      answer = ann.send(Server.requests.one(id)).answer else panic("it was answered")
+      expect (answer.decider, answer.name, answer.note) == (decider, name, "It was never paid.")
+      expect pay(editor, id, "80") fails e and e.message.contains("already been declined")
+      expect stage(ann, id) is :declined
+        and stage(ann, asked(ann, poem_id, "31-40")) is :with_editor
+    }
+  })
+}
+
+test "a former poet and another poet can't cancel an offer, and nor can an editor whose it is"
+    with scenarios {
+  play(() => {
+    (Press { editor, pia, pia_id, poem_id, .. }, (al, al_id)) = (open_press(), invited("al"))
+    (id, _) = (asked(al, poem_id, "1-20"), invited("raj", :poet))
+    offer_lines(pia, id, "1-20", "80")
+    editor.send(Server.people.set_role(al_id, :editor))
+    editor.send(Server.people.set_role(pia_id, :applicant))
+    wait(24h * 30)
+    cancelling = Server.offers.cancel(id, "No.")
+    expect signed_in("al").send(cancelling) fails e and e.kind is :forbidden
+    expect signed_in(each("pia", "raj")).send(cancelling) fails e and e.kind is :not_found
   })
 }

@@ -145,6 +145,7 @@ pub type Status =
   | withdrawn(Moment)
   | offered(Offer)
   | withdrawn_from(Offer, Moment)
+  | cancelled(Offer, Decision)
 
 pub type Decider = editor | poet
 
@@ -191,7 +192,7 @@ pub spec fn Request.gives(self, footing: Footing, line: Int) -> Bool {
 // Returns what was offered, even if that no longer stands.
 pub fn Request.offer(self) -> Offer? {
   match @status {
-    :offered(offer) | :withdrawn_from(offer, _) => offer
+    :offered(offer) | :withdrawn_from(offer, _) | :cancelled(offer, _) => offer
     else => @payment()?.offer
   }
 }
@@ -206,14 +207,14 @@ pub fn Request.lines_in_use(self) -> Lines {
     :waiting | :referred => @lines
     :granted(grant) => grant.lines
     :offered(offer) => offer.lines
-    :declined(_) | :withdrawn(_) | :withdrawn_from(_, _) => Lines {}
+    :declined(_) | :withdrawn(_) | :withdrawn_from(_, _) | :cancelled(_, _) => Lines {}
   }
 }
 
 pub fn Request.decision(self) -> Decision? {
   match @status {
     :granted(grant) => grant.decision
-    :declined(decision) => decision
+    :declined(decision) | :cancelled(_, decision) => decision
     else => none
   }
 }

@@ -68,7 +68,7 @@ pub fn stage_of(case: Case) -> Stage {
   match case.request.status {
     :waiting | :referred => if case.decider() is some(:editor) { :with_editor } else { :with_poet }
     :granted(grant) => if grant.lines == case.request.lines { :granted } else { :granted_in_part }
-    :declined(_) => :declined
+    :declined(_) | :cancelled(_, _) => :declined
     :withdrawn(_) | :withdrawn_from(_, _) => :withdrawn
     :offered(_) => :on_offer
   }
@@ -171,13 +171,13 @@ fn others_like(case: Case, cases: [Case]) -> List<Case> {
     .reversed()
 }
 
-// What an editor may do with a request that depends on the time or on its poet's account. The page
+// What the user may do with a request that depends on the time or on its poet's account. The page
 // asks for that every few seconds, so it's kept apart from the Detail, which can be large. `stall`
 // is why they may decline it in the poet's place.
-pub data EditorOptions { may_refer: Bool, stall: Stall? }
+pub data Options { may_refer: Bool, stall: Stall?, may_cancel: Bool }
 
 // A query that takes `db` can't read the accounts, so privacy.stet's proof is of `options_of`.
-export query editor_options(user: User, now: Now, id: Text) -> EditorOptions {
+export query options(user: User, now: Now, id: Text) -> Options {
   claim before options_of(caller, _, _, _, _) { identical(caller, user) }
   claim if succeeds {
     any options_of(_, _, _, _, _) returned options { identical(options, result) }
@@ -186,11 +186,12 @@ export query editor_options(user: User, now: Now, id: Text) -> EditorOptions {
   options_of(user, database.state(), database.members(), now, id)
 }
 
-pub fn options_of(user: User, db: State, accounts: Members, now: Moment, id: Str) -> EditorOptions {
+pub fn options_of(user: User, db: State, accounts: Members, now: Moment, id: Str) -> Options {
   viewer = reading_as(user)
   case = db.case(viewer, id)
-  EditorOptions {
+  Options {
     may_refer: viewer.refer_refusal(case, accounts) is none,
     stall: viewer.reason_to_step_in(case, accounts, now),
+    may_cancel: viewer.cancel_refusal(case, now) is none,
   }
 }

@@ -101,7 +101,10 @@ pub State is saved_state.Stored {
       requests.all_changes(before.requests, (_, old_request, new_request) => {
         now = new_request else return true
         was = old_request else return before.is_asking_allowed(now, actor)
-        if was.status is :offered(_) { return is_ending_allowed(was, now.status, actor) }
+        if was.status is :offered(_) {
+          return before.is_ending_allowed(was, now.status, actor, time)
+        }
+
         before.is_move_allowed(was, now.status, actor, before.is_stalled(was, tx.members, time))
       }),
     )
@@ -289,7 +292,7 @@ fn State.is_move_allowed(
   is_for_editor = request.status is :waiting and total <= poem.free_lines()
 
   match to {
-    :waiting | :withdrawn_from(_, _) => false
+    :waiting | :withdrawn_from(_, _) | :cancelled(_, _) => false
     :withdrawn(_) => is_applicant
     :referred => actor.is_editor() and is_for_editor and not is_applicant
     :granted(Grant { decision, .. }) | :declined(decision) | :offered(Offer { decision, .. }) => {
@@ -308,11 +311,21 @@ fn State.is_move_allowed(
 }
 
 // Whether this person may end a request's offer in that way.
-fn is_ending_allowed(request: Request, to: Status, actor: Actor) -> Bool {
+fn State.is_ending_allowed(self, request: Request, to: Status, actor: Actor, time: Moment) -> Bool {
+  poem = @poems.get(request.poem_id) else return false
   is_applicant = request.applicant_id == actor.id
   match to {
     :withdrawn_from(_, _) => is_applicant
     :granted(grant) => grant.payment?.by_id == actor.id and actor.is_editor() and not is_applicant
+    :cancelled(offer, decision) => {
+      is_decider = match decision.decider {
+        :editor => actor.is_editor()
+        :poet => actor.is_poet_of(poem)
+      }
+
+      is_old = time - offer.decision.at >= 24h * 30
+      is_old and is_decider and decision.by_id == actor.id and not is_applicant
+    }
     else => false
   }
 }

@@ -89,9 +89,13 @@ fn broken_by(user_id: Str, make_edit: fn(edit State)) -> Text? {
 }
 
 fn broken_as(user_id: Str, role: Role, make_edit: fn(edit State)) -> Text? {
+  broken_at(Moment.epoch(), user_id, role, make_edit)
+}
+
+fn broken_at(now: Moment, user_id: Str, role: Role, make_edit: fn(edit State)) -> Text? {
   before = sample_state()
   var after = copy before
-  var tx = saved_state.fake_tx(user_id, Moment.epoch(), role.rank())
+  var tx = saved_state.fake_tx(user_id, now, role.rank())
   make_edit(edit after)
   saved_state.run_rules(before, after, edit tx)
   tx.broken_rule.map(rule => "{rule.text()}")
@@ -357,6 +361,7 @@ test "a decided request holds a length up only as far as it's granted or on offe
     (Status.declined(decided(:poet, "pia")), 12),
     (Status.withdrawn(Moment.epoch()), 12),
     (Status.offered(offer_of(15, 25)), 25),
+    (Status.cancelled(offer_of(15, 25), decided(:poet, "pia")), 12),
     (Status.withdrawn_from(offer_of(15, 25), Moment.epoch()), 12),
   )
 
@@ -436,6 +441,7 @@ test "an offer never changes" {
   status = each(
     Status.offered(changed),
     Status.withdrawn_from(changed, Moment.epoch()),
+    Status.cancelled(changed, decided(:poet, "pia")),
     Status.withdrawn(Moment.epoch()),
     Status.declined(decided(:poet, "pia")),
     granted(:poet, "pia", 1, 11),
@@ -494,4 +500,22 @@ test "only an editor who isn't the applicant records a payment, in their own nam
   } else {
     expect broken == wrong_person
   }
+}
+
+test "only the poet or an editor who isn't the applicant cancels an offer, once it's 30 days old" {
+  (user_id, role, decider) = (each("ed", "pia", "cy"), each(Role.all), each(Decider.all))
+  waited = each(0s, 720h - 1ms, 720h, 100_000h)
+  decision = Decision { ..decided(decider, user_id), at: Moment.epoch() + waited }
+  cancelled = Status.cancelled(offer_of(1, 11), decision)
+  broken = broken_at(decision.at, user_id, role, db => force(edit db, "offered", cancelled))
+  is_theirs =
+    (user_id, role, decider) is ("ed" | "pia", :editor, :editor) | ("pia", :poet | :editor, :poet)
+  if is_theirs and waited >= 720h { expect broken is none } else { expect broken == wrong_person }
+}
+
+test "nobody cancels in another's name, or an offer that wasn't made" {
+  (id, by_id) = each(("offered", "al"), ("after offer", "ed"))
+  decision = Decision { ..decided(:editor, by_id), at: Moment.epoch() + 720h }
+  cancelled = Status.cancelled(offer_of(1, 11), decision)
+  expect broken_at(decision.at, "ed", :editor, db => force(edit db, id, cancelled)) == wrong_person
 }

@@ -119,7 +119,7 @@ def check(editor):
     assert len(waiting) == 20 * 2 + 99
     detail = timed(editor, "requests/one", id=waiting[-1]["id"])
     assert len(detail["others"]) == 99 and detail["all_would_hold"] == 10_000
-    assert not timed(editor, "requests/editor_options", id=waiting[-1]["id"])["may_refer"]
+    assert not timed(editor, "requests/options", id=waiting[-1]["id"])["may_refer"]
     assert len(timed(editor, "revisions/of_poem", poem_id=waiting[-1]["poem_id"])) == 100
 
 

@@ -6,7 +6,7 @@ import widgets/toasts
 import ../../share/lines { Lines }
 import ../../src/deciding
 import ../../src/records { Note }
-import ../../src/requests { Detail, EditorOptions }
+import ../../src/requests { Detail, Options }
 import ./line_picker { chosen_lines, LinePicker }
 import ./stage_badge { stall_reason }
 
@@ -16,7 +16,7 @@ table Choice | label: Str {
 }
 
 // If the tally changes while this is shown, the next press is stopped, so that they look again.
-pub view DecisionForm(detail: Detail, options: EditorOptions) {
+pub view DecisionForm(detail: Detail, options: Options) {
   live request = detail.summary
   live decision = calls.deciding_on(detail.terms)
   var selected = Choice.grant

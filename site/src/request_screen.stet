@@ -17,7 +17,7 @@ import ./tally { Tally }
 
 view RequestScreen(id: Text) at "/requests/{id}" in Shell {
   live detail = await Server.requests.one(id)
-  live options = await Server.requests.editor_options(id)
+  live options = await Server.requests.options(id)
   live conversation = await Server.comments.on_request(id)
   live request = @detail.summary
 

@@ -342,7 +342,7 @@ fn Run.compare_the_rest(self, who: Person) {
 
   for request in visible {
     detail = client.send(Server.requests.one(request.id))
-    options = client.send(Server.requests.editor_options(request.id))
+    options = client.send(Server.requests.options(request.id))
     expect options.may_refer == @model.allows(who, :refer, request)
     expect (options.stall is not none)
       == (@model.allows(who, :decline, request) and not @model.allows(who, :grant_all, request))
