@@ -5,8 +5,9 @@ import smtp
 import server/backend { Tx }
 import server/jobs
 import server/mail
+import ../share/money
 import ./account_mail
-import ./records { Revision, Topic }
+import ./records { Offer, Revision, Topic }
 import ./requests { Stage, stage_of }
 import ./roles
 import ./state { acting_as, Case, database, poet_absence, State }
@@ -44,6 +45,10 @@ pub fn announce(db: State, edit tx: Tx, before: Stages) {
   for case in db.cases(acting_as(tx), before.poem_id) {
     stage = stage_of(case)
     if before.by_request.get(case.id) == stage { continue }
+    if case.request.offer() is some(offer) {
+      announce_offer(db, edit tx, case, offer)
+      continue
+    }
 
     applicant_id = case.request.applicant_id
     asks = "{db.name_of(applicant_id)} asks for {subject_matter(case)}."
@@ -62,6 +67,33 @@ pub fn announce(db: State, edit tx: Tx, before: Stages) {
       }
       :on_offer | :withdrawn => {}
     }
+  }
+}
+
+// An offer has just been made, or has just ended.
+fn announce_offer(db: State, edit tx: Tx, case: Case, offer: Offer) {
+  (applicant_id, poet_id) = (case.request.applicant_id, case.poem.poet_id)
+  (applicant, fee) = (db.name_of(applicant_id), money.text(offer.fee))
+  terms = "{offer.lines.phrase()} of “{case.poem.title}” for {fee}"
+  both: List<Text> = [applicant_id, poet_id]
+  match case.request.status {
+    :offered(_) => {
+      text = "{db.name_of(poet_id)} offers you {terms}. This isn't permission until it's paid."
+      queue(edit tx, [applicant_id], :request, case.id, "An offer for your request", text)
+    }
+    :granted(_) => {
+      text = "The offer to {applicant} of {terms} has been paid, so those lines are granted."
+      queue(edit tx, both, :request, case.id, "A fee has been paid", text)
+    }
+    :cancelled(_, _) => {
+      text = "The offer to {applicant} of {terms} has been cancelled, and the request declined."
+      queue(edit tx, both, :request, case.id, "An offer has been cancelled", text)
+    }
+    :withdrawn_from(_, _) => {
+      text = "{applicant} has withdrawn their request, which ends your offer of {terms}."
+      queue(edit tx, [poet_id], :request, case.id, "A request has been withdrawn", text)
+    }
+    :waiting | :referred | :declined(_) | :withdrawn(_) => panic("those have no offer")
   }
 }
 

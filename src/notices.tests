@@ -1,8 +1,10 @@
 import server/scenarios { Checkpoint, checkpoint, kill, last_as_reply, set_peer, start, wait }
+import ./account { signed_in }
 import ./asking { asked, open_press, Press }
 import ./comments
-import ./deciding { grant_lines, seen_by }
+import ./deciding { grant_lines, offer_lines, seen_by }
 import ./main { play }
+import ./offers { pay, press_with_offer }
 import ./people { invited }
 import ./poems { revise }
 import ./requests
@@ -185,6 +187,80 @@ test "a poet who is an editor isn't mailed about their own change" with scenario
     expect counts(since) == [0, 0, 0]
     revise(editor, poem_id, poem => { poem.free_percent = 25 })
     expect counts(since) == [0, 1, 0]
+  })
+}
+
+test "the applicant is told of an offer's fee but not its note, and both are told of its payment"
+    with scenarios {
+  play(() => {
+    Press { editor, pia, ann, poem_id, .. } = open_press()
+    id = asked(ann, poem_id, "1-20")
+    wait(1m)
+    since = checkpoint()
+
+    offer_lines(pia, id, "1-16", "150", "Up to 2,000 copies")
+    expect counts(since) == [0, 0, 1]
+    expect last_mail(since, "ann").lines() == [
+      "pia offers you lines 1–16 of “Low Tide” for $150.00. This isn't permission until it's paid.",
+      "",
+      "https://app.example/requests/{id}",
+    ]
+
+    pay(editor, id, "150")
+    expect counts(since) == [0, 1, 2]
+    for name in ["ann", "pia"] {
+      expect last_mail(since, name).lines()[0]
+        == "The offer to ann of lines 1–16 of “Low Tide” for $150.00 has been paid, so those lines are granted."
+    }
+  })
+}
+
+test "the poet is told of a withdrawal from an offer, and the editor of a request that it sends back"
+    with scenarios {
+  play(() => {
+    Press { pia, ann, poem_id, .. } = open_press()
+    (first, second) = (asked(ann, poem_id, "1-30"), asked(ann, poem_id, "31-40"))
+    wait(1m)
+    since = checkpoint()
+
+    offer_lines(pia, first, "1-30", "150")
+    expect counts(since) == [0, 0, 1]
+    ann.send(Server.asking.withdraw(first))
+    expect counts(since) == [1, 1, 1] and last_mail(since, "editor").contains("lines 31–40")
+    expect last_mail(since, "pia").lines()[0]
+      == "ann has withdrawn their request, which ends your offer of lines 1–30 of “Low Tide” for $150.00."
+
+    ann.send(Server.asking.withdraw(second))
+    expect counts(since) == [1, 1, 1]
+  })
+}
+
+test "a cancellation is announced without its note, and not to whoever made it" with scenarios {
+  play(() => {
+    (_, id) = press_with_offer()
+    wait(24h * 30)
+    (name, expected) = each(("editor", [0, 1, 1]), ("pia", [0, 0, 1]))
+    since = checkpoint()
+    signed_in(name).send(Server.offers.cancel(id, "We gave up."))
+    expect counts(since) == expected
+    expect last_mail(since, "ann").lines() == [
+      "The offer to ann of lines 1–16 of “Low Tide” for $150.00 has been cancelled, and the request declined.",
+      "",
+      "https://app.example/requests/{id}",
+    ]
+  })
+}
+
+test "a poet who has left isn't told of a payment" with scenarios {
+  play(() => {
+    (Press { editor, pia_id, .. }, id) = press_with_offer()
+    wait(1m)
+    since = checkpoint()
+    editor.send(
+      each(Server.people.set_role(pia_id, :applicant), Server.people.set_disabled(pia_id, true))
+    )
+    pay(editor, id, "150")
+    expect counts(since) == [0, 0, 1]
   })
 }
 
