@@ -10,6 +10,7 @@
   --background: light-dark(#faf7f1, #181613);
   --unquoted: light-dark(#e8e2d5, #35312b);
   --held: light-dark(#2c4373, #8ea9e0);
+  --on-offer: light-dark(#2f9c8f, #4fbfb0);
   --asked: light-dark(#dd9a1f, #e8b04a);
 }
 
@@ -52,9 +53,11 @@ a.quiet:hover { text-decoration: underline }
   .main-and-side { display: block }
 }
 
-/* The same three marks color the bars, their keys and the line picker. */
+/* The same marks color the bars, their keys and the line picker. */
 .mark-held { background: var(--held) }
 .mark-new { background: var(--asked) }
+.mark-on_offer { background: var(--on-offer) }
+.mark-offer_again { background: repeating-linear-gradient(135deg, var(--on-offer) 0 4px, var(--asked) 4px 7px) }
 .mark-repeated { background: repeating-linear-gradient(135deg, var(--held) 0 4px, var(--asked) 4px 7px) }
 
 .sign-in { width: 100%; max-width: 24rem; margin-inline: auto }

@@ -125,11 +125,13 @@ fn receipt(db: State, payment: Payment) -> Receipt {
 }
 
 // `others` are the same applicant's other requests for the poem, newest first. `all_would_hold` is
-// kept out of the Terms, since the applicant is sent those too.
+// kept out of the Terms, since the applicant is sent those too. `counts_offers` says whether it has
+// any.
 pub data Detail {
   summary: Summary,
   terms: Terms,
   all_would_hold: Int?,
+  counts_offers: Bool,
   details: Text,
   applicant_id: Text,
   answer: Answer?,
@@ -143,11 +145,13 @@ pub data Detail {
 export query one(user: User, db: State, id: Text) -> Detail {
   viewer = reading_as(user)
   case = db.case(viewer, id)
-  others = others_like(case, db.cases(viewer, case.request.poem_id))
+  for_poem = db.cases(viewer, case.request.poem_id)
+  others = others_like(case, for_poem)
   Detail {
     summary: summary(db, viewer, case),
     terms: terms_of(case),
     all_would_hold: db.all_would_hold(viewer, case)?.size(),
+    counts_offers: for_poem.any(it => it.request.is_on_offer()),
     details: case.request.details,
     applicant_id: case.request.applicant_id,
     answer: case.request.decision().map(decision => answer(db, decision)),

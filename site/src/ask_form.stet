@@ -1,4 +1,4 @@
-// An applicant's request, which is added to their earlier grants as they fill it in.
+// An applicant's request, which is added to their earlier grants and offers as they fill it in.
 import router
 import widgets/toasts
 import ../../share/coverage { Coverage }
@@ -10,13 +10,14 @@ import ./layout { Field }
 import ./line_picker { chosen_lines, LinePicker }
 import ./tally { Tally }
 
-pub view AskForm(listing: Listing, held: Lines) {
+pub view AskForm(listing: Listing, held: Lines, on_offer: Lines) {
   var typed = ""
   live length = listing.details.length
   live coverage = Coverage {
     length: @length,
     free_lines: listing.free_lines,
     held,
+    on_offer,
     asked: chosen_lines(@typed, @length),
   }
 

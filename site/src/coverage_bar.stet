@@ -5,6 +5,8 @@ import ../../share/lines { Lines }
 pub table Mark | label: Str {
   held         | "Granted"
   repeated     | "Granted, and asked for again"
+  on_offer     | "On offer"
+  offer_again  | "On offer, and asked for again"
   new          | "Asked for"
 }
 
@@ -12,6 +14,8 @@ pub fn lines_marked(coverage: Coverage, mark: Mark) -> Lines {
   match mark {
     :held => coverage.held.difference(coverage.asked)
     :repeated => coverage.repeated_lines()
+    :on_offer => coverage.only_on_offer().difference(coverage.asked)
+    :offer_again => coverage.only_on_offer().intersection(coverage.asked)
     :new => coverage.new_lines()
   }
 }

@@ -32,7 +32,10 @@ view DeskScreen() at "/" in Shell {
         stalls={@overview.stalls}
       />
       <Pile id="with-others" heading={others_heading(@me.role)} requests={@overview.with_others}/>
-      if @overview.to_decide.is_empty() and @overview.with_others.is_empty() {
+      <Pile id="on-offer" heading="Offers waiting for payment" requests={@overview.on_offer}/>
+      if @overview.to_decide.is_empty()
+          and @overview.with_others.is_empty()
+          and @overview.on_offer.is_empty() {
         <ClearDesk role={@me.role}/>
       }
     </div>

@@ -38,7 +38,11 @@ view PoemScreen(id: Text) at "/poems/{id}" in Shell {
       } else if @entry.ask_refusal is some(reason) {
         <p class="alert">{reason}</p>
       } else {
-        <AskForm listing={@listing} held={@granted.first()?.coverage.held else Lines {}}/>
+        <AskForm
+          listing={@listing}
+          held={@granted.first()?.coverage.held else Lines {}}
+          on_offer={@asked.first()?.coverage.on_offer else Lines {}}
+        />
       }
       if @changes is some(history) { <RevisionList history={history}/> }
     </div>

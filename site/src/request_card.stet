@@ -1,6 +1,8 @@
-// A waiting request, with its bar.
+// A request that's waiting for a decision or a payment, with its bar.
 import icons { Icon }
 import widgets/relative_time { RelativeTime }
+import ../../share/coverage { Coverage }
+import ../../share/money
 import ../../src/requests { Summary }
 import ../../src/state { Stall }
 import ./coverage_bar { CoverageBar }
@@ -8,7 +10,6 @@ import ./stage_badge { StageBadge, stall_reason }
 
 pub view RequestCard(request: Summary, stall: Stall?) {
   coverage = request.coverage
-  who_asks = if request.is_mine { "You ask" } else { "{request.applicant} asks" }
 
   <li class="card request-card" class.yours={request.may_decide or stall is not none}>
     <div class="row">
@@ -16,7 +17,7 @@ pub view RequestCard(request: Summary, stall: Stall?) {
       <span class="end"><StageBadge stage={request.stage}/></span>
     </div>
     <p class="asks">
-      "{who_asks} for {request.asked.phrase()}, for " <cite>{request.publication}</cite>
+      "{gist(request)}, for " <cite>{request.publication}</cite>
     </p>
     if stall is some(reason) {
       <p class="asks muted">"{stall_reason(reason)}, so you may decline in the poet's place."</p>
@@ -24,7 +25,7 @@ pub view RequestCard(request: Summary, stall: Stall?) {
     <CoverageBar coverage={coverage}/>
     <div class="row muted">
       <span class="figures">
-        "{coverage.held.size()} granted + {coverage.new_lines().size()} new = "
+        "{addends(coverage)} = "
         <b>"{coverage.total()} of {coverage.length}"</b>
         ", with {coverage.free_lines} free"
       </span>
@@ -34,8 +35,26 @@ pub view RequestCard(request: Summary, stall: Stall?) {
             <Icon name={icons.lock}/>{request.comment_count.with_noun("comment", "comments")}
           </span>
         }
-        <RelativeTime at={request.asked_at} is_past={true}/>
+        <RelativeTime at={request.changed_at} is_past={true}/>
       </span>
     </div>
   </li>
+}
+
+fn gist(request: Summary) -> Text {
+  if request.offer is some(offer) {
+    who_is = if request.is_mine { "You're" } else { "{request.applicant} is" }
+    return "{who_is} offered {offer.lines.phrase()} at {money.text(offer.fee)}"
+  }
+
+  who_asks = if request.is_mine { "You ask" } else { "{request.applicant} asks" }
+  "{who_asks} for {request.asked.phrase()}"
+}
+
+fn addends(coverage: Coverage) -> Text {
+  var sum = "{coverage.held.size()} granted"
+  on_offer = coverage.only_on_offer().size()
+  if on_offer > 0 { sum += " + {on_offer} on offer" }
+  if not coverage.asked.is_empty() { sum += " + {coverage.new_lines().size()} new" }
+  sum
 }

@@ -29,8 +29,13 @@ pub view RequestList(heading: Str, requests: List<Summary>, shows_titles: Bool =
   </section>
 }
 
-// Once a request is granted, what matters is the lines that were granted.
+// Once a request is granted or on offer, what matters is the lines that were chosen.
 pub fn lines_in_short(request: Summary) -> Text {
-  shown = if request.granted.is_empty() { request.asked } else { request.granted }
+  shown = match (request.stage, request.offer) {
+    (:granted | :granted_in_part, _) => request.granted
+    (:on_offer, some(offer)) => offer.lines
+    else => request.asked
+  }
+
   "{if shown.is_one_line() { "Line" } else { "Lines" }} {shown.text()}"
 }

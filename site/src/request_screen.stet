@@ -33,7 +33,11 @@ view RequestScreen(id: Text) at "/requests/{id}" in Shell {
     <div class="stack">
       if @detail.answer is some(answer) { <AnswerCard detail={@detail} answer={answer}/> }
       if is_waiting(@request.stage) {
-        <OpenRequest request={@request} all_would_hold={@detail.all_would_hold}/>
+        <OpenRequest
+          request={@request}
+          all_would_hold={@detail.all_would_hold}
+          counts_offers={@detail.counts_offers}
+        />
         if @request.may_decide or @options.stall is not none {
           <DecisionForm detail={@detail} options={@options}/>
         }
@@ -52,26 +56,27 @@ view RequestScreen(id: Text) at "/requests/{id}" in Shell {
   </div>
 }
 
-view OpenRequest(request: Summary, all_would_hold: Int?) {
+view OpenRequest(request: Summary, all_would_hold: Int?, counts_offers: Bool) {
   who_asks = if request.is_mine { "You ask" } else { "{request.applicant} asks" }
 
   <section class="card stack">
     <h2>"{who_asks} for {request.asked.phrase()}"</h2>
     <Tally coverage={request.coverage}/>
     if all_would_hold is some(total) {
-      <AllApplicants total={total} length={request.coverage.length}/>
+      <AllApplicants total={total} length={request.coverage.length} counts_offers={counts_offers}/>
     }
     if not request.may_decide { <p class="muted">{waiting_for(request)}</p> }
   </section>
 }
 
 // One person may be behind several accounts, each with a share of its own.
-view AllApplicants(total: Int, length: Int) {
+view AllApplicants(total: Int, length: Int, counts_offers: Bool) {
   is_whole_poem = total == length
+  if_paid = if counts_offers { ", and every offer paid for" } else { "" }
 
   <p class="alert all-applicants" class.warning={is_whole_poem}>
     <span>
-      "If this were granted in full, all applicants together would hold {total} of the poem's {length.with_noun("line", "lines")}."
+      "If this were granted in full{if_paid}, all applicants together would hold {total} of the poem's {length.with_noun("line", "lines")}."
       if is_whole_poem { " " <b>"Between them, that's the whole poem."</b> }
     </span>
   </p>

@@ -1,4 +1,5 @@
 .sum { grid-template-columns: repeat(3, max-content) 1fr; column-gap: 2.75rem; align-items: end }
+.sum.with-offers { grid-template-columns: repeat(4, max-content) 1fr }
 .sum dd { position: relative }
 .plus dd::before, .equals dd::before { position: absolute; inset-inline-start: -2rem; color: var(--muted-foreground) }
 .plus dd::before { content: "+" }
@@ -10,6 +11,8 @@
 
 @media (max-width: 36rem) {
   .sum { grid-template-columns: repeat(4, 1fr); column-gap: .9rem }
+  .sum.with-offers { grid-template-columns: repeat(4, 1fr) }
+  .with-offers .share { grid-column: 1 / -1; text-align: start }
   .plus dd::before, .equals dd::before { inset-inline-start: -1.4rem }
 }
 

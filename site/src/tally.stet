@@ -1,11 +1,17 @@
-// A request added to its applicant's earlier grants, and measured against the free share.
+// A request added to its applicant's earlier grants and offers, and measured against the free
+// share.
 import ../../share/coverage { Coverage }
 import ./coverage_bar { CoverageFigure, percent_of }
 
 pub view Tally(coverage: Coverage) {
+  on_offer = coverage.only_on_offer().size()
+
   <CoverageFigure coverage={coverage}/>
-  <dl class="facts sum">
+  <dl class="facts sum" class.with-offers={on_offer > 0}>
     <div><dt>"Already granted"</dt><dd class="figure">{coverage.held.size()}</dd></div>
+    if on_offer > 0 {
+      <div class="plus"><dt>"On offer"</dt><dd class="figure">{on_offer}</dd></div>
+    }
     <div class="plus">
       <dt>"New lines"</dt><dd class="figure">{coverage.new_lines().size()}</dd>
     </div>
@@ -19,6 +25,10 @@ pub view Tally(coverage: Coverage) {
 view Gauge(coverage: Coverage) {
   <div class="gauge" aria-hidden="true">
     <span class="mark-held" style.width="{percent_of(coverage, coverage.held.size())}%"></span>
+    <span
+      class="mark-on_offer"
+      style.width="{percent_of(coverage, coverage.only_on_offer().size())}%"
+    ></span>
     <span
       class="mark-new"
       style.width="{percent_of(coverage, coverage.new_lines().size())}%"

@@ -3,7 +3,7 @@ import server/scenarios { becomes_true, wait }
 import ../account { joined }
 import ../asking { asked, open_press, Press }
 import ../comments
-import ../deciding { grant_lines }
+import ../deciding { grant_lines, offer_lines }
 import ../desk
 import ../main { play }
 import ../people { invited }
@@ -94,5 +94,26 @@ test "a disabled applicant's waiting requests leave the desks, and come back wit
     editor.send(Server.people.set_disabled(bo_id, true))
     grant_lines(editor, small[0], "1-2")
     expect editor.send(Server.desk.overview()).lately_closed.map(it => it.id) == [small[0]]
+  })
+}
+
+test "standing offers have their own heading, which leaves out a disabled applicant's"
+    with scenarios, test_tabs {
+  play(() => {
+    (Press { editor, pia, ann, poem_id, .. }, (bo, bo_id)) = (open_press(), invited("bo"))
+    offer_lines(pia, asked(ann, poem_id, "1-20", "Ann's"), "1-16", "150")
+    offer_lines(pia, asked(bo, poem_id, "1-20", "Bo's"), "1-20", "40.1")
+
+    anns = ann.open_tab("/")
+    expect anns.texts(css("h2")) == ["Offers waiting for payment"]
+    expect anns.texts(css(".asks")) == ["You're offered lines 1–16 at $150.00, for Ann's"]
+    expect anns.texts(css(".figures")) == ["0 granted + 16 on offer = 16 of 40, with 10 free"]
+
+    tab = each(copy editor, pia).open_tab("/")
+    expect tab.texts(css("h2")) == ["Offers waiting for payment"]
+    expect books_in(tab, "on-offer") == ["Ann's", "Bo's"]
+    editor.send(Server.people.set_disabled(bo_id, true))
+    expect becomes_true(15s, () => books_in(tab, "on-offer") == ["Ann's"])
+    expect not tab.screen().contains("Bo's")
   })
 }
