@@ -25,6 +25,8 @@ input[role=combobox] { width: 100% }
 td .poem-title, td cite, td .wraps { white-space: normal }
 .pair { display: grid; grid-template-columns: repeat(auto-fit, minmax(11rem, 1fr)); gap: 1rem; align-items: start }
 .typed { white-space: pre-wrap; overflow-wrap: anywhere }
+.reference { font-family: ui-monospace, monospace; font-size: .85rem }
+blockquote { margin: 0; padding: .1rem 1rem; border-inline-start: 3px solid var(--asked); color: var(--foreground) }
 .unbroken { white-space: nowrap }
 a.quiet { color: inherit; text-decoration: none }
 a.quiet:hover { text-decoration: underline }

@@ -285,8 +285,8 @@ pub fn Viewer.decide_refusal(self, case: Case) -> Text? {
 // Whether a fee may be asked also depends on which of the lines are offered.
 pub fn Viewer.offer_refusal(self, case: Case) -> Text? {
   if @decide_refusal(case) is some(reason) { return reason }
-  if case.decider() is some(:poet) { return none }
-  "Only the poet can ask a fee, and only beyond the free share."
+  if not case.coverage.is_within_share() { return none }
+  "This request is within the free share, so it can't have a fee."
 }
 
 pub fn Viewer.refer_refusal(self, case: Case, accounts: Members) -> Text? {

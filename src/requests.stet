@@ -134,11 +134,13 @@ pub data Detail {
   counts_offers: Bool,
   details: Text,
   applicant_id: Text,
+  offer_note: Text?,
   answer: Answer?,
   letter: Letter?,
   receipt: Receipt?,
   others: List<Summary>,
   may_withdraw: Bool,
+  may_offer: Bool,
   may_record_payment: Bool,
 }
 
@@ -154,11 +156,13 @@ export query one(user: User, db: State, id: Text) -> Detail {
     counts_offers: for_poem.any(it => it.request.is_on_offer()),
     details: case.request.details,
     applicant_id: case.request.applicant_id,
+    offer_note: case.request.offer()?.decision.note,
     answer: case.request.decision().map(decision => answer(db, decision)),
     letter: letter(db, case),
     receipt: case.request.payment().map(payment => receipt(db, payment)),
     others: others.map(other => summary(db, viewer, other)),
     may_withdraw: viewer.withdraw_refusal(case) is none,
+    may_offer: viewer.offer_refusal(case) is none,
     may_record_payment: viewer.payment_refusal(case) is none,
   }
 }

@@ -1,18 +1,30 @@
-// Granting or declining a request, for whoever has to decide it.
+// Granting a request, offering it for a fee or declining it, for whoever has to decide it.
 import calls
 import widgets/dialog
 import widgets/tabs
 import widgets/toasts
 import ../../share/lines { Lines }
+import ../../share/money { Fee }
 import ../../src/deciding
 import ../../src/records { Note }
 import ../../src/requests { Detail, Options }
+import ./layout { Field }
 import ./line_picker { chosen_lines, LinePicker }
 import ./stage_badge { stall_reason }
 
 table Choice | label: Str {
   grant      | "Grant"
+  offer      | "Offer for a fee"
   decline    | "Decline"
+}
+
+// The first is shown until they pick another.
+fn choices(detail: Detail) -> List<Choice> {
+  Choice.all.filter(choice => match choice {
+    :grant => detail.summary.may_decide
+    :offer => detail.may_offer
+    :decline => true
+  })
 }
 
 // If the tally changes while this is shown, the next press is stopped, so that they look again.
@@ -20,7 +32,7 @@ pub view DecisionForm(detail: Detail, options: Options) {
   live request = detail.summary
   live decision = calls.deciding_on(detail.terms)
   var selected = Choice.grant
-  live choice = if @request.may_decide { @selected } else { Choice.decline }
+  live choice = if choices(detail).has(@selected) { @selected } else { choices(detail)[0] }
 
   action grant(granted: Text, note: Note) {
     skip if running
@@ -30,6 +42,18 @@ pub view DecisionForm(detail: Detail, options: Options) {
     applicant = copy @request.applicant
     held = await Server.deciding.grant(@decision.seen, granted, note)
     toasts.show("Granted. {applicant} now holds {held.with_noun("line", "lines")}.", kind: :success)
+  }
+
+  action offer(offered: Text, fee: Text, note: Note) {
+    skip if running
+
+    // What can't be read isn't confirmed, but is sent, for the server to say why.
+    chosen = chosen_lines(offered, @request.coverage.length)
+    if not chosen.is_empty() and money.read_fee(fee) is some(amount) {
+      if not await confirm_offer(chosen, amount, @request.applicant) { return }
+    }
+
+    await Server.deciding.offer(@decision.seen, offered, fee, note)
   }
 
   action refer() {
@@ -60,17 +84,22 @@ pub view DecisionForm(detail: Detail, options: Options) {
     <tabs.Tabs
       id="choice"
       aria-label="Decision"
-      items={Choice.all.filter(it => it is :decline or @request.may_decide)}
+      items={choices(detail)}
       selected={@choice}
       on.select={@selected = value}
     >
       view label(tab) { {tab.label} }
     </tabs.Tabs>
     <tabs.Panel id="choice">
-      // Both forms stay drawn, so each keeps what's typed in it while the other shows.
+      // The forms stay drawn, so each keeps what's typed in it while another shows.
       <form key={@request.id} hidden={@choice is not :grant} on.submit={grant(form)}>
         <GrantFields request={@request}/>
       </form>
+      if detail.may_offer {
+        <form key={@request.id} hidden={@choice is not :offer} on.submit={offer(form)}>
+          <OfferFields request={@request}/>
+        </form>
+      }
       <form
         key={@request.id}
         hidden={@choice is not :decline}
@@ -91,6 +120,14 @@ fn confirm_grant(chosen: Lines, applicant: Str) -> Bool {
   )
 }
 
+fn confirm_offer(chosen: Lines, fee: Fee, applicant: Str) -> Bool {
+  await dialog.confirm(
+    "Offer {chosen.phrase()} to {applicant} for {money.text(fee)}?",
+    detail: "You can't change the lines or the fee afterward, or cancel the offer for 30 days.",
+    accept: "Make the offer",
+  )
+}
+
 view GrantFields(request: requests.Summary) {
   var typed = request.asked.text()
   live coverage = request.coverage
@@ -105,7 +142,7 @@ view GrantFields(request: requests.Summary) {
         name="granted"
         length={@coverage.length}
         held={@coverage.held}
-        offered={copy request.asked}
+        allowed={copy request.asked}
       />
       <output>
         "{request.applicant} would then hold {@coverage.held.union(@chosen).size().with_noun("line", "lines")}."
@@ -124,6 +161,27 @@ view GrantFields(request: requests.Summary) {
   </footer>
 }
 
-view NoteField(label: Str) {
+view OfferFields(request: requests.Summary) {
+  var typed = request.asked.text()
+
+  <details>
+    <summary>"Offer only some of the lines"</summary>
+    <div class="stack">
+      <LinePicker
+        typed={edit @typed}
+        label="Lines to offer"
+        name="offered"
+        length={request.coverage.length}
+        held={request.coverage.held}
+        allowed={copy request.asked}
+      />
+    </div>
+  </details>
+  <Field label="Fee in dollars" name="fee" inputmode="decimal" autocomplete="off" required/>
+  <NoteField label="A note or conditions, which {request.applicant} will see (optional)"/>
+  <footer><button class="primary">"Offer these lines"</button></footer>
+}
+
+pub view NoteField(label: Str) {
   <div><label>{label} <textarea name="note"></textarea></label></div>
 }

@@ -5,14 +5,14 @@ import ../../share/lines { Lines, Passage }
 // A longer poem would need too many buttons, so its lines are only typed.
 const most_buttons = 120
 
-// `offered` limits the lines that can be pressed. A form reads the field by `name`.
+// `allowed` limits the lines that can be pressed. A form reads the field by `name`.
 pub view LinePicker(
   edit typed: Text,
   label: Str,
   name: HtmlName,
   length: Length,
   held: Lines,
-  offered: Lines? = none,
+  allowed: Lines? = none,
 ) {
   live chosen = chosen_lines(@typed, length)
   var last_pressed: Int? = none
@@ -21,7 +21,7 @@ pub view LinePicker(
   fn press(line: Int, is_extending: Bool) {
     start = if is_extending { @last_pressed else line } else { line }
     run = Lines { passages: [Passage { first: min(start, line), last: max(start, line) }] }
-    added = if offered is some(only) { run.intersection(only) } else { copy run }
+    added = if allowed is some(only) { run.intersection(only) } else { copy run }
     @typed = if @chosen.has(line) {
       @chosen.difference(run).text()
     } else if @chosen.is_empty() and not @typed.is_blank() {
@@ -48,7 +48,7 @@ pub view LinePicker(
           class.held={held.has(line)}
           aria-label="Line {line}"
           aria-pressed={@chosen.has(line)}
-          disabled={not is_offered(offered, line)}
+          disabled={not is_allowed(allowed, line)}
           tabindex="-1"
           on.click={press(line, event.shift)}
         >
@@ -69,4 +69,4 @@ pub fn chosen_lines(typed: Str, length: Length) -> Lines {
   lines.read(typed, length) catch lines.Unreadable(_) { Lines {} }
 }
 
-fn is_offered(offered: Lines?, line: Int) -> Bool { offered?.has(line) else true }
+fn is_allowed(allowed: Lines?, line: Int) -> Bool { allowed?.has(line) else true }

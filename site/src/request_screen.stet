@@ -11,6 +11,7 @@ import ./comment_thread { CommentThread }
 import ./coverage_bar { CoverageFigure }
 import ./decision_form { DecisionForm }
 import ./layout { Shell }
+import ./offer_card { CancelForm, OfferCard, PaymentForm }
 import ./request_list { RequestList }
 import ./stage_badge { is_waiting, StageBadge }
 import ./tally { Tally }
@@ -32,6 +33,11 @@ view RequestScreen(id: Text) at "/requests/{id}" in Shell {
   <div class="main-and-side">
     <div class="stack">
       if @detail.answer is some(answer) { <AnswerCard detail={@detail} answer={answer}/> }
+      if @request.offer is some(offer) and @detail.letter is none {
+        <OfferCard detail={@detail} offer={offer}/>
+        if @detail.may_record_payment { <PaymentForm request={@request}/> }
+        if @options.may_cancel { <CancelForm request={@request}/> }
+      }
       if is_waiting(@request.stage) {
         <OpenRequest
           request={@request}
