@@ -360,6 +360,8 @@ pub fn Viewer.cancel_refusal(self, case: Case, now: Moment) -> Text? {
   "An offer can't be cancelled until it's 30 days old."
 }
 
+pub fn Viewer.has_fees(self) -> Bool { @role is not :applicant }
+
 fn lack_of_offer(request: Request) -> Text? {
   if request.is_on_offer() { return none }
   closed_reason(request.status) else "No offer has been made on this request."

@@ -87,6 +87,27 @@ test "neither another poet nor another applicant can tell of a grant, a refusal 
   })
 }
 
+test "neither another poet nor another applicant can tell of an offer, its fee or how it ends"
+    with scenarios {
+  set_time_limit(5m)
+  two_worlds.run(play, worlds => {
+    (Press { editor, pia, ann, poem_id, .. }, (raj, raj_id), bo) =
+      (open_press(), invited("raj", :poet), joined("bo"))
+
+    // Each outsider has an offer or a fee of their own, which Bo's could be counted with.
+    offer_lines(raj, asked(ann, listed(editor, "Monsoon", raj_id), "1-20"), "1-20", "75.25")
+    for outsider in [ann, raj] { _ = asked(outsider, poem_id, "1-4") }
+    ids = ["1-20", "11-30", "21-40"].map(typed => asked(bo, poem_id, typed))
+    _ = worlds.secretly(owner: copy bo, outsiders: [ann, raj], () => {
+      offer_lines(pia, ids[0], "1-20", "99")
+      bo.send(Server.asking.withdraw(ids[0]))
+      offer_lines(pia, ids[1], "11-30", "150")
+      editor.send(Server.offers.record_payment(ids[1], "150"))
+      pia.post_call(Server.deciding.offer(seen_by(pia, ids[2]), "21-40", "40.10", "In print only."))
+    })
+  })
+}
+
 test "someone who is no longer a poet can't tell what goes on with their poem" with scenarios {
   set_time_limit(5m)
   two_worlds.run(play, worlds => {
@@ -94,6 +115,8 @@ test "someone who is no longer a poet can't tell what goes on with their poem" w
     (small, other, large) =
       (asked(ann, poem_id, "1-4"), asked(ann, poem_id, "5"), asked(ann, poem_id, "1-20"))
     pia.send(Server.comments.add(large, "Who is she?"))
+    offered = asked(joined("bo"), poem_id, "1-20")
+    offer_lines(pia, offered, "1-20", "150")
     editor.send(Server.people.set_role(pia_id, :applicant))
 
     application = Application { lines: "21-40", purpose: :teaching, publication: "A Reader" }
@@ -101,6 +124,7 @@ test "someone who is no longer a poet can't tell what goes on with their poem" w
       editor.send(Server.deciding.decline(seen_by(editor, other), "Not that line."))
       grant_lines(editor, small, "1-3", "With our compliments.")
       editor.send(Server.comments.add(large, "Pia has left us."))
+      editor.send(Server.offers.record_payment(offered, "150"))
       ann.post_call(Server.asking.ask(poem_id, application))
     })
   })
@@ -168,7 +192,7 @@ fn set_up_users(name: Str) -> Customer {
     ],
     refused: [
       (signed_out, "/_calls/account/me"),
-      (copy applicant, "/_calls/deciding/* /_calls/offers/* /_calls/comments/add"),
+      (copy applicant, "/_calls/deciding/* /_calls/offers/* /_calls/fees/* /_calls/comments/add"),
     ],
     leavers: [(leaver, editor.new_call(Server.people.set_disabled(leaver_id, true)))],
   }

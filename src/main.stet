@@ -16,6 +16,7 @@ import ./asking
 import ./comments
 import ./deciding
 import ./desk
+import ./fees
 import ./holdings
 import ./notices
 import ./offers
@@ -33,7 +34,7 @@ claim never uses private_rows.read_as except [state.State.comments_on]
 // These are the ways to read the requests, so a new query that does won't compile until it's
 // listed. Give it a function in privacy.stet first, as those on the first two lines have.
 claim never uses state.State.find_visible except [
-  comments.on_request, desk.overview, holdings.list,
+  comments.on_request, desk.overview, fees.statement, holdings.list,
   requests.options, requests.list, requests.one,
   asking.ask, asking.withdraw, comments.add, deciding.decline, deciding.grant, deciding.offer,
   deciding.refer,  notices.send_all, offers.cancel, offers.record_payment, poems.update,

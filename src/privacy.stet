@@ -5,6 +5,7 @@ import server/backend { User }
 import server/members { Members }
 import ./comments
 import ./desk
+import ./fees
 import ./holdings
 import ./poems
 import ./requests
@@ -64,6 +65,15 @@ pub fn holdings_are_private(a: State, b: State, user: User, poem_id: Text?) -> P
   compare_cases(a, b, reading_as(user), poem_id)
   (in_a, in_b) =
     (outcome(() => holdings.list(user, a, poem_id)), outcome(() => holdings.list(user, b, poem_id)))
+  proof_only(identical(in_a, in_b))
+}
+
+pub fn fees_are_private(a: State, b: State, user: User) -> ProofOnly<Bool> fails nothing {
+  proved require a.looks_like(b, reading_as(user))
+  claim result
+
+  compare_cases(a, b, reading_as(user), none)
+  (in_a, in_b) = (outcome(() => fees.statement(user, a)), outcome(() => fees.statement(user, b)))
   proof_only(identical(in_a, in_b))
 }
 

@@ -7,6 +7,7 @@ import ./asking
 import ./comments
 import ./deciding
 import ./desk
+import ./fees
 import ./holdings
 import ./notices
 import ./offers
@@ -31,6 +32,7 @@ pub fn add(edit router: backend.Router) {
   comments.add_routes(edit router)
   deciding.add_routes(edit router)
   desk.add_routes(edit router)
+  fees.add_routes(edit router)
   holdings.add_routes(edit router)
   offers.add_routes(edit router)
   people.add_routes(edit router)

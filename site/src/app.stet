@@ -6,6 +6,7 @@ import ./layout { Layout, Plain }
 import ./account_screen
 import ./catalog_screen
 import ./desk_screen
+import ./fees_screen
 import ./ledger_screen
 import ./people_screen
 import ./poem_screen

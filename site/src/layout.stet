@@ -39,6 +39,9 @@ pub view Shell(children: view()) in Layout {
         <NavLink section=""><Icon name={icons.inbox}/>"Desk"</NavLink>
         <NavLink section="poems"><Icon name={icons.book_open}/>"Poems"</NavLink>
         <NavLink section="requests"><Icon name={icons.scroll_text}/>"Requests"</NavLink>
+        if @me.role is not :applicant {
+          <NavLink section="fees"><Icon name={icons.receipt}/>"Fees"</NavLink>
+        }
         if @me.role is :editor {
           <NavLink section="people"><Icon name={icons.users}/>"People"</NavLink>
         }
