@@ -8,6 +8,7 @@ import ./main { play }
 import ./people { invited }
 import ./poems { listed, revise }
 import ./comments
+import ./fees
 import ./offers
 import ./requests
 
@@ -28,7 +29,7 @@ test "each route keeps users apart" with scenarios {
 // a secret, and fails if any route then sends an outsider something different.
 test "only editors can tell what a member's email address is" with scenarios {
   set_time_limit(5m)
-  two_worlds.run(play, worlds => {
+  two_worlds.run(play_with_how_to_pay, worlds => {
     (editor, (bo, _)) = (signed_in("editor"), invited("bo"))
     _ = worlds.secretly_either(
       owner: editor,
@@ -41,7 +42,7 @@ test "only editors can tell what a member's email address is" with scenarios {
 
 test "neither the applicant nor another poet can tell that there's a comment" with scenarios {
   set_time_limit(5m)
-  two_worlds.run(play, worlds => {
+  two_worlds.run(play_with_how_to_pay, worlds => {
     (Press { editor, pia, ann, poem_id, .. }, (raj, _)) = (open_press(), invited("raj", :poet))
     id = asked(ann, poem_id, "1-20")
     _ = worlds.secretly(
@@ -110,7 +111,7 @@ test "neither another poet nor another applicant can tell of an offer, its fee o
 
 test "someone who is no longer a poet can't tell what goes on with their poem" with scenarios {
   set_time_limit(5m)
-  two_worlds.run(play, worlds => {
+  two_worlds.run(play_with_how_to_pay, worlds => {
     Press { editor, pia, pia_id, ann, poem_id } = open_press()
     (small, other, large) =
       (asked(ann, poem_id, "1-4"), asked(ann, poem_id, "5"), asked(ann, poem_id, "1-20"))
@@ -141,6 +142,14 @@ test "neither an applicant nor another poet can tell that a share was raised and
       _ = editor.send(Server.poems.update(poem_id, calls.Edit.of(usual, raised)))
       editor.post_call(Server.poems.update(poem_id, calls.Edit.of(raised, usual)))
     })
+  })
+}
+
+// Where an editor owns the secret, two_worlds needs to be shown a call that changes this.
+fn play_with_how_to_pay(scene: fn()) {
+  play(() => {
+    _ = signed_in("editor").send(Server.fees.set_how_to_pay(calls.Edit.of("", "By check")))
+    scene()
   })
 }
 
@@ -188,7 +197,8 @@ fn set_up_users(name: Str) -> Customer {
     staff: [copy editor],  // They may see every user's data.
     staff_only: [
       "/_calls/people/*", "/_calls/poems/add", "/_calls/poems/update", "/_calls/poems/poets",
-      "/_calls/deciding/refer", "/_calls/offers/record_payment",
+      "/_calls/deciding/refer", "/_calls/offers/record_payment", "/_calls/fees/how_to_pay",
+      "/_calls/fees/set_how_to_pay",
     ],
     refused: [
       (signed_out, "/_calls/account/me"),

@@ -7,6 +7,7 @@ part of state
 pub spec fn State.looks_like(self, other: State, viewer: Viewer) -> Bool {
   identical(@names, other.names)
     and identical(@poems, other.poems)
+    and identical(@how_to_pay, other.how_to_pay)
     and (every id: Text {
       if @shows(viewer, id) or other.shows(viewer, id) {
         identical(@requests.row(id), other.requests.row(id))

@@ -1,7 +1,8 @@
-// The standing offers and paid fees, for a poet or an editor.
-import calls
-import server/backend { User }
+// The standing offers and paid fees, for a poet or an editor, and the press's word on how to pay.
+import calls { Edit }
+import server/backend { Staff, User }
 import ../share/money { Dollars, Fee }
+import ./records { HowToPay }
 import ./state { Case, reading_as, State, Viewer }
 
 // `paid_at` is none while the offer stands.
@@ -72,4 +73,12 @@ fn totals_by_poet(charges: [Charge]) -> List<PoetTotals> {
   for charge in charges { by_poet.get_or_insert(charge.poet_id, []).push(charge) }
 
   by_poet.map((id, theirs) => PoetTotals { id, poet: theirs[0].poet, totals: totals_of(theirs) })
+}
+
+// Anyone else sees it only with a standing offer.
+export query how_to_pay(_: Staff, db: State) -> HowToPay { db.how_to_pay }
+
+export mutation set_how_to_pay(_: Staff, edit db: State, change: Edit<HowToPay>) -> HowToPay {
+  db.how_to_pay = change.over(db.how_to_pay)
+  db.how_to_pay
 }

@@ -160,6 +160,8 @@ pub data Offer { lines: Lines, fee: Fee, decision: Decision }
 // `by_id` is the editor who recorded it.
 pub data Payment { offer: Offer, amount: Fee, by_id: Text, at: Moment }
 
+pub type HowToPay = Text where it.char_count() <= 500, "Keep this to 500 characters."
+
 // The parts of a letter that an editor could otherwise change after it's granted.
 pub data Wording { title: Text, collection: Text, applicant: Text, poet: Text, decider: Text }
 

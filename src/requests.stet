@@ -135,6 +135,7 @@ pub data Detail {
   details: Text,
   applicant_id: Text,
   offer_note: Text?,
+  how_to_pay: Text?,
   answer: Answer?,
   letter: Letter?,
   receipt: Receipt?,
@@ -157,6 +158,7 @@ export query one(user: User, db: State, id: Text) -> Detail {
     details: case.request.details,
     applicant_id: case.request.applicant_id,
     offer_note: case.request.offer()?.decision.note,
+    how_to_pay: if case.request.is_on_offer() { db.how_to_pay } else { none },
     answer: case.request.decision().map(decision => answer(db, decision)),
     letter: letter(db, case),
     receipt: case.request.payment().map(payment => receipt(db, payment)),

@@ -19,7 +19,7 @@ pub State is saved_state.Stored {
 
   fn rules(before: State, after: State, edit tx: Tx) {
     // A new table won't compile until it's listed here.
-    State { names, poems, requests, comments, revisions, letters } = after
+    State { names, poems, requests, comments, revisions, letters, how_to_pay } = after
     (actor, time) = (Actor { id: tx.user_id, rank: tx.role }, tx.now)
 
     only_own_name = names.all_changes(before.names, (id, _, _) => id == actor.id)
@@ -153,6 +153,12 @@ pub State is saved_state.Stored {
       requests.all_changes(before.requests, (_, _, now) => not before.charges_within_share(now)),
     )
     proved require kept_free_lines
+
+    kept_how_to_pay = tx.keeps_rule(
+      "only an editor changes how to pay",
+      how_to_pay == before.how_to_pay or actor.is_editor(),
+    )
+    proved require kept_how_to_pay
 
     kept_comments = tx.keeps_rule(
       "only the poet and the editors add comments, and nobody changes one",

@@ -519,3 +519,9 @@ test "nobody cancels in another's name, or an offer that wasn't made" {
   cancelled = Status.cancelled(offer_of(1, 11), decision)
   expect broken_at(decision.at, "ed", :editor, db => force(edit db, id, cancelled)) == wrong_person
 }
+
+test "only an editor changes how to pay" {
+  expect broken_by("ed", db => { db.how_to_pay = "By check" }) is none
+  expect broken_by(each("pia", "ann", ""), db => { db.how_to_pay = "To me" })
+    == "only an editor changes how to pay"
+}

@@ -13,8 +13,8 @@ import ../share/coverage { Coverage }
 import ../share/free_share { Length }
 import ../share/lines { Lines, Passage }
 import ./records {
-  Comment, Decider, fits_in_sentence, Footing, Grant, Offer, Poem, Request, Revision, Status,
-  title_key, Topic, UserName, Wording,
+  Comment, Decider, fits_in_sentence, Footing, Grant, HowToPay, Offer, Poem, Request, Revision,
+  Status, title_key, Topic, UserName, Wording,
 }
 import ./roles { Role }
 
@@ -33,6 +33,8 @@ pub type State {
 
   // By request. It's apart from the grant, so that an earlier one can have it and stay unchanged.
   letters: store.Table<Text, Wording> = store.Table(),
+
+  pub how_to_pay: HowToPay = "",
 }
 
 data RequestIndexes {

@@ -6,6 +6,7 @@ import ../../share/money { Dollars }
 import ../../src/account
 import ../../src/fees { Charge, PoetTotals }
 import ./answer_card { reference_of }
+import ./how_to_pay_form { HowToPayForm }
 import ./layout { Shell }
 
 data Row {
@@ -74,6 +75,7 @@ view FeesScreen() at "/fees" in Shell {
     </DataTable>
   </div>
   if not @statement.by_poet.is_empty() { <ByPoet poets={@statement.by_poet}/> }
+  if @me.role is :editor { <HowToPayForm/> }
 }
 
 view PaidCell(paid_at: Moment?) {

@@ -35,6 +35,14 @@ pub view OfferCard(detail: Detail, offer: ShownOffer) {
       }
     </p>
     <dl class="facts">
+      if detail.how_to_pay is some(how) {
+        <div>
+          <dt>"How to pay"</dt>
+          <dd class="typed">
+            {if how.is_blank() { "Please ask the press." } else { how }}
+          </dd>
+        </div>
+      }
       <div><dt>"Offered on"</dt><dd>{locale.moment_date(offer.at, :long)}</dd></div>
       <div><dt>"Reference"</dt><dd class="reference">{reference_of(request.id)}</dd></div>
     </dl>
@@ -69,6 +77,7 @@ pub view PaymentForm(request: Summary) {
 }
 
 pub view CancelForm(request: Summary) {
+  // allow(unchecked-edit): An offer never changes, and the note doesn't start from a saved value.
   <form
     class="card screen-only comes-last"
     key={request.id}

@@ -1,12 +1,12 @@
 import calls { Edit }
 import test_tabs { BrowserTab, css }
-import server/scenarios { TestClient, becomes_true, wait }
+import server/scenarios { TestClient, becomes_true, kill, start, wait }
 import ../account { joined }
 import ../asking { asked, open_press, Press }
 import ../deciding { grant_lines, offer_lines }
 import ../fees
 import ../main { play }
-import ../offers { pay }
+import ../offers { pay, press_with_offer }
 import ../people { invited }
 import ../poems { listed }
 import ../requests
@@ -97,5 +97,36 @@ test "a press with no offers has no fees" with scenarios, test_tabs {
     tab = each(editor, pia).open_tab("/fees")
     expect tab.is_visible("There are no standing offers or paid fees.")
     expect totals_on(tab) == ["$0.00", "$0.00"]
+  })
+}
+
+test "only an editor says how to pay, in up to 500 characters, and a standing offer shows it"
+    with scenarios, test_tabs {
+  play(() => {
+    (Press { editor, pia, ann, .. }, id) = press_with_offer()
+    anns = ann.open_tab("/requests/{id}")
+    expect anns.is_visible("Please ask the press.")
+    expect not pia.open_tab("/fees").is_visible("How to pay")
+    for who in [pia, copy ann] {
+      expect who.send(Server.fees.how_to_pay()) fails e and e.kind is :forbidden
+      expect who.send(Server.fees.set_how_to_pay(Edit.of("", "To me"))) fails e
+        and e.kind is :forbidden
+    }
+
+    editors = editor.open_tab("/fees")
+    editors.type("How to pay", "é".repeat(501))
+    editors.click("Save")
+    expect editors.is_visible("Keep this to 500 characters.")
+    for text in ["é".repeat(500), "By check to the press"] {
+      editors.type("How to pay", text)
+      editors.click("Save")
+      expect becomes_true(15s, () => anns.is_visible(text))
+    }
+
+    kill()
+    start([])
+    expect ann.send(Server.requests.one(id)).how_to_pay == "By check to the press"
+    ann.send(Server.asking.withdraw(id))
+    expect ann.send(Server.requests.one(id)).how_to_pay is none
   })
 }
