@@ -8,8 +8,10 @@ import ../asking { asked }
 import ../comments
 import ../deciding { seen_by }
 import ../desk
+import ../fees
 import ../holdings
 import ../main { play }
+import ../offers
 import ../people { invited }
 import ../poems { Details, revise }
 import ../records { Decider }
@@ -28,10 +30,21 @@ type Extra = Int where 0 <= it <= 7
 type Days = Int where 29 <= it <= 61
 type Share = Int where 0 <= it <= 100
 type Length = Int where 8 <= it <= 24
+type Cents = Int where 1 <= it <= 10_000_000
 
 data Span { first: Start, extra: Extra }
 
-type Move = grant_all | grant_part(Span) | decline | withdraw | refer | comment
+type Move =
+  | grant_all
+  | grant_part(Span)
+  | offer_all(Cents)
+  | offer_part(Span, Cents)
+  | decline
+  | withdraw
+  | refer
+  | comment
+  | pay
+  | cancel
 
 type Change =
   | set_share(poem: Which, percent: Share)
@@ -41,8 +54,17 @@ type Change =
   | set_disabled(who: Person, is_disabled: Bool)
   | let_days_pass(Days)
 
-// Someone asks, the editor may change something, and then one of the requests is taken up.
-data Turn { who: Person, poem: Which, span: Span, change: Change?, which: u8, move: Move }
+// Someone asks, the editor may change something, and then one of the requests is taken up. So is
+// the oldest one that's on offer.
+data Turn {
+  who: Person,
+  poem: Which,
+  span: Span,
+  change: Change?,
+  which: u8,
+  move: Move,
+  offer_move: Move,
+}
 
 fn Span.numbers(self) -> List<Int> { List.filled_by(@extra + 1, i => @first + i) }
 
@@ -59,6 +81,15 @@ data Poem {
 
 data Answer { decider: Decider, name: Text, free_lines: Int }
 
+// `order` says how many offers were made before it.
+data Offer {
+  lines: List<Int>,
+  cents: Int,
+  order: Int,
+  days_old: Int = 0,
+  recorded_by: Text? = none,
+}
+
 data Request {
   id: Text,
   who: Person,
@@ -67,6 +98,7 @@ data Request {
   granted: List<Int> = [],
   is_referred: Bool = false,
   is_withdrawn: Bool = false,
+  offer: Offer? = none,
   answer: Answer? = none,
   comments: Int = 0,
   days_old: Int = 0,
@@ -89,7 +121,13 @@ fn Poem.set_length(edit self, length: Int) {
   @length = length
 }
 
-fn Request.is_open(self) -> Bool { @answer is none and not @is_withdrawn }
+fn Request.is_closed(self) -> Bool { @answer is not none or @is_withdrawn }
+
+fn Request.is_open(self) -> Bool { not @is_closed() and @offer is none }
+
+fn Request.on_offer(self) -> List<Int> {
+  if @offer is some(offer) and not @is_closed() { offer.lines } else { [] }
+}
 
 // Those who can sign in.
 fn Model.present(self) -> List<Person> { Person.all.filter(who => not @disabled.has(who)) }
@@ -122,28 +160,46 @@ fn Model.held(self, request: Request) -> List<Int> {
   List.filled_by(24, i => i + 1).filter(line => theirs.any(other => other.granted.has(line)))
 }
 
+fn Model.on_offer(self, request: Request) -> List<Int> {
+  theirs = @requests.filter(other => other.who == request.who and other.poem == request.poem)
+  List.filled_by(24, i => i + 1).filter(line => theirs.any(other => other.on_offer().has(line)))
+}
+
+fn Model.is_within_share(self, request: Request, numbers: List<Int>) -> Bool {
+  Set.of(@held(request) + @on_offer(request) + numbers).size <= @free_lines(request)
+}
+
 fn Model.all_would_hold(self, who: Person, request: Request) -> Int? {
   if not request.is_open() or not (@is_editor(who) or @is_poet(who, request)) { return none }
-  granted = @requests.filter(other => other.poem == request.poem).flat_map(other => other.granted)
-  Set.of(granted + request.asked).size
+  for_poem = @requests.filter(other => other.poem == request.poem)
+  Set.of(for_poem.flat_map(other => other.granted + other.on_offer()) + request.asked).size
 }
 
 fn Model.stage(self, request: Request) -> Stage {
   if request.is_withdrawn { return :withdrawn }
   if request.granted == request.asked { return :granted }
   if not request.granted.is_empty() { return :granted_in_part }
-  if not request.is_open() { return :declined }
-
-  held = @held(request)
-  total = held.size + request.asked.count(line => not held.has(line))
-  if request.is_referred or total > @free_lines(request) { :with_poet } else { :with_editor }
+  if request.is_closed() { return :declined }
+  if request.offer is not none { return :on_offer }
+  if request.is_referred or not @is_within_share(request, request.asked) {
+    :with_poet
+  } else {
+    :with_editor
+  }
 }
 
 fn Model.allows(self, who: Person, move: Move, request: Request) -> Bool {
-  if who == request.who { return move is :withdraw and request.is_open() }
+  if who == request.who { return move is :withdraw and not request.is_closed() }
   match (move, @stage(request)) {
     (:withdraw, _) => false
     (:comment, _) => @sees(who, request)
+    (:pay, :on_offer) => @is_editor(who)
+    (:cancel, :on_offer) =>
+      @sees(who, request) and request.offer is some(offer) and offer.days_old >= 30
+    (:pay | :cancel, _) => false
+    (:offer_all(_) | :offer_part(_, _), stage) => stage is :with_poet
+      and @is_poet(who, request)
+      and not @is_within_share(request, request.asked)
     (:refer, :with_editor) => @is_editor(who) and not @has_poet_left(request)
     (_, :with_editor) => @is_editor(who)
     (:refer, _) => false
@@ -200,7 +256,12 @@ fn Run.change(edit self, change: Change) {
     :set_length(which, length) => {
       is_refused = revise(editor, @model.poems[which].id, poem => { poem.length = length }) fails _
       expect is_refused == @model.requests.any(request => {
-        needed = if request.is_open() { request.asked } else { request.granted }
+        needed = if request.is_open() {
+          request.asked
+        } else {
+          request.granted + request.on_offer()
+        }
+
         request.poem == which and needed.any(line => line > length)
       })
 
@@ -212,7 +273,11 @@ fn Run.change(edit self, change: Change) {
     }
     :let_days_pass(days) => {
       wait(24h * days)
-      for edit request in @model.requests { request.days_old += days }
+      for edit request in @model.requests {
+        request.days_old += days
+        if edit request.offer is some(offer) { offer.days_old += days }
+      }
+
       for who in @model.present() { @clients[Int(who)] = signed_in(who.name) }
     }
     :set_role(:editor, _) | :set_disabled(:editor, _) => {}
@@ -238,20 +303,33 @@ fn Run.take_up(edit self, position: Int, move: Move) {
   for who in @model.present() {
     if @model.allows(who, move, request) { continue }
 
-    // Passing a request on is refused to all but editors, before it's looked for.
-    is_hidden = not @model.sees(who, request) and move is not :refer
+    // Passing a request on and recording a payment are refused to all but editors, before the
+    // request is looked for.
+    is_hidden = not @model.sees(who, request) and move is not :refer | :pay
     expect @send(who, move, request) fails e
       and e.kind == if is_hidden { :not_found } else { :forbidden }
   }
 
   who = @model.present().first_where(it => @model.allows(it, move, request)) else return
-  if granted_by(move, request).any(line => not request.asked.has(line)) {
-    expect @send(who, move, request) fails e and e.field == "granted"
+  (chosen, is_offering) = (chosen_by(move, request), move is :offer_all(_) | :offer_part(_, _))
+  if chosen.any(line => not request.asked.has(line))
+      or (is_offering and @model.is_within_share(request, chosen)) {
+    expect @send(who, move, request) fails e
+      and e.field == if is_offering { "offered" } else { "granted" }
     return
   }
 
+  if move is :pay and request.offer is some(offer) {
+    for wrong in [offer.cents - 1, offer.cents + 1] {
+      expect @client(who).send(Server.offers.record_payment(request.id, dollars(wrong))) fails e
+        and e.field == "amount"
+    }
+  }
+
   @send(who, move, request)
-  is_poets_own = @model.stage(request) is :with_poet and @model.is_poet(who, request)
+  is_poets_own = @model.stage(request) is not :with_editor and @model.is_poet(who, request)
+  order = @model.requests.count(other => other.offer is not none)
+  poet = @model.poems[request.poem].poet
   answer = Answer {
     decider: if is_poets_own { :poet } else { :editor },
     name: if who is :editor { "The editor" } else { who.name },
@@ -263,7 +341,13 @@ fn Run.take_up(edit self, position: Int, move: Move) {
     :withdraw => saved.is_withdrawn = true
     :refer => saved.is_referred = true
     :comment => saved.comments += 1
-    else => (saved.answer, saved.granted) = (answer, granted_by(move, request))
+    :offer_all(cents) | :offer_part(_, cents) => saved.offer = Offer { lines: chosen, cents, order }
+    :pay => {
+      (saved.answer, saved.granted) =
+        (Answer { ..answer, decider: :poet, name: poet.name }, request.on_offer())
+      if edit saved.offer is some(offer) { offer.recorded_by = answer.name }
+    }
+    else => (saved.answer, saved.granted) = (answer, chosen)
   }
 }
 
@@ -274,20 +358,31 @@ fn Run.send(self, who: Person, move: Move, request: Request) {
     :withdraw => client.send(Server.asking.withdraw(request.id))
     :refer => client.send(Server.deciding.refer(seen))
     :comment => client.send(Server.comments.add(request.id, "Hm."))
-    else => _ = client.send(Server.deciding.grant(seen, typed(granted_by(move, request)), ""))
+    :offer_all(cents) | :offer_part(_, cents) =>
+      client.send(Server.deciding.offer(seen, typed(chosen_by(move, request)), dollars(cents), ""))
+    :pay =>
+      client.send(Server.offers.record_payment(request.id, dollars(request.offer?.cents else 100)))
+    :cancel => client.send(Server.offers.cancel(request.id, "Unpaid."))
+    else => _ = client.send(Server.deciding.grant(seen, typed(chosen_by(move, request)), ""))
   }
 }
 
 // A part is what the span and the request have in common. If that's nothing, it's the whole span,
 // which has to be refused.
-fn granted_by(move: Move, request: Request) -> List<Int> {
-  if move is :grant_all { return request.asked }
-  :grant_part(span) = move else return []
+fn chosen_by(move: Move, request: Request) -> List<Int> {
+  span = match move {
+    :grant_all | :offer_all(_) => return request.asked
+    :grant_part(part) | :offer_part(part, _) => part
+    else => return []
+  }
+
   common = span.numbers().filter(line => request.asked.has(line))
   if common.is_empty() { span.numbers() } else { common }
 }
 
 fn typed(numbers: [Int]) -> Text { numbers.map(line => "{line}").join(", ") }
+
+fn dollars(cents: Int) -> Text { "{cents / 100}.{(cents % 100).zero_pad(2)}" }
 
 fn numbers_in(lines: Lines) -> List<Int> {
   lines.passages.flat_map(it => List.filled_by(it.last - it.first + 1, i => it.first + i))
@@ -303,6 +398,9 @@ fn Run.compare_requests(self, who: Person) {
     row = shown[i]
     expect (numbers_in(row.asked), numbers_in(row.granted)) == (request.asked, request.granted)
     expect numbers_in(row.coverage.held) == @model.held(request)
+    expect numbers_in(row.coverage.on_offer) == @model.on_offer(request)
+    expect row.offer.map(it => (numbers_in(it.lines), it.fee.units))
+      == request.offer.map(it => (it.lines, it.cents))
     expect row.coverage.free_lines == @model.free_lines(request)
     expect row.stage == @model.stage(request)
     expect row.may_decide == @model.allows(who, :grant_all, request)
@@ -312,14 +410,43 @@ fn Run.compare_requests(self, who: Person) {
 
 fn Run.compare_desk(self, who: Person) {
   shown = @client(who).send(Server.desk.overview())
-  waiting = @model.requests.filter(request => {
-    @model.sees(who, request) and request.is_open() and not @model.disabled.has(request.who)
-  })
-
+  listed = @model.requests.filter(it => @model.sees(who, it) and not @model.disabled.has(it.who))
+  waiting = listed.filter(request => request.is_open())
+  expect shown.on_offer.map(it => it.id)
+    == listed.filter(it => @model.stage(it) is :on_offer).map(it => it.id)
   expect shown.to_decide.map(it => it.id)
     == waiting.filter(it => @model.allows(who, :decline, it)).map(it => it.id)
   expect shown.with_others.map(it => it.id)
     == waiting.filter(it => not @model.allows(who, :decline, it)).map(it => it.id)
+}
+
+fn Run.compare_fees(self, who: Person) {
+  if @model.roles[Int(who)] is :applicant {
+    expect @client(who).send(Server.fees.statement()) fails e and e.kind is :forbidden
+    return
+  }
+
+  var rows = List<(Int, Text, Int, Bool)>(), totals = Map<Text, (Int, Int)>()
+  for request in @model.requests {
+    offer = request.offer else continue
+    (poet, is_paid) = (@model.poems[request.poem].poet, offer.recorded_by is not none)
+    if (request.is_closed() and not is_paid) or not (@model.is_editor(who) or poet == who) {
+      continue
+    }
+
+    rows.push((-offer.order, request.id, offer.cents, is_paid))
+    edit total = totals.get_or_insert(poet.name, (0, 0))
+    if is_paid { total.0 += offer.cents } else { total.1 += offer.cents }
+  }
+
+  shown = @client(who).send(Server.fees.statement())
+  expect shown.charges.map(it => (it.id, it.fee.units, it.paid_at is not none))
+    == rows.sorted().map(row => (row.1, row.2, row.3))
+  expect shown.totals.paid.units == totals.values().sum(total => total.0)
+  expect shown.totals.unpaid.units == totals.values().sum(total => total.1)
+  if not @model.is_editor(who) { totals = Map() }
+  expect Map.of(shown.by_poet, it => (it.poet, (it.totals.paid.units, it.totals.unpaid.units)))
+    == totals
 }
 
 fn Run.compare_the_rest(self, who: Person) {
@@ -346,6 +473,11 @@ fn Run.compare_the_rest(self, who: Person) {
     expect options.may_refer == @model.allows(who, :refer, request)
     expect (options.stall is not none)
       == (@model.allows(who, :decline, request) and not @model.allows(who, :grant_all, request))
+    expect options.may_cancel == @model.allows(who, :cancel, request)
+    expect detail.may_offer == @model.allows(who, :offer_all(1), request)
+    expect detail.may_record_payment == @model.allows(who, :pay, request)
+    expect detail.may_withdraw == @model.allows(who, :withdraw, request)
+    expect detail.receipt?.recorded_by == request.offer?.recorded_by
     expect detail.all_would_hold == @model.all_would_hold(who, request)
     expect detail.answer.map(it => Answer {
       decider: it.decider,
@@ -364,6 +496,10 @@ test "any run of requests, answers and changes goes as the model says" (turns: [
       run.ask(turn.who, turn.poem, turn.span.numbers(), "Book {number}")
       if turn.change is some(change) { run.change(change) }
 
+      if run.model.requests.find_where(it => not it.on_offer().is_empty()) is some(position) {
+        run.take_up(position, turn.offer_move)
+      }
+
       // The newest requests are the likeliest to be open still.
       count = run.model.requests.size
       if count > 0 {
@@ -376,6 +512,9 @@ test "any run of requests, answers and changes goes as the model says" (turns: [
       }
     }
 
-    for who in run.model.present() { run.compare_the_rest(who) }
+    for who in run.model.present() {
+      run.compare_fees(who)
+      run.compare_the_rest(who)
+    }
   })
 }
