@@ -22,7 +22,7 @@ pub fn Coverage.combined(self) -> Lines {
 
 pub fn Coverage.only_on_offer(self) -> Lines { @on_offer.difference(@held) }
 
-pub fn Coverage.new_lines(self) -> Lines { @asked.difference(@held).difference(@on_offer) }
+pub fn Coverage.new_lines(self) -> Lines { @asked.difference(@held.union(@on_offer)) }
 
 pub fn Coverage.repeated_lines(self) -> Lines { @asked.intersection(@held) }
 

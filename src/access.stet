@@ -284,6 +284,13 @@ pub fn Viewer.decide_refusal(self, case: Case) -> Text? {
 
 // Whether a fee may be asked also depends on which of the lines are offered.
 pub fn Viewer.offer_refusal(self, case: Case) -> Text? {
+  claim (result is none)
+    == (case.request.is_open()
+      and case.coverage.total() > case.poem.free_lines()
+      and case.request.applicant_id != @id
+      and @role is not :applicant
+      and case.poem.poet_id == @id)
+
   if @decide_refusal(case) is some(reason) { return reason }
   if not case.coverage.is_within_share() { return none }
   "This request is within the free share, so it can't have a fee."

@@ -61,6 +61,9 @@ fn charges_in(db: State, viewer: Viewer, cases: [Case]) -> List<Charge> {
 }
 
 fn totals_of(charges: [Charge]) -> Totals {
+  // No cent is lost, or counted twice.
+  claim result.paid.units + result.unpaid.units == charges.sum(charge => charge.fee.units)
+
   Totals {
     paid: charges.filter(charge => charge.paid_at is not none).sum(charge => charge.fee),
     unpaid: charges.filter(charge => charge.paid_at is none).sum(charge => charge.fee),

@@ -20,7 +20,10 @@ export mutation record_payment(edit db: State, edit tx: Tx, id: Text, amount: Te
 
   grant = Grant {
     lines: offer.lines,
-    decision: Decision { ..offer.decision, at: tx.now, free_lines: case.coverage.free_lines },
+    decision: Decision {
+      ..decision(tx, case, :poet, offer.decision.note),
+      by_id: offer.decision.by_id,
+    },
     payment: Payment { offer, amount: paid, by_id: editor.id, at: tx.now },
   }
 

@@ -84,7 +84,7 @@ pub State is saved_state.Stored {
     kept_offers = tx.keeps_rule(
       "an offer never changes",
       requests.all_changes(before.requests, (_, was, now) => {
-        was?.offer() is none or now?.offer() == was?.offer()
+        offer_in(was) is none or offer_in(now) == offer_in(was)
       }),
     )
     proved require kept_offers
@@ -316,6 +316,15 @@ fn State.is_move_allowed(
   }
 }
 
+// It's written apart from `Request.offer`.
+fn offer_in(saved: Request?) -> Offer? {
+  match try saved?.status {
+    :offered(offer) | :withdrawn_from(offer, _) | :cancelled(offer, _) => offer
+    :granted(grant) => grant.payment?.offer
+    :waiting | :referred | :declined(_) | :withdrawn(_) => none
+  }
+}
+
 // Whether this person may end a request's offer in that way.
 fn State.is_ending_allowed(self, request: Request, to: Status, actor: Actor, time: Moment) -> Bool {
   poem = @poems.get(request.poem_id) else return false
@@ -345,13 +354,20 @@ fn is_paid_for_rightly(old_request: Request?, new_request: Request?, time: Momen
     and payment.amount == offer.fee
     and payment.at == time
     and grant.lines == offer.lines
-    and granting.decider == offering.decider
+    and granting.decider is :poet
     and granting.by_id == offering.by_id
     and granting.note == offering.note
 }
 
 // These lines, with all that this request's applicant holds of its poem or has on offer.
 fn State.lines_counted(self, request: Request, more: Lines) -> Lines {
+  claim every line: Int {
+    result.has(line)
+      == (more.has(line)
+        or @has_given(request.applicant_id, request.poem_id, :granted, line)
+        or @has_given(request.applicant_id, request.poem_id, :on_offer, line))
+  }
+
   held = @lines_of(request.applicant_id, request.poem_id, :granted)
   held.union(@lines_of(request.applicant_id, request.poem_id, :on_offer).union(more))
 }

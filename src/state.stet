@@ -115,7 +115,8 @@ pub fn State.save_grant(edit self, case: Case, take grant: Grant) -> Int {
 
   // This is the step that the proof of the free share needs. They have no more lines than were
   // counted in choosing who decides.
-  proof lines.no_larger(@lines_counted(case.request, Lines {}), case.coverage.combined())
+  spec counted = @lines_counted(case.request, Lines {})
+  proof lines.no_larger(counted, case.coverage.combined())
   held.size()
 }
 
