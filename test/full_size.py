@@ -1,5 +1,5 @@
 #!/usr/bin/env python3
-"""Runs the built server with years of requests and the longest poem, and restarts it.
+"""Runs the built server with years of requests and fees and the longest poem, and restarts it.
 
 It checks the totals, and that many grants of one poem stay quick. It prints how long the busiest
 screens' queries take.
@@ -10,6 +10,7 @@ import re
 import subprocess
 import time
 import urllib.request
+from decimal import Decimal
 
 URL = os.environ["URL"]
 PASSWORD = "a-long-password"
@@ -41,7 +42,7 @@ class Person:
     def call(self, export, **arguments):
         body, headers = json.dumps(arguments).encode(), {"content-type": "application/json"}
         request = urllib.request.Request(f"{URL}/_calls/{export}", body, headers)
-        return json.load(self.opener.open(request, timeout=60))
+        return json.load(self.opener.open(request, timeout=60), parse_float=Decimal)
 
     def ask(self, poem_id, lines, publication):
         application = {"lines": lines, "purpose": "anthology", "publication": publication}
@@ -50,6 +51,10 @@ class Person:
     def grant(self, request_id, lines):
         terms = self.call("requests/one", id=request_id)["terms"]
         return self.call("deciding/grant", seen=terms, granted=lines, note="")
+
+    def offer(self, request_id, lines, fee):
+        terms = self.call("requests/one", id=request_id)["terms"]
+        self.call("deciding/offer", seen=terms, offered=lines, fee=fee, note="é" * 2_000)
 
 
 def joined(name):
@@ -86,6 +91,11 @@ def fill(editor):
     scattered = [",".join(map(str, range(first, first + 800, 2))) for first in range(1_000, 9_000, 800)]
     assert grant_in_turn(editor, "magpie", epic, scattered * 2) == 4_000
 
+    editor.call("fees/set_how_to_pay", change={"was": "", "now": "é" * 500})
+    for number in range(10):
+        offer_in_turn(editor, f"buyer{number}", [(poem, "1-60") for poem in poems[:100]])
+    offer_in_turn(editor, "haggler", [(epic, "1-1001")] + [(epic, lines) for lines in scattered * 2][1:])
+
     details, began = editor.call("poems/one", id=epic)["listing"]["details"], time.monotonic()
     for turn in range(100):
         retitled = details | {"title": f"An Epic {turn} ".ljust(200, "é"), "free_percent": turn}
@@ -105,18 +115,33 @@ def grant_in_turn(editor, name, poem_id, choices):
     return held
 
 
+def offer_in_turn(editor, name, choices):
+    """Has a new applicant ask for each poem and lines, and offers them. Then half are paid for, and one is withdrawn."""
+    applicant, began = joined(name), time.monotonic()
+    ids = [applicant.ask(poem_id, lines, f"Edition {turn}") for turn, (poem_id, lines) in enumerate(choices)]
+    for request_id, (_, lines) in zip(ids, choices):
+        editor.offer(request_id, lines, "99,999.99")
+    for request_id in ids[::2]:
+        editor.call("offers/record_payment", id=request_id, amount="99999.99")
+    applicant.call("asking/withdraw", id=ids[1])
+    print(f"{len(choices)} offers to {name}: {time.monotonic() - began:.1f} s")
+
+
 def timed(person, export, **arguments):
     began = time.monotonic()
     reply = person.call(export, **arguments)
-    print(f"{export}: {time.monotonic() - began:.2f} s, {len(json.dumps(reply)) // 1000} kB")
+    print(f"{export}: {time.monotonic() - began:.2f} s, {len(json.dumps(reply, default=str)) // 1000} kB")
     return reply
 
 
 def check(editor):
-    assert len(timed(editor, "requests/list", poem_id=None)) == 2_220
-    assert len(timed(editor, "holdings/list", poem_id=None)) == 20 * 49 + 3
-    waiting = timed(editor, "desk/overview")["to_decide"]
-    assert len(waiting) == 20 * 2 + 99
+    assert len(timed(editor, "requests/list", poem_id=None)) == 2_220 + 1_020
+    assert len(timed(editor, "holdings/list", poem_id=None)) == 20 * 49 + 3 + 10 * 50 + 1
+    desk = timed(editor, "desk/overview")
+    waiting = desk["to_decide"]
+    assert len(waiting) == 20 * 2 + 99 and len(desk["on_offer"]) == 499
+    totals = timed(editor, "fees/statement")["totals"]
+    assert totals == {"paid": 510 * Decimal("99999.99"), "unpaid": 499 * Decimal("99999.99")}, totals
     detail = timed(editor, "requests/one", id=waiting[-1]["id"])
     assert len(detail["others"]) == 99 and detail["all_would_hold"] == 10_000
     assert not timed(editor, "requests/options", id=waiting[-1]["id"])["may_refer"]

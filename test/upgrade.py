@@ -1,9 +1,12 @@
 #!/usr/bin/env python3
-"""Starts the built server on data from before letters kept their wording, and restarts it.
+"""Starts the built server on data that earlier versions saved, and restarts it.
 
-That version saved earlier_data/. In it the editor has granted Ann lines 1-4 of Pia's "Salt", from
-Shore, and Ann has withdrawn a request for lines 31-40.
+earlier_data/ is from before letters kept their wording. In it the editor has granted Ann lines 1-4
+of Pia's "Salt", from Shore, and Ann has withdrawn a request for lines 31-40.
+
+In data_before_fees/ the editor has granted Bo lines 1-4 of "Salt", and Ann is waiting for 1-20.
 """
+import contextlib
 import json
 import os
 import shutil
@@ -38,18 +41,46 @@ def change(title, name):
     call("people/rename", id=ann["id"], change={"was": ann["name"], "now": name})
 
 
-shutil.copytree(os.path.join(os.path.dirname(__file__), "earlier_data"), "data")
-for title, name in [("Brine", "Anne"), ("Salt", "Ann")]:
+@contextlib.contextmanager
+def serving(folder):
+    """Runs the server on a copy of that folder, which is kept for the next start."""
+    if not os.path.exists(folder):
+        shutil.copytree(os.path.join(os.path.dirname(__file__), folder), folder)
     log = open("server.log", "w")
-    server = subprocess.Popen([os.environ["PROGRAM"]], env=os.environ | {"DATA": "data"}, stdout=log, stderr=log)
+    server = subprocess.Popen([os.environ["PROGRAM"]], env=os.environ | {"DATA": folder}, stdout=log, stderr=log)
     try:
         wait_until_listening()
-        call("account/sign_in", email="editor@example.com", password="a-long-password")
-        change(title, name)
-        withdrawn, granted = (call("requests/one", id=row["id"]) for row in call("requests/list", poem_id=None))
-        assert withdrawn.get("letter") is None, withdrawn
-        today = GRANTED | {"title": title, "applicant": name}
-        assert granted["letter"] == {"wording": GRANTED, "today": today}, granted["letter"]
+        sign_in("editor")
+        yield
     finally:
         server.kill()
         server.wait()
+
+
+def sign_in(name):
+    call("account/sign_in", email=f"{name}@example.com", password="a-long-password")
+
+
+def requests():
+    return [call("requests/one", id=row["id"]) for row in call("requests/list", poem_id=None)]
+
+
+for title, name in [("Brine", "Anne"), ("Salt", "Ann")]:
+    with serving("earlier_data"):
+        change(title, name)
+        withdrawn, granted = requests()
+        assert withdrawn.get("letter") is None, withdrawn
+        today = GRANTED | {"title": title, "applicant": name}
+        assert granted["letter"] == {"wording": GRANTED, "today": today}, granted["letter"]
+
+with serving("data_before_fees"):
+    anns, bos = requests()
+    assert bos["letter"]["wording"] == GRANTED | {"collection": "", "applicant": "bo", "poet": "pia"}, bos
+    assert bos.get("receipt") is None and bos["summary"].get("offer") is None, bos
+    assert call("fees/statement")["charges"] == []
+    sign_in("pia")
+    call("deciding/offer", seen=anns["terms"], offered="1-16", fee="150", note="")
+
+with serving("data_before_fees"):
+    call("offers/record_payment", id=anns["summary"]["id"], amount="150")
+    assert [it["summary"]["stage"] for it in requests()] == ["granted_in_part", "granted"]
