@@ -8,7 +8,8 @@ import ./answer_card { reference_of }
 import ./decision_form { NoteField }
 import ./layout { Field }
 
-// This is all of the screen that's printed, so it has to say by itself that it isn't permission.
+// The screen's heading and badge aren't printed, so this names the poem, and says that it isn't
+// permission.
 pub view OfferCard(detail: Detail, offer: ShownOffer) {
   request = detail.summary
   is_standing = request.stage is :on_offer
