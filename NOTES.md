@@ -53,14 +53,14 @@ Each says what the desk does today.
 - Anyone who joins is an applicant. An editor invites poets and other editors, and can be a poem's poet too.
 - Each poem has its own share, in whole percent. It's rounded down to whole lines, so 10% of 19 lines is 1 line.
 - Granted lines and lines on offer count, each once. Waiting, declined and withdrawn requests don't. Lines on offer aren't held until they're paid for, so the lists of who holds what leave them out.
-- Lines that a poet granted count toward the free share. So once an applicant holds more than the share, all of their later requests for that poem go to the poet, even for lines that they already hold.
+- Lines that a poet granted or offered count toward the free share. So while an applicant has more than the share, all of their later requests for that poem go to the poet, even for lines that they already hold.
 - An editor sets a share without the poet's consent. Grants stand, and waiting requests go by the new share, so raising it can bring one back from the poet to the editor, unless it was passed on.
 - A poem's page lists its recorded changes, newest first, each under the name that its editor has today. Any difference in a title counts, even a capital. Listing a poem, closing it or changing its collection adds no record.
 - A change of a poem's poet isn't recorded, and neither poet is told of it. The poem's records go with it.
 - The poet gets one mail for each save that's recorded, with the old and new values, unless they made it, are disabled or are no longer a poet.
 - A request that an editor may decline in the poet's place is among their requests to decide, and stays among the poet's. Whoever answers first settles it. The refusal is recorded as the editor's, but an editor who is the poem's poet answers as the poet.
 - The 60 days are of 24 hours each, from when the request was made, even if it came to the poet later. Only the editors are told why they may decline. If several reasons apply, they're given the first in rule 3.
-- A waiting request's screen tells the poet and the editors how many lines all applicants would hold together if it were granted in full, and warns them if that's the whole poem. It counts every grant and standing offer, even a disabled applicant's, and no other waiting request. It doesn't change who decides.
+- A waiting request's screen tells the poet and the editors how many lines all applicants would hold together if it were granted in full and every offer paid for, and warns them if that's the whole poem. It counts every grant and standing offer, even a disabled applicant's, and no other waiting request. It doesn't change who decides.
 - A closed request still says which lines it asked for, even if the poem no longer has them.
 - If the title, or the applicant's or the poet's name, differs today from a letter's, a line under the letter gives today's, and is printed with it. Lists and refusals show today's names.
 - A grant from before letters kept their wording keeps what it had when this version first started. If that has a character that rule 15 now refuses, the letter shows a space in its place.
