@@ -35,9 +35,9 @@ claim never uses private_rows.read_as except [state.State.comments_on]
 // listed. Give it a function in privacy.stet first, as those on the first two lines have.
 claim never uses state.State.find_visible except [
   comments.on_request, desk.overview, fees.statement, holdings.list,
-  requests.options, requests.list, requests.one,
+  requests.list, requests.one, requests.options,
   asking.ask, asking.withdraw, comments.add, deciding.decline, deciding.grant, deciding.offer,
-  deciding.refer,  notices.send_all, offers.cancel, offers.record_payment, poems.update,
+  deciding.refer, notices.send_all, offers.cancel, offers.record_payment, poems.update,
 ]
 
 claim never uses state.State.all_would_hold except [requests.one]
