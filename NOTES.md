@@ -3,8 +3,7 @@
 ## Open questions
 Each says what the desk does today.
 
-1. **Should an offer end when its lines are granted some other way?** It stands. If the poet grants the same lines free on another request, or the share is raised and an editor does, the fee can still be recorded. Each permission is for its own book.
-2. **Should a change to how to pay be recorded, or the applicants told?** It isn't, and they aren't. Every standing offer shows the new text at once, so any editor can redirect payments without a trace.
+1. **Should a ticked request be granted if its applicant has been disabled since it was ticked?** It is, as it could be on its own screen, though it has left the first screen by then.
 
 ## Rules that must always hold
 1. A line counts once for an applicant, however often they ask for it.
@@ -20,7 +19,7 @@ Each says what the desk does today.
 11. A poet's poem is listed only once, since a second listing would have a free share of its own.
 12. A decision or an offer records who made it, when, and the share that applied.
 13. Someone who stops being a poet no longer sees, decides, cancels or comments on their poems' requests, unless they're an editor.
-14. Mail about a request, or about a change to a poem, goes only to someone who may see it at the time that it's sent.
+14. Mail about a request, or about a change to a poem, goes only to someone who may see it at the time that it's sent. Mail about how to pay goes only to someone who is then an editor.
 15. A name, a title, a collection or a publication can't garble the sentence that it's in. So it's refused if it has a line break, a control character or a change of direction, or if none of it can be seen.
 16. A poem's title, length or share never changes without a record of who changed it, when, from what and to what. No record is ever changed or removed. The poem's poet and the editors can read them, and nobody else can.
 17. A letter's wording never changes once it's granted. It keeps the title, the collection and the names of the applicant, the poet and the decider as they were then.
@@ -31,6 +30,8 @@ Each says what the desk does today.
 22. No offer is made whose lines, with those that the applicant holds or has on offer, are within the free share.
 23. An offer stands until it's paid, withdrawn or cancelled, whatever happens to the share or the poet's account. Only the poem's poet or an editor who isn't the applicant cancels it, and only once it's 30 days old.
 24. Only an editor changes how to pay.
+25. When an editor grants several requests at once, only the ticked ones are granted, each once, and for exactly the lines that it asked for.
+26. That editor is told truly which were granted and which weren't.
 
 ### Who may see and do what
 | | Applicant | Poet | Editor |
@@ -40,6 +41,7 @@ Each says what the desk does today.
 | Ask for lines | Yes | Of other poets' poems | |
 | See a request | Their own | Their own, and those for their poems | All |
 | Grant or decline | | For their poems, beyond the share or when asked | Within the share |
+| Grant up to 100 at once | | | Within the share |
 | Decline in the poet's place | | | If the poet has left, or after 60 days |
 | Offer lines for a fee | | For their poems, beyond the share | |
 | Record a payment | | | On all but their own |
@@ -67,6 +69,10 @@ Each says what the desk does today.
 - While an applicant is disabled, their waiting requests and standing offers are left off everyone's first screen. They stay in the other lists, can still be decided or paid for, and still hold a poem's length up.
 - Who decides a waiting request is worked out afresh, so granting or offering one can send the same applicant's other requests to the poet, and the end of an offer can bring them back.
 - Whoever decides can grant just some of the lines. The editor can't trim a larger request to fit the share, since that one is the poet's.
+- Ticked requests are granted oldest first, in full and with one note, and each is judged after those before it. One that they take beyond the share goes to the poet, and isn't granted, even if the editor is that poet.
+- A ticked request that's still with the editor is granted even if its applicant's tally has changed since it was ticked.
+- A tick stays if its request is answered, withdrawn or sent to the poet meanwhile, so the confirmation counts it, and the editor is told what became of it. "Untick all" clears every tick, and "Tick all" starts afresh from the requests that are showing.
+- Backing out of the confirmation keeps the ticks, and confirming or leaving the screen clears them. Each confirmation's report stays until it's dismissed or the editor leaves, even if they grant more.
 - A decision can carry a note, which the applicant does see. A refusal has to have one.
 - A poem has up to 10,000 lines, and the desk never stores its text.
 - A poet's poems have different titles. Capitals, the width of a space, the style of a quotation mark or a dash, and characters that can't be seen make no difference, but accents and other punctuation do.
@@ -80,6 +86,8 @@ Each says what the desk does today.
 - A fee is in dollars, from 0.01 to 100,000, with at most two decimals. It may be typed with a $, and with commas between the thousands. Any other comma is refused, so 12,50 isn't taken for 1,250.
 - An offer's screen gives its lines, fee, note and reference, and says, also in print, that it isn't yet permission. Once it's withdrawn or cancelled, the screen still says what was offered.
 - How to pay is one text of up to 500 characters, which editors change on the fees screen. Others see it only on a standing offer, as it is today. While it's blank, offers can still be made, and say to ask the press.
+- Each save that changes how to pay mails the other editors its editor's name, and the old and new text. Nobody else is told, and the desk keeps no record of it.
+- An offer stands even if its lines are granted some other way, and its fee can still be recorded.
 - A payment grants the offered lines as the poet's grant, with the offer's note. The letter has the date, the title and the names of the moment that it was recorded, and gives the fee as paid. Whoever sees the request sees who recorded it, which isn't printed.
 - An offer's 30 days are of 24 hours each, from when it was made. Cancelling takes a note, and declines the request in the canceller's name. An editor who is the poem's poet cancels as the poet.
 - The fees screen lists standing offers and paid fees, newest offer first, under today's titles and names. Its totals are of all its rows, whatever is searched for. A poet's leaves out what they owe or have paid for another poet's lines.
