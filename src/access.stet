@@ -64,19 +64,22 @@ fn Viewer.may_see(self, request: Request, poem: Poem) -> Bool {
   @has_made(request) or @is_editor() or @is_poet_of(poem)
 }
 
-// Whether mail about a request, or about a change to a poem, may go to this person.
+// Whether mail about a request, or about a change to a poem or to how to pay, may go to this
+// person.
 pub fn State.may_be_told(self, member: members.Member, topic: Topic, id: Str) -> Bool {
   spec viewer = Viewer { id: member.id, role: roles.with_rank(member.role) }
   claim result
     == (not member.disabled and match topic {
       :request => @shows(viewer, id)
       :poem => @shows_revisions(viewer, id)
+      :how_to_pay => member.role >= Role.editor.rank()
     })
 
   recipient = Viewer { id: member.id, role: roles.with_rank(member.role) }
   not member.disabled and match topic {
     :request => @find_visible(recipient, id) is not none
     :poem => @poems.get(id) is some(poem) and recipient.oversees(poem)
+    :how_to_pay => recipient.is_editor()
   }
 }
 

@@ -1,7 +1,8 @@
 // The standing offers and paid fees, for a poet or an editor, and the press's word on how to pay.
 import calls { Edit }
-import server/backend { Staff, User }
+import server/backend { Staff, Tx, User }
 import ../share/money { Dollars, Fee }
+import ./notices
 import ./records { HowToPay }
 import ./state { Case, reading_as, State, Viewer }
 
@@ -81,7 +82,14 @@ fn totals_by_poet(charges: [Charge]) -> List<PoetTotals> {
 // Anyone else sees it only with a standing offer.
 export query how_to_pay(_: Staff, db: State) -> HowToPay { db.how_to_pay }
 
-export mutation set_how_to_pay(_: Staff, edit db: State, change: Edit<HowToPay>) -> HowToPay {
-  db.how_to_pay = change.over(db.how_to_pay)
+export mutation set_how_to_pay(
+  _: Staff,
+  edit db: State,
+  edit tx: Tx,
+  change: Edit<HowToPay>,
+) -> HowToPay {
+  was = copy db.how_to_pay
+  db.how_to_pay = change.over(was)
+  notices.announce_how_to_pay(db, edit tx, was)
   db.how_to_pay
 }

@@ -7,7 +7,7 @@ import server/jobs
 import server/mail
 import ../share/money
 import ./account_mail
-import ./records { Offer, Revision, Topic }
+import ./records { fitted_to_sentence, Offer, Revision, Topic }
 import ./requests { Stage, stage_of }
 import ./roles
 import ./state { acting_as, Case, database, poet_absence, State }
@@ -111,6 +111,19 @@ pub fn announce_revision(db: State, edit tx: Tx, poem_id: Str, revision: Revisio
   queue(edit tx, [poet_id], :poem, poem_id, "A change to your poem", "{opening}\n\n{changes}")
 }
 
+pub fn announce_how_to_pay(db: State, edit tx: Tx, was: Str) {
+  if db.how_to_pay == was { return }
+  opening = "{db.name_of(tx.user_id)} has changed how to pay."
+  text = "{opening}\n\nOld text:\n{quoted(was)}\n\nNew text:\n{quoted(db.how_to_pay)}"
+  queue(edit tx, all_editors(tx), :how_to_pay, "", "A change to how to pay", text)
+}
+
+// Every line is marked, so that no part of the text can pass for the mail's own words.
+fn quoted(text: Str) -> Text {
+  if text.is_blank() { return "(blank)" }
+  text.lines().map(line => "> {fitted_to_sentence(line)}").join("\n")
+}
+
 fn subject_matter(case: Case) -> Text { "{case.request.lines.phrase()} of “{case.poem.title}”" }
 
 table outcome(stage: Stage) -> Str {
@@ -119,10 +132,14 @@ table outcome(stage: Stage) -> Str {
   else             => "declined"
 }
 
+fn all_editors(tx: Tx) -> List<Text> {
+  all = tx.members.list().items.filter(member => roles.with_rank(member.role) is :editor)
+  all.map(member => member.id)
+}
+
 // This leaves out an editor whose own request it is.
 fn editors(tx: Tx, case: Case) -> List<Text> {
-  all = tx.members.list().items.filter(member => roles.with_rank(member.role) is :editor)
-  all.map(member => member.id).filter(id => id != case.request.applicant_id)
+  all_editors(tx).filter(id => id != case.request.applicant_id)
 }
 
 // Nobody is told of what they did themselves.
@@ -156,6 +173,7 @@ fn send(job: jobs.Job<Notice>) {
   link: Href = match notice.topic {
     :request => "{site_url}/requests/{notice.topic_id}"
     :poem => "{site_url}/poems/{notice.topic_id}"
+    :how_to_pay => "{site_url}/fees"
   }
 
   message = smtp.Mail {

@@ -1,8 +1,12 @@
-import server/scenarios { Checkpoint, checkpoint, kill, last_as_reply, set_peer, start, wait }
+import calls { Edit }
+import server/scenarios {
+  Checkpoint, TestClient, checkpoint, kill, last_as_reply, set_peer, start, wait,
+}
 import ./account { signed_in }
 import ./asking { asked, open_press, Press }
 import ./comments
 import ./deciding { grant_lines, offer_lines, seen_by }
+import ./fees
 import ./main { play }
 import ./offers { pay, press_with_offer }
 import ./people { invited }
@@ -261,6 +265,71 @@ test "a poet who has left isn't told of a payment" with scenarios {
     )
     pay(editor, id, "150")
     expect counts(since) == [0, 0, 1]
+  })
+}
+
+fn save_how_to_pay(editor: TestClient, text: Str) {
+  was = editor.send(Server.fees.how_to_pay())
+  _ = editor.send(Server.fees.set_how_to_pay(Edit.of(was, text)))
+}
+
+test "the other editors are told of a change to how to pay, but not of a save that changes nothing"
+    with scenarios {
+  play(() => {
+    (Press { editor, .. }, _) = press_with_offer()
+    save_how_to_pay(editor, "By check")
+    _ = invited("ed", :editor)
+    wait(1m)
+    since = checkpoint()
+
+    for _ in 0..2 {
+      save_how_to_pay(editor, "By transfer")
+      expect counts(since) == [0, 0, 0] and since.outgoing_calls("MAIL ed@example.com").size == 1
+    }
+
+    expect last_mail(since, "ed").lines() == [
+      "The editor has changed how to pay.",
+      "",
+      "Old text:",
+      "> By check",
+      "",
+      "New text:",
+      "> By transfer",
+      "",
+      "https://app.example/fees",
+    ]
+  })
+}
+
+test "no text on how to pay can stop its mail, or pass for that mail's own words" with scenarios {
+  play(() => {
+    ((ed, _), since) = (invited("ed", :editor), checkpoint())
+    save_how_to_pay(ed, "To me\u{0}\u{202e}\r\n.\nNew text:\rBy check\u{2028}only")
+    expect counts(since) == [1, 0, 0]
+    expect last_mail(since, "editor").lines()[2..9]
+      == ["Old text:", "(blank)", "", "New text:", "> To me  ", "> .", "> New text: By check only"]
+
+    longest = "𝄞".repeat(500)
+    save_how_to_pay(ed, longest)
+    expect counts(since) == [2, 0, 0] and last_mail(since, "editor").contains(longest)
+  })
+}
+
+test "mail about how to pay that's held up goes only to someone who is still an editor"
+    with scenarios {
+  play(() => {
+    (editor, (_, ed_id)) = (signed_in("editor"), invited("ed", :editor))
+    set_peer("smtp", :down)
+    save_how_to_pay(editor, "By transfer")
+    (role, is_disabled) = (each(Role.all), each(false, true))
+    editor.send(Server.people.set_role(ed_id, role))
+    editor.send(Server.people.set_disabled(ed_id, is_disabled))
+
+    since = checkpoint()
+    set_peer("smtp", :ok)
+    wait(1h)
+    expect since.outgoing_calls("MAIL ed@example.com").size
+      == if role is :editor and not is_disabled { 1 } else { 0 }
   })
 }
 

@@ -235,4 +235,4 @@ pub type CommentText = Text
 pub data Comment { author_id: Text, text: CommentText, at: Moment }
 
 // What a mail is about.
-pub type Topic = request | poem
+pub type Topic = request | poem | how_to_pay
