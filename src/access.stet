@@ -285,6 +285,19 @@ pub fn Viewer.decide_refusal(self, case: Case) -> Text? {
   "With any earlier grants and offers this comes to {total}, which is over the free share, so it's for the poet to decide."
 }
 
+// Returns why they may not grant this request with a tick, or none if they may.
+pub fn Viewer.batch_refusal(self, case: Case) -> Text? {
+  claim (result is none)
+    == (case.request.status is :waiting
+      and case.coverage.total() <= case.poem.free_lines()
+      and case.request.applicant_id != @id
+      and @role is :editor)
+
+  if @decide_refusal(case) is some(reason) { return reason }
+  if case.decider() is some(:editor) { return none }
+  "This request is for you to decide as the poet, on its own screen."
+}
+
 // Whether a fee may be asked also depends on which of the lines are offered.
 pub fn Viewer.offer_refusal(self, case: Case) -> Text? {
   claim (result is none)

@@ -3,6 +3,7 @@ import server/scenarios { anonymous, wait }
 import server/two_worlds
 import ./account { joined, signed_in }
 import ./asking { Application, asked, open_press, Press }
+import ./batches { grant_ticked }
 import ./deciding { grant_lines, offer_lines, seen_by }
 import ./main { play }
 import ./people { invited }
@@ -81,8 +82,10 @@ test "neither another poet nor another applicant can tell of a grant, a refusal 
     // also change what all the applicants would hold.
     for outsider in [bo, raj] { _ = asked(outsider, poem_id, "1-4") }
     (small, large) = (asked(ann, poem_id, "3-12"), asked(ann, poem_id, "1-40"))
+    ticked = asked(ann, poem_id, "11-12")
     _ = worlds.secretly(owner: copy ann, outsiders: [raj, bo], () => {
       grant_lines(editor, small, "3-11", "With our compliments.")
+      expect grant_ticked(editor, [ticked], "First edition only").granted == [ticked]
       pia.post_call(Server.deciding.decline(seen_by(pia, large), "Not the whole poem."))
     })
   })
@@ -183,6 +186,7 @@ fn set_up_users(name: Str) -> Customer {
     _ = asked(applicant, poem_id, lines, "Book {name}")
   }
 
+  ticked = ["7", "8"].map(line => asked(applicant, poem_id, line, "Book {name}"))
   poet.send(Server.comments.add(asked(applicant, poem_id, "2-40"), "Hm {name}"))
   fair = seen_by(poet, asked(applicant, listed(editor, "Elegy {name}", poet_id), "1-30"))
   too_much = seen_by(poet, asked(applicant, poem_id, "1-40"))
@@ -190,6 +194,7 @@ fn set_up_users(name: Str) -> Customer {
   _ = poet.send(Server.deciding.grant(fair, "1-30", "Yes {name}"))
   poet.send(Server.deciding.decline(too_much, "No {name}"))
   poet.send(Server.deciding.offer(dear, "1-20", "150", "Pay {name}"))
+  _ = grant_ticked(editor, ticked, "Ticked {name}")
   editor.send(Server.offers.record_payment(dear.value.id, "150"))
   poet.send(Server.offers.cancel(old_offer.id, "Unpaid {name}"))
   Customer {
@@ -198,7 +203,7 @@ fn set_up_users(name: Str) -> Customer {
     staff_only: [
       "/_calls/people/*", "/_calls/poems/add", "/_calls/poems/update", "/_calls/poems/poets",
       "/_calls/deciding/refer", "/_calls/offers/record_payment", "/_calls/fees/how_to_pay",
-      "/_calls/fees/set_how_to_pay",
+      "/_calls/fees/set_how_to_pay", "/_calls/batches/grant",
     ],
     refused: [
       (signed_out, "/_calls/account/me"),

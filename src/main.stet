@@ -13,6 +13,7 @@ import server/http
 import server/private_rows
 import server/saved_state
 import ./asking
+import ./batches
 import ./comments
 import ./deciding
 import ./desk
@@ -36,8 +37,9 @@ claim never uses private_rows.read_as except [state.State.comments_on]
 claim never uses state.State.find_visible except [
   comments.on_request, desk.overview, fees.statement, holdings.list,
   requests.list, requests.one, requests.options,
-  asking.ask, asking.withdraw, comments.add, deciding.decline, deciding.grant, deciding.offer,
-  deciding.refer, notices.send_all, offers.cancel, offers.record_payment, poems.update,
+  asking.ask, asking.withdraw, batches.grant, comments.add, deciding.decline, deciding.grant,
+  deciding.offer, deciding.refer, notices.send_all, offers.cancel, offers.record_payment,
+  poems.update,
 ]
 
 claim never uses state.State.all_would_hold except [requests.one]

@@ -4,6 +4,7 @@ import server/http
 import ./account
 import ./account_mail
 import ./asking
+import ./batches
 import ./comments
 import ./deciding
 import ./desk
@@ -29,6 +30,7 @@ pub fn config() -> http.Config {
 pub fn add(edit router: backend.Router) {
   account.add_routes(edit router)
   asking.add_routes(edit router)
+  batches.add_routes(edit router)
   comments.add_routes(edit router)
   deciding.add_routes(edit router)
   desk.add_routes(edit router)

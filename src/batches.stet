@@ -1,0 +1,55 @@
+// Granting several requests at once, which an editor does from their first screen.
+import server/backend { Tx }
+import ../share/ticks { Ticked }
+import ./deciding { decision }
+import ./notices
+import ./records { Grant, Note }
+import ./state { acting_as, Case, State }
+
+// A ticked request that couldn't be granted, and was left as it was.
+pub data Left { key id: Text, title: Text, applicant: Text, publication: Text, reason: Text }
+
+// `granted` has the requests' ids. Both lists are oldest first.
+pub data Report { granted: List<Text> = [], left: List<Left> = [] }
+
+// This takes no `Seen`. What a request asks for never changes, and it's granted only if it's still
+// within the share when its turn comes.
+export mutation grant(edit db: State, edit tx: Tx, ticked: Ticked, note: Note) -> Report {
+  editor = acting_as(tx)
+  editor.check_is_editor()
+  ids = ticked.keys().sorted()  // An id sorts after those that were made before it.
+  poem_ids = Set.of(ids.map(id => db.case(editor, id).request.poem_id))
+
+  before = poem_ids.map(poem_id => notices.stages(db, tx, poem_id))
+  report = grant_in_turn(edit db, tx, ids, note)
+  for stages in before { notices.announce(db, edit tx, stages) }
+  report
+}
+
+// Each request is read afresh, so it's judged with the grants that were made just before it.
+fn grant_in_turn(edit db: State, tx: Tx, ids: [Text], note: Note) -> Report {
+  editor = acting_as(tx)
+  var report = Report {}
+  for id in ids {
+    case = db.case(editor, id)
+    if editor.batch_refusal(case) is some(reason) {
+      report.left.push(Left(db, case, reason))
+    } else {
+      in_full = Grant { lines: case.request.lines, decision: decision(tx, case, :editor, note) }
+      _ = db.save_grant(case, in_full)
+      report.granted.push(id)
+    }
+  }
+
+  report
+}
+
+fn Left.new(db: State, case: Case, reason: Str) -> Left {
+  Left {
+    id: case.id,
+    title: case.poem.title,
+    applicant: db.name_of(case.request.applicant_id),
+    publication: case.request.publication,
+    reason,
+  }
+}

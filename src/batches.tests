@@ -1,0 +1,243 @@
+import tasks
+import server/scenarios { Checkpoint, TestClient, anonymous, checkpoint, kill, start, wait }
+import ./account { joined, signed_in }
+import ./asking { asked, open_press, Press, stage }
+import ./deciding { grant_lines, offer_lines, seen_by }
+import ./holdings
+import ./main { play }
+import ./people { invited }
+import ./poems { listed }
+import ./requests
+
+// `ids` are Ann's request for lines 1-10 of Pia's "Salt", hers for 5-8 of Raj's "Tide", and Bo's
+// for 11-20 of "Salt". Each poem has 40 lines, of which 10 are free.
+pub data Three {
+  editor: TestClient,
+  poets: List<TestClient>,
+  ann: TestClient,
+  bo: TestClient,
+  ids: List<Text>,
+}
+
+pub fn three_requests() -> Three {
+  (editor, (pia, pia_id), (raj, raj_id)) =
+    (signed_in("editor"), invited("pia", :poet), invited("raj", :poet))
+  (salt, tide) = (listed(editor, "Salt", pia_id), listed(editor, "Tide", raj_id))
+  (ann, bo) = (joined("ann"), joined("bo"))
+  ids: List<Text> = [
+    asked(ann, salt, "1-10"),
+    asked(ann, tide, "5-8"),
+    asked(bo, salt, "11-20", "A Reader"),
+  ]
+  Three { editor, poets: [pia, raj], ann, bo, ids }
+}
+
+pub fn grant_ticked(who: TestClient, ids: [Text], note: Note = "") -> Report {
+  who.send(Server.batches.grant(Set.of(ids), note))
+}
+
+// A checkpoint from which no earlier mail is still to be sent.
+pub fn after_mail() -> Checkpoint {
+  wait(1m)
+  checkpoint()
+}
+
+pub fn mails_to(name: Str, since: Checkpoint) -> List<Text> {
+  wait(1m)
+  since.outgoing_calls("MAIL {name}@example.com").map(mail => mail.body)
+}
+
+fn reasons(report: Report) -> List<(Text, Text)> { report.left.map(it => (it.id, it.reason)) }
+
+test "each ticked request is granted in full, with the note and the usual mail, and no other is"
+    with scenarios {
+  play(() => {
+    (Three { editor, ann, ids, .. }, since) = (three_requests(), after_mail())
+    expect grant_ticked(editor, ids[..2], "First edition only") == Report { granted: ids[..2] }
+    for (id, typed) in [(ids[0], "1–10"), (ids[1], "5–8")] {
+      detail = ann.send(Server.requests.one(id))
+      answer = detail.answer else panic("it was answered")
+      expect detail.summary.granted.text() == typed and detail.letter is not none
+      expect (answer.decider, answer.name, answer.note)
+        == (:editor, "The editor", "First edition only")
+    }
+
+    expect stage(editor, ids[2]) is :with_editor
+    expect mails_to("ann", since).map(mail => mail.lines()[0]) == [
+      "Your request for lines 1–10 of “Salt” has been granted.",
+      "Your request for lines 5–8 of “Tide” has been granted.",
+    ]
+    expect since.outgoing_calls("MAIL").size == 2
+  })
+}
+
+test "a request that's been withdrawn or declined holds up no other, and a repeat does nothing"
+    with scenarios {
+  play(() => {
+    (Three { editor, bo, ids, .. }, (ed, _)) = (three_requests(), invited("ed", :editor))
+    bo.send(Server.asking.withdraw(ids[2]))
+    ed.send(Server.deciding.decline(seen_by(ed, ids[1]), "No."))
+    report = grant_ticked(editor, ids)
+    expect report.granted == [ids[0]]
+    expect reasons(report) == [
+      (ids[1], "This request has already been declined."),
+      (ids[2], "This request has been withdrawn."),
+    ]
+    expect ids.map(id => editor.send(Server.requests.one(id)).letter is not none)
+      == [true, false, false]
+
+    (saved, since) = (editor.send(Server.requests.list()), after_mail())
+    again = grant_ticked(editor, ids)
+    expect again.granted.is_empty() and again.left.size == 3
+    expect again.left[0].reason.contains("already been granted")
+    wait(1m)
+    expect since.outgoing_calls("MAIL").is_empty()
+    expect editor.send(Server.requests.list()) == saved
+  })
+}
+
+test "the same lines are granted for two books, and count once" with scenarios {
+  play(() => {
+    Press { editor, ann, poem_id, .. } = open_press()
+    books: List<Text> = ["Sea Poems", "Shore Poems"]
+    ids = books.map(book => asked(ann, poem_id, "1-4", book))
+    expect grant_ticked(editor, ids) == Report { granted: ids }
+    details = ids.map(id => ann.send(Server.requests.one(id)))
+    expect details.map(it => it.summary.publication) == books
+    expect details.all(it => it.letter is not none)
+    expect ann.send(Server.holdings.list(none)).map(it => it.coverage.held.size()) == [4]
+  })
+}
+
+test "of ticked requests that together pass the share, the oldest is granted and the poet gets the next"
+    with scenarios {
+  play(() => {
+    Press { editor, ann, poem_id, .. } = open_press()
+    ids = ["1-6", "11-16", "21-24"].map(typed => asked(ann, poem_id, typed))
+    since = after_mail()
+    report = grant_ticked(editor, each(copy ids, ids.reversed()))
+    expect report.granted == [ids[0], ids[2]]
+    expect report.left is [left] and left.id == ids[1] and left.reason.contains("comes to 12 lines")
+    expect ids.map(id => stage(ann, id)) == [:granted, :with_poet, :granted]
+    expect mails_to("ann", since).size == 2
+    expect mails_to("pia", since) is [mail] and mail.contains("lines 11–16")
+  })
+}
+
+test "an editor who is the poet doesn't grant beyond the share with a tick, or grant their own"
+    with scenarios {
+  play(() => {
+    (Press { editor, pia, pia_id, ann, poem_id }, (al, al_id)) = (open_press(), invited("al"))
+    ids = ["1-6", "11-16"].map(typed => asked(ann, poem_id, typed))
+    als = asked(al, poem_id, "1")
+    for promoted in [pia_id, al_id] { editor.send(Server.people.set_role(promoted, :editor)) }
+    expect reasons(grant_ticked(pia, ids))
+      == [(ids[1], "This request is for you to decide as the poet, on its own screen.")]
+    expect reasons(grant_ticked(al, [als])) == [(als, "You can't decide your own request.")]
+  })
+}
+
+test "a ticked request is left if it's been passed on or offered, or an offer has used the share"
+    with scenarios {
+  play(() => {
+    (Press { editor, pia, ann, poem_id, .. }, bo) = (open_press(), joined("bo"))
+    ids: List<Text> = [
+      asked(bo, poem_id, "1"),
+      asked(ann, poem_id, "1-20"),
+      asked(ann, poem_id, "40"),
+    ]
+    editor.send(Server.deciding.refer(seen_by(editor, ids[0])))
+    offer_lines(pia, ids[1], "1-20", "150")
+    report = grant_ticked(editor, ids)
+    expect report.granted.is_empty()
+    for i, words in ["passed to the poet", "waiting for payment", "comes to 21 lines"] {
+      expect report.left[i].id == ids[i] and report.left[i].reason.contains(words)
+    }
+  })
+}
+
+test "a ticked request is granted though its applicant has since been granted more, or disabled"
+    with scenarios {
+  play(() => {
+    (Press { editor, poem_id, .. }, (bo, bo_id)) = (open_press(), invited("bo"))
+    id = asked(bo, poem_id, "1-4")
+    grant_lines(editor, asked(bo, poem_id, "5-10"), "5-10")
+    editor.send(Server.people.set_disabled(bo_id, each(false, true)))
+    expect grant_ticked(editor, [id]) == Report { granted: [id] }
+  })
+}
+
+test "nobody but an editor grants ticked requests" with scenarios {
+  play(() => {
+    Three { editor, poets, ann, bo, ids } = three_requests()
+    large = asked(ann, ann.send(Server.requests.one(ids[0])).summary.poem_id, "1-20")
+    (saved, since) = (editor.send(Server.requests.list()), after_mail())
+    for who in poets + [ann, bo] {
+      for ticked in [copy ids, [ids[0]], [ids[2]], [copy large]] {
+        expect grant_ticked(who, ticked) fails e and e.kind is :forbidden
+      }
+    }
+
+    expect grant_ticked(anonymous(), ids) fails e and e.kind is :signed_out
+    wait(1m)
+    expect since.outgoing_calls("MAIL").is_empty()
+    expect editor.send(Server.requests.list()) == saved
+  })
+}
+
+// The page can't send these, so they're written out.
+fn post_ticks(editor: TestClient, ids: [Text], note: Str = "") -> Int {
+  listed_ids = ids.map(id => "\"{id}\"").join(",")
+  editor.post("/_calls/batches/grant", "\{\"ticked\":[{listed_ids}],\"note\":\"{note}\"}").status()
+}
+
+test "no ticks, 101 ticks, a note that's too long or an id of no request grants nothing"
+    with scenarios {
+  play(() => {
+    Press { editor, ann, poem_id, .. } = open_press()
+    ids = List.filled_by(100, number => asked(ann, poem_id, "1", "Book {number}"))
+    last = asked(joined("bo"), poem_id, "1")
+    expect post_ticks(editor, []) == 400 and post_ticks(editor, ids + [last]) == 400
+    expect post_ticks(editor, ids, "é".repeat(2_001)) == 400
+    expect post_ticks(editor, [ids[0], "nothing"]) == 404
+    expect editor.send(Server.requests.list()).all(it => it.stage is :with_editor)
+    expect post_ticks(editor, ids, "é".repeat(2_000)) == 200
+  })
+}
+
+test "when two editors grant the same ticks as an applicant withdraws, each is told just what they granted"
+    with scenarios {
+  play(() => {
+    (Three { editor, bo, ids, .. }, (ed, _)) = (three_requests(), invited("ed", :editor))
+    since = after_mail()
+    simulate(only: [], () => {
+      told = tasks.map_index(3, i => match i {
+        0 => grant_ticked(editor, ids).granted
+        1 => grant_ticked(ed, ids[1..]).granted
+        else => {
+          _ = bo.post_call(Server.asking.withdraw(ids[2]))
+          []
+        }
+      })
+
+      for i, name in ["The editor", "ed"] {
+        expect told[i] == ids.filter(id => ed.send(Server.requests.one(id)).answer?.name == name)
+      }
+    })
+
+    expect mails_to("ann", since).size == 2
+    expect mails_to("bo", since).size == if stage(bo, ids[2]) is :withdrawn { 0 } else { 1 }
+  })
+}
+
+test "ticked requests are granted once and reported truly, even if the server crashes or its disk fails"
+    with scenarios {
+  play(() => {
+    Three { editor, ids, .. } = three_requests()
+    granting = Server.batches.grant(Set.of(ids), "")
+    same_call = editor.with_header("idempotency-key", "k1")
+    _ = simulate(() => same_call.post_call(granting))
+    expect same_call.send(granting) == Report { granted: ids }
+    expect ids.all(id => stage(editor, id) is :granted)
+  })
+}
