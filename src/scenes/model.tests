@@ -5,6 +5,7 @@ import server/scenarios { TestClient, wait }
 import ../../share/lines { Lines }
 import ../account { signed_in }
 import ../asking { asked }
+import ../batches { grant_ticked }
 import ../comments
 import ../deciding { seen_by }
 import ../desk
@@ -54,8 +55,11 @@ type Change =
   | set_disabled(who: Person, is_disabled: Bool)
   | let_days_pass(Days)
 
+// The newest request is ticked, and so is each of the eight before it that has its bit.
+data Ticks { who: Person, earlier: u8 }
+
 // Someone asks, the editor may change something, and then one of the requests is taken up. So is
-// the oldest one that's on offer.
+// the oldest one that's on offer. Then several may be ticked.
 data Turn {
   who: Person,
   poem: Which,
@@ -64,6 +68,7 @@ data Turn {
   which: u8,
   move: Move,
   offer_move: Move,
+  ticks: Ticks?,
 }
 
 fn Span.numbers(self) -> List<Int> { List.filled_by(@extra + 1, i => @first + i) }
@@ -332,7 +337,7 @@ fn Run.take_up(edit self, position: Int, move: Move) {
   poet = @model.poems[request.poem].poet
   answer = Answer {
     decider: if is_poets_own { :poet } else { :editor },
-    name: if who is :editor { "The editor" } else { who.name },
+    name: name_of(who),
     free_lines: @model.free_lines(request),
   }
 
@@ -365,6 +370,45 @@ fn Run.send(self, who: Person, move: Move, request: Request) {
     :cancel => client.send(Server.offers.cancel(request.id, "Unpaid."))
     else => _ = client.send(Server.deciding.grant(seen, typed(chosen_by(move, request)), ""))
   }
+}
+
+// If whoever ticked isn't an editor, they're refused, and the first editor sends the same.
+fn Run.grant_several(edit self, ticks: Ticks) {
+  newest = @model.requests.size - 1
+  steps_back = [8, 7, 6, 5, 4, 3, 2, 1].filter(back => (ticks.earlier >> (back - 1)) & 1 == 1) + [0]
+  positions = steps_back.map(back => newest - back).filter(position => position >= 0)
+  ids = positions.reversed().map(position => @model.requests[position].id)
+
+  var who = if @model.disabled.has(ticks.who) { Person.editor } else { ticks.who }
+  if not @model.is_editor(who) {
+    expect grant_ticked(@client(who), ids) fails e and e.kind is :forbidden
+    who = :editor
+  }
+
+  var granted = List<Text>(), left = List<(Text, Text, Text)>()
+  for position in positions {
+    request = copy @model.requests[position]
+    if request.who == who or @model.stage(request) is not :with_editor {
+      left.push((request.id, request.who.name, "Low Tide"))
+      continue
+    }
+
+    granted.push(request.id)
+    @model.requests[position].granted = request.asked
+    @model.requests[position].answer = Answer {
+      decider: :editor,
+      name: name_of(who),
+      free_lines: @model.free_lines(request),
+    }
+  }
+
+  report = grant_ticked(@client(who), ids)
+  expect report.granted == granted
+  expect report.left.map(it => (it.id, it.applicant, it.title)) == left
+}
+
+fn name_of(who: Person) -> Text {
+  if who is :editor { "The editor" } else { who.name }
 }
 
 // A part is what the span and the request have in common. If that's nothing, it's the whole span,
@@ -504,6 +548,7 @@ test "any run of requests, answers and changes goes as the model says" (turns: [
       count = run.model.requests.size
       if count > 0 {
         run.take_up(count - 1 - Int(turn.which) % min(count, 4), turn.move)
+        if turn.ticks is some(ticks) { run.grant_several(ticks) }
       }
 
       for who in run.model.present() {
