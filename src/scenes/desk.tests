@@ -43,6 +43,14 @@ test "each person's desk has what's theirs to decide, oldest first" with scenari
   })
 }
 
+test "the header's link leads back to the desk" with scenarios, test_tabs {
+  play(() => {
+    tab = joined("ann").open_tab("/poems")
+    tab.click("Desk")
+    expect tab.address() == "/" and tab.is_visible("A clear desk")
+  })
+}
+
 test "granting one request moves the applicant's other to the poet's desk"
     with scenarios, test_tabs {
   play(() => {
