@@ -1,11 +1,14 @@
 // The first screen, with what's waiting for this person and what they're waiting for.
 import icons { Icon }
+import ../../share/ticks { Ticked }
 import ../../src/account
+import ../../src/batches { Report }
 import ../../src/desk { Desk }
 import ../../src/holdings { Holding }
 import ../../src/requests { Summary }
 import ../../src/roles { Role }
-import ../../src/state { Stall }
+import ./batch_form { ConfirmTicks, TickBar, TickBox }
+import ./batch_report { BatchReport }
 import ./holding_list { HoldingRow }
 import ./layout { Shell }
 import ./request_card { RequestCard }
@@ -25,12 +28,7 @@ view DeskScreen() at "/" in Shell {
   </header>
   <div class="main-and-side">
     <div class="stack">
-      <Pile
-        id="to-decide"
-        heading="For you to decide"
-        requests={@overview.to_decide}
-        stalls={@overview.stalls}
-      />
+      <ToDecide overview={@overview}/>
       <Pile id="with-others" heading={others_heading(@me.role)} requests={@overview.with_others}/>
       <Pile id="on-offer" heading="Offers waiting for payment" requests={@overview.on_offer}/>
       if @overview.to_decide.is_empty()
@@ -62,14 +60,52 @@ table others_heading(role: Role) -> Str {
   else       => "With someone else"
 }
 
-view Pile(id: HtmlName, heading: Str, requests: List<Summary>, stalls: Map<Text, Stall> = Map()) {
+view ToDecide(overview: Desk) {
+  var ticked = Set<Text>()
+  var is_confirming = false
+  var reports = Map<Int, Report>()  // by how many came before
+  var confirmations = 0
+  live tickable = overview.to_decide.filter(has_tick_box).map(request => request.id)
+
+  fn show_report(report: Report) {
+    @reports[@confirmations] = report
+    @confirmations += 1
+    @ticked.clear()
+    @is_confirming = false
+  }
+
+  for number, report in @reports {
+    <BatchReport report={report} on.dismiss={@reports.retain((other, _) => other != number)}/>
+  }
+  if not overview.to_decide.is_empty() or not @ticked.is_empty() {
+    <section id="to-decide" class="stack">
+      <h2>"For you to decide"</h2>
+      <TickBar tickable={@tickable} ticked={edit @ticked} on.grant={@is_confirming = true}/>
+      <ul class="stack">
+        for request in overview.to_decide {
+          <RequestCard request={request} stall={overview.stalls.get(request.id)}>
+            if has_tick_box(request) { <TickBox request={request} ticked={edit @ticked}/> }
+          </RequestCard>
+        }
+      </ul>
+    </section>
+  }
+  if @is_confirming and Ticked.of(@ticked) is some(ids) {
+    <ConfirmTicks ticked={ids} on.close={@is_confirming = false} on.granted={show_report(value)}/>
+  }
+}
+
+// Only an editor has any such request to decide.
+fn has_tick_box(request: Summary) -> Bool { request.stage is :with_editor }
+
+view Pile(id: HtmlName, heading: Str, requests: List<Summary>) {
   if requests.is_empty() { return }
 
   <section id={id} class="stack">
     <h2>{heading}</h2>
     <ul class="stack">
       for request in requests {
-        <RequestCard request={request} stall={stalls.get(request.id)}/>
+        <RequestCard request={request}/>
       }
     </ul>
   </section>

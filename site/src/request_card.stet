@@ -8,11 +8,13 @@ import ../../src/state { Stall }
 import ./coverage_bar { CoverageBar }
 import ./stage_badge { StageBadge, stall_reason }
 
-pub view RequestCard(request: Summary, stall: Stall?) {
+// The children go before its title.
+pub view RequestCard(request: Summary, stall: Stall? = none, children: view()) {
   coverage = request.coverage
 
   <li class="card request-card" class.yours={request.may_decide or stall is not none}>
     <div class="row">
+      children()
       <a class="poem-title quiet" href="/requests/{request.id}">{request.title}</a>
       <span class="end"><StageBadge stage={request.stage}/></span>
     </div>
