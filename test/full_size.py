@@ -69,8 +69,8 @@ def fill(editor):
     """The editor is the poet too, and so can decide every request."""
     poet_id = editor.call("poems/poets")[0]["id"]
 
-    def listed(title, length):
-        return editor.call("poems/add", details={"title": title, "poet_id": poet_id, "length": length})
+    def listed(title, length, **more):
+        return editor.call("poems/add", details={"title": title, "poet_id": poet_id, "length": length} | more)
 
     poems = [listed(f"Poem {number}", 60) for number in range(300)]
     for number in range(20):
@@ -90,6 +90,10 @@ def fill(editor):
     # Every other line, with as many passages in each request as can be typed, and then all again.
     scattered = [",".join(map(str, range(first, first + 800, 2))) for first in range(1_000, 9_000, 800)]
     assert grant_in_turn(editor, "magpie", epic, scattered * 2) == 4_000
+
+    grant_at_once(editor, "anthologist", [(poem, "1-4") for poem in poems[:100]])
+    saga = listed("A Saga", 10_000, free_percent=100)
+    grant_at_once(editor, "gleaner", [(saga, lines) for lines in scattered * 10])
 
     editor.call("fees/set_how_to_pay", change={"was": "", "now": "é" * 500})
     for number in range(10):
@@ -115,6 +119,14 @@ def grant_in_turn(editor, name, poem_id, choices):
     return held
 
 
+def grant_at_once(editor, name, choices):
+    """Has a new applicant ask for each poem and lines, and grants them all with the longest note."""
+    applicant = joined(name)
+    ids = [applicant.ask(poem_id, lines, f"Edition {turn}") for turn, (poem_id, lines) in enumerate(choices)]
+    report = timed(editor, "batches/grant", ticked=ids[::-1], note="𝄞" * 2_000)
+    assert report == {"granted": ids, "left": []}, report
+
+
 def offer_in_turn(editor, name, choices):
     """Has a new applicant ask for each poem and lines, and offers them. Then half are paid for, and one is withdrawn."""
     applicant, began = joined(name), time.monotonic()
@@ -135,8 +147,8 @@ def timed(person, export, **arguments):
 
 
 def check(editor):
-    assert len(timed(editor, "requests/list", poem_id=None)) == 2_220 + 1_020
-    assert len(timed(editor, "holdings/list", poem_id=None)) == 20 * 49 + 3 + 10 * 50 + 1
+    assert len(timed(editor, "requests/list", poem_id=None)) == 2_220 + 200 + 1_020
+    assert len(timed(editor, "holdings/list", poem_id=None)) == 20 * 49 + 3 + 101 + 10 * 50 + 1
     desk = timed(editor, "desk/overview")
     waiting = desk["to_decide"]
     assert len(waiting) == 20 * 2 + 99 and len(desk["on_offer"]) == 499
