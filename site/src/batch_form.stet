@@ -27,7 +27,10 @@ pub view TickBar(tickable: List<Text>, edit ticked: Set<Text>, on.grant) {
 
 fn count_of(ticked: Set<Text>, tickable: [Text]) -> Text {
   gone = ticked.size - tickable.count(id => ticked.has(id))
-  if gone > 0 { return "{ticked.size} ticked, {gone} no longer to decide here" }
+  if gone > 0 {
+    return "{ticked.size} ticked, {gone} no longer to decide here"
+  }
+
   if ticked.size == max_ticks { return "{max_ticks} ticked, the most at once" }
   "{ticked.size} ticked"
 }
