@@ -15,6 +15,16 @@ pub data Report { granted: List<Text> = [], left: List<Left> = [] }
 // This takes no `Seen`. What a request asks for never changes, and it's granted only if it's still
 // within the share when its turn comes.
 export mutation grant(edit db: State, edit tx: Tx, ticked: Ticked, note: Note) -> Report {
+  // The requests that the editor is told were granted are exactly the ones that changed.
+  claim if succeeds {
+    db.has_granted_only(old db, result.granted, (old tx).user_id, note)
+  }
+
+  // They're told of every ticked request once, and of no other.
+  claim if succeeds {
+    is_permutation(result.granted + result.left.map(it => it.id), ticked.keys())
+  }
+
   editor = acting_as(tx)
   editor.check_is_editor()
   ids = ticked.keys().sorted()  // An id sorts after those that were made before it.
@@ -28,15 +38,33 @@ export mutation grant(edit db: State, edit tx: Tx, ticked: Ticked, note: Note) -
 
 // Each request is read afresh, so it's judged with the grants that were made just before it.
 fn grant_in_turn(edit db: State, tx: Tx, ids: [Text], note: Note) -> Report {
+  claim if succeeds {
+    db.has_granted_only(old db, result.granted, tx.user_id, note)
+  }
+
+  claim if succeeds { db.has_kept_shares(old db, result.granted) }
+  claim if succeeds {
+    is_permutation(result.granted + result.left.map(it => it.id), ids)
+  }
+
   editor = acting_as(tx)
+  spec start = db
   var report = Report {}
-  for id in ids {
+  for done, id in ids {
+    invariant db.has_granted_only(start, report.granted, tx.user_id, note)
+    invariant db.has_kept_shares(start, report.granted)
+    invariant is_permutation(report.granted + report.left.map(it => it.id), ids[..done])
+
     case = db.case(editor, id)
     if editor.batch_refusal(case) is some(reason) {
       report.left.push(Left(db, case, reason))
     } else {
       in_full = Grant { lines: case.request.lines, decision: decision(tx, case, :editor, note) }
+      spec was = db
       _ = db.save_grant(case, in_full)
+      proof state.has_room_for(was, case, case.coverage.combined())
+      proof state.had_room(start, was, report.granted, tx.user_id, note, case.request)
+      proof state.keeps_shares(start, was, db, report.granted, case)
       report.granted.push(id)
     }
   }

@@ -368,6 +368,10 @@ fn State.lines_counted(self, request: Request, more: Lines) -> Lines {
         or @has_given(request.applicant_id, request.poem_id, :on_offer, line))
   }
 
+  claim if @has_room(request, more) and @poems.row(request.poem_id) is some(poem) {
+    result.line_count() <= poem.free_lines()
+  }
+
   held = @lines_of(request.applicant_id, request.poem_id, :granted)
   held.union(@lines_of(request.applicant_id, request.poem_id, :on_offer).union(more))
 }
