@@ -86,7 +86,7 @@ Each says what the desk does today.
 - A fee is in dollars, from 0.01 to 100,000, with at most two decimals. It may be typed with a $, and with commas between the thousands. Any other comma is refused, so 12,50 isn't taken for 1,250.
 - An offer's screen gives its lines, fee, note and reference, and says, also in print, that it isn't yet permission. Once it's withdrawn or cancelled, the screen still says what was offered.
 - How to pay is one text of up to 500 characters, which editors change on the fees screen. Others see it only on a standing offer, as it is today. While it's blank, offers can still be made, and say to ask the press.
-- Each save that changes how to pay mails the other editors its editor's name, and the old and new text. Nobody else is told, and the desk keeps no record of it.
+- Each save that changes how to pay mails the other editors its editor's name, and the old and new text, with a space for any character that could garble the mail. Nobody else is told, and the desk keeps no record of it.
 - An offer stands even if its lines are granted some other way, and its fee can still be recorded.
 - A payment grants the offered lines as the poet's grant, with the offer's note. The letter has the date, the title and the names of the moment that it was recorded, and gives the fee as paid. Whoever sees the request sees who recorded it, which isn't printed.
 - An offer's 30 days are of 24 hours each, from when it was made. Cancelling takes a note, and declines the request in the canceller's name. An editor who is the poem's poet cancels as the poet.

@@ -3,7 +3,7 @@
 A poetry press's permissions desk. It adds up the lines that each applicant has been allowed to quote, so small requests can't quietly become a whole poem.
 
 - **Applicants** join, pick lines of a poem, and see them drawn on a bar with their earlier grants. A grant is a letter that they can print, and whose wording stays as it was granted.
-- **Editors** list the poems, set each one's free share, and decide the requests within it. They can decline a larger one if its poet has left, or after 60 days. They also say how fees are paid, and record each payment.
+- **Editors** list the poems, set each one's free share, and decide the requests within it. On their first screen they can tick up to 100 of those, and grant them at once. They can decline a larger one if its poet has left, or after 60 days. They also record each payment, and say how fees are paid, a change to which is mailed to the other editors.
 - **Poets** decide the larger requests for their own poems, and talk them over with the editors in private. They can grant lines free, or offer them for a fee, in which case permission waits for the payment. They're told of each change to a poem's title, length or share.
 
 NOTES.md has the rules, and the questions that are still open.
@@ -44,13 +44,18 @@ These are proved for every mutation, including any that's added later, and are a
 - Only the poem's poet and the editors add comments to a request, and nobody changes one. That each is signed by its author is only tested.
 - Someone who is no longer a poet or an editor can't decide, offer, cancel or comment.
 
+These are proved of granting several requests at once (src/batches.stet):
+- Only requests that the server was sent as ticked are granted. Each was waiting, and is granted for exactly the lines that it asked for, in that editor's name, with their note and with a letter. No other request changes.
+- The reply names every ticked request exactly once, as granted or as left. Those that it calls granted were granted by that call, and those that it calls left are as they were.
+- That the oldest goes first, that every request which can be granted is, and the reason that's given for one that can't, are only tested. So is that the page sends just what's ticked, and shows the reply.
+
 These are proved of what people can read:
 - No reply or refusal from the queries for the desk, the catalog, requests, holdings, fees, comments or a poem's changes depends on a request that the caller may not see, or on its grant, offer, fee, payment, letter, refusal or note. So those tell an applicant nothing of what others hold. Nor does one depend on a comment or a record of a change that they may not read. That goes for former poets too (src/privacy.stet). It covers the queries that are listed there, and not how long they take, or what they show of people's accounts. Another query can't use the functions that read requests until it's been listed in src/main.stet.
 - The functions from which those queries get requests give each to exactly its applicant, its poem's poet and the editors, along with exactly the lines in that applicant's grants of the poem and, apart from those, in their standing offers.
 - The only function that can open a comment gives a conversation to exactly the poem's poet and the editors, and never to the request's applicant. That it leaves no comment out is only tested.
 - The function that reads a poem's records gives all of them to its poet and the editors, and none to anyone else. How they're worded and ordered is only tested.
 - The function that adds up all applicants answers just the poet and the editors, for a waiting request, with exactly the lines that it asks for or that anyone has been granted or has on offer.
-- Each try at sending a notice first checks that its recipient isn't disabled, and may see its request, or its poem's records. What it says, and that it goes to their address, is only tested.
+- Each try at sending a notice first checks that its recipient isn't disabled, and may see its request or its poem's records, or is an editor if it's about how to pay. What it says, and that it goes to their address, is only tested.
 - Each paid and unpaid total on the fees screen adds up with the other to exactly the fees that it's worked out from. Which fees those are, and which count as paid, is only tested.
 - Lines are counted and combined rightly, however their passages overlap. The free share is rounded down, and short of 100% is never the whole poem.
 
@@ -58,25 +63,25 @@ The proofs take on trust Stet's store, and its word for who is signed in and wit
 
 ## What's only tested
 - That a mutation's reply gives away no comment, request or offer. These tests compare every reply with the secret and without it, for comments, requests, grants, offers, payments, refusals and notes. The outsiders are the applicant (for a comment), another applicant, another poet and a former poet.
-- That a grant or an offer has the lines that were typed, that a fee or a payment is the amount that was typed, that whoever may do something gets it saved, and that the queries show the right figures. src/scenes/model.tests compares the server with a plain model, over two poems and five people, with every kind of answer and with new shares, lengths and roles, disabled accounts and passing days.
+- That a grant or an offer has the lines that were typed, that a fee or a payment is the amount that was typed, that whoever may do something gets it saved, and that the queries show the right figures. src/scenes/model.tests compares the server with a plain model, over two poems and five people, with every kind of answer, with several requests granted at once, and with new shares, lengths and roles, disabled accounts and passing days.
 - That a refusal or a cancellation has a note, and that a request which is waiting or on offer isn't repeated.
 - That data from earlier versions opens, and that every grant in it has its wording after the first start (test/upgrade.py).
 - That only an editor puts a name to someone else's new account. That's also checked on each write.
 - Accounts, mail, races, lost replies, crashes, and all that the page shows, including the letter and the offer.
-- The built server with 3,240 requests, of which 1,020 get offers, and a poem of 10,000 lines that one applicant is granted 100 times. Lists aren't paged on the server, and each row carries all the passages that its applicant holds or has on offer. So it isn't meant for tens of thousands of requests, or for hundreds by someone who holds thousands of separate passages. The desk also draws every passage of every waiting request and standing offer. Timed by hand in Chromium before there were offers, 100 requests for all of that poem take 0.2 s to open, 100 of 500 passages each take 1.5 s, and 90 by someone who holds nearly 4,000 passages take over 10 s. The desk depends on the time and on accounts, so while it's showing, the server works it out every 2 seconds. At full size that takes 0.05 s.
+- The built server with 3,440 requests, of which 1,020 get offers, and a poem of 10,000 lines that one applicant is granted 100 times. Granting 100 requests at once takes 0.01 s, or 0.2 s if each has 400 passages of one poem. Lists aren't paged on the server, and each row carries all the passages that its applicant holds or has on offer. So it isn't meant for tens of thousands of requests, or for hundreds by someone who holds thousands of separate passages. The desk also draws every passage of every waiting request and standing offer. Timed by hand in Chromium before there were offers, 100 requests for all of that poem take 0.2 s to open, 100 of 500 passages each take 1.5 s, and 90 by someone who holds nearly 4,000 passages take over 10 s. The desk depends on the time and on accounts, so while it's showing, the server works it out every 2 seconds. At full size that takes under 0.1 s.
 
 ## The code
 - share/ has the arithmetic of lines and fees, which the server and the page both use.
-- src/ is the server. Start with records.stet, rules.stet and access.stet. privacy.stet and alike.stet are only proofs. src/scenes/ tests the page as each kind of person.
+- src/ is the server. Start with records.stet, rules.stet and access.stet. privacy.stet, alike.stet and batch_lemmas.stet are only proofs. src/scenes/ tests the page as each kind of person.
 - site/ is the page, which starts in site/src/app.stet.
 - package.stet limits what the server and the page can access.
 
-The page uses Stet's look, data_table, dialog, toasts, tabs, menus, tooltips, combobox, relative_time, avatar and icons. It leaves range_slider, which picks one range where a request can have several passages, and MultiSelect, since a chip for each line would be slower to use than "1-4, 9". Requests and holdings beside a screen's main part are short lists, and not tables.
+The page uses Stet's look, data_table, dialog, toasts, tabs, menus, tooltips, combobox, relative_time, avatar and icons. It leaves range_slider, which picks one range where a request can have several passages, and MultiSelect, since a chip for each line would be slower to use than "1-4, 9". Requests and holdings beside a screen's main part are short lists, and not tables. So is the list of ticked requests that weren't granted. The tick boxes don't use data_table's selection, since they're on the desk's cards, and only some of those can be ticked.
 
 ## Putting it online
 Stet's pages are experimental.
 
-Back up before upgrading. A version from before fees refuses data that has them, and one whose letters didn't keep their wording refuses the data after this one's first start.
+Back up before upgrading. A version that didn't mail changes to how to pay can't read such a mail that's still queued. One from before fees refuses data that has them, and one whose letters didn't keep their wording refuses the data after this one's first start.
 
 For a hosting service, run `stet release --verify --target x86_64-linux-gnu` and then `stet deploy docker`, which adds a Dockerfile and out/backup. Ship everything in out/, and give it these settings. `stet doc DEPLOY BACKUPS` has the rest.
 - HOST=0.0.0.0 serves other machines, and PORT is 8080 by default. HOSTS lists the names that people call it by, separated by commas, such as notes.example.com or a router's nas.lan or nas.fritz.box. The server refuses any other, apart from an address or a local name such as localhost.
