@@ -10,7 +10,7 @@ NOTES.md has the rules, and the questions that are still open.
 
 ## What the desk can't do
 - **It takes no money.** An editor records a payment that was made elsewhere, and it has to be exactly the fee, in dollars. There are no part payments, refunds or other currencies, and a payment that's recorded by mistake can't be undone.
-- **It can't know who is behind an account,** so one account is one applicant, and someone with several has a free share for each. A waiting request's screen tells the poet and the editors what all applicants would hold together, and warns them if that's the whole poem. It doesn't stop the grant.
+- **It can't know who is behind an account,** so one account is one applicant, and someone with several has a free share for each. A waiting request's screen tells the poet and the editors what all applicants would hold together, and warns them if that's the whole poem. That doesn't stop the grant, and leaves out other waiting requests. Granting ticked requests gives no such warning.
 - **It can't change the poet of a poem that's been asked for.** If a poem was listed under the wrong poet, close that listing and list the poem afresh. Its grants don't carry over: their letters stand, but they don't count toward the new listing's share.
 
 ## Starting it
@@ -24,42 +24,67 @@ Open http://127.0.0.1:8081, and sign in with those as the first editor. Under Pe
     stet release            # writes a release of the server, with the page in it, to out/
 
 ## What's proved
-These are proved for every mutation, including any that's added later, and are also checked on each write (src/rules.stet):
-- Only a poem's poet can grant an applicant more than the free share that it has at the time, whether free or by an offer that's then paid. After any other grant, the lines that they hold and have on offer come to no more than that, with each counted once, even if two requests are decided at the same moment.
-- A request beyond the share, or one that was passed on, is granted or offered only by its poem's poet, however long it has waited. Until it's offered, nobody else declines it but an editor, as an editor, and then only if the poet is disabled or no longer a poet, or it's at least 60 days old. None is passed to a poet who has left in that way.
-- Any other request is decided only by an editor. Nobody decides their own, and only its applicant makes or withdraws one.
-- No offer is made whose lines, with those that the applicant holds or has on offer, are within the free share.
-- An offer's lines, fee and note never change, and are kept however it ends. It becomes a grant only when exactly its fee is recorded as paid, only once, and for exactly its lines, with its note and in the name of the poet who made it. No other grant has a payment.
-- Only an editor who isn't the applicant records a payment, which keeps who did and when. Only an editor changes how to pay.
-- An offer ends in no other way than by its applicant's withdrawal, or by a cancellation once it's 30 days old, in the name of the poem's poet or of an editor who isn't the applicant.
-- No request is made by an editor, by the poem's own poet, or for a poem that's closed.
-- A poem has every line that's been granted, that's on offer or that a waiting request asks for, whatever is later done to its length.
-- A grant or an offer has only lines that were asked for, and a grant is never changed or removed. Nothing in a request changes but its status.
-- A grant, an offer, a refusal or a cancellation records who made it, when, and the poem's share at that moment. A paid grant is of the moment that its payment was recorded.
-- Each grant is saved with the title, the collection and the three names of that moment, and that copy is never changed or removed. That the letter is drawn from it is only tested.
+The proofs are about the server, and mostly say what it can never do. That it saves what was typed, that it lets people do what they may, and all that the page shows are only tested.
+
+### Every change
+These hold for every change to the desk's data, including any kind that's added later, and are also checked on each write (src/rules.stet).
+
+**The free share, and who decides**
+- Only a poem's poet can grant an applicant more than the free share that it has at the time, with or without a fee. After an editor's grant, the lines that they hold and have on offer are within it, each counted once, even if two requests are decided at the same moment.
+- Only the poet grants or offers a request that's beyond the share or was passed on, however long it has waited. An editor can decline it in their place, but only if the poet has left or it's at least 60 days old. A poet has left if they're disabled or no longer a poet, and an editor can't then pass a request to them.
+- Any other request is decided only by an editor. Nobody decides their own.
+- Someone who is neither a poet nor an editor any longer can't decide, offer, cancel or comment.
+
+**Requests and grants**
+- Only its applicant makes or withdraws a request, and nothing in it changes but its status. Editors can't ask, nor can the poem's own poet, and nobody can ask for a closed poem.
+- A grant or an offer has only lines that were asked for. A grant is never changed or removed.
+- A grant, an offer, a refusal or a cancellation records who made it, when, and the poem's share at that moment.
+- Each grant keeps the title, the collection and the names of the applicant, the poet and the decider as they were then.
+
+**Offers and payments**
+- An offer is made only if its lines, with those that the applicant holds or has on offer, come to more than the free share.
+- An offer's lines, fee and note never change, and are kept however it ends.
+- An offer becomes a grant only when exactly its fee is recorded as paid, and only once. The grant has the offer's lines and note, its poet's name and the time that the payment was recorded. No other grant has a payment.
+- Only an editor who isn't the applicant records a payment, and the desk keeps who did and when. Only an editor changes how to pay.
+- An unpaid offer ends only if its applicant withdraws, or if it's cancelled once it's 30 days old, by the poet or by an editor who isn't the applicant.
+
+**Poems, names and comments**
+- Only an editor changes a poem, or anyone's name.
 - A poem's title, length or share never changes without a record of who, when, from what and to what. No record is changed or removed.
-- Only an editor changes a poem, or changes a name. A poem that's been asked for keeps its poet.
-- No poem is saved with the same poet and title as another. Which titles count as the same is only tested.
-- No name or title is saved that could garble a letter or a mail. Which characters do that is only tested.
+- A poem can't be shortened to lose a line that's granted, on offer or waited for.
+- A poem that's been asked for keeps its poet. Finding whether it's been asked for is only tested.
+- No poem is saved with the same poet and title as another. Which titles count as the same is only tested, and REVIEWS.md has some that are missed.
+- A name, a title or a book's title is saved only if it passes a check for text that would garble a letter or can't be seen. That check is only tested, and REVIEWS.md has a blank name that passes it.
 - Only the poem's poet and the editors add comments to a request, and nobody changes one. That each is signed by its author is only tested.
-- Someone who is no longer a poet or an editor can't decide, offer, cancel or comment.
 
-These are proved of granting several requests at once (src/batches.stet):
-- Only requests that the server was sent as ticked are granted. Each was waiting, and is granted for exactly the lines that it asked for, in that editor's name, with their note and with a letter. No other request changes.
-- The reply names every ticked request exactly once, as granted or as left. Those that it calls granted were granted by that call, and those that it calls left are as they were.
-- That the oldest goes first, that every request which can be granted is, and the reason that's given for one that can't, are only tested. So is that the page sends just what's ticked, and shows the reply.
+### Granting several requests at once
+All of the above holds for this too, and so does the following (src/batches.stet).
+- Only the requests that the server was sent as ticked are granted, and no other changes. Each was waiting, and is granted for exactly the lines that it asked for, in that editor's name, with their note and with a letter.
+- The reply lists every ticked request exactly once, and says truly whether that call granted it or left it as it was.
 
-These are proved of what people can read:
-- No reply or refusal from the queries for the desk, the catalog, requests, holdings, fees, comments or a poem's changes depends on a request that the caller may not see, or on its grant, offer, fee, payment, letter, refusal or note. So those tell an applicant nothing of what others hold. Nor does one depend on a comment or a record of a change that they may not read. That goes for former poets too (src/privacy.stet). It covers the queries that are listed there, and not how long they take, or what they show of people's accounts. Another query can't use the functions that read requests until it's been listed in src/main.stet.
-- The functions from which those queries get requests give each to exactly its applicant, its poem's poet and the editors, along with exactly the lines in that applicant's grants of the poem and, apart from those, in their standing offers.
-- The only function that can open a comment gives a conversation to exactly the poem's poet and the editors, and never to the request's applicant. That it leaves no comment out is only tested.
-- The function that reads a poem's records gives all of them to its poet and the editors, and none to anyone else. How they're worded and ordered is only tested.
-- The function that adds up all applicants answers just the poet and the editors, for a waiting request, with exactly the lines that it asks for or that anyone has been granted or has on offer.
-- Each try at sending a notice first checks that its recipient isn't disabled, and may see its request or its poem's records, or is an editor if it's about how to pay. What it says, and that it goes to their address, is only tested.
-- Each paid and unpaid total on the fees screen adds up with the other to exactly the fees that it's worked out from. Which fees those are, and which count as paid, is only tested.
+It's only tested that the oldest goes first, that every request which can be granted is, and that one which can't is given the right reason, poem, applicant and book.
+
+### Who can read what
+- A request can be read by its applicant, its poem's poet and the editors, and by nobody else. Its tally has exactly the lines that its applicant holds of the poem and has on offer.
+- Its comments can be read only by the poet and the editors, and never by its applicant. That none is left out is only tested.
+- A poem's recorded changes can all be read by its poet and the editors, and by nobody else. Their wording and order are only tested.
+- Only the poet and the editors are told what all applicants would hold together. That's exactly the lines that the waiting request asks for, with those that anyone holds or has on offer.
+- Nothing that someone looks up depends on a request, a comment or a recorded change that they may not read. That includes error messages, and goes for former poets too. So it tells an applicant nothing of other people's grants, offers or fees (src/privacy.stet).
+- Before each try at sending a mail about a request, a poem or how to pay, the server checks that its recipient isn't disabled. It also checks that they may read that request or that poem's changes, or for how to pay, that they're an editor. Who is picked to get a mail, what it says and its address are only tested, so it isn't proved that an applicant is never mailed about a comment.
+
+That covers looking up the desk, the catalog, requests, holdings, fees, comments and a poem's changes. It doesn't cover how long that takes, people's accounts, or the server's reply when someone makes a change. The tallies and totals are proved as they're worked out, and that each screen is then sent the right ones is only tested. New code that reads requests won't compile until it's listed in src/main.stet, and needs a proof of its own.
+
+### Sums
 - Lines are counted and combined rightly, however their passages overlap. The free share is rounded down, and short of 100% is never the whole poem.
+- On the fees screen, the paid and unpaid totals together are exactly the sum of their fees. Which fees those are, and which count as paid, is only tested.
 
-The proofs take on trust Stet's store, and its word for who is signed in and with what role. They count each account as an applicant, and go by each poem's share, length and title as the editor has set them, and by an editor's word that a fee was paid. So they don't stop an editor from raising a share to grant more, though that leaves a record. They say nothing of a call that panics or runs out of memory. They're about this release's changes. Of the rows that an earlier one saved, a start checks only that requests, offers and grants have the lines that they should, and gives each grant its wording.
+### What the proofs take on trust
+- **Stet's store, and its word for who is signed in and with what role.** That only an editor gives roles is only tested.
+- **That each account is a different applicant.**
+- **The editors.** The proofs go by each poem's poet, share, length and title as an editor has set them, and by an editor's word that a fee was paid. So an editor can raise a share to grant more, which leaves a record. They can also make themselves the poet of a poem that nobody has asked for yet, which leaves none.
+- **Data from earlier releases.** A start checks only that its requests, offers and grants have the lines that they should, and gives each grant its wording.
+
+They say nothing of a call that panics or runs out of memory.
 
 ## What's only tested
 - That a mutation's reply gives away no comment, request or offer. These tests compare every reply with the secret and without it, for comments, requests, grants, offers, payments, refusals and notes. The outsiders are the applicant (for a comment), another applicant, another poet and a former poet.
