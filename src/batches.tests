@@ -6,7 +6,7 @@ import ./deciding { grant_lines, offer_lines, seen_by }
 import ./holdings
 import ./main { play }
 import ./people { invited }
-import ./poems { listed }
+import ./poems { listed, revise }
 import ./requests
 
 // `ids` are Ann's request for lines 1-10 of Pia's "Salt", hers for 5-8 of Raj's "Tide", and Bo's
@@ -48,6 +48,8 @@ pub fn mails_to(name: Str, since: Checkpoint) -> List<Text> {
 }
 
 fn reasons(report: Report) -> List<(Text, Text)> { report.left.map(it => (it.id, it.reason)) }
+
+pub const would_complete = "This request would complete the poem, so decide it on its own screen."
 
 test "each ticked request is granted in full, with the note and the usual mail, and no other is"
     with scenarios {
@@ -153,6 +155,30 @@ test "a ticked request is left if it's been passed on or offered, or an offer ha
     for i, words in ["passed to the poet", "waiting for payment", "comes to 21 lines"] {
       expect report.left[i].id == ids[i] and report.left[i].reason.contains(words)
     }
+  })
+}
+
+test "a ticked request is left while it asks for every line that's neither granted nor on offer"
+    with scenarios {
+  play(() => {
+    Press { editor, pia, ann, poem_id, .. } = open_press()
+    anns = asked(ann, poem_id, "1-30")
+    offer_lines(pia, anns, "1-30", "150")
+    (bos, cys) = (asked(joined("bo"), poem_id, "31-40"), asked(joined("cy"), poem_id, "31-39"))
+    report = grant_ticked(editor, [bos, cys])
+    expect report.granted == [cys] and reasons(report) == [(bos, would_complete)]
+    expect reasons(grant_ticked(editor, [bos])) == [(bos, would_complete)]
+    ann.send(Server.asking.withdraw(anns))
+    expect grant_ticked(editor, [bos]) == Report { granted: [bos] }
+  })
+}
+
+test "a tick doesn't grant all of a poem, even one that's all free" with scenarios {
+  play(() => {
+    Press { editor, ann, poem_id, .. } = open_press()
+    revise(editor, poem_id, poem => { poem.free_percent = 100 })
+    id = asked(ann, poem_id, "1-40")
+    expect reasons(grant_ticked(editor, [id])) == [(id, would_complete)]
   })
 }
 

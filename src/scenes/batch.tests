@@ -2,7 +2,7 @@ import test_tabs { BrowserTab, css }
 import server/scenarios { becomes_true, kill, start, wait }
 import ../account { joined }
 import ../asking { asked, open_press, Press, stage }
-import ../batches { after_mail, mails_to, Three, three_requests }
+import ../batches { after_mail, mails_to, Three, three_requests, would_complete }
 import ../deciding { seen_by }
 import ../main { play }
 import ../people { invited }
@@ -251,5 +251,41 @@ test "of 101 requests the oldest 100 are ticked and granted, and the last can't 
     start([])
     expect ids.filter(id => editor.send(Server.requests.one(id)).letter is not none) == ids[..100]
     expect stage(editor, ids[100]) is :with_editor
+  })
+}
+
+fn tick_all(tab: BrowserTab) {
+  tab.visit("/")
+  tab.click("Tick all")
+  confirm(tab)
+}
+
+// Whose each request is, and why it was left.
+fn left_on(tab: BrowserTab) -> List<Text> { tab.texts(css(".report li small, .report li p")) }
+
+test "a tick leaves the request that would complete the poem, and its own screen can grant it"
+    with scenarios, test_tabs {
+  play(() => {
+    (Press { editor, ann, poem_id, .. }, di) = (open_press(), joined("di"))
+    for (who, typed) in [(copy ann, "1-10"), (joined("bo"), "11-20"), (joined("cy"), "21-30")] {
+      _ = asked(who, poem_id, typed)
+    }
+
+    (dis, since, tab) = (asked(di, poem_id, "31-40"), after_mail(), editor.open_tab("/"))
+    tick_all(tab)
+    expect reports(tab) == ["3 requests were granted."]
+    expect left_on(tab) == ["di, for Sea Poems", would_complete]
+    expect di.send(Server.requests.one(dis)).letter is none and mails_to("di", since).is_empty()
+
+    tab.click(css(".report a"))
+    expect tab.is_visible("With the editor")
+    expect tab.has_text(css(".all-applicants.warning"), "would hold 40 of the poem's 40 lines")
+    tab.click("Grant 10 lines")
+    tab.click("Grant permission")
+    expect stage(di, dis) is :granted
+
+    _ = asked(ann, poem_id, "1-5", "Shore Poems")
+    tick_all(tab)
+    expect reports(tab) == ["1 request was granted."] and left_on(tab).is_empty()
   })
 }
