@@ -25,6 +25,19 @@ pub spec fn State.has_granted_only(self, start: State, ids: [Text], by_id: Str, 
   }
 }
 
+// Whether every poem that had a spare line at the start still has one.
+pub spec fn State.has_completed_no_poem(self, start: State) -> Bool {
+  every poem_id: Text {
+    if start.has_spare_line(poem_id) { @has_spare_line(poem_id) }
+  }
+}
+
+// Whether the poem has a line that nobody holds or has on offer.
+spec fn State.has_spare_line(self, poem_id: Str) -> Bool {
+  @poems.row(poem_id) is some(poem)
+    and any line in 1..=poem.length { not @is_spoken_for(poem_id, line) }
+}
+
 // Whether each of these requests was within the share at the start, and its applicant still is.
 pub spec fn State.has_kept_shares(self, start: State, ids: [Text]) -> Bool {
   every id in ids {

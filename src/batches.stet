@@ -25,6 +25,9 @@ export mutation grant(edit db: State, edit tx: Tx, ticked: Ticked, note: Note) -
     is_permutation(result.granted + result.left.map(it => it.id), ticked.keys())
   }
 
+  // One person may be behind several accounts, so ticks never give away the last of a poem.
+  claim if succeeds { db.has_completed_no_poem(old db) }
+
   editor = acting_as(tx)
   editor.check_is_editor()
   ids = ticked.keys().sorted()  // An id sorts after those that were made before it.

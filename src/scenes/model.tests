@@ -5,7 +5,7 @@ import server/scenarios { TestClient, wait }
 import ../../share/lines { Lines }
 import ../account { signed_in }
 import ../asking { asked }
-import ../batches { grant_ticked }
+import ../batches { grant_ticked, would_complete }
 import ../comments
 import ../deciding { seen_by }
 import ../desk
@@ -30,7 +30,7 @@ type Start = Int where 1 <= it <= 12
 type Extra = Int where 0 <= it <= 7
 type Days = Int where 29 <= it <= 61
 type Share = Int where 0 <= it <= 100
-type Length = Int where 8 <= it <= 24
+type Length = Int where 6 <= it <= 24
 type Cents = Int where 1 <= it <= 10_000_000
 
 data Span { first: Start, extra: Extra }
@@ -178,6 +178,18 @@ fn Model.all_would_hold(self, who: Person, request: Request) -> Int? {
   if not request.is_open() or not (@is_editor(who) or @is_poet(who, request)) { return none }
   for_poem = @requests.filter(other => other.poem == request.poem)
   Set.of(for_poem.flat_map(other => other.granted + other.on_offer()) + request.asked).size
+}
+
+fn Model.would_complete(self, request: Request) -> Bool {
+  taken = @requests.filter(it => it.poem == request.poem).flat_map(it => it.granted + it.on_offer())
+  spare =
+    List.filled_by(@poems[request.poem].length, i => i + 1).filter(line => not taken.has(line))
+  not spare.is_empty() and spare.all(line => request.asked.has(line))
+}
+
+// Why a tick leaves a request that's the editor's to decide, if it does.
+fn Model.reason_to_leave(self, request: Request) -> Text? {
+  if @would_complete(request) { would_complete } else { none }
 }
 
 fn Model.stage(self, request: Request) -> Stage {
@@ -385,10 +397,15 @@ fn Run.grant_several(edit self, ticks: Ticks) {
     who = :editor
   }
 
-  var granted = List<Text>(), left = List<(Text, Text, Text)>()
+  var granted = List<Text>(), left = List<(Text, Text, Text)>(), reasons = Map<Text, Text>()
   for position in positions {
     request = copy @model.requests[position]
-    if request.who == who or @model.stage(request) is not :with_editor {
+    is_theirs = request.who != who and @model.stage(request) is :with_editor
+    if is_theirs and @model.reason_to_leave(request) is some(reason) {
+      reasons[request.id] = reason
+    }
+
+    if not is_theirs or reasons.has(request.id) {
       left.push((request.id, request.who.name, "Low Tide"))
       continue
     }
@@ -405,6 +422,7 @@ fn Run.grant_several(edit self, ticks: Ticks) {
   report = grant_ticked(@client(who), ids)
   expect report.granted == granted
   expect report.left.map(it => (it.id, it.applicant, it.title)) == left
+  expect Map.of(report.left.filter(it => reasons.has(it.id)), it => (it.id, it.reason)) == reasons
 }
 
 fn name_of(who: Person) -> Text {
@@ -560,6 +578,49 @@ test "any run of requests, answers and changes goes as the model says" (turns: [
     for who in run.model.present() {
       run.compare_fees(who)
       run.compare_the_rest(who)
+    }
+  })
+}
+
+// ## A crowded poem
+
+// In the runs above, requests seldom use up a poem. Here three people ask for one of six lines, of
+// which three are free.
+type Rival = Int where 0 <= it <= 2
+type Line = Int where 1 <= it <= 6
+
+type Fate = waits | granted | passed_on | declined | declined_if_passed_on | offered | withdrawn
+
+table moves_for(fate: Fate) -> List<Move> {
+  :waits                 => []
+  :granted               => [:grant_all]
+  :passed_on             => [:refer]
+  :declined              => [:decline]
+  :declined_if_passed_on => [:refer, :decline]
+  :offered               => [:offer_all(100)]
+  :withdrawn             => [:withdraw]
+}
+
+// Someone asks for the lines from one end to the other. Then either of the two newest requests may
+// be taken up, and all that can be may be ticked.
+data Bid { who: Rival, ends: (Line, Line), fate: Fate, is_newest: Bool, ticks_all: Bool }
+
+test "ticks on a crowded poem go as the model says" (bids: [Bid; 16]) with scenarios {
+  set_time_limit(3m)
+  play(() => {
+    var run = Run()
+    run.change(:set_length(0, 6))
+    run.change(:set_share(0, 50))
+    for number, bid in bids {
+      (first, last) = (min(bid.ends.0, bid.ends.1), max(bid.ends.0, bid.ends.1))
+      numbers = List.filled_by(last - first + 1, i => first + i)
+      run.ask([Person.ann, :bo, :raj][bid.who], 0, numbers, "Book {number}")
+      for move in moves_for(bid.fate) {
+        run.take_up(if bid.is_newest { number } else { max(0, number - 1) }, move)
+      }
+
+      if bid.ticks_all { run.grant_several(Ticks { who: :editor, earlier: 255 }) }
+      run.compare_requests(:editor)
     }
   })
 }
