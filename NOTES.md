@@ -1,9 +1,7 @@
 # Notes
 
 ## Open questions
-Each says what the desk does today.
-
-1. **Should a ticked request be granted if its applicant has been disabled since it was ticked?** It is, as it could be on its own screen, though it has left the first screen by then.
+There are none.
 
 ## Rules that must always hold
 1. A line counts once for an applicant, however often they ask for it.
@@ -32,6 +30,7 @@ Each says what the desk does today.
 24. Only an editor changes how to pay.
 25. When an editor grants several requests at once, only the ticked ones are granted, each once, and for exactly the lines that it asked for.
 26. That editor is told truly which were granted and which weren't.
+27. A tick never completes a poem. A request would complete it if some lines are neither granted nor on offer to anyone, and it asks for all of those.
 
 ### Who may see and do what
 | | Applicant | Poet | Editor |
@@ -70,7 +69,8 @@ Each says what the desk does today.
 - Who decides a waiting request is worked out afresh, so granting or offering one can send the same applicant's other requests to the poet, and the end of an offer can bring them back.
 - Whoever decides can grant just some of the lines. The editor can't trim a larger request to fit the share, since that one is the poet's.
 - Ticked requests are granted oldest first, in full and with one note, and each is judged after those before it. One that they take beyond the share goes to the poet, and isn't granted, even if the editor is that poet.
-- A ticked request that's still with the editor is granted even if its applicant's tally has changed since it was ticked.
+- A ticked request that would complete the poem, counting those granted just before it, is left and listed with that reason, even at a share of 100%. It stays with the editor, who can grant it, decline it or pass it on from its own screen.
+- Any other that's still with the editor is granted, even if its applicant's tally has changed since it was ticked, or they've been disabled.
 - A tick stays if its request is answered, withdrawn or sent to the poet meanwhile, so the confirmation counts it, and the editor is told what became of it. "Untick all" clears every tick, and "Tick all" starts afresh from the requests that are showing.
 - Backing out of the confirmation keeps the ticks, and confirming or leaving the screen clears them. Each confirmation's report stays until it's dismissed or the editor leaves, even if they grant more.
 - A decision can carry a note, which the applicant does see. A refusal has to have one.

@@ -10,7 +10,8 @@ NOTES.md has the rules, and the questions that are still open.
 
 ## What the desk can't do
 - **It takes no money.** An editor records a payment that was made elsewhere, and it has to be exactly the fee, in dollars. There are no part payments, refunds or other currencies, and a payment that's recorded by mistake can't be undone.
-- **It can't know who is behind an account,** so one account is one applicant, and someone with several has a free share for each. A waiting request's screen tells the poet and the editors what all applicants would hold together, and warns them if that's the whole poem. That doesn't stop the grant, and leaves out other waiting requests. Granting ticked requests gives no such warning.
+- **It can't know who is behind an account,** so one account is one applicant, and someone with several has a free share for each. A waiting request's screen tells the poet and the editors what all applicants would hold together, and warns them if that's the whole poem. That doesn't stop the grant, and leaves out other waiting requests.
+- **A tick holds back only the request that would complete a poem.** So ticks can still grant all but one of its lines, with no warning. Once every line is granted or on offer, they grant its lines as usual, and a payment can complete a poem too.
 - **It can't change the poet of a poem that's been asked for.** If a poem was listed under the wrong poet, close that listing and list the poem afresh. Its grants don't carry over: their letters stand, but they don't count toward the new listing's share.
 
 ## Starting it
@@ -60,6 +61,7 @@ These hold for every change to the desk's data, including any kind that's added 
 ### Granting several requests at once
 All of the above holds for this too, and so does the following (src/batches.stet).
 - Only the requests that the server was sent as ticked are granted, and no other changes. Each was waiting, and is granted for exactly the lines that it asked for, in that editor's name, with their note and with a letter.
+- A tick never completes a poem. If one had a line that nobody held or had on offer, it still has.
 - The reply lists every ticked request exactly once, and says truly whether that call granted it or left it as it was.
 
 It's only tested that the oldest goes first, that every request which can be granted is, and that one which can't is given the right reason, poem, applicant and book.

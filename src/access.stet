@@ -238,8 +238,7 @@ pub fn State.all_would_hold(self, viewer: Viewer, case: Case) -> Lines? {
   }
 
   if not case.request.is_open() or not viewer.oversees(case.poem) { return none }
-  for_poem = @requests.all_with_key(it => it.poem, case.request.poem_id).values()
-  lines_in(for_poem, :granted).union(lines_in(for_poem, :on_offer).union(case.request.lines))
+  @lines_spoken_for(case.request.poem_id).union(case.request.lines)
 }
 
 // Returns none unless the request has been granted.
@@ -286,16 +285,36 @@ pub fn Viewer.decide_refusal(self, case: Case) -> Text? {
 }
 
 // Returns why they may not grant this request with a tick, or none if they may.
-pub fn Viewer.batch_refusal(self, case: Case) -> Text? {
+pub fn State.batch_refusal(self, viewer: Viewer, case: Case) -> Text? {
   claim (result is none)
     == (case.request.status is :waiting
       and case.coverage.total() <= case.poem.free_lines()
-      and case.request.applicant_id != @id
-      and @role is :editor)
+      and case.request.applicant_id != viewer.id
+      and viewer.role is :editor
+      and not @would_complete_poem(case))
 
-  if @decide_refusal(case) is some(reason) { return reason }
-  if case.decider() is some(:editor) { return none }
-  "This request is for you to decide as the poet, on its own screen."
+  if viewer.decide_refusal(case) is some(reason) { return reason }
+  if case.decider() is some(:poet) {
+    return "This request is for you to decide as the poet, on its own screen."
+  }
+
+  if not @would_complete_poem(case) { return none }
+  "This request would complete the poem, so decide it on its own screen."
+}
+
+// Whether some lines are neither granted nor on offer to anyone, and it asks for all of those.
+fn State.would_complete_poem(self, case: Case) -> Bool {
+  spec poem_id = case.request.poem_id
+  claim result
+    == ((any line in 1..=case.poem.length { not @is_spoken_for(poem_id, line) })
+      and every line in 1..=case.poem.length {
+        @is_spoken_for(poem_id, line) or case.request.lines.has(line)
+      })
+
+  whole = Lines { passages: [Passage { first: 1, last: case.poem.length }] }
+  spare = whole.difference(@lines_spoken_for(case.request.poem_id))
+  prove if spare.passages.first() is some(passage) { spare.has(passage.first) }
+  not spare.is_empty() and case.request.lines.has_all(spare)
 }
 
 // Whether a fee may be asked also depends on which of the lines are offered.

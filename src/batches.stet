@@ -46,6 +46,7 @@ fn grant_in_turn(edit db: State, tx: Tx, ids: [Text], note: Note) -> Report {
   }
 
   claim if succeeds { db.has_kept_shares(old db, result.granted) }
+  claim if succeeds { db.has_completed_no_poem(old db) }
   claim if succeeds {
     is_permutation(result.granted + result.left.map(it => it.id), ids)
   }
@@ -56,10 +57,11 @@ fn grant_in_turn(edit db: State, tx: Tx, ids: [Text], note: Note) -> Report {
   for done, id in ids {
     invariant db.has_granted_only(start, report.granted, tx.user_id, note)
     invariant db.has_kept_shares(start, report.granted)
+    invariant db.has_completed_no_poem(start)
     invariant is_permutation(report.granted + report.left.map(it => it.id), ids[..done])
 
     case = db.case(editor, id)
-    if editor.batch_refusal(case) is some(reason) {
+    if db.batch_refusal(editor, case) is some(reason) {
       report.left.push(Left(db, case, reason))
     } else {
       in_full = Grant { lines: case.request.lines, decision: decision(tx, case, :editor, note) }

@@ -216,6 +216,13 @@ pub spec fn State.is_spoken_for(self, poem_id: Str, line: Int) -> Bool {
   }
 }
 
+fn State.lines_spoken_for(self, poem_id: Str) -> Lines {
+  claim every line: Int { result.has(line) == @is_spoken_for(poem_id, line) }
+
+  for_poem = @requests.all_with_key(it => it.poem, poem_id).values()
+  lines_in(for_poem, :granted).union(lines_in(for_poem, :on_offer))
+}
+
 pub fn State.is_asked_for(self, poem_id: Str) -> Bool {
   @requests.count_by(it => it.poem, poem_id) > 0
 }
