@@ -20,7 +20,7 @@ fn ticks(tab: BrowserTab) -> List<Bool> {
   [anns_salt, anns_tide, bos_salt].map(box => tab.is_checked(box))
 }
 
-fn reports(tab: BrowserTab) -> List<Text> { tab.texts(css(".report h2")) }
+pub fn reports(tab: BrowserTab) -> List<Text> { tab.texts(css(".report h2")) }
 
 fn confirm(tab: BrowserTab) {
   tab.click("Grant ticked")
@@ -254,14 +254,14 @@ test "of 101 requests the oldest 100 are ticked and granted, and the last can't 
   })
 }
 
-fn tick_all(tab: BrowserTab) {
+pub fn tick_all(tab: BrowserTab) {
   tab.visit("/")
   tab.click("Tick all")
   confirm(tab)
 }
 
 // Whose each request is, and why it was left.
-fn left_on(tab: BrowserTab) -> List<Text> { tab.texts(css(".report li small, .report li p")) }
+pub fn left_on(tab: BrowserTab) -> List<Text> { tab.texts(css(".report li small, .report li p")) }
 
 test "a tick leaves the request that would complete the poem, and its own screen can grant it"
     with scenarios, test_tabs {
