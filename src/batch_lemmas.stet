@@ -38,6 +38,12 @@ spec fn State.has_spare_line(self, poem_id: Str) -> Bool {
     and any line in 1..=poem.length { not @is_spoken_for(poem_id, line) }
 }
 
+pub spec fn State.has_no_marks(self, ids: [Text]) -> Bool {
+  every id in ids {
+    @requests.row(id) is some(request) and every other_id: Text { not @marks(other_id, request) }
+  }
+}
+
 // Whether each of these requests was within the share at the start, and its applicant still is.
 pub spec fn State.has_kept_shares(self, start: State, ids: [Text]) -> Bool {
   every id in ids {

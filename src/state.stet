@@ -223,6 +223,17 @@ fn State.lines_spoken_for(self, poem_id: Str) -> Lines {
   lines_in(for_poem, :granted).union(lines_in(for_poem, :on_offer))
 }
 
+// Whether the request with this id is the same applicant's, for a line of the same poem that
+// `request` has too, and either its poet declined it or it was passed on and still waits.
+spec fn State.marks(self, id: Str, request: Request) -> Bool {
+  @requests.row(id) is some(other)
+    and other.applicant_id == request.applicant_id
+    and other.poem_id == request.poem_id
+    and (other.status is :referred
+      or (other.status is :declined(decision) and decision.decider is :poet))
+    and any line: Int { other.lines.has(line) and request.lines.has(line) }
+}
+
 pub fn State.is_asked_for(self, poem_id: Str) -> Bool {
   @requests.count_by(it => it.poem, poem_id) > 0
 }

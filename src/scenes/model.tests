@@ -5,7 +5,7 @@ import server/scenarios { TestClient, wait }
 import ../../share/lines { Lines }
 import ../account { signed_in }
 import ../asking { asked }
-import ../batches { grant_ticked, would_complete }
+import ../batches { grant_ticked, is_with_poet, was_declined, would_complete }
 import ../comments
 import ../deciding { seen_by }
 import ../desk
@@ -187,8 +187,26 @@ fn Model.would_complete(self, request: Request) -> Bool {
   not spare.is_empty() and spare.all(line => request.asked.has(line))
 }
 
+fn Request.is_refused_by_poet(self) -> Bool {
+  @answer?.decider == :poet and @granted.is_empty() and @offer is none
+}
+
+// The newest request that this one is marked for.
+fn Model.cause_of_mark(self, request: Request) -> Request? {
+  if @stage(request) is not :with_editor { return none }
+  copy @requests.last_where(other => {
+    (other.who, other.poem) == (request.who, request.poem)
+      and other.asked.any(line => request.asked.has(line))
+      and (other.is_refused_by_poet() or (other.is_referred and other.is_open()))
+  })
+}
+
 // Why a tick leaves a request that's the editor's to decide, if it does.
 fn Model.reason_to_leave(self, request: Request) -> Text? {
+  if @cause_of_mark(request) is some(cause) {
+    return if cause.is_open() { is_with_poet } else { was_declined }
+  }
+
   if @would_complete(request) { would_complete } else { none }
 }
 
