@@ -31,6 +31,7 @@ There are none.
 25. When an editor grants several requests at once, only the ticked ones are granted, each once, and for exactly the lines that it asked for.
 26. That editor is told truly which were granted and which weren't.
 27. A tick never completes a poem. A request would complete it if some lines are neither granted nor on offer to anyone, and it asks for all of those.
+28. A tick never grants a marked request. A request that's with the editor is marked if it shares a line with another of its applicant's for that poem, for any book, which the poet declined, or which was passed on and still waits.
 
 ### Who may see and do what
 | | Applicant | Poet | Editor |
@@ -69,8 +70,10 @@ There are none.
 - Who decides a waiting request is worked out afresh, so granting or offering one can send the same applicant's other requests to the poet, and the end of an offer can bring them back.
 - Whoever decides can grant just some of the lines. The editor can't trim a larger request to fit the share, since that one is the poet's.
 - Ticked requests are granted oldest first, in full and with one note, and each is judged after those before it. One that they take beyond the share goes to the poet, and isn't granted, even if the editor is that poet.
-- A ticked request that would complete the poem, counting those granted just before it, is left and listed with that reason, even at a share of 100%. It stays with the editor, who can grant it, decline it or pass it on from its own screen.
+- A ticked request is left if it's marked, or if it would complete the poem, counting those granted just before it, even at a share of 100%. It's listed with that reason, which is the mark if both apply. It stays with the editor, who can grant it, decline it or pass it on from its own screen.
 - Any other that's still with the editor is granted, even if its applicant's tally has changed since it was ticked, or they've been disabled.
+- A marked request's card and its own screen tell only the editors whether the poet declined the lines or has them now. Both go by the other request that was made last, even if that's newer than the marked one, and link to it.
+- A cancelled offer, a grant in part and an editor's refusal, even in the poet's place, mark nothing. Nor does a request that's with the poet only because it's beyond the share.
 - A tick stays if its request is answered, withdrawn or sent to the poet meanwhile, so the confirmation counts it, and the editor is told what became of it. "Untick all" clears every tick, and "Tick all" starts afresh from the requests that are showing.
 - Backing out of the confirmation keeps the ticks, and confirming or leaving the screen clears them. Each confirmation's report stays until it's dismissed or the editor leaves, even if they grant more.
 - A decision can carry a note, which the applicant does see. A refusal has to have one.

@@ -12,6 +12,7 @@ NOTES.md has the rules, and the questions that are still open.
 - **It takes no money.** An editor records a payment that was made elsewhere, and it has to be exactly the fee, in dollars. There are no part payments, refunds or other currencies, and a payment that's recorded by mistake can't be undone.
 - **It can't know who is behind an account,** so one account is one applicant, and someone with several has a free share for each. A waiting request's screen tells the poet and the editors what all applicants would hold together, and warns them if that's the whole poem. That doesn't stop the grant, and leaves out other waiting requests.
 - **A tick holds back only the request that would complete a poem.** So ticks can still grant all but one of its lines, with no warning. Once every line is granted or on offer, they grant its lines as usual, and a payment can complete a poem too.
+- **It can't tell when a new request is really an old one.** It marks a request that has a line which the poet declined for that applicant, or which was passed on for them and still waits, and a tick leaves it. The editor can still grant it on its own screen, and the poet isn't told. There's no mark for another account, for other lines, or once a request that was passed on is withdrawn. Nor is there for lines that the poet left out of a grant, offered for a fee, or has to decide only because they're beyond the share.
 - **It can't change the poet of a poem that's been asked for.** If a poem was listed under the wrong poet, close that listing and list the poem afresh. Its grants don't carry over: their letters stand, but they don't count toward the new listing's share.
 
 ## Starting it
@@ -62,6 +63,7 @@ These hold for every change to the desk's data, including any kind that's added 
 All of the above holds for this too, and so does the following (src/batches.stet).
 - Only the requests that the server was sent as ticked are granted, and no other changes. Each was waiting, and is granted for exactly the lines that it asked for, in that editor's name, with their note and with a letter.
 - A tick never completes a poem. If one had a line that nobody held or had on offer, it still has.
+- A tick never grants a request that shares a line with one of its applicant's for that poem which the poet declined, or which was passed on and still waits.
 - The reply lists every ticked request exactly once, and says truly whether that call granted it or left it as it was.
 
 It's only tested that the oldest goes first, that every request which can be granted is, and that one which can't is given the right reason, poem, applicant and book.
@@ -71,10 +73,11 @@ It's only tested that the oldest goes first, that every request which can be gra
 - Its comments can be read only by the poet and the editors, and never by its applicant. That none is left out is only tested.
 - A poem's recorded changes can all be read by its poet and the editors, and by nobody else. Their wording and order are only tested.
 - Only the poet and the editors are told what all applicants would hold together. That's exactly the lines that the waiting request asks for, with those that anyone holds or has on offer.
+- Only editors are given a mark. A request that's with the editor has one exactly when it shares a line with such a declined or passed-on request. The mark names the newest of those, and says truly which kind it is.
 - Nothing that someone looks up depends on a request, a comment or a recorded change that they may not read. That includes error messages, and goes for former poets too. So it tells an applicant nothing of other people's grants, offers or fees (src/privacy.stet).
 - Before each try at sending a mail about a request, a poem or how to pay, the server checks that its recipient isn't disabled. It also checks that they may read that request or that poem's changes, or for how to pay, that they're an editor. Who is picked to get a mail, what it says and its address are only tested, so it isn't proved that an applicant is never mailed about a comment.
 
-That covers looking up the desk, the catalog, requests, holdings, fees, comments and a poem's changes. It doesn't cover how long that takes, people's accounts, or the server's reply when someone makes a change. The tallies and totals are proved as they're worked out, and that each screen is then sent the right ones is only tested. New code that reads requests won't compile until it's listed in src/main.stet, and needs a proof of its own.
+That covers looking up the desk, the catalog, requests, holdings, fees, comments and a poem's changes. It doesn't cover how long that takes, people's accounts, or the server's reply when someone makes a change. The tallies, totals and marks are proved as they're worked out, and that each screen is then sent the right ones is only tested. New code that reads requests won't compile until it's listed in src/main.stet, and needs a proof of its own.
 
 ### Sums
 - Lines are counted and combined rightly, however their passages overlap. The free share is rounded down, and short of 100% is never the whole poem.
@@ -98,7 +101,7 @@ They say nothing of a call that panics or runs out of memory.
 - The built server with 3,440 requests, of which 1,020 get offers, and a poem of 10,000 lines that one applicant is granted 100 times. Granting 100 requests at once takes 0.01 s, or 0.2 s if each has 400 passages of one poem. Lists aren't paged on the server, and each row carries all the passages that its applicant holds or has on offer. So it isn't meant for tens of thousands of requests, or for hundreds by someone who holds thousands of separate passages. The desk also draws every passage of every waiting request and standing offer. Timed by hand in Chromium before there were offers, 100 requests for all of that poem take 0.2 s to open, 100 of 500 passages each take 1.5 s, and 90 by someone who holds nearly 4,000 passages take over 10 s. The desk depends on the time and on accounts, so while it's showing, the server works it out every 2 seconds. At full size that takes under 0.1 s.
 
 ## The code
-- share/ has the arithmetic of lines and fees, which the server and the page both use.
+- share/ has the arithmetic of lines and fees, and the words of a mark, which the server and the page both use.
 - src/ is the server. Start with records.stet, rules.stet and access.stet. privacy.stet, alike.stet and batch_lemmas.stet are only proofs. src/scenes/ tests the page as each kind of person.
 - site/ is the page, which starts in site/src/app.stet.
 - package.stet limits what the server and the page can access.

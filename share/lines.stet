@@ -149,6 +149,14 @@ pub fn Lines.intersection(self, other: Lines) -> Lines {
   @difference(@difference(other))
 }
 
+pub fn Lines.overlaps(self, other: Lines) -> Bool {
+  claim result == any line: Int { @has(line) and other.has(line) }
+
+  shared = @intersection(other)
+  prove if shared.passages.first() is some(passage) { shared.has(passage.first) }
+  not shared.is_empty()
+}
+
 // Returns 0 if there aren't any.
 pub fn Lines.last_line(self) -> Int {
   claim every length: Length {

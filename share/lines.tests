@@ -67,6 +67,7 @@ test "counting and combining agree with going through the lines one by one" (
   (in_a, in_b) = (ticked(line => a.has(line)), ticked(line => b.has(line)))
   expect a.size() == in_a.size
   expect a.has_all(b) == in_b.all(line => in_a.has(line))
+  expect a.overlaps(b) == in_b.any(line => in_a.has(line))
   expect listed(a.union(b)) == ticked(line => in_a.has(line) or in_b.has(line))
   expect listed(a.intersection(b)) == in_a.filter(line => in_b.has(line))
   expect listed(a.difference(b)) == in_a.filter(line => not in_b.has(line))

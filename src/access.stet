@@ -241,6 +241,42 @@ pub fn State.all_would_hold(self, viewer: Viewer, case: Case) -> Lines? {
   @lines_spoken_for(case.request.poem_id).union(case.request.lines)
 }
 
+// Only a request that's with the editor has a mark, and only the editors are told of it.
+pub fn State.mark_on(self, viewer: Viewer, case: Case) -> Mark? {
+  claim (result is not none)
+    == (viewer.role is :editor
+      and case.decider() is some(:editor)
+      and any id: Text { @marks(id, case.request) })
+
+  claim if result is some(mark) {
+    @marks(mark.request_id, case.request)
+      and (mark.cause is :with_poet) == (@requests.row(mark.request_id)?.status is some(:referred))
+      and every id: Text { id <= mark.request_id or not @marks(id, case.request) }
+  }
+
+  if not viewer.is_editor() or case.decider() is not some(:editor) { return none }
+  newest = try @newest_to_mark(case.request)
+  is_waiting = @requests.get(newest)?.status is some(:referred)
+  Mark { cause: if is_waiting { :with_poet } else { :declined }, request_id: newest }
+}
+
+// An id sorts after those that were made before it.
+fn State.newest_to_mark(self, request: Request) -> Text? {
+  claim if result is some(newest) { @marks(newest, request) }
+  claim every id: Text {
+    if @marks(id, request) { result is some(newest) and id <= newest }
+  }
+
+  ids = @requests.all_with_key(it => it.marking, (request.applicant_id, request.poem_id)).keys()
+  for at, id in reverse ids {
+    invariant every i in at + 1..ids.size { not @marks(ids[i], request) }
+
+    if @requests.get(id) is some(other) and other.lines.overlaps(request.lines) { return id }
+  }
+
+  none
+}
+
 // Returns none unless the request has been granted.
 pub fn State.wording_of(self, case: Case) -> Wording? { @letters.get(case.id) }
 
@@ -291,11 +327,16 @@ pub fn State.batch_refusal(self, viewer: Viewer, case: Case) -> Text? {
       and case.coverage.total() <= case.poem.free_lines()
       and case.request.applicant_id != viewer.id
       and viewer.role is :editor
+      and (every id: Text { not @marks(id, case.request) })
       and not @would_complete_poem(case))
 
   if viewer.decide_refusal(case) is some(reason) { return reason }
   if case.decider() is some(:poet) {
     return "This request is for you to decide as the poet, on its own screen."
+  }
+
+  if @mark_on(viewer, case) is some(mark) {
+    return "{mark.cause.finding}, so decide it on its own screen."
   }
 
   if not @would_complete_poem(case) { return none }

@@ -104,6 +104,16 @@ pub proof fn same_total(a: State, b: State, viewer: Viewer, case: Case) {
   }
 }
 
+// Whoever is told of a mark sees the request that it comes of.
+pub proof fn same_mark(a: State, b: State, viewer: Viewer, case: Case) {
+  require a.looks_like(b, viewer), a.bears_out(case)
+  claim identical(a.mark_on(viewer, case), b.mark_on(viewer, case))
+
+  if viewer.role is :editor {
+    prove every id: Text { a.marks(id, case.request) == b.marks(id, case.request) }
+  }
+}
+
 pub proof fn same_cases(
   a: State,
   b: State,

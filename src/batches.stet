@@ -50,6 +50,7 @@ fn grant_in_turn(edit db: State, tx: Tx, ids: [Text], note: Note) -> Report {
 
   claim if succeeds { db.has_kept_shares(old db, result.granted) }
   claim if succeeds { db.has_completed_no_poem(old db) }
+  claim if succeeds { (old db).has_no_marks(result.granted) }
   claim if succeeds {
     is_permutation(result.granted + result.left.map(it => it.id), ids)
   }
@@ -61,6 +62,7 @@ fn grant_in_turn(edit db: State, tx: Tx, ids: [Text], note: Note) -> Report {
     invariant db.has_granted_only(start, report.granted, tx.user_id, note)
     invariant db.has_kept_shares(start, report.granted)
     invariant db.has_completed_no_poem(start)
+    invariant start.has_no_marks(report.granted)
     invariant is_permutation(report.granted + report.left.map(it => it.id), ids[..done])
 
     case = db.case(editor, id)

@@ -50,8 +50,10 @@ pub fn mails_to(name: Str, since: Checkpoint) -> List<Text> {
 fn reasons(report: Report) -> List<(Text, Text)> { report.left.map(it => (it.id, it.reason)) }
 
 pub const would_complete = "This request would complete the poem, so decide it on its own screen."
+
 pub const was_declined =
   "This request has lines that the poet declined, so decide it on its own screen."
+
 pub const is_with_poet =
   "This request has lines that are with the poet, so decide it on its own screen."
 

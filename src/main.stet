@@ -44,6 +44,7 @@ claim never uses state.State.find_visible except [
 
 claim never uses state.State.all_would_hold except [requests.one]
 claim never uses state.State.batch_refusal except [batches.grant]
+claim never uses state.State.mark_on except [requests.summary, state.State.batch_refusal]
 claim never uses state.State.own_requests except [asking.ask]
 claim never uses state.State.is_asked_for except [poems.update, state.State.rules]
 claim never uses state.State.last_line_in_use except [poems.update, state.State.invariants]

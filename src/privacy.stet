@@ -151,6 +151,10 @@ inline fn compare_cases(a: State, b: State, viewer: state.Viewer, poem_id: Text?
   } by {
     state.same_comments(a, b, viewer, case)
   }
+
+  prove every case in in_a { identical(a.mark_on(viewer, case), b.mark_on(viewer, case)) } by {
+    state.same_mark(a, b, viewer, case)
+  }
 }
 
 inline fn compare_case(a: State, b: State, viewer: state.Viewer, id: Str) {
@@ -160,4 +164,5 @@ inline fn compare_case(a: State, b: State, viewer: state.Viewer, id: Str) {
   in_b = b.case(viewer, id) catch _ { return }
   proof state.same_case(a, b, viewer, in_a, in_b)
   proof state.same_comments(a, b, viewer, in_a)
+  proof state.same_mark(a, b, viewer, in_a)
 }

@@ -3,6 +3,7 @@ import server/backend { Now, User }
 import server/members { Members }
 import ../share/coverage { Coverage }
 import ../share/lines { Lines }
+import ../share/marks { Mark }
 import ../share/money { Fee }
 import ./records { Decider, Decision, fitted_to_sentence, Payment, Purpose, Wording }
 import ./state { Case, database, reading_as, Stall, State, Viewer }
@@ -36,6 +37,7 @@ pub data Summary {
   changed_at: Moment,
   stage: Stage,
   coverage: Coverage,
+  mark: Mark?,
   may_decide: Bool,
   comment_count: Int,
 }
@@ -59,6 +61,7 @@ pub fn summary(db: State, viewer: Viewer, case: Case) -> Summary {
     changed_at: request.last_changed(),
     stage: stage_of(case),
     coverage: case.coverage,
+    mark: db.mark_on(viewer, case),
     may_decide: viewer.decide_refusal(case) is none,
     comment_count: db.comments_on(viewer, case)?.size else 0,
   }

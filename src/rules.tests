@@ -1,6 +1,6 @@
 // These tests break each rule on purpose. The mutations never do, so nothing else would notice if a
 // rule were weakened or removed.
-import ./records { Decider, Decision, Payment }
+import ./records { Payment }
 
 // Pia's poem has 40 lines, of which 10 are free.
 fn low_tide() -> Poem {

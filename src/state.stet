@@ -12,9 +12,10 @@ import server/store
 import ../share/coverage { Coverage }
 import ../share/free_share { Length }
 import ../share/lines { Lines, Passage }
+import ../share/marks { Mark }
 import ./records {
-  Comment, Decider, fits_in_sentence, Footing, Grant, HowToPay, Offer, Poem, Request, Revision,
-  Status, title_key, Topic, UserName, Wording,
+  Comment, Decider, Decision, fits_in_sentence, Footing, Grant, HowToPay, Offer, Poem, Request,
+  Revision, Status, title_key, Topic, UserName, Wording,
 }
 import ./roles { Role }
 
@@ -41,6 +42,7 @@ data RequestIndexes {
   applicant: store.Index<Text>,
   poem: store.Index<Text>,
   applicant_and_poem: store.Index<(Text, Text)>,
+  marking: store.Index<(Text, Text)>,  // the same, for just those that can mark another
 }
 
 RequestIndexes is store.Indexes<Text, Request> {
@@ -48,6 +50,9 @@ RequestIndexes is store.Indexes<Text, Request> {
     @applicant.add(request.applicant_id)
     @poem.add(request.poem_id)
     @applicant_and_poem.add((request.applicant_id, request.poem_id))
+    if request.status is :referred | :declined(Decision { decider: :poet, .. }) {
+      @marking.add((request.applicant_id, request.poem_id))
+    }
   }
 }
 

@@ -6,6 +6,7 @@ import ../../share/money
 import ../../src/requests { Summary }
 import ../../src/state { Stall }
 import ./coverage_bar { CoverageBar }
+import ./request_mark { RequestMark }
 import ./stage_badge { StageBadge, stall_reason }
 
 // The children go before its title.
@@ -24,6 +25,7 @@ pub view RequestCard(request: Summary, stall: Stall? = none, children: view()) {
     if stall is some(reason) {
       <p class="asks muted">"{stall_reason(reason)}, so you may decline in the poet's place."</p>
     }
+    if request.mark is some(mark) { <RequestMark mark={mark}/> }
     <CoverageBar coverage={coverage}/>
     <div class="row muted">
       <span class="figures">

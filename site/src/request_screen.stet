@@ -13,6 +13,7 @@ import ./decision_form { DecisionForm }
 import ./layout { Shell }
 import ./offer_card { CancelForm, OfferCard, PaymentForm }
 import ./request_list { RequestList }
+import ./request_mark { RequestMark }
 import ./stage_badge { is_waiting, StageBadge }
 import ./tally { Tally }
 
@@ -67,6 +68,7 @@ view OpenRequest(request: Summary, all_would_hold: Int?, counts_offers: Bool) {
 
   <section class="card stack">
     <h2>"{who_asks} for {request.asked.phrase()}"</h2>
+    if request.mark is some(mark) { <RequestMark mark={mark}/> }
     <Tally coverage={request.coverage}/>
     if all_would_hold is some(total) {
       <AllApplicants total={total} length={request.coverage.length} counts_offers={counts_offers}/>

@@ -483,6 +483,9 @@ fn Run.compare_requests(self, who: Person) {
       == request.offer.map(it => (it.lines, it.cents))
     expect row.coverage.free_lines == @model.free_lines(request)
     expect row.stage == @model.stage(request)
+    cause = if @model.is_editor(who) { @model.cause_of_mark(request) } else { none }
+    expect row.mark.map(it => (it.request_id, it.cause is :with_poet))
+      == cause.map(it => (it.id, it.is_open()))
     expect row.may_decide == @model.allows(who, :grant_all, request)
     expect row.comment_count == if who == request.who { 0 } else { request.comments }
   }
