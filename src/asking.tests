@@ -1,5 +1,7 @@
 import server/scenarios { TestClient, anonymous, kill, start, wait }
 import ./account { joined, signed_in }
+import ./deciding { grant_lines, offer_lines, seen_by }
+import ./fees
 import ./main { play }
 import ./people { invited }
 import ./poems { listed }
@@ -72,6 +74,31 @@ test "a request that can't be made is refused with the reason" with scenarios {
     _ = asked(ann, poem_id, "1-2")
     expect asked(ann, poem_id, "2, 1") fails e and e.message.contains("already made this request")
     _ = asked(ann, poem_id, "1-2", "Another Book")
+  })
+}
+
+test "a request that's with the poet isn't repeated by retyping its book" with scenarios {
+  play(() => {
+    Press { editor, ann, poem_id, .. } = open_press()
+    editor.send(Server.deciding.refer(seen_by(editor, asked(ann, poem_id, "5-8", "Sea Poems"))))
+    for book in ["Sea Poems ", "sea poems", "SEA  POEMS"] {
+      expect asked(ann, poem_id, "5-8", book) fails e
+        and e.message == "You've already made this request, and it's waiting for an answer."
+    }
+
+    id = asked(ann, poem_id, "5-7", " sea  POEMS")
+    grant_lines(editor, id, "5-7")
+    expect ann.send(Server.requests.one(id)).summary.publication == " sea  POEMS"
+  })
+}
+
+test "nor is one that's on offer, so its fee is owed once" with scenarios {
+  play(() => {
+    Press { editor, pia, ann, poem_id, .. } = open_press()
+    offer_lines(pia, asked(ann, poem_id, "1-20", "A Reader"), "1-20", "150")
+    expect asked(ann, poem_id, "1-20", "a reader ") fails e
+      and e.message == "You've already made this request, and the poet has made you an offer."
+    expect editor.send(Server.fees.statement()).totals.unpaid == 150
   })
 }
 
