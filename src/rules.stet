@@ -81,6 +81,15 @@ pub State is saved_state.Stored {
     )
     proved require kept_requests
 
+    // Earlier releases saved some repeats, which can still be decided.
+    kept_firsts = tx.keeps_rule(
+      "a request that's waiting or on offer isn't repeated",
+      requests.all_changes(before.requests, (id, was, now) => {
+        was is not none or not after.is_asked_again(id, now)
+      }),
+    )
+    proved require kept_firsts
+
     kept_offers = tx.keeps_rule(
       "an offer never changes",
       requests.all_changes(before.requests, (_, was, now) => {
@@ -248,6 +257,19 @@ fn State.is_listed_again(self, id: Str, saved: Poem?) -> Bool {
       and @poems.get(other_id) is some(other)
       and other.poet_id == poem.poet_id
       and title_key(other.title) == title_key(poem.title)
+  })
+}
+
+// It's written apart from asking.stet.
+fn State.is_asked_again(self, id: Str, saved: Request?) -> Bool {
+  request = saved else return false
+  holder = (copy request.applicant_id, copy request.poem_id)
+  @requests.all_with_key(it => it.applicant_and_poem, holder).keys().any(other_id => {
+    other_id != id
+      and @requests.get(other_id) is some(other)
+      and other.status is :waiting | :referred | :offered(_)
+      and other.lines == request.lines
+      and title_key(other.publication) == title_key(request.publication)
   })
 }
 

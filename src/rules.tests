@@ -183,6 +183,25 @@ test "only an open request's status changes, so a grant is never widened" {
   expect broken_by(user_id, db => db.requests.put("small", ask("ann", 3, 11))) == rule
 }
 
+test "a request that's waiting or on offer isn't repeated" {
+  rule = "a request that's waiting or on offer isn't repeated"
+  first = each(ask("ann", 3, 10), ask("ann", 5, 5), ask("cy", 1, 12))
+  again = Request { ..first, publication: each("Sea Poems", "sea  POEMS "), purpose: :teaching }
+  expect broken_by(first.applicant_id, db => db.requests.put("new", again)) == rule
+
+  another = each(
+    Request { ..first, publication: "Shore Poems" },
+    Request { ..first, lines: span(3, 9) },
+    Request { ..first, applicant_id: "bo" },
+    ask("ann", 1, 4),
+  )
+
+  expect broken_by(another.applicant_id, db => db.requests.put("new", another)) is none
+  expect broken_by("bo", db => {
+    for id in ["new", "newer"] { db.requests.put(id, ask("bo", 1, 2)) }
+  }) == rule
+}
+
 const wrong_person = "a request is made, decided or withdrawn by the right person"
 
 test "a request begins as a waiting one, in its applicant's own name" {
