@@ -1,7 +1,9 @@
 # Notes
 
 ## Open questions
-There are none.
+Each says what the desk does today.
+
+1. **Is "SeaPoems" the same book as "Sea Poems"?** It isn't, since books are compared as poems are, and "Away" and "A Way" are different poems. So leaving out a space, or a pair of quotation marks, makes a new request. It's still marked if the first was passed on.
 
 ## Rules that must always hold
 1. A line counts once for an applicant, however often they ask for it.
@@ -32,6 +34,7 @@ There are none.
 26. That editor is told truly which were granted and which weren't.
 27. A tick never completes a poem. A request would complete it if some lines are neither granted nor on offer to anyone, and it asks for all of those.
 28. A tick never grants a marked request. A request that's with the editor is marked if it shares a line with another of its applicant's for that poem, for any book, which the poet declined, or which was passed on and still waits.
+29. An applicant can't repeat a request that's waiting or on offer, even by retyping its book's capitals, spaces or quotation marks.
 
 ### Who may see and do what
 | | Applicant | Poet | Editor |
@@ -81,7 +84,8 @@ There are none.
 - A poet's poems have different titles. Capitals, the width of a space, the style of a quotation mark or a dash, and characters that can't be seen make no difference, but accents and other punctuation do.
 - A poem is never deleted. Closing it stops new requests, and leaves the waiting ones to be decided.
 - A request's lines are typed in up to 2,000 characters, not counting spaces.
-- An applicant can make 100 requests in 24 hours, and can't repeat one that's still waiting or on offer.
+- An applicant can make 100 requests in 24 hours.
+- A repeat is for the same lines of the same poem and the same book, whatever its purpose or details. Books' titles are the same whenever poems' titles would be. A letter gives the book as it was typed.
 - Comments can't be edited or deleted.
 - Mail tells whoever a request has come to, tells its applicant of the answer, and tells the poet and the editors of each other's comments. It never quotes a comment or a note, and nobody is told of what they did themselves.
 - The editors are mailed too when a request comes to a poet who has already left. They aren't when a poet leaves later, or when a request turns 60 days old.

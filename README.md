@@ -13,6 +13,7 @@ NOTES.md has the rules, and the questions that are still open.
 - **It can't know who is behind an account,** so one account is one applicant, and someone with several has a free share for each. A waiting request's screen tells the poet and the editors what all applicants would hold together, and warns them if that's the whole poem. That doesn't stop the grant, and leaves out other waiting requests.
 - **A tick holds back only the request that would complete a poem.** So ticks can still grant all but one of its lines, with no warning. Once every line is granted or on offer, they grant its lines as usual, and a payment can complete a poem too.
 - **It can't tell when a new request is really an old one.** It marks a request that has a line which the poet declined for that applicant, or which was passed on for them and still waits, and a tick leaves it. The editor can still grant it on its own screen, and the poet isn't told. There's no mark for another account, for other lines, or once a request that was passed on is withdrawn. Nor is there for lines that the poet left out of a grant, offered for a fee, or has to decide only because they're beyond the share.
+- **It refuses only an exact repeat** of a request that's waiting or on offer: the same lines, for a book whose title is the same as poems' titles are. A line more or fewer makes a new request, and so does a subtitle, a full stop, or a space that joins or splits a word.
 - **It can't change the poet of a poem that's been asked for.** If a poem was listed under the wrong poet, close that listing and list the poem afresh. Its grants don't carry over: their letters stand, but they don't count toward the new listing's share.
 
 ## Starting it
@@ -39,6 +40,7 @@ These hold for every change to the desk's data, including any kind that's added 
 
 **Requests and grants**
 - Only its applicant makes or withdraws a request, and nothing in it changes but its status. Editors can't ask, nor can the poem's own poet, and nobody can ask for a closed poem.
+- Nobody makes a request while they have one waiting or on offer for the same lines and the same book. Which titles count as the same is only tested.
 - A grant or an offer has only lines that were asked for. A grant is never changed or removed.
 - A grant, an offer, a refusal or a cancellation records who made it, when, and the poem's share at that moment.
 - Each grant keeps the title, the collection and the names of the applicant, the poet and the decider as they were then.
@@ -94,7 +96,7 @@ They say nothing of a call that panics or runs out of memory.
 ## What's only tested
 - That a mutation's reply gives away no comment, request or offer. These tests compare every reply with the secret and without it, for comments, requests, grants, offers, payments, refusals and notes. The outsiders are the applicant (for a comment), another applicant, another poet and a former poet.
 - That a grant or an offer has the lines that were typed, that a fee or a payment is the amount that was typed, that whoever may do something gets it saved, and that the queries show the right figures. src/scenes/model.tests compares the server with a plain model, over two poems and five people, with every kind of answer, with several requests granted at once, and with new shares, lengths and roles, disabled accounts and passing days.
-- That a refusal or a cancellation has a note, and that a request which is waiting or on offer isn't repeated.
+- That a refusal or a cancellation has a note.
 - That data from earlier versions opens, and that every grant in it has its wording after the first start (test/upgrade.py).
 - That only an editor puts a name to someone else's new account. That's also checked on each write.
 - Accounts, mail, races, lost replies, crashes, and all that the page shows, including the letter and the offer.

@@ -44,6 +44,12 @@ pub fn Viewer.ask_refusal(self, poem: Poem) -> Str? {
 }
 
 pub fn State.own_requests(self, viewer: Viewer) -> List<Request> {
+  claim every id: Text {
+    if @requests.row(id) is some(request) and request.applicant_id == viewer.id {
+      any own in result { identical(own, request) }
+    }
+  }
+
   @requests.all_with_key(it => it.applicant, viewer.id).values()
 }
 

@@ -3,7 +3,7 @@ import calls
 import server/backend { Tx }
 import ../share/lines
 import ./notices
-import ./records { check_fits_in_sentence, Note, Publication, Purpose, Request }
+import ./records { check_fits_in_sentence, Note, Publication, Purpose, Request, title_key }
 import ./state { acting_as, State }
 
 // `lines` is as it was typed, such as "1-4, 9".
@@ -39,6 +39,10 @@ export mutation ask(edit db: State, edit tx: Tx, poem_id: Text, application: App
 }
 
 fn check_against_earlier(request: Request, earlier: [Request]) {
+  claim if succeeds {
+    every other in earlier { not request.repeats(other) }
+  }
+
   if earlier.any(other => other.is_open() and asks_the_same(other, request)) {
     fail calls.invalid("You've already made this request, and it's waiting for an answer.")
   }
@@ -53,7 +57,9 @@ fn check_against_earlier(request: Request, earlier: [Request]) {
 }
 
 fn asks_the_same(a: Request, b: Request) -> Bool {
-  a.poem_id == b.poem_id and a.lines == b.lines and a.publication == b.publication
+  a.poem_id == b.poem_id
+    and a.lines == b.lines
+    and title_key(a.publication) == title_key(b.publication)
 }
 
 export mutation withdraw(edit db: State, edit tx: Tx, id: Text) {

@@ -172,6 +172,15 @@ pub fn Request.is_on_offer(self) -> Bool { @status is :offered(_) }
 
 pub fn Request.is_closed(self) -> Bool { not @is_open() and not @is_on_offer() }
 
+// Rule 29 of NOTES.md, for the claims.
+pub spec fn Request.repeats(self, other: Request) -> Bool {
+  other.status is :waiting | :referred | :offered(_)
+    and other.applicant_id == @applicant_id
+    and other.poem_id == @poem_id
+    and other.lines == @lines
+    and title_key(other.publication) == title_key(@publication)
+}
+
 // The two ways in which a line counts toward its applicant's share.
 pub type Footing = granted | on_offer
 

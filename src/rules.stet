@@ -262,6 +262,11 @@ fn State.is_listed_again(self, id: Str, saved: Poem?) -> Bool {
 
 // It's written apart from asking.stet.
 fn State.is_asked_again(self, id: Str, saved: Request?) -> Bool {
+  claim result
+    == (saved is some(it) and any other_id: Text {
+      other_id != id and @requests.row(other_id) is some(other) and it.repeats(other)
+    })
+
   request = saved else return false
   holder = (copy request.applicant_id, copy request.poem_id)
   @requests.all_with_key(it => it.applicant_and_poem, holder).keys().any(other_id => {
