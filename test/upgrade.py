@@ -5,6 +5,11 @@ earlier_data/ is from before letters kept their wording. In it the editor has gr
 of Pia's "Salt", from Shore, and Ann has withdrawn a request for lines 31-40.
 
 In data_before_fees/ the editor has granted Bo lines 1-4 of "Salt", and Ann is waiting for 1-20.
+
+data_before_marks/ has text that's now refused. Besides "Salt", Pia has "Işık", "IŞIK", and a poem
+whose title and collection are blank characters. One letter's applicant and book are blank too. Pia
+has declined Ann's lines 1-20 of "Salt", and Ann is waiting for 21-22 for a blank book, and for 5-8
+for both "Sea Poems" and "Sea Poems ".
 """
 import contextlib
 import json
@@ -16,6 +21,7 @@ import urllib.request
 
 opener = urllib.request.build_opener(urllib.request.HTTPCookieProcessor())
 GRANTED = {"title": "Salt", "collection": "Shore", "applicant": "Ann", "poet": "Pia", "decider": "The editor"}
+BLANK = "\u2800"
 
 
 def call(export, **arguments):
@@ -84,3 +90,28 @@ with serving("data_before_fees"):
 with serving("data_before_fees"):
     call("offers/record_payment", id=anns["summary"]["id"], amount="150")
     assert [it["summary"]["stage"] for it in requests()] == ["granted_in_part", "granted"]
+
+for stage in ["granted", "declined"]:
+    with serving("data_before_marks"):
+        *waiting, refused, granted = requests()
+        wording = GRANTED | {"collection": "", "applicant": BLANK, "poet": "pia"}
+        assert granted["letter"] == {"wording": wording, "today": wording}, granted["letter"]
+        assert granted["summary"]["publication"] == BLANK, granted
+
+        assert [it["summary"]["publication"] for it in waiting] == ["Sea Poems ", "Sea Poems", BLANK]
+        mark = {"cause": "declined", "request_id": refused["summary"]["id"]}
+        assert [it["summary"].get("mark") for it in waiting] == [mark, mark, None], waiting
+        for request, lines in zip(waiting, ["5-8", "5-8", "21-22"]):
+            terms = call("requests/one", id=request["summary"]["id"])["terms"]
+            if stage == "granted":
+                call("deciding/grant", seen=terms, granted=lines, note="")
+            else:
+                call("deciding/decline", seen=terms, note="No.")
+        assert [it["summary"]["stage"] for it in requests()[:3]] == [stage] * 3
+
+        for edit in [{"free_percent": 5}, {"length": 50}, {"is_open": False}]:
+            for poem in call("poems/list"):
+                call("poems/update", id=poem["id"], change={"was": poem["details"], "now": poem["details"] | edit})
+        saved = [(it["details"]["title"], it["free_lines"], it["details"]["is_open"]) for it in call("poems/list")]
+        assert saved == [(title, 2, False) for title in ["Salt", "Işık", "IŞIK", BLANK]], saved
+    shutil.rmtree("data_before_marks")

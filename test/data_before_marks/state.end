@@ -1,0 +1,2 @@
+
+3099839085 18552 39 2 5509
