@@ -18,6 +18,11 @@ pub fn check_fits_in_sentence(text: Str, field: Str? = none) {
   }
 }
 
+// A letter is made out to a name and for a book, so a speck or a blank won't do for either.
+pub fn has_letter_or_digit(text: Str) -> Bool {
+  text.chars.any(character => is_letter_or_digit(character) and not is_unseen(character))
+}
+
 // An earlier grant's letter may keep a name from before that check, which nobody can now retype.
 pub fn fitted_to_sentence(text: Str) -> Text {
   var fitted = ""
@@ -30,6 +35,20 @@ pub fn fitted_to_sentence(text: Str) -> Text {
 
 fn is_ink(character: Char) -> Bool {
   not character.is_space() and not unicode.is_default_ignorable(character)
+}
+
+// Some scripts' digits, such as Ethiopic's, aren't decimal.
+fn is_letter_or_digit(character: Char) -> Bool {
+  unicode.is_letter(character)
+    or unicode.category(character) is :decimal_number | :letter_number | :other_number
+}
+
+// Unicode counts these as symbols or letters, though they're drawn as nothing. They're Braille's
+// blank, music's null notehead and the two blank hieroglyphs.
+const blanks = "\u{2800}\u{1d159}\u{13441}\u{13442}"
+
+fn is_unseen(character: Char) -> Bool {
+  unicode.is_default_ignorable(character) or blanks.chars.has(character)
 }
 
 // Those in the two ranges set the direction of all the text that follows them.

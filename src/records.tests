@@ -71,3 +71,29 @@ test "nothing fits in a sentence that could break it or turn it round, or that s
   expect fitted_to_sentence("Di{hidden}Lund") == "Di Lund"
   expect not fits_in_sentence(each("", " \t", "\u{ad}", "\u{3164}\u{a0}", "\u{200e}\u{200b}"))
 }
+
+// Every character that has this Unicode property.
+fn all_with(property: Str) -> List<Char> {
+  ranges = unicode.property_ranges(property) else panic("there's no such property")
+  ranges.chunks(2).list().flat_map(range => {
+    List.filled_by(range[1] - range[0] + 1, i => range[0] + i).filter_map(code => Char.of(code))
+  })
+}
+
+fn all_unseen() -> List<Char> {
+  all_with("Default_Ignorable_Code_Point") + "\u{2800}\u{1d159}\u{13441}\u{13442}".chars.list()
+}
+
+test "of all characters, just the letters and numerals that can be seen will do for a name" {
+  (unseen, letters) = (Set.of(all_unseen()), Set.of(all_with("Letter") + all_with("Number")))
+  wrong = all_with("Assigned").filter(character => {
+    has_letter_or_digit("{character}") != (letters.has(character) and not unseen.has(character))
+  })
+
+  expect wrong == []
+}
+
+test "no character that can't be seen will do for a title, or makes another one" {
+  expect all_unseen().filter(unseen => fits_in_sentence(" {unseen}{unseen}")) == []
+  expect all_unseen().filter(unseen => title_key("{unseen}Sa{unseen}lt {unseen}") != "salt") == []
+}

@@ -184,6 +184,13 @@ pub State is saved_state.Stored {
         and requests.all_new_values(before.requests, it => it.publication, fits_in_sentence),
     )
     proved require kept_sentences
+
+    kept_legible = tx.keeps_rule(
+      "a name or a book's title has a letter or a digit that can be seen",
+      names.all_new_values(before.names, name => name, has_letter_or_digit)
+        and requests.all_new_values(before.requests, it => it.publication, has_letter_or_digit),
+    )
+    proved require kept_legible
   }
 
   // A new release also tests these on the rows that it starts with.

@@ -429,6 +429,14 @@ test "a name or a title can't garble the sentence that it's in" {
   if text == "Ebb" { expect broken is none } else { expect broken == rule }
 }
 
+test "a name or a book's title has a letter or a digit that can be seen" {
+  text = each("?", "\u{301}", ".\u{3164}")
+  expect each(
+    broken_by("ed", db => db.names.put(each("pia", "new"), text)),
+    broken_by("bo", db => db.requests.put("new", Request { ..ask("bo", 1, 2), publication: text })),
+  ) == "a name or a book's title has a letter or a digit that can be seen"
+}
+
 test "only the poem's poet makes an offer, as the poet" {
   (user_id, role, decider) = (each("ed", "pia", "raj", "ann"), each(Role.all), each(Decider.all))
   offer = Offer { ..offer_of(4, 11), decision: decided(decider, user_id) }
