@@ -20,7 +20,7 @@ Each says what the desk does today.
 12. A decision or an offer records who made it, when, and the share that applied.
 13. Someone who stops being a poet no longer sees, decides, cancels or comments on their poems' requests, unless they're an editor.
 14. Mail about a request, or about a change to a poem, goes only to someone who may see it at the time that it's sent. Mail about how to pay goes only to someone who is then an editor.
-15. A name, a title, a collection or a publication can't garble the sentence that it's in. So it's refused if it has a line break, a control character or a change of direction, or if none of it can be seen.
+15. A name, a title, a collection or a publication can't garble the sentence that it's in. So it's refused if it has a line break, a control character or a change of direction, or if none of it can be seen. A name or a book's title also needs a letter or a digit that can be seen, in any script.
 16. A poem's title, length or share never changes without a record of who changed it, when, from what and to what. No record is ever changed or removed. The poem's poet and the editors can read them, and nobody else can.
 17. A letter's wording never changes once it's granted. It keeps the title, the collection and the names of the applicant, the poet and the decider as they were then.
 18. A request is never passed to a poet who is disabled or is no longer a poet.
@@ -82,6 +82,8 @@ Each says what the desk does today.
 - A decision can carry a note, which the applicant does see. A refusal has to have one.
 - A poem has up to 10,000 lines, and the desk never stores its text.
 - A poet's poems have different titles. Capitals, the width of a space, the style of a quotation mark or a dash, and characters that can't be seen make no difference, but accents and other punctuation do.
+- A poem's title or collection may be only punctuation or symbols. The blank Braille pattern, the null notehead and the two blank hieroglyphs count as unseen everywhere, and any numeral, such as Ⅷ or ½, counts as a digit.
+- What was saved before rule 11, 15 or 29 refused it stays as it is, and can still be decided, edited or closed. A poem's title or collection is checked only when it changes.
 - A poem is never deleted. Closing it stops new requests, and leaves the waiting ones to be decided.
 - A request's lines are typed in up to 2,000 characters, not counting spaces.
 - An applicant can make 100 requests in 24 hours.

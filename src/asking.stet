@@ -3,7 +3,7 @@ import calls
 import server/backend { Tx }
 import ../share/lines
 import ./notices
-import ./records { check_fits_in_sentence, Note, Publication, Purpose, Request, title_key }
+import ./records { check_name, Note, Publication, Purpose, Request, title_key }
 import ./state { acting_as, State }
 
 // `lines` is as it was typed, such as "1-4, 9".
@@ -29,7 +29,7 @@ export mutation ask(edit db: State, edit tx: Tx, poem_id: Text, application: App
     asked_at: tx.now,
   }
 
-  check_fits_in_sentence(request.publication, field: "publication")
+  check_name(request.publication, field: "publication")
   check_against_earlier(request, db.own_requests(applicant))
   id = tx.new_id()
   before = notices.stages(db, tx, poem_id)

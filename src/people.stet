@@ -8,7 +8,7 @@ import server/backend { After, Staff, Tx }
 import server/members
 import server/password_reset
 import ./account_mail
-import ./records { check_fits_in_sentence, UserName }
+import ./records { check_name, UserName }
 import ./roles { Role }
 import ./state { database, State }
 
@@ -62,7 +62,7 @@ data Invitation { name: UserName, email: Text, role: Role }
 
 Invitation is backend.Change {
   fn save(self, staff: Staff, edit db: State, edit tx: Tx) {
-    check_fits_in_sentence(@name, field: "name")
+    check_name(@name, field: "name")
     member = password_reset.invite(edit tx, @email, members.as_staff(staff), database)
     members.set_role(edit tx, member.id, @role.rank(), members.as_staff(staff), database)
     db.names.put(member.id, @name)
@@ -85,7 +85,7 @@ export mutation withdraw(staff: Staff, edit db: State, edit tx: Tx, id: Text) {
 export mutation rename(_: Staff, edit db: State, id: Text, change: Edit<UserName>) -> UserName {
   saved = db.names.get(id) else fail calls.not_found()
   name = change.over(saved)
-  check_fits_in_sentence(name)
+  check_name(name)
   db.names.put(id, name)
   name
 }

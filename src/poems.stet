@@ -69,7 +69,7 @@ export mutation add(edit db: State, edit tx: Tx, details: Details) -> Text {
   acting_as(tx).check_is_editor()
   id = tx.new_id()
   check_poet(tx, details.poet_id)
-  check_titles(details)
+  check_titles(details, none)
   check_not_listed(db, id, details)
   db.poems.insert(id, details.to_poem())
   id
@@ -95,7 +95,7 @@ export mutation update(edit db: State, edit tx: Tx, id: Text, change: Edit<Detai
     fail calls.invalid("Someone has asked for line {last_line} of this poem.", field: "length")
   }
 
-  check_titles(details)
+  check_titles(details, saved)
   check_not_listed(db, id, details)
   before = notices.stages(db, tx, id)
   if db.revise_poem(tx, id, details.to_poem()) is some(revision) {
@@ -116,9 +116,10 @@ fn check_poet(tx: Tx, poet_id: Str) {
   fail calls.invalid("Choose one of the press's poets.", field: "poet_id")
 }
 
-fn check_titles(details: Details) {
-  check_fits_in_sentence(details.title, field: "title")
-  if not details.collection.is_blank() {
+// One that an earlier release saved may stay, so that its poem can still be edited.
+fn check_titles(details: Details, saved: Poem?) {
+  if details.title != saved?.title { check_fits_in_sentence(details.title, field: "title") }
+  if details.collection != saved?.collection and not details.collection.is_blank() {
     check_fits_in_sentence(details.collection, field: "collection")
   }
 }

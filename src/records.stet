@@ -23,7 +23,15 @@ pub fn has_letter_or_digit(text: Str) -> Bool {
   text.chars.any(character => is_letter_or_digit(character) and not is_unseen(character))
 }
 
-// An earlier grant's letter may keep a name from before that check, which nobody can now retype.
+// For a person's name or a book's title.
+pub fn check_name(text: Str, field: Str? = none) {
+  check_fits_in_sentence(text, field: field)
+  if not has_letter_or_digit(text) {
+    fail calls.invalid("That needs at least one letter or digit.", field: field)
+  }
+}
+
+// An earlier grant's letter may keep a name from before those checks, which nobody can now retype.
 pub fn fitted_to_sentence(text: Str) -> Text {
   var fitted = ""
   for character in text.chars {
@@ -33,9 +41,7 @@ pub fn fitted_to_sentence(text: Str) -> Text {
   fitted
 }
 
-fn is_ink(character: Char) -> Bool {
-  not character.is_space() and not unicode.is_default_ignorable(character)
-}
+fn is_ink(character: Char) -> Bool { not character.is_space() and not is_unseen(character) }
 
 // Some scripts' digits, such as Ethiopic's, aren't decimal.
 fn is_letter_or_digit(character: Char) -> Bool {
@@ -43,12 +49,11 @@ fn is_letter_or_digit(character: Char) -> Bool {
     or unicode.category(character) is :decimal_number | :letter_number | :other_number
 }
 
-// Unicode counts these as symbols or letters, though they're drawn as nothing. They're Braille's
-// blank, music's null notehead and the two blank hieroglyphs.
-const blanks = "\u{2800}\u{1d159}\u{13441}\u{13442}"
-
+// Unicode counts Braille's blank, music's null notehead and the two blank hieroglyphs as symbols or
+// letters, though they're drawn as nothing.
 fn is_unseen(character: Char) -> Bool {
-  unicode.is_default_ignorable(character) or blanks.chars.has(character)
+  unicode.is_default_ignorable(character)
+    or character is '\u{2800}' | '\u{1d159}' | '\u{13441}' | '\u{13442}'
 }
 
 // Those in the two ranges set the direction of all the text that follows them.
@@ -77,7 +82,7 @@ pub fn title_key(title: Str) -> Text {
       plain.add("'")
     } else if unicode.category(character) is :dash_punctuation or character == '−' {
       plain.add(" - ")
-    } else if not unicode.is_default_ignorable(character) {
+    } else if not is_unseen(character) {
       plain.push_char(character)
     }
   }

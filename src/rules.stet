@@ -180,7 +180,8 @@ pub State is saved_state.Stored {
     kept_sentences = tx.keeps_rule(
       "a name or a title can't garble the sentence that it's in",
       names.all_new_values(before.names, name => name, fits_in_sentence)
-        and poems.all_changes(before.poems, (_, _, now) => not has_unfit_title(now))
+        and poems.all_new_values(before.poems, it => it.title, fits_in_sentence)
+        and poems.all_new_values(before.poems, it => it.collection, is_blank_or_fits)
         and requests.all_new_values(before.requests, it => it.publication, fits_in_sentence),
     )
     proved require kept_sentences
@@ -298,11 +299,7 @@ fn describes(recorded: records.Essentials, saved: Poem?) -> Bool {
     and recorded.free_percent == poem.free_percent
 }
 
-fn has_unfit_title(saved: Poem?) -> Bool {
-  poem = saved else return false
-  not fits_in_sentence(poem.title)
-    or not (poem.collection.is_blank() or fits_in_sentence(poem.collection))
-}
+fn is_blank_or_fits(text: Str) -> Bool { text.is_blank() or fits_in_sentence(text) }
 
 // A request is none before it's added, and after it's removed.
 fn is_only_answered(old_request: Request?, new_request: Request?) -> Bool {

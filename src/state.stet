@@ -14,8 +14,8 @@ import ../share/free_share { Length }
 import ../share/lines { Lines, Passage }
 import ../share/marks { Mark }
 import ./records {
-  Comment, Decider, Decision, fits_in_sentence, Footing, Grant, has_letter_or_digit, HowToPay, Offer, Poem, Request,
-  Revision, Status, title_key, Topic, UserName, Wording,
+  Comment, Decider, Decision, fits_in_sentence, Footing, Grant, has_letter_or_digit, HowToPay,
+  Offer, Poem, Request, Revision, Status, title_key, Topic, UserName, Wording,
 }
 import ./roles { Role }
 
