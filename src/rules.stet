@@ -81,15 +81,6 @@ pub State is saved_state.Stored {
     )
     proved require kept_requests
 
-    // Earlier releases saved some repeats, which can still be decided.
-    kept_firsts = tx.keeps_rule(
-      "a request that's waiting or on offer isn't repeated",
-      requests.all_changes(before.requests, (id, was, now) => {
-        was is not none or not after.is_asked_again(id, now)
-      }),
-    )
-    proved require kept_firsts
-
     kept_offers = tx.keeps_rule(
       "an offer never changes",
       requests.all_changes(before.requests, (_, was, now) => {
@@ -118,6 +109,15 @@ pub State is saved_state.Stored {
       }),
     )
     proved require kept_deciders
+
+    // Earlier releases saved some repeats, which can still be decided.
+    kept_firsts = tx.keeps_rule(
+      "a request that's waiting or on offer isn't repeated",
+      requests.all_changes(before.requests, (id, was, now) => {
+        was is not none or not after.is_asked_again(id, now)
+      }),
+    )
+    proved require kept_firsts
 
     kept_referrals = tx.keeps_rule(
       "a request isn't passed to a poet who has left",
