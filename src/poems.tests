@@ -63,6 +63,20 @@ test "a poem isn't listed again for having a printer's apostrophe" with scenario
   })
 }
 
+test "a poem isn't listed again for a Turkish i, corner brackets or spaces inside quotation marks"
+    with scenarios {
+  play(() => {
+    Press { editor, pia_id, poem_id, .. } = open_press()
+    (first, second) =
+      each(("Işık", "IŞIK"), ("İpek", "ipek"), ("「潮」", "“潮”"), ("« Oui »", "“Oui”"))
+    _ = listed(editor, first, pia_id)
+    expect listed(editor, second, pia_id) fails e and e.field == "title"
+    expect revise(editor, poem_id, poem => { poem.title = second }) fails e and e.field == "title"
+    _ = listed(editor, second, invited("raj", :poet).1)
+    for title in ["Şiir", "Siir"] { _ = listed(editor, title, pia_id) }
+  })
+}
+
 test "a new share moves waiting requests, and leaves grants as they were" with scenarios {
   play(() => {
     Press { editor, ann, poem_id, .. } = open_press()
