@@ -12,14 +12,15 @@ test "capitals, spacing and characters that can't be seen don't make another tit
   expect title_key(pasted) == title_key("Café at Night")
 }
 
-type Piece = word | number | apostrophe | quotation | dash | ellipsis | comma
+type Piece = word | turkish | number | apostrophe | quotation | dash | ellipsis | comma
 
 // The first is how a keyboard gives it, and the rest how a book or a word processor might.
 table forms_of(piece: Piece) -> List<Text> {
   :word       => ["fine", "ﬁne", "FINE", "ｆｉｎｅ"]
+  :turkish    => ["ilik", "ılık", "ILIK", "İLİK", "I\u{307}Lİk", "i\u{307}lik"]
   :number     => [" II ", " Ⅱ ", " ii "]
   :apostrophe => ["o'er", "o’er", "o‘er", "oʼer", "o´er", "o`er", "o′er"]
-  :quotation  => ["\"go\"", "“go”", "‘go’", "„go“", "«go»", "'go'"]
+  :quotation  => ["\"go\"", "“go”", "‘go’", "„go“", "«go»", "'go'", "「go」", " «\u{202f}go » "]
   :dash       => ["a-b", "a--b", "a - b", "a‐b", "a‑b", "a – b", "a—b", "a―b", "a−b"]
   :ellipsis   => ["...", "…"]
   :comma      => [",", "，"]
@@ -40,6 +41,10 @@ test "titles that read differently are different" {
     ("Away", "A Way"),
     ("Sonnet 1", "Sonnet 11"),
     ("Rose", "Rosé"),
+    ("Şiir", "Siir"),
+    ("Żal", "Zal"),
+    ("Oui", "“Oui”"),
+    ("Poets’ End", "Poet’s End"),
     ("潮", "月"),
     ("We’ll", "Well"),
     ("Why", "Why?"),
@@ -96,4 +101,44 @@ test "of all characters, just the letters and numerals that can be seen will do 
 test "no character that can't be seen will do for a title, or makes another one" {
   expect all_unseen().filter(unseen => fits_in_sentence(" {unseen}{unseen}")) == []
   expect all_unseen().filter(unseen => title_key("{unseen}Sa{unseen}lt {unseen}") != "salt") == []
+}
+
+// Turkish pairs i with İ, and ı with I.
+fn upper_in_turkish(text: Str) -> Text { unicode.upper(text.replace("i", "İ")) }
+
+fn lower_in_turkish(text: Str) -> Text { unicode.lower(text.replace("I", "ı").replace("İ", "i")) }
+
+test "no letter's capital makes another title, in Turkish or any other language" {
+  wrong = all_with("Cased").filter(letter => {
+    ["{letter}", unicode.nfd("{letter}")].any(title => {
+      forms = [
+        unicode.upper(title),
+        unicode.lower(title),
+        upper_in_turkish(title),
+        lower_in_turkish(title),
+      ]
+      forms.any(form => title_key(form) != title_key("{letter}"))
+    })
+  })
+
+  expect wrong == []
+}
+
+test "every accent makes another title, but for the dot on an i" {
+  ignored = all_with("Letter").filter(letter => {
+    parts = unicode.nfd("{letter}").chars.list()
+    parts.size > 1 and title_key("{letter}") == title_key("{parts[0]}")
+  })
+
+  expect ignored == ['İ']
+}
+
+test "no quotation mark makes another title, and nor does a space beside one" {
+  (outside, inside) = (each("", " "), each("", " ", "\u{202f}", "\u{3000} "))
+  wrong = all_with("Quotation_Mark").filter(mark => {
+    title_key("Say{outside}{mark}{inside}oui{inside}{mark}{outside}now")
+      != title_key(`Say "oui" now`)
+  })
+
+  expect wrong == []
 }
