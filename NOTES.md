@@ -81,9 +81,9 @@ Each says what the desk does today.
 - Backing out of the confirmation keeps the ticks, and confirming or leaving the screen clears them. Each confirmation's report stays until it's dismissed or the editor leaves, even if they grant more.
 - A decision can carry a note, which the applicant does see. A refusal has to have one.
 - A poem has up to 10,000 lines, and the desk never stores its text.
-- A poet's poems have different titles. Capitals, the width of a space, the style of a quotation mark or a dash, and characters that can't be seen make no difference, but accents and other punctuation do.
+- A poet's poems have different titles. Capitals, the width of a space, the style of a quotation mark or a dash, spaces beside a quotation mark and characters that can't be seen make no difference. Dotted and dotless i are one letter, and corner brackets and apostrophes count as quotation marks. Other accents and other punctuation do make a difference.
 - A poem's title or collection may be only punctuation or symbols. The blank Braille pattern, the null notehead and the two blank hieroglyphs count as unseen everywhere, and any numeral, such as Ⅷ or ½, counts as a digit.
-- What was saved before rule 11, 15 or 29 refused it stays as it is, and can still be decided, edited or closed. A poem's title or collection is checked only when it changes.
+- What was saved before rule 11, 15 or 29 refused it stays as it is, and can still be decided, edited or closed. A poem's title or collection is checked only when it changes, and a second listing is looked for only when its title or poet does.
 - A poem is never deleted. Closing it stops new requests, and leaves the waiting ones to be decided.
 - A request's lines are typed in up to 2,000 characters, not counting spaces.
 - An applicant can make 100 requests in 24 hours.

@@ -15,6 +15,7 @@ NOTES.md has the rules, and the questions that are still open.
 - **It can't tell when a new request is really an old one.** It marks a request that has a line which the poet declined for that applicant, or which was passed on for them and still waits, and a tick leaves it. The editor can still grant it on its own screen, and the poet isn't told. There's no mark for another account, for other lines, or once a request that was passed on is withdrawn. Nor is there for lines that the poet left out of a grant, offered for a fee, or has to decide only because they're beyond the share.
 - **It refuses only an exact repeat** of a request that's waiting or on offer: the same lines, for a book whose title is the same as poems' titles are. A line more or fewer makes a new request, and so does a subtitle, a full stop, or a space that joins or splits a word.
 - **It can't tell whether a name is real.** A name or a book's title needs just one letter or digit that can be seen, so "x" will do. It goes by Unicode and a list of four blank characters, and can't know what a font leaves undrawn. A blank name or book that was saved earlier stays, and a new letter would have it too, so rename that person or decline the request.
+- **It knows a poem only by its poet and title.** Capitals, dotted and dotless i, extra spaces, unseen characters, and the style of quotation marks and dashes don't make another title. Any other difference does, such as an accent, a comma, a space that joins or splits a word, or a look-alike letter from another alphabet. A poem that was listed twice before its titles counted as the same stays so, with a share for each, until an editor closes one.
 - **It can't change the poet of a poem that's been asked for.** If a poem was listed under the wrong poet, close that listing and list the poem afresh. Its grants don't carry over: their letters stand, but they don't count toward the new listing's share.
 
 ## Starting it
@@ -58,7 +59,7 @@ These hold for every change to the desk's data, including any kind that's added 
 - A poem's title, length or share never changes without a record of who, when, from what and to what. No record is changed or removed.
 - A poem can't be shortened to lose a line that's granted, on offer or waited for.
 - A poem that's been asked for keeps its poet. Finding whether it's been asked for is only tested.
-- No poem is saved with the same poet and title as another. Which titles count as the same is only tested, and REVIEWS.md has some that are missed.
+- No poem is listed, retitled or given to another poet so that it has the same poet and title as another. Which titles count as the same is only tested.
 - A new name, title, collection or book's title is saved only if it passes a check for text that would garble a letter or can't be seen. A name or a book's title has to pass one for a visible letter or digit too. Those checks are only tested, the second on every character.
 - Only the poem's poet and the editors add comments to a request, and nobody changes one. That each is signed by its author is only tested.
 

@@ -96,7 +96,12 @@ export mutation update(edit db: State, edit tx: Tx, id: Text, change: Edit<Detai
   }
 
   check_titles(details, saved)
-  check_not_listed(db, id, details)
+
+  // An earlier release may have listed it twice, and each of those can still be edited.
+  if details.title != saved.title or details.poet_id != saved.poet_id {
+    check_not_listed(db, id, details)
+  }
+
   before = notices.stages(db, tx, id)
   if db.revise_poem(tx, id, details.to_poem()) is some(revision) {
     notices.announce_revision(db, edit tx, id, revision)

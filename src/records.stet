@@ -71,11 +71,18 @@ pub type UserName = Text
 pub type Title = Text
   where not it.is_blank() and it.char_count() <= 200, "Enter a title of up to 200 characters."
 
-const quote_marks = "'\"‘’‚“”„‹›«»ʼ´`′\u{2033}"
+const quote_marks = "'\"‘’‚‛“”„\u{201f}⹂‹›«»「」『』\u{301d}\u{301e}\u{301f}ʼ´`′\u{2033}"
 
 // Two titles are the same if they have the same key. It leaves out what depends on whether a title
 // was typed or pasted from a typeset page, such as soft hyphens, curly quotes and long dashes.
 pub fn title_key(title: Str) -> Text {
+  // NFKC takes some marks apart, such as ´, and makes others out of their wide or narrow forms.
+  plain = with_plain_marks(unicode.nfkc(with_plain_marks(title)))
+  spaced = unicode.words(plain).join(" ").replace("- -", "-").replace(" '", "'").replace("' ", "'")
+  with_one_i(unicode.name_key(spaced))
+}
+
+fn with_plain_marks(title: Str) -> Text {
   var plain = ""
   for character in title.chars {
     if quote_marks.chars.has(character) {
@@ -87,7 +94,19 @@ pub fn title_key(title: Str) -> Text {
     }
   }
 
-  unicode.name_key(unicode.words(unicode.nfkc(plain)).join(" ").replace("- -", "-"))
+  plain
+}
+
+// Turkish pairs i with İ and ı with I, and other languages pair i with I, so all four count as one.
+// İ comes here as an i and a dot, which may have other accents between them.
+fn with_one_i(lower_case: Str) -> Text {
+  var merged = "", is_on_i = false
+  for character in unicode.nfd(lower_case).replace("ı", "i").chars {
+    if unicode.mark_category(character) is none { is_on_i = character == 'i' }
+    if not (is_on_i and character == '\u{307}') { merged.push_char(character) }
+  }
+
+  merged
 }
 
 pub type Collection = Text where it.char_count() <= 200, "Keep this to 200 characters."

@@ -68,10 +68,13 @@ pub State is saved_state.Stored {
     )
     proved require kept_poets
 
-    // A second listing would have a free share of its own.
+    // A second listing would have a free share of its own. Those that earlier releases saved stay.
     kept_titles = tx.keeps_rule(
       "a poet's poem is listed only once",
-      poems.all_changes(before.poems, (id, _, now) => not after.is_listed_again(id, now)),
+      poems.all_changes(before.poems, (id, was, now) => {
+        (was?.title == now?.title and was?.poet_id == now?.poet_id)
+          or not after.is_listed_again(id, now)
+      }),
     )
     proved require kept_titles
 

@@ -173,6 +173,17 @@ test "a poet's poem is listed only once" {
   }) == rule
 }
 
+test "a poem that an earlier release listed twice can be edited, but not renamed as its twin again" {
+  twin = Poem { ..low_tide(), title: "LOW TIDE" }
+  (title, free_percent) = each(("LOW TIDE", 5), ("Ebb", 25), ("Low Tide", 25), ("Slack water", 25))
+  var before = sample_state()
+  before.poems.put("twin", twin)
+  var after = copy before, tx = saved_state.fake_tx("ed", Moment.epoch(), Role.editor.rank())
+  _ = after.revise_poem(tx, "twin", Poem { ..twin, title, free_percent })
+  saved_state.run_rules(before, after, edit tx)
+  expect (tx.broken_rule is none) == (title is "LOW TIDE" | "Ebb")
+}
+
 test "only an open request's status changes, so a grant is never widened" {
   rule = "only an open request's status changes, so a grant is never widened"
   user_id = each("ed", "pia", "ann")
