@@ -262,6 +262,20 @@ test "when two editors grant the same ticks as an applicant withdraws, each is t
   })
 }
 
+test "when two editors each tick one of a poem's last two passages, only one is granted"
+    with scenarios {
+  play(() => {
+    (Press { editor, pia, ann, poem_id, .. }, (ed, _)) = (open_press(), invited("ed", :editor))
+    grant_lines(pia, asked(ann, poem_id, "1-20"), "1-20")
+    ids = [asked(joined("bo"), poem_id, "21-30"), asked(joined("cy"), poem_id, "31-40")]
+    simulate(only: [], () => {
+      told = tasks.map_index(2, i => grant_ticked(if i == 0 { editor } else { ed }, [ids[i]]))
+      expect told.flat_map(it => it.left.map(left => left.reason)) == [would_complete]
+      expect told.flat_map(it => it.granted) == ids.filter(id => stage(ed, id) is :granted)
+    })
+  })
+}
+
 test "ticked requests are granted once and reported truly, even if the server crashes or its disk fails"
     with scenarios {
   play(() => {

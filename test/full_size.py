@@ -95,6 +95,10 @@ def fill(editor):
     saga = listed("A Saga", 10_000, free_percent=100)
     grant_at_once(editor, "gleaner", [(saga, lines) for lines in scattered * 10])
 
+    # Each of the last 50 has to be compared with all of the first 50, passage by passage.
+    between = ",".join(map(str, range(1_001, 1_800, 2)))
+    tick_marked(editor, "persister", listed("A Lay", 10_000), scattered[0], between)
+
     editor.call("fees/set_how_to_pay", change={"was": "", "now": "é" * 500})
     for number in range(10):
         offer_in_turn(editor, f"buyer{number}", [(poem, "1-60") for poem in poems[:100]])
@@ -127,6 +131,19 @@ def grant_at_once(editor, name, choices):
     assert report == {"granted": ids, "left": []}, report
 
 
+def tick_marked(editor, name, poem_id, passed_on, others):
+    """Passes on 50 requests under the longest titles. Then ticks 50 more, of which one shares their lines."""
+    applicant = joined(name)
+    ids = [applicant.ask(poem_id, passed_on, f"{turn} ".ljust(200, "İ")) for turn in range(50)]
+    for request_id in ids:
+        editor.call("deciding/refer", seen=editor.call("requests/one", id=request_id)["terms"])
+    marked = applicant.ask(poem_id, passed_on, "Again")
+    unmarked = [applicant.ask(poem_id, others, f"Edition {turn}") for turn in range(49)]
+    assert timed(editor, "requests/one", id=marked)["summary"]["mark"]["request_id"] == ids[-1]
+    report = timed(editor, "batches/grant", ticked=[marked] + unmarked, note="")
+    assert report["granted"] == unmarked and [it["id"] for it in report["left"]] == [marked], report
+
+
 def offer_in_turn(editor, name, choices):
     """Has a new applicant ask for each poem and lines, and offers them. Then half are paid for, and one is withdrawn."""
     applicant, began = joined(name), time.monotonic()
@@ -147,17 +164,18 @@ def timed(person, export, **arguments):
 
 
 def check(editor):
-    assert len(timed(editor, "requests/list", poem_id=None)) == 2_220 + 200 + 1_020
-    assert len(timed(editor, "holdings/list", poem_id=None)) == 20 * 49 + 3 + 101 + 10 * 50 + 1
+    assert len(timed(editor, "requests/list", poem_id=None)) == 2_220 + 300 + 1_020
+    assert len(timed(editor, "holdings/list", poem_id=None)) == 20 * 49 + 3 + 102 + 10 * 50 + 1
     desk = timed(editor, "desk/overview")
     waiting = desk["to_decide"]
-    assert len(waiting) == 20 * 2 + 99 and len(desk["on_offer"]) == 499
+    assert len(waiting) == 20 * 2 + 99 + 51 and len(desk["on_offer"]) == 499
     totals = timed(editor, "fees/statement")["totals"]
     assert totals == {"paid": 510 * Decimal("99999.99"), "unpaid": 499 * Decimal("99999.99")}, totals
-    detail = timed(editor, "requests/one", id=waiting[-1]["id"])
+    for_epic = waiting[-52]
+    detail = timed(editor, "requests/one", id=for_epic["id"])
     assert len(detail["others"]) == 99 and detail["all_would_hold"] == 10_000
-    assert not timed(editor, "requests/options", id=waiting[-1]["id"])["may_refer"]
-    assert len(timed(editor, "revisions/of_poem", poem_id=waiting[-1]["poem_id"])) == 100
+    assert not timed(editor, "requests/options", id=for_epic["id"])["may_refer"]
+    assert len(timed(editor, "revisions/of_poem", poem_id=for_epic["poem_id"])) == 100
 
 
 editor = Person()
