@@ -71,8 +71,6 @@ pub type UserName = Text
 pub type Title = Text
   where not it.is_blank() and it.char_count() <= 200, "Enter a title of up to 200 characters."
 
-const quote_marks = "'\"‘’‚‛“”„\u{201f}⹂‹›«»「」『』\u{301d}\u{301e}\u{301f}ʼ´`′\u{2033}"
-
 // Two titles are the same if they have the same key. It leaves out what depends on whether a title
 // was typed or pasted from a typeset page, such as soft hyphens, curly quotes and long dashes.
 pub fn title_key(title: Str) -> Text {
@@ -85,7 +83,7 @@ pub fn title_key(title: Str) -> Text {
 fn with_plain_marks(title: Str) -> Text {
   var plain = ""
   for character in title.chars {
-    if quote_marks.chars.has(character) {
+    if is_quote_mark(character) {
       plain.add("'")
     } else if unicode.category(character) is :dash_punctuation or character == '−' {
       plain.add(" - ")
@@ -95,6 +93,13 @@ fn with_plain_marks(title: Str) -> Text {
   }
 
   plain
+}
+
+// With these are the accents and primes that people type in their place.
+fn is_quote_mark(character: Char) -> Bool {
+  character is '\'' | '"' | '‘'..='\u{201f}' | '⹂' | '‹' | '›' | '«' | '»'
+    or character is '「'..='』' | '\u{301d}'..='\u{301f}'
+    or character is 'ʼ' | '´' | '`' | '′' | '\u{2033}'
 }
 
 // Turkish pairs i with İ and ı with I, and other languages pair i with I, so all four count as one.

@@ -263,11 +263,12 @@ fn State.is_listed_again(self, id: Str, saved: Poem?) -> Bool {
   claim result == (saved is some(it) and @lists_elsewhere(id, it.poet_id, it.title))
 
   poem = saved else return false
+  title = title_key(poem.title)
   @poems.all().keys().any(other_id => {
     other_id != id
       and @poems.get(other_id) is some(other)
       and other.poet_id == poem.poet_id
-      and title_key(other.title) == title_key(poem.title)
+      and title_key(other.title) == title
   })
 }
 
@@ -280,12 +281,13 @@ fn State.is_asked_again(self, id: Str, saved: Request?) -> Bool {
 
   request = saved else return false
   holder = (copy request.applicant_id, copy request.poem_id)
+  book = title_key(request.publication)
   @requests.all_with_key(it => it.applicant_and_poem, holder).keys().any(other_id => {
     other_id != id
       and @requests.get(other_id) is some(other)
       and other.status is :waiting | :referred | :offered(_)
       and other.lines == request.lines
-      and title_key(other.publication) == title_key(request.publication)
+      and title_key(other.publication) == book
   })
 }
 
