@@ -3,7 +3,7 @@
 A poetry press's permissions desk. It adds up the lines that each applicant has been allowed to quote, so small requests can't quietly become a whole poem.
 
 - **Applicants** join, pick lines of a poem, and see them drawn on a bar with their earlier grants. A grant is a letter that they can print, and whose wording stays as it was granted.
-- **Editors** list the poems, set each one's free share, and decide the requests within it. On their first screen they can tick up to 100 of those, and grant them at once. They can decline a larger one if its poet has left, or after 60 days. They also record each payment, and say how fees are paid, a change to which is mailed to the other editors.
+- **Editors** list the poems, set each one's free share, and decide the requests within it. On their first screen they can tick up to 100 of those, and grant them at once. A tick leaves one that would complete a poem, or that's marked for having lines which the poet declined or has been passed. They can decline a larger one if its poet has left, or after 60 days. They also record each payment, and say how fees are paid, a change to which is mailed to the other editors.
 - **Poets** decide the larger requests for their own poems, and talk them over with the editors in private. They can grant lines free, or offer them for a fee, in which case permission waits for the payment. They're told of each change to a poem's title, length or share.
 
 NOTES.md has the rules, and the questions that are still open.
@@ -77,7 +77,7 @@ It's only tested that the oldest goes first, that every request which can be gra
 - Its comments can be read only by the poet and the editors, and never by its applicant. That none is left out is only tested.
 - A poem's recorded changes can all be read by its poet and the editors, and by nobody else. Their wording and order are only tested.
 - Only the poet and the editors are told what all applicants would hold together. That's exactly the lines that the waiting request asks for, with those that anyone holds or has on offer.
-- Only editors are given a mark. A request that's with the editor has one exactly when it shares a line with such a declined or passed-on request. The mark names the newest of those, and says truly which kind it is.
+- Only editors are given a mark. A request that's with the editor has one exactly when it shares a line with such a declined or passed-on request. The mark names the newest of those, going by their ids, and says truly which kind it is.
 - Nothing that someone looks up depends on a request, a comment or a recorded change that they may not read. That includes error messages, and goes for former poets too. So it tells an applicant nothing of other people's grants, offers or fees (src/privacy.stet).
 - Before each try at sending a mail about a request, a poem or how to pay, the server checks that its recipient isn't disabled. It also checks that they may read that request or that poem's changes, or for how to pay, that they're an editor. Who is picked to get a mail, what it says and its address are only tested, so it isn't proved that an applicant is never mailed about a comment.
 
@@ -91,18 +91,18 @@ That covers looking up the desk, the catalog, requests, holdings, fees, comments
 - **Stet's store, and its word for who is signed in and with what role.** That only an editor gives roles is only tested.
 - **That each account is a different applicant.**
 - **The editors.** The proofs go by each poem's poet, share, length and title as an editor has set them, and by an editor's word that a fee was paid. So an editor can raise a share to grant more, which leaves a record. They can also make themselves the poet of a poem that nobody has asked for yet, which leaves none.
-- **Data from earlier releases.** A start checks only that its requests, offers and grants have the lines that they should, and gives each grant its wording.
+- **Data from earlier releases.** A start checks only that its requests, offers and grants have the lines that they should, and gives each grant its wording. So it may have a poem listed twice, a repeated request or a blank name.
 
 They say nothing of a call that panics or runs out of memory.
 
 ## What's only tested
 - That a mutation's reply gives away no comment, request or offer. These tests compare every reply with the secret and without it, for comments, requests, grants, offers, payments, refusals and notes. The outsiders are the applicant (for a comment), another applicant, another poet and a former poet.
-- That a grant or an offer has the lines that were typed, that a fee or a payment is the amount that was typed, that whoever may do something gets it saved, and that the queries show the right figures. src/scenes/model.tests compares the server with a plain model, over two poems and five people, with every kind of answer, with several requests granted at once, and with new shares, lengths and roles, disabled accounts and passing days.
+- That a grant or an offer has the lines that were typed, that a fee or a payment is the amount that was typed, that whoever may do something gets it saved, and that the queries show the right figures. src/scenes/model.tests compares the server with a plain model, over two poems and five people, with every kind of answer, with marks, with several requests granted at once, and with new shares, lengths and roles, disabled accounts and passing days.
 - That a refusal or a cancellation has a note.
-- That data from earlier versions opens, and that every grant in it has its wording after the first start (test/upgrade.py).
+- That data from earlier versions opens, that every grant in it has its wording after the first start and reads as it did, and that its twin listings, repeats and blank titles can still be edited or decided (test/upgrade.py).
 - That only an editor puts a name to someone else's new account. That's also checked on each write.
 - Accounts, mail, races, lost replies, crashes, and all that the page shows, including the letter and the offer.
-- The built server with 3,440 requests, of which 1,020 get offers, and a poem of 10,000 lines that one applicant is granted 100 times. Granting 100 requests at once takes 0.01 s, or 0.2 s if each has 400 passages of one poem. Lists aren't paged on the server, and each row carries all the passages that its applicant holds or has on offer. So it isn't meant for tens of thousands of requests, or for hundreds by someone who holds thousands of separate passages. The desk also draws every passage of every waiting request and standing offer. Timed by hand in Chromium before there were offers, 100 requests for all of that poem take 0.2 s to open, 100 of 500 passages each take 1.5 s, and 90 by someone who holds nearly 4,000 passages take over 10 s. The desk depends on the time and on accounts, so while it's showing, the server works it out every 2 seconds. At full size that takes under 0.1 s.
+- The built server with 3,540 requests, of which 1,020 get offers, and a poem of 10,000 lines that one applicant is granted 100 times. Granting 100 requests at once takes 0.01 s, or 0.2 s if each has 400 passages of one poem. Each tick goes through all of its poem's grants, so timed by hand, that grows to 1 s once the poem has 1,000 such grants. Lists aren't paged on the server, and each row carries all the passages that its applicant holds or has on offer. So it isn't meant for tens of thousands of requests, or for hundreds by someone who holds thousands of separate passages. The desk also draws every passage of every waiting request and standing offer. Timed by hand in Chromium before there were offers, 100 requests for all of that poem take 0.2 s to open, 100 of 500 passages each take 1.5 s, and 90 by someone who holds nearly 4,000 passages take over 10 s. The desk depends on the time and on accounts, so while it's showing, the server works it out every 2 seconds. At full size that takes about 0.1 s.
 
 ## The code
 - share/ has the arithmetic of lines and fees, and the words of a mark, which the server and the page both use.

@@ -1,5 +1,7 @@
 # Reviews
 
+"Five faults that let a grant slip by" has since fixed both bugs of the first review below, and the first bug of the second. It also answered the first review's questions 1 and 3, and the second's question 1.
+
 ## 2027-01-09, after "Let an editor grant several requests at once"
 I found two small bugs, both in the checks on text. I found no way to pass one listing's free share, widen a grant, read a private comment or lose data.
 
