@@ -3,7 +3,7 @@
 A poetry press's permissions desk. It adds up the lines that each applicant has been allowed to quote, so small requests can't quietly become a whole poem.
 
 - **Applicants** join, pick lines of a poem, and see them drawn on a bar with their earlier grants. A grant is a letter that they can print, and whose wording stays as it was granted.
-- **Editors** list the poems, set each one's free share, and decide the requests within it. On their first screen they can tick up to 100 of those, and grant them at once. A tick leaves one that would complete a poem, or that's marked for having lines which the poet declined or has been passed. They can decline a larger one if its poet has left, or after 60 days. They also record each payment, and say how fees are paid, a change to which is mailed to the other editors.
+- **Editors** list the poems, set each one's free share, and decide the requests within it. On their first screen they can tick up to 100 of those, and grant them at once. A tick leaves one that would complete a poem, or that's marked for having lines which the poet declined or has been passed. Editors can decline a larger request if its poet has left, or after 60 days. They also record each payment, and say how fees are paid, a change to which is mailed to the other editors.
 - **Poets** decide the larger requests for their own poems, and talk them over with the editors in private. They can grant lines free, or offer them for a fee, in which case permission waits for the payment. They're told of each change to a poem's title, length or share.
 
 NOTES.md has the rules, and the questions that are still open.
@@ -11,7 +11,7 @@ NOTES.md has the rules, and the questions that are still open.
 ## What the desk can't do
 - **It takes no money.** An editor records a payment that was made elsewhere, and it has to be exactly the fee, in dollars. There are no part payments, refunds or other currencies, and a payment that's recorded by mistake can't be undone.
 - **It can't know who is behind an account,** so one account is one applicant, and someone with several has a free share for each. A waiting request's screen tells the poet and the editors what all applicants would hold together, and warns them if that's the whole poem. That doesn't stop the grant, and leaves out other waiting requests.
-- **A tick holds back only the request that would complete a poem.** So ticks can still grant all but one of its lines, with no warning. Once every line is granted or on offer, they grant its lines as usual, and a payment can complete a poem too.
+- **It keeps only the last of a poem from a tick.** Ticks can still grant all but one of its lines, with no warning. Lines on offer count as gone, so once every line is granted or on offer, ticks grant its lines as usual.
 - **It can't tell when a new request is really an old one.** It marks a request that has a line which the poet declined for that applicant, or which was passed on for them and still waits, and a tick leaves it. The editor can still grant it on its own screen, and the poet isn't told. There's no mark for another account, for other lines, or once a request that was passed on is withdrawn. Nor is there for lines that the poet left out of a grant, offered for a fee, or has to decide only because they're beyond the share.
 - **It refuses only an exact repeat** of a request that's waiting or on offer: the same lines, for a book whose title is the same as poems' titles are. A line more or fewer makes a new request, and so does a subtitle, a full stop, or a space that joins or splits a word.
 - **It can't tell whether a name is real.** A name or a book's title needs just one letter or digit that can be seen, so "x" will do. It goes by Unicode and a list of four blank characters, and can't know what a font leaves undrawn. A blank name or book that was saved earlier stays, and a new letter would have it too, so rename that person or decline the request.
@@ -77,7 +77,7 @@ It's only tested that the oldest goes first, that every request which can be gra
 - Its comments can be read only by the poet and the editors, and never by its applicant. That none is left out is only tested.
 - A poem's recorded changes can all be read by its poet and the editors, and by nobody else. Their wording and order are only tested.
 - Only the poet and the editors are told what all applicants would hold together. That's exactly the lines that the waiting request asks for, with those that anyone holds or has on offer.
-- Only editors are given a mark. A request that's with the editor has one exactly when it shares a line with such a declined or passed-on request. The mark names the newest of those, going by their ids, and says truly which kind it is.
+- Only editors are given a mark. A request that's with the editor has one exactly when it shares a line with one of its applicant's for that poem which the poet declined, or which was passed on and still waits. The mark names the newest of those, going by their ids, and says truly which kind it is.
 - Nothing that someone looks up depends on a request, a comment or a recorded change that they may not read. That includes error messages, and goes for former poets too. So it tells an applicant nothing of other people's grants, offers or fees (src/privacy.stet).
 - Before each try at sending a mail about a request, a poem or how to pay, the server checks that its recipient isn't disabled. It also checks that they may read that request or that poem's changes, or for how to pay, that they're an editor. Who is picked to get a mail, what it says and its address are only tested, so it isn't proved that an applicant is never mailed about a comment.
 

@@ -28,7 +28,7 @@ export mutation grant(edit db: State, edit tx: Tx, ticked: Ticked, note: Note) -
   // One person may be behind several accounts, so ticks never give away the last of a poem.
   claim if succeeds { db.has_completed_no_poem(old db) }
 
-  // Nor do they give an applicant a line that the poet has refused them, or has been asked about.
+  // Nor do they give an applicant a line that the poet has refused them, or has been passed.
   claim if succeeds { (old db).has_no_marks(result.granted) }
 
   editor = acting_as(tx)

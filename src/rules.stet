@@ -282,7 +282,14 @@ fn State.is_asked_again(self, id: Str, saved: Request?) -> Bool {
   request = saved else return false
   holder = (copy request.applicant_id, copy request.poem_id)
   book = title_key(request.publication)
-  @requests.all_with_key(it => it.applicant_and_poem, holder).keys().any(other_id => {
+  ids = @requests.all_with_key(it => it.applicant_and_poem, holder).keys()
+  prove every other_id in ids {
+    @requests.row(other_id) is some(other)
+      and other.applicant_id == request.applicant_id
+      and other.poem_id == request.poem_id
+  }
+
+  ids.any(other_id => {
     other_id != id
       and @requests.get(other_id) is some(other)
       and other.status is :waiting | :referred | :offered(_)
