@@ -6,7 +6,7 @@ A poetry press's permissions desk. It adds up the lines that each applicant has 
 - **Editors** list the poems, set each one's free share, and decide the requests within it. On their first screen they can tick up to 100 of those, and grant them at once. A tick leaves one that would complete a poem, or that's marked for having lines which the poet declined or has been passed. Editors can decline a larger request if its poet has left, or after 60 days. They also record each payment, and say how fees are paid, a change to which is mailed to the other editors.
 - **Poets** decide the larger requests for their own poems, and talk them over with the editors in private. They can grant lines free, or offer them for a fee, in which case permission waits for the payment. They're told of each change to a poem's title, length or share.
 
-NOTES.md has the rules, and the questions that are still open.
+NOTES.md has the rules.
 
 ## What the desk can't do
 - **It takes no money.** An editor records a payment that was made elsewhere, and it has to be exactly the fee, in dollars. There are no part payments, refunds or other currencies, and a payment that's recorded by mistake can't be undone.

@@ -89,7 +89,7 @@ pub fn State.may_be_told(self, member: members.Member, topic: Topic, id: Str) ->
   }
 }
 
-// Rule 7 of NOTES.md, for the claims. It's written apart from `may_see`.
+// Rule 18 of NOTES.md, for the claims. It's written apart from `may_see`.
 pub spec fn State.shows(self, viewer: Viewer, id: Str) -> Bool {
   request = @requests.row(id) else return false
   poem = @poems.row(request.poem_id) else return false
@@ -503,7 +503,7 @@ pub fn State.revisions_of(self, viewer: Viewer, poem_id: Str) -> List<Revision>?
   @revision_keys(poem_id).filter_map(key => @revisions.get(key))
 }
 
-// Rule 16 of NOTES.md, for the claims. It's written apart from `oversees`.
+// Rule 20 of NOTES.md, for the claims. It's written apart from `oversees`.
 pub spec fn State.shows_revisions(self, viewer: Viewer, poem_id: Str) -> Bool {
   poem = @poems.row(poem_id) else return false
   viewer.role is :editor or (viewer.role is :poet and poem.poet_id == viewer.id)

@@ -24,7 +24,7 @@ pub spec fn State.looks_like(self, other: State, viewer: Viewer) -> Bool {
     }
 }
 
-// Rule 8 of NOTES.md.
+// Rule 19 of NOTES.md.
 spec fn State.shows_comments(self, viewer: Viewer, id: Text) -> Bool {
   @shows(viewer, id) and @requests.row(id)?.applicant_id != viewer.id
 }

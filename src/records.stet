@@ -220,7 +220,7 @@ pub fn Request.is_on_offer(self) -> Bool { @status is :offered(_) }
 
 pub fn Request.is_closed(self) -> Bool { not @is_open() and not @is_on_offer() }
 
-// Rule 29 of NOTES.md, for the claims.
+// Rule 2 of NOTES.md, for the claims.
 pub spec fn Request.repeats(self, other: Request) -> Bool {
   other.status is :waiting | :referred | :offered(_)
     and other.applicant_id == @applicant_id
