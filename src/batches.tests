@@ -1,8 +1,9 @@
 import tasks
-import server/scenarios { Checkpoint, TestClient, anonymous, checkpoint, kill, start, wait }
+import server/scenarios { TestClient, anonymous }
 import ./account { joined, signed_in }
 import ./asking { asked, open_press, Press, stage }
 import ./deciding { grant_lines, offer_lines, seen_by }
+import ./helpers/mailboxes { after_mail, mails_in_all, mails_to }
 import ./holdings
 import ./main { play }
 import ./people { invited }
@@ -36,17 +37,6 @@ pub fn grant_ticked(who: TestClient, ids: [Text], note: Note = "") -> Report {
   who.send(Server.batches.grant(Set.of(ids), note))
 }
 
-// A checkpoint from which no earlier mail is still to be sent.
-pub fn after_mail() -> Checkpoint {
-  wait(1m)
-  checkpoint()
-}
-
-pub fn mails_to(name: Str, since: Checkpoint) -> List<Text> {
-  wait(1m)
-  since.outgoing_calls("MAIL {name}@example.com").map(mail => mail.body)
-}
-
 fn reasons(report: Report) -> List<(Text, Text)> { report.left.map(it => (it.id, it.reason)) }
 
 pub const would_complete = "This request would complete the poem, so decide it on its own screen."
@@ -75,7 +65,7 @@ test "each ticked request is granted in full, with the note and the usual mail, 
       "Your request for lines 1–10 of “Salt” has been granted.",
       "Your request for lines 5–8 of “Tide” has been granted.",
     ]
-    expect since.outgoing_calls("MAIL").size == 2
+    expect mails_in_all(since) == 2
   })
 }
 
@@ -98,8 +88,7 @@ test "a request that's been withdrawn or declined holds up no other, and a repea
     again = grant_ticked(editor, ids)
     expect again.granted.is_empty() and again.left.size == 3
     expect again.left[0].reason.contains("already been granted")
-    wait(1m)
-    expect since.outgoing_calls("MAIL").is_empty()
+    expect mails_in_all(since) == 0
     expect editor.send(Server.requests.list()) == saved
   })
 }
@@ -211,8 +200,7 @@ test "nobody but an editor grants ticked requests" with scenarios {
     }
 
     expect grant_ticked(anonymous(), ids) fails e and e.kind is :signed_out
-    wait(1m)
-    expect since.outgoing_calls("MAIL").is_empty()
+    expect mails_in_all(since) == 0
     expect editor.send(Server.requests.list()) == saved
   })
 }

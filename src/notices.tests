@@ -1,12 +1,11 @@
 import calls { Edit }
-import server/scenarios {
-  Checkpoint, TestClient, checkpoint, kill, last_as_reply, set_peer, start, wait,
-}
+import server/scenarios { Checkpoint, TestClient, checkpoint, kill, set_peer, start, wait }
 import ./account { signed_in }
 import ./asking { asked, open_press, Press }
 import ./comments
 import ./deciding { grant_lines, offer_lines, seen_by }
 import ./fees
+import ./helpers/mailboxes { after_mail, last_mail_to, mails_to }
 import ./main { play }
 import ./offers { pay, press_with_offer }
 import ./people { invited }
@@ -14,14 +13,9 @@ import ./poems { revise }
 import ./requests
 import ./roles { Role }
 
-// How many mails the editor, Pia and Ann have each been sent, once the queue has had time to empty.
+// How many mails the editor, Pia and Ann have each been sent.
 fn counts(since: Checkpoint) -> List<Int> {
-  wait(1m)
-  ["editor", "pia", "ann"].map(name => since.outgoing_calls("MAIL {name}@example.com").size)
-}
-
-fn last_mail(since: Checkpoint, name: Str) -> Text {
-  last_as_reply(since.outgoing_calls("MAIL {name}@example.com")).body
+  ["editor", "pia", "ann"].map(name => mails_to(name, since).size)
 }
 
 test "whoever has to decide is told, and then the applicant is" with scenarios {
@@ -34,12 +28,12 @@ test "whoever has to decide is told, and then the applicant is" with scenarios {
     kill()
     start([])
     expect counts(since) == [1, 1, 0]
-    expect last_mail(since, "pia").lines()
+    expect last_mail_to("pia", since).lines()
       == ["ann asks for lines 11–30 of “Low Tide”.", "", "https://app.example/requests/{id}"]
 
     grant_lines(pia, id, "11-12")
     expect counts(since) == [1, 1, 1]
-    expect last_mail(since, "ann").contains("has been granted in part.")
+    expect last_mail_to("ann", since).contains("has been granted in part.")
   })
 }
 
@@ -48,19 +42,18 @@ test "the poet is told of a request that a grant, a new share or the editor send
   play(() => {
     Press { editor, ann, poem_id, .. } = open_press()
     ids = ["1-6", "11-16", "21-22", "31"].map(typed => asked(ann, poem_id, typed))
-    wait(1m)
-    since = checkpoint()
+    since = after_mail()
 
     grant_lines(editor, ids[0], "1-6")
-    expect counts(since) == [0, 1, 1] and last_mail(since, "pia").contains("lines 11–16")
+    expect counts(since) == [0, 1, 1] and last_mail_to("pia", since).contains("lines 11–16")
     revise(editor, poem_id, poem => { poem.free_percent = 18 })
     expect counts(since) == [0, 3, 1]
     for words in ["lines 21–22", "25% to 18%"] {
-      expect since.outgoing_calls("MAIL pia@example.com").count(it => it.contains(words)) == 1
+      expect mails_to("pia", since).count(it => it.contains(words)) == 1
     }
 
     editor.send(Server.deciding.refer(seen_by(editor, ids[3])))
-    expect counts(since) == [0, 4, 1] and last_mail(since, "pia").contains("line 31")
+    expect counts(since) == [0, 4, 1] and last_mail_to("pia", since).contains("line 31")
   })
 }
 
@@ -69,13 +62,12 @@ test "a comment is announced without its words, and never to the applicant" with
     (Press { editor, pia, poem_id, .. }, (al, al_id)) = (open_press(), invited("al"))
     id = asked(al, poem_id, "1-20")
     editor.send(Server.people.set_role(al_id, :editor))
-    wait(1m)
-    since = checkpoint()
+    since = after_mail()
 
     pia.send(Server.comments.add(id, "Not him again."))
-    expect counts(since) == [1, 0, 0] and not last_mail(since, "editor").contains("Not him")
+    expect counts(since) == [1, 0, 0] and not last_mail_to("editor", since).contains("Not him")
     editor.send(Server.comments.add(id, "I'm afraid so."))
-    expect counts(since) == [1, 1, 0] and since.outgoing_calls("MAIL al@example.com").is_empty()
+    expect counts(since) == [1, 1, 0] and mails_to("al", since).is_empty()
   })
 }
 
@@ -89,7 +81,7 @@ test "a poet who has left is told nothing, and the editor is told of each reques
     for book in ["Sea Poems", "Shore Poems"] { _ = asked(ann, poem_id, "1-20", book) }
     revise(editor, poem_id, poem => { poem.title = "Brine" })
     expect counts(since) == [2, 0, 0]
-    expect last_mail(since, "editor").starts_with(
+    expect last_mail_to("editor", since).starts_with(
       "ann asks for lines 1–20 of “Low Tide”. Its poet has left, so you may decline it in their place."
     )
   })
@@ -100,8 +92,7 @@ test "the editors are told when a grant sends a request to a poet who has left, 
   play(() => {
     (Press { editor, pia_id, ann, poem_id, .. }, (al, _)) = (open_press(), invited("al", :editor))
     ids = ["1-6", "11-16", "1-20"].map(typed => asked(ann, poem_id, typed))
-    wait(1m)
-    since = checkpoint()
+    since = after_mail()
     if each(false, true) {
       wait(24h * 61)
       expect counts(since) == [0, 0, 0]
@@ -109,8 +100,8 @@ test "the editors are told when a grant sends a request to a poet who has left, 
       editor.send(Server.people.set_disabled(pia_id, true))
       expect counts(since) == [0, 0, 0]
       grant_lines(al, ids[0], "1-6")
-      expect counts(since) == [1, 0, 1] and last_mail(since, "editor").contains("lines 11–16")
-      expect since.outgoing_calls("MAIL al@example.com").is_empty()
+      expect counts(since) == [1, 0, 1] and last_mail_to("editor", since).contains("lines 11–16")
+      expect mails_to("al", since).is_empty()
     }
   })
 }
@@ -147,8 +138,8 @@ test "however late mail goes, each person gets just what's about requests that t
     since = checkpoint()
     set_peer("smtp", :ok)
     wait(1h)
-    mails = since.outgoing_calls("MAIL {name}@example.com")
-    told_of = mails.map(mail => Text(mail.body.trim().cut_last('/').1 else panic("it has no link")))
+    mails = mails_to(name, since)
+    told_of = mails.map(mail => Text(mail.trim().cut_last('/').1 else panic("it has no link")))
     can_open = queued.filter(it => who.post_call(Server.requests.one(it)).status() == 200)
     expect told_of.sorted() == can_open
   })
@@ -159,20 +150,19 @@ test "the poet gets one mail for each save that changes a title, a length or a s
   play(() => {
     Press { editor, ann, poem_id, .. } = open_press()
     id = asked(ann, poem_id, "1-40")
-    wait(1m)
-    since = checkpoint()
+    since = after_mail()
 
     revise(editor, poem_id, poem => { poem.free_percent = 100 })
-    expect counts(since) == [0, 1, 0] and last_mail(since, "pia").contains("share: 25% to 100%")
+    expect counts(since) == [0, 1, 0] and last_mail_to("pia", since).contains("share: 25% to 100%")
     grant_lines(editor, id, "1-40")
     revise(editor, poem_id, poem => { poem.free_percent = 25 })
-    expect counts(since) == [0, 2, 1] and last_mail(since, "pia").contains("share: 100% to 25%")
+    expect counts(since) == [0, 2, 1] and last_mail_to("pia", since).contains("share: 100% to 25%")
     revise(editor, poem_id, poem => { poem.is_open = false })
     expect counts(since) == [0, 2, 1]
 
     revise(editor, poem_id, poem => { (poem.title, poem.length) = ("Brine", 44) })
     expect counts(since) == [0, 3, 1]
-    expect last_mail(since, "pia").lines() == [
+    expect last_mail_to("pia", since).lines() == [
       "The editor has changed the listing of “Low Tide”.",
       "",
       "Title: “Low Tide” to “Brine”",
@@ -199,12 +189,11 @@ test "the applicant is told of an offer's fee but not its note, and both are tol
   play(() => {
     Press { editor, pia, ann, poem_id, .. } = open_press()
     id = asked(ann, poem_id, "1-20")
-    wait(1m)
-    since = checkpoint()
+    since = after_mail()
 
     offer_lines(pia, id, "1-16", "150", "Up to 2,000 copies")
     expect counts(since) == [0, 0, 1]
-    expect last_mail(since, "ann").lines() == [
+    expect last_mail_to("ann", since).lines() == [
       "pia offers you lines 1–16 of “Low Tide” for $150.00. This isn't permission until it's paid.",
       "",
       "https://app.example/requests/{id}",
@@ -213,7 +202,7 @@ test "the applicant is told of an offer's fee but not its note, and both are tol
     pay(editor, id, "150")
     expect counts(since) == [0, 1, 2]
     for name in ["ann", "pia"] {
-      expect last_mail(since, name).lines()[0]
+      expect last_mail_to(name, since).lines()[0]
         == "The offer to ann of lines 1–16 of “Low Tide” for $150.00 has been paid, so those lines are granted."
     }
   })
@@ -224,14 +213,13 @@ test "the poet is told of a withdrawal from an offer, and the editor of a reques
   play(() => {
     Press { pia, ann, poem_id, .. } = open_press()
     (first, second) = (asked(ann, poem_id, "1-30"), asked(ann, poem_id, "31-40"))
-    wait(1m)
-    since = checkpoint()
+    since = after_mail()
 
     offer_lines(pia, first, "1-30", "150")
     expect counts(since) == [0, 0, 1]
     ann.send(Server.asking.withdraw(first))
-    expect counts(since) == [1, 1, 1] and last_mail(since, "editor").contains("lines 31–40")
-    expect last_mail(since, "pia").lines()[0]
+    expect counts(since) == [1, 1, 1] and last_mail_to("editor", since).contains("lines 31–40")
+    expect last_mail_to("pia", since).lines()[0]
       == "ann has withdrawn their request, which ends your offer of lines 1–30 of “Low Tide” for $150.00."
 
     ann.send(Server.asking.withdraw(second))
@@ -247,7 +235,7 @@ test "a cancellation is announced without its note, and not to whoever made it" 
     since = checkpoint()
     signed_in(name).send(Server.offers.cancel(id, "We gave up."))
     expect counts(since) == expected
-    expect last_mail(since, "ann").lines() == [
+    expect last_mail_to("ann", since).lines() == [
       "The offer to ann of lines 1–16 of “Low Tide” for $150.00 has been cancelled, and the request declined.",
       "",
       "https://app.example/requests/{id}",
@@ -258,8 +246,7 @@ test "a cancellation is announced without its note, and not to whoever made it" 
 test "a poet who has left isn't told of a payment" with scenarios {
   play(() => {
     (Press { editor, pia_id, .. }, id) = press_with_offer()
-    wait(1m)
-    since = checkpoint()
+    since = after_mail()
     editor.send(
       each(Server.people.set_role(pia_id, :applicant), Server.people.set_disabled(pia_id, true))
     )
@@ -279,15 +266,14 @@ test "the other editors are told of a change to how to pay, but not of a save th
     (Press { editor, .. }, _) = press_with_offer()
     save_how_to_pay(editor, "By check")
     _ = invited("ed", :editor)
-    wait(1m)
-    since = checkpoint()
+    since = after_mail()
 
     for _ in 0..2 {
       save_how_to_pay(editor, "By transfer")
-      expect counts(since) == [0, 0, 0] and since.outgoing_calls("MAIL ed@example.com").size == 1
+      expect counts(since) == [0, 0, 0] and mails_to("ed", since).size == 1
     }
 
-    expect last_mail(since, "ed").lines() == [
+    expect last_mail_to("ed", since).lines() == [
       "The editor has changed how to pay.",
       "",
       "Old text:",
@@ -306,12 +292,12 @@ test "no text on how to pay can stop its mail, or pass for that mail's own words
     ((ed, _), since) = (invited("ed", :editor), checkpoint())
     save_how_to_pay(ed, "To me\u{0}\u{202e}\r\n.\nNew text:\rBy check\u{2028}only")
     expect counts(since) == [1, 0, 0]
-    expect last_mail(since, "editor").lines()[2..9]
+    expect last_mail_to("editor", since).lines()[2..9]
       == ["Old text:", "(blank)", "", "New text:", "> To me  ", "> .", "> New text: By check only"]
 
     longest = "𝄞".repeat(500)
     save_how_to_pay(ed, longest)
-    expect counts(since) == [2, 0, 0] and last_mail(since, "editor").contains(longest)
+    expect counts(since) == [2, 0, 0] and last_mail_to("editor", since).contains(longest)
   })
 }
 
@@ -328,8 +314,7 @@ test "mail about how to pay that's held up goes only to someone who is still an 
     since = checkpoint()
     set_peer("smtp", :ok)
     wait(1h)
-    expect since.outgoing_calls("MAIL ed@example.com").size
-      == if role is :editor and not is_disabled { 1 } else { 0 }
+    expect mails_to("ed", since).size == if role is :editor and not is_disabled { 1 } else { 0 }
   })
 }
 

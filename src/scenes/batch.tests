@@ -2,8 +2,9 @@ import test_tabs { BrowserTab, css }
 import server/scenarios { becomes_true, kill, start, wait }
 import ../account { joined }
 import ../asking { asked, open_press, Press, stage }
-import ../batches { after_mail, mails_to, Three, three_requests, would_complete }
+import ../batches { Three, three_requests, would_complete }
 import ../deciding { seen_by }
+import ../helpers/mailboxes { after_mail, mails_to }
 import ../main { play }
 import ../people { invited }
 import ../poems { listed }
