@@ -2,12 +2,14 @@ import server/access_test { Customer }
 import server/scenarios { anonymous, wait }
 import server/two_worlds
 import ./account { joined, signed_in }
-import ./asking { Application, asked, open_press, Press }
-import ./batches { grant_ticked }
-import ./deciding { grant_lines, offer_lines, seen_by }
+import ./asking { Application, open_press, Press }
+import ./deciding
+import ./helpers/steps {
+  asked, decline_request, grant_lines, grant_ticked, listed, offer_lines, revise, seen_by,
+}
 import ./main { play }
 import ./people { invited }
-import ./poems { listed, revise }
+import ./poems
 import ./comments
 import ./fees
 import ./offers
@@ -125,7 +127,7 @@ test "someone who is no longer a poet can't tell what goes on with their poem" w
 
     application = Application { lines: "21-40", purpose: :teaching, publication: "A Reader" }
     _ = worlds.secretly(owner: copy editor, outsiders: [pia], () => {
-      editor.send(Server.deciding.decline(seen_by(editor, other), "Not that line."))
+      decline_request(editor, other, "Not that line.")
       grant_lines(editor, small, "1-3", "With our compliments.")
       editor.send(Server.comments.add(large, "Pia has left us."))
       editor.send(Server.offers.record_payment(offered, "150"))

@@ -1,11 +1,10 @@
 import server/scenarios { TestClient, anonymous, kill, start, wait }
 import ./account { joined, signed_in }
-import ./deciding { grant_lines, offer_lines, seen_by }
 import ./fees
+import ./helpers/steps { asked, grant_lines, listed, offer_lines, pass_on, stage }
 import ./main { play }
 import ./people { invited }
-import ./poems { listed }
-import ./requests { Stage }
+import ./requests
 
 // Most scenes begin with these people. Pia's poem has 40 lines, of which 10 are free.
 pub data Press { editor: TestClient, pia: TestClient, pia_id: Text, ann: TestClient, poem_id: Text }
@@ -15,14 +14,6 @@ pub fn open_press() -> Press {
   poem_id = listed(editor, "Low Tide", pia_id)
   Press { editor, pia, pia_id, ann: joined("ann"), poem_id }
 }
-
-// Makes a request, and returns its id.
-pub fn asked(who: TestClient, poem_id: Str, typed: Str, publication: Str = "Sea Poems") -> Text {
-  application = Application { lines: typed, purpose: :anthology, publication }
-  who.send(Server.asking.ask(poem_id, application))
-}
-
-pub fn stage(who: TestClient, id: Str) -> Stage { who.send(Server.requests.one(id)).summary.stage }
 
 fn ids_seen_by(who: TestClient) -> List<Text> { who.send(Server.requests.list()).map(it => it.id) }
 
@@ -80,7 +71,7 @@ test "a request that can't be made is refused with the reason" with scenarios {
 test "a request that's with the poet isn't repeated by retyping its book" with scenarios {
   play(() => {
     Press { editor, ann, poem_id, .. } = open_press()
-    editor.send(Server.deciding.refer(seen_by(editor, asked(ann, poem_id, "5-8", "Sea Poems"))))
+    pass_on(editor, asked(ann, poem_id, "5-8", "Sea Poems"))
     for book in ["Sea Poems ", "sea poems", "SEA  POEMS"] {
       expect asked(ann, poem_id, "5-8", book) fails e
         and e.message == "You've already made this request, and it's waiting for an answer."

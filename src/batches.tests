@@ -1,13 +1,15 @@
 import tasks
 import server/scenarios { TestClient, anonymous }
 import ./account { joined, signed_in }
-import ./asking { asked, open_press, Press, stage }
-import ./deciding { grant_lines, offer_lines, seen_by }
+import ./asking { open_press, Press }
 import ./helpers/mailboxes { after_mail, mails_in_all, mails_to }
+import ./helpers/steps {
+  asked, decline_request, grant_lines, grant_ticked, listed, offer_lines, pass_on, revise, stage,
+  would_complete,
+}
 import ./holdings
 import ./main { play }
 import ./people { invited }
-import ./poems { listed, revise }
 import ./requests
 
 // `ids` are Ann's request for lines 1-10 of Pia's "Salt", hers for 5-8 of Raj's "Tide", and Bo's
@@ -33,19 +35,7 @@ pub fn three_requests() -> Three {
   Three { editor, poets: [pia, raj], ann, bo, ids }
 }
 
-pub fn grant_ticked(who: TestClient, ids: [Text], note: Note = "") -> Report {
-  who.send(Server.batches.grant(Set.of(ids), note))
-}
-
 fn reasons(report: Report) -> List<(Text, Text)> { report.left.map(it => (it.id, it.reason)) }
-
-pub const would_complete = "This request would complete the poem, so decide it on its own screen."
-
-pub const was_declined =
-  "This request has lines that the poet declined, so decide it on its own screen."
-
-pub const is_with_poet =
-  "This request has lines that are with the poet, so decide it on its own screen."
 
 test "each ticked request is granted in full, with the note and the usual mail, and no other is"
     with scenarios {
@@ -74,7 +64,7 @@ test "a request that's been withdrawn or declined holds up no other, and a repea
   play(() => {
     (Three { editor, bo, ids, .. }, (ed, _)) = (three_requests(), invited("ed", :editor))
     bo.send(Server.asking.withdraw(ids[2]))
-    ed.send(Server.deciding.decline(seen_by(ed, ids[1]), "No."))
+    decline_request(ed, ids[1])
     report = grant_ticked(editor, ids)
     expect report.granted == [ids[0]]
     expect reasons(report) == [
@@ -143,7 +133,7 @@ test "a ticked request is left if it's been passed on or offered, or an offer ha
       asked(ann, poem_id, "1-20"),
       asked(ann, poem_id, "40"),
     ]
-    editor.send(Server.deciding.refer(seen_by(editor, ids[0])))
+    pass_on(editor, ids[0])
     offer_lines(pia, ids[1], "1-20", "150")
     report = grant_ticked(editor, ids)
     expect report.granted.is_empty()

@@ -1,5 +1,6 @@
 import server/scenarios { TestClient }
-import ./asking { asked, open_press, Press }
+import ./asking { open_press, Press }
+import ./helpers/steps { asked }
 import ./main { play }
 import ./people { invited }
 import ./requests

@@ -1,23 +1,13 @@
 import tasks
 import server/scenarios { TestClient, kill, start, wait }
-import ./asking { asked, open_press, Press, stage }
+import ./asking { open_press, Press }
 import ./account { joined, signed_in }
 import ./desk
+import ./helpers/steps {
+  asked, decline_request, grant_lines, listed, offer_lines, pass_on, revise, seen_by, stage,
+}
 import ./main { play }
 import ./people { invited }
-import ./poems { listed, revise }
-
-pub fn seen_by(who: TestClient, id: Str) -> Seen<Terms> {
-  Seen.of(who.send(Server.requests.one(id)).terms)
-}
-
-pub fn grant_lines(who: TestClient, id: Str, typed: Str, note: Note = "") {
-  _ = who.send(Server.deciding.grant(seen_by(who, id), typed, note))
-}
-
-pub fn offer_lines(who: TestClient, id: Str, typed: Str, fee: Str, note: Note = "") {
-  who.send(Server.deciding.offer(seen_by(who, id), typed, fee, note))
-}
 
 // The lines that this request's applicant holds of its poem.
 fn held(who: TestClient, id: Str) -> Text { seen_by(who, id).value.coverage.held.text() }
@@ -43,7 +33,7 @@ test "only this applicant's grants of this poem count" with scenarios {
     Press { editor, pia_id, ann, poem_id, .. } = open_press()
     grant_lines(editor, asked(joined("bo"), poem_id, "11-20"), "11-20")
     grant_lines(editor, asked(ann, listed(editor, "High Tide", pia_id), "11-20"), "11-20")
-    editor.send(Server.deciding.decline(seen_by(editor, asked(ann, poem_id, "21-25")), "No."))
+    decline_request(editor, asked(ann, poem_id, "21-25"))
     ann.send(Server.asking.withdraw(asked(ann, poem_id, "26-30")))
     _ = asked(ann, poem_id, "31-40")
 
@@ -96,8 +86,7 @@ test "a request is decided only by whoever it's with" with scenarios {
     for (who, id) in [(copy pia, small), (copy ann, small), (editor, large), (copy ann, large)] {
       expect not who.send(Server.requests.one(id)).summary.may_decide
       expect grant_lines(who, id, "1") fails e and e.kind is :forbidden
-      expect who.send(Server.deciding.decline(seen_by(who, id), "No.")) fails e
-        and e.kind is :forbidden
+      expect decline_request(who, id) fails e and e.kind is :forbidden
     }
 
     expect raj.send(Server.deciding.grant(seen_by(pia, large), "1", "")) fails e
@@ -130,11 +119,10 @@ test "the editor can pass a small request to the poet, and can't then decide it"
   play(() => {
     Press { editor, pia, ann, poem_id, .. } = open_press()
     id = asked(ann, poem_id, "1-4")
-    expect pia.send(Server.deciding.refer(seen_by(pia, id))) fails e and e.kind is :forbidden
-    editor.send(Server.deciding.refer(seen_by(editor, id)))
+    expect pass_on(pia, id) fails e and e.kind is :forbidden
+    pass_on(editor, id)
     expect grant_lines(editor, id, "1-4") fails e and e.message.contains("passed to the poet")
-    expect editor.send(Server.deciding.refer(seen_by(editor, id))) fails e
-      and e.message.contains("already with the poet")
+    expect pass_on(editor, id) fails e and e.message.contains("already with the poet")
     grant_lines(pia, id, "1-4")
   })
 }
@@ -176,8 +164,8 @@ test "a refusal needs a note, which the applicant sees" with scenarios {
   play(() => {
     Press { pia, ann, poem_id, .. } = open_press()
     id = asked(ann, poem_id, "1-40")
-    expect pia.send(Server.deciding.decline(seen_by(pia, id), " ")) fails e and e.field == "note"
-    pia.send(Server.deciding.decline(seen_by(pia, id), "Not the whole poem."))
+    expect decline_request(pia, id, " ") fails e and e.field == "note"
+    decline_request(pia, id, "Not the whole poem.")
     answer = ann.send(Server.requests.one(id)).answer else panic("it was answered")
     expect (answer.decider, answer.name, answer.note) == (:poet, "pia", "Not the whole poem.")
   })
@@ -272,7 +260,7 @@ test "only the poet offers lines, which must have been asked for and go beyond t
     (Press { editor, pia, ann, poem_id, .. }, bo) = (open_press(), joined("bo"))
     bos = asked(bo, poem_id, "1-10")
     expect offer_lines(each(editor, pia), bos, "1-10", "5") fails e and e.kind is :forbidden
-    editor.send(Server.deciding.refer(seen_by(editor, bos)))
+    pass_on(editor, bos)
     expect offer_lines(pia, bos, "1-10", "5") fails e
       and e.message.contains("within the free share")
     grant_lines(pia, bos, "1-10")
@@ -309,11 +297,10 @@ test "while an offer stands, its request can't be decided or repeated" with scen
       expect grant_lines(who, id, "1-16") fails e and e.message.contains("waiting for payment")
       expect offer_lines(who, id, "1-16", "90") fails e
         and e.message.contains("waiting for payment")
-      expect who.send(Server.deciding.decline(seen_by(who, id), "No.")) fails e
-        and e.message.contains("waiting for payment")
+      expect decline_request(who, id) fails e and e.message.contains("waiting for payment")
     }
 
-    expect editor.send(Server.deciding.refer(seen_by(editor, id))) fails e and e.kind is :forbidden
+    expect pass_on(editor, id) fails e and e.kind is :forbidden
     expect asked(ann, poem_id, "1-20") fails e and e.message.contains("already made this request")
     ann.send(Server.asking.withdraw(id))
     _ = asked(ann, poem_id, "1-20")

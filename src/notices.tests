@@ -1,15 +1,14 @@
 import calls { Edit }
 import server/scenarios { Checkpoint, TestClient, checkpoint, kill, set_peer, start, wait }
 import ./account { signed_in }
-import ./asking { asked, open_press, Press }
+import ./asking { open_press, Press }
 import ./comments
-import ./deciding { grant_lines, offer_lines, seen_by }
 import ./fees
 import ./helpers/mailboxes { after_mail, last_mail_to, mails_to }
+import ./helpers/steps { asked, grant_lines, offer_lines, pass_on, pay, revise }
 import ./main { play }
-import ./offers { pay, press_with_offer }
+import ./offers { press_with_offer }
 import ./people { invited }
-import ./poems { revise }
 import ./requests
 import ./roles { Role }
 
@@ -52,7 +51,7 @@ test "the poet is told of a request that a grant, a new share or the editor send
       expect mails_to("pia", since).count(it => it.contains(words)) == 1
     }
 
-    editor.send(Server.deciding.refer(seen_by(editor, ids[3])))
+    pass_on(editor, ids[3])
     expect counts(since) == [0, 4, 1] and last_mail_to("pia", since).contains("line 31")
   })
 }

@@ -1,16 +1,12 @@
 import tasks
 import server/scenarios { TestClient, wait }
 import ./account { signed_in }
-import ./asking { asked, open_press, Press, stage }
-import ./deciding { offer_lines, seen_by }
+import ./asking { open_press, Press }
+import ./helpers/steps { asked, decline_request, offer_lines, pay, stage }
 import ./holdings
 import ./main { play }
 import ./people { invited }
 import ./requests
-
-pub fn pay(editor: TestClient, id: Str, amount: Str) {
-  editor.send(Server.offers.record_payment(id, amount))
-}
 
 // Ann asks for lines 1–20, and Pia offers 1–16 for 150. Returns the request's id too.
 pub fn press_with_offer() -> (Press, Text) {
@@ -100,8 +96,7 @@ test "an offer can be cancelled once it's 30 days old, however old its request, 
       for who in [copy editor, copy pia] {
         expect not who.send(Server.requests.options(id)).may_cancel
         expect who.send(Server.offers.cancel(id, "No.")) fails e and e.message.contains("30 days")
-        expect who.send(Server.deciding.decline(seen_by(who, id), "No.")) fails e
-          and e.kind is :forbidden
+        expect decline_request(who, id) fails e and e.kind is :forbidden
       }
 
       wait(time_left)

@@ -1,22 +1,10 @@
-import server/scenarios { TestClient, anonymous }
+import server/scenarios { anonymous }
 import ./account { joined, signed_in }
-import ./asking { asked, open_press, Press, stage }
-import ./deciding { grant_lines }
+import ./asking { open_press, Press }
+import ./helpers/steps { asked, grant_lines, listed, revise, stage }
 import ./main { play }
 import ./people { invited }
 import ./requests
-
-// Has the editor list a poem of 40 lines, of which 10 are free, and returns its id.
-pub fn listed(editor: TestClient, title: Title, poet_id: Str) -> Text {
-  editor.send(Server.poems.add(Details { title, poet_id, length: 40, free_percent: 25 }))
-}
-
-pub fn revise(editor: TestClient, id: Str, make_edit: fn(edit Details)) {
-  was = editor.send(Server.poems.one(id)).listing.details
-  var now = copy was
-  make_edit(edit now)
-  _ = editor.send(Server.poems.update(id, Edit.of(was, now)))
-}
 
 test "an editor lists a poem, which everyone who is signed in can see" with scenarios {
   play(() => {

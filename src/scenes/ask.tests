@@ -1,10 +1,9 @@
 import test_tabs { css }
 import server/scenarios { becomes_true, wait }
-import ../asking { asked, open_press, Press }
+import ../asking { open_press, Press }
 import ../account { joined }
-import ../deciding { grant_lines }
+import ../helpers/steps { asked, grant_lines, revise }
 import ../main { play }
-import ../poems { revise }
 import ../requests
 import ./request { sum_on }
 

@@ -1,13 +1,12 @@
 import test_tabs { BrowserTab, css }
 import server/scenarios { becomes_true, kill, start, wait }
 import ../account { joined }
-import ../asking { asked, open_press, Press, stage }
-import ../batches { Three, three_requests, would_complete }
-import ../deciding { seen_by }
+import ../asking { open_press, Press }
+import ../batches { Three, three_requests }
 import ../helpers/mailboxes { after_mail, mails_to }
+import ../helpers/steps { asked, decline_request, listed, stage, would_complete }
 import ../main { play }
 import ../people { invited }
-import ../poems { listed }
 import ../requests
 
 const anns_salt = "Tick lines 1–10 of Salt for ann, in Sea Poems"
@@ -132,7 +131,7 @@ test "the screen lists those that were withdrawn or declined, however late it le
     }
 
     bo.send(Server.asking.withdraw(ids[2]))
-    ed.send(Server.deciding.decline(seen_by(ed, ids[1]), "No."))
+    decline_request(ed, ids[1])
     if presses_made == 0 {
       expect becomes_true(15s, () => tab.is_visible("3 ticked, 2 no longer to decide here"))
       tab.click("Grant ticked")

@@ -1,10 +1,10 @@
 import test_tabs { css }
 import server/scenarios { becomes_true }
-import ../account { joined, signed_in }
+import ../account { signed_in }
 import ../asking { open_press, Press }
+import ../helpers/steps { revise }
 import ../main { play }
 import ../people { invited }
-import ../poems { revise }
 
 test "the editor lists a poem, and sees what its share comes to" with scenarios, test_tabs {
   play(() => {

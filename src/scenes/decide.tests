@@ -1,12 +1,11 @@
 import test_tabs { css }
 import server/scenarios { becomes_true, checkpoint, wait }
 import ../account { signed_in }
-import ../asking { asked, open_press, Press, stage }
+import ../asking { open_press, Press }
 import ../comments
-import ../deciding { grant_lines, seen_by }
+import ../helpers/steps { asked, decline_request, grant_lines, pass_on, revise, stage }
 import ../main { play }
 import ../people
-import ../poems { revise }
 import ../requests
 import ./request { sum_on }
 
@@ -208,8 +207,7 @@ test "the editor can't pass a request to a poet who has left, and can still gran
       each(Server.people.set_disabled(pia_id, true), Server.people.set_role(pia_id, :applicant))
     )
     expect becomes_true(15s, () => not tab.is_visible("Pass to the poet"))
-    expect editor.send(Server.deciding.refer(seen_by(editor, id))) fails e
-      and e.message.contains("can't be passed to them")
+    expect pass_on(editor, id) fails e and e.message.contains("can't be passed to them")
     grant_lines(editor, id, "1-4")
   })
 }
@@ -219,8 +217,7 @@ test "the editor declines for a poet who isn't answering, and the screen says wh
   play(() => {
     Press { editor, pia_id, ann, poem_id, .. } = open_press()
     id = asked(ann, poem_id, "1-20")
-    expect editor.send(Server.deciding.decline(seen_by(editor, id), "No.")) fails e
-      and e.kind is :forbidden
+    expect decline_request(editor, id) fails e and e.kind is :forbidden
 
     why: Text = match each("disabled", "demoted", "silent") {
       "disabled" => {

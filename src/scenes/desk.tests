@@ -1,10 +1,10 @@
 import test_tabs { BrowserTab, css }
 import server/scenarios { becomes_true, wait }
 import ../account { joined }
-import ../asking { asked, open_press, Press }
+import ../asking { open_press, Press }
 import ../comments
-import ../deciding { grant_lines, offer_lines }
 import ../desk
+import ../helpers/steps { asked, grant_lines, offer_lines }
 import ../main { play }
 import ../people { invited }
 import ../requests

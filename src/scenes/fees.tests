@@ -2,13 +2,12 @@ import calls { Edit }
 import test_tabs { BrowserTab, css }
 import server/scenarios { TestClient, becomes_true, kill, start, wait }
 import ../account { joined }
-import ../asking { asked, open_press, Press }
-import ../deciding { grant_lines, offer_lines }
+import ../asking { open_press, Press }
 import ../fees
+import ../helpers/steps { asked, grant_lines, listed, offer_lines, pay }
 import ../main { play }
-import ../offers { pay, press_with_offer }
+import ../offers { press_with_offer }
 import ../people { invited }
-import ../poems { listed }
 import ../requests
 
 // What's paid and what's unpaid.

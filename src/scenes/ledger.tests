@@ -1,8 +1,8 @@
 import test_tabs { BrowserTab, css }
 import server/scenarios { wait }
 import ../account { joined }
-import ../asking { asked, open_press, Press }
-import ../deciding { grant_lines }
+import ../asking { open_press, Press }
+import ../helpers/steps { asked, grant_lines }
 import ../main { play }
 
 fn books(tab: BrowserTab) -> List<Text> { tab.texts(css("tbody cite")) }

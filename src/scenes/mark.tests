@@ -1,12 +1,13 @@
 import test_tabs { BrowserTab, css }
 import server/scenarios { TestClient, becomes_true, wait }
 import ../account { joined, signed_in }
-import ../asking { asked, open_press, Press, stage }
-import ../batches { grant_ticked, is_with_poet, was_declined }
-import ../deciding { grant_lines, offer_lines, seen_by }
+import ../asking { open_press, Press }
+import ../helpers/steps {
+  asked, decline_request, grant_lines, grant_ticked, is_with_poet, listed, offer_lines, pass_on,
+  revise, stage, was_declined,
+}
 import ../main { play }
 import ../offers
-import ../poems { listed, revise }
 import ./batch { left_on, reports, tick_all }
 
 const declined = "This request has lines that the poet declined. See that refusal"
@@ -20,19 +21,13 @@ fn mark_on(who: TestClient, id: Str) -> (Text, Text)? {
   (copy try marks(tab).first(), try tab.attribute(css(".request-mark a"), "href"))
 }
 
-fn pass_on(editor: TestClient, id: Str) { editor.send(Server.deciding.refer(seen_by(editor, id))) }
-
-fn decline(who: TestClient, id: Str, note: Str = "No.") {
-  who.send(Server.deciding.decline(seen_by(who, id), note))
-}
-
 test "lines that the poet declined are marked when they're asked for again, and a tick leaves them"
     with scenarios, test_tabs {
   play(() => {
     Press { editor, pia, ann, poem_id, .. } = open_press()
     refused = asked(ann, poem_id, "5-8", "Ad campaign")
     pass_on(editor, refused)
-    decline(pia, refused, "Never in advertising")
+    decline_request(pia, refused, "Never in advertising")
     ids: List<Text> = [
       asked(ann, poem_id, "5-8", "Ad campaign"),
       asked(ann, poem_id, "8-9", "Sea Poems"),
@@ -62,7 +57,7 @@ test "only the same applicant's requests for those lines are marked, and only fo
     Press { editor, pia, pia_id, ann, poem_id } = open_press()
     refused = asked(ann, poem_id, "5-8")
     pass_on(editor, refused)
-    decline(pia, refused)
+    decline_request(pia, refused)
     marked = ["5-8", "8-9"].map(typed => asked(ann, poem_id, typed))
     others: List<Text> = [
       asked(ann, poem_id, "9-12"),
@@ -107,13 +102,13 @@ test "a mark links to the request that was made last, even one that's newer than
     (older, id, newer) =
       (asked(ann, poem_id, "1-5"), asked(ann, poem_id, "5-8"), asked(ann, poem_id, "8-9"))
     for other in [newer, older] { pass_on(editor, other) }
-    decline(pia, older)
+    decline_request(pia, older)
     expect mark_on(editor, id) == (with_poet, "/requests/{newer}")
-    decline(pia, newer)
+    decline_request(pia, newer)
     expect mark_on(editor, id) == (declined, "/requests/{newer}")
 
     // The editor can still answer it in each of the other ways.
-    if each(true, false) { pass_on(editor, id) } else { decline(editor, id) }
+    if each(true, false) { pass_on(editor, id) } else { decline_request(editor, id) }
     expect mark_on(editor, id) is none
   })
 }
@@ -131,7 +126,7 @@ test "no mark comes of an editor's refusal, a cancelled offer, a grant in part o
       "cancelled" => signed_in("pia").send(Server.offers.cancel(first, "Unpaid."))
       "granted in part" => grant_lines(signed_in("pia"), first, "1-4")
       "waiting" => {}
-      else => decline(editor, first)
+      else => decline_request(editor, first)
     }
 
     again = asked(signed_in("ann"), poem_id, "5-8")
@@ -142,7 +137,7 @@ test "no mark comes of an editor's refusal, a cancelled offer, a grant in part o
 test "a marked request that would also complete the poem is listed for its mark" with scenarios {
   play(() => {
     Press { editor, pia, ann, poem_id, .. } = open_press()
-    decline(pia, asked(ann, poem_id, "1-40"))
+    decline_request(pia, asked(ann, poem_id, "1-40"))
     revise(editor, poem_id, poem => { poem.free_percent = 100 })
     report = grant_ticked(editor, [asked(ann, poem_id, "1-40")])
     expect report.left.map(it => it.reason) == [was_declined]

@@ -4,17 +4,19 @@ import calls
 import server/scenarios { TestClient, wait }
 import ../../share/lines { Lines }
 import ../account { signed_in }
-import ../asking { asked }
-import ../batches { grant_ticked, is_with_poet, was_declined, would_complete }
+import ../asking
 import ../comments
-import ../deciding { seen_by }
+import ../deciding
 import ../desk
 import ../fees
+import ../helpers/steps {
+  asked, grant_ticked, is_with_poet, revise, seen_by, was_declined, would_complete,
+}
 import ../holdings
 import ../main { play }
 import ../offers
 import ../people { invited }
-import ../poems { Details, revise }
+import ../poems { Details }
 import ../records { Decider }
 import ../requests { Stage }
 import ../revisions

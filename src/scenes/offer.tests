@@ -1,12 +1,11 @@
 import test_tabs { css }
 import server/scenarios { becomes_true, kill, start, wait }
 import ../account { joined, signed_in }
-import ../asking { asked, open_press, Press, stage }
-import ../deciding { grant_lines, offer_lines, seen_by }
+import ../asking { open_press, Press }
+import ../helpers/steps { asked, grant_lines, offer_lines, pass_on, pay, revise, stage }
 import ../main { play }
-import ../offers { pay, press_with_offer }
+import ../offers { press_with_offer }
 import ../people
-import ../poems { revise }
 import ../requests
 import ./poem { drawn_at, style_of }
 import ./request { sum_on }
@@ -165,7 +164,7 @@ test "a poet isn't invited to charge for a request that's within the share"
   play(() => {
     Press { editor, pia, ann, poem_id, .. } = open_press()
     id = asked(ann, poem_id, "1-10")
-    editor.send(Server.deciding.refer(seen_by(editor, id)))
+    pass_on(editor, id)
     tab = pia.open_tab("/requests/{id}")
     expect tab.is_visible("Grant 10 lines") and not tab.is_visible("Offer for a fee")
   })

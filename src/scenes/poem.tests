@@ -1,11 +1,10 @@
 import test_tabs { BrowserTab, css }
 import server/scenarios
 import ../account { joined }
-import ../asking { asked, open_press, Press }
-import ../deciding { grant_lines }
+import ../asking { open_press, Press }
+import ../helpers/steps { asked, grant_lines, revise }
 import ../main { play }
 import ../people { invited }
-import ../poems { revise }
 import ../revisions
 
 // Ann holds lines 1–6 and 21, from grants that overlap. Bo holds 5–16, and has asked for 31–40.

@@ -2,11 +2,11 @@ import calls { Edit }
 import test_tabs { BrowserTab, css }
 import server/scenarios { TestClient, becomes_true, kill, start }
 import ../account { joined }
-import ../asking { asked, open_press, Press }
-import ../deciding { grant_lines, seen_by }
+import ../asking { open_press, Press }
+import ../helpers/steps { asked, decline_request, grant_lines, revise }
 import ../main { play }
 import ../people { invited }
-import ../poems { revise }
+import ../poems
 import ../requests
 import ./poem { drawn_at, style_of }
 
@@ -73,7 +73,7 @@ test "a declined request shows the reason, and no letter" with scenarios, test_t
   play(() => {
     Press { editor, ann, poem_id, .. } = open_press()
     id = asked(ann, poem_id, "1-4")
-    editor.send(Server.deciding.decline(seen_by(editor, id), "Not for advertising."))
+    decline_request(editor, id, "Not for advertising.")
     tab = ann.open_tab("/requests/{id}")
     expect tab.is_visible("Not for advertising.") and tab.count(css(".letter")) == 0
     expect tab.is_visible("You hold 0 of this poem's 40 lines")
