@@ -2,8 +2,9 @@ import server/access_test { Customer }
 import server/scenarios { anonymous, wait }
 import server/two_worlds
 import ./account { joined, signed_in }
-import ./asking { Application, open_press, Press }
+import ./asking { Application }
 import ./deciding
+import ./helpers/presses { open_press, Press }
 import ./helpers/steps {
   asked, decline_request, grant_lines, grant_ticked, listed, offer_lines, revise, seen_by,
 }

@@ -1,19 +1,11 @@
 import server/scenarios { TestClient, anonymous, kill, start, wait }
-import ./account { joined, signed_in }
+import ./account { joined }
 import ./fees
+import ./helpers/presses { open_press, Press }
 import ./helpers/steps { asked, grant_lines, listed, offer_lines, pass_on, stage }
 import ./main { play }
 import ./people { invited }
 import ./requests
-
-// Most scenes begin with these people. Pia's poem has 40 lines, of which 10 are free.
-pub data Press { editor: TestClient, pia: TestClient, pia_id: Text, ann: TestClient, poem_id: Text }
-
-pub fn open_press() -> Press {
-  (editor, (pia, pia_id)) = (signed_in("editor"), invited("pia", :poet))
-  poem_id = listed(editor, "Low Tide", pia_id)
-  Press { editor, pia, pia_id, ann: joined("ann"), poem_id }
-}
 
 fn ids_seen_by(who: TestClient) -> List<Text> { who.send(Server.requests.list()).map(it => it.id) }
 

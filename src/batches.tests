@@ -1,39 +1,17 @@
 import tasks
 import server/scenarios { TestClient, anonymous }
-import ./account { joined, signed_in }
-import ./asking { open_press, Press }
+import ./account { joined }
+import ./asking
 import ./helpers/mailboxes { after_mail, mails_in_all, mails_to }
+import ./helpers/presses { open_press, Press, Three, three_requests }
 import ./helpers/steps {
-  asked, decline_request, grant_lines, grant_ticked, listed, offer_lines, pass_on, revise, stage,
+  asked, decline_request, grant_lines, grant_ticked, offer_lines, pass_on, revise, stage,
   would_complete,
 }
 import ./holdings
 import ./main { play }
 import ./people { invited }
 import ./requests
-
-// `ids` are Ann's request for lines 1-10 of Pia's "Salt", hers for 5-8 of Raj's "Tide", and Bo's
-// for 11-20 of "Salt". Each poem has 40 lines, of which 10 are free.
-pub data Three {
-  editor: TestClient,
-  poets: List<TestClient>,
-  ann: TestClient,
-  bo: TestClient,
-  ids: List<Text>,
-}
-
-pub fn three_requests() -> Three {
-  (editor, (pia, pia_id), (raj, raj_id)) =
-    (signed_in("editor"), invited("pia", :poet), invited("raj", :poet))
-  (salt, tide) = (listed(editor, "Salt", pia_id), listed(editor, "Tide", raj_id))
-  (ann, bo) = (joined("ann"), joined("bo"))
-  ids: List<Text> = [
-    asked(ann, salt, "1-10"),
-    asked(ann, tide, "5-8"),
-    asked(bo, salt, "11-20", "A Reader"),
-  ]
-  Three { editor, poets: [pia, raj], ann, bo, ids }
-}
 
 fn reasons(report: Report) -> List<(Text, Text)> { report.left.map(it => (it.id, it.reason)) }
 

@@ -1,5 +1,5 @@
 import server/scenarios { TestClient }
-import ./asking { open_press, Press }
+import ./helpers/presses { open_press, Press }
 import ./helpers/steps { asked }
 import ./main { play }
 import ./people { invited }

@@ -1,8 +1,9 @@
 import tasks
 import server/scenarios { TestClient, kill, start, wait }
-import ./asking { open_press, Press }
 import ./account { joined, signed_in }
+import ./asking
 import ./desk
+import ./helpers/presses { open_press, Press }
 import ./helpers/steps {
   asked, decline_request, grant_lines, listed, offer_lines, pass_on, revise, seen_by, stage,
 }

@@ -1,13 +1,14 @@
 import calls { Edit }
 import server/scenarios { Checkpoint, TestClient, checkpoint, kill, set_peer, start, wait }
 import ./account { signed_in }
-import ./asking { open_press, Press }
+import ./asking
 import ./comments
 import ./fees
 import ./helpers/mailboxes { after_mail, last_mail_to, mails_to }
+import ./helpers/presses { open_press, Press, press_with_offer }
 import ./helpers/steps { asked, grant_lines, offer_lines, pass_on, pay, revise }
 import ./main { play }
-import ./offers { press_with_offer }
+import ./offers
 import ./people { invited }
 import ./requests
 import ./roles { Role }

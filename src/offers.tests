@@ -1,20 +1,13 @@
 import tasks
 import server/scenarios { TestClient, wait }
 import ./account { signed_in }
-import ./asking { open_press, Press }
+import ./asking
+import ./helpers/presses { open_press, Press, press_with_offer }
 import ./helpers/steps { asked, decline_request, offer_lines, pay, stage }
 import ./holdings
 import ./main { play }
 import ./people { invited }
 import ./requests
-
-// Ann asks for lines 1–20, and Pia offers 1–16 for 150. Returns the request's id too.
-pub fn press_with_offer() -> (Press, Text) {
-  press = open_press()
-  id = asked(press.ann, press.poem_id, "1-20")
-  offer_lines(press.pia, id, "1-16", "150", "Up to 2,000 copies")
-  (press, id)
-}
 
 fn holdings_of(who: TestClient) -> List<Text> {
   who.send(Server.holdings.list(none)).map(holding => holding.coverage.combined().text())

@@ -1,6 +1,6 @@
 import server/scenarios { anonymous }
 import ./account { joined, signed_in }
-import ./asking { open_press, Press }
+import ./helpers/presses { open_press, Press }
 import ./helpers/steps { asked, grant_lines, listed, revise, stage }
 import ./main { play }
 import ./people { invited }

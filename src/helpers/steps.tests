@@ -1,4 +1,4 @@
-// What people do at the desk, each as one call to the server. It fails if the server refuses.
+// What people do at the desk, each as one step. A step fails if the server refuses it.
 import calls { Edit, Seen }
 import server/scenarios { TestClient }
 import ../asking { Application }

@@ -1,11 +1,11 @@
 import test_tabs { css }
 import server/scenarios { becomes_true, wait }
-import ../asking { open_press, Press }
 import ../account { joined }
+import ../helpers/presses { open_press, Press }
+import ../helpers/screens { sum_on }
 import ../helpers/steps { asked, grant_lines, revise }
 import ../main { play }
 import ../requests
-import ./request { sum_on }
 
 test "an applicant picks lines, and sees them added to their grants" with scenarios, test_tabs {
   play(() => {

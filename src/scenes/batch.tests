@@ -1,9 +1,10 @@
 import test_tabs { BrowserTab, css }
 import server/scenarios { becomes_true, kill, start, wait }
 import ../account { joined }
-import ../asking { open_press, Press }
-import ../batches { Three, three_requests }
+import ../asking
 import ../helpers/mailboxes { after_mail, mails_to }
+import ../helpers/presses { open_press, Press, Three, three_requests }
+import ../helpers/screens { confirm_ticks, left_on, reports, tick_all }
 import ../helpers/steps { asked, decline_request, listed, stage, would_complete }
 import ../main { play }
 import ../people { invited }
@@ -18,13 +19,6 @@ fn boxes(tab: BrowserTab) -> Int { tab.count(css("[type=checkbox]")) }
 
 fn ticks(tab: BrowserTab) -> List<Bool> {
   [anns_salt, anns_tide, bos_salt].map(box => tab.is_checked(box))
-}
-
-pub fn reports(tab: BrowserTab) -> List<Text> { tab.texts(css(".report h2")) }
-
-fn confirm(tab: BrowserTab) {
-  tab.click("Grant ticked")
-  tab.click("Grant permission")
 }
 
 test "the editor ticks all and confirms once, and each request gets its letter and its mail"
@@ -112,7 +106,7 @@ test "a request that comes after Tick all isn't granted" with scenarios, test_ta
     tab.click("Tick all")
     later = asked(ann, poem_id, "2")
     expect becomes_true(15s, () => boxes(tab) == 2)
-    confirm(tab)
+    confirm_ticks(tab)
     expect reports(tab) == ["1 request was granted."] and stage(ann, later) is :with_editor
   })
 }
@@ -169,10 +163,10 @@ test "each report stays until it's dismissed" with scenarios, test_tabs {
     Three { editor, bo, ids, .. } = three_requests()
     tab = editor.open_tab("/")
     tab.click(anns_salt)
-    confirm(tab)
+    confirm_ticks(tab)
     tab.click(bos_salt)
     bo.send(Server.asking.withdraw(ids[2]))
-    confirm(tab)
+    confirm_ticks(tab)
     wait(10m)
     expect reports(tab) == ["1 request was granted.", "No request was granted."]
     tab.click(css(".report:first-child button"))
@@ -244,7 +238,7 @@ test "of 101 requests the oldest 100 are ticked and granted, and the last can't 
     tab.click(oldest)
     expect tab.is_enabled(newest)
     tab.click(oldest)
-    confirm(tab)
+    confirm_ticks(tab)
     expect reports(tab) == ["100 requests were granted."] and tab.is_enabled(newest)
 
     kill()
@@ -253,15 +247,6 @@ test "of 101 requests the oldest 100 are ticked and granted, and the last can't 
     expect stage(editor, ids[100]) is :with_editor
   })
 }
-
-pub fn tick_all(tab: BrowserTab) {
-  tab.visit("/")
-  tab.click("Tick all")
-  confirm(tab)
-}
-
-// Whose each request is, and why it was left.
-pub fn left_on(tab: BrowserTab) -> List<Text> { tab.texts(css(".report li small, .report li p")) }
 
 test "a tick leaves the request that would complete the poem, and its own screen can grant it"
     with scenarios, test_tabs {

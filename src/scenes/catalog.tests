@@ -1,7 +1,7 @@
 import test_tabs { css }
 import server/scenarios { becomes_true }
 import ../account { signed_in }
-import ../asking { open_press, Press }
+import ../helpers/presses { open_press, Press }
 import ../helpers/steps { revise }
 import ../main { play }
 import ../people { invited }

@@ -1,13 +1,13 @@
 import test_tabs { css }
 import server/scenarios { becomes_true, checkpoint, wait }
 import ../account { signed_in }
-import ../asking { open_press, Press }
 import ../comments
+import ../helpers/presses { open_press, Press }
+import ../helpers/screens { sum_on }
 import ../helpers/steps { asked, decline_request, grant_lines, pass_on, revise, stage }
 import ../main { play }
 import ../people
 import ../requests
-import ./request { sum_on }
 
 const conditions = "A note or conditions, which ann will see (optional)"
 const reason = "Your reason, which ann will see"

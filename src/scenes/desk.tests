@@ -1,9 +1,10 @@
 import test_tabs { BrowserTab, css }
 import server/scenarios { becomes_true, wait }
 import ../account { joined }
-import ../asking { open_press, Press }
+import ../asking
 import ../comments
 import ../desk
+import ../helpers/presses { open_press, Press }
 import ../helpers/steps { asked, grant_lines, offer_lines }
 import ../main { play }
 import ../people { invited }

@@ -2,11 +2,11 @@ import calls { Edit }
 import test_tabs { BrowserTab, css }
 import server/scenarios { TestClient, becomes_true, kill, start, wait }
 import ../account { joined }
-import ../asking { open_press, Press }
+import ../asking
 import ../fees
+import ../helpers/presses { open_press, Press, press_with_offer }
 import ../helpers/steps { asked, grant_lines, listed, offer_lines, pay }
 import ../main { play }
-import ../offers { press_with_offer }
 import ../people { invited }
 import ../requests
 

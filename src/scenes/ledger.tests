@@ -1,7 +1,7 @@
 import test_tabs { BrowserTab, css }
 import server/scenarios { wait }
 import ../account { joined }
-import ../asking { open_press, Press }
+import ../helpers/presses { open_press, Press }
 import ../helpers/steps { asked, grant_lines }
 import ../main { play }
 

@@ -1,14 +1,15 @@
 import test_tabs { BrowserTab, css }
 import server/scenarios { TestClient, becomes_true, wait }
 import ../account { joined, signed_in }
-import ../asking { open_press, Press }
+import ../asking
+import ../helpers/presses { open_press, Press }
+import ../helpers/screens { left_on, reports, tick_all }
 import ../helpers/steps {
   asked, decline_request, grant_lines, grant_ticked, is_with_poet, listed, offer_lines, pass_on,
   revise, stage, was_declined,
 }
 import ../main { play }
 import ../offers
-import ./batch { left_on, reports, tick_all }
 
 const declined = "This request has lines that the poet declined. See that refusal"
 const with_poet = "This request has lines that are with the poet. See that request"

@@ -1,14 +1,12 @@
 import test_tabs { css }
 import server/scenarios { becomes_true, kill, start, wait }
 import ../account { joined, signed_in }
-import ../asking { open_press, Press }
+import ../helpers/presses { open_press, Press, press_with_offer }
+import ../helpers/screens { drawn_at, style_of, sum_on }
 import ../helpers/steps { asked, grant_lines, offer_lines, pass_on, pay, revise, stage }
 import ../main { play }
-import ../offers { press_with_offer }
 import ../people
 import ../requests
-import ./poem { drawn_at, style_of }
-import ./request { sum_on }
 
 test "an offer outlasts a new share, title and length and its poet's account, and its letter is of the day it's paid"
     with scenarios, test_tabs {

@@ -1,7 +1,8 @@
-import test_tabs { BrowserTab, css }
+import test_tabs { css }
 import server/scenarios
 import ../account { joined }
-import ../asking { open_press, Press }
+import ../helpers/presses { open_press, Press }
+import ../helpers/screens { drawn_at }
 import ../helpers/steps { asked, grant_lines, revise }
 import ../main { play }
 import ../people { invited }
@@ -16,14 +17,6 @@ fn press_with_grants() -> Press {
   grant_lines(pia, asked(bo, poem_id, "5-20"), "5-16")
   _ = asked(bo, poem_id, "31-40")
   press
-}
-
-// Where the large bar draws the one passage that has this mark.
-pub fn drawn_at(tab: BrowserTab, selector: Str) -> Text { style_of(tab, ".bar.large {selector}") }
-
-pub fn style_of(tab: BrowserTab, selector: Str) -> Text {
-  style = tab.attribute(css(selector), "style") else panic("it has no style")
-  style.replace(" ", "").replace(";", " ").trim()
 }
 
 test "the poet and the editor see what each applicant holds, and all together"

@@ -1,17 +1,15 @@
 import calls { Edit }
-import test_tabs { BrowserTab, css }
+import test_tabs { css }
 import server/scenarios { TestClient, becomes_true, kill, start }
 import ../account { joined }
-import ../asking { open_press, Press }
+import ../asking
+import ../helpers/presses { open_press, Press }
+import ../helpers/screens { drawn_at, style_of, sum_on }
 import ../helpers/steps { asked, decline_request, grant_lines, revise }
 import ../main { play }
 import ../people { invited }
 import ../poems
 import ../requests
-import ./poem { drawn_at, style_of }
-
-// What's already granted, what's new, the two together, and the free share.
-pub fn sum_on(tab: BrowserTab) -> List<Text> { tab.texts(css(".sum dd")) }
 
 test "a request is drawn with the applicant's earlier grants, and no one else's"
     with scenarios, test_tabs {
