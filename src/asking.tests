@@ -113,6 +113,19 @@ test "an applicant can make a hundred requests in a day" with scenarios {
   })
 }
 
+test "withdrawn requests count toward that hundred" with scenarios {
+  play(() => {
+    Press { ann, poem_id, .. } = open_press(title: "Salt")
+    for _ in 0..100 {
+      ann.send(Server.asking.withdraw(asked(ann, poem_id, "1")))
+      wait(30s)
+    }
+
+    expect asked(ann, poem_id, "1") fails e
+      and e.message == "You've made 100 requests in a day. Please go on tomorrow."
+  })
+}
+
 test "a request is made once, even if it's sent again after the server is killed" with scenarios {
   play(() => {
     Press { ann, poem_id, .. } = open_press()

@@ -136,6 +136,19 @@ test "a ticked request is left while it asks for every line that's neither grant
   })
 }
 
+test "whether a request would complete a poem goes by its length today, even once it's closed"
+    with scenarios {
+  play(() => {
+    Press { editor, pia, ann, poem_id, .. } = open_press(title: "Salt")
+    grant_lines(pia, asked(ann, poem_id, "1-25"), "1-25")
+    bos = asked(joined("bo"), poem_id, "26-30")
+    revise(editor, poem_id, poem => { poem.length = 30 })
+    expect reasons(grant_ticked(editor, [bos])) == [(bos, would_complete)]
+    revise(editor, poem_id, poem => { (poem.length, poem.is_open) = (31, false) })
+    expect grant_ticked(editor, [bos]) == Report { granted: [bos] }
+  })
+}
+
 test "a tick doesn't grant all of a poem, even one that's all free" with scenarios {
   play(() => {
     Press { editor, ann, poem_id, .. } = open_press()

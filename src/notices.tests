@@ -4,13 +4,14 @@ import ./account { signed_in }
 import ./asking
 import ./comments
 import ./fees
-import ./helpers/mailboxes { after_mail, last_mail_to, mails_to }
+import ./helpers/mailboxes { after_mail, last_mail_to, mails_in_all, mails_to }
 import ./helpers/presses { open_press, Press, press_with_offer }
 import ./helpers/steps { asked, grant_lines, offer_lines, pass_on, pay, revise }
 import ./main { play }
 import ./offers
 import ./people { invited }
 import ./requests
+import ./revisions
 import ./roles { Role }
 
 // How many mails the editor, Pia and Ann have each been sent.
@@ -170,6 +171,26 @@ test "the poet gets one mail for each save that changes a title, a length or a s
       "",
       "https://app.example/poems/{poem_id}",
     ]
+  })
+}
+
+test "nobody is mailed about a change of poet, and a poem's records and their mail go to its new one"
+    with scenarios {
+  play(() => {
+    (Press { editor, pia, pia_id, poem_id, .. }, (raj, raj_id)) =
+      (open_press(title: "Salt"), invited("raj", :poet))
+    revise(editor, poem_id, poem => { poem.free_percent = 30 })
+    since = after_mail()
+
+    revise(editor, poem_id, poem => { poem.poet_id = raj_id })
+    expect mails_in_all(since) == 0
+    expect raj.send(Server.revisions.of_poem(poem_id)) is some([record])
+      and record.differences == ["Free share: 25% to 30%"]
+    expect pia.send(Server.revisions.of_poem(poem_id)) is none
+
+    revise(editor, poem_id, poem => { (poem.poet_id, poem.title) = (pia_id, "Brine") })
+    expect mails_to("pia", since) is [told] and told.contains("Title: “Salt” to “Brine”")
+    expect mails_to("raj", since).is_empty()
   })
 }
 

@@ -1,4 +1,4 @@
-import test_tabs { open_tab }
+import test_tabs { css }
 import server/scenarios { TestClient, anonymous, checkpoint }
 import ./account { mailed_code, signed_in }
 import ./main { play }
@@ -40,6 +40,24 @@ test "an editor invites someone as an editor, demotes them, and disables them"
     office.click("Manage ann@example.com")
     office.click("Disable")
     expect ann.send(Server.people.list()) fails e and e.kind is :signed_out
+  })
+}
+
+test "a withdrawn invitation leaves People, ends its link and frees its address"
+    with scenarios, test_tabs {
+  play(() => {
+    (editor, since) = (signed_in("editor"), checkpoint())
+    editor.send(Server.people.invite("cy", "cy@example.com", :poet))
+    code = mailed_code("cy", since)
+    office = editor.open_tab("/people")
+    office.click("Manage cy@example.com")
+    office.click("Withdraw invitation")
+    expect office.texts(css("tbody b")) == ["The editor"]
+    expect anonymous().send(Server.reset.set_password(code, "a-password")) fails e
+      and e.kind is :invalid
+
+    (cy, _) = invited("cy", :poet)
+    expect cy.send(Server.account.me()).role is :poet
   })
 }
 

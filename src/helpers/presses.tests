@@ -2,14 +2,15 @@
 import server/scenarios { TestClient }
 import ../account { joined, signed_in }
 import ../people { invited }
+import ../records { Title }
 import ./steps { asked, listed, offer_lines }
 
 // Most scenes begin with these people. Pia's poem has 40 lines, of which 10 are free.
 pub data Press { editor: TestClient, pia: TestClient, pia_id: Text, ann: TestClient, poem_id: Text }
 
-pub fn open_press() -> Press {
+pub fn open_press(title: Title = "Low Tide") -> Press {
   (editor, (pia, pia_id)) = (signed_in("editor"), invited("pia", :poet))
-  poem_id = listed(editor, "Low Tide", pia_id)
+  poem_id = listed(editor, title, pia_id)
   Press { editor, pia, pia_id, ann: joined("ann"), poem_id }
 }
 

@@ -5,7 +5,7 @@ import ../account { joined }
 import ../asking
 import ../fees
 import ../helpers/presses { open_press, Press, press_with_offer }
-import ../helpers/steps { asked, grant_lines, listed, offer_lines, pay }
+import ../helpers/steps { asked, grant_lines, listed, offer_lines, pay, stage }
 import ../main { play }
 import ../people { invited }
 import ../requests
@@ -64,6 +64,45 @@ test "a poet sees the fees for their own poems, and the editor everyone's, with 
       == ["pia", "$150.00", "$40.10", "raj", "$75.25", "$0.00"]
     for _ in 0..2 { editors.click("Amount") }
     expect books_on(editors) == ["Ann's", "Pia's", "Bo's"]
+  })
+}
+
+test "an offer stands though its lines are granted free, and its fee can still be recorded"
+    with scenarios, test_tabs {
+  play(() => {
+    Press { editor, pia, ann, poem_id, .. } = open_press(title: "Salt")
+    offered = asked(ann, poem_id, "1-20", "Sea Poems")
+    offer_lines(pia, offered, "1-20", "150")
+    free = asked(ann, poem_id, "1-20", "Shore Poems")
+    grant_lines(pia, free, "1-20")
+    expect stage(ann, offered) is :on_offer
+    expect totals_on(editor.open_tab("/fees")) == ["$0.00", "$150.00"]
+
+    pay(editor, offered, "150")
+    for (id, book) in [(offered, "Sea Poems"), (free, "Shore Poems")] {
+      tab = ann.open_tab("/requests/{id}")
+      expect tab.is_visible("ann may reprint lines 1–20 of “Salt” by pia, in {book}.")
+      expect tab.is_visible("You hold 20 of this poem's 40 lines")
+    }
+
+    expect totals_on(editor.open_tab("/fees")) == ["$150.00", "$0.00"]
+  })
+}
+
+test "a search for an offer's reference finds its row, and leaves the totals as they were"
+    with scenarios, test_tabs {
+  play(() => {
+    Press { editor, pia, ann, poem_id, .. } = open_press(title: "Salt")
+    anns = asked(ann, poem_id, "1-20", "Ann's")
+    offer_lines(pia, anns, "1-20", "150")
+    offer_lines(pia, asked(joined("bo"), poem_id, "1-20", "Bo's"), "1-20", "40")
+    reference = copy ann.open_tab("/requests/{anns}").texts(css(".offer .reference"))[0]
+
+    tab = editor.open_tab("/fees")
+    expect books_on(tab) == ["Bo's", "Ann's"]
+    tab.type(css("#charges input[type=search]"), reference)
+    wait(1s)
+    expect books_on(tab) == ["Ann's"] and totals_on(tab) == ["$0.00", "$190.00"]
   })
 }
 

@@ -144,3 +144,24 @@ test "a marked request that would also complete the poem is listed for its mark"
     expect report.left.map(it => it.reason) == [was_declined]
   })
 }
+
+test "declined lines are marked only while the share leaves them with the editor"
+    with scenarios, test_tabs {
+  play(() => {
+    Press { editor, pia, ann, poem_id, .. } = open_press(title: "Salt")
+    refused = asked(ann, poem_id, "1-20")
+    decline_request(pia, refused)
+    again = asked(ann, poem_id, "1-20")
+    expect stage(editor, again) is :with_poet and mark_on(editor, again) is none
+
+    revise(editor, poem_id, poem => { poem.free_percent = 50 })
+    expect mark_on(editor, again) == (declined, "/requests/{refused}")
+    tab = editor.open_tab("/")
+    tick_all(tab)
+    expect left_on(tab) == ["ann, for Sea Poems", was_declined]
+    expect stage(editor, again) is :with_editor
+
+    revise(editor, poem_id, poem => { poem.free_percent = 25 })
+    expect stage(editor, again) is :with_poet and mark_on(editor, again) is none
+  })
+}
