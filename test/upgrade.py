@@ -1,117 +1,105 @@
 #!/usr/bin/env python3
-"""Starts the built server on data that earlier versions saved, and restarts it.
-
-earlier_data/ is from before letters kept their wording. In it the editor has granted Ann lines 1-4
-of Pia's "Salt", from Shore, and Ann has withdrawn a request for lines 31-40.
-
-In data_before_fees/ the editor has granted Bo lines 1-4 of "Salt", and Ann is waiting for 1-20.
-
-data_before_marks/ has text that's now refused. Besides "Salt", Pia has "Işık", "IŞIK", and a poem
-whose title and collection are blank characters. One letter's applicant and book are blank too. Pia
-has declined Ann's lines 1-20 of "Salt", and Ann is waiting for 21-22 for a blank book, and for 5-8
-for both "Sea Poems" and "Sea Poems ".
-"""
-import contextlib
-import json
+"""Starts the built server on data that earlier versions saved, and restarts it."""
 import os
 import shutil
-import subprocess
-import time
-import urllib.request
 
-opener = urllib.request.build_opener(urllib.request.HTTPCookieProcessor())
-GRANTED = {"title": "Salt", "collection": "Shore", "applicant": "Ann", "poet": "Pia", "decider": "The editor"}
+from built_server import serving, signed_in
+
 BLANK = "\u2800"
 
 
-def call(export, **arguments):
-    body, headers = json.dumps(arguments).encode(), {"content-type": "application/json"}
-    request = urllib.request.Request(f"{os.environ['URL']}/_calls/{export}", body, headers)
-    return json.load(opener.open(request, timeout=60))
+def copy_of(folder):
+    """Returns a fresh copy of one of the folders beside this script, for the server to change."""
+    shutil.rmtree(folder, ignore_errors=True)
+    return shutil.copytree(os.path.join(os.path.dirname(__file__), folder), folder)
 
 
-def wait_until_listening():
-    for _ in range(600):
-        if "listening" in open("server.log").read():
-            return
-        time.sleep(0.1)
-    raise TimeoutError(open("server.log").read()[-2000:])
+def requests(editor):
+    """Each request's detail, newest first."""
+    return [editor.call("requests/one", id=row["id"]) for row in editor.call("requests/list", poem_id=None)]
 
 
-def change(title, name):
-    """Retitles the poem, makes it shorter than the withdrawn request, and renames the applicant."""
-    [poem] = call("poems/list")
-    details = poem["details"] | {"title": title, "length": 30}
-    call("poems/update", id=poem["id"], change={"was": poem["details"], "now": details})
-    [ann] = [person for person in call("people/list") if person["role"] == "applicant"]
-    call("people/rename", id=ann["id"], change={"was": ann["name"], "now": name})
+def salt_wording(**differences):
+    return {"title": "Salt", "collection": "", "poet": "pia", "decider": "The editor"} | differences
 
 
-@contextlib.contextmanager
-def serving(folder):
-    """Runs the server on a copy of that folder, which is kept for the next start."""
-    if not os.path.exists(folder):
-        shutil.copytree(os.path.join(os.path.dirname(__file__), folder), folder)
-    log = open("server.log", "w")
-    server = subprocess.Popen([os.environ["PROGRAM"]], env=os.environ | {"DATA": folder}, stdout=log, stderr=log)
-    try:
-        wait_until_listening()
-        sign_in("editor")
-        yield
-    finally:
-        server.kill()
-        server.wait()
+def check_old_grant_keeps_its_wording():
+    """earlier_data/ is from before letters kept their wording.
+
+    The editor has granted Ann lines 1-4 of Pia's "Salt", from Shore, and Ann has withdrawn a request
+    for lines 31-40.
+    """
+    data, wording = copy_of("earlier_data"), salt_wording(collection="Shore", applicant="Ann", poet="Pia")
+    for title, name in [("Brine", "Anne"), ("Salt", "Ann")]:
+        with serving(DATA=data) as editor:
+            [poem] = editor.call("poems/list")
+            editor.revise(poem["id"], poem["details"], title=title, length=30)  # short of the withdrawn lines
+            [ann] = [person for person in editor.call("people/list") if person["role"] == "applicant"]
+            editor.call("people/rename", id=ann["id"], change={"was": ann["name"], "now": name})
+
+            withdrawn, granted = requests(editor)
+            assert withdrawn.get("letter") is None, withdrawn
+            today = wording | {"title": title, "applicant": name}
+            assert granted["letter"] == {"wording": wording, "today": today}, granted["letter"]
 
 
-def sign_in(name):
-    call("account/sign_in", email=f"{name}@example.com", password="a-long-password")
+def check_old_request_can_have_a_fee():
+    """In data_before_fees/ the editor has granted Bo lines 1-4 of "Salt", and Ann is waiting for 1-20."""
+    data = copy_of("data_before_fees")
+    with serving(DATA=data) as editor:
+        anns, bos = requests(editor)
+        assert bos["letter"]["wording"] == salt_wording(applicant="bo"), bos
+        assert bos.get("receipt") is None and bos["summary"].get("offer") is None, bos
+        assert editor.call("fees/statement")["charges"] == []
+        signed_in("pia").call("deciding/offer", seen=anns["terms"], offered="1-16", fee="150", note="")
+
+    with serving(DATA=data) as editor:
+        editor.call("offers/record_payment", id=anns["summary"]["id"], amount="150")
+        assert [it["summary"]["stage"] for it in requests(editor)] == ["granted_in_part", "granted"]
 
 
-def requests():
-    return [call("requests/one", id=row["id"]) for row in call("requests/list", poem_id=None)]
+def check_text_that_is_now_refused(stage):
+    """data_before_marks/ has blank text, a poem that's listed twice and a repeated request."""
+    with serving(DATA=copy_of("data_before_marks")) as editor:
+        check_blank_letter_opens(editor)
+        check_waiting_requests_can_be_decided(editor, stage)
+        check_poems_can_be_edited(editor)
 
 
-for title, name in [("Brine", "Anne"), ("Salt", "Ann")]:
-    with serving("earlier_data"):
-        change(title, name)
-        withdrawn, granted = requests()
-        assert withdrawn.get("letter") is None, withdrawn
-        today = GRANTED | {"title": title, "applicant": name}
-        assert granted["letter"] == {"wording": GRANTED, "today": today}, granted["letter"]
+def check_blank_letter_opens(editor):
+    """The oldest request is granted, and both its applicant and its book are blank."""
+    *_, granted = requests(editor)
+    wording = salt_wording(applicant=BLANK)
+    assert granted["letter"] == {"wording": wording, "today": wording}, granted["letter"]
+    assert granted["summary"]["publication"] == BLANK, granted
 
-with serving("data_before_fees"):
-    anns, bos = requests()
-    assert bos["letter"]["wording"] == GRANTED | {"collection": "", "applicant": "bo", "poet": "pia"}, bos
-    assert bos.get("receipt") is None and bos["summary"].get("offer") is None, bos
-    assert call("fees/statement")["charges"] == []
-    sign_in("pia")
-    call("deciding/offer", seen=anns["terms"], offered="1-16", fee="150", note="")
 
-with serving("data_before_fees"):
-    call("offers/record_payment", id=anns["summary"]["id"], amount="150")
-    assert [it["summary"]["stage"] for it in requests()] == ["granted_in_part", "granted"]
+def check_waiting_requests_can_be_decided(editor, stage):
+    """Pia has declined Ann's lines 1-20 of "Salt". Ann is waiting for 5-8, twice, and for 21-22."""
+    *waiting, refused, _granted = [it["summary"] for it in requests(editor)]
+    assert [it["publication"] for it in waiting] == ["Sea Poems ", "Sea Poems", BLANK]
+    mark = {"cause": "declined", "request_id": refused["id"]}
+    assert [it.get("mark") for it in waiting] == [mark, mark, None], waiting
 
-for stage in ["granted", "declined"]:
-    with serving("data_before_marks"):
-        *waiting, refused, granted = requests()
-        wording = GRANTED | {"collection": "", "applicant": BLANK, "poet": "pia"}
-        assert granted["letter"] == {"wording": wording, "today": wording}, granted["letter"]
-        assert granted["summary"]["publication"] == BLANK, granted
+    for request, lines in zip(waiting, ["5-8", "5-8", "21-22"]):
+        if stage == "granted":
+            editor.grant(request["id"], lines)
+        else:
+            editor.decide("decline", request["id"], note="No.")
+    assert [it["summary"]["stage"] for it in requests(editor)[:3]] == [stage] * 3
 
-        assert [it["summary"]["publication"] for it in waiting] == ["Sea Poems ", "Sea Poems", BLANK]
-        mark = {"cause": "declined", "request_id": refused["summary"]["id"]}
-        assert [it["summary"].get("mark") for it in waiting] == [mark, mark, None], waiting
-        for request, lines in zip(waiting, ["5-8", "5-8", "21-22"]):
-            terms = call("requests/one", id=request["summary"]["id"])["terms"]
-            if stage == "granted":
-                call("deciding/grant", seen=terms, granted=lines, note="")
-            else:
-                call("deciding/decline", seen=terms, note="No.")
-        assert [it["summary"]["stage"] for it in requests()[:3]] == [stage] * 3
 
-        for edit in [{"free_percent": 5}, {"length": 50}, {"is_open": False}]:
-            for poem in call("poems/list"):
-                call("poems/update", id=poem["id"], change={"was": poem["details"], "now": poem["details"] | edit})
-        saved = [(it["details"]["title"], it["free_lines"], it["details"]["is_open"]) for it in call("poems/list")]
-        assert saved == [(title, 2, False) for title in ["Salt", "Işık", "IŞIK", BLANK]], saved
-    shutil.rmtree("data_before_marks")
+def check_poems_can_be_edited(editor):
+    """Besides "Salt", Pia has "Işık", "IŞIK", and a poem whose title and collection are blank."""
+    for changes in [{"free_percent": 5}, {"length": 50}, {"is_open": False}]:
+        for poem in editor.call("poems/list"):
+            editor.revise(poem["id"], poem["details"], **changes)
+
+    saved = [(it["details"]["title"], it["free_lines"], it["details"]["is_open"]) for it in editor.call("poems/list")]
+    assert saved == [(title, 2, False) for title in ["Salt", "Işık", "IŞIK", BLANK]], saved
+
+
+check_old_grant_keeps_its_wording()
+check_old_request_can_have_a_fee()
+check_text_that_is_now_refused("granted")
+check_text_that_is_now_refused("declined")
