@@ -6,7 +6,7 @@ import ./asking { Application }
 import ./deciding
 import ./helpers/presses { open_press, Press }
 import ./helpers/steps {
-  asked, decline_request, grant_lines, grant_ticked, listed, offer_lines, revise, seen_by,
+  asked, decline_request, grant_batch, grant_lines, listed, offer_lines, revise, seen_by,
 }
 import ./main { play }
 import ./people { invited }
@@ -88,7 +88,7 @@ test "neither another poet nor another applicant can tell of a grant, a refusal 
     ticked = asked(ann, poem_id, "11-12")
     _ = worlds.secretly(owner: copy ann, outsiders: [raj, bo], () => {
       grant_lines(editor, small, "3-11", "With our compliments.")
-      expect grant_ticked(editor, [ticked], "First edition only").granted == [ticked]
+      expect grant_batch(editor, [ticked], "First edition only").granted == [ticked]
       pia.post_call(Server.deciding.decline(seen_by(pia, large), "Not the whole poem."))
     })
   })
@@ -197,7 +197,7 @@ fn set_up_users(name: Str) -> Customer {
   _ = poet.send(Server.deciding.grant(fair, "1-30", "Yes {name}"))
   poet.send(Server.deciding.decline(too_much, "No {name}"))
   poet.send(Server.deciding.offer(dear, "1-20", "150", "Pay {name}"))
-  _ = grant_ticked(editor, ticked, "Ticked {name}")
+  _ = grant_batch(editor, ticked, "Ticked {name}")
   editor.send(Server.offers.record_payment(dear.value.id, "150"))
   poet.send(Server.offers.cancel(old_offer.id, "Unpaid {name}"))
   Customer {

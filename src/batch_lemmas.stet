@@ -1,5 +1,4 @@
-// What it means to grant several requests in one change, and why that keeps the free share. None of
-// this runs.
+// What it means to grant a batch, and why that keeps the free share. None of this runs.
 part of state
 
 // Whether these requests were waiting at the start and are now granted in full, by that editor and

@@ -1,6 +1,7 @@
-// Granting several requests at once, which an editor does from their first screen.
+// Granting a batch, which is the requests that an editor has ticked on their first screen.
+// warnings.stet says why it leaves some of them.
 import server/backend { Tx }
-import ../share/ticks { Ticked }
+import ../share/batch { Batch }
 import ./deciding { decision }
 import ./notices
 import ./records { Grant, Note }
@@ -14,7 +15,7 @@ pub data Report { granted: List<Text> = [], left: List<Left> = [] }
 
 // This takes no `Seen`. What a request asks for never changes, and it's granted only if it's still
 // within the share when its turn comes.
-export mutation grant(edit db: State, edit tx: Tx, ticked: Ticked, note: Note) -> Report {
+export mutation grant(edit db: State, edit tx: Tx, ticked: Batch, note: Note) -> Report {
   // The requests that the editor is told were granted are exactly the ones that changed.
   claim if succeeds {
     db.has_granted_only(old db, result.granted, (old tx).user_id, note)
@@ -25,10 +26,10 @@ export mutation grant(edit db: State, edit tx: Tx, ticked: Ticked, note: Note) -
     is_permutation(result.granted + result.left.map(it => it.id), ticked.keys())
   }
 
-  // One person may be behind several accounts, so ticks never give away the last of a poem.
+  // One person may be behind several accounts, so a batch never gives away the last of a poem.
   claim if succeeds { db.has_completed_no_poem(old db) }
 
-  // Nor do they give an applicant a line that the poet has refused them, or has been passed.
+  // Nor does it give an applicant a line that the poet has refused them, or has been passed.
   claim if succeeds { (old db).has_no_marks(result.granted) }
 
   editor = acting_as(tx)

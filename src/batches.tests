@@ -5,7 +5,7 @@ import ./asking
 import ./helpers/mailboxes { after_mail, mails_in_all, mails_to }
 import ./helpers/presses { open_press, Press, Three, three_requests }
 import ./helpers/steps {
-  asked, decline_request, grant_lines, grant_ticked, offer_lines, pass_on, revise, stage,
+  asked, decline_request, grant_batch, grant_lines, offer_lines, pass_on, revise, stage,
   would_complete,
 }
 import ./holdings
@@ -19,7 +19,7 @@ test "each ticked request is granted in full, with the note and the usual mail, 
     with scenarios {
   play(() => {
     (Three { editor, ann, ids, .. }, since) = (three_requests(), after_mail())
-    expect grant_ticked(editor, ids[..2], "First edition only") == Report { granted: ids[..2] }
+    expect grant_batch(editor, ids[..2], "First edition only") == Report { granted: ids[..2] }
     for (id, typed) in [(ids[0], "1–10"), (ids[1], "5–8")] {
       detail = ann.send(Server.requests.one(id))
       answer = detail.answer else panic("it was answered")
@@ -43,7 +43,7 @@ test "a request that's been withdrawn or declined holds up no other, and a repea
     (Three { editor, bo, ids, .. }, (ed, _)) = (three_requests(), invited("ed", :editor))
     bo.send(Server.asking.withdraw(ids[2]))
     decline_request(ed, ids[1])
-    report = grant_ticked(editor, ids)
+    report = grant_batch(editor, ids)
     expect report.granted == [ids[0]]
     expect reasons(report) == [
       (ids[1], "This request has already been declined."),
@@ -53,7 +53,7 @@ test "a request that's been withdrawn or declined holds up no other, and a repea
       == [true, false, false]
 
     (saved, since) = (editor.send(Server.requests.list()), after_mail())
-    again = grant_ticked(editor, ids)
+    again = grant_batch(editor, ids)
     expect again.granted.is_empty() and again.left.size == 3
     expect again.left[0].reason.contains("already been granted")
     expect mails_in_all(since) == 0
@@ -66,7 +66,7 @@ test "the same lines are granted for two books, and count once" with scenarios {
     Press { editor, ann, poem_id, .. } = open_press()
     books: List<Text> = ["Sea Poems", "Shore Poems"]
     ids = books.map(book => asked(ann, poem_id, "1-4", book))
-    expect grant_ticked(editor, ids) == Report { granted: ids }
+    expect grant_batch(editor, ids) == Report { granted: ids }
     details = ids.map(id => ann.send(Server.requests.one(id)))
     expect details.map(it => it.summary.publication) == books
     expect details.all(it => it.letter is not none)
@@ -80,7 +80,7 @@ test "of ticked requests that together pass the share, the oldest is granted and
     Press { editor, ann, poem_id, .. } = open_press()
     ids = ["1-6", "11-16", "21-24"].map(typed => asked(ann, poem_id, typed))
     since = after_mail()
-    report = grant_ticked(editor, each(copy ids, ids.reversed()))
+    report = grant_batch(editor, each(copy ids, ids.reversed()))
     expect report.granted == [ids[0], ids[2]]
     expect report.left is [left] and left.id == ids[1] and left.reason.contains("comes to 12 lines")
     expect ids.map(id => stage(ann, id)) == [:granted, :with_poet, :granted]
@@ -96,9 +96,9 @@ test "an editor who is the poet doesn't grant beyond the share with a tick, or g
     ids = ["1-6", "11-16"].map(typed => asked(ann, poem_id, typed))
     als = asked(al, poem_id, "1")
     for promoted in [pia_id, al_id] { editor.send(Server.people.set_role(promoted, :editor)) }
-    expect reasons(grant_ticked(pia, ids))
+    expect reasons(grant_batch(pia, ids))
       == [(ids[1], "This request is for you to decide as the poet, on its own screen.")]
-    expect reasons(grant_ticked(al, [als])) == [(als, "You can't decide your own request.")]
+    expect reasons(grant_batch(al, [als])) == [(als, "You can't decide your own request.")]
   })
 }
 
@@ -113,7 +113,7 @@ test "a ticked request is left if it's been passed on or offered, or an offer ha
     ]
     pass_on(editor, ids[0])
     offer_lines(pia, ids[1], "1-20", "150")
-    report = grant_ticked(editor, ids)
+    report = grant_batch(editor, ids)
     expect report.granted.is_empty()
     for i, words in ["passed to the poet", "waiting for payment", "comes to 21 lines"] {
       expect report.left[i].id == ids[i] and report.left[i].reason.contains(words)
@@ -128,11 +128,11 @@ test "a ticked request is left while it asks for every line that's neither grant
     anns = asked(ann, poem_id, "1-30")
     offer_lines(pia, anns, "1-30", "150")
     (bos, cys) = (asked(joined("bo"), poem_id, "31-40"), asked(joined("cy"), poem_id, "31-39"))
-    report = grant_ticked(editor, [bos, cys])
+    report = grant_batch(editor, [bos, cys])
     expect report.granted == [cys] and reasons(report) == [(bos, would_complete)]
-    expect reasons(grant_ticked(editor, [bos])) == [(bos, would_complete)]
+    expect reasons(grant_batch(editor, [bos])) == [(bos, would_complete)]
     ann.send(Server.asking.withdraw(anns))
-    expect grant_ticked(editor, [bos]) == Report { granted: [bos] }
+    expect grant_batch(editor, [bos]) == Report { granted: [bos] }
   })
 }
 
@@ -143,9 +143,9 @@ test "whether a request would complete a poem goes by its length today, even onc
     grant_lines(pia, asked(ann, poem_id, "1-25"), "1-25")
     bos = asked(joined("bo"), poem_id, "26-30")
     revise(editor, poem_id, poem => { poem.length = 30 })
-    expect reasons(grant_ticked(editor, [bos])) == [(bos, would_complete)]
+    expect reasons(grant_batch(editor, [bos])) == [(bos, would_complete)]
     revise(editor, poem_id, poem => { (poem.length, poem.is_open) = (31, false) })
-    expect grant_ticked(editor, [bos]) == Report { granted: [bos] }
+    expect grant_batch(editor, [bos]) == Report { granted: [bos] }
   })
 }
 
@@ -154,7 +154,7 @@ test "a tick doesn't grant all of a poem, even one that's all free" with scenari
     Press { editor, ann, poem_id, .. } = open_press()
     revise(editor, poem_id, poem => { poem.free_percent = 100 })
     id = asked(ann, poem_id, "1-40")
-    expect reasons(grant_ticked(editor, [id])) == [(id, would_complete)]
+    expect reasons(grant_batch(editor, [id])) == [(id, would_complete)]
   })
 }
 
@@ -165,7 +165,7 @@ test "a ticked request is granted though its applicant has since been granted mo
     id = asked(bo, poem_id, "1-4")
     grant_lines(editor, asked(bo, poem_id, "5-10"), "5-10")
     editor.send(Server.people.set_disabled(bo_id, each(false, true)))
-    expect grant_ticked(editor, [id]) == Report { granted: [id] }
+    expect grant_batch(editor, [id]) == Report { granted: [id] }
   })
 }
 
@@ -176,18 +176,18 @@ test "nobody but an editor grants ticked requests" with scenarios {
     (saved, since) = (editor.send(Server.requests.list()), after_mail())
     for who in poets + [ann, bo] {
       for ticked in [copy ids, [ids[0]], [ids[2]], [copy large]] {
-        expect grant_ticked(who, ticked) fails e and e.kind is :forbidden
+        expect grant_batch(who, ticked) fails e and e.kind is :forbidden
       }
     }
 
-    expect grant_ticked(anonymous(), ids) fails e and e.kind is :signed_out
+    expect grant_batch(anonymous(), ids) fails e and e.kind is :signed_out
     expect mails_in_all(since) == 0
     expect editor.send(Server.requests.list()) == saved
   })
 }
 
 // The page can't send these, so they're written out.
-fn post_ticks(editor: TestClient, ids: [Text], note: Str = "") -> Int {
+fn post_batch(editor: TestClient, ids: [Text], note: Str = "") -> Int {
   listed_ids = ids.map(id => "\"{id}\"").join(",")
   editor.post("/_calls/batches/grant", "\{\"ticked\":[{listed_ids}],\"note\":\"{note}\"}").status()
 }
@@ -198,11 +198,11 @@ test "no ticks, 101 ticks, a note that's too long or an id of no request grants 
     Press { editor, ann, poem_id, .. } = open_press()
     ids = List.filled_by(100, number => asked(ann, poem_id, "1", "Book {number}"))
     last = asked(joined("bo"), poem_id, "1")
-    expect post_ticks(editor, []) == 400 and post_ticks(editor, ids + [last]) == 400
-    expect post_ticks(editor, ids, "é".repeat(2_001)) == 400
-    expect post_ticks(editor, [ids[0], "nothing"]) == 404
+    expect post_batch(editor, []) == 400 and post_batch(editor, ids + [last]) == 400
+    expect post_batch(editor, ids, "é".repeat(2_001)) == 400
+    expect post_batch(editor, [ids[0], "nothing"]) == 404
     expect editor.send(Server.requests.list()).all(it => it.stage is :with_editor)
-    expect post_ticks(editor, ids, "é".repeat(2_000)) == 200
+    expect post_batch(editor, ids, "é".repeat(2_000)) == 200
   })
 }
 
@@ -213,8 +213,8 @@ test "when two editors grant the same ticks as an applicant withdraws, each is t
     since = after_mail()
     simulate(only: [], () => {
       told = tasks.map_index(3, i => match i {
-        0 => grant_ticked(editor, ids).granted
-        1 => grant_ticked(ed, ids[1..]).granted
+        0 => grant_batch(editor, ids).granted
+        1 => grant_batch(ed, ids[1..]).granted
         else => {
           _ = bo.post_call(Server.asking.withdraw(ids[2]))
           []
@@ -238,7 +238,7 @@ test "when two editors each tick one of a poem's last two passages, only one is 
     grant_lines(pia, asked(ann, poem_id, "1-20"), "1-20")
     ids = [asked(joined("bo"), poem_id, "21-30"), asked(joined("cy"), poem_id, "31-40")]
     simulate(only: [], () => {
-      told = tasks.map_index(2, i => grant_ticked(if i == 0 { editor } else { ed }, [ids[i]]))
+      told = tasks.map_index(2, i => grant_batch(if i == 0 { editor } else { ed }, [ids[i]]))
       expect told.flat_map(it => it.left.map(left => left.reason)) == [would_complete]
       expect told.flat_map(it => it.granted) == ids.filter(id => stage(ed, id) is :granted)
     })

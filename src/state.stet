@@ -1,6 +1,6 @@
 // What the server saves. Rows are held in memory, and each change is synced to a log on disk before
 // the reply is sent.
-part access, alike, batch_lemmas, rules
+part access, alike, batch_lemmas, rules, warnings
 
 import calls
 import server/backend { User }
@@ -210,33 +210,6 @@ spec fn State.has_given(
       and request.poem_id == poem_id
       and request.gives(footing, line)
   }
-}
-
-// Whether anyone at all holds this line, or has it on offer.
-pub spec fn State.is_spoken_for(self, poem_id: Str, line: Int) -> Bool {
-  any id: Text {
-    @requests.row(id) is some(request)
-      and request.poem_id == poem_id
-      and (request.gives(:granted, line) or request.gives(:on_offer, line))
-  }
-}
-
-fn State.lines_spoken_for(self, poem_id: Str) -> Lines {
-  claim every line: Int { result.has(line) == @is_spoken_for(poem_id, line) }
-
-  for_poem = @requests.all_with_key(it => it.poem, poem_id).values()
-  lines_in(for_poem, :granted).union(lines_in(for_poem, :on_offer))
-}
-
-// Whether the request with this id is the same applicant's, for a line of the same poem that
-// `request` has too, and either its poet declined it or it was passed on and still waits.
-spec fn State.marks(self, id: Str, request: Request) -> Bool {
-  @requests.row(id) is some(other)
-    and other.applicant_id == request.applicant_id
-    and other.poem_id == request.poem_id
-    and (other.status is :referred
-      or (other.status is :declined(decision) and decision.decider is :poet))
-    and any line: Int { other.lines.has(line) and request.lines.has(line) }
 }
 
 pub fn State.is_asked_for(self, poem_id: Str) -> Bool {

@@ -1,6 +1,6 @@
-// Ticking requests, and confirming that they're to be granted at once.
+// Ticking the requests for a batch, and confirming that they're to be granted.
 import widgets/dialog
-import ../../share/ticks { max_ticks, Ticked }
+import ../../share/batch { Batch, max_batch_size }
 import ../../src/batches { Report }
 import ../../src/records { Note }
 import ../../src/requests { Summary }
@@ -12,7 +12,7 @@ pub view TickBar(tickable: List<Text>, edit ticked: Set<Text>, on.grant) {
   if tickable.is_empty() and @ticked.is_empty() { return }
 
   <div class="row tick-bar">
-    <button on.click={@ticked = Set.of(tickable[..min(tickable.size, max_ticks)])}>
+    <button on.click={@ticked = Set.of(tickable[..min(tickable.size, max_batch_size)])}>
       "Tick all"
     </button>
     <button class="ghost" disabled={@ticked.is_empty()} on.click={@ticked.clear()}>
@@ -31,7 +31,7 @@ fn count_of(ticked: Set<Text>, tickable: [Text]) -> Text {
     return "{ticked.size} ticked, {gone} no longer to decide here"
   }
 
-  if ticked.size == max_ticks { return "{max_ticks} ticked, the most at once" }
+  if ticked.size == max_batch_size { return "{max_batch_size} ticked, the most at once" }
   "{ticked.size} ticked"
 }
 
@@ -43,13 +43,13 @@ pub view TickBox(request: Summary, edit ticked: Set<Text>) {
       type="checkbox"
       aria-label="Tick {request.asked.phrase()} of {request.title} for {request.applicant}, in {request.publication}"
       checked={@is_ticked}
-      disabled={not @is_ticked and @ticked.size >= max_ticks}
+      disabled={not @is_ticked and @ticked.size >= max_batch_size}
       on.change={if checked { @ticked.add(request.id) } else { @ticked.swap_remove(request.id) }}
     />
   </label>
 }
 
-pub view ConfirmTicks(ticked: Ticked, on.close, on.granted: Report) {
+pub view ConfirmBatch(ticked: Batch, on.close, on.granted: Report) {
   action grant(note: Note) {
     skip if running
 

@@ -1,4 +1,4 @@
-// What came of granting several requests at once.
+// What came of granting a batch.
 import ../../src/batches { Report }
 
 // It takes the focus, so that it's seen however far down the list the editor was.

@@ -1,13 +1,13 @@
 // The first screen, with what's waiting for this person and what they're waiting for.
 import icons { Icon }
-import ../../share/ticks { Ticked }
+import ../../share/batch { Batch }
 import ../../src/account
 import ../../src/batches { Report }
 import ../../src/desk { Desk }
 import ../../src/holdings { Holding }
 import ../../src/requests { Summary }
 import ../../src/roles { Role }
-import ./batch_form { ConfirmTicks, TickBar, TickBox }
+import ./batch_form { ConfirmBatch, TickBar, TickBox }
 import ./batch_report { BatchReport }
 import ./holding_list { HoldingRow }
 import ./layout { Shell }
@@ -90,8 +90,8 @@ view ToDecide(overview: Desk) {
       </ul>
     </section>
   }
-  if @is_confirming and Ticked.of(@ticked) is some(ids) {
-    <ConfirmTicks ticked={ids} on.close={@is_confirming = false} on.granted={show_report(value)}/>
+  if @is_confirming and Batch.of(@ticked) is some(ids) {
+    <ConfirmBatch ticked={ids} on.close={@is_confirming = false} on.granted={show_report(value)}/>
   }
 }
 

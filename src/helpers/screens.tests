@@ -16,7 +16,7 @@ pub fn style_of(tab: BrowserTab, selector: Str) -> Text {
 
 // ## Granting a batch
 
-pub fn confirm_ticks(tab: BrowserTab) {
+pub fn confirm_batch(tab: BrowserTab) {
   tab.click("Grant ticked")
   tab.click("Grant permission")
 }
@@ -25,7 +25,7 @@ pub fn confirm_ticks(tab: BrowserTab) {
 pub fn tick_all(tab: BrowserTab) {
   tab.visit("/")
   tab.click("Tick all")
-  confirm_ticks(tab)
+  confirm_batch(tab)
 }
 
 pub fn reports(tab: BrowserTab) -> List<Text> { tab.texts(css(".report h2")) }

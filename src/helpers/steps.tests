@@ -52,11 +52,11 @@ pub fn pay(editor: TestClient, id: Str, amount: Str) {
   editor.send(Server.offers.record_payment(id, amount))
 }
 
-pub fn grant_ticked(who: TestClient, ids: [Text], note: Note = "") -> Report {
+pub fn grant_batch(who: TestClient, ids: [Text], note: Note = "") -> Report {
   who.send(Server.batches.grant(Set.of(ids), note))
 }
 
-// The reasons that `grant_ticked` gives for leaving a request that's with the editor.
+// The reasons that `grant_batch` gives for leaving a request that's with the editor.
 pub const would_complete = "This request would complete the poem, so decide it on its own screen."
 
 pub const was_declined =

@@ -4,7 +4,7 @@ import ../account { joined }
 import ../asking
 import ../helpers/mailboxes { after_mail, mails_to }
 import ../helpers/presses { open_press, Press, Three, three_requests }
-import ../helpers/screens { confirm_ticks, left_on, reports, tick_all }
+import ../helpers/screens { confirm_batch, left_on, reports, tick_all }
 import ../helpers/steps { asked, decline_request, listed, stage, would_complete }
 import ../main { play }
 import ../people { invited }
@@ -106,7 +106,7 @@ test "a request that comes after Tick all isn't granted" with scenarios, test_ta
     tab.click("Tick all")
     later = asked(ann, poem_id, "2")
     expect becomes_true(15s, () => boxes(tab) == 2)
-    confirm_ticks(tab)
+    confirm_batch(tab)
     expect reports(tab) == ["1 request was granted."] and stage(ann, later) is :with_editor
   })
 }
@@ -163,10 +163,10 @@ test "each report stays until it's dismissed" with scenarios, test_tabs {
     Three { editor, bo, ids, .. } = three_requests()
     tab = editor.open_tab("/")
     tab.click(anns_salt)
-    confirm_ticks(tab)
+    confirm_batch(tab)
     tab.click(bos_salt)
     bo.send(Server.asking.withdraw(ids[2]))
-    confirm_ticks(tab)
+    confirm_batch(tab)
     wait(10m)
     expect reports(tab) == ["1 request was granted.", "No request was granted."]
     tab.click(css(".report:first-child button"))
@@ -238,7 +238,7 @@ test "of 101 requests the oldest 100 are ticked and granted, and the last can't 
     tab.click(oldest)
     expect tab.is_enabled(newest)
     tab.click(oldest)
-    confirm_ticks(tab)
+    confirm_batch(tab)
     expect reports(tab) == ["100 requests were granted."] and tab.is_enabled(newest)
 
     kill()

@@ -5,7 +5,7 @@ import ../asking
 import ../helpers/presses { open_press, Press }
 import ../helpers/screens { left_on, reports, tick_all }
 import ../helpers/steps {
-  asked, decline_request, grant_lines, grant_ticked, is_with_poet, listed, offer_lines, pass_on,
+  asked, decline_request, grant_batch, grant_lines, is_with_poet, listed, offer_lines, pass_on,
   revise, stage, was_declined,
 }
 import ../main { play }
@@ -131,7 +131,7 @@ test "no mark comes of an editor's refusal, a cancelled offer, a grant in part o
     }
 
     again = asked(signed_in("ann"), poem_id, "5-8")
-    expect mark_on(editor, again) is none and grant_ticked(editor, [again]).granted == [again]
+    expect mark_on(editor, again) is none and grant_batch(editor, [again]).granted == [again]
   })
 }
 
@@ -140,7 +140,7 @@ test "a marked request that would also complete the poem is listed for its mark"
     Press { editor, pia, ann, poem_id, .. } = open_press()
     decline_request(pia, asked(ann, poem_id, "1-40"))
     revise(editor, poem_id, poem => { poem.free_percent = 100 })
-    report = grant_ticked(editor, [asked(ann, poem_id, "1-40")])
+    report = grant_batch(editor, [asked(ann, poem_id, "1-40")])
     expect report.left.map(it => it.reason) == [was_declined]
   })
 }

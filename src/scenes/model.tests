@@ -10,7 +10,7 @@ import ../deciding
 import ../desk
 import ../fees
 import ../helpers/steps {
-  asked, grant_ticked, is_with_poet, revise, seen_by, was_declined, would_complete,
+  asked, grant_batch, is_with_poet, revise, seen_by, was_declined, would_complete,
 }
 import ../holdings
 import ../main { play }
@@ -58,7 +58,7 @@ type Change =
   | let_days_pass(Days)
 
 // The newest request is ticked, and so is each of the eight before it that has its bit.
-data Ticks { who: Person, earlier: u8 }
+data Batch { who: Person, earlier: u8 }
 
 // Someone asks, the editor may change something, and then one of the requests is taken up. So is
 // the oldest one that's on offer. Then several may be ticked.
@@ -70,7 +70,7 @@ data Turn {
   which: u8,
   move: Move,
   offer_move: Move,
-  ticks: Ticks?,
+  batch: Batch?,
 }
 
 fn Span.numbers(self) -> List<Int> { List.filled_by(@extra + 1, i => @first + i) }
@@ -203,7 +203,7 @@ fn Model.cause_of_mark(self, request: Request) -> Request? {
   })
 }
 
-// Why a tick leaves a request that's the editor's to decide, if it does.
+// Why a batch leaves a request that's the editor's to decide, if it does.
 fn Model.reason_to_leave(self, request: Request) -> Text? {
   if @cause_of_mark(request) is some(cause) {
     return if cause.is_open() { is_with_poet } else { was_declined }
@@ -405,15 +405,15 @@ fn Run.send(self, who: Person, move: Move, request: Request) {
 }
 
 // If whoever ticked isn't an editor, they're refused, and the first editor sends the same.
-fn Run.grant_several(edit self, ticks: Ticks) {
+fn Run.grant_several(edit self, batch: Batch) {
   newest = @model.requests.size - 1
-  steps_back = [8, 7, 6, 5, 4, 3, 2, 1].filter(back => (ticks.earlier >> (back - 1)) & 1 == 1) + [0]
+  steps_back = [8, 7, 6, 5, 4, 3, 2, 1].filter(back => (batch.earlier >> (back - 1)) & 1 == 1) + [0]
   positions = steps_back.map(back => newest - back).filter(position => position >= 0)
   ids = positions.reversed().map(position => @model.requests[position].id)
 
-  var who = if @model.disabled.has(ticks.who) { Person.editor } else { ticks.who }
+  var who = if @model.disabled.has(batch.who) { Person.editor } else { batch.who }
   if not @model.is_editor(who) {
-    expect grant_ticked(@client(who), ids) fails e and e.kind is :forbidden
+    expect grant_batch(@client(who), ids) fails e and e.kind is :forbidden
     who = :editor
   }
 
@@ -439,7 +439,7 @@ fn Run.grant_several(edit self, ticks: Ticks) {
     }
   }
 
-  report = grant_ticked(@client(who), ids)
+  report = grant_batch(@client(who), ids)
   expect report.granted == granted
   expect report.left.map(it => (it.id, it.applicant, it.title)) == left
   expect Map.of(report.left.filter(it => reasons.has(it.id)), it => (it.id, it.reason)) == reasons
@@ -589,7 +589,7 @@ test "any run of requests, answers and changes goes as the model says" (turns: [
       count = run.model.requests.size
       if count > 0 {
         run.take_up(count - 1 - Int(turn.which) % min(count, 4), turn.move)
-        if turn.ticks is some(ticks) { run.grant_several(ticks) }
+        if turn.batch is some(batch) { run.grant_several(batch) }
       }
 
       for who in run.model.present() {
@@ -642,7 +642,7 @@ test "ticks on a crowded poem go as the model says" (bids: [Bid; 16]) with scena
         run.take_up(if bid.is_newest { number } else { max(0, number - 1) }, move)
       }
 
-      if bid.ticks_all { run.grant_several(Ticks { who: :editor, earlier: 255 }) }
+      if bid.ticks_all { run.grant_several(Batch { who: :editor, earlier: 255 }) }
       run.compare_requests(:editor)
     }
   })
