@@ -33,42 +33,32 @@ pub fn Viewer.oversees(self, poem: Poem) -> Bool { @is_editor() or @is_poet_of(p
 
 pub fn Viewer.has_made(self, request: Request) -> Bool { request.applicant_id == @id }
 
-// ## Asking
-
-// Returns why they may not ask for lines of this poem, or none if they may.
-pub fn Viewer.ask_refusal(self, poem: Poem) -> Str? {
-  if @is_editor() { return "Editors can't make requests at their own desk." }
-  if poem.poet_id == @id { return "This is your own poem, so you don't need to ask." }
-  if not poem.is_open { return "The press isn't taking requests for this poem." }
-  none
-}
-
-pub fn State.own_requests(self, viewer: Viewer) -> List<Request> {
-  claim every id: Text {
-    if @requests.row(id) is some(request) and request.applicant_id == viewer.id {
-      any own in result { identical(own, request) }
-    }
-  }
-
-  @requests.all_with_key(it => it.applicant, viewer.id).values()
-}
-
-// ## Seeing requests
-
-// A request that its viewer may see, with what's needed to judge it. `coverage` has the lines that
-// it asks for only while it's open.
-pub type Case {
-  pub readonly id: Text,
-  pub readonly request: Request,
-  pub readonly poem: Poem,
-  pub readonly coverage: Coverage,
-}
-  claim @coverage.free_lines == @poem.free_lines()
-  claim if @request.is_open() { @coverage.asked == @request.lines }
+// ## Seeing
 
 fn Viewer.may_see(self, request: Request, poem: Poem) -> Bool {
   @has_made(request) or @is_editor() or @is_poet_of(poem)
 }
+
+// Rule 18 of NOTES.md, for the claims. It's written apart from `may_see`.
+pub spec fn State.shows(self, viewer: Viewer, id: Str) -> Bool {
+  request = @requests.row(id) else return false
+  poem = @poems.row(request.poem_id) else return false
+  request.applicant_id == viewer.id
+    or viewer.role is :editor
+    or (viewer.role is :poet and poem.poet_id == viewer.id)
+}
+
+// Rule 20 of NOTES.md, for the claims. It's written apart from `oversees`.
+pub spec fn State.shows_revisions(self, viewer: Viewer, poem_id: Str) -> Bool {
+  poem = @poems.row(poem_id) else return false
+  viewer.role is :editor or (viewer.role is :poet and poem.poet_id == viewer.id)
+}
+
+pub fn Viewer.may_discuss(self, case: Case) -> Bool {
+  not @has_made(case.request) and (@is_editor() or @is_poet_of(case.poem))
+}
+
+pub fn Viewer.has_fees(self) -> Bool { @role is not :applicant }
 
 // Whether mail about a request, or about a change to a poem or to how to pay, may go to this
 // person.
@@ -89,148 +79,17 @@ pub fn State.may_be_told(self, member: members.Member, topic: Topic, id: Str) ->
   }
 }
 
-// Rule 18 of NOTES.md, for the claims. It's written apart from `may_see`.
-pub spec fn State.shows(self, viewer: Viewer, id: Str) -> Bool {
-  request = @requests.row(id) else return false
-  poem = @poems.row(request.poem_id) else return false
-  request.applicant_id == viewer.id
-    or viewer.role is :editor
-    or (viewer.role is :poet and poem.poet_id == viewer.id)
+// ## Asking
+
+// Returns why they may not ask for lines of this poem, or none if they may.
+pub fn Viewer.ask_refusal(self, poem: Poem) -> Str? {
+  if @is_editor() { return "Editors can't make requests at their own desk." }
+  if poem.poet_id == @id { return "This is your own poem, so you don't need to ask." }
+  if not poem.is_open { return "The press isn't taking requests for this poem." }
+  none
 }
 
-// Whether every part of the case is what the saved rows say.
-pub spec fn State.bears_out(self, case: Case) -> Bool {
-  request = case.request
-  identical(@requests.row(case.id), some(request))
-    and identical(@poems.row(request.poem_id), some(case.poem))
-    and case.coverage.length == case.poem.length
-    and identical(
-      case.coverage.asked.passages,
-      if request.is_open() { request.lines.passages } else { [] },
-    )
-    and @are_lines_of(request.applicant_id, request.poem_id, :granted, case.coverage.held)
-    and @are_lines_of(request.applicant_id, request.poem_id, :on_offer, case.coverage.on_offer)
-}
-
-// Whether these are all the requests that the viewer may see, or all for one poem, oldest first.
-pub spec fn State.lists(self, viewer: Viewer, poem_id: Text?, cases: [Case]) -> Bool {
-  (every case in cases { @bears_out(case) })
-    and (every id: Text {
-      (any case in cases { case.id == id }) == (@shows(viewer, id) and @is_for(id, poem_id))
-    })
-    and cases.strictly_sorted((a, b) => a.id < b.id)
-}
-
-pub spec fn State.is_for(self, id: Str, poem_id: Text?) -> Bool {
-  poem_id is none or @requests.row(id)?.poem_id == poem_id
-}
-
-// Returns the request and its poem, if the viewer may see them. Every Case is made of these.
-fn State.find_visible(self, viewer: Viewer, id: Str) -> (Request, Poem)? {
-  claim (result is not none) == @shows(viewer, id)
-
-  request = try @requests.get(id)
-  poem = try @poems.get(request.poem_id)
-  if viewer.may_see(request, poem) { (request, poem) } else { none }
-}
-
-fn make_case(
-  id: Str,
-  take request: Request,
-  take poem: Poem,
-  held: Lines,
-  on_offer: Lines,
-) -> Case {
-  coverage = Coverage {
-    length: poem.length,
-    free_lines: poem.free_lines(),
-    held,
-    on_offer,
-    asked: if request.is_open() { request.lines } else { Lines {} },
-  }
-
-  Case { id, request, poem, coverage }
-}
-
-// A stranger can't tell someone else's request from one that doesn't exist.
-pub fn State.case(self, viewer: Viewer, id: Str) -> Case {
-  claim succeeds == @shows(viewer, id)
-  claim if succeeds { result.id == id and @bears_out(result) }
-
-  (request, poem) =
-    @find_visible(viewer, id) else fail calls.not_found("We can't find that request.")
-  held = @lines_of(request.applicant_id, request.poem_id, :granted)
-  on_offer = @lines_of(request.applicant_id, request.poem_id, :on_offer)
-  make_case(id, request, poem, held, on_offer)
-}
-
-// All that the viewer may see, or just those for one poem, oldest first.
-pub fn State.cases(self, viewer: Viewer, poem_id: Text? = none) -> List<Case> {
-  claim @lists(viewer, poem_id, result)
-
-  @find_cases(viewer, @ids_to_try(viewer, poem_id))
-}
-
-// An index saves going through every request.
-fn State.ids_to_try(self, viewer: Viewer, poem_id: Text?) -> List<Text> {
-  claim every id: Text {
-    if @shows(viewer, id) { result.has(id) == @is_for(id, poem_id) }
-  }
-
-  claim result.strictly_sorted((a, b) => a < b)
-
-  if poem_id is some(only) {
-    @requests.all_with_key(it => it.poem, only).keys()
-  } else if viewer.role is :applicant {
-    @requests.all_with_key(it => it.applicant, viewer.id).keys()
-  } else {
-    @requests.all().keys()
-  }
-}
-
-// Gathers an applicant's lines of a poem only once, however many of their requests it's given.
-fn State.find_cases(self, viewer: Viewer, ids: [Text]) -> List<Case> {
-  proved require ids.strictly_sorted((a, b) => a < b)
-  claim every case in result { @bears_out(case) }
-  claim every id: Text {
-    (any case in result { case.id == id }) == (ids.has(id) and @shows(viewer, id))
-  }
-
-  claim result.strictly_sorted((a, b) => a.id < b.id)
-
-  var found = List<Case>(), gathered = Map<(Text, Text), (Lines, Lines)>()
-  for done, id in ids {
-    invariant every holder, theirs in gathered {
-      @are_lines_of(holder.0, holder.1, :granted, theirs.0)
-        and @are_lines_of(holder.0, holder.1, :on_offer, theirs.1)
-    }
-
-    invariant every case in found { @bears_out(case) }
-    invariant every other: Text {
-      (any case in found { case.id == other }) == (ids[..done].has(other) and @shows(viewer, other))
-    }
-
-    invariant found.strictly_sorted((a, b) => a.id < b.id)
-    invariant every case in found {
-      every i in done..ids.size { case.id < ids[i] }
-    }
-
-    (request, poem) = @find_visible(viewer, id) else continue
-    holder = (copy request.applicant_id, copy request.poem_id)
-    if not gathered.has(holder) {
-      gathered[holder] =
-        (@lines_of(holder.0, holder.1, :granted), @lines_of(holder.0, holder.1, :on_offer))
-    }
-
-    (held, on_offer) = gathered[holder]
-    found.push(make_case(id, request, poem, held, on_offer))
-  }
-
-  found
-}
-
-// Returns none unless the request has been granted.
-pub fn State.wording_of(self, case: Case) -> Wording? { @letters.get(case.id) }
+// ## Acting on a request
 
 // Returns who has to decide the request, or none if it isn't open.
 pub fn Case.decider(self) -> Decider? {
@@ -246,8 +105,6 @@ pub fn Case.decider(self) -> Decider? {
     else => none
   }
 }
-
-// ## Acting on a request
 
 // Returns why this request isn't theirs to grant or decline, or none if it is. The page asks this
 // too, so it offers only what the server would allow.
@@ -358,72 +215,7 @@ pub fn Viewer.cancel_refusal(self, case: Case, now: Moment) -> Text? {
   "An offer can't be cancelled until it's 30 days old."
 }
 
-pub fn Viewer.has_fees(self) -> Bool { @role is not :applicant }
-
 fn lack_of_offer(request: Request) -> Text? {
   if request.is_on_offer() { return none }
   closed_reason(request.status) else "No offer has been made on this request."
-}
-
-// ## Comments
-
-pub fn Viewer.may_discuss(self, case: Case) -> Bool {
-  not @has_made(case.request) and (@is_editor() or @is_poet_of(case.poem))
-}
-
-// Returns none to anyone who isn't in on the conversation. main.stet claims that no other code can
-// look inside a comment.
-pub fn State.comments_on(self, viewer: Viewer, case: Case) -> List<Comment>? {
-  claim (result is not none)
-    == (viewer.id != case.request.applicant_id
-      and (viewer.role is :editor or (viewer.role is :poet and viewer.id == case.poem.poet_id)))
-
-  if not viewer.may_discuss(case) { return none }
-  reader = private_rows.read_as(case.poem.poet_id)
-  @thread(case.id).filter_map(stored => copy stored.read(reader))
-}
-
-fn State.thread(self, request_id: Str) -> List<Private<Comment>> {
-  @thread_keys(request_id).filter_map(key => @comments.get(key))
-}
-
-fn State.thread_keys(self, request_id: Str) -> List<(Text, Int)> {
-  claim every key: (Text, Int) {
-    result.has(key) == (key.0 == request_id and @comments.row(key) is not none)
-  }
-
-  claim result.strictly_sorted((a, b) => a.1 < b.1)
-
-  @comments.all().under(request_id).keys()
-}
-
-// ## Changes to a poem
-
-// Returns the records, oldest first, or none to anyone but the poem's poet and the editors.
-pub fn State.revisions_of(self, viewer: Viewer, poem_id: Str) -> List<Revision>? {
-  claim (result is not none) == @shows_revisions(viewer, poem_id)
-  claim if result is some(found) {
-    every key: (Text, Int) {
-      if key.0 == poem_id and @revisions.row(key) is some(revision) { found.has(revision) }
-    }
-  }
-
-  if not viewer.oversees(try @poems.get(poem_id)) { return none }
-  @revision_keys(poem_id).filter_map(key => @revisions.get(key))
-}
-
-// Rule 20 of NOTES.md, for the claims. It's written apart from `oversees`.
-pub spec fn State.shows_revisions(self, viewer: Viewer, poem_id: Str) -> Bool {
-  poem = @poems.row(poem_id) else return false
-  viewer.role is :editor or (viewer.role is :poet and poem.poet_id == viewer.id)
-}
-
-fn State.revision_keys(self, poem_id: Str) -> List<(Text, Int)> {
-  claim every key: (Text, Int) {
-    result.has(key) == (key.0 == poem_id and @revisions.row(key) is not none)
-  }
-
-  claim result.strictly_sorted((a, b) => a.1 < b.1)
-
-  @revisions.all().under(poem_id).keys()
 }

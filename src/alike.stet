@@ -1,5 +1,5 @@
-// If two States differ only in what's hidden from someone, access.stet gives them the same from
-// both. privacy.stet builds on that. None of this runs.
+// If two States differ only in what's hidden from someone, each way of reading them gives that
+// person the same from both. privacy.stet builds on that. None of this runs.
 part of state
 
 // The two agree on the rows that the viewer may see. They may have any other requests, with any

@@ -1,6 +1,6 @@
 // What the server saves. Rows are held in memory, and each change is synced to a log on disk before
 // the reply is sent.
-part access, alike, batch_lemmas, rules, warnings
+part access, alike, batch_lemmas, cases, lookups, rules, tallies, warnings
 
 import calls
 import server/backend { User }
@@ -20,7 +20,7 @@ import ./records {
 import ./roles { Role }
 
 // The tables without `pub` can be read only in this module, so every query gets their rows from
-// access.stet.
+// cases.stet or lookups.stet, which ask access.stet who may see them.
 pub type State {
   pub names: store.Table<Text, UserName> = store.Table(),  // by user id
   pub poems: store.Table<Text, Poem> = store.Table(),  // by id
@@ -82,6 +82,10 @@ pub spec fn State.lists_elsewhere(self, id: Str, poet_id: Str, title: Str) -> Bo
       and other.poet_id == poet_id
       and title_key(other.title) == title_key(title)
   }
+}
+
+pub fn State.is_asked_for(self, poem_id: Str) -> Bool {
+  @requests.count_by(it => it.poem, poem_id) > 0
 }
 
 pub fn State.poem(self, id: Str) -> Poem {
@@ -156,88 +160,4 @@ fn State.word_grant(edit self, id: Str) {
   request = @requests.get(id) else panic("no request is removed")
   :granted(grant) = request.status else panic("a grant is final")
   @letters.insert(id, @wording_today(request, @poem(request.poem_id), grant))
-}
-
-// The lines of a poem that an applicant has been granted, or has on offer. They're gathered from
-// the requests each time, so there's no running total to go wrong.
-fn State.lines_of(self, applicant_id: Str, poem_id: Str, footing: Footing) -> Lines {
-  claim @are_lines_of(applicant_id, poem_id, footing, result)
-
-  theirs = @requests.all_with_key(it => it.applicant_and_poem, (applicant_id, poem_id)).values()
-  lines_in(theirs, footing)
-}
-
-fn lines_in(requests: [Request], footing: Footing) -> Lines {
-  claim lines.are_tidy(result.passages)
-  claim every line: Int {
-    result.has(line) == any request in requests { request.gives(footing, line) }
-  }
-
-  var found = List<Passage>()
-  for done, request in requests {
-    invariant every line: Int {
-      lines.covers(found, line) == any seen in requests[..done] { seen.gives(footing, line) }
-    }
-
-    found.extend(request.lines_that_are(footing).passages)
-  }
-
-  Lines.joining(found)
-}
-
-spec fn State.are_lines_of(
-  self,
-  applicant_id: Str,
-  poem_id: Str,
-  footing: Footing,
-  found: Lines,
-) -> Bool {
-  lines.are_tidy(found.passages) and every line: Int {
-    found.has(line) == @has_given(applicant_id, poem_id, footing, line)
-  }
-}
-
-spec fn State.has_given(
-  self,
-  applicant_id: Str,
-  poem_id: Str,
-  footing: Footing,
-  line: Int,
-) -> Bool {
-  any id: Text {
-    @requests.row(id) is some(request)
-      and request.applicant_id == applicant_id
-      and request.poem_id == poem_id
-      and request.gives(footing, line)
-  }
-}
-
-pub fn State.is_asked_for(self, poem_id: Str) -> Bool {
-  @requests.count_by(it => it.poem, poem_id) > 0
-}
-
-// The last line that's granted, on offer or waited for. It's 0 if there's none.
-pub fn State.last_line_in_use(self, poem_id: Str) -> Int {
-  claim every length: Length { (result <= length) == @are_requests_within(poem_id, length) }
-
-  for_poem = @requests.all_with_key(it => it.poem, poem_id).values()
-  var last = 0
-  for done, request in for_poem {
-    invariant every length: Length {
-      (last <= length)
-        == every seen in for_poem[..done] { seen.lines_in_use().last_line() <= length }
-    }
-
-    last = max(last, request.lines_in_use().last_line())
-  }
-
-  last
-}
-
-pub spec fn State.are_requests_within(self, poem_id: Str, length: Int) -> Bool {
-  every id: Text {
-    if @requests.row(id) is some(request) and request.poem_id == poem_id {
-      request.lines_in_use().last_line() <= length
-    }
-  }
 }
