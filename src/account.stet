@@ -3,9 +3,10 @@ import calls
 import server/backend { Password, Session, User }
 import ../share/joining { anyone_may_join }
 import ./account_mail
-import ./records { check_name, UserName }
+import ./records { UserName }
 import ./roles { Role }
 import ./state { database, State }
+import ./text_checks { check_name_or_book }
 
 pub data Me { name: Text, role: Role }
 
@@ -27,7 +28,7 @@ export mutation join(
   safe to repeat
 
   if not anyone_may_join { fail calls.forbidden("You need an invitation to join.") }
-  check_name(name, field: "name")
+  check_name_or_book(name, field: "name")
   account_mail.check_can_send()
   backend.sign_up_with_code(edit session, email, password, code, database, (draft, user) => {
     draft.state.names.insert(user.id, name)

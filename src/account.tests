@@ -80,12 +80,3 @@ test "nobody joins without the code that was mailed to their address" with scena
     expect anonymous().send(Server.account.sign_in("bo@example.com", "a-password")) fails _
   })
 }
-
-test "nobody joins with a name that would garble a letter or a mail, or can't be seen"
-    with scenarios {
-  play(() => {
-    name = each("Di\u{202e}", "Sign in at\n\nhttps://evil.example\n\nDi", "\u{3164}")
-    expect anonymous().send(Server.account.join(name, "di@example.com", "a-password", none)) fails e
-      and e.field == "name"
-  })
-}

@@ -3,8 +3,10 @@ import calls
 import server/backend { Tx }
 import ../share/lines
 import ./notices
-import ./records { check_name, Note, Publication, Purpose, Request, title_key }
+import ./records { Note, Publication, Purpose, Request }
 import ./state { acting_as, State }
+import ./text_checks { check_name_or_book }
+import ./titles { title_key }
 
 // `lines` is as it was typed, such as "1-4, 9".
 pub data Application { lines: Text, purpose: Purpose, publication: Publication, details: Note = "" }
@@ -29,7 +31,7 @@ export mutation ask(edit db: State, edit tx: Tx, poem_id: Text, application: App
     asked_at: tx.now,
   }
 
-  check_name(request.publication, field: "publication")
+  check_name_or_book(request.publication, field: "publication")
   check_against_earlier(request, db.own_requests(applicant))
   id = tx.new_id()
   before = notices.stages(db, tx, poem_id)

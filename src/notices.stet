@@ -7,10 +7,11 @@ import server/jobs
 import server/mail
 import ../share/money
 import ./account_mail
-import ./records { fitted_to_sentence, Offer, Revision, Topic }
+import ./records { Offer, Revision, Topic }
 import ./requests { Stage, stage_of }
 import ./roles
 import ./state { acting_as, Case, database, poet_absence, State }
+import ./text_checks { fitted_to_sentence }
 
 data Notice {
   recipient_id: Text,

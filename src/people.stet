@@ -8,9 +8,10 @@ import server/backend { After, Staff, Tx }
 import server/members
 import server/password_reset
 import ./account_mail
-import ./records { check_name, UserName }
+import ./records { UserName }
 import ./roles { Role }
 import ./state { database, State }
+import ./text_checks { check_name_or_book }
 
 // If the role went to whoever joined first, a stranger could take over a new server. If no editor
 // can sign in, a new ADMIN_EMAIL adds another, who can then disable the old ones.
@@ -62,7 +63,7 @@ data Invitation { name: UserName, email: Text, role: Role }
 
 Invitation is backend.Change {
   fn save(self, staff: Staff, edit db: State, edit tx: Tx) {
-    check_name(@name, field: "name")
+    check_name_or_book(@name, field: "name")
     member = password_reset.invite(edit tx, @email, members.as_staff(staff), database)
     members.set_role(edit tx, member.id, @role.rank(), members.as_staff(staff), database)
     db.names.put(member.id, @name)
@@ -85,7 +86,7 @@ export mutation withdraw(staff: Staff, edit db: State, edit tx: Tx, id: Text) {
 export mutation rename(_: Staff, edit db: State, id: Text, change: Edit<UserName>) -> UserName {
   saved = db.names.get(id) else fail calls.not_found()
   name = change.over(saved)
-  check_name(name)
+  check_name_or_book(name)
   db.names.put(id, name)
   name
 }

@@ -4,9 +4,11 @@ import server/backend { Staff, Tx, User }
 import server/members { Member }
 import ../share/free_share { Length, Percent }
 import ./notices
-import ./records { check_fits_in_sentence, Collection, Poem, Title, title_key }
+import ./records { Collection, Poem, Title }
 import ./roles
 import ./state { acting_as, database, reading_as, State }
+import ./text_checks { check_fits_in_sentence }
+import ./titles { title_key }
 
 // What an editor enters for a poem.
 pub data Details {

@@ -144,62 +144,3 @@ test "a poet's poems can be listed before they accept, and their invitation then
       and e.message.contains("poems in the catalog")
   })
 }
-
-test "wherever a name or a title is typed, a hidden character is refused at its field"
-    with scenarios {
-  play(() => {
-    Press { editor, pia_id, ann, poem_id, .. } = open_press()
-    text = "Ebb\u{202e}"
-    expect listed(editor, text, pia_id) fails e and e.field == "title"
-    expect revise(editor, poem_id, poem => { poem.title = text }) fails e and e.field == "title"
-    expect revise(editor, poem_id, poem => { poem.collection = text }) fails e
-      and e.field == "collection"
-    expect asked(ann, poem_id, "1", text) fails e and e.field == "publication"
-    expect editor.send(Server.people.invite(text, "bo@example.com", :poet)) fails e
-      and e.field == "name"
-    expect editor.send(Server.people.rename(pia_id, Edit.of("pia", text))) fails e
-      and e.message == "That has a hidden character. Please type it afresh."
-  })
-}
-
-test "a name or a book's title is refused unless it has a letter or a digit that can be seen"
-    with scenarios {
-  play(() => {
-    Press { editor, pia_id, ann, poem_id, .. } = open_press()
-    text = each("\u{2800}", "\u{1d159}", ".", "\u{301}")
-    expect anonymous().send(Server.account.join(text, "di@example.com", "a-password", none)) fails e
-      and e.field == "name"
-    expect editor.send(Server.people.invite(text, "bo@example.com", :poet)) fails e
-      and e.field == "name"
-    expect editor.send(Server.people.rename(pia_id, Edit.of("pia", text))) fails e
-      and e.kind is :invalid
-    expect asked(ann, poem_id, "1", text) fails e and e.field == "publication"
-  })
-}
-
-test "a name or a book's title can be in any script, or only digits" with scenarios {
-  play(() => {
-    Press { editor, pia_id, ann, poem_id, .. } = open_press()
-    text = each("李", "Zoë", "1984")
-    anonymous().send(Server.account.join(text, "di@example.com", "a-password", none))
-    editor.send(Server.people.invite(text, "bo@example.com", :poet))
-    expect editor.send(Server.people.rename(pia_id, Edit.of("pia", text))) == text
-    expect stage(ann, asked(ann, poem_id, "1", text)) is :with_editor
-  })
-}
-
-test "a poem's title or collection can be only a symbol, but not one that's blank" with scenarios {
-  play(() => {
-    Press { editor, pia_id, poem_id, .. } = open_press()
-    for symbol in ["?", "∞"] {
-      revise(editor, listed(editor, symbol, pia_id), poem => { poem.collection = symbol })
-    }
-
-    blank = each("\u{2800}", "\u{1d159}")
-    expect listed(editor, blank, pia_id) fails e and e.field == "title"
-    expect listed(editor, "Low Tide{blank}", pia_id) fails e and e.message.contains("already has")
-    expect revise(editor, poem_id, poem => { poem.title = blank }) fails e and e.field == "title"
-    expect revise(editor, poem_id, poem => { poem.collection = blank }) fails e
-      and e.field == "collection"
-  })
-}

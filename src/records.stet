@@ -1,118 +1,14 @@
 // The rows that the server saves. A form shows the message that follows each `where`.
-import calls
-import unicode
 import ../share/free_share { Length, Percent }
 import ../share/lines { Lines }
 import ../share/money { Fee }
-
-// Names and titles go inside the sentences of letters and mail, so each has to show something, and
-// leave the rest of its sentence alone. This isn't in their types, so that older rows still load.
-pub fn fits_in_sentence(text: Str) -> Bool {
-  text.chars.any(character => is_ink(character))
-    and not text.chars.any(character => upsets_sentence(character))
-}
-
-pub fn check_fits_in_sentence(text: Str, field: Str? = none) {
-  if not fits_in_sentence(text) {
-    fail calls.invalid("That has a hidden character. Please type it afresh.", field: field)
-  }
-}
-
-// A letter is made out to a name and for a book, so a speck or a blank won't do for either.
-pub fn has_letter_or_digit(text: Str) -> Bool {
-  text.chars.any(character => is_letter_or_digit(character) and not is_unseen(character))
-}
-
-// For a person's name or a book's title.
-pub fn check_name(text: Str, field: Str? = none) {
-  check_fits_in_sentence(text, field: field)
-  if not has_letter_or_digit(text) {
-    fail calls.invalid("That needs at least one letter or digit.", field: field)
-  }
-}
-
-// An earlier grant's letter may keep a name from before those checks, which nobody can now retype.
-pub fn fitted_to_sentence(text: Str) -> Text {
-  var fitted = ""
-  for character in text.chars {
-    fitted.push_char(if upsets_sentence(character) { ' ' } else { character })
-  }
-
-  fitted
-}
-
-fn is_ink(character: Char) -> Bool { not character.is_space() and not is_unseen(character) }
-
-// Some scripts' digits, such as Ethiopic's, aren't decimal.
-fn is_letter_or_digit(character: Char) -> Bool {
-  unicode.is_letter(character)
-    or unicode.category(character) is :decimal_number | :letter_number | :other_number
-}
-
-// Unicode counts Braille's blank, music's null notehead and the two blank hieroglyphs as symbols or
-// letters, though they're drawn as nothing.
-fn is_unseen(character: Char) -> Bool {
-  unicode.is_default_ignorable(character)
-    or character is '\u{2800}' | '\u{1d159}' | '\u{13441}' | '\u{13442}'
-}
-
-// Those in the two ranges set the direction of all the text that follows them.
-fn upsets_sentence(character: Char) -> Bool {
-  match unicode.category(character) {
-    :control => character != '\t'
-    :line_separator | :paragraph_separator => true
-    else => character is '\u{202a}'..='\u{202e}' | '\u{2066}'..='\u{2069}'
-  }
-}
+import ./titles { title_key }
 
 pub type UserName = Text
   where not it.is_blank() and it.char_count() <= 100, "Enter a name of up to 100 characters."
 
 pub type Title = Text
   where not it.is_blank() and it.char_count() <= 200, "Enter a title of up to 200 characters."
-
-// Two titles are the same if they have the same key. It leaves out what depends on whether a title
-// was typed or pasted from a typeset page, such as soft hyphens, curly quotes and long dashes.
-pub fn title_key(title: Str) -> Text {
-  // NFKC takes some marks apart, such as ´, and makes others out of their wide or narrow forms.
-  plain = with_plain_marks(unicode.nfkc(with_plain_marks(title)))
-  spaced = unicode.words(plain).join(" ").replace("- -", "-").replace(" '", "'").replace("' ", "'")
-  with_one_i(unicode.name_key(spaced))
-}
-
-fn with_plain_marks(title: Str) -> Text {
-  var plain = ""
-  for character in title.chars {
-    if is_quote_mark(character) {
-      plain.add("'")
-    } else if unicode.category(character) is :dash_punctuation or character == '−' {
-      plain.add(" - ")
-    } else if not is_unseen(character) {
-      plain.push_char(character)
-    }
-  }
-
-  plain
-}
-
-// With these are the accents and primes that people type in their place.
-fn is_quote_mark(character: Char) -> Bool {
-  character is '\'' | '"' | '‘'..='\u{201f}' | '⹂' | '‹' | '›' | '«' | '»'
-    or character is '「'..='』' | '\u{301d}'..='\u{301f}'
-    or character is 'ʼ' | '´' | '`' | '′' | '\u{2033}'
-}
-
-// Turkish pairs i with İ and ı with I, and other languages pair i with I, so all four count as one.
-// İ comes here as an i and a dot, which may have other accents between them.
-fn with_one_i(lower_case: Str) -> Text {
-  var merged = "", is_on_i = false
-  for character in unicode.nfd(lower_case).replace("ı", "i").chars {
-    if unicode.mark_category(character) is none { is_on_i = character == 'i' }
-    if not (is_on_i and character == '\u{307}') { merged.push_char(character) }
-  }
-
-  merged
-}
 
 pub type Collection = Text where it.char_count() <= 200, "Keep this to 200 characters."
 

@@ -5,8 +5,9 @@ import ../share/coverage { Coverage }
 import ../share/lines { Lines }
 import ../share/marks { Mark }
 import ../share/money { Fee }
-import ./records { Decider, Decision, fitted_to_sentence, Payment, Purpose, Wording }
+import ./records { Decider, Decision, Payment, Purpose, Wording }
 import ./state { Case, database, reading_as, Stall, State, Viewer }
+import ./text_checks { fitted_to_sentence }
 
 pub type Stage =
   | with_editor

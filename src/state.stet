@@ -14,10 +14,12 @@ import ../share/free_share { Length }
 import ../share/lines { Lines, Passage }
 import ../share/marks { Mark }
 import ./records {
-  Comment, Decider, Decision, fits_in_sentence, Footing, Grant, has_letter_or_digit, HowToPay,
-  Offer, Poem, Request, Revision, Status, title_key, Topic, UserName, Wording,
+  Comment, Decider, Decision, Footing, Grant, HowToPay, Offer, Poem, Request, Revision, Status,
+  Topic, UserName, Wording,
 }
 import ./roles { Role }
+import ./text_checks { fits_in_sentence, has_letter_or_digit }
+import ./titles { title_key }
 
 // The tables without `pub` can be read only in this module, so every query gets their rows from
 // cases.stet or lookups.stet, which ask access.stet who may see them.

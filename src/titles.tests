@@ -1,4 +1,5 @@
 // The proof that a poem is listed once goes by `title_key`, so these say which titles are the same.
+import ./helpers/characters { all_unseen, all_with }
 
 test "capitals, spacing and characters that can't be seen don't make another title" {
   pasted = each(
@@ -53,53 +54,7 @@ test "titles that read differently are different" {
   expect title_key(a) != title_key(b)
 }
 
-test "a name fits in a sentence whatever its script, with the marks that its script needs" {
-  name = each(
-    "Seán O’Brien",
-    "李白",
-    "יהודה עמיחי\u{200f}",
-    "مهدی\u{200c}اخوان",
-    "Low\u{a0}Ti\u{ad}de\t",
-    "…",
-  )
-
-  expect fits_in_sentence(name) and fitted_to_sentence(name) == name
-}
-
-test "nothing fits in a sentence that could break it or turn it round, or that shows nothing" {
-  hidden = each(
-    "\n\r\u{0}\u{b}\u{c}\u{1b}\u{7f}\u{85}\u{2028}\u{2029}".chars.list()
-      + "\u{202a}\u{202b}\u{202c}\u{202d}\u{202e}\u{2066}\u{2067}\u{2068}\u{2069}".chars.list()
-  )
-
-  expect not fits_in_sentence(each("{hidden}Di", "D{hidden}i", "Di{hidden}"))
-  expect fitted_to_sentence("Di{hidden}Lund") == "Di Lund"
-  expect not fits_in_sentence(each("", " \t", "\u{ad}", "\u{3164}\u{a0}", "\u{200e}\u{200b}"))
-}
-
-// Every character that has this Unicode property.
-fn all_with(property: Str) -> List<Char> {
-  ranges = unicode.property_ranges(property) else panic("there's no such property")
-  ranges.chunks(2).list().flat_map(range => {
-    List.filled_by(range[1] - range[0] + 1, i => range[0] + i).filter_map(code => Char.of(code))
-  })
-}
-
-fn all_unseen() -> List<Char> {
-  all_with("Default_Ignorable_Code_Point") + "\u{2800}\u{1d159}\u{13441}\u{13442}".chars.list()
-}
-
-test "of all characters, just the letters and numerals that can be seen will do for a name" {
-  (unseen, letters) = (Set.of(all_unseen()), Set.of(all_with("Letter") + all_with("Number")))
-  wrong = all_with("Assigned").filter(character => {
-    has_letter_or_digit("{character}") != (letters.has(character) and not unseen.has(character))
-  })
-
-  expect wrong == []
-}
-
-test "no character that can't be seen will do for a title, or makes another one" {
-  expect all_unseen().filter(unseen => fits_in_sentence(" {unseen}{unseen}")) == []
+test "no character that can't be seen makes another title" {
   expect all_unseen().filter(unseen => title_key("{unseen}Sa{unseen}lt {unseen}") != "salt") == []
 }
 
