@@ -4,9 +4,9 @@ import ./account { signed_in }
 import ./asking
 import ./comments
 import ./fees
-import ./helpers/mailboxes { after_mail, last_mail_to, mails_in_all, mails_to }
+import ./helpers/mailboxes { after_mail, last_mail_to, mails_in_all, mails_to, subjects_to }
 import ./helpers/presses { open_press, Press, press_with_offer }
-import ./helpers/steps { asked, grant_lines, offer_lines, pass_on, pay, revise }
+import ./helpers/steps { asked, decline_request, grant_lines, offer_lines, pass_on, pay, revise }
 import ./main { play }
 import ./offers
 import ./people { invited }
@@ -336,6 +336,45 @@ test "mail about how to pay that's held up goes only to someone who is still an 
     set_peer("smtp", :ok)
     wait(1h)
     expect mails_to("ed", since).size == if role is :editor and not is_disabled { 1 } else { 0 }
+  })
+}
+
+test "each kind of mail has its own subject" with scenarios {
+  play(() => {
+    (Press { editor, pia, pia_id, ann, poem_id }, (ed, _)) = (open_press(), invited("ed", :editor))
+    since = after_mail()
+    decline_request(editor, asked(ann, poem_id, "1"))
+    ids = ["1-20", "2-21", "3-22"].map(typed => asked(ann, poem_id, typed))
+    pia.send(Server.comments.add(ids[0], "Hm."))
+    for id in ids { offer_lines(pia, id, "3-20", "150") }
+    pay(editor, ids[0], "150")
+    ann.send(Server.asking.withdraw(ids[1]))
+    revise(editor, poem_id, poem => { poem.title = "Brine" })
+    save_how_to_pay(ed, "By check")
+    wait(24h * 30)
+    signed_in("editor").send(Server.offers.cancel(ids[2], "Unpaid."))
+    wait(1m)  // Pia's mail has to go before she's disabled.
+    signed_in("editor").send(Server.people.set_disabled(pia_id, true))
+    _ = asked(signed_in("ann"), poem_id, "40")
+
+    expect Set.of(subjects_to("editor", since)) == Set.of([
+      "A request to decide",
+      "A new comment",
+      "A change to how to pay",
+      "A request whose poet has left",
+    ])
+    expect Set.of(subjects_to("pia", since)) == Set.of([
+      "A request to quote your poem", "A fee has been paid", "A request has been withdrawn",
+      "A change to your poem", "An offer has been cancelled",
+    ])
+    expect Set.of(subjects_to("ann", since)) == Set.of([
+      "Your request has been answered",
+      "An offer for your request",
+      "A fee has been paid",
+      "An offer has been cancelled",
+    ])
+    expect mails_to("ann", since)[0].lines()[0]
+      == "Your request for line 1 of “Low Tide” has been declined."
   })
 }
 

@@ -17,6 +17,11 @@ pub fn last_mail_to(name: Str, since: Checkpoint) -> Text {
   copy mails_to(name, since).last() else panic("they weren't mailed")
 }
 
+pub fn subjects_to(name: Str, since: Checkpoint) -> List<Text> {
+  wait(1m)
+  since.outgoing_calls("MAIL {name}@example.com").map(mail => mail.header("subject"))
+}
+
 pub fn mails_in_all(since: Checkpoint) -> Int {
   wait(1m)
   since.outgoing_calls("MAIL").size
