@@ -7,12 +7,16 @@ import server/jobs
 import server/mail
 import ../share/money
 import ./account_mail
-import ./records { Offer, Revision, Topic }
+import ./records { Grant, Offer, Revision, Topic }
 import ./requests { Stage, stage_of }
 import ./roles
 import ./state { acting_as, Case, database, poet_absence, State }
 import ./text_checks { fitted_to_sentence }
 
+// `to` has its recipients' ids.
+data Message { to: List<Text>, subject: Text, text: Text }
+
+// One recipient's copy of a message, as it's saved until it's sent.
 data Notice {
   recipient_id: Text,
   topic: Topic = :request,
@@ -44,57 +48,79 @@ pub fn stages(db: State, tx: Tx, poem_id: Str) -> Stages {
 
 pub fn announce(db: State, edit tx: Tx, before: Stages) {
   for case in db.cases(acting_as(tx), before.poem_id) {
-    stage = stage_of(case)
-    if before.by_request.get(case.id) == stage { continue }
-    if case.request.offer() is some(offer) {
-      announce_offer(db, edit tx, case, offer)
-      continue
-    }
-
-    applicant_id = case.request.applicant_id
-    asks = "{db.name_of(applicant_id)} asks for {subject_matter(case)}."
-    match stage {
-      :with_editor =>
-        queue(edit tx, editors(tx, case), :request, case.id, "A request to decide", asks)
-      :with_poet => {
-        queue(edit tx, [case.poem.poet_id], :request, case.id, "A request to quote your poem", asks)
-        if poet_absence(case.poem, tx.members) is none { continue }
-        text = "{asks} Its poet has left, so you may decline it in their place."
-        queue(edit tx, editors(tx, case), :request, case.id, "A request whose poet has left", text)
-      }
-      :granted | :granted_in_part | :declined => {
-        text = "Your request for {subject_matter(case)} has been {outcome(stage)}."
-        queue(edit tx, [applicant_id], :request, case.id, "Your request has been answered", text)
-      }
-      :on_offer | :withdrawn => {}
+    if before.by_request.get(case.id) == stage_of(case) { continue }
+    for message in messages_for(db, tx, case) {
+      queue(edit tx, message, topic: :request, topic_id: case.id)
     }
   }
 }
 
-// An offer has just been made, or has just ended.
-fn announce_offer(db: State, edit tx: Tx, case: Case, offer: Offer) {
+// What to say of a request that has just come to where it stands.
+fn messages_for(db: State, tx: Tx, case: Case) -> List<Message> {
   (applicant_id, poet_id) = (case.request.applicant_id, case.poem.poet_id)
-  (applicant, fee) = (db.name_of(applicant_id), money.text(offer.fee))
-  terms = "{offer.lines.phrase()} of “{case.poem.title}” for {fee}"
-  both: List<Text> = [applicant_id, poet_id]
+  applicant = db.name_of(applicant_id)
   match case.request.status {
-    :offered(_) => {
-      text = "{db.name_of(poet_id)} offers you {terms}. This isn't permission until it's paid."
-      queue(edit tx, [applicant_id], :request, case.id, "An offer for your request", text)
+    :waiting | :referred => calls_to_decide(tx, case, applicant)
+    :granted(Grant { payment: none, .. }) => {
+      is_in_full = stage_of(case) is :granted
+      [answer(case, if is_in_full { "granted" } else { "granted in part" })]
     }
-    :granted(_) => {
-      text = "The offer to {applicant} of {terms} has been paid, so those lines are granted."
-      queue(edit tx, both, :request, case.id, "A fee has been paid", text)
-    }
-    :cancelled(_, _) => {
-      text = "The offer to {applicant} of {terms} has been cancelled, and the request declined."
-      queue(edit tx, both, :request, case.id, "An offer has been cancelled", text)
-    }
-    :withdrawn_from(_, _) => {
-      text = "{applicant} has withdrawn their request, which ends your offer of {terms}."
-      queue(edit tx, [poet_id], :request, case.id, "A request has been withdrawn", text)
-    }
-    :waiting | :referred | :declined(_) | :withdrawn(_) => panic("those have no offer")
+    :declined(_) => [answer(case, "declined")]
+    :withdrawn(_) => []
+    :offered(offer) => [
+      Message {
+        to: [applicant_id],
+        subject: "An offer for your request",
+        text: "{db.name_of(poet_id)} offers you {terms(case, offer)}. This isn't permission until it's paid.",
+      },
+    ]
+    :granted(Grant { payment: some(payment), .. }) => [
+      Message {
+        to: [applicant_id, poet_id],
+        subject: "A fee has been paid",
+        text: "The offer to {applicant} of {terms(case, payment.offer)} has been paid, so those lines are granted.",
+      },
+    ]
+    :cancelled(offer, _) => [
+      Message {
+        to: [applicant_id, poet_id],
+        subject: "An offer has been cancelled",
+        text: "The offer to {applicant} of {terms(case, offer)} has been cancelled, and the request declined.",
+      },
+    ]
+    :withdrawn_from(offer, _) => [
+      Message {
+        to: [poet_id],
+        subject: "A request has been withdrawn",
+        text: "{applicant} has withdrawn their request, which ends your offer of {terms(case, offer)}.",
+      },
+    ]
+  }
+}
+
+fn calls_to_decide(tx: Tx, case: Case, applicant: Str) -> List<Message> {
+  asks = "{applicant} asks for {subject_matter(case)}."
+  if case.decider() is some(:editor) {
+    return [Message { to: editors(tx, case), subject: "A request to decide", text: asks }]
+  }
+
+  to_poet = Message { to: [case.poem.poet_id], subject: "A request to quote your poem", text: asks }
+  if poet_absence(case.poem, tx.members) is none { return [to_poet] }
+
+  to_editors = Message {
+    to: editors(tx, case),
+    subject: "A request whose poet has left",
+    text: "{asks} Its poet has left, so you may decline it in their place.",
+  }
+
+  [to_poet, to_editors]
+}
+
+fn answer(case: Case, outcome: Str) -> Message {
+  Message {
+    to: [case.request.applicant_id],
+    subject: "Your request has been answered",
+    text: "Your request for {subject_matter(case)} has been {outcome}.",
   }
 }
 
@@ -102,21 +128,23 @@ pub fn announce_comment(db: State, edit tx: Tx, case: Case) {
   var insiders = editors(tx, case)
   if not insiders.has(case.poem.poet_id) { insiders.push(case.poem.poet_id) }
   text = "{db.name_of(tx.user_id)} has commented on a request for {subject_matter(case)}."
-  queue(edit tx, insiders, :request, case.id, "A new comment", text)
+  message = Message { to: insiders, subject: "A new comment", text }
+  queue(edit tx, message, topic: :request, topic_id: case.id)
 }
 
 pub fn announce_revision(db: State, edit tx: Tx, poem_id: Str, revision: Revision) {
   opening = "{db.name_of(revision.by_id)} has changed the listing of “{revision.was.title}”."
-  changes = revision.differences().join("\n")
-  poet_id = db.poem(poem_id).poet_id
-  queue(edit tx, [poet_id], :poem, poem_id, "A change to your poem", "{opening}\n\n{changes}")
+  text = "{opening}\n\n{revision.differences().join("\n")}"
+  message = Message { to: [db.poem(poem_id).poet_id], subject: "A change to your poem", text }
+  queue(edit tx, message, topic: :poem, topic_id: poem_id)
 }
 
 pub fn announce_how_to_pay(db: State, edit tx: Tx, was: Str) {
   if db.how_to_pay == was { return }
   opening = "{db.name_of(tx.user_id)} has changed how to pay."
   text = "{opening}\n\nOld text:\n{quoted(was)}\n\nNew text:\n{quoted(db.how_to_pay)}"
-  queue(edit tx, all_editors(tx), :how_to_pay, "", "A change to how to pay", text)
+  message = Message { to: all_editors(tx), subject: "A change to how to pay", text }
+  queue(edit tx, message, topic: :how_to_pay)
 }
 
 // Every line is marked, so that no part of the text can pass for the mail's own words.
@@ -127,10 +155,8 @@ fn quoted(text: Str) -> Text {
 
 fn subject_matter(case: Case) -> Text { "{case.request.lines.phrase()} of “{case.poem.title}”" }
 
-table outcome(stage: Stage) -> Str {
-  :granted         => "granted"
-  :granted_in_part => "granted in part"
-  else             => "declined"
+fn terms(case: Case, offer: Offer) -> Text {
+  "{offer.lines.phrase()} of “{case.poem.title}” for {money.text(offer.fee)}"
 }
 
 fn all_editors(tx: Tx) -> List<Text> {
@@ -143,10 +169,11 @@ fn editors(tx: Tx, case: Case) -> List<Text> {
   all_editors(tx).filter(id => id != case.request.applicant_id)
 }
 
-// Nobody is told of what they did themselves.
-fn queue(edit tx: Tx, recipient_ids: [Text], topic: Topic, topic_id: Str, subject: Str, text: Str) {
-  for recipient_id in recipient_ids {
-    if recipient_id == tx.user_id { continue }
+// `topic_id` is the request's or the poem's. There's only one text on how to pay, so it has no id.
+fn queue(edit tx: Tx, message: Message, topic: Topic, topic_id: Str = "") {
+  Message { to, subject, text } = message
+  for recipient_id in to {
+    if recipient_id == tx.user_id { continue }  // Nobody is told of what they did themselves.
     Notices {}.add(edit tx, recipient_id, Notice { recipient_id, topic, topic_id, subject, text })
   }
 }
