@@ -184,8 +184,8 @@ test "a poem that an earlier release listed twice can be edited, but not renamed
   expect (tx.broken_rule is none) == (title is "LOW TIDE" | "Ebb")
 }
 
-test "only an open request's status changes, so a grant is never widened" {
-  rule = "only an open request's status changes, so a grant is never widened"
+test "a request changes only in status, and only while it's open or on offer" {
+  rule = "a request changes only in status, and only while it's open or on offer"
   user_id = each("ed", "pia", "ann")
   expect broken_by(user_id, db => force(edit db, "held", granted(:editor, "ed", 1, each(3, 5))))
     == rule
@@ -213,7 +213,11 @@ test "a request that's waiting or on offer isn't repeated" {
   }) == rule
 }
 
-const wrong_person = "a request is made, decided or withdrawn by the right person"
+const wrong_person =
+  "only the right person makes a request, or decides, passes on or withdraws an open one"
+
+const wrong_ending =
+  "only the right person ends an offer, and nobody cancels one before it's 30 days old"
 
 test "a request begins as a waiting one, in its applicant's own name" {
   expect broken_by("bo", db => db.requests.put("new", ask("bo", 1, 2))) is none
@@ -493,7 +497,7 @@ test "an offer never changes" {
 test "only its applicant withdraws from an offer, and only from one that was made" {
   withdrawn = Status.withdrawn_from(offer_of(1, 11), Moment.epoch())
   expect broken_by("cy", db => force(edit db, "offered", withdrawn)) is none
-  expect broken_by(each("pia", "ed"), db => force(edit db, "offered", withdrawn)) == wrong_person
+  expect broken_by(each("pia", "ed"), db => force(edit db, "offered", withdrawn)) == wrong_ending
   expect broken_by("cy", db => force(edit db, "after offer", withdrawn)) == wrong_person
 }
 
@@ -536,7 +540,7 @@ test "only an editor who isn't the applicant records a payment, in their own nam
   if role is :editor and user_id != "cy" and by_id == user_id {
     expect broken is none
   } else {
-    expect broken == wrong_person
+    expect broken == wrong_ending
   }
 }
 
@@ -548,14 +552,14 @@ test "only the poet or an editor who isn't the applicant cancels an offer, once 
   broken = broken_at(decision.at, user_id, role, db => force(edit db, "offered", cancelled))
   is_theirs =
     (user_id, role, decider) is ("ed" | "pia", :editor, :editor) | ("pia", :poet | :editor, :poet)
-  if is_theirs and waited >= 720h { expect broken is none } else { expect broken == wrong_person }
+  if is_theirs and waited >= 720h { expect broken is none } else { expect broken == wrong_ending }
 }
 
 test "nobody cancels in another's name, or an offer that wasn't made" {
-  (id, by_id) = each(("offered", "al"), ("after offer", "ed"))
+  (id, by_id, rule) = each(("offered", "al", wrong_ending), ("after offer", "ed", wrong_person))
   decision = Decision { ..decided(:editor, by_id), at: Moment.epoch() + 720h }
   cancelled = Status.cancelled(offer_of(1, 11), decision)
-  expect broken_at(decision.at, "ed", :editor, db => force(edit db, id, cancelled)) == wrong_person
+  expect broken_at(decision.at, "ed", :editor, db => force(edit db, id, cancelled)) == rule
 }
 
 test "only an editor changes how to pay" {
