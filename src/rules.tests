@@ -101,6 +101,14 @@ fn broken_at(now: Moment, user_id: Str, role: Role, make_edit: fn(edit State)) -
   tx.broken_rule.map(rule => "{rule.text()}")
 }
 
+const wrong_person =
+  "only the right person makes a request, or decides, passes on or withdraws an open one"
+
+const wrong_ending =
+  "only the right person ends an offer, and nobody cancels one before it's 30 days old"
+
+// ## Names and titles
+
 test "only an editor sets someone else's name" {
   rule = "only an editor sets someone else's name"
   expect broken_by(each("ann", "ed"), db => db.names.put("ann", "Ann")) is none
@@ -112,6 +120,29 @@ test "only an editor changes a name" {
   expect broken_by("pia", db => db.names.put("pia", "Raj")) == "only an editor changes a name"
   expect broken_by("pia", db => db.names.remove("pia")) == "only an editor changes a name"
 }
+
+test "a name or a title can't garble the sentence that it's in" {
+  rule = "a name or a title can't garble the sentence that it's in"
+  text = each("Ebb", "Ebb\u{202e}")
+  broken = each(
+    broken_by("ed", db => db.names.put(each("pia", "new"), text)),
+    broken_by("ed", db => revise(edit db, Poem { ..low_tide(), title: text })),
+    broken_by("ed", db => db.poems.put("tide", Poem { ..low_tide(), collection: text })),
+    broken_by("bo", db => db.requests.put("new", Request { ..ask("bo", 1, 2), publication: text })),
+  )
+
+  if text == "Ebb" { expect broken is none } else { expect broken == rule }
+}
+
+test "a name or a book's title has a letter or a digit that can be seen" {
+  text = each("?", "\u{301}", ".\u{3164}")
+  expect each(
+    broken_by("ed", db => db.names.put(each("pia", "new"), text)),
+    broken_by("bo", db => db.requests.put("new", Request { ..ask("bo", 1, 2), publication: text })),
+  ) == "a name or a book's title has a letter or a digit that can be seen"
+}
+
+// ## Poems
 
 test "only an editor changes a poem, and nobody removes one" {
   rule = "only an editor changes a poem, and nobody removes one"
@@ -159,6 +190,11 @@ test "a record says what was done to its poem, and is never changed or removed" 
   expect broken_by("ed", db => db.revisions.remove(("tide", 0))) == rule
 }
 
+test "a poem that's been asked for keeps its poet" {
+  rule = "a poem that's been asked for keeps its poet"
+  expect broken_by("ed", db => db.poems.put("tide", Poem { ..low_tide(), poet_id: "raj" })) == rule
+}
+
 test "a poet's poem is listed only once" {
   rule = "a poet's poem is listed only once"
   twin = Poem { ..low_tide(), title: each("Low Tide", " low  TIDE"), collection: "Later Poems" }
@@ -184,6 +220,8 @@ test "a poem that an earlier release listed twice can be edited, but not renamed
   expect (tx.broken_rule is none) == (title is "LOW TIDE" | "Ebb")
 }
 
+// ## Requests and decisions
+
 test "a request changes only in status, and only while it's open or on offer" {
   rule = "a request changes only in status, and only while it's open or on offer"
   user_id = each("ed", "pia", "ann")
@@ -193,31 +231,6 @@ test "a request changes only in status, and only while it's open or on offer" {
   expect broken_by(user_id, db => db.requests.remove(each("held", "small"))) == rule
   expect broken_by(user_id, db => db.requests.put("small", ask("ann", 3, 11))) == rule
 }
-
-test "a request that's waiting or on offer isn't repeated" {
-  rule = "a request that's waiting or on offer isn't repeated"
-  first = each(ask("ann", 3, 10), ask("ann", 5, 5), ask("cy", 1, 12))
-  again = Request { ..first, publication: each("Sea Poems", "sea  POEMS "), purpose: :teaching }
-  expect broken_by(first.applicant_id, db => db.requests.put("new", again)) == rule
-
-  another = each(
-    Request { ..first, publication: "Shore Poems" },
-    Request { ..first, lines: span(3, 9) },
-    Request { ..first, applicant_id: "bo" },
-    ask("ann", 1, 4),
-  )
-
-  expect broken_by(another.applicant_id, db => db.requests.put("new", another)) is none
-  expect broken_by("bo", db => {
-    for id in ["new", "newer"] { db.requests.put(id, ask("bo", 1, 2)) }
-  }) == rule
-}
-
-const wrong_person =
-  "only the right person makes a request, or decides, passes on or withdraws an open one"
-
-const wrong_ending =
-  "only the right person ends an offer, and nobody cancels one before it's 30 days old"
 
 test "a request begins as a waiting one, in its applicant's own name" {
   expect broken_by("bo", db => db.requests.put("new", ask("bo", 1, 2))) is none
@@ -262,6 +275,38 @@ test "an editor can't trim a large request, take one back from the poet or sign 
   expect broken_by("ed", db => force(edit db, "referred", :waiting)) == wrong_person
   expect broken_by("ed", db => force(edit db, "small", granted(:editor, "al", 3, 10)))
     == wrong_person
+}
+
+test "someone who is no longer a poet can't decide or comment" {
+  (role, id) = (each(Role.all), each("large", "referred"))
+  answer = each(granted(:poet, "pia", 5, 5), Status.declined(decided(:poet, "pia")))
+  deciding = broken_as("pia", role, db => force(edit db, id, answer))
+  commenting = broken_as("pia", role, db => comment_on(edit db, id, 1, "pia"))
+  if role is :applicant {
+    expect deciding == wrong_person
+    expect commenting == "only the poet and the editors add comments, and nobody changes one"
+  } else {
+    expect deciding is none and commenting is none
+  }
+}
+
+test "a request that's waiting or on offer isn't repeated" {
+  rule = "a request that's waiting or on offer isn't repeated"
+  first = each(ask("ann", 3, 10), ask("ann", 5, 5), ask("cy", 1, 12))
+  again = Request { ..first, publication: each("Sea Poems", "sea  POEMS "), purpose: :teaching }
+  expect broken_by(first.applicant_id, db => db.requests.put("new", again)) == rule
+
+  another = each(
+    Request { ..first, publication: "Shore Poems" },
+    Request { ..first, lines: span(3, 9) },
+    Request { ..first, applicant_id: "bo" },
+    ask("ann", 1, 4),
+  )
+
+  expect broken_by(another.applicant_id, db => db.requests.put("new", another)) is none
+  expect broken_by("bo", db => {
+    for id in ["new", "newer"] { db.requests.put(id, ask("bo", 1, 2)) }
+  }) == rule
 }
 
 type Standing = present | disabled | demoted
@@ -322,135 +367,7 @@ test "a decision records its time, and the share that applied" {
   if decision == right { expect broken is none } else { expect broken == rule }
 }
 
-fn first_wording() -> Wording {
-  sample_state().letters.get("held") else panic("it's granted")
-}
-
-test "a letter's wording never changes" {
-  rule = "a letter's wording never changes"
-  expect broken_by(each("ed", "pia", "ann", ""), db => db.letters.remove("held")) == rule
-  expect broken_by("ed", db => {
-    db.names.put("pia", "Pia Lund")
-    db.letters.put("held", Wording { ..first_wording(), poet: "Pia Lund" })
-  }) == rule
-}
-
-test "a grant gets a letter, in the title and names of that moment" {
-  rule = "a grant gets a letter, in the title and names of that moment"
-  right = first_wording()
-  wrong: Wording? = each(
-    none,
-    Wording { ..right, title: "Ebb" },
-    Wording { ..right, collection: "Ebb" },
-    Wording { ..right, applicant: "Bo" },
-    Wording { ..right, poet: "Raj" },
-    Wording { ..right, decider: "Al" },
-  )
-
-  expect broken_by("ed", db => {
-    force(edit db, "small", granted(:editor, "ed", 3, 10))
-    db.letters.remove("small")
-    if wrong is some(wording) { db.letters.put("small", wording) }
-  }) == rule
-
-  expect broken_by("ed", db => db.letters.put("small", right)) == rule
-}
-
-test "two grants in one change can't slip past the free share" {
-  expect broken_by("ed", db => force(edit db, "small", granted(:editor, "ed", 3, 10))) is none
-  expect broken_by("ed", db => force(edit db, "another", granted(:editor, "ed", 11, 12))) is none
-
-  both = broken_by("ed", db => {
-    force(edit db, "small", granted(:editor, "ed", 3, 10))
-    force(edit db, "another", granted(:editor, "ed", 11, 12))
-  })
-
-  expect both == "an editor's grant stays within the free share"
-}
-
-test "a grant or an offer has only lines that were asked for" {
-  rule = "a grant or an offer has only lines that were asked for"
-  expect broken_by("pia", db => force(edit db, "large", granted(:poet, "pia", 5, 11))) is none
-  expect broken_by("pia", db => force(edit db, "large", granted(:poet, "pia", 5, 12))) == rule
-  expect broken_by("pia", db => force(edit db, "large", :offered(offer_of(5, 11)))) is none
-  expect broken_by("pia", db => force(edit db, "large", :offered(offer_of(5, 12)))) == rule
-}
-
-test "a poem has the lines that are granted, on offer or waited for" {
-  rule = "a poem has the lines that are granted, on offer or waited for"
-  expect broken_by("bo", db => db.requests.put("new", ask("bo", 1, 40))) is none
-  expect broken_by("bo", db => db.requests.put("new", ask("bo", 39, 41))) == rule
-  expect broken_by("bo", db => db.requests.put("new", ask("bo", 0, 1))) == rule
-  expect broken_by("bo", db => db.requests.put("new", Request { ..ask("bo", 1, 1), poem_id: "x" }))
-    == rule
-  expect broken_by("ed", db => revise(edit db, Poem { ..low_tide(), length: 12 })) is none
-  expect broken_by("ed", db => revise(edit db, Poem { ..low_tide(), length: 11 })) == rule
-}
-
-test "a decided request holds a length up only as far as it's granted or on offer" {
-  (status, shortest) = each(
-    (Status.waiting, 30),
-    (Status.referred, 30),
-    (granted(:poet, "pia", 15, 20), 20),
-    (Status.declined(decided(:poet, "pia")), 12),
-    (Status.withdrawn(Moment.epoch()), 12),
-    (Status.offered(offer_of(15, 25)), 25),
-    (Status.cancelled(offer_of(15, 25), decided(:poet, "pia")), 12),
-    (Status.withdrawn_from(offer_of(15, 25), Moment.epoch()), 12),
-  )
-
-  var db = sample_state()
-  db.requests.insert("late", Request { ..ask("bo", 15, 30), status })
-  expect db.last_line_in_use("tide") == shortest
-}
-
-test "a poem that's been asked for keeps its poet" {
-  rule = "a poem that's been asked for keeps its poet"
-  expect broken_by("ed", db => db.poems.put("tide", Poem { ..low_tide(), poet_id: "raj" })) == rule
-}
-
-test "only the poet and the editors add comments, and nobody changes one" {
-  rule = "only the poet and the editors add comments, and nobody changes one"
-  expect broken_by(each("ed", "pia"), db => comment_on(edit db, "large", 1, "pia")) is none
-  expect broken_by(each("ann", "raj"), db => comment_on(edit db, "large", 1, "pia")) == rule
-  expect broken_by("ed", db => comment_on(edit db, "editor's", 0, "pia")) == rule
-  expect broken_by("pia", db => comment_on(edit db, "large", 1, "ann")) == rule
-  expect broken_by(each("ed", "pia"), db => db.comments.remove(("large", 0))) == rule
-}
-
-test "someone who is no longer a poet can't decide or comment" {
-  (role, id) = (each(Role.all), each("large", "referred"))
-  answer = each(granted(:poet, "pia", 5, 5), Status.declined(decided(:poet, "pia")))
-  deciding = broken_as("pia", role, db => force(edit db, id, answer))
-  commenting = broken_as("pia", role, db => comment_on(edit db, id, 1, "pia"))
-  if role is :applicant {
-    expect deciding == wrong_person
-    expect commenting == "only the poet and the editors add comments, and nobody changes one"
-  } else {
-    expect deciding is none and commenting is none
-  }
-}
-
-test "a name or a title can't garble the sentence that it's in" {
-  rule = "a name or a title can't garble the sentence that it's in"
-  text = each("Ebb", "Ebb\u{202e}")
-  broken = each(
-    broken_by("ed", db => db.names.put(each("pia", "new"), text)),
-    broken_by("ed", db => revise(edit db, Poem { ..low_tide(), title: text })),
-    broken_by("ed", db => db.poems.put("tide", Poem { ..low_tide(), collection: text })),
-    broken_by("bo", db => db.requests.put("new", Request { ..ask("bo", 1, 2), publication: text })),
-  )
-
-  if text == "Ebb" { expect broken is none } else { expect broken == rule }
-}
-
-test "a name or a book's title has a letter or a digit that can be seen" {
-  text = each("?", "\u{301}", ".\u{3164}")
-  expect each(
-    broken_by("ed", db => db.names.put(each("pia", "new"), text)),
-    broken_by("bo", db => db.requests.put("new", Request { ..ask("bo", 1, 2), publication: text })),
-  ) == "a name or a book's title has a letter or a digit that can be seen"
-}
+// ## Offers and fees
 
 test "only the poem's poet makes an offer, as the poet" {
   (user_id, role, decider) = (each("ed", "pia", "raj", "ann"), each(Role.all), each(Decider.all))
@@ -463,19 +380,19 @@ test "only the poem's poet makes an offer, as the poet" {
   }
 }
 
-test "no fee is asked within the free share" {
-  rule = "no fee is asked within the free share"
-  expect broken_by("pia", db => force(edit db, "large", :offered(offer_of(4, 10)))) == rule
-  expect broken_by("pia", db => force(edit db, "referred", :offered(offer_of(5, 5)))) == rule
-  expect broken_by("pia", db => force(edit db, "after offer", :offered(offer_of(12, 12)))) is none
-}
-
 test "an offer records its time, and the share that applied" {
   right = decided(:poet, "pia")
   decision = each(Decision { ..right, free_lines: 9 }, Decision { ..right, at: right.at - 720h })
   offer = Offer { ..offer_of(4, 11), decision }
   expect broken_by("pia", db => force(edit db, "large", :offered(offer)))
     == "a decision records its time, and the share that applied"
+}
+
+test "no fee is asked within the free share" {
+  rule = "no fee is asked within the free share"
+  expect broken_by("pia", db => force(edit db, "large", :offered(offer_of(4, 10)))) == rule
+  expect broken_by("pia", db => force(edit db, "referred", :offered(offer_of(5, 5)))) == rule
+  expect broken_by("pia", db => force(edit db, "after offer", :offered(offer_of(12, 12)))) is none
 }
 
 test "an offer never changes" {
@@ -492,19 +409,6 @@ test "an offer never changes" {
 
   expect broken_by(each("pia", "cy", "ed"), db => force(edit db, "offered", status))
     == "an offer never changes"
-}
-
-test "only its applicant withdraws from an offer, and only from one that was made" {
-  withdrawn = Status.withdrawn_from(offer_of(1, 11), Moment.epoch())
-  expect broken_by("cy", db => force(edit db, "offered", withdrawn)) is none
-  expect broken_by(each("pia", "ed"), db => force(edit db, "offered", withdrawn)) == wrong_ending
-  expect broken_by("cy", db => force(edit db, "after offer", withdrawn)) == wrong_person
-}
-
-test "lines on offer count against an editor's grant" {
-  granting = granted(:editor, "ed", 12, 12)
-  expect broken_by("ed", db => force(edit db, "after offer", granting)) == wrong_person
-  expect sample_state().oversteps_share(Request { ..ask("cy", 12, 12), status: granting })
 }
 
 fn payment_by(by_id: Str) -> Payment {
@@ -544,6 +448,13 @@ test "only an editor who isn't the applicant records a payment, in their own nam
   }
 }
 
+test "only its applicant withdraws from an offer, and only from one that was made" {
+  withdrawn = Status.withdrawn_from(offer_of(1, 11), Moment.epoch())
+  expect broken_by("cy", db => force(edit db, "offered", withdrawn)) is none
+  expect broken_by(each("pia", "ed"), db => force(edit db, "offered", withdrawn)) == wrong_ending
+  expect broken_by("cy", db => force(edit db, "after offer", withdrawn)) == wrong_person
+}
+
 test "only the poet or an editor who isn't the applicant cancels an offer, once it's 30 days old" {
   (user_id, role, decider) = (each("ed", "pia", "cy"), each(Role.all), each(Decider.all))
   waited = each(0s, 720h - 1ms, 720h, 100_000h)
@@ -566,4 +477,109 @@ test "only an editor changes how to pay" {
   expect broken_by("ed", db => { db.how_to_pay = "By check" }) is none
   expect broken_by(each("pia", "ann", ""), db => { db.how_to_pay = "To me" })
     == "only an editor changes how to pay"
+}
+
+// ## The free share
+
+test "two grants in one change can't slip past the free share" {
+  expect broken_by("ed", db => force(edit db, "small", granted(:editor, "ed", 3, 10))) is none
+  expect broken_by("ed", db => force(edit db, "another", granted(:editor, "ed", 11, 12))) is none
+
+  both = broken_by("ed", db => {
+    force(edit db, "small", granted(:editor, "ed", 3, 10))
+    force(edit db, "another", granted(:editor, "ed", 11, 12))
+  })
+
+  expect both == "an editor's grant stays within the free share"
+}
+
+test "lines on offer count against an editor's grant" {
+  granting = granted(:editor, "ed", 12, 12)
+  expect broken_by("ed", db => force(edit db, "after offer", granting)) == wrong_person
+  expect sample_state().oversteps_share(Request { ..ask("cy", 12, 12), status: granting })
+}
+
+// ## Letters
+
+fn first_wording() -> Wording {
+  sample_state().letters.get("held") else panic("it's granted")
+}
+
+test "a letter's wording never changes" {
+  rule = "a letter's wording never changes"
+  expect broken_by(each("ed", "pia", "ann", ""), db => db.letters.remove("held")) == rule
+  expect broken_by("ed", db => {
+    db.names.put("pia", "Pia Lund")
+    db.letters.put("held", Wording { ..first_wording(), poet: "Pia Lund" })
+  }) == rule
+}
+
+test "a grant gets a letter, in the title and names of that moment" {
+  rule = "a grant gets a letter, in the title and names of that moment"
+  right = first_wording()
+  wrong: Wording? = each(
+    none,
+    Wording { ..right, title: "Ebb" },
+    Wording { ..right, collection: "Ebb" },
+    Wording { ..right, applicant: "Bo" },
+    Wording { ..right, poet: "Raj" },
+    Wording { ..right, decider: "Al" },
+  )
+
+  expect broken_by("ed", db => {
+    force(edit db, "small", granted(:editor, "ed", 3, 10))
+    db.letters.remove("small")
+    if wrong is some(wording) { db.letters.put("small", wording) }
+  }) == rule
+
+  expect broken_by("ed", db => db.letters.put("small", right)) == rule
+}
+
+// ## Comments
+
+test "only the poet and the editors add comments, and nobody changes one" {
+  rule = "only the poet and the editors add comments, and nobody changes one"
+  expect broken_by(each("ed", "pia"), db => comment_on(edit db, "large", 1, "pia")) is none
+  expect broken_by(each("ann", "raj"), db => comment_on(edit db, "large", 1, "pia")) == rule
+  expect broken_by("ed", db => comment_on(edit db, "editor's", 0, "pia")) == rule
+  expect broken_by("pia", db => comment_on(edit db, "large", 1, "ann")) == rule
+  expect broken_by(each("ed", "pia"), db => db.comments.remove(("large", 0))) == rule
+}
+
+// ## The invariants
+
+test "a poem has the lines that are granted, on offer or waited for" {
+  rule = "a poem has the lines that are granted, on offer or waited for"
+  expect broken_by("bo", db => db.requests.put("new", ask("bo", 1, 40))) is none
+  expect broken_by("bo", db => db.requests.put("new", ask("bo", 39, 41))) == rule
+  expect broken_by("bo", db => db.requests.put("new", ask("bo", 0, 1))) == rule
+  expect broken_by("bo", db => db.requests.put("new", Request { ..ask("bo", 1, 1), poem_id: "x" }))
+    == rule
+  expect broken_by("ed", db => revise(edit db, Poem { ..low_tide(), length: 12 })) is none
+  expect broken_by("ed", db => revise(edit db, Poem { ..low_tide(), length: 11 })) == rule
+}
+
+test "a decided request holds a length up only as far as it's granted or on offer" {
+  (status, shortest) = each(
+    (Status.waiting, 30),
+    (Status.referred, 30),
+    (granted(:poet, "pia", 15, 20), 20),
+    (Status.declined(decided(:poet, "pia")), 12),
+    (Status.withdrawn(Moment.epoch()), 12),
+    (Status.offered(offer_of(15, 25)), 25),
+    (Status.cancelled(offer_of(15, 25), decided(:poet, "pia")), 12),
+    (Status.withdrawn_from(offer_of(15, 25), Moment.epoch()), 12),
+  )
+
+  var db = sample_state()
+  db.requests.insert("late", Request { ..ask("bo", 15, 30), status })
+  expect db.last_line_in_use("tide") == shortest
+}
+
+test "a grant or an offer has only lines that were asked for" {
+  rule = "a grant or an offer has only lines that were asked for"
+  expect broken_by("pia", db => force(edit db, "large", granted(:poet, "pia", 5, 11))) is none
+  expect broken_by("pia", db => force(edit db, "large", granted(:poet, "pia", 5, 12))) == rule
+  expect broken_by("pia", db => force(edit db, "large", :offered(offer_of(5, 11)))) is none
+  expect broken_by("pia", db => force(edit db, "large", :offered(offer_of(5, 12)))) == rule
 }
