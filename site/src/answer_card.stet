@@ -3,6 +3,7 @@ import icons { Icon }
 import locale
 import ../../share/money
 import ../../src/requests { Answer, Detail, Receipt, ShownWording, Summary }
+import ./reference { reference_of }
 
 pub view AnswerCard(detail: Detail, answer: Answer) {
   if detail.letter is some(letter) {
@@ -77,9 +78,6 @@ fn differences(granted: ShownWording, today: ShownWording) -> List<Text> {
   if today.poet != granted.poet { found.push("the poet's name is {today.poet}") }
   found
 }
-
-// The end of an id is random, and is short enough to read over the phone.
-pub fn reference_of(id: Str) -> Text { id[max(0, id.size - 8)..].upper_ascii() }
 
 fn credit_line(wording: ShownWording) -> Text {
   source = if wording.collection.is_blank() { "" } else { ", from {wording.collection}" }

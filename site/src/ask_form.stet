@@ -6,7 +6,7 @@ import ../../share/lines { Lines }
 import ../../src/asking
 import ../../src/poems { Listing }
 import ../../src/records { Purpose }
-import ./layout { Field }
+import ./form_fields { Field }
 import ./line_picker { chosen_lines, LinePicker }
 import ./tally { Tally }
 

@@ -4,7 +4,7 @@ import ../../share/batch { Batch, max_batch_size }
 import ../../src/batches { Report }
 import ../../src/records { Note }
 import ../../src/requests { Summary }
-import ./decision_form { NoteField }
+import ./form_fields { NoteField }
 
 // `tickable` has the ids of the requests that have a box, oldest first. A tick outlasts its box, so
 // that the editor is told what became of every request that they ticked.

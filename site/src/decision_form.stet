@@ -8,9 +8,9 @@ import ../../share/money { Fee }
 import ../../src/deciding
 import ../../src/records { Note }
 import ../../src/requests { Detail, Options }
-import ./layout { Field }
+import ./form_fields { Field, NoteField }
 import ./line_picker { chosen_lines, LinePicker }
-import ./stage_badge { stall_reason }
+import ./stall_text { stall_text }
 
 table Choice | label: Str {
   grant      | "Grant"
@@ -77,9 +77,7 @@ pub view DecisionForm(detail: Detail, options: Options) {
       }
     </div>
     if options.stall is some(stall) {
-      <p class="alert warning">
-        "{stall_reason(stall)}, so you may decline in the poet's place. You can't grant it."
-      </p>
+      <p class="alert warning">"{stall_text(stall)} You can't grant it."</p>
     }
     <tabs.Tabs
       id="choice"
@@ -180,8 +178,4 @@ view OfferFields(request: requests.Summary) {
   <Field label="Fee in dollars" name="fee" inputmode="decimal" autocomplete="off" required/>
   <NoteField label="A note or conditions, which {request.applicant} will see (optional)"/>
   <footer><button class="primary">"Offer these lines"</button></footer>
-}
-
-pub view NoteField(label: Str) {
-  <div><label>{label} <textarea name="note"></textarea></label></div>
 }

@@ -5,9 +5,9 @@ import extra/data_table { DataTable }
 import ../../share/money { Dollars }
 import ../../src/account
 import ../../src/fees { Charge, PoetTotals }
-import ./answer_card { reference_of }
 import ./how_to_pay_form { HowToPayForm }
 import ./layout { Shell }
+import ./reference { reference_of }
 
 data Row {
   id: Text,

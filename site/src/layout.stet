@@ -80,7 +80,3 @@ pub view Plain(children: view()) { <main class="flow narrow"><Brand/> children()
 pub view Brand() {
   <a class="brand" href="/"><Icon name={icons.quote}/>"Permission to Quote"</a>
 }
-
-// An input and its label. If what's typed is refused, Stet puts the reason after the label, inside
-// the div.
-pub view Field(label: Str, ...input) {<div><label>{label} <input .../></label></div>}

@@ -4,8 +4,8 @@ import locale
 import extra/data_table { DataTable, Query }
 import ../../src/account
 import ../../src/requests { Stage, Summary }
-import ./answer_card { reference_of }
 import ./layout { Shell }
+import ./reference { reference_of }
 import ./stage_badge { stage_label, StageBadge }
 
 data Row {

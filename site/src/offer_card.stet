@@ -4,9 +4,8 @@ import widgets/toasts
 import ../../share/money
 import ../../src/offers
 import ../../src/requests { Detail, ShownOffer, Summary }
-import ./answer_card { reference_of }
-import ./decision_form { NoteField }
-import ./layout { Field }
+import ./form_fields { Field, NoteField }
+import ./reference { reference_of }
 
 // The screen's heading and badge aren't printed, so this names the poem, and says that it isn't
 // permission.

@@ -5,8 +5,8 @@ import widgets/toasts
 import ../../src/people { Person }
 import ../../src/records
 import ../../src/roles { Role }
-import ./layout { Field }
-import ./people_screen { what_changes }
+import ./form_fields { Field }
+import ./role_text { what_changes }
 
 pub view InviteDialog(on.close) {
   var role = Role.poet

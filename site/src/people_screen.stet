@@ -8,6 +8,7 @@ import ../../src/people { Person }
 import ../../src/roles { Role }
 import ./layout { Shell }
 import ./people_forms { InviteDialog, RenameDialog }
+import ./role_text { what_changes, with_article }
 
 data Row { id: Text, name: Text, email: Text, role: Role }
 
@@ -87,16 +88,4 @@ view Actions(person: Person, on.rename) {
       }
     }
   </menus.Menu>
-}
-
-table with_article(role: Role) -> Str {
-  :applicant => "an applicant"
-  :poet      => "a poet"
-  :editor    => "an editor"
-}
-
-pub table what_changes(role: Role) -> Str {
-  :applicant => "An applicant sees only their own requests, and can't decide any."
-  :poet      => "A poet sees the requests for their own poems, and decides the larger ones."
-  :editor    => "An editor sees every request and comment, and can demote or disable you."
 }

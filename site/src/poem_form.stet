@@ -7,7 +7,7 @@ import widgets/dialog
 import widgets/toasts
 import ../../share/free_share { free_lines }
 import ../../src/poems { Details, Listing }
-import ./layout { Field }
+import ./form_fields { Field }
 
 pub view PoemDialog(listing: Listing?, on.close) {
   <dialog.Dialog aria-label="Poem" on.close={on.close()}>

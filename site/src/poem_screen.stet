@@ -77,6 +77,6 @@ view ShareFacts(listing: Listing) {
   </section>
 }
 
-pub fn byline(poet: Str, collection: Str) -> Text {
+fn byline(poet: Str, collection: Str) -> Text {
   if collection.is_blank() { "by {poet}" } else { "by {poet}, from {collection}" }
 }

@@ -7,7 +7,8 @@ import ../../src/requests { Summary }
 import ../../src/state { Stall }
 import ./coverage_bar { CoverageBar }
 import ./request_mark { RequestMark }
-import ./stage_badge { StageBadge, stall_reason }
+import ./stage_badge { StageBadge }
+import ./stall_text { stall_text }
 
 // The children go before its title.
 pub view RequestCard(request: Summary, stall: Stall? = none, children: view()) {
@@ -23,7 +24,7 @@ pub view RequestCard(request: Summary, stall: Stall? = none, children: view()) {
       "{gist(request)}, for " <cite>{request.publication}</cite>
     </p>
     if stall is some(reason) {
-      <p class="asks muted">"{stall_reason(reason)}, so you may decline in the poet's place."</p>
+      <p class="asks muted">{stall_text(reason)}</p>
     }
     if request.mark is some(mark) { <RequestMark mark={mark}/> }
     <CoverageBar coverage={coverage}/>

@@ -30,7 +30,7 @@ pub view RequestList(heading: Str, requests: List<Summary>, shows_titles: Bool =
 }
 
 // Once a request is granted or on offer, what matters is the lines that were chosen.
-pub fn lines_in_short(request: Summary) -> Text {
+fn lines_in_short(request: Summary) -> Text {
   shown = match (request.stage, request.offer) {
     (:granted | :granted_in_part, _) => request.granted
     (:on_offer, some(offer)) => offer.lines

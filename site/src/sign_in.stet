@@ -3,7 +3,7 @@ import calls
 import ../../share/joining { anyone_may_join }
 import ../../src/account
 import ../../src/records { UserName }
-import ./layout { Field }
+import ./form_fields { Field }
 
 pub view SignInForm() {
   var is_joining = false

@@ -1,6 +1,5 @@
 // Where a request stands, in a word or two.
 import ../../src/requests { Stage }
-import ../../src/state { Stall }
 
 pub table stage_label(stage: Stage) -> Str {
   :with_editor     => "With the editor"
@@ -19,12 +18,6 @@ table tone(stage: Stage) -> Literal {
   :on_offer                    => "hue-2"
   :declined                    => "danger"
   :withdrawn                   => "muted"
-}
-
-pub table stall_reason(stall: Stall) -> Str {
-  :poet_disabled    => "The poet's account is disabled"
-  :no_longer_a_poet => "The poem's author is no longer one of the press's poets"
-  :sixty_days       => "This request was made at least 60 days ago"
 }
 
 pub fn is_waiting(stage: Stage) -> Bool { stage is :with_editor | :with_poet }
