@@ -55,12 +55,12 @@ a.quiet:hover { text-decoration: underline }
   .main-and-side { display: block }
 }
 
-/* The same marks color the bars, their keys and the line picker. */
-.mark-held { background: var(--held) }
-.mark-new { background: var(--asked) }
-.mark-on_offer { background: var(--on-offer) }
-.mark-offer_again { background: repeating-linear-gradient(135deg, var(--on-offer) 0 4px, var(--asked) 4px 7px) }
-.mark-repeated { background: repeating-linear-gradient(135deg, var(--held) 0 4px, var(--asked) 4px 7px) }
+/* The same shades color the bars, their keys and the gauge. */
+.shade-held { background: var(--held) }
+.shade-new { background: var(--asked) }
+.shade-on_offer { background: var(--on-offer) }
+.shade-offer_again { background: repeating-linear-gradient(135deg, var(--on-offer) 0 4px, var(--asked) 4px 7px) }
+.shade-repeated { background: repeating-linear-gradient(135deg, var(--held) 0 4px, var(--asked) 4px 7px) }
 
 .sign-in { width: 100%; max-width: 24rem; margin-inline: auto }
 .signed-out { visibility: hidden }

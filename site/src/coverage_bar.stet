@@ -2,16 +2,17 @@
 import ../../share/coverage { Coverage }
 import ../../share/lines { Lines }
 
-pub table Mark | label: Str {
-  held         | "Granted"
-  repeated     | "Granted, and asked for again"
-  on_offer     | "On offer"
-  offer_again  | "On offer, and asked for again"
-  new          | "Asked for"
+// The ways in which a line is filled in.
+table Shade   | label: Str {
+  held        | "Granted"
+  repeated    | "Granted, and asked for again"
+  on_offer    | "On offer"
+  offer_again | "On offer, and asked for again"
+  new         | "Asked for"
 }
 
-pub fn lines_marked(coverage: Coverage, mark: Mark) -> Lines {
-  match mark {
+fn lines_shaded(coverage: Coverage, shade: Shade) -> Lines {
+  match shade {
     :held => coverage.held.difference(coverage.asked)
     :repeated => coverage.repeated_lines()
     :on_offer => coverage.only_on_offer().difference(coverage.asked)
@@ -25,13 +26,13 @@ const most_ruled_lines = 100
 
 pub view CoverageBar(coverage: Coverage, is_large: Bool = false) {
   <div class="bar" class.large={is_large} role="img" aria-label={describe(coverage)}>
-    for mark in Mark.all {
-      for passage in lines_marked(coverage, mark).passages {
+    for shade in Shade.all {
+      for passage in lines_shaded(coverage, shade).passages {
         <span
-          class="passage mark-{mark.name}"
+          class="passage shade-{shade.name}"
           style.left="{percent_of(coverage, passage.first - 1)}%"
           style.width="{percent_of(coverage, passage.size())}%"
-          data-tip="{mark.label}: {passage.text()}"
+          data-tip="{shade.label}: {passage.text()}"
         ></span>
       }
     }
@@ -49,11 +50,11 @@ pub view CoverageFigure(coverage: Coverage) {
       <span>"Line 1"</span> <span>"Line {coverage.length}"</span>
     </div>
     <figcaption>
-      for mark in Mark.all {
-        marked = lines_marked(coverage, mark)
-        if marked.is_empty() { continue }
+      for shade in Shade.all {
+        shaded = lines_shaded(coverage, shade)
+        if shaded.is_empty() { continue }
         <span class="key">
-          <i class="mark-{mark.name}"></i> "{mark.label}: {marked.text()}"
+          <i class="shade-{shade.name}"></i> "{shade.label}: {shaded.text()}"
         </span>
       }
     </figcaption>
@@ -65,9 +66,9 @@ pub fn percent_of(coverage: Coverage, count: Int) -> F64 {
 }
 
 fn describe(coverage: Coverage) -> Text {
-  parts = Mark.all.filter_map(mark => {
-    marked = lines_marked(coverage, mark)
-    if marked.is_empty() { none } else { "{mark.label}: {marked.phrase()}" }
+  parts = Shade.all.filter_map(shade => {
+    shaded = lines_shaded(coverage, shade)
+    if shaded.is_empty() { none } else { "{shade.label}: {shaded.phrase()}" }
   })
 
   if parts.is_empty() { "No lines granted" } else { parts.join(". ") }

@@ -131,22 +131,17 @@ view GrantFields(request: requests.Summary) {
   live coverage = request.coverage
   live chosen = chosen_lines(@typed, @coverage.length)
 
-  <details>
-    <summary>"Grant only some of the lines"</summary>
-    <div class="stack">
-      <LinePicker
-        typed={edit @typed}
-        label="Lines to grant"
-        name="granted"
-        length={@coverage.length}
-        held={@coverage.held}
-        allowed={copy request.asked}
-      />
-      <output>
-        "{request.applicant} would then hold {@coverage.held.union(@chosen).size().with_noun("line", "lines")}."
-      </output>
-    </div>
-  </details>
+  <SomeLines
+    typed={edit @typed}
+    request={request}
+    heading="Grant only some of the lines"
+    label="Lines to grant"
+    name="granted"
+  >
+    <output>
+      "{request.applicant} would then hold {@coverage.held.union(@chosen).size().with_noun("line", "lines")}."
+    </output>
+  </SomeLines>
   <NoteField label="A note or conditions, which {request.applicant} will see (optional)"/>
   <footer>
     <button class="primary">
@@ -162,20 +157,39 @@ view GrantFields(request: requests.Summary) {
 view OfferFields(request: requests.Summary) {
   var typed = request.asked.text()
 
+  <SomeLines
+    typed={edit @typed}
+    request={request}
+    heading="Offer only some of the lines"
+    label="Lines to offer"
+    name="offered"
+  />
+  <Field label="Fee in dollars" name="fee" inputmode="decimal" autocomplete="off" required/>
+  <NoteField label="A note or conditions, which {request.applicant} will see (optional)"/>
+  <footer><button class="primary">"Offer these lines"</button></footer>
+}
+
+// A picker for the lines that were asked for, which is folded away. The children go under it.
+view SomeLines(
+  edit typed: Text,
+  request: requests.Summary,
+  heading: Str,
+  label: Str,
+  name: HtmlName,
+  children: view(),
+) {
   <details>
-    <summary>"Offer only some of the lines"</summary>
+    <summary>{heading}</summary>
     <div class="stack">
       <LinePicker
         typed={edit @typed}
-        label="Lines to offer"
-        name="offered"
+        label={label}
+        name={name}
         length={request.coverage.length}
         held={request.coverage.held}
         allowed={copy request.asked}
       />
+      children()
     </div>
   </details>
-  <Field label="Fee in dollars" name="fee" inputmode="decimal" autocomplete="off" required/>
-  <NoteField label="A note or conditions, which {request.applicant} will see (optional)"/>
-  <footer><button class="primary">"Offer these lines"</button></footer>
 }

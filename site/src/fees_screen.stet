@@ -8,6 +8,7 @@ import ../../src/fees { Charge, PoetTotals }
 import ./how_to_pay_form { HowToPayForm }
 import ./layout { Shell }
 import ./reference { reference_of }
+import ./request_cell { RequestCell }
 
 data Row {
   id: Text,
@@ -59,12 +60,7 @@ view FeesScreen() at "/fees" in Shell {
     <DataTable table={@table} label="Fees" empty="There are no standing offers or paid fees.">
       view cell(row, field) {
         match field {
-          "title" => {
-            <div class="two-lines">
-              <a class="row-link poem-title" href="/requests/{row.id}">{row.title}</a>
-              <small class="muted">{row.poet}</small>
-            </div>
-          }
+          "title" => <RequestCell id={row.id} title={row.title} poet={row.poet}/>
           "publication" => <cite>{row.publication}</cite>
           "fee" => "{money.text(row.fee)}"
           "offered_at" => <span class="unbroken">{locale.moment_date(row.offered_at)}</span>

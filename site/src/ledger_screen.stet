@@ -6,6 +6,7 @@ import ../../src/account
 import ../../src/requests { Stage, Summary }
 import ./layout { Shell }
 import ./reference { reference_of }
+import ./request_cell { RequestCell }
 import ./stage_badge { stage_label, StageBadge }
 
 data Row {
@@ -85,12 +86,7 @@ view LedgerScreen(
   <DataTable table={@table} label="Requests" empty="There are no requests yet.">
     view cell(row, field) {
       match field {
-        "title" => {
-          <div class="two-lines">
-            <a class="row-link poem-title" href="/requests/{row.id}">{row.title}</a>
-            <small class="muted">{row.poet}</small>
-          </div>
-        }
+        "title" => <RequestCell id={row.id} title={row.title} poet={row.poet}/>
         "publication" => <cite>{row.publication}</cite>
         "asked" | "granted" => <span class="wraps">{@table.cell_text(row, field)}</span>
         "asked_at" => <span class="unbroken">{locale.moment_date(row.asked_at)}</span>

@@ -24,13 +24,13 @@ pub view Tally(coverage: Coverage) {
 // The same lines pushed together, with a notch where the free share ends.
 view Gauge(coverage: Coverage) {
   <div class="gauge" aria-hidden="true">
-    <span class="mark-held" style.width="{percent_of(coverage, coverage.held.size())}%"></span>
+    <span class="shade-held" style.width="{percent_of(coverage, coverage.held.size())}%"></span>
     <span
-      class="mark-on_offer"
+      class="shade-on_offer"
       style.width="{percent_of(coverage, coverage.only_on_offer().size())}%"
     ></span>
     <span
-      class="mark-new"
+      class="shade-new"
       style.width="{percent_of(coverage, coverage.new_lines().size())}%"
     ></span>
     <i

@@ -50,9 +50,9 @@ test "lines on offer are drawn and added up apart from granted ones" with scenar
       "On offer, and asked for again: 15–16",
       "Asked for: 17–22",
     ]
-    expect drawn_at(tab, ".mark-on_offer") == "left:10% width:25%"
+    expect drawn_at(tab, ".shade-on_offer") == "left:10% width:25%"
     expect sum_on(tab) == ["4", "12", "6", "22", "10"]
-    expect style_of(tab, ".gauge .mark-on_offer") == "width:30%"
+    expect style_of(tab, ".gauge .shade-on_offer") == "width:30%"
     expect tab.texts(css(".requests a")) == ["Lines 3–16", "Lines 1–4"]
 
     tab.visit("/poems/{poem_id}")

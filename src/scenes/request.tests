@@ -22,11 +22,11 @@ test "a request is drawn with the applicant's earlier grants, and no one else's"
     expect tab.is_visible("ann asks for lines 9–18") and tab.is_visible("ann@example.com")
     expect tab.texts(css(".key"))
       == ["Granted: 5–8", "Granted, and asked for again: 9–10", "Asked for: 11–18"]
-    expect drawn_at(tab, ".mark-held") == "left:10% width:10%"
-    expect drawn_at(tab, ".mark-repeated") == "left:20% width:5%"
-    expect drawn_at(tab, ".mark-new") == "left:25% width:20%"
+    expect drawn_at(tab, ".shade-held") == "left:10% width:10%"
+    expect drawn_at(tab, ".shade-repeated") == "left:20% width:5%"
+    expect drawn_at(tab, ".shade-new") == "left:25% width:20%"
     expect sum_on(tab) == ["6", "8", "14", "10"]
-    expect ["span.mark-held", "span.mark-new", "i"].map(it => style_of(tab, ".gauge {it}"))
+    expect ["span.shade-held", "span.shade-new", "i"].map(it => style_of(tab, ".gauge {it}"))
       == ["width:15%", "width:20%", "left:25%"]
     expect tab.is_visible("That's 4 lines over the free share.")
     expect tab.is_visible("It's waiting for pia to decide.")
