@@ -9,7 +9,7 @@ These are the desk's rules. README.md has its limits, and says what's proved and
 2. An applicant can't repeat a request that's waiting or on offer. A repeat is for the same lines of the same poem, and for a book with the same title (rule 15), whatever its purpose or details.
 3. An editor's grant never leaves an applicant with more than the poem's free share, even if two requests are decided at the same moment. The lines that they hold or have on offer count toward it, each once, however often they were asked for and whoever allowed them.
 4. A request that's beyond the share, or that an editor has passed on, is with the poet. Only the poem's poet grants it or offers it for a fee, however long it has waited. Only an editor decides any other, and nobody decides their own.
-5. A poet has left if they're disabled or are no longer a poet, and a request is never passed to one who has. An editor may decline a request that's with the poet only if the poet has left, or it was made at least 60 days ago.
+5. A poet has left if they're disabled or are no longer a poet, and a request is never passed to one who has. Until it's offered, an editor may decline a request that's with the poet only if the poet has left, or it was made at least 60 days ago.
 6. A grant or an offer has no line that wasn't asked for. A grant is never changed or removed, so it can't be widened, narrowed or revoked.
 7. A decision or an offer records who made it, when, and the share that applied. A letter keeps the title, the collection and the names of the applicant, the poet and the decider as they were when it was granted.
 
@@ -43,7 +43,7 @@ A day here is 24 hours.
 - An editor can be a poem's poet too, and then answers or cancels as the poet.
 - An invitation can't be withdrawn once its poet has poems in the catalog.
 - While an applicant is disabled, their waiting requests and standing offers are left off everyone's first screen. They stay in the other lists, can still be decided or paid for, and still hold a poem's length up.
-- Each poem has its own share, in whole percent, and its title or collection may be only punctuation or symbols.
+- Everyone who is signed in can see the poems. Each has its own share, in whole percent, and its title or collection may be only punctuation or symbols.
 - Closing a poem stops new requests, and leaves the waiting ones to be decided.
 - A poem's page lists its records, newest first, each under the name that its editor has today. Any difference in a title is recorded, even a capital. Listing or closing a poem, or changing its collection or its poet, adds no record, and a new poet gets its earlier ones.
 - A poem's title or collection is checked only when it changes, and a second listing is looked for only when its title or poet does. So a poem whose saved text breaks rule 15 or 17 can still be edited.
@@ -55,7 +55,7 @@ A day here is 24 hours.
 - A request that an editor may decline in the poet's place is among both of their requests to decide, and whoever answers first settles it. The refusal is recorded as the editor's. The 60 days run from when it was made, even if it came to the poet later. Only the editors are told why they may decline, and they're given the first reason in rule 5 that applies.
 - What all applicants would hold together is shown as if the request were granted in full and every offer paid for, even a disabled applicant's.
 - Lines on offer aren't held until they're paid for, so the lists of who holds what leave them out.
-- A closed request still says which lines it asked for, even if the poem no longer has them.
+- Lists of requests name each one's book. A closed request still says which lines it asked for, even if the poem no longer has them.
 - A letter gives the book as it was typed, and shows a space for any saved character that could garble it. If the title, or the applicant's or the poet's name, differs today, a line under the letter gives today's, and is printed with it. Lists and refusals show today's names.
 
 ### Batches and marks
